@@ -1,0 +1,114 @@
+// A halftone screen: a rotated grid of square cells, each with one dot that grows with the tone.
+//
+// A screen gives each pixel a threshold that depends only on where the pixel lies in its cell. The
+// pixel is inked if the tone is above that threshold.
+import math { pi }
+import ./tone { Tone, solid }
+
+// The pixels that are screened side by side. They make one word of a sheet.
+pub const lanes = 32
+
+// Round and diamond dots meet in a checkerboard at 50%, and turn into holes above that.
+pub type Dot = round | diamond | line
+
+// A place in a cell, along the grid's two axes, with the dot's center at 0. A cell is 2^32 wide, so
+// a sum that wraps has moved into the next cell, and no error builds up along a row.
+pub data Phase { u: u32, v: u32 }
+
+pub data Screen {
+  dot: Dot,
+  origin: Phase,  // the phase of the top left pixel
+  step: Phase,    // what one pixel to the right adds
+}
+
+// Every threshold is below `solid`, so full strength inks each pixel, and none is below 0.
+type Threshold = Int where 0 <= it < solid
+
+fn to_phase(cells: F64) -> u32 {
+  u32.wrap((cells * 4294967296.0).round().to_int() else panic("a cell is at least a pixel wide"))
+}
+
+// The angle is counterclockwise from the horizontal.
+pub fn Screen.new(dot: Dot, cells_per_pixel: F64, degrees: F64) -> Screen {
+  require 0.0 <= cells_per_pixel <= 1.0, 0.0 <= degrees <= 360.0
+
+  radians = degrees.to_radians()
+  Screen {
+    dot,
+    // A dot that was centered on the pixel grid would grow by eight mirrored pixels at once at 0
+    // or 45 degrees, and a fade would show bands. An uneven part of a pixel breaks those ties.
+    origin: Phase { u: to_phase(0.13 * cells_per_pixel), v: to_phase(0.31 * cells_per_pixel) },
+    step: Phase {
+      u: to_phase(radians.cos() * cells_per_pixel),
+      v: to_phase(radians.sin() * cells_per_pixel),
+    },
+  }
+}
+
+inline fn Screen.phase_at(self, x: u32, y: u32) -> Phase {
+  Phase {
+    u: @origin.u +% x *% @step.u -% y *% @step.v,
+    v: @origin.v +% x *% @step.v +% y *% @step.u,
+  }
+}
+
+// Returns 0 at the center of a cell, and 1 at its edge.
+inline fn from_center(phase: u32) -> F32 { F32(i32.wrap(phase)).abs() * (1.0 / 2147483648.0) }
+
+// The part of a square from -1 to 1 that a centered circle covers. The second term takes off what
+// lies outside the square, and is fitted to within 0.001 of the exact one, which needs an atan.
+inline fn circle_in_square(radius_squared: F32) -> F32 {
+  excess = if radius_squared > 1.0 { radius_squared - 1.0 } else { 0.0 }
+  F32(pi / 4.0) * radius_squared - excess * excess.sqrt() * (0.65 - 0.0792 * excess)
+}
+
+// The part of a cell that's inked by the time that its dot reaches this place. With that as the
+// threshold, a tone of 30% inks 30% of the paper.
+inline fn coverage_at(dot: Dot, phase: Phase) -> F32 {
+  u = from_center(phase.u)
+  v = from_center(phase.v)
+  if dot is :line { return v }
+
+  // The dot fills the diamond u + v <= 1, and then the hole at the cell's corner shrinks likewise.
+  is_in_dot = u + v <= 1.0
+  along = if is_in_dot { u + v } else { 2.0 - (u + v) }
+  across = u - v
+  filled = if dot is :round {
+    circle_in_square(along * along + across * across)
+  } else {
+    along * along
+  }
+
+  if is_in_dot { 0.5 * filled } else { 1.0 - 0.5 * filled }
+}
+
+inline fn threshold(dot: Dot, phase: Phase) -> Threshold {
+  (coverage_at(dot, phase) * F32(solid)).to_int_clamped(0, solid - 1)
+}
+
+inline fn Screen.ink_words(self, dot: Dot, y: u32, tones: [Tone], edit words: [u32]) {
+  require tones.size == words.size * lanes
+
+  for at in 0..words.size {
+    first = at * lanes
+    var inked: u32 = 0
+    for k in 0..lanes {
+      phase = @phase_at(u32.wrap(first) +% u32(k), y)
+      inked |= if threshold(dot, phase) < tones[first + k] { u32(1) << k } else { 0 }
+    }
+
+    words[at] = inked
+  }
+}
+
+// Screens row y. Bit k of a word is set if its pixel k is inked.
+pub simd fn Screen.ink_row(self, y: u32, tones: [Tone], edit words: [u32]) {
+  require tones.size == words.size * lanes
+
+  // Each dot gets its own copy of the loop, with no test of the dot inside it.
+  match @dot {
+    :round => @ink_words(:round, y, tones, edit words)
+    :diamond => @ink_words(:diamond, y, tones, edit words)
+    :line => @ink_words(:line, y, tones, edit words)
+  }
+}

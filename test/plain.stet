@@ -1,0 +1,30 @@
+// The plain version: it works out one pixel at a time, with the same arithmetic as the real one.
+// It takes the program's types, but calls none of its drawing code, so that a slip there shows.
+import math { pi }
+import /src/screen { Screen }
+
+fn from_center(phase: Int) -> F32 { F32(i32.wrap(phase)).abs() / 2147483648.0 }
+
+fn circle_in_square(radius_squared: F32) -> F32 {
+  circle = F32(pi / 4.0) * radius_squared
+  if radius_squared <= 1.0 { return circle }
+  excess = radius_squared - 1.0
+  circle - excess * excess.sqrt() * (0.65 - 0.0792 * excess)
+}
+
+fn coverage_at(screen: Screen, x: Int, y: Int) -> F32 {
+  u = from_center(Int(screen.origin.u) + x * Int(screen.step.u) - y * Int(screen.step.v))
+  v = from_center(Int(screen.origin.v) + x * Int(screen.step.v) + y * Int(screen.step.u))
+  along = if u + v <= 1.0 { u + v } else { 2.0 - (u + v) }
+  filled = match screen.dot {
+    :line => return v
+    :diamond => along * along
+    :round => circle_in_square(along * along + (u - v) * (u - v))
+  }
+
+  if u + v <= 1.0 { filled / 2.0 } else { 1.0 - filled / 2.0 }
+}
+
+pub fn is_inked_at_tone(screen: Screen, x: Int, y: Int, tone: Int) -> Bool {
+  tone > (coverage_at(screen, x, y) * 32768.0).to_int_clamped(0, 32767)
+}
