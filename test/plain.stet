@@ -1,6 +1,7 @@
 // The plain version: it works out one pixel at a time, with the same arithmetic as the real one.
 // It takes the program's types, but calls none of its drawing code, so that a slip there shows.
 import math { pi }
+import /src/gradient { Gradient }
 import /src/screen { Screen }
 
 fn from_center(phase: Int) -> F32 { F32(i32.wrap(phase)).abs() / 2147483648.0 }
@@ -27,4 +28,21 @@ fn coverage_at(screen: Screen, x: Int, y: Int) -> F32 {
 
 pub fn is_inked_at_tone(screen: Screen, x: Int, y: Int, tone: Int) -> Bool {
   tone > (coverage_at(screen, x, y) * 32768.0).to_int_clamped(0, 32767)
+}
+
+pub fn position_at(gradient: Gradient, x: Int, y: Int) -> Int {
+  exact = match gradient {
+    :linear(axis) => {
+      (run, rise) = (axis.to.x - axis.from.x, axis.to.y - axis.from.y)
+      scale = 16777216.0 / F64(run * run + rise * rise)
+      (across, down) = (F32(x - axis.from.x) + 0.5, F32(y - axis.from.y) + 0.5)
+      across * F32(F64(run) * scale) + down * F32(F64(rise) * scale)
+    }
+    :radial(center, radius) => {
+      (across, down) = (F32(x - center.x) + 0.5, F32(y - center.y) + 0.5)
+      (across * across + down * down).sqrt() * (16777216.0 / F32(radius))
+    }
+  }
+
+  exact.to_int_clamped(0, 16777216)
 }

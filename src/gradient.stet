@@ -1,0 +1,41 @@
+// Gradients, which give each pixel a position from 0 to `end`. A ramp turns that into a tone.
+import ./geometry { Coordinate, Extent, Pixel, Point, max_pixels }
+
+pub const end = 1 << 24
+
+pub type Position = i32 where 0 <= it <= end
+
+pub data Axis { from: Point, to: Point } where from != to
+
+pub type Gradient = linear(Axis) | radial(center: Point, radius: Extent)
+
+// The distance from a coordinate to the center of a pixel.
+inline fn offset(pixel: Pixel, origin: Coordinate) -> F32 { F32(i32(pixel) - i32(origin)) + 0.5 }
+
+// A pixel before the start of a gradient, or after its end, takes that end's tones.
+inline fn to_position(exact: F32) -> Position { Position(exact.to_int_clamped(0, end)) }
+
+// Finds the positions of a run of pixels in row y, the first of which is in column x.
+pub simd fn Gradient.locate(self, x: Pixel, y: Pixel, edit positions: [Position]) {
+  require x + positions.size <= max_pixels
+
+  match self {
+    :linear(Axis { from, to }) => {
+      (run, rise) = (to.x - from.x, to.y - from.y)
+      scale = F64(end) / F64(run * run + rise * rise)
+      per_column = F32(F64(run) * scale)
+      from_row = offset(y, from.y) * F32(F64(rise) * scale)
+      for k in 0..positions.size {
+        positions[k] = to_position(offset(x + k, from.x) * per_column + from_row)
+      }
+    }
+    :radial(center, radius) => {
+      scale = F32(end) / F32(radius)
+      down = offset(y, center.y)
+      for k in 0..positions.size {
+        across = offset(x + k, center.x)
+        positions[k] = to_position((across * across + down * down).sqrt() * scale)
+      }
+    }
+  }
+}
