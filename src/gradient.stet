@@ -3,7 +3,8 @@ import ./geometry { Coordinate, Extent, Pixel, Point, max_pixels }
 
 pub const end = 1 << 24
 
-pub type Position = i32 where 0 <= it <= end
+// A pixel before the start is at -1, so that a ramp can have a hard edge at 0.
+pub type Position = i32 where -1 <= it <= end
 
 pub data Axis { from: Point, to: Point } where from != to
 
@@ -12,8 +13,7 @@ pub type Gradient = linear(Axis) | radial(center: Point, radius: Extent)
 // The distance from a coordinate to the center of a pixel.
 inline fn offset(pixel: Pixel, origin: Coordinate) -> F32 { F32(i32(pixel) - i32(origin)) + 0.5 }
 
-// A pixel before the start of a gradient, or after its end, takes that end's tones.
-inline fn to_position(exact: F32) -> Position { Position(exact.to_int_clamped(0, end)) }
+inline fn to_position(exact: F32) -> Position { Position(exact.to_int_clamped(-1, end)) }
 
 // Finds the positions of a run of pixels in row y, the first of which is in column x.
 pub simd fn Gradient.locate(self, x: Pixel, y: Pixel, edit positions: [Position]) {

@@ -2,6 +2,7 @@
 // It takes the program's types, but calls none of its drawing code, so that a slip there shows.
 import math { pi }
 import /src/gradient { Gradient }
+import /src/ramp { Ramp }
 import /src/screen { Screen }
 
 fn from_center(phase: Int) -> F32 { F32(i32.wrap(phase)).abs() / 2147483648.0 }
@@ -44,5 +45,15 @@ pub fn position_at(gradient: Gradient, x: Int, y: Int) -> Int {
     }
   }
 
-  exact.to_int_clamped(0, 16777216)
+  exact.to_int_clamped(-1, 16777216)
+}
+
+pub fn tone_at_position(ramp: Ramp, position: Int) -> Int {
+  passed = ramp.stops.count(stop => stop.position <= position)
+  if passed == 0 { return ramp.stops[0].tone }
+  from = ramp.stops[passed - 1]
+  to = ramp.stops.get(passed) else return from.tone
+  exact = F32(position - from.position) * (32768.0 / F32(to.position - from.position))
+  weight = exact.to_int_clamped(0, 32768)
+  (Int(from.tone) * (32768 - weight) + Int(to.tone) * weight + 16384) / 32768
 }

@@ -1,0 +1,65 @@
+// A ramp says how one ink's tone changes along a gradient.
+import ./gradient { Position }
+import ./tone { Tone }
+
+pub data Stop { position: Position, tone: Tone }
+
+// The tone is level before the first stop and after the last, and fades evenly between each two.
+// Two stops at one position make a hard edge, and the position itself takes the later one's tone.
+pub data Ramp { stops: List<Stop> }
+  where stops.size > 0 and every i in 1..stops.size { stops[i - 1].position <= stops[i].position }
+
+// How far a pixel is from one stop to the next.
+const whole = 1 << 15
+type Weight = i32 where 0 <= it <= whole
+
+// This is done in integers, where raising either tone can never lower the result. It could in
+// floats, by the rounding of `from + (to - from) * weight`.
+inline fn blend(from: Tone, to: Tone, weight: Weight) -> Tone {
+  Tone((i32(from) * (whole - weight) + i32(to) * weight + whole / 2) >> 15)
+}
+
+// Returns the tone if it's the same at every position.
+pub fn Ramp.level_tone(self) -> Tone? {
+  first = @stops[0].tone
+  if @stops.all(stop => stop.tone == first) { first } else { none }
+}
+
+// Sets the tone of each pixel that's at `from` or beyond it.
+inline fn fade(from: Stop, to: Stop, positions: [Position], edit tones: [Tone]) {
+  require from.position < to.position, tones.size == positions.size
+
+  scale = F32(whole) / F32(to.position - from.position)
+  for k in 0..positions.size {
+    past = positions[k] - from.position
+    weight = Weight((F32(past) * scale).to_int_clamped(0, whole))
+    tones[k] = if past >= 0 { blend(from.tone, to.tone, weight) } else { tones[k] }
+  }
+}
+
+// Works out the tones of a run of pixels. Rather than look up each pixel's stops, it makes one pass
+// over the run for each fade that the run touches, and a short run seldom touches more than two.
+pub simd fn Ramp.shade(self, positions: [Position], edit tones: [Tone]) {
+  require tones.size == positions.size
+
+  var lowest: i32 = gradient.end, highest: i32 = -1
+  for position in positions {
+    lowest = min(lowest, position)
+    highest = max(highest, position)
+  }
+
+  passed = @stops.partition_point(stop => stop.position <= lowest)
+  if passed == 0 { tones.fill(@stops[0].tone) }
+  for at in max(passed, 1)..@stops.size {
+    (from, to) = (@stops[at - 1], @stops[at])
+    if from.position > highest { break }
+    if from.position < to.position { fade(from, to, positions, edit tones) }
+  }
+
+  last = @stops[@stops.size - 1]
+  if highest >= last.position {
+    for k in 0..positions.size {
+      tones[k] = if positions[k] >= last.position { last.tone } else { tones[k] }
+    }
+  }
+}
