@@ -4,6 +4,7 @@ import math { pi }
 import /src/gradient { Gradient }
 import /src/ramp { Ramp }
 import /src/screen { Screen }
+import /src/shape { Shape }
 
 fn from_center(phase: Int) -> F32 { F32(i32.wrap(phase)).abs() / 2147483648.0 }
 
@@ -56,4 +57,27 @@ pub fn tone_at_position(ramp: Ramp, position: Int) -> Int {
   exact = F32(position - from.position) * (32768.0 / F32(to.position - from.position))
   weight = exact.to_int_clamped(0, 32768)
   (Int(from.tone) * (32768 - weight) + Int(to.tone) * weight + 16384) / 32768
+}
+
+// Lengths here are in half pixels, so that a pixel's center is at a whole number.
+pub fn covers(shape: Shape, x: Int, y: Int) -> Bool {
+  match shape {
+    :circle(center, radius) => {
+      (across, down) = (2 * (x - center.x) + 1, 2 * (y - center.y) + 1)
+      across * across + down * down <= 4 * radius * radius
+    }
+    :polygon(corners) => {
+      // A point is inside if an odd number of edges pass on its left.
+      var is_inside = false
+      for i, a in corners {
+        b = corners[if i == 0 { corners.size - 1 } else { i - 1 }]
+        if (a.y <= y) == (b.y <= y) { continue }
+        (top, bottom) = if a.y < b.y { (a, b) } else { (b, a) }
+        (across, down) = (2 * (x - top.x) + 1, 2 * (y - top.y) + 1)
+        if down * (bottom.x - top.x) <= across * (bottom.y - top.y) { is_inside = not is_inside }
+      }
+
+      is_inside
+    }
+  }
 }
