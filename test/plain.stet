@@ -2,6 +2,7 @@
 // It takes the program's types, but calls none of its drawing code, so that a slip there shows.
 import math { pi }
 import /src/gradient { Gradient }
+import /src/plate { Plate }
 import /src/ramp { Ramp }
 import /src/screen { Screen }
 import /src/shape { Shape }
@@ -80,4 +81,16 @@ pub fn covers(shape: Shape, x: Int, y: Int) -> Bool {
       is_inside
     }
   }
+}
+
+fn tone_at(plate: Plate, x: Int, y: Int) -> Int {
+  layer = plate.layers.last_where(layer => covers(layer.shape, x, y)) else return 0
+  match layer.fill {
+    :flat(tone) => tone
+    :graded(gradient, ramp) => tone_at_position(ramp, position_at(gradient, x, y))
+  }
+}
+
+pub fn is_inked(plate: Plate, x: Int, y: Int) -> Bool {
+  is_inked_at_tone(plate.screen, x, y, tone_at(plate, x, y))
 }

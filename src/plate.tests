@@ -1,0 +1,126 @@
+import random { Rng }
+import ./geometry { Point }
+import ./gradient { Axis }
+import ./ramp { Stop }
+import ./screen { Dot }
+import ./shape
+import ./tone { solid }
+import /test/plain
+
+// The part of a sheet that a test draws.
+data Window { width: Extent, top: Pixel, height: Extent }
+
+// It's either wider than a run or taller than a strip, and may be far down the sheet.
+fn any_window(edit rng: Rng) -> Window {
+  top = if rng.below(2) == 0 { 0 } else { rng.below(max_pixels - 100) }
+  if rng.below(2) == 0 { return Window { width: 1 + rng.below(600), top, height: 3 } }
+  Window { width: 1 + rng.below(70), top, height: 1 + rng.below(40) }
+}
+
+// The point may be a little outside the window.
+fn any_point(edit rng: Rng, window: Window) -> Point {
+  Point { x: rng.below(window.width + 20) - 10, y: window.top + rng.below(window.height + 20) - 10 }
+}
+
+fn any_tone(edit rng: Rng) -> Tone { Tone([0, solid, rng.below(solid + 1)][rng.below(3)]) }
+
+fn any_shape(edit rng: Rng, window: Window) -> Shape {
+  (a, b) = (any_point(edit rng, window), any_point(edit rng, window))
+  match rng.below(3) {
+    0 => shape.rectangle(a, b)
+    1 => :circle(a, 1 + rng.below(window.width))
+    else => :polygon([a, b, any_point(edit rng, window), any_point(edit rng, window)])
+  }
+}
+
+fn any_fill(edit rng: Rng, window: Window) -> Fill {
+  if rng.below(4) == 0 { return :flat(any_tone(edit rng)) }
+  var stops = List<Stop>()
+  for _ in 0..=rng.below(5) {
+    stops.push(Stop { position: Position(rng.below(9) << 21), tone: any_tone(edit rng) })
+  }
+
+  ramp = Ramp { stops: stops.sorted_by(stop => stop.position) }
+  (from, to) = (any_point(edit rng, window), any_point(edit rng, window))
+  if from != to and rng.below(2) == 0 { return :graded(:linear(Axis { from, to }), ramp) }
+  :graded(:radial(from, 1 + rng.below(window.width)), ramp)
+}
+
+fn any_plate(edit rng: Rng, window: Window) -> Plate {
+  var layers = List<Layer>()
+  for _ in 0..=rng.below(4) {
+    layers.push(Layer { shape: any_shape(edit rng, window), fill: any_fill(edit rng, window) })
+  }
+
+  screen = Screen(Dot.all[rng.below(3)], 0.05 + 0.45 * rng.float(), 360.0 * rng.float())
+  Plate { screen, layers }
+}
+
+fn drawn(plate: Plate, window: Window) -> List<u32> {
+  plate.draw(window.width, window.top, window.height)
+}
+
+// Calls `check` with each bit of the drawing, including those after the last column.
+fn each_bit(plate: Plate, window: Window, check: fn(Int, Int, Bool)) {
+  stride = words_per_row(window.width)
+  words = drawn(plate, window)
+  expect words.size == stride * window.height
+  for at, word in words {
+    for k in 0..32 {
+      check(at % stride * 32 + k, window.top + at / stride, ((word >> k) & 1) == 1)
+    }
+  }
+}
+
+// Changes each tone of a fill, in order.
+fn retone(edit fill: Fill, change: fn(Tone) -> Tone) {
+  fill = match fill {
+    :flat(tone) => :flat(change(tone))
+    :graded(gradient, ramp) => {
+      :graded(gradient, Ramp {
+        stops: ramp.stops.map(stop => Stop { ..stop, tone: change(stop.tone) }),
+      })
+    }
+  }
+}
+
+test "a plate is drawn as the plain version draws it" (seed: u64) {
+  var rng = random.new(seed)
+  window = any_window(edit rng)
+  plate = any_plate(edit rng, window)
+  each_bit(plate, window, (x, y, is_inked) => {
+    expect is_inked == (x < window.width and plain.is_inked(plate, x, y))
+  })
+}
+
+test "a top layer of no ink is clear, and one at full strength is solid" (
+  seed: u64,
+  is_solid: Bool,
+) {
+  var rng = random.new(seed)
+  window = any_window(edit rng)
+  var plate = any_plate(edit rng, window)
+  last = plate.layers.size - 1
+  retone(edit plate.layers[last].fill, _ => if is_solid { solid } else { 0 })
+  each_bit(plate, window, (x, y, is_inked) => {
+    if x < window.width and plain.covers(plate.layers[last].shape, x, y) {
+      expect is_inked == is_solid
+    }
+  })
+}
+
+test "darkening any of a plate's tones keeps all of its ink" (seed: u64, most: Tone) {
+  var rng = random.new(seed)
+  window = any_window(edit rng)
+  var plate = any_plate(edit rng, window)
+  light = drawn(plate, window)
+  for edit layer in plate.layers {
+    retone(edit layer.fill, tone => Tone(min(tone + rng.below(2) * rng.below(most + 1), solid)))
+  }
+
+  for at, dark in drawn(plate, window) { expect (light[at] & ~dark) == 0 }
+}
+
+test "a plate with no layers is clear" {
+  expect Plate { screen: Screen(:round, 0.1, 22.5), layers: [] }.draw(33, 0, 2) == [0, 0, 0, 0]
+}
