@@ -1,0 +1,63 @@
+// Gives each ink its own screen angle. Two screens at nearly the same angle beat against each
+// other, and print a moire pattern.
+
+// In tenths of a degree.
+pub type Angle = Int where 0 <= it < 3600
+
+// A square grid looks the same after a quarter turn.
+const quarter_turn = 900
+
+// Screens that are this far apart make a fine rosette, and more distance doesn't help.
+const far_enough = 300
+
+// The usual angles of process printing, turned by 7.5 degrees to miss the threads of the mesh.
+const customary: [Angle; 6] = [225, 525, 825, 75, 375, 675]
+
+// Inks are named by their positions.
+pub type Problem = same_angle(ink: Size, earlier_ink: Size) | no_angle_left(ink: Size)
+
+fn distance(a: Angle, b: Angle) -> Int {
+  apart = (a % quarter_turn - b % quarter_turn).abs()
+  min(apart, quarter_turn - apart)
+}
+
+fn clearance(angle: Angle, taken: [Angle?]) -> Int {
+  var least = far_enough
+  for other in taken {
+    if other is some(given) { least = min(least, distance(angle, given)) }
+  }
+
+  least
+}
+
+// Returns the angle that's farthest from those taken, and a customary one if there's a tie.
+fn clearest(taken: [Angle?]) -> Angle? {
+  var best: Angle? = none, best_clearance = 0
+  for at in 0..customary.size + quarter_turn {
+    angle: Angle = if at < customary.size { customary[at] } else { at - customary.size }
+    room = clearance(angle, taken)
+    if room > best_clearance { (best, best_clearance) = (angle, room) }
+  }
+
+  best
+}
+
+// Returns an angle for each ink. One that asks for an angle gets it, and the rest choose in order.
+pub fn assign(wanted: [Angle?]) -> List<Angle> {
+  for ink in 0..wanted.size {
+    for earlier in 0..ink {
+      if wanted[ink] is some(a) and wanted[earlier] is some(b) and distance(a, b) == 0 {
+        fail Problem.same_angle(ink, earlier)
+      }
+    }
+  }
+
+  var taken = copy wanted, angles = List<Angle>()
+  for ink in 0..wanted.size {
+    angle = wanted[ink] else clearest(taken) else fail Problem.no_angle_left(ink)
+    taken[ink] = angle
+    angles.push(angle)
+  }
+
+  angles
+}
