@@ -1,0 +1,64 @@
+// Reads the single words of a design: lengths, points, percentages and angles.
+import ./angles { Angle }
+import ./geometry { Coordinate, Extent, Point, max_pixels }
+import ./gradient { Position }
+import ./tone { Tone, solid }
+
+// What's wrong with a line, in words for the design's author.
+pub data Complaint { message: Text }
+
+pub fn complaint(message: Str) -> Complaint { Complaint { message } }
+
+pub fn number(word: Str) -> F64 {
+  word.to_float() else fail complaint("expected a number, but found '{word}'")
+}
+
+// Turns the design's unit of length into the nearest whole pixel.
+pub data Ruler { pixels_per_unit: F64 }
+
+pub fn Ruler.new(unit: Str, dpi: Int) -> Ruler {
+  match unit {
+    "in" => Ruler { pixels_per_unit: F64(dpi) }
+    "mm" => Ruler { pixels_per_unit: F64(dpi) / 25.4 }
+    "px" => Ruler { pixels_per_unit: 1.0 }
+    else => fail complaint("expected in, mm or px, but found '{unit}'")
+  }
+}
+
+fn Ruler.coordinate(self, word: Str) -> Coordinate {
+  (number(word) * @pixels_per_unit).round().to_int(-max_pixels, max_pixels)
+    else fail complaint("{word} is more than {max_pixels.with_commas()} pixels")
+}
+
+pub fn Ruler.extent(self, word: Str) -> Extent {
+  Extent.of(@coordinate(word)) else fail complaint("{word} is less than a pixel")
+}
+
+pub fn Ruler.point(self, word: Str) -> Point {
+  (x, some(y)) = word.cut(',') else fail not_a_point(word)
+  if x.is_empty() or y.is_empty() { fail not_a_point(word) }
+  Point { x: @coordinate(x), y: @coordinate(y) }
+}
+
+fn not_a_point(word: Str) -> Complaint {
+  complaint("expected a point such as 2,3.5 with no space, but found '{word}'")
+}
+
+// Returns that percentage of `whole`, to the nearest whole number.
+fn percentage(word: Str, whole: Size) -> Int {
+  if word.strip_suffix("%")?.to_float() is some(percent) and 0.0 <= percent <= 100.0 {
+    return (percent / 100.0 * F64(whole)).round().to_int(0, whole) else panic("it's at most 100%")
+  }
+
+  fail complaint("expected 0% to 100%, but found '{word}'")
+}
+
+pub fn read_tone(word: Str) -> Tone { Tone(percentage(word, solid)) }
+
+pub fn read_position(word: Str) -> Position { Position(percentage(word, gradient.end)) }
+
+pub fn read_angle(word: Str) -> Angle {
+  tenths = (number(word) * 10.0).round().to_int(-3600, 3600)
+    else fail complaint("expected an angle from -360 to 360, but found '{word}'")
+  tenths.floor_mod(3600)
+}
