@@ -1,0 +1,141 @@
+// Reads a design, whose format is in README.md, and separates it into one plate for each ink.
+import ./angles { Angle }
+import ./geometry { Extent }
+import ./plate { Plate }
+import ./png { Dpi, max_dpi }
+import ./screen { Dot, Screen }
+import ./values { Complaint, Ruler, complaint }
+
+pub data Sheet { width: Extent, height: Extent, dpi: Dpi }
+
+pub data Ink { name: Text, lpi: F64, angle: Angle, plate: Plate }
+
+pub data Design { sheet: Sheet, inks: List<Ink> }
+
+pub data Mistake { line: Int, message: Text }
+
+const default_lpi = 45.0
+
+// A name becomes a file's, so two names mustn't differ only in case.
+const name_chars = ascii_set("abcdefghijklmnopqrstuvwxyz0123456789-_")
+
+type Line { number: Int, words: List<Str> }
+
+// An ink as it was written, before the angles are settled.
+type InkRequest {
+  line: Int,
+  name: Text,
+  lpi: F64 = default_lpi,
+  angle: Angle? = none,
+  dot: Dot = :round,
+}
+
+type Reader { sheet: Sheet, ruler: Ruler, inks: List<InkRequest> = [] }
+
+// Leaves out comments, blank lines and a byte-order mark.
+fn split_lines(text: Str) -> List<Line> {
+  var lines = List<Line>()
+  for index, line in text.trim_prefix("\u{feff}").lines() {
+    words = line.cut('#').0.words().list()
+    if not words.is_empty() { lines.push(Line { number: index + 1, words }) }
+  }
+
+  lines
+}
+
+fn read_dpi(word: Str) -> Dpi? { Dpi.of(try word.to_int()) }
+
+fn read_sheet(words: [Str]) -> Reader {
+  ["sheet", width, "x", height, unit, "at", resolution, "dpi"] =
+    words else fail complaint("a design begins with a line such as 'sheet 8 x 10 in at 600 dpi'")
+  dpi = read_dpi(resolution)
+    else fail complaint("the dpi is a whole number from 1 to {max_dpi.with_commas()}")
+  ruler = Ruler(unit, dpi)
+  Reader { sheet: Sheet { width: ruler.extent(width), height: ruler.extent(height), dpi }, ruler }
+}
+
+fn InkRequest.set(edit self, setting: [Str]) {
+  match setting {
+    ["lpi", lpi] => @lpi = values.number(lpi)
+    ["angle", angle] => @angle = values.read_angle(angle)
+    ["dot", dot] => @dot = Dot.from_name(dot) else fail complaint("a dot is round, diamond or line")
+    else =>
+      fail complaint("expected 'lpi N', 'angle N' or 'dot SHAPE', but found '{setting.join(" ")}'")
+  }
+}
+
+fn Reader.add_ink(edit self, line: Int, words: [Str]) {
+  name = words.first() else fail complaint("an ink needs a name")
+  if name.skip(0, name_chars) < name.size {
+    fail complaint("an ink's name has only lower-case letters, digits, - and _")
+  }
+
+  if @inks.any(ink => ink.name == name) { fail complaint("there's already an ink named {name}") }
+
+  var ink = InkRequest { line, name }, seen = Set<Text>()
+  for setting in words[1..].chunks(2) {
+    if not seen.add(setting[0]) { fail complaint("{setting[0]} is given twice") }
+    ink.set(setting)
+  }
+
+  // A cell needs two pixels across, one for the dot and one for the gap.
+  if not (1.0 <= ink.lpi <= F64(@sheet.dpi) / 2.0) {
+    fail complaint("{name} has {ink.lpi} lpi, but it has to be from 1 to half of the dpi")
+  }
+
+  @inks.push(ink)
+}
+
+fn Reader.add_line(edit self, line: Line) {
+  match line.words[0] {
+    "sheet" => fail complaint("a design has only one sheet line")
+    "ink" => @add_ink(line.number, line.words[1..])
+    else => fail complaint("a line can't begin with '{line.words[0]}'")
+  }
+}
+
+fn Reader.settle_angles(self) -> List<Angle> {
+  angles.assign(@inks.map(ink => ink.angle)) catch problem {
+    fail match problem {
+      :same_angle(ink, earlier) => Mistake {
+        line: @inks[ink].line,
+        message: "{@inks[earlier].name} already has this angle, or one that's quarter turns from it",
+      }
+      :no_angle_left(ink) => Mistake { line: @inks[ink].line, message: "every angle is taken" }
+    }
+  }
+}
+
+fn Reader.separate(self) -> Design {
+  var inks = List<Ink>()
+  for at, angle in @settle_angles() {
+    request = @inks[at]
+    screen = Screen(request.dot, request.lpi / F64(@sheet.dpi), F64(angle) / 10.0)
+    inks.push(Ink {
+      name: request.name,
+      lpi: request.lpi,
+      angle,
+      plate: Plate { screen, layers: [] },
+    })
+  }
+
+  Design { sheet: @sheet, inks }
+}
+
+pub fn parse(text: Str) -> Design {
+  lines = split_lines(text)
+  first = lines.first() else fail Mistake { line: 1, message: "the design is empty" }
+  var reader = read_sheet(first.words) catch e {
+    fail Mistake { line: first.number, message: e.message }
+  }
+
+  for line in lines[1..] {
+    reader.add_line(line) catch e { fail Mistake { line: line.number, message: e.message } }
+  }
+
+  if reader.inks.is_empty() {
+    fail Mistake { line: first.number, message: "the design has no inks" }
+  }
+
+  reader.separate()
+}
