@@ -1,7 +1,8 @@
 // Reads a design, whose format is in README.md, and separates it into one plate for each ink.
 import ./angles { Angle }
+import ./figure { Figure }
 import ./geometry { Extent }
-import ./plate { Plate }
+import ./plate { Layer, Plate }
 import ./png { Dpi, max_dpi }
 import ./screen { Dot, Screen }
 import ./values { Complaint, Ruler, complaint }
@@ -30,7 +31,7 @@ type InkRequest {
   dot: Dot = :round,
 }
 
-type Reader { sheet: Sheet, ruler: Ruler, inks: List<InkRequest> = [] }
+type Reader { sheet: Sheet, ruler: Ruler, inks: List<InkRequest> = [], figures: List<Figure> = [] }
 
 // Leaves out comments, blank lines and a byte-order mark.
 fn split_lines(text: Str) -> List<Line> {
@@ -90,6 +91,11 @@ fn Reader.add_line(edit self, line: Line) {
   match line.words[0] {
     "sheet" => fail complaint("a design has only one sheet line")
     "ink" => @add_ink(line.number, line.words[1..])
+    "rectangle" | "circle" | "polygon" => @figures.push(Figure(line.number, line.words, @ruler))
+    "flat" | "linear" | "radial" | "stop" => {
+      if @figures.is_empty() { fail complaint("{line.words[0]} belongs after a shape") }
+      @figures[@figures.size - 1].add_line(line.words, @ruler, @inks.map(ink => ink.name))
+    }
     else => fail complaint("a line can't begin with '{line.words[0]}'")
   }
 }
@@ -106,6 +112,12 @@ fn Reader.settle_angles(self) -> List<Angle> {
   }
 }
 
+fn Reader.layers(self, ink: Str) -> List<Layer> {
+  @figures.map(figure => figure.layer(ink) catch e {
+    fail Mistake { line: figure.line, message: e.message }
+  })
+}
+
 fn Reader.separate(self) -> Design {
   var inks = List<Ink>()
   for at, angle in @settle_angles() {
@@ -115,7 +127,7 @@ fn Reader.separate(self) -> Design {
       name: request.name,
       lpi: request.lpi,
       angle,
-      plate: Plate { screen, layers: [] },
+      plate: Plate { screen, layers: @layers(request.name) },
     })
   }
 

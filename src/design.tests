@@ -1,3 +1,9 @@
+import ./geometry { Point }
+import ./gradient { Axis }
+import ./ramp { Ramp, Stop }
+import ./shape
+import ./tone { Tone, solid }
+
 const header = "sheet 8 x 4 px at 100 dpi\n"
 
 // Returns the first mistake in a design, with its line.
@@ -55,4 +61,72 @@ test "a cell is from two pixels to an inch across" {
   lpi = each("0.9", "50.1")
   expect mistake(header + "ink red lpi {lpi}")
     == "2: red has {lpi} lpi, but it has to be from 1 to half of the dpi"
+}
+
+test "each ink's plate has every shape, with that ink's tones" {
+  design = parse("""
+    sheet 2 x 1 in at 100 dpi
+    ink red
+    ink blue
+    rectangle 0,0 2,1
+      linear 0,0.5 2,0.5
+      stop 0% red 100%
+      stop 50% blue 25% red 50%
+    circle 1,0.5 0.25
+      flat blue 100%
+    """)
+
+  sky = shape.rectangle(Point { x: 0, y: 0 }, Point { x: 200, y: 100 })
+  axis = Axis { from: Point { x: 0, y: 50 }, to: Point { x: 200, y: 50 } }
+  (ink, start, middle, moon) = each((0, solid, solid / 2, 0), (1, 0, solid / 4, solid))
+  stops: List<Stop> = [
+    Stop { position: 0, tone: Tone(start) },
+    Stop { position: 1 << 23, tone: Tone(middle) },
+  ]
+  expect design.inks[ink].plate.layers == [
+    Layer { shape: sky, fill: :graded(:linear(axis), Ramp { stops }) },
+    Layer { shape: :circle(Point { x: 100, y: 50 }, 25), fill: :flat(Tone(moon)) },
+  ]
+}
+
+test "a polygon with a radial gradient and a hard edge" {
+  text = header + "ink red\npolygon 0,0 8,0 4,4\nradial 4,0 3\nstop 100% red 100%\nstop 100%"
+  corners: List<Point> = [Point { x: 0, y: 0 }, Point { x: 8, y: 0 }, Point { x: 4, y: 4 }]
+  stops: List<Stop> = [Stop { position: 1 << 24, tone: solid }, Stop { position: 1 << 24, tone: 0 }]
+  expect parse(text).inks[0].plate.layers == [
+    Layer {
+      shape: :polygon(corners),
+      fill: :graded(:radial(Point { x: 4, y: 0 }, 3), Ramp { stops }),
+    },
+  ]
+}
+
+// The lines begin at line 3.
+fn figure_mistake(lines: Str) -> Text { mistake(header + "ink red\n" + lines) }
+
+test figure_mistake {
+  "flat red 5%"     => "3: flat belongs after a shape"
+  "rectangle 0,0"   => "3: expected 'rectangle X,Y X,Y'"
+  "circle 0,0"      => "3: expected 'circle X,Y RADIUS'"
+  "circle 0,0 -1"   => "3: -1 is less than a pixel"
+  "polygon 0,0 1,1" => "3: a polygon needs at least three corners"
+  "circle 0,0 1"    => "3: this shape needs a flat, linear or radial line after it"
+}
+
+// The lines begin at line 4.
+fn coloring_mistake(lines: Str) -> Text { figure_mistake("circle 0,0 1\n" + lines) }
+
+test coloring_mistake {
+  "flat blue 5%"                   => "4: no ink above is named 'blue'"
+  "flat red"                       => "4: red needs a tone, such as 50%"
+  "flat red 101%"                  => "4: expected 0% to 100%, but found '101%'"
+  "flat red 5% red 6%"             => "4: red is given twice"
+  "flat\nradial 0,0 1"             => "5: a shape has only one flat color or gradient"
+  "flat\nstop 0%"                  => "5: a stop belongs after a linear or radial line"
+  "linear 0,0"                     => "4: expected 'linear X,Y X,Y'"
+  "linear 1,1 1.2,1"               => "4: a gradient's ends have to be at least a pixel apart"
+  "radial 0,0"                     => "4: expected 'radial X,Y RADIUS'"
+  "radial 0,0 1\nstop"             => "5: expected 'stop N% INK N% ...'"
+  "radial 0,0 1\nstop 0%"          => "3: this shape's gradient needs at least two stops"
+  "radial 0,0 1\nstop 9%\nstop 8%" => "6: a stop can't be at a lower percentage than the one above it"
 }

@@ -1,0 +1,109 @@
+// A figure is a shape in a design, with the lines after it that say how it's colored.
+import ./gradient { Axis, Gradient, Position }
+import ./plate { Fill, Layer }
+import ./ramp { Ramp, Stop }
+import ./shape { Shape }
+import ./tone { Tone }
+import ./values { Ruler, complaint }
+
+// The tones of some inks, by name. Any other ink is at 0%.
+type Color { tones: Map<Text, Tone> }
+
+type ColorStop { position: Position, color: Color }
+
+type Coloring = missing | flat(Color) | graded(Gradient, List<ColorStop>)
+
+pub type Figure { pub readonly line: Int, shape: Shape, coloring: Coloring = :missing }
+
+fn Color.tone_of(self, ink: Str) -> Tone { @tones.get(ink) else 0 }
+
+fn read_color(words: [Str], inks: [Text]) -> Color {
+  var tones = Map<Text, Tone>()
+  for pair in words.chunks(2) {
+    if not inks.any(ink => ink == pair[0]) { fail complaint("no ink above is named '{pair[0]}'") }
+    [ink, percent] = pair else fail complaint("{pair[0]} needs a tone, such as 50%")
+    if tones.has(ink) { fail complaint("{ink} is given twice") }
+    tones[ink] = values.read_tone(percent)
+  }
+
+  Color { tones }
+}
+
+fn read_shape(words: [Str], ruler: Ruler) -> Shape {
+  match words {
+    ["rectangle", a, b] => shape.rectangle(ruler.point(a), ruler.point(b))
+    ["rectangle", ..] => fail complaint("expected 'rectangle X,Y X,Y'")
+    ["circle", center, radius] => :circle(ruler.point(center), ruler.extent(radius))
+    ["circle", ..] => fail complaint("expected 'circle X,Y RADIUS'")
+    ["polygon", _, _, _, ..] => :polygon(words[1..].map(word => ruler.point(word)))
+    else => fail complaint("a polygon needs at least three corners")
+  }
+}
+
+fn read_gradient(words: [Str], ruler: Ruler) -> Gradient {
+  match words {
+    ["linear", start, end] => {
+      (from, to) = (ruler.point(start), ruler.point(end))
+      if from == to {
+        fail complaint("a gradient's ends have to be at least a pixel apart")
+      }
+
+      :linear(Axis { from, to })
+    }
+    ["linear", ..] => fail complaint("expected 'linear X,Y X,Y'")
+    ["radial", center, radius] => :radial(ruler.point(center), ruler.extent(radius))
+    else => fail complaint("expected 'radial X,Y RADIUS'")
+  }
+}
+
+// Takes a rectangle, circle or polygon line.
+pub fn Figure.new(line: Int, words: [Str], ruler: Ruler) -> Figure {
+  Figure { line, shape: read_shape(words, ruler) }
+}
+
+fn Figure.color(edit self, take coloring: Coloring) {
+  if @coloring is not :missing {
+    fail complaint("a shape has only one flat color or gradient")
+  }
+
+  @coloring = coloring
+}
+
+fn Figure.add_stop(edit self, words: [Str], inks: [Text]) {
+  :graded(_, stops) =
+    edit @coloring else fail complaint("a stop belongs after a linear or radial line")
+  percent = words.first() else fail complaint("expected 'stop N% INK N% ...'")
+  position = values.read_position(percent)
+  if stops.last() is some(last) and last.position > position {
+    fail complaint("a stop can't be at a lower percentage than the one above it")
+  }
+
+  stops.push(ColorStop { position, color: read_color(words[1..], inks) })
+}
+
+// Takes a flat, linear, radial or stop line.
+pub fn Figure.add_line(edit self, words: [Str], ruler: Ruler, inks: [Text]) {
+  match words[0] {
+    "flat" => @color(:flat(read_color(words[1..], inks)))
+    "stop" => @add_stop(words[1..], inks)
+    else => @color(:graded(read_gradient(words, ruler), []))
+  }
+}
+
+// Returns the figure as one ink's plate has it.
+pub fn Figure.layer(self, ink: Str) -> Layer {
+  fill: Fill = match @coloring {
+    :missing => fail complaint("this shape needs a flat, linear or radial line after it")
+    :flat(color) => :flat(color.tone_of(ink))
+    :graded(gradient, colors) => {
+      if colors.size < 2 {
+        fail complaint("this shape's gradient needs at least two stops")
+      }
+
+      stops = colors.map(stop => Stop { position: stop.position, tone: stop.color.tone_of(ink) })
+      :graded(gradient, Ramp { stops })
+    }
+  }
+
+  Layer { shape: @shape, fill }
+}
