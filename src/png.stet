@@ -78,7 +78,7 @@ pub fn Encoder.rows(edit self, words: [u32]) -> List<u8> {
   chunk("IDAT", blocks)
 }
 
-pub fn Encoder.finish(take self) -> List<u8> {
+pub fn Encoder.finish(self) -> List<u8> {
   var ending = List<u8>()
   add_stored_block(edit ending, [], is_last: true)
   ending.put_be32(@checksum)
