@@ -92,7 +92,7 @@ fn Reader.add_line(edit self, line: Line) {
     "sheet" => fail complaint("a design has only one sheet line")
     "ink" => @add_ink(line.number, line.words[1..])
     "rectangle" | "circle" | "polygon" => @figures.push(Figure(line.number, line.words, @ruler))
-    "flat" | "linear" | "radial" | "stop" => {
+    "flat" | "linear" | "radial" | "stop" | "overprint" => {
       if @figures.is_empty() { fail complaint("{line.words[0]} belongs after a shape") }
       @figures[@figures.size - 1].add_line(line.words, @ruler, @inks.map(ink => ink.name))
     }

@@ -118,6 +118,7 @@ fn coloring_mistake(lines: Str) -> Text { figure_mistake("circle 0,0 1\n" + line
 
 test coloring_mistake {
   "flat blue 5%"                   => "4: no ink above is named 'blue'"
+  "overprint red"                  => "4: expected nothing after 'overprint'"
   "flat red"                       => "4: red needs a tone, such as 50%"
   "flat red 101%"                  => "4: expected 0% to 100%, but found '101%'"
   "flat red 5% red 6%"             => "4: red is given twice"

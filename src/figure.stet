@@ -13,7 +13,12 @@ type ColorStop { position: Position, color: Color }
 
 type Coloring = missing | flat(Color) | graded(Gradient, List<ColorStop>)
 
-pub type Figure { pub readonly line: Int, shape: Shape, coloring: Coloring = :missing }
+pub type Figure {
+  pub readonly line: Int,
+  shape: Shape,
+  coloring: Coloring = :missing,
+  overprints: Bool = false,
+}
 
 fn Color.tone_of(self, ink: Str) -> Tone { @tones.get(ink) else 0 }
 
@@ -81,11 +86,15 @@ fn Figure.add_stop(edit self, words: [Str], inks: [Text]) {
   stops.push(ColorStop { position, color: read_color(words[1..], inks) })
 }
 
-// Takes a flat, linear, radial or stop line.
+// Takes a flat, linear, radial, stop or overprint line.
 pub fn Figure.add_line(edit self, words: [Str], ruler: Ruler, inks: [Text]) {
   match words[0] {
     "flat" => @color(:flat(read_color(words[1..], inks)))
     "stop" => @add_stop(words[1..], inks)
+    "overprint" => {
+      if words.size > 1 { fail complaint("expected nothing after 'overprint'") }
+      @overprints = true
+    }
     else => @color(:graded(read_gradient(words, ruler), []))
   }
 }
@@ -105,5 +114,5 @@ pub fn Figure.layer(self, ink: Str) -> Layer {
     }
   }
 
-  Layer { shape: @shape, fill }
+  Layer { shape: @shape, fill, overprints: @overprints }
 }

@@ -54,6 +54,15 @@ test "each ink gets a sheet, and a shape knocks out what's under it" with scenar
   })
 }
 
+test "a shape that overprints leaves the other inks" with scenarios {
+  with_tool(() => {
+    write_file("card", card + "\noverprint")
+    expect run_command("card out").exit_code == 0
+    expect sheet_at("out/red.png").rows() == ["############", "############", "############"]
+    expect sheet_at("out/blue.png").rows() == ["............", "....###.....", "....###....."]
+  })
+}
+
 test "a sheet of several bands is the plain version's" with scenarios {
   with_tool(() => {
     expect run_command("ribbon out").exit_code == 0

@@ -8,9 +8,10 @@ import ./tone { Tone }
 
 pub type Fill = flat(Tone) | graded(Gradient, Ramp)
 
-pub data Layer { shape: Shape, fill: Fill }
+// A layer replaces the tones that are under it. One that overprints only replaces lighter ones.
+pub data Layer { shape: Shape, fill: Fill, overprints: Bool = false }
 
-// A pixel has the tone of the last layer that covers it, or no ink if none does.
+// The layers are painted in order, on a sheet that starts with no ink.
 pub data Plate { screen: Screen, layers: List<Layer> }
 
 // A gradient is shaded in runs that are short enough to touch few of its stops.
@@ -37,21 +38,36 @@ fn Fill.paint(self, x: Int, y: Pixel, edit tones: [Tone]) {
   }
 }
 
-// `edges` is scratch space.
-fn Layer.paint(self, y: Pixel, edit tones: [Tone], edit edges: List<Int>) {
-  @shape.find_edges(y, edit edges)
-  for span in edges.chunks(2) {
+simd fn keep_darker(edit tones: [Tone], others: [Tone]) {
+  require others.size == tones.size
+
+  for k in 0..tones.size { tones[k] = max(tones[k], others[k]) }
+}
+
+// Space that each row of a strip uses in turn.
+type Scratch { edges: List<Int>, overprint: List<Tone> }
+
+fn Layer.paint(self, y: Pixel, edit tones: [Tone], edit scratch: Scratch) {
+  @shape.find_edges(y, edit scratch.edges)
+  for span in scratch.edges.chunks(2) {
     (left, right) = (max(span[0], 0), min(span[1], tones.size))
-    if left < right { @fill.paint(left, y, edit tones[left..right]) }
+    if left >= right { continue }
+    if @overprints {
+      @fill.paint(left, y, edit scratch.overprint[left..right])
+      keep_darker(edit tones[left..right], scratch.overprint[left..right])
+    } else {
+      @fill.paint(left, y, edit tones[left..right])
+    }
   }
 }
 
 fn Plate.draw_strip(self, width: Extent, top: Pixel, edit words: [u32]) {
   stride = words_per_row(width)
-  var tones = List.filled(stride * lanes, Tone(0)), edges = List<Int>()
+  var tones = List.filled(stride * lanes, Tone(0))
+  var scratch = Scratch { edges: [], overprint: List.filled(width, Tone(0)) }
   for row in 0..words.size / stride {
     tones.fill(0)
-    for layer in @layers { layer.paint(top + row, edit tones[..width], edit edges) }
+    for layer in @layers { layer.paint(top + row, edit tones[..width], edit scratch) }
     @screen.ink_row(u32(top + row), tones, edit words[row * stride..(row + 1) * stride])
   }
 }

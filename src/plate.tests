@@ -49,7 +49,11 @@ fn any_fill(edit rng: Rng, window: Window) -> Fill {
 fn any_plate(edit rng: Rng, window: Window) -> Plate {
   var layers = List<Layer>()
   for _ in 0..=rng.below(4) {
-    layers.push(Layer { shape: any_shape(edit rng, window), fill: any_fill(edit rng, window) })
+    layers.push(Layer {
+      shape: any_shape(edit rng, window),
+      fill: any_fill(edit rng, window),
+      overprints: rng.below(3) == 0,
+    })
   }
 
   screen = Screen(Dot.all[rng.below(3)], 0.05 + 0.45 * rng.float(), 360.0 * rng.float())
@@ -101,6 +105,7 @@ test "a top layer of no ink is clear, and one at full strength is solid" (
   window = any_window(edit rng)
   var plate = any_plate(edit rng, window)
   last = plate.layers.size - 1
+  if not is_solid { plate.layers[last].overprints = false }  // Or the ink under it would stay.
   retone(edit plate.layers[last].fill, _ => if is_solid { solid } else { 0 })
   each_bit(plate, window, (x, y, is_inked) => {
     if x < window.width and plain.covers(plate.layers[last].shape, x, y) {
@@ -119,6 +124,20 @@ test "darkening any of a plate's tones keeps all of its ink" (seed: u64, most: T
   }
 
   for at, dark in drawn(plate, window) { expect (light[at] & ~dark) == 0 }
+}
+
+test "a layer that overprints keeps all of the ink under it" (seed: u64) {
+  var rng = random.new(seed)
+  window = any_window(edit rng)
+  var plate = any_plate(edit rng, window)
+  under = drawn(plate, window)
+  plate.layers.push(Layer {
+    shape: any_shape(edit rng, window),
+    fill: any_fill(edit rng, window),
+    overprints: true,
+  })
+
+  for at, over in drawn(plate, window) { expect (under[at] & ~over) == 0 }
 }
 
 test "a plate with no layers is clear" {

@@ -84,11 +84,18 @@ pub fn covers(shape: Shape, x: Int, y: Int) -> Bool {
 }
 
 fn tone_at(plate: Plate, x: Int, y: Int) -> Int {
-  layer = plate.layers.last_where(layer => covers(layer.shape, x, y)) else return 0
-  match layer.fill {
-    :flat(tone) => tone
-    :graded(gradient, ramp) => tone_at_position(ramp, position_at(gradient, x, y))
+  var tone = 0
+  for layer in plate.layers {
+    if not covers(layer.shape, x, y) { continue }
+    wanted = match layer.fill {
+      :flat(level) => Int(level)
+      :graded(gradient, ramp) => tone_at_position(ramp, position_at(gradient, x, y))
+    }
+
+    if wanted > tone or not layer.overprints { tone = wanted }
   }
+
+  tone
 }
 
 pub fn is_inked(plate: Plate, x: Int, y: Int) -> Bool {
