@@ -110,6 +110,8 @@ pub fn Figure.layer(self, ink: Str) -> Layer {
       }
 
       stops = colors.map(stop => Stop { position: stop.position, tone: stop.color.tone_of(ink) })
+
+      // allow(slow-guard): the order is checked once for each ink, and never while drawing.
       :graded(gradient, Ramp { stops })
     }
   }

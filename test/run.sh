@@ -15,3 +15,21 @@ code=0
 [ "$code" = 1 ]
 grep -qF 'line 5:' errors
 cmp before.png sheets/red.png
+
+# The widest sheet and the tallest, each with shapes that reach as far off it as they may.
+for size in '4194304 x 2' '2 x 4194304'; do
+  cat > design <<END
+sheet $size px at 50000000 dpi
+ink red lpi 25000000
+circle 4194304,-4194304 4194304
+  radial -4194304,4194304 1
+  stop 0%
+  stop 100% red 50%
+polygon -4194304,-4194304 4194304,0 4194304,4194304 0,4194304
+  linear -4194304,-4194304 4194304,4194304
+  stop 0% red 100%
+  stop 100%
+END
+  "$PROGRAM" design sheets > printed
+  grep -qF "red.png: $size pixels" printed
+done
