@@ -21,9 +21,27 @@ fn distance(a: Angle, b: Angle) -> Int {
   min(apart, quarter_turn - apart)
 }
 
+spec fn clash(a: Angle?, b: Angle?) -> Bool { a is some(x) and b is some(y) and x % 900 == y % 900 }
+
+spec fn is_free(angle: Angle?, taken: [Angle?]) -> Bool {
+  every i in 0..taken.size { not clash(angle, taken[i]) }
+}
+
+spec fn all_differ(angles: [Angle?]) -> Bool {
+  every i in 0..angles.size {
+    every j in 0..i { not clash(angles[i], angles[j]) }
+  }
+}
+
 fn clearance(angle: Angle, taken: [Angle?]) -> Int {
+  claim if result > 0 { is_free(angle, taken) }
+
   var least = far_enough
-  for other in taken {
+  for at, other in taken {
+    invariant if least > 0 {
+      every i in 0..at { not clash(angle, taken[i]) }
+    }
+
     if other is some(given) { least = min(least, distance(angle, given)) }
   }
 
@@ -32,8 +50,12 @@ fn clearance(angle: Angle, taken: [Angle?]) -> Int {
 
 // Returns the angle that's farthest from those taken, and a customary one if there's a tie.
 fn clearest(taken: [Angle?]) -> Angle? {
+  claim is_free(result, taken)
+
   var best: Angle? = none, best_clearance = 0
   for at in 0..customary.size + quarter_turn {
+    invariant best_clearance >= 0 and is_free(best, taken)
+
     angle: Angle = if at < customary.size { customary[at] } else { at - customary.size }
     room = clearance(angle, taken)
     if room > best_clearance { (best, best_clearance) = (angle, room) }
@@ -42,18 +64,44 @@ fn clearest(taken: [Angle?]) -> Angle? {
   best
 }
 
-// Returns an angle for each ink. One that asks for an angle gets it, and the rest choose in order.
-pub fn assign(wanted: [Angle?]) -> List<Angle> {
+fn refuse_clashes(wanted: [Angle?]) {
+  claim succeeds == all_differ(wanted)
+
   for ink in 0..wanted.size {
+    invariant every i in 0..ink {
+      every j in 0..i { not clash(wanted[i], wanted[j]) }
+    }
+
     for earlier in 0..ink {
+      invariant every j in 0..earlier { not clash(wanted[ink], wanted[j]) }
+
       if wanted[ink] is some(a) and wanted[earlier] is some(b) and distance(a, b) == 0 {
         fail Problem.same_angle(ink, earlier)
       }
     }
   }
+}
 
+// Returns an angle for each ink. One that asks for an angle gets it, and the rest choose in order.
+pub fn assign(wanted: [Angle?]) -> List<Angle> {
+  claim if succeeds { result.size == wanted.size }
+  claim if succeeds {
+    every i in 0..wanted.size { wanted[i] is none or wanted[i] == result[i] }
+  }
+
+  claim if succeeds {
+    every i in 0..result.size {
+      every j in 0..i { result[i] % 900 != result[j] % 900 }
+    }
+  }
+
+  refuse_clashes(wanted)
   var taken = copy wanted, angles = List<Angle>()
   for ink in 0..wanted.size {
+    invariant taken.size == wanted.size and angles.size == ink and all_differ(taken)
+    invariant every i in 0..ink { taken[i] == angles[i] }
+    invariant every i in 0..wanted.size { wanted[i] is none or taken[i] == wanted[i] }
+
     angle = wanted[ink] else clearest(taken) else fail Problem.no_angle_left(ink)
     taken[ink] = angle
     angles.push(angle)

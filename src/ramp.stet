@@ -16,7 +16,21 @@ type Weight = i32 where 0 <= it <= whole
 // This is done in integers, where raising either tone can never lower the result. It could in
 // floats, by the rounding of `from + (to - from) * weight`.
 inline fn blend(from: Tone, to: Tone, weight: Weight) -> Tone {
+  claim min(from, to) <= result <= max(from, to)
+
   Tone((i32(from) * (whole - weight) + i32(to) * weight + whole / 2) >> 15)
+}
+
+pub proof fn darker_stops_never_blend_lighter(
+  from: Tone,
+  to: Tone,
+  darker_from: Tone,
+  darker_to: Tone,
+  weight: Weight,
+) {
+  require from <= darker_from, to <= darker_to
+
+  claim blend(from, to, weight) <= blend(darker_from, darker_to, weight)
 }
 
 // Returns the tone if it's the same at every position.

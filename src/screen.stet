@@ -86,24 +86,49 @@ inline fn threshold(dot: Dot, phase: Phase) -> Threshold {
   (coverage_at(dot, phase) * F32(solid)).to_int_clamped(0, solid - 1)
 }
 
+spec fn has_bit(word: u32, k: Int) -> Bool { ((word >> k) & 1) == 1 }
+
+spec fn is_inked(words: [u32], x: Int) -> Bool { has_bit(words[x / lanes], x % lanes) }
+
+inline fn Screen.ink_word(self, dot: Dot, first: Size, y: u32, tones: [Tone]) -> u32 {
+  require first + lanes <= tones.size
+  claim every k in 0..lanes {
+    has_bit(result, k) == (threshold(dot, @phase_at(u32.wrap(first + k), y)) < tones[first + k])
+  }
+
+  var inked: u32 = 0
+  for k in 0..lanes {
+    phase = @phase_at(u32.wrap(first + k), y)
+    inked |= if threshold(dot, phase) < tones[first + k] { u32(1) << k } else { 0 }
+  }
+
+  inked
+}
+
 inline fn Screen.ink_words(self, dot: Dot, y: u32, tones: [Tone], edit words: [u32]) {
   require tones.size == words.size * lanes
-
-  for at in 0..words.size {
-    first = at * lanes
-    var inked: u32 = 0
-    for k in 0..lanes {
-      phase = @phase_at(u32.wrap(first) +% u32(k), y)
-      inked |= if threshold(dot, phase) < tones[first + k] { u32(1) << k } else { 0 }
-    }
-
-    words[at] = inked
+  claim every x in 0..tones.size {
+    is_inked(words, x) == (threshold(dot, @phase_at(u32.wrap(x), y)) < tones[x])
   }
+
+  for at in 0..words.size { words[at] = @ink_word(dot, at * lanes, y, tones) }
 }
 
 // Screens row y. Bit k of a word is set if its pixel k is inked.
 pub simd fn Screen.ink_row(self, y: u32, tones: [Tone], edit words: [u32]) {
   require tones.size == words.size * lanes
+  claim every x in 0..tones.size {
+    is_inked(words, x) == (threshold(@dot, @phase_at(u32.wrap(x), y)) < tones[x])
+  }
+
+  // No ink stays clear, and full strength is solid.
+  claim every x in 0..tones.size {
+    if tones[x] == 0 { not is_inked(words, x) }
+  }
+
+  claim every x in 0..tones.size {
+    if tones[x] == solid { is_inked(words, x) }
+  }
 
   // Each dot gets its own copy of the loop, with no test of the dot inside it.
   match @dot {
@@ -111,4 +136,20 @@ pub simd fn Screen.ink_row(self, y: u32, tones: [Tone], edit words: [u32]) {
     :diamond => @ink_words(:diamond, y, tones, edit words)
     :line => @ink_words(:line, y, tones, edit words)
   }
+}
+
+// Whatever the rest of the row holds, a pixel that's inked stays inked at any darker tone.
+pub fn darker_keeps_ink(screen: Screen, y: u32, light: [Tone], dark: [Tone]) -> ProofOnly<Bool> {
+  require light.size == dark.size, light.size % lanes == 0
+  claim result
+
+  var before = List.filled(light.size / lanes, u32(0))
+  var after = List.filled(dark.size / lanes, u32(0))
+  screen.ink_row(y, light, edit before)
+  screen.ink_row(y, dark, edit after)
+  proof_only(
+    every x in 0..light.size {
+      if is_inked(before, x) and light[x] <= dark[x] { is_inked(after, x) }
+    }
+  )
 }
