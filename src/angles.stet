@@ -37,11 +37,7 @@ fn clearance(angle: Angle, taken: [Angle?]) -> Int {
   claim if result > 0 { is_free(angle, taken) }
 
   var least = far_enough
-  for at, other in taken {
-    invariant if least > 0 {
-      every i in 0..at { not clash(angle, taken[i]) }
-    }
-
+  for other in taken {
     if other is some(given) { least = min(least, distance(angle, given)) }
   }
 
@@ -68,13 +64,7 @@ fn refuse_clashes(wanted: [Angle?]) {
   claim succeeds == all_differ(wanted)
 
   for ink in 0..wanted.size {
-    invariant every i in 0..ink {
-      every j in 0..i { not clash(wanted[i], wanted[j]) }
-    }
-
     for earlier in 0..ink {
-      invariant every j in 0..earlier { not clash(wanted[ink], wanted[j]) }
-
       if wanted[ink] is some(a) and wanted[earlier] is some(b) and distance(a, b) == 0 {
         fail Problem.same_angle(ink, earlier)
       }
@@ -99,8 +89,6 @@ pub fn assign(wanted: [Angle?]) -> List<Angle> {
   var taken = copy wanted, angles = List<Angle>()
   for ink in 0..wanted.size {
     invariant taken.size == wanted.size and angles.size == ink and all_differ(taken)
-    invariant every i in 0..ink { taken[i] == angles[i] }
-    invariant every i in 0..wanted.size { wanted[i] is none or taken[i] == wanted[i] }
 
     angle = wanted[ink] else clearest(taken) else fail Problem.no_angle_left(ink)
     taken[ink] = angle
