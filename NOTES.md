@@ -12,3 +12,22 @@
 5. No two of my inks share a screen angle.
 6. The dots cover about as much of the paper as the tone that I asked for.
 7. A mistake in my design is pointed out by its line, and I never get half of a sheet.
+
+## Other rules
+- Lengths are rounded to whole pixels, so a shape that's thinner than a pixel may vanish. A radius or
+  a gradient that rounds to nothing is refused.
+- A length is at most 4,194,304 pixels, beyond which the gradients' arithmetic would lose pixels. The
+  dpi is a whole number up to 50,000,000, about the most that a PNG can record.
+- A shape may reach off the sheet. Where a polygon encloses an area twice, that area is left out.
+- A gradient keeps its first color before its first stop, and its last color after its last.
+- Tones have 32,768 steps, with no allowance for dot gain.
+- The lpi is from 1 to half of the dpi, so below 90 dpi each ink has to give its own.
+- Angles are from -360 to 360, rounded to a tenth of a degree. Those that are quarter turns apart
+  count as the same, even for line screens, so there can be at most 900 inks.
+- Adding or reordering inks can change the angles of those that don't give one.
+- An ink's name has only lower-case letters, digits, - and _. It's declared above its first use.
+- An ink that no shape uses still gets a sheet, which is clear.
+- A design with a mistake writes nothing, and nor does one that a sheet would replace.
+- The folder is made if it's missing, and other files in it are left alone.
+- Sheets are replaced one at a time, so a run that's stopped can leave some old and some new.
+- The PNGs aren't compressed, and take a byte for each eight pixels.
