@@ -1,7 +1,9 @@
-// Reads back the kind of PNG that the program writes, and panics at anything else.
+// Reads back the kind of PNG that the program writes, and fails on anything else.
 import crc
 
 pub data Picture { width: Int, height: Int, pixels_per_meter: Int, lines: List<u8> }
+
+pub type Damaged = cut_short | bad_chunk | bad_block | bad_checksum | wrong_size
 
 pub fn Picture.is_black(self, x: Int, y: Int) -> Bool {
   byte = @lines[y * (1 + @width.ceil_div(8)) + 1 + x / 8]
@@ -26,32 +28,35 @@ fn adler32(bytes: [u8]) -> Int {
   high * 65_536 + low
 }
 
+fn number_at(bytes: [u8], at: Int) -> Int { bytes.be32(at) else fail Damaged.cut_short }
+
 fn unpack(stream: [u8]) -> List<u8> {
   var out = List<u8>(), at = 2, is_last = false
   while not is_last {
-    is_last = stream[at] == 1
-    size = stream.load_le16(at + 1)
-    if stream[at] > 1 or stream.load_le16(at + 3) != ~size { panic("a block is damaged") }
-    out.extend(stream[at + 5..at + 5 + size])
+    header = stream.slice(at, at + 5) else fail Damaged.cut_short
+    is_last = header[0] == 1
+    size = header.load_le16(1)
+    if header[0] > 1 or header.load_le16(3) != ~size { fail Damaged.bad_block }
+    out.extend(stream.slice(at + 5, at + 5 + size) else fail Damaged.cut_short)
     at += 5 + Int(size)
   }
 
-  if at + 4 != stream.size or stream.load_be32(at) != adler32(out) { panic("the rows are damaged") }
+  if at + 4 != stream.size or number_at(stream, at) != adler32(out) { fail Damaged.bad_checksum }
   out
 }
 
 pub fn decode(file: [u8]) -> Picture {
   var chunks = Map<List<u8>, List<u8>>(), at = 8
   while at < file.size {
-    end = at + 8 + file.load_be32(at)
-    if file.load_be32(end) != crc.crc32(0, file[at + 4..end]) { panic("a chunk is damaged") }
+    end = at + 8 + number_at(file, at)
+    if number_at(file, end) != crc.crc32(0, file[at + 4..end]) { fail Damaged.bad_checksum }
     chunks.get_or_insert(file[at + 4..at + 8], []).extend(file[at + 8..end])
     at = end + 4
   }
 
-  [header, resolution, stream, _] = chunks.values() else panic("a chunk is missing")
-  (width, height) = (Int(header.load_be32(0)), Int(header.load_be32(4)))
+  [header, resolution, stream, _] = chunks.values() else fail Damaged.bad_chunk
+  (width, height) = (number_at(header, 0), number_at(header, 4))
   lines = unpack(stream)
-  if lines.size != height * (1 + width.ceil_div(8)) { panic("there are too few rows, or too many") }
-  Picture { width, height, pixels_per_meter: resolution.load_be32(0), lines }
+  if lines.size != height * (1 + width.ceil_div(8)) { fail Damaged.wrong_size }
+  Picture { width, height, pixels_per_meter: number_at(resolution, 0), lines }
 }
