@@ -37,6 +37,16 @@ fn sheet_at(path: Str) -> Picture {
   picture.decode(read_file_bytes(path) else panic("there's no such sheet"))
 }
 
+// The percentage of these rows that's inked.
+fn percent_inked(sheet: Picture, top: Int, height: Int) -> F64 {
+  var inked = 0
+  for y in top..top + height {
+    for x in 0..sheet.width { inked += Int(sheet.is_black(x, y)) }
+  }
+
+  100.0 * F64(inked) / F64(sheet.width * height)
+}
+
 fn refusal(exit_code: Int, message: Str) -> CommandResult {
   CommandResult { exit_code, stderr: "halftone: {message}\n" }
 }
@@ -72,6 +82,60 @@ test "a sheet of several bands is the plain version's" with scenarios {
     for y in 0..260 {
       for x in 0..9 { expect sheet.is_black(x, y) == plain.is_inked(plate, x, y) }
     }
+  })
+}
+
+test "a flat square gets its tone on a screen that lines up with the pixels" with scenarios {
+  (dpi, settings, percent, printed) = each(
+    (360, "angle 0 dot line", 7, "45 lpi at 0 degrees, line dots"),
+    (300, "lpi 50 angle 90 dot line", 23, "50 lpi at 90 degrees, line dots"),
+    (360, "angle 0 dot diamond", 46, "45 lpi at 0 degrees, diamond dots"),
+    (300, "lpi 53 angle 45", 65, "53 lpi at 45 degrees, round dots"),
+  )
+
+  with_tool(() => {
+    write_file(
+      "square",
+      """
+        sheet 2 x 2 in at {dpi} dpi
+        ink red {settings}
+        rectangle 0,0 2,2
+          flat red {percent}%
+        """,
+    )
+    expect run_command("square out")
+      == CommandResult { stdout: "red.png: {2 * dpi} x {2 * dpi} pixels, {printed}\n" }
+    expect percent_inked(sheet_at("out/red.png"), 0, 2 * dpi).is_near(F64(percent), 1.5)
+  })
+}
+
+test "each strip of a fade in horizontal lines gets its own tone" with scenarios {
+  with_tool(() => {
+    write_file(
+      "fade",
+      """
+        sheet 2 x 12 in at 360 dpi
+        ink red angle 0 dot line
+        rectangle 0,0 2,12
+          linear 0,0 0,12
+          stop 0%
+          stop 100% red 100%
+        """,
+    )
+    expect run_command("fade out")
+      == CommandResult { stdout: "red.png: 720 x 4320 pixels, 45 lpi at 0 degrees, line dots\n" }
+    sheet = sheet_at("out/red.png")
+    for strip in 0..10 {
+      expect percent_inked(sheet, 432 * strip, 432).is_near(F64(5 + 10 * strip), 1.5)
+    }
+  })
+}
+
+test "two inks at one angle are refused" with scenarios {
+  with_tool(() => {
+    write_file("twins", "sheet 2 x 2 in at 360 dpi\nink red angle 22.5\nink blue angle 22.5\n")
+    expect run_command("twins out")
+      == refusal(1, "line 3: red already has this angle, or one that's quarter turns from it")
   })
 }
 
