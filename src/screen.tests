@@ -1,4 +1,5 @@
-import random
+import random { Rng }
+import ./geometry { max_pixels }
 import /test/plain
 
 type Row = u32 where it < 1 << 20
@@ -37,6 +38,155 @@ fn picture(screen: Screen, tone: Int, height: Int) -> List<Text> {
 
     row
   })
+}
+
+// A screen as its user thinks of it. The cell's width is in pixels.
+data Ruling { dot: Dot, cell: F64, degrees: F64 }
+
+fn Ruling.screen(self) -> Screen { Screen(@dot, 1.0 / @cell, @degrees) }
+
+// Its cells are at least five pixels wide. A screen that's picked evenly seldom lines up with the
+// pixels, so most of these repeat within three cells, or very nearly do.
+fn any_ruling(dot: Dot, edit rng: Rng) -> Ruling {
+  if rng.chance(0.2) {
+    return Ruling { dot, cell: 5.0 + 7.0 * rng.float(), degrees: 360.0 * rng.float() }
+  }
+
+  slope = [0.0, 0.0, 1.0, 1.0, 1.0 / 2.0, 1.0 / 3.0, 2.0, 3.0 / 4.0][rng.below(8)]
+  unit = (1.0 + slope * slope).sqrt() / F64(rng.between(1, 3))
+  cell = unit * ((5.0 / unit).ceil() + F64(rng.below(4)))
+  degrees = slope.atan().to_degrees() + 90.0 * F64(rng.below(4))
+  if rng.chance(0.6) { return Ruling { dot, cell, degrees } }
+  Ruling { dot, cell: cell + 0.02 * rng.float(), degrees: degrees + 0.3 * rng.float() }
+}
+
+// A pixel is inked at every tone above this, as `ink_row` claims.
+fn threshold_at(screen: Screen, x: Int, y: Int) -> Int {
+  threshold(screen.dot, screen.phase_at(u32(x), u32(y)))
+}
+
+// The thresholds of a square that's 50 cells wide, anywhere on the largest sheet, row by row.
+fn any_square(ruling: Ruling, edit rng: Rng) -> List<List<Int>> {
+  screen = ruling.screen()
+  size = (50.0 * ruling.cell).round().to_int() else panic("a cell has a width")
+  reach = if rng.chance(0.5) { 100 } else { max_pixels - size }
+  (left, top) = (rng.below(reach), rng.below(reach))
+  List.filled_by(size, y => List.filled_by(size, x => threshold_at(screen, left + x, top + y)))
+}
+
+// The most that the inked part of a square differs from the tone, at any tone.
+fn worst_tone_error(square: [List<Int>]) -> F64 {
+  var counts = List.filled(solid, 0), inked = 0, worst = 0.0
+  for row in square {
+    for level in row { counts[level] += 1 }
+  }
+
+  for level, count in counts {
+    inked += count
+    part = F64(inked) / F64(square.size * square.size)
+    worst = max(worst, (part - F64(level + 1) / F64(solid)).abs())
+  }
+
+  worst
+}
+
+// The most pixels of a square that are inked and touch no other ink, at any tone from `lightest`.
+fn most_loose_pixels(square: [List<Int>], lightest: Int) -> Int {
+  var changes = List.filled(solid, 0)
+  for y in 1..square.size - 1 {
+    for x in 1..square.size - 1 {
+      var joined = min(square[y][x - 1], square[y][x + 1])
+      for k in x - 1..=x + 1 {
+        joined = min(joined, min(square[y - 1][k], square[y + 1][k]))
+      }
+
+      if square[y][x] < joined {
+        changes[square[y][x]] += 1
+        changes[joined] -= 1
+      }
+    }
+  }
+
+  var loose = 0, most = 0
+  for level, change in changes {
+    loose += change
+    if level + 1 >= lightest { most = max(most, loose) }
+  }
+
+  most
+}
+
+// How far a pixel is from the nearest center of a dot, in pixels along the grid's two axes.
+fn Ruling.offset(self, x: Int, y: Int) -> (F64, F64) {
+  (cos, sin) = (@degrees.to_radians().cos(), @degrees.to_radians().sin())
+  u = (0.13 + F64(x) * cos - F64(y) * sin) / @cell
+  v = (0.31 + F64(x) * sin + F64(y) * cos) / @cell
+  ((u - u.round()).abs() * @cell, (v - v.round()).abs() * @cell)
+}
+
+// How far a place is outside an exact dot or line that covers `part` of a cell. It's negative
+// inside. A round dot is a whole circle only up to 39%.
+fn Ruling.outside(self, u: F64, v: F64, part: F64) -> F64 {
+  match @dot {
+    :round => u.hypot(v) - @cell * (part / pi).sqrt()
+    :diamond => (u + v) / F64(2.0).sqrt() - @cell * part.sqrt() / 2.0
+    :line => v - @cell * part / 2.0
+  }
+}
+
+test "a flat square 50 cells wide gets every tone, to 1.5 points" (dot: Dot, seed: u64) {
+  var rng = random.new(seed)
+  ruling = any_ruling(dot, edit rng)
+  expect worst_tone_error(any_square(ruling, edit rng)) <= 0.015
+}
+
+test "dots and lines have their shape, spacing and angle, to within a pixel" (dot: Dot, seed: u64) {
+  var rng = random.new(seed)
+  ruling = any_ruling(dot, edit rng)
+  screen = ruling.screen()
+  tone = rng.below(solid * (if dot is :round { 39 } else { 50 }) / 100)
+  (part, half) = (F64(tone) / F64(solid), ruling.cell / 2.0)
+  for _ in 0..2000 {
+    (x, y) = (rng.below(10_000), rng.below(10_000))
+    (u, v) = ruling.offset(x, y)
+    from_dot = ruling.outside(u, v, part)
+    if from_dot.abs() > 0.75 {
+      expect (threshold_at(screen, x, y) < tone) == (from_dot < 0.0)
+    }
+
+    // At the opposite tone, the holes have that shape.
+    from_hole = ruling.outside(half - u, half - v, part)
+    if from_hole.abs() > 0.75 {
+      expect (threshold_at(screen, x, y) < solid - tone) == (from_hole > 0.0)
+    }
+  }
+}
+
+test "fewer than one cell in 100 has a loose pixel, once a dot is four pixels" (
+  dot: Dot,
+  seed: u64,
+) {
+  var rng = random.new(seed)
+  ruling = any_ruling(dot, edit rng)
+  lightest = (F64(4 * solid) / (ruling.cell * ruling.cell)).to_int_clamped(0, solid)
+  expect most_loose_pixels(any_square(ruling, edit rng), lightest) < 25
+}
+
+test "a line or a gap that's a pixel wide is unbroken" (seed: u64) {
+  var rng = random.new(seed)
+  ruling = any_ruling(:line, edit rng)
+  screen = ruling.screen()
+  one_pixel = (F64(solid) / ruling.cell).to_int_clamped(0, solid) + 1
+
+  // The pixels that are this near to a straight line make a chain along it.
+  radians = ruling.degrees.to_radians()
+  reach = max(radians.cos().abs(), radians.sin().abs()) / 2.0 - 0.0001
+  for _ in 0..2000 {
+    (x, y) = (rng.below(10_000), rng.below(10_000))
+    (_, v) = ruling.offset(x, y)
+    if v < reach { expect threshold_at(screen, x, y) < one_pixel }
+    if v > ruling.cell / 2.0 - reach { expect threshold_at(screen, x, y) >= solid - one_pixel }
+  }
 }
 
 test "a row is screened as the plain version does it" (
