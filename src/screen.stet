@@ -1,7 +1,11 @@
 // A halftone screen: a rotated grid of square cells, each with one dot that grows with the tone.
 //
-// A screen gives each pixel a threshold that depends only on where the pixel lies in its cell. The
-// pixel is inked if the tone is above that threshold.
+// A screen gives each pixel a threshold that depends only on where the pixel is. The pixel is inked
+// if the tone is above that threshold.
+//
+// A cell has only a few pixels, so it can't cover just the part that's asked for. Where the grid
+// lines up with the pixels, every cell would miss in the same way. So each cell is dithered as a
+// whole, which keeps its dot in one piece and makes the misses cancel.
 import math { pi }
 import ./tone { Tone, solid }
 
@@ -11,9 +15,11 @@ pub const lanes = 32
 // Round and diamond dots meet in a checkerboard at 50%, and turn into holes above that.
 pub type Dot = round | diamond | line
 
-// A place in a cell, along the grid's two axes, with the dot's center at 0. A cell is 2^32 wide, so
-// a sum that wraps has moved into the next cell, and no error builds up along a row.
-pub data Phase { u: u32, v: u32 }
+// A place along the grid's two axes, in fixed point, so that no error builds up along a row. The
+// high 32 bits count cells, and the low 32 are the place in a cell, with the dot's center at 0.
+pub data Phase { u: Int, v: Int }
+
+const cell = 1 << 32
 
 pub data Screen {
   dot: Dot,
@@ -24,8 +30,8 @@ pub data Screen {
 // Every threshold is below `solid`, so full strength inks each pixel, and none is below 0.
 type Threshold = Int where 0 <= it < solid
 
-fn to_phase(cells: F64) -> u32 {
-  u32.wrap((cells * 4294967296.0).round().to_int() else panic("a cell is at least a pixel wide"))
+fn to_phase(cells: F64) -> Int {
+  (cells * F64(cell)).round().to_int() else panic("a cell is at least a pixel wide")
 }
 
 // The angle is counterclockwise from the horizontal.
@@ -35,8 +41,7 @@ pub fn Screen.new(dot: Dot, cells_per_pixel: F64, degrees: F64) -> Screen {
   radians = degrees.to_radians()
   Screen {
     dot,
-    // A dot that was centered on the pixel grid would grow by eight mirrored pixels at once at 0
-    // or 45 degrees, and a fade would show bands. An uneven part of a pixel breaks those ties.
+    // An uneven part of a pixel, so that at 0 or 45 degrees no pixel is just between two cells.
     origin: Phase { u: to_phase(0.13 * cells_per_pixel), v: to_phase(0.31 * cells_per_pixel) },
     step: Phase {
       u: to_phase(radians.cos() * cells_per_pixel),
@@ -47,13 +52,22 @@ pub fn Screen.new(dot: Dot, cells_per_pixel: F64, degrees: F64) -> Screen {
 
 inline fn Screen.phase_at(self, x: u32, y: u32) -> Phase {
   Phase {
-    u: @origin.u +% x *% @step.u -% y *% @step.v,
-    v: @origin.v +% x *% @step.v +% y *% @step.u,
+    u: @origin.u +% Int(x) *% @step.u -% Int(y) *% @step.v,
+    v: @origin.v +% Int(x) *% @step.v +% Int(y) *% @step.u,
   }
 }
 
+// Returns bits that look random, and are the same all over the cell whose corner is at or before
+// this place. A regular pattern would be cheaper, but some screen would line up with that too.
+inline fn dither(u: Int, v: Int) -> u32 {
+  var bits = u32.wrap(u >> 32) *% 0x9e37_79b1 +% u32.wrap(v >> 32)
+  bits = (bits ^ (bits >> 16)) *% 0x21f0_aaad
+  bits = (bits ^ (bits >> 15)) *% 0x735a_2d97
+  bits ^ (bits >> 15)
+}
+
 // Returns 0 at the center of a cell, and 1 at its edge.
-inline fn from_center(phase: u32) -> F32 { F32(i32.wrap(phase)).abs() * (1.0 / 2147483648.0) }
+inline fn from_center(place: i32) -> F32 { F32(place).abs() * (1.0 / 2147483648.0) }
 
 // The part of a square from -1 to 1 that a centered circle covers. The second term takes off what
 // lies outside the square, and is fitted to within 0.001 of the exact one, which needs an atan.
@@ -62,12 +76,19 @@ inline fn circle_in_square(radius_squared: F32) -> F32 {
   F32(pi / 4.0) * radius_squared - excess * excess.sqrt() * (0.65 - 0.0792 * excess)
 }
 
-// The part of a cell that's inked by the time that its dot reaches this place. With that as the
-// threshold, a tone of 30% inks 30% of the paper.
-inline fn coverage_at(dot: Dot, phase: Phase) -> F32 {
-  u = from_center(phase.u)
-  v = from_center(phase.v)
-  if dot is :line { return v }
+// The part of a cell that's inked by the time that its dot reaches this pixel.
+//
+// Each dot is moved by up to half a pixel each way. So a pixel is judged at any of its points with
+// the same chance, and on average it's inked as much as the exact dot covers it.
+inline fn Screen.dot_coverage(self, dot: Dot, phase: Phase) -> F32 {
+  if dot is :line { return from_center(i32.wrap(phase.v)) }
+
+  // The move is in 65,536ths of a pixel.
+  bits = dither(phase.u +% cell / 2, phase.v +% cell / 2)
+  (right, down) = (i32(i16.wrap(bits)), i32.wrap(bits) >> 16)
+  (step_u, step_v) = (i32.wrap(@step.u / 65_536), i32.wrap(@step.v / 65_536))
+  u = from_center(i32.wrap(phase.u) +% right *% step_u -% down *% step_v)
+  v = from_center(i32.wrap(phase.v) +% right *% step_v +% down *% step_u)
 
   // The dot fills the diamond u + v <= 1, and then the hole at the cell's corner shrinks likewise.
   is_in_dot = u + v <= 1.0
@@ -82,8 +103,9 @@ inline fn coverage_at(dot: Dot, phase: Phase) -> F32 {
   if is_in_dot { 0.5 * filled } else { 1.0 - 0.5 * filled }
 }
 
-inline fn threshold(dot: Dot, phase: Phase) -> Threshold {
-  (coverage_at(dot, phase) * F32(solid)).to_int_clamped(0, solid - 1)
+// With the coverage as the threshold, a tone of 30% inks 30% of the paper.
+inline fn Screen.threshold(self, dot: Dot, phase: Phase) -> Threshold {
+  (@dot_coverage(dot, phase) * F32(solid)).to_int_clamped(0, solid - 1)
 }
 
 spec fn has_bit(word: u32, k: Int) -> Bool { ((word >> k) & 1) == 1 }
@@ -93,13 +115,13 @@ spec fn is_inked(words: [u32], x: Int) -> Bool { has_bit(words[x / lanes], x % l
 inline fn Screen.ink_word(self, dot: Dot, first: Size, y: u32, tones: [Tone]) -> u32 {
   require first + lanes <= tones.size
   claim every k in 0..lanes {
-    has_bit(result, k) == (threshold(dot, @phase_at(u32.wrap(first + k), y)) < tones[first + k])
+    has_bit(result, k) == (@threshold(dot, @phase_at(u32.wrap(first + k), y)) < tones[first + k])
   }
 
   var inked: u32 = 0
   for k in 0..lanes {
     phase = @phase_at(u32.wrap(first + k), y)
-    inked |= if threshold(dot, phase) < tones[first + k] { u32(1) << k } else { 0 }
+    inked |= if @threshold(dot, phase) < tones[first + k] { u32(1) << k } else { 0 }
   }
 
   inked
@@ -108,7 +130,7 @@ inline fn Screen.ink_word(self, dot: Dot, first: Size, y: u32, tones: [Tone]) ->
 inline fn Screen.ink_words(self, dot: Dot, y: u32, tones: [Tone], edit words: [u32]) {
   require tones.size == words.size * lanes
   claim every x in 0..tones.size {
-    is_inked(words, x) == (threshold(dot, @phase_at(u32.wrap(x), y)) < tones[x])
+    is_inked(words, x) == (@threshold(dot, @phase_at(u32.wrap(x), y)) < tones[x])
   }
 
   for at in 0..words.size { words[at] = @ink_word(dot, at * lanes, y, tones) }
@@ -118,7 +140,7 @@ inline fn Screen.ink_words(self, dot: Dot, y: u32, tones: [Tone], edit words: [u
 pub simd fn Screen.ink_row(self, y: u32, tones: [Tone], edit words: [u32]) {
   require tones.size == words.size * lanes
   claim every x in 0..tones.size {
-    is_inked(words, x) == (threshold(@dot, @phase_at(u32.wrap(x), y)) < tones[x])
+    is_inked(words, x) == (@threshold(@dot, @phase_at(u32.wrap(x), y)) < tones[x])
   }
 
   // No ink stays clear, and full strength is solid.

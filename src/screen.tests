@@ -62,7 +62,7 @@ fn any_ruling(dot: Dot, edit rng: Rng) -> Ruling {
 
 // A pixel is inked at every tone above this, as `ink_row` claims.
 fn threshold_at(screen: Screen, x: Int, y: Int) -> Int {
-  threshold(screen.dot, screen.phase_at(u32(x), u32(y)))
+  screen.threshold(screen.dot, screen.phase_at(u32(x), u32(y)))
 }
 
 // The thresholds of a square that's 50 cells wide, anywhere on the largest sheet, row by row.
@@ -236,7 +236,7 @@ test "a screen that lines up with the pixels still has a step for nearly each pi
   var thresholds = Set<Int>()
   for y in 0..12 {
     for x in 0..12 {
-      thresholds.add(threshold(:round, screen.phase_at(u32(x), u32(y))))
+      thresholds.add(screen.threshold(:round, screen.phase_at(u32(x), u32(y))))
     }
   }
 
@@ -245,17 +245,17 @@ test "a screen that lines up with the pixels still has a step for nearly each pi
 
 test "round dots are round, and a cell apart" {
   expect picture(Screen(:round, 1.0 / 8.0, 0.0), solid / 3, 11) == [
+    "###...#####..###",
     "###...#####...##",
-    "###...#####...##",
-    "##.....###.....#",
+    "##......#.......",
     "................",
     "................",
-    "................",
-    "##....####....##",
+    "...............#",
+    "##.....###....##",
     "###...#####...##",
     "###...#####...##",
     "###...#####...##",
-    "##.....###.....#",
+    "##.....###......",
   ]
 }
 

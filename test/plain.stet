@@ -7,6 +7,8 @@ import /src/ramp { Ramp }
 import /src/screen { Screen }
 import /src/shape { Shape }
 
+const cell = 1 << 32
+
 fn from_center(phase: Int) -> F32 { F32(i32.wrap(phase)).abs() / 2147483648.0 }
 
 fn circle_in_square(radius_squared: F32) -> F32 {
@@ -16,12 +18,27 @@ fn circle_in_square(radius_squared: F32) -> F32 {
   circle - excess * excess.sqrt() * (0.65 - 0.0792 * excess)
 }
 
+fn dither(column: Int, row: Int) -> u32 {
+  var bits = u32.wrap(column * 0x9e37_79b1 + row)
+  bits ^= bits >> 16
+  bits = bits *% 0x21f0_aaad
+  bits ^= bits >> 15
+  bits = bits *% 0x735a_2d97
+  bits ^ (bits >> 15)
+}
+
+fn nearest_cell(phase: Int) -> Int { (phase + cell / 2).floor_div(cell) }
+
 fn coverage_at(screen: Screen, x: Int, y: Int) -> F32 {
-  u = from_center(Int(screen.origin.u) + x * Int(screen.step.u) - y * Int(screen.step.v))
-  v = from_center(Int(screen.origin.v) + x * Int(screen.step.v) + y * Int(screen.step.u))
+  exact_u = screen.origin.u + x * screen.step.u - y * screen.step.v
+  exact_v = screen.origin.v + x * screen.step.v + y * screen.step.u
+  bits = dither(nearest_cell(exact_u), nearest_cell(exact_v))
+  (right, down) = (Int(i16.wrap(bits)), Int(i16.wrap(bits >> 16)))
+  u = from_center(exact_u + right * (screen.step.u / 65_536) - down * (screen.step.v / 65_536))
+  v = from_center(exact_v + right * (screen.step.v / 65_536) + down * (screen.step.u / 65_536))
   along = if u + v <= 1.0 { u + v } else { 2.0 - (u + v) }
   filled = match screen.dot {
-    :line => return v
+    :line => return from_center(exact_v)
     :diamond => along * along
     :round => circle_in_square(along * along + (u - v) * (u - v))
   }
