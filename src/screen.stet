@@ -81,8 +81,6 @@ inline fn circle_in_square(radius_squared: F32) -> F32 {
 // Each dot is moved by up to half a pixel each way. So a pixel is judged at any of its points with
 // the same chance, and on average it's inked as much as the exact dot covers it.
 inline fn Screen.dot_coverage(self, dot: Dot, phase: Phase) -> F32 {
-  if dot is :line { return from_center(i32.wrap(phase.v)) }
-
   // The move is in 65,536ths of a pixel.
   bits = dither(phase.u +% cell / 2, phase.v +% cell / 2)
   (right, down) = (i32(i16.wrap(bits)), i32.wrap(bits) >> 16)
@@ -103,9 +101,35 @@ inline fn Screen.dot_coverage(self, dot: Dot, phase: Phase) -> F32 {
   if is_in_dot { 0.5 * filled } else { 1.0 - 0.5 * filled }
 }
 
+// The part of a cell that's inked by the time that its line reaches this pixel.
+//
+// Moving a thin line as a dot is moved would break it. So each cell's piece of the line stays where
+// it is, and its thickness is rounded up or down to whole pixels, by chances that make the average
+// exact. Above about 50% it's the gap that's rounded, which keeps a thin gap open.
+inline fn Screen.line_coverage(self, phase: Phase) -> F32 {
+  // A thickness is measured along a column, or along a row if the line is steep. This is all in
+  // F64, where it's exact, since a pixel that's miscounted would be so all along a straight line.
+  pixel = max(F64(@step.u).abs(), F64(@step.v).abs())
+  thickest_line = (F64(cell / 2) / pixel).round() * pixel
+
+  // The line reaches this pixel at this thickness. The half keeps two pixels from tying.
+  reach = (2.0 * F64(i32.wrap(phase.v)) + 0.5).abs()
+  is_in_line = reach < thickest_line
+  thickness = if is_in_line { reach } else { F64(cell) - reach }
+  thickest = if is_in_line { thickest_line } else { F64(cell) - thickest_line }
+
+  // A cell needn't be a whole number of pixels, so the gap's last step may be a short one.
+  rounded_down = (thickness * (1.0 / pixel)).floor() * pixel
+  last_step = min(pixel, thickest - rounded_down)
+  bits = dither(phase.u +% cell / 2, if is_in_line { phase.v +% cell / 2 } else { phase.v })
+  filled = F32(rounded_down + F64(i32(bits >> 16)) / 65_536.0 * last_step) / F32(cell)
+  if is_in_line { filled } else { 1.0 - filled }
+}
+
 // With the coverage as the threshold, a tone of 30% inks 30% of the paper.
 inline fn Screen.threshold(self, dot: Dot, phase: Phase) -> Threshold {
-  (@dot_coverage(dot, phase) * F32(solid)).to_int_clamped(0, solid - 1)
+  coverage = if dot is :line { @line_coverage(phase) } else { @dot_coverage(dot, phase) }
+  (coverage * F32(solid)).to_int_clamped(0, solid - 1)
 }
 
 spec fn has_bit(word: u32, k: Int) -> Bool { ((word >> k) & 1) == 1 }

@@ -29,21 +29,46 @@ fn dither(column: Int, row: Int) -> u32 {
 
 fn nearest_cell(phase: Int) -> Int { (phase + cell / 2).floor_div(cell) }
 
-fn coverage_at(screen: Screen, x: Int, y: Int) -> F32 {
-  exact_u = screen.origin.u + x * screen.step.u - y * screen.step.v
-  exact_v = screen.origin.v + x * screen.step.v + y * screen.step.u
+fn dot_coverage(screen: Screen, exact_u: Int, exact_v: Int) -> F32 {
   bits = dither(nearest_cell(exact_u), nearest_cell(exact_v))
   (right, down) = (Int(i16.wrap(bits)), Int(i16.wrap(bits >> 16)))
   u = from_center(exact_u + right * (screen.step.u / 65_536) - down * (screen.step.v / 65_536))
   v = from_center(exact_v + right * (screen.step.v / 65_536) + down * (screen.step.u / 65_536))
   along = if u + v <= 1.0 { u + v } else { 2.0 - (u + v) }
-  filled = match screen.dot {
-    :line => return from_center(exact_v)
-    :diamond => along * along
-    :round => circle_in_square(along * along + (u - v) * (u - v))
+  filled = if screen.dot is :diamond {
+    along * along
+  } else {
+    circle_in_square(along * along + (u - v) * (u - v))
   }
 
   if u + v <= 1.0 { filled / 2.0 } else { 1.0 - filled / 2.0 }
+}
+
+// Returns the part of a cell at some place from `low` to `high`, which the bits choose.
+fn between(low: Int, high: Int, bits: u32) -> F32 {
+  F32(F64(low) + F64(bits >> 16) / 65_536.0 * F64(high - low)) / 4294967296.0
+}
+
+fn line_coverage(screen: Screen, u: Int, v: Int) -> F32 {
+  pixel = max(screen.step.u.abs(), screen.step.v.abs())
+  line_pixels = (cell / pixel + 1) / 2
+  offset = v - nearest_cell(v) * cell
+  thickness = if offset >= 0 { 2 * offset } else { -2 * offset - 1 }
+  from_line = thickness / pixel
+  if from_line < line_pixels {
+    bits = dither(nearest_cell(u), nearest_cell(v))
+    return between(from_line * pixel, (from_line + 1) * pixel, bits)
+  }
+
+  from_gap = (cell - 1 - thickness) / pixel
+  bits = dither(nearest_cell(u), v.floor_div(cell))
+  1.0 - between(from_gap * pixel, min((from_gap + 1) * pixel, cell - line_pixels * pixel), bits)
+}
+
+fn coverage_at(screen: Screen, x: Int, y: Int) -> F32 {
+  u = screen.origin.u + x * screen.step.u - y * screen.step.v
+  v = screen.origin.v + x * screen.step.v + y * screen.step.u
+  if screen.dot is :line { line_coverage(screen, u, v) } else { dot_coverage(screen, u, v) }
 }
 
 pub fn is_inked_at_tone(screen: Screen, x: Int, y: Int, tone: Int) -> Bool {
