@@ -142,6 +142,14 @@ inline fn Screen.ink_word(self, dot: Dot, first: Size, y: u32, tones: [Tone]) ->
     has_bit(result, k) == (@threshold(dot, @phase_at(u32.wrap(first + k), y)) < tones[first + k])
   }
 
+  // Much of a sheet is usually clear, and there the thresholds don't matter.
+  var has_tone: u32 = 0
+  for k in 0..lanes {
+    has_tone |= if tones[first + k] > 0 { u32(1) << k } else { 0 }
+  }
+
+  if has_tone == 0 { return 0 }
+
   var inked: u32 = 0
   for k in 0..lanes {
     phase = @phase_at(u32.wrap(first + k), y)
