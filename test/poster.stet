@@ -23,12 +23,12 @@ fn count_differences(sheet: Picture, plate: Plate) -> Int {
     .sum()
 }
 
-fn main() {
+fn check_poster(text: Str) {
   program = Env.get("PROGRAM") else panic("PROGRAM isn't set")
-  io.save("sunset.txt", sample)
+  io.save("sunset.txt", text)
   _ = exec.output("{program} sunset.txt sheets", timeout: 10s)  // It has to be ready in seconds.
 
-  poster = design.parse(sample.utf8_lossy())
+  poster = design.parse(text)
   if poster.inks.size != 4 { panic("the poster should have four inks") }
   for ink in poster.inks {
     sheet = picture.decode(io.read("sheets/{ink.name}.png"))
@@ -37,4 +37,18 @@ fn main() {
     Console.print("{ink.name}: {differences} pixels differ")
     if differences > 0 { panic("a sheet isn't the plain version's") }
   }
+}
+
+fn main() {
+  text = sample.utf8_lossy()
+  check_poster(text)
+
+  // The sample's dots are all round, and each of the others has a loop of its own.
+  check_poster(
+    text
+      .replace("ink navy", "ink navy dot line")
+      .replace("ink pink", "ink pink lpi 100 angle 90 dot line")
+      .replace("ink teal", "ink teal lpi 1 dot line")
+      .replace("ink yellow", "ink yellow angle 45 dot diamond")
+  )
 }
