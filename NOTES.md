@@ -1,17 +1,16 @@
 # Notes
 
-## Open questions
-- Some printers burn every ink at one angle. SPEC.md says that each ink has its own, so a design
-  that gives two inks the same angle is refused. Should that be allowed on request?
-
 ## Rules that must always hold
 1. Where I ask for none of an ink, its sheet is completely clear.
 2. Where I ask for an ink at full strength, its sheet is solid.
 3. If I keep the screen settings and ask for a darker tone, no pixel loses its ink.
 4. Each sheet is exactly the one that a plain version draws, pixel by pixel.
 5. No two of my inks share a screen angle.
-6. The dots cover about as much of the paper as the tone that I asked for.
-7. A mistake in my design is pointed out by its line, and I never get half of a sheet.
+6. A flat square that's 50 cells wide gets the tone that I asked for, to 1.5 percentage points. That
+   holds for every dot, angle and tone, anywhere on the sheet, if a cell is at least five pixels.
+7. Dots stay compact and lines stay lines, at the lpi and angle that are printed, with no spray of
+   loose pixels between them.
+8. A mistake in my design is pointed out by its line, and I never get half of a sheet.
 
 ## Other rules
 - Lengths are rounded to whole pixels, so a shape that's thinner than a pixel may vanish. A radius or
@@ -21,6 +20,7 @@
 - A shape may reach off the sheet. Where a polygon encloses an area twice, that area is left out.
 - A gradient keeps its first color before its first stop, and its last color after its last.
 - Tones have 32,768 steps, with no allowance for dot gain.
+- A design always gives the same sheets, though the dots of a flat area differ at their edges.
 - The lpi is from 1 to half of the dpi, so below 90 dpi each ink has to give its own.
 - Angles are from -360 to 360, rounded to a tenth of a degree. Those that are quarter turns apart
   count as the same, even for line screens, so there can be at most 900 inks.

@@ -7,7 +7,7 @@ ready to burn onto screens.
     tmp/halftone samples/sunset.txt tmp/sheets
 
 That writes navy.png, pink.png, teal.png and yellow.png. Each is a one-bit PNG that records its
-resolution, and is black where the ink goes. The sample's four sheets of 20 million pixels take under
+resolution, and is black where the ink goes. The sample's four sheets of 20 million pixels take about
 a tenth of a second on four cores.
 
 The exit code is 1 for a mistake in the design, 2 for a wrong command line or a design that can't be
@@ -45,6 +45,16 @@ An ink that a color doesn't name is at 0%. Shapes are drawn in order, and one th
 replaces every ink under it. Inks with no angle get 22.5, 52.5, 82.5 and 7.5 degrees, or others that
 keep clear of the angles that you chose.
 
+## How true the tones are
+
+A cell is dpi divided by lpi pixels wide. **If it's at least five pixels,** any flat square that's 50
+cells wide gets the tone that you asked for, to within 1.5 percentage points. Finer screens are
+accepted, but that isn't promised for them, and they look grainy.
+
+To get there, each dot is moved by up to half a pixel each way, and a line's thickness is rounded up
+or down to whole pixels, a cell's length at a time. So a line or a gap that's thinner than a pixel
+comes out as dashes, and where a dot would be about a pixel or less, some cells have none.
+
 ## What's proved
 
 - The SIMD code that turns a row of tones into dots leaves a pixel clear at 0%, inks it at 100%, and
@@ -59,7 +69,11 @@ keep clear of the angles that you chose.
   generated artwork, and on every pixel of the sample as the built program writes it.
 - Finding each pixel's tone from the shapes and stops. So for a whole design, the rules about clear,
   solid and darker areas are tested, on generated artwork.
-- The dots cover the tone that was asked for, to half a percent, on screens with 11-pixel cells.
+- The 1.5 points above, at every tone, on generated screens that mostly line up with the pixels. It
+  rests on the errors of a square's 2,500 cells canceling, as random ones would.
+- On those screens, dots and lines are within a pixel of their exact shape (for round dots, that's
+  tested below 39% and above 61%), and a line or a gap that's a pixel wide is unbroken. Once a dot is
+  four pixels, fewer than one cell in 100 has a loose pixel of ink.
 - Reading a design, which angles are chosen, and the PNG format.
 - A kill, a power cut or a failing disk never leaves part of a sheet in place of a whole one.
 
