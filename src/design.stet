@@ -2,7 +2,7 @@
 import ./angles { Angle }
 import ./figure { Figure }
 import ./geometry { Extent }
-import ./plate { Layer, Plate }
+import ./plate { Fill, Layer, Plate }
 import ./png { Dpi, max_dpi }
 import ./screen { Dot, Screen }
 import ./values { Complaint, Ruler, complaint }
@@ -11,7 +11,7 @@ pub data Sheet { width: Extent, height: Extent, dpi: Dpi }
 
 pub data Ink { name: Text, lpi: F64, angle: Angle, plate: Plate }
 
-pub data Design { sheet: Sheet, inks: List<Ink> }
+pub data Design { sheet: Sheet, layers: List<Layer>, inks: List<Ink> }
 
 pub data Mistake { line: Int, message: Text }
 
@@ -112,13 +112,13 @@ fn Reader.settle_angles(self) -> List<Angle> {
   }
 }
 
-fn Reader.layers(self, ink: Str) -> List<Layer> {
-  @figures.map(figure => figure.layer(ink) catch e {
+fn Reader.fills(self, ink: Str) -> List<Fill> {
+  @figures.map(figure => figure.fill(ink) catch e {
     fail Mistake { line: figure.line, message: e.message }
   })
 }
 
-fn Reader.separate(self) -> Design {
+fn Reader.separate(take self) -> Design {
   var inks = List<Ink>()
   for at, angle in @settle_angles() {
     request = @inks[at]
@@ -127,11 +127,13 @@ fn Reader.separate(self) -> Design {
       name: request.name,
       lpi: request.lpi,
       angle,
-      plate: Plate { screen, layers: @layers(request.name) },
+      plate: Plate { screen, fills: @fills(request.name) },
     })
   }
 
-  Design { sheet: @sheet, inks }
+  var layers = List<Layer>()
+  for figure in take @figures { layers.push(figure.into_layer()) }
+  Design { sheet: @sheet, layers, inks }
 }
 
 pub fn parse(text: Str) -> Design {

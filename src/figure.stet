@@ -99,9 +99,9 @@ pub fn Figure.add_line(edit self, words: [Str], ruler: Ruler, inks: [Text]) {
   }
 }
 
-// Returns the figure as one ink's plate has it.
-pub fn Figure.layer(self, ink: Str) -> Layer {
-  fill: Fill = match @coloring {
+// Returns the figure's coloring as one ink's plate has it.
+pub fn Figure.fill(self, ink: Str) -> Fill {
+  match @coloring {
     :missing => fail complaint("this shape needs a flat, linear or radial line after it")
     :flat(color) => :flat(color.tone_of(ink))
     :graded(gradient, colors) => {
@@ -115,6 +115,6 @@ pub fn Figure.layer(self, ink: Str) -> Layer {
       :graded(gradient, Ramp { stops })
     }
   }
-
-  Layer { shape: @shape, fill, overprints: @overprints }
 }
+
+pub fn Figure.into_layer(take self) -> Layer { Layer { shape: @shape, overprints: @overprints } }

@@ -20,12 +20,17 @@ const band_rows = 256
 
 fn sheet_path(folder: Path, ink: Ink) -> Path { "{folder}/{ink.name}.png" }
 
-fn save_sheet(path: Path, sheet: Sheet, ink: Ink) {
+fn save_sheet(path: Path, artwork: Design, ink: Ink) {
+  sheet = artwork.sheet
   io.save_with(path, add => {
     var encoder = png.Encoder(sheet.width, sheet.height, sheet.dpi)
     add(encoder.start())
     for top in 0..sheet.height by band_rows {
-      add(encoder.rows(ink.plate.draw(sheet.width, top, min(band_rows, sheet.height - top))))
+      add(
+        encoder.rows(
+          ink.plate.draw(artwork.layers, sheet.width, top, min(band_rows, sheet.height - top))
+        )
+      )
     }
 
     add(encoder.finish())
@@ -49,7 +54,7 @@ fn save_sheets(artwork: Design, source: Path, folder: Path) {
   }
 
   io.make_folders(folder)
-  for ink in artwork.inks { save_sheet(sheet_path(folder, ink), artwork.sheet, ink) }
+  for ink in artwork.inks { save_sheet(sheet_path(folder, ink), artwork, ink) }
 }
 
 fn main() -> u8 {

@@ -76,11 +76,13 @@ test "a shape that overprints leaves the other inks" with scenarios {
 test "a sheet of several bands is the plain version's" with scenarios {
   with_tool(() => {
     expect run_command("ribbon out").exit_code == 0
-    plate = design.parse(ribbon).inks[0].plate
+    artwork = design.parse(ribbon)
     sheet = sheet_at("out/red.png")
     expect (sheet.width, sheet.height) == (9, 260)
     for y in 0..260 {
-      for x in 0..9 { expect sheet.is_black(x, y) == plain.is_inked(plate, x, y) }
+      for x in 0..9 {
+        expect sheet.is_black(x, y) == plain.is_inked(artwork.layers, artwork.inks[0].plate, x, y)
+      }
     }
   })
 }

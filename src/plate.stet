@@ -9,10 +9,11 @@ import ./tone { Tone }
 pub type Fill = flat(Tone) | graded(Gradient, Ramp)
 
 // A layer replaces the tones that are under it. One that overprints only replaces lighter ones.
-pub data Layer { shape: Shape, fill: Fill, overprints: Bool = false }
+// All inks have the same layers, which are painted in order on a sheet that starts with no ink.
+pub data Layer { shape: Shape, overprints: Bool = false }
 
-// The layers are painted in order, on a sheet that starts with no ink.
-pub data Plate { screen: Screen, layers: List<Layer> }
+// It has a fill for each layer.
+pub data Plate { screen: Screen, fills: List<Fill> }
 
 // A gradient is shaded in runs that are short enough to touch few of its stops.
 const run_size = 256
@@ -47,40 +48,43 @@ simd fn keep_darker(edit tones: [Tone], others: [Tone]) {
 // Space that each row of a strip uses in turn.
 type Scratch { edges: List<Int>, overprint: List<Tone> }
 
-fn Layer.paint(self, y: Pixel, edit tones: [Tone], edit scratch: Scratch) {
+fn Layer.paint(self, fill: Fill, y: Pixel, edit tones: [Tone], edit scratch: Scratch) {
   @shape.find_edges(y, edit scratch.edges)
   for span in scratch.edges.chunks(2) {
     (left, right) = (max(span[0], 0), min(span[1], tones.size))
     if left >= right { continue }
     if @overprints {
-      @fill.paint(left, y, edit scratch.overprint[left..right])
+      fill.paint(left, y, edit scratch.overprint[left..right])
       keep_darker(edit tones[left..right], scratch.overprint[left..right])
     } else {
-      @fill.paint(left, y, edit tones[left..right])
+      fill.paint(left, y, edit tones[left..right])
     }
   }
 }
 
-fn Plate.draw_strip(self, width: Extent, top: Pixel, edit words: [u32]) {
+fn Plate.draw_strip(self, layers: [Layer], width: Extent, top: Pixel, edit words: [u32]) {
   stride = words_per_row(width)
   var tones = List.filled(stride * lanes, Tone(0))
   var scratch = Scratch { edges: [], overprint: List.filled(width, Tone(0)) }
   for row in 0..words.size / stride {
     tones.fill(0)
-    for layer in @layers { layer.paint(top + row, edit tones[..width], edit scratch) }
+    for at, layer in layers {
+      layer.paint(@fills[at], top + row, edit tones[..width], edit scratch)
+    }
+
     @screen.ink_row(u32(top + row), tones, edit words[row * stride..(row + 1) * stride])
   }
 }
 
 // Draws `count` rows from `top` down, on all cores. Each row takes `words_per_row` words, in which
 // bit x % 32 of word x / 32 is set if column x is inked. The bits after the last column are clear.
-pub fn Plate.draw(self, width: Extent, top: Pixel, count: Extent) -> List<u32> {
-  require top + count <= max_pixels
+pub fn Plate.draw(self, layers: [Layer], width: Extent, top: Pixel, count: Extent) -> List<u32> {
+  require top + count <= max_pixels, layers.size == @fills.size
 
   stride = words_per_row(width)
   var words = List.filled(stride * count, u32(0))
   words.parallel_chunks(stride * strip_rows, (start, edit strip) => {
-    @draw_strip(width, top + start / stride, edit strip)
+    @draw_strip(layers, width, top + start / stride, edit strip)
   })
 
   words

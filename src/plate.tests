@@ -46,28 +46,33 @@ fn any_fill(edit rng: Rng, window: Window) -> Fill {
   :graded(:radial(from, 1 + rng.below(window.width)), ramp)
 }
 
-fn any_plate(edit rng: Rng, window: Window) -> Plate {
-  var layers = List<Layer>()
-  for _ in 0..=rng.below(4) {
-    layers.push(Layer {
-      shape: any_shape(edit rng, window),
-      fill: any_fill(edit rng, window),
-      overprints: rng.below(3) == 0,
-    })
-  }
+// The layers of a design, with one ink's plate.
+data Artwork { layers: List<Layer>, plate: Plate }
 
-  screen = Screen(Dot.all[rng.below(3)], 0.05 + 0.45 * rng.float(), 360.0 * rng.float())
-  Plate { screen, layers }
+fn Artwork.add_any_layer(edit self, edit rng: Rng, window: Window, overprints: Bool) {
+  @layers.push(Layer { shape: any_shape(edit rng, window), overprints })
+  @plate.fills.push(any_fill(edit rng, window))
 }
 
-fn drawn(plate: Plate, window: Window) -> List<u32> {
-  plate.draw(window.width, window.top, window.height)
+fn any_artwork(edit rng: Rng, window: Window) -> Artwork {
+  screen = Screen(Dot.all[rng.below(3)], 0.05 + 0.45 * rng.float(), 360.0 * rng.float())
+  var artwork = Artwork { layers: [], plate: Plate { screen, fills: [] } }
+  for _ in 0..=rng.below(4) {
+    overprints = rng.below(3) == 0
+    artwork.add_any_layer(edit rng, window, overprints)
+  }
+
+  artwork
+}
+
+fn drawn(artwork: Artwork, window: Window) -> List<u32> {
+  artwork.plate.draw(artwork.layers, window.width, window.top, window.height)
 }
 
 // Calls `check` with each bit of the drawing, including those after the last column.
-fn each_bit(plate: Plate, window: Window, check: fn(Int, Int, Bool)) {
+fn each_bit(artwork: Artwork, window: Window, check: fn(Int, Int, Bool)) {
   stride = words_per_row(window.width)
-  words = drawn(plate, window)
+  words = drawn(artwork, window)
   expect words.size == stride * window.height
   for at, word in words {
     for k in 0..32 {
@@ -91,9 +96,9 @@ fn retone(edit fill: Fill, change: fn(Tone) -> Tone) {
 test "a plate is drawn as the plain version draws it" (seed: u64) {
   var rng = random.new(seed)
   window = any_window(edit rng)
-  plate = any_plate(edit rng, window)
-  each_bit(plate, window, (x, y, is_inked) => {
-    expect is_inked == (x < window.width and plain.is_inked(plate, x, y))
+  artwork = any_artwork(edit rng, window)
+  each_bit(artwork, window, (x, y, is_inked) => {
+    expect is_inked == (x < window.width and plain.is_inked(artwork.layers, artwork.plate, x, y))
   })
 }
 
@@ -103,12 +108,12 @@ test "a top layer of no ink is clear, and one at full strength is solid" (
 ) {
   var rng = random.new(seed)
   window = any_window(edit rng)
-  var plate = any_plate(edit rng, window)
-  last = plate.layers.size - 1
-  if not is_solid { plate.layers[last].overprints = false }  // Or the ink under it would stay.
-  retone(edit plate.layers[last].fill, _ => if is_solid { solid } else { 0 })
-  each_bit(plate, window, (x, y, is_inked) => {
-    if x < window.width and plain.covers(plate.layers[last].shape, x, y) {
+  var artwork = any_artwork(edit rng, window)
+  last = artwork.layers.size - 1
+  if not is_solid { artwork.layers[last].overprints = false }  // Or the ink under it would stay.
+  retone(edit artwork.plate.fills[last], _ => if is_solid { solid } else { 0 })
+  each_bit(artwork, window, (x, y, is_inked) => {
+    if x < window.width and plain.covers(artwork.layers[last].shape, x, y) {
       expect is_inked == is_solid
     }
   })
@@ -117,29 +122,24 @@ test "a top layer of no ink is clear, and one at full strength is solid" (
 test "darkening any of a plate's tones keeps all of its ink" (seed: u64, most: Tone) {
   var rng = random.new(seed)
   window = any_window(edit rng)
-  var plate = any_plate(edit rng, window)
-  light = drawn(plate, window)
-  for edit layer in plate.layers {
-    retone(edit layer.fill, tone => Tone(min(tone + rng.below(2) * rng.below(most + 1), solid)))
+  var artwork = any_artwork(edit rng, window)
+  light = drawn(artwork, window)
+  for edit fill in artwork.plate.fills {
+    retone(edit fill, tone => Tone(min(tone + rng.below(2) * rng.below(most + 1), solid)))
   }
 
-  for at, dark in drawn(plate, window) { expect (light[at] & ~dark) == 0 }
+  for at, dark in drawn(artwork, window) { expect (light[at] & ~dark) == 0 }
 }
 
 test "a layer that overprints keeps all of the ink under it" (seed: u64) {
   var rng = random.new(seed)
   window = any_window(edit rng)
-  var plate = any_plate(edit rng, window)
-  under = drawn(plate, window)
-  plate.layers.push(Layer {
-    shape: any_shape(edit rng, window),
-    fill: any_fill(edit rng, window),
-    overprints: true,
-  })
-
-  for at, over in drawn(plate, window) { expect (under[at] & ~over) == 0 }
+  var artwork = any_artwork(edit rng, window)
+  under = drawn(artwork, window)
+  artwork.add_any_layer(edit rng, window, overprints: true)
+  for at, over in drawn(artwork, window) { expect (under[at] & ~over) == 0 }
 }
 
 test "a plate with no layers is clear" {
-  expect Plate { screen: Screen(:round, 0.1, 22.5), layers: [] }.draw(33, 0, 2) == [0, 0, 0, 0]
+  expect Plate { screen: Screen(:round, 0.1, 22.5), fills: [] }.draw([], 33, 0, 2) == [0, 0, 0, 0]
 }

@@ -2,7 +2,7 @@
 // It takes the program's types, but calls none of its drawing code, so that a slip there shows.
 import math { pi }
 import /src/gradient { Gradient }
-import /src/plate { Plate }
+import /src/plate { Layer, Plate }
 import /src/ramp { Ramp }
 import /src/screen { Screen }
 import /src/shape { Shape }
@@ -125,11 +125,11 @@ pub fn covers(shape: Shape, x: Int, y: Int) -> Bool {
   }
 }
 
-fn tone_at(plate: Plate, x: Int, y: Int) -> Int {
+fn tone_at(layers: [Layer], plate: Plate, x: Int, y: Int) -> Int {
   var tone = 0
-  for layer in plate.layers {
+  for at, layer in layers {
     if not covers(layer.shape, x, y) { continue }
-    wanted = match layer.fill {
+    wanted = match plate.fills[at] {
       :flat(level) => Int(level)
       :graded(gradient, ramp) => tone_at_position(ramp, position_at(gradient, x, y))
     }
@@ -140,6 +140,6 @@ fn tone_at(plate: Plate, x: Int, y: Int) -> Int {
   tone
 }
 
-pub fn is_inked(plate: Plate, x: Int, y: Int) -> Bool {
-  is_inked_at_tone(plate.screen, x, y, tone_at(plate, x, y))
+pub fn is_inked(layers: [Layer], plate: Plate, x: Int, y: Int) -> Bool {
+  is_inked_at_tone(plate.screen, x, y, tone_at(layers, plate, x, y))
 }

@@ -4,18 +4,18 @@ import exec
 import io
 import parallel
 import /src/design
-import /src/plate { Plate }
+import /src/plate { Layer, Plate }
 import ./picture { Picture }
 import ./plain
 
 const sample: [u8] = embed "../samples/sunset.txt"
 
-fn count_differences(sheet: Picture, plate: Plate) -> Int {
+fn count_differences(sheet: Picture, layers: [Layer], plate: Plate) -> Int {
   parallel
     .filled_by(sheet.height, y => {
       var count = 0
       for x in 0..sheet.width {
-        count += Int(sheet.is_black(x, y) != plain.is_inked(plate, x, y))
+        count += Int(sheet.is_black(x, y) != plain.is_inked(layers, plate, x, y))
       }
 
       count
@@ -33,7 +33,7 @@ fn check_poster(text: Str) {
   for ink in poster.inks {
     sheet = picture.decode(io.read("sheets/{ink.name}.png"))
     if (sheet.width, sheet.height) != (4000, 5000) { panic("a sheet has the wrong size") }
-    differences = count_differences(sheet, ink.plate)
+    differences = count_differences(sheet, poster.layers, ink.plate)
     Console.print("{ink.name}: {differences} pixels differ")
     if differences > 0 { panic("a sheet isn't the plain version's") }
   }
