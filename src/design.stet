@@ -1,8 +1,10 @@
 // Reads a design, whose format is in README.md, and separates it into one plate for each ink.
 import ./angles { Angle }
+import ./cover { Layer }
 import ./figure { Figure }
+import ./fill { Fill }
 import ./geometry { Extent }
-import ./plate { Fill, Layer, Plate }
+import ./plate { Plate }
 import ./png { Dpi, max_dpi }
 import ./screen { Dot, Screen }
 import ./values { Complaint, Ruler, complaint }

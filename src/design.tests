@@ -83,8 +83,7 @@ test "each ink's plate has every shape, with that ink's tones" {
     Stop { position: 0, tone: Tone(start) },
     Stop { position: 1 << 23, tone: Tone(middle) },
   ]
-  expect design.layers
-    == [Layer { shape: sky }, Layer { shape: :circle(Point { x: 100, y: 50 }, 25) }]
+  expect design.layers == [Layer(sky), Layer(:circle(Point { x: 100, y: 50 }, 25))]
   expect design.inks[ink].plate.fills == [:graded(:linear(axis), Ramp { stops }), :flat(Tone(moon))]
 }
 
@@ -92,7 +91,7 @@ test "a polygon with a radial gradient and a hard edge" {
   text = header + "ink red\npolygon 0,0 8,0 4,4\nradial 4,0 3\nstop 100% red 100%\nstop 100%"
   corners: List<Point> = [Point { x: 0, y: 0 }, Point { x: 8, y: 0 }, Point { x: 4, y: 4 }]
   stops: List<Stop> = [Stop { position: 1 << 24, tone: solid }, Stop { position: 1 << 24, tone: 0 }]
-  expect parse(text).layers == [Layer { shape: :polygon(corners) }]
+  expect parse(text).layers == [Layer(:polygon(corners))]
   expect parse(text).inks[0].plate.fills
     == [:graded(:radial(Point { x: 4, y: 0 }, 3), Ramp { stops })]
 }

@@ -1,6 +1,7 @@
 // A figure is a shape in a design, with the lines after it that say how it's colored.
+import ./cover { Layer }
+import ./fill { Fill }
 import ./gradient { Axis, Gradient, Position }
-import ./plate { Fill, Layer }
 import ./ramp { Ramp, Stop }
 import ./shape { Shape }
 import ./tone { Tone }
@@ -117,4 +118,4 @@ pub fn Figure.fill(self, ink: Str) -> Fill {
   }
 }
 
-pub fn Figure.into_layer(take self) -> Layer { Layer { shape: @shape, overprints: @overprints } }
+pub fn Figure.into_layer(take self) -> Layer { Layer(@shape, @overprints) }

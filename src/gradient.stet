@@ -1,5 +1,7 @@
 // Gradients, which give each pixel a position from 0 to `end`. A ramp turns that into a tone.
+import cpu/simd512
 import ./geometry { Coordinate, Extent, Pixel, Point, max_pixels }
+import ./tile { Start, side }
 
 pub const end = 1 << 24
 
@@ -16,7 +18,7 @@ inline fn offset(pixel: Pixel, origin: Coordinate) -> F32 { F32(i32(pixel) - i32
 inline fn to_position(exact: F32) -> Position { Position(exact.to_int_clamped(-1, end)) }
 
 // Finds the positions of a run of pixels in row y, the first of which is in column x.
-pub simd fn Gradient.locate(self, x: Pixel, y: Pixel, edit positions: [Position]) {
+inline fn Gradient.locate(self, x: Pixel, y: Pixel, edit positions: [Position]) {
   require x + positions.size <= max_pixels
 
   match self {
@@ -37,5 +39,15 @@ pub simd fn Gradient.locate(self, x: Pixel, y: Pixel, edit positions: [Position]
         positions[k] = to_position((across * across + down * down).sqrt() * scale)
       }
     }
+  }
+}
+
+// Finds the positions of a tile's first rows.
+pub simd fn Gradient.locate_tile(self, x: Start, y: Start, edit positions: [Position]) {
+  require positions.size <= side * side
+
+  simd512.enable()
+  for row in 0..positions.size / side {
+    @locate(x, y + row, edit positions[row * side..(row + 1) * side])
   }
 }

@@ -1,16 +1,16 @@
 import random { Rng }
-import ./geometry { Point }
-import ./gradient { Axis }
-import ./ramp { Stop }
+import ./geometry { Pixel, Point }
+import ./gradient { Axis, Position }
+import ./ramp { Ramp, Stop }
 import ./screen { Dot }
-import ./shape
-import ./tone { solid }
+import ./shape { Shape }
+import ./tone { Tone, solid }
 import /test/plain
 
 // The part of a sheet that a test draws.
 data Window { width: Extent, top: Pixel, height: Extent }
 
-// It's either wider than a run or taller than a strip, and may be far down the sheet.
+// It's either many tiles wide or more than one high, and may be far down the sheet.
 fn any_window(edit rng: Rng) -> Window {
   top = if rng.below(2) == 0 { 0 } else { rng.below(max_pixels - 100) }
   if rng.below(2) == 0 { return Window { width: 1 + rng.below(600), top, height: 3 } }
@@ -50,7 +50,7 @@ fn any_fill(edit rng: Rng, window: Window) -> Fill {
 data Artwork { layers: List<Layer>, plate: Plate }
 
 fn Artwork.add_any_layer(edit self, edit rng: Rng, window: Window, overprints: Bool) {
-  @layers.push(Layer { shape: any_shape(edit rng, window), overprints })
+  @layers.push(Layer(any_shape(edit rng, window), overprints))
   @plate.fills.push(any_fill(edit rng, window))
 }
 
@@ -110,7 +110,9 @@ test "a top layer of no ink is clear, and one at full strength is solid" (
   window = any_window(edit rng)
   var artwork = any_artwork(edit rng, window)
   last = artwork.layers.size - 1
-  if not is_solid { artwork.layers[last].overprints = false }  // Or the ink under it would stay.
+
+  // If it overprinted, the ink under it would stay.
+  if not is_solid { artwork.layers[last] = Layer(artwork.layers[last].shape) }
   retone(edit artwork.plate.fills[last], _ => if is_solid { solid } else { 0 })
   each_bit(artwork, window, (x, y, is_inked) => {
     if x < window.width and plain.covers(artwork.layers[last].shape, x, y) {

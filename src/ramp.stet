@@ -1,4 +1,5 @@
 // A ramp says how one ink's tone changes along a gradient.
+import cpu/simd512
 import ./gradient { Position }
 import ./tone { Tone }
 
@@ -56,6 +57,7 @@ inline fn fade(from: Stop, to: Stop, positions: [Position], edit tones: [Tone]) 
 pub simd fn Ramp.shade(self, positions: [Position], edit tones: [Tone]) {
   require tones.size == positions.size
 
+  simd512.enable()
   var lowest: i32 = gradient.end, highest: i32 = -1
   for position in positions {
     lowest = min(lowest, position)

@@ -7,6 +7,7 @@
 // lines up with the pixels, every cell would miss in the same way. So each cell is dithered as a
 // whole, which keeps its dot in one piece and makes the misses cancel.
 import math { pi }
+import cpu/simd512
 import ./tone { Tone, solid }
 
 // The pixels that are screened side by side. They make one word of a sheet.
@@ -134,12 +135,12 @@ inline fn Screen.threshold(self, dot: Dot, phase: Phase) -> Threshold {
 
 spec fn has_bit(word: u32, k: Int) -> Bool { ((word >> k) & 1) == 1 }
 
-spec fn is_inked(words: [u32], x: Int) -> Bool { has_bit(words[x / lanes], x % lanes) }
+spec fn is_inked(words: [u32], at: Int) -> Bool { has_bit(words[at / lanes], at % lanes) }
 
-inline fn Screen.ink_word(self, dot: Dot, first: Size, y: u32, tones: [Tone]) -> u32 {
+inline fn Screen.ink_word(self, dot: Dot, x: u32, y: u32, first: Size, tones: [Tone]) -> u32 {
   require first + lanes <= tones.size
-  claim every k in 0..lanes {
-    has_bit(result, k) == (@threshold(dot, @phase_at(u32.wrap(first + k), y)) < tones[first + k])
+  tested claim every k in 0..lanes {
+    has_bit(result, k) == (@threshold(dot, @phase_at(x +% u32(k), y)) < tones[first + k])
   }
 
   // Much of a sheet is usually clear, and there the thresholds don't matter.
@@ -152,58 +153,74 @@ inline fn Screen.ink_word(self, dot: Dot, first: Size, y: u32, tones: [Tone]) ->
 
   var inked: u32 = 0
   for k in 0..lanes {
-    phase = @phase_at(u32.wrap(first + k), y)
+    phase = @phase_at(x +% u32(k), y)
     inked |= if @threshold(dot, phase) < tones[first + k] { u32(1) << k } else { 0 }
   }
 
   inked
 }
 
-inline fn Screen.ink_words(self, dot: Dot, y: u32, tones: [Tone], edit words: [u32]) {
-  require tones.size == words.size * lanes
-  claim every x in 0..tones.size {
-    is_inked(words, x) == (@threshold(dot, @phase_at(u32.wrap(x), y)) < tones[x])
-  }
-
-  for at in 0..words.size { words[at] = @ink_word(dot, at * lanes, y, tones) }
+// The threshold of a tile's pixel, counting row by row.
+spec fn Screen.threshold_in_tile(self, dot: Dot, x: u32, y: u32, at: Size) -> Threshold {
+  @threshold(dot, @phase_at(x +% u32(at % lanes), y +% u32.wrap(at / lanes)))
 }
 
-// Screens row y. Bit k of a word is set if its pixel k is inked.
-pub simd fn Screen.ink_row(self, y: u32, tones: [Tone], edit words: [u32]) {
+inline fn Screen.ink_words(self, dot: Dot, x: u32, y: u32, tones: [Tone], edit words: [u32]) {
   require tones.size == words.size * lanes
-  claim every x in 0..tones.size {
-    is_inked(words, x) == (@threshold(@dot, @phase_at(u32.wrap(x), y)) < tones[x])
+  tested claim every at in 0..tones.size {
+    is_inked(words, at) == (@threshold_in_tile(dot, x, y, at) < tones[at])
+  }
+
+  for row in 0..words.size {
+    words[row] = @ink_word(dot, x, y +% u32.wrap(row), row * lanes, tones)
+  }
+}
+
+// Screens a tile whose top left pixel is at x and y. Each row is a word, whose bit k is set if its
+// pixel k is inked.
+pub simd fn Screen.ink_tile(self, x: u32, y: u32, tones: [Tone], edit words: [u32]) {
+  require tones.size == words.size * lanes
+  tested claim every at in 0..tones.size {
+    is_inked(words, at) == (@threshold_in_tile(@dot, x, y, at) < tones[at])
   }
 
   // No ink stays clear, and full strength is solid.
-  claim every x in 0..tones.size {
-    if tones[x] == 0 { not is_inked(words, x) }
+  tested claim every at in 0..tones.size {
+    if tones[at] == 0 { not is_inked(words, at) }
   }
 
-  claim every x in 0..tones.size {
-    if tones[x] == solid { is_inked(words, x) }
+  tested claim every at in 0..tones.size {
+    if tones[at] == solid { is_inked(words, at) }
   }
+
+  simd512.enable()
 
   // Each dot gets its own copy of the loop, with no test of the dot inside it.
   match @dot {
-    :round => @ink_words(:round, y, tones, edit words)
-    :diamond => @ink_words(:diamond, y, tones, edit words)
-    :line => @ink_words(:line, y, tones, edit words)
+    :round => @ink_words(:round, x, y, tones, edit words)
+    :diamond => @ink_words(:diamond, x, y, tones, edit words)
+    :line => @ink_words(:line, x, y, tones, edit words)
   }
 }
 
-// Whatever the rest of the row holds, a pixel that's inked stays inked at any darker tone.
-pub fn darker_keeps_ink(screen: Screen, y: u32, light: [Tone], dark: [Tone]) -> ProofOnly<Bool> {
+// Whatever the rest of the tile holds, a pixel that's inked stays inked at any darker tone.
+pub fn darker_keeps_ink(
+  screen: Screen,
+  x: u32,
+  y: u32,
+  light: [Tone],
+  dark: [Tone],
+) -> ProofOnly<Bool> {
   require light.size == dark.size, light.size % lanes == 0
   claim result
 
   var before = List.filled(light.size / lanes, u32(0))
   var after = List.filled(dark.size / lanes, u32(0))
-  screen.ink_row(y, light, edit before)
-  screen.ink_row(y, dark, edit after)
+  screen.ink_tile(x, y, light, edit before)
+  screen.ink_tile(x, y, dark, edit after)
   proof_only(
-    every x in 0..light.size {
-      if is_inked(before, x) and light[x] <= dark[x] { is_inked(after, x) }
+    every at in 0..light.size {
+      if is_inked(before, at) and light[at] <= dark[at] { is_inked(after, at) }
     }
   )
 }

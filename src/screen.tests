@@ -6,7 +6,10 @@ type Row = u32 where it < 1 << 20
 
 fn screened(screen: Screen, y: u32, tones: [Tone]) -> List<u32> {
   var words = List.filled(tones.size / lanes, u32(0))
-  screen.ink_row(y, tones, edit words)
+  for at in 0..words.size {
+    screen.ink_tile(u32(at * lanes), y, tones[at * lanes..(at + 1) * lanes], edit words[at..at + 1])
+  }
+
   words
 }
 
@@ -60,7 +63,7 @@ fn any_ruling(dot: Dot, edit rng: Rng) -> Ruling {
   Ruling { dot, cell: cell + 0.02 * rng.float(), degrees: degrees + 0.3 * rng.float() }
 }
 
-// A pixel is inked at every tone above this, as `ink_row` claims.
+// A pixel is inked at every tone above this, as `ink_tile` claims.
 fn threshold_at(screen: Screen, x: Int, y: Int) -> Int {
   screen.threshold(screen.dot, screen.phase_at(u32(x), u32(y)))
 }

@@ -11,8 +11,32 @@ pub fn rectangle(a: Point, b: Point) -> Shape {
   :polygon([a, Point { x: b.x, y: a.y }, b, Point { x: a.x, y: b.y }])
 }
 
+// A shape has no pixel outside the columns `left..right` and the rows `top..bottom`.
+pub data Bounds { left: Int, top: Int, right: Int, bottom: Int }
+
+pub fn Shape.bounds(self) -> Bounds {
+  match self {
+    :circle(Point { x, y }, radius) => Bounds {
+      left: x - radius,
+      top: y - radius,
+      right: x + radius,
+      bottom: y + radius,
+    }
+    :polygon(corners) => {
+      Point { x, y } = corners[0]
+      var bounds = Bounds { left: x, top: y, right: x, bottom: y }
+      for corner in corners {
+        (bounds.left, bounds.right) = (min(bounds.left, corner.x), max(bounds.right, corner.x))
+        (bounds.top, bounds.bottom) = (min(bounds.top, corner.y), max(bounds.bottom, corner.y))
+      }
+
+      bounds
+    }
+  }
+}
+
 // The first column whose pixel in row y is centered on this edge or to the right of it.
-fn crossing(top: Point, bottom: Point, y: Pixel) -> Int {
+inline fn crossing(top: Point, bottom: Point, y: Pixel) -> Int {
   require top.y <= y < bottom.y
 
   height = bottom.y - top.y
@@ -20,27 +44,36 @@ fn crossing(top: Point, bottom: Point, y: Pixel) -> Int {
   top.x + (along - height).ceil_div(2 * height)
 }
 
-// Finds the columns at which row y enters and leaves the shape, from left to right. The shape
-// covers `edges[0]..edges[1]`, `edges[2]..edges[3]` and so on, which may be empty or off the sheet.
-pub fn Shape.find_edges(self, y: Pixel, edit edges: List<Int>) {
-  edges.clear()
+// Calls `cross` with each column and row at which the rows `top..bottom` enter or leave the shape,
+// in no order. The column may be off the sheet. A pixel is in the shape if an odd number of its
+// row's crossings are in its column or to the left of it.
+pub inline fn Shape.each_crossing(self, top: Pixel, bottom: Extent, cross: fn(Int, Pixel)) {
   match self {
-    :circle(center, radius) => {
+    :circle(center, radius) => for y in max(top, center.y - radius)..min(
+      bottom,
+      center.y + radius,
+    ) {
       down = 2 * (y - center.y) + 1
-      room = 4 * radius * radius - down * down
-      if room < 0 { return }
-      reach = (room.isqrt() + 1) / 2
-      edges.extend([center.x - reach, center.x + reach])
+      reach = ((4 * radius * radius - down * down).isqrt() + 1) / 2
+      cross(center.x - reach, y)
+      cross(center.x + reach, y)
     }
     :polygon(corners) => {
       var previous = corners[corners.size - 1]
       for corner in corners {
-        if previous.y <= y < corner.y { edges.push(crossing(previous, corner, y)) }
-        if corner.y <= y < previous.y { edges.push(crossing(corner, previous, y)) }
+        (first, end) = (max(top, min(previous.y, corner.y)), min(bottom, max(previous.y, corner.y)))
+        if first < end {
+          (upper, lower) = if previous.y < corner.y {
+            (previous, corner)
+          } else {
+            (corner, previous)
+          }
+
+          for y in first..end { cross(crossing(upper, lower, y), y) }
+        }
+
         previous = corner
       }
-
-      edges.sort()
     }
   }
 }

@@ -6,9 +6,9 @@ type Near = Int where -3 <= it <= 12
 fn at(x: Int, y: Int) -> Point { Point { x, y } }
 
 fn edges_of(shape: Shape, y: Int) -> List<Int> {
-  var edges: List<Int> = [99]
-  shape.find_edges(y, edit edges)
-  edges
+  var edges = List<Int>()
+  shape.each_crossing(y, y + 1, (x, _) => edges.push(x))
+  edges.sorted()
 }
 
 fn covers(shape: Shape, x: Int, y: Int) -> Bool {

@@ -1,8 +1,9 @@
 // The plain version: it works out one pixel at a time, with the same arithmetic as the real one.
 // It takes the program's types, but calls none of its drawing code, so that a slip there shows.
 import math { pi }
+import /src/cover { Layer }
 import /src/gradient { Gradient }
-import /src/plate { Layer, Plate }
+import /src/plate { Plate }
 import /src/ramp { Ramp }
 import /src/screen { Screen }
 import /src/shape { Shape }

@@ -3,8 +3,9 @@
 import exec
 import io
 import parallel
+import /src/cover { Layer }
 import /src/design
-import /src/plate { Layer, Plate }
+import /src/plate { Plate }
 import ./picture { Picture }
 import ./plain
 
