@@ -1,14 +1,22 @@
 // A fill gives one ink's tone at each pixel of a layer.
 import cpu/simd512
+import ./geometry { Pixel }
 import ./gradient { Gradient, Position }
 import ./ramp { Ramp }
-import ./tile { Bits, Start, side }
+import ./tile { Bits, Rows, Start, side }
 import ./tone { Tone }
 
 pub type Fill = flat(Tone) | graded(Gradient, Ramp)
 
 // The tones of a tile, row by row.
 pub type Tones = [Tone; side * side]
+
+pub inline fn Fill.tone_at(self, x: Pixel, y: Pixel) -> Tone {
+  match self {
+    :flat(tone) => tone
+    :graded(gradient, ramp) => ramp.tone_at(gradient.position_at(x, y))
+  }
+}
 
 // Sets the tones of a tile's first rows.
 fn Fill.shade(self, x: Start, y: Start, edit tones: [Tone]) {

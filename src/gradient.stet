@@ -17,18 +17,23 @@ inline fn offset(pixel: Pixel, origin: Coordinate) -> F32 { F32(i32(pixel) - i32
 
 inline fn to_position(exact: F32) -> Position { Position(exact.to_int_clamped(-1, end)) }
 
+// What a pixel to the right and a pixel down add to the position.
+inline fn Axis.steps(self) -> (F32, F32) {
+  (run, rise) = (@to.x - @from.x, @to.y - @from.y)
+  scale = F64(end) / F64(run * run + rise * rise)
+  (F32(F64(run) * scale), F32(F64(rise) * scale))
+}
+
 // Finds the positions of a run of pixels in row y, the first of which is in column x.
 inline fn Gradient.locate(self, x: Pixel, y: Pixel, edit positions: [Position]) {
   require x + positions.size <= max_pixels
 
   match self {
-    :linear(Axis { from, to }) => {
-      (run, rise) = (to.x - from.x, to.y - from.y)
-      scale = F64(end) / F64(run * run + rise * rise)
-      per_column = F32(F64(run) * scale)
-      from_row = offset(y, from.y) * F32(F64(rise) * scale)
+    :linear(axis) => {
+      (per_column, per_row) = axis.steps()
+      from_row = offset(y, axis.from.y) * per_row
       for k in 0..positions.size {
-        positions[k] = to_position(offset(x + k, from.x) * per_column + from_row)
+        positions[k] = to_position(offset(x + k, axis.from.x) * per_column + from_row)
       }
     }
     :radial(center, radius) => {
@@ -40,6 +45,12 @@ inline fn Gradient.locate(self, x: Pixel, y: Pixel, edit positions: [Position]) 
       }
     }
   }
+}
+
+pub inline fn Gradient.position_at(self, x: Pixel, y: Pixel) -> Position {
+  var positions = [Position(0)]
+  @locate(x, y, edit positions)
+  positions[0]
 }
 
 // Finds the positions of a tile's first rows.

@@ -6,6 +6,7 @@ import io
 import system
 import ./design { Design, Ink, Mistake, Sheet }
 import ./png
+import ./press { Press }
 
 // Turns a design into one black-and-white halftone sheet for each ink.
 data Options {
@@ -22,13 +23,14 @@ fn sheet_path(folder: Path, ink: Ink) -> Path { "{folder}/{ink.name}.png" }
 
 fn save_sheet(path: Path, artwork: Design, ink: Ink) {
   sheet = artwork.sheet
+  inked = Press(ink.plate)
   io.save_with(path, add => {
     var encoder = png.Encoder(sheet.width, sheet.height, sheet.dpi)
     add(encoder.start())
     for top in 0..sheet.height by band_rows {
       add(
         encoder.rows(
-          ink.plate.draw(artwork.layers, sheet.width, top, min(band_rows, sheet.height - top))
+          inked.draw(artwork.layers, sheet.width, top, min(band_rows, sheet.height - top))
         )
       )
     }

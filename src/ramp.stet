@@ -40,15 +40,33 @@ pub fn Ramp.level_tone(self) -> Tone? {
   if @stops.all(stop => stop.tone == first) { first } else { none }
 }
 
+// The number of stops that are at a position or before it.
+inline fn Ramp.passed(self, position: Position) -> Size {
+  @stops.partition_point(stop => stop.position <= position)
+}
+
+inline fn faded(from: Stop, to: Stop, position: Position) -> Tone {
+  scale = F32(whole) / F32(to.position - from.position)
+  blend(
+    from.tone,
+    to.tone,
+    Weight((F32(position - from.position) * scale).to_int_clamped(0, whole)),
+  )
+}
+
+pub inline fn Ramp.tone_at(self, position: Position) -> Tone {
+  passed = @passed(position)
+  if passed == 0 { return @stops[0].tone }
+  from = @stops[passed - 1]
+  if passed == @stops.size { from.tone } else { faded(from, @stops[passed], position) }
+}
+
 // Sets the tone of each pixel that's at `from` or beyond it.
 inline fn fade(from: Stop, to: Stop, positions: [Position], edit tones: [Tone]) {
   require from.position < to.position, tones.size == positions.size
 
-  scale = F32(whole) / F32(to.position - from.position)
   for k in 0..positions.size {
-    past = positions[k] - from.position
-    weight = Weight((F32(past) * scale).to_int_clamped(0, whole))
-    tones[k] = if past >= 0 { blend(from.tone, to.tone, weight) } else { tones[k] }
+    tones[k] = if positions[k] >= from.position { faded(from, to, positions[k]) } else { tones[k] }
   }
 }
 
@@ -64,7 +82,7 @@ pub simd fn Ramp.shade(self, positions: [Position], edit tones: [Tone]) {
     highest = max(highest, position)
   }
 
-  passed = @stops.partition_point(stop => stop.position <= lowest)
+  passed = @passed(Position(lowest))
   if passed == 0 { tones.fill(@stops[0].tone) }
   for at in max(passed, 1)..@stops.size {
     (from, to) = (@stops[at - 1], @stops[at])

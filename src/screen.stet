@@ -20,7 +20,7 @@ pub type Dot = round | diamond | line
 // high 32 bits count cells, and the low 32 are the place in a cell, with the dot's center at 0.
 pub data Phase { u: Int, v: Int }
 
-const cell = 1 << 32
+pub const cell = 1 << 32
 
 pub data Screen {
   dot: Dot,
@@ -51,20 +51,34 @@ pub fn Screen.new(dot: Dot, cells_per_pixel: F64, degrees: F64) -> Screen {
   }
 }
 
-inline fn Screen.phase_at(self, x: u32, y: u32) -> Phase {
+pub inline fn Screen.phase_at(self, x: u32, y: u32) -> Phase {
   Phase {
     u: @origin.u +% Int(x) *% @step.u -% Int(y) *% @step.v,
     v: @origin.v +% Int(x) *% @step.v +% Int(y) *% @step.u,
   }
 }
 
-// Returns bits that look random, and are the same all over the cell whose corner is at or before
-// this place. A regular pattern would be cheaper, but some screen would line up with that too.
-inline fn dither(u: Int, v: Int) -> u32 {
-  var bits = u32.wrap(u >> 32) *% 0x9e37_79b1 +% u32.wrap(v >> 32)
+// Returns bits that look random for each cell. A regular pattern would be cheaper, but some screen
+// would line up with that too.
+pub inline fn dither(column: u32, row: u32) -> u32 {
+  var bits = column *% 0x9e37_79b1 +% row
   bits = (bits ^ (bits >> 16)) *% 0x21f0_aaad
   bits = (bits ^ (bits >> 15)) *% 0x735a_2d97
   bits ^ (bits >> 15)
+}
+
+// The dither of the cell whose corner is at or before this place.
+inline fn dither_at(u: Int, v: Int) -> u32 { dither(u32.wrap(u >> 32), u32.wrap(v >> 32)) }
+
+// Returns a phase's place in its cell, when the cell's dot has been moved by its dither.
+pub inline fn Screen.moved(self, phase: Phase, bits: u32) -> (i32, i32) {
+  // The move is in 65,536ths of a pixel.
+  (right, down) = (i32(i16.wrap(bits)), i32.wrap(bits) >> 16)
+  (step_u, step_v) = (i32.wrap(@step.u / 65_536), i32.wrap(@step.v / 65_536))
+  (
+    i32.wrap(phase.u) +% right *% step_u -% down *% step_v,
+    i32.wrap(phase.v) +% right *% step_v +% down *% step_u,
+  )
 }
 
 // Returns 0 at the center of a cell, and 1 at its edge.
@@ -72,7 +86,7 @@ inline fn from_center(place: i32) -> F32 { F32(place).abs() * (1.0 / 2147483648.
 
 // The part of a square from -1 to 1 that a centered circle covers. The second term takes off what
 // lies outside the square, and is fitted to within 0.001 of the exact one, which needs an atan.
-inline fn circle_in_square(radius_squared: F32) -> F32 {
+pub inline fn circle_in_square(radius_squared: F32) -> F32 {
   excess = if radius_squared > 1.0 { radius_squared - 1.0 } else { 0.0 }
   F32(pi / 4.0) * radius_squared - excess * excess.sqrt() * (0.65 - 0.0792 * excess)
 }
@@ -82,12 +96,8 @@ inline fn circle_in_square(radius_squared: F32) -> F32 {
 // Each dot is moved by up to half a pixel each way. So a pixel is judged at any of its points with
 // the same chance, and on average it's inked as much as the exact dot covers it.
 inline fn Screen.dot_coverage(self, dot: Dot, phase: Phase) -> F32 {
-  // The move is in 65,536ths of a pixel.
-  bits = dither(phase.u +% cell / 2, phase.v +% cell / 2)
-  (right, down) = (i32(i16.wrap(bits)), i32.wrap(bits) >> 16)
-  (step_u, step_v) = (i32.wrap(@step.u / 65_536), i32.wrap(@step.v / 65_536))
-  u = from_center(i32.wrap(phase.u) +% right *% step_u -% down *% step_v)
-  v = from_center(i32.wrap(phase.v) +% right *% step_v +% down *% step_u)
+  (place_u, place_v) = @moved(phase, dither_at(phase.u +% cell / 2, phase.v +% cell / 2))
+  (u, v) = (from_center(place_u), from_center(place_v))
 
   // The dot fills the diamond u + v <= 1, and then the hole at the cell's corner shrinks likewise.
   is_in_dot = u + v <= 1.0
@@ -102,16 +112,23 @@ inline fn Screen.dot_coverage(self, dot: Dot, phase: Phase) -> F32 {
   if is_in_dot { 0.5 * filled } else { 1.0 - 0.5 * filled }
 }
 
+// Returns a pixel's thickness, and that of the thickest line, past which it's the gap that's
+// rounded.
+//
+// A thickness is measured along a column, or along a row if the line is steep. This is all in F64,
+// where it's exact, since a pixel that's miscounted would be so all along a straight line.
+pub inline fn Screen.line_steps(self) -> (F64, F64) {
+  pixel = max(F64(@step.u).abs(), F64(@step.v).abs())
+  (pixel, (F64(cell / 2) / pixel).round() * pixel)
+}
+
 // The part of a cell that's inked by the time that its line reaches this pixel.
 //
 // Moving a thin line as a dot is moved would break it. So each cell's piece of the line stays where
 // it is, and its thickness is rounded up or down to whole pixels, by chances that make the average
 // exact. Above about 50% it's the gap that's rounded, which keeps a thin gap open.
 inline fn Screen.line_coverage(self, phase: Phase) -> F32 {
-  // A thickness is measured along a column, or along a row if the line is steep. This is all in
-  // F64, where it's exact, since a pixel that's miscounted would be so all along a straight line.
-  pixel = max(F64(@step.u).abs(), F64(@step.v).abs())
-  thickest_line = (F64(cell / 2) / pixel).round() * pixel
+  (pixel, thickest_line) = @line_steps()
 
   // The line reaches this pixel at this thickness. The half keeps two pixels from tying.
   reach = (2.0 * F64(i32.wrap(phase.v)) + 0.5).abs()
@@ -122,7 +139,7 @@ inline fn Screen.line_coverage(self, phase: Phase) -> F32 {
   // A cell needn't be a whole number of pixels, so the gap's last step may be a short one.
   rounded_down = (thickness * (1.0 / pixel)).floor() * pixel
   last_step = min(pixel, thickest - rounded_down)
-  bits = dither(phase.u +% cell / 2, if is_in_line { phase.v +% cell / 2 } else { phase.v })
+  bits = dither_at(phase.u +% cell / 2, if is_in_line { phase.v +% cell / 2 } else { phase.v })
   filled = F32(rounded_down + F64(i32(bits >> 16)) / 65_536.0 * last_step) / F32(cell)
   if is_in_line { filled } else { 1.0 - filled }
 }
@@ -131,6 +148,10 @@ inline fn Screen.line_coverage(self, phase: Phase) -> F32 {
 inline fn Screen.threshold(self, dot: Dot, phase: Phase) -> Threshold {
   coverage = if dot is :line { @line_coverage(phase) } else { @dot_coverage(dot, phase) }
   (coverage * F32(solid)).to_int_clamped(0, solid - 1)
+}
+
+pub inline fn Screen.inks(self, x: u32, y: u32, tone: Tone) -> Bool {
+  @threshold(@dot, @phase_at(x, y)) < tone
 }
 
 spec fn has_bit(word: u32, k: Int) -> Bool { ((word >> k) & 1) == 1 }

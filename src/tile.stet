@@ -10,3 +10,10 @@ pub type Start = Int where 0 <= it <= max_pixels - side
 pub type Bits = [u32; side]
 
 pub const full_row: u32 = 0xffff_ffff
+
+// A row of a tile, which is one vector.
+pub type Row = [u16; side]
+pub type Rows = [Row; side]
+
+// Multiplies a lane by a fraction that's in 65,536ths, and rounds down.
+pub inline fn high_product(a: u16, b: u16) -> u16 { u16.wrap((u32(a) * u32(b)) >> 16) }

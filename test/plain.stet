@@ -72,8 +72,12 @@ fn coverage_at(screen: Screen, x: Int, y: Int) -> F32 {
   if screen.dot is :line { line_coverage(screen, u, v) } else { dot_coverage(screen, u, v) }
 }
 
+pub fn threshold_at(screen: Screen, x: Int, y: Int) -> Int {
+  (coverage_at(screen, x, y) * 32768.0).to_int_clamped(0, 32767)
+}
+
 pub fn is_inked_at_tone(screen: Screen, x: Int, y: Int, tone: Int) -> Bool {
-  tone > (coverage_at(screen, x, y) * 32768.0).to_int_clamped(0, 32767)
+  tone > threshold_at(screen, x, y)
 }
 
 pub fn position_at(gradient: Gradient, x: Int, y: Int) -> Int {

@@ -55,7 +55,9 @@ fn Artwork.add_any_layer(edit self, edit rng: Rng, window: Window, overprints: B
 }
 
 fn any_artwork(edit rng: Rng, window: Window) -> Artwork {
-  screen = Screen(Dot.all[rng.below(3)], 0.05 + 0.45 * rng.float(), 360.0 * rng.float())
+  // Most screens are coarse enough to be screened roughly.
+  finest = if rng.chance(0.3) { 0.5 } else { 0.09 }
+  screen = Screen(Dot.all[rng.below(3)], 0.01 + (finest - 0.01) * rng.float(), 360.0 * rng.float())
   var artwork = Artwork { layers: [], plate: Plate { screen, fills: [] } }
   for _ in 0..=rng.below(4) {
     overprints = rng.below(3) == 0
@@ -66,7 +68,7 @@ fn any_artwork(edit rng: Rng, window: Window) -> Artwork {
 }
 
 fn drawn(artwork: Artwork, window: Window) -> List<u32> {
-  artwork.plate.draw(artwork.layers, window.width, window.top, window.height)
+  Press(artwork.plate).draw(artwork.layers, window.width, window.top, window.height)
 }
 
 // Calls `check` with each bit of the drawing, including those after the last column.
@@ -143,5 +145,6 @@ test "a layer that overprints keeps all of the ink under it" (seed: u64) {
 }
 
 test "a plate with no layers is clear" {
-  expect Plate { screen: Screen(:round, 0.1, 22.5), fills: [] }.draw([], 33, 0, 2) == [0, 0, 0, 0]
+  expect Press(Plate { screen: Screen(:round, 0.1, 22.5), fills: [] }).draw([], 33, 0, 2)
+    == [0, 0, 0, 0]
 }

@@ -1,0 +1,132 @@
+// Draws a plate, which gives the rows of that ink's sheet.
+import masks
+import ./cover { Cover, Layer }
+import ./fill { Fill, Tones }
+import ./geometry { Extent, max_pixels }
+import ./plate { Plate }
+import ./rough { RoughScreen, Verdict }
+import ./screen { Screen }
+import ./tile { Bits, Rows, Start, full_row, side }
+import ./tone { Tone }
+
+// A plate that's ready to draw.
+pub type Press { screen: Screen, fills: [Fill], rough: RoughScreen? }
+
+pub fn Press.new(plate: Plate) -> Press {
+  Press { screen: plate.screen, fills: plate.fills, rough: RoughScreen.of(plate.screen) }
+}
+
+pub fn words_per_row(width: Extent) -> Int { width.ceil_div(side) }
+
+// Works out the tone and the threshold of each pixel in a tile's first rows.
+fn Press.draw_exactly(self, cover: Cover, tile: Int, rows: Int, edit inked: Bits) {
+  x = cover.left + tile * side
+  var tones: Tones = [0; side * side]
+  cover.each_piece(tile, piece => {
+    @fills[piece.layer].paint(
+      x,
+      cover.top,
+      cover.mask(piece),
+      piece.overprints,
+      edit tones[..rows * side],
+    )
+  })
+
+  @screen.ink_tile(u32(x), u32(cover.top), tones[..rows * side], edit inked[..rows])
+}
+
+fn Press.tone_at(self, cover: Cover, tile: Int, k: Int, row: Int) -> Tone {
+  var tone: Tone = 0
+  cover.each_piece(tile, piece => if ((cover.mask(piece)[row] >> k) & 1) == 1 {
+    wanted = @fills[piece.layer].tone_at(cover.left + tile * side + k, cover.top + row)
+    tone = if piece.overprints { max(tone, wanted) } else { wanted }
+  })
+
+  tone
+}
+
+// Past this many, it's quicker to work out a whole tile than to take its pixels one at a time.
+const max_unsure = 64
+
+// Works out the pixels that a rough screen left unsure.
+simd fn Press.settle(self, cover: Cover, tile: Int, edit verdict: Verdict) {
+  var rows = masks.bitmask_x32(row => verdict.unsure[row] != 0)
+  if rows.count_ones() > side / 4 and verdict.unsure.sum(row => row.count_ones()) > max_unsure {
+    return @draw_exactly(cover, tile, side, edit verdict.inked)
+  }
+
+  while rows != 0 {
+    row = rows.trailing_zeros()
+    k = verdict.unsure[row].trailing_zeros()
+    tone = @tone_at(cover, tile, k, row)
+    is_inked = @screen.inks(u32(cover.left + tile * side + k), u32(cover.top + row), tone)
+    verdict.inked[row] = (verdict.inked[row] & ~(u32(1) << k)) | (u32(is_inked) << k)
+    verdict.unsure[row] ^= u32(1) << k
+    rows ^= u32(verdict.unsure[row] == 0) << row
+  }
+}
+
+fn Press.draw_roughly(self, rough: RoughScreen, cover: Cover, tile: Int, edit verdict: Verdict) {
+  x = cover.left + tile * side
+  var tones: Tones = [0; side * side], ceilings: Rows = [[0; side]; side]
+  cover.each_piece(tile, piece => {
+    @fills[piece.layer].paint(x, cover.top, cover.mask(piece), piece.overprints, edit tones)
+  })
+
+  for row in 0..side {
+    for k in 0..side { ceilings[row][k] = tones[row * side + k] }
+  }
+
+  rough.judge(x, cover.top, ceilings, 0, edit verdict)
+  @settle(cover, tile, edit verdict)
+}
+
+// Draws the rows of a strip, which is at most a tile high. Each row takes `words_per_row` words, in
+// which bit x % 32 of word x / 32 is set if column x is inked. The bits after the last column are
+// clear.
+pub fn Press.draw_strip(
+  self,
+  layers: [Layer],
+  width: Extent,
+  top: Start,
+  edit cover: Cover,
+  edit words: [u32],
+) {
+  require layers.size == @fills.size, words.size <= side * words_per_row(width)
+
+  stride = words_per_row(width)
+  rows = words.size / stride
+  var done = 0, verdict = Verdict {}
+  while done < stride {
+    cover.find(layers, done * side, top, stride - done)
+    for tile in 0..cover.tile_count() {
+      if @rough is some(rough) {
+        @draw_roughly(rough, cover, tile, edit verdict)
+      } else {
+        @draw_exactly(cover, tile, rows, edit verdict.inked)
+      }
+
+      for row in 0..rows { words[row * stride + done + tile] = verdict.inked[row] }
+    }
+
+    done += cover.tile_count()
+  }
+
+  for row in 1..=rows {
+    words[row * stride - 1] &= full_row >> (stride * side - width)
+  }
+}
+
+// Draws `count` rows from `top` down, on all cores.
+pub fn Press.draw(self, layers: [Layer], width: Extent, top: Start, count: Extent) -> List<u32> {
+  require top + count <= max_pixels
+
+  stride = words_per_row(width)
+  var words = List.filled(stride * count, u32(0))
+  words.parallel_chunks(stride * side, (start, edit strip) => {
+    var cover = Cover()
+    @draw_strip(layers, width, top + start / stride, edit cover, edit strip)
+  })
+
+  words
+}

@@ -1,0 +1,332 @@
+// Screens a tile roughly, with a row of 32 pixels in the 16-bit lanes of one vector.
+//
+// A rough threshold is within a known distance of the exact one, which settles about 999 pixels in
+// 1,000. The others are reported as unsure, and the caller works them out exactly.
+import arrays
+import masks
+import cpu/simd512
+import ./screen { Dot, Phase, Screen, cell }
+import ./tile { Bits, Row, Rows, Start, high_product, side }
+import ./tone { solid }
+
+// A pixel that's unsure may be set in `inked` or not.
+pub data Verdict { inked: Bits = [0; side], unsure: Bits = [0; side] }
+
+// The cells that a tile may touch, along u and v. Each has a lane in a row, with v counting
+// fastest.
+const cells_across = 5
+const cells_down = 6
+
+// One of the grid's axes. A pixel's phase along it is the least in its tile, plus an offset that's
+// the same in every tile.
+type Axis {
+  least: Int,               // from the tile's top left pixel
+  places: Rows,             // each offset's place in a cell, in 65,536ths, rounded down
+  is_a_place: [u64; 1024],  // a bit for each value in `places`
+}
+
+// A line's thickness is rounded to whole pixels. These are in a unit that makes a pixel a power of
+// two, so that a mask does the rounding.
+type Thickness {
+  per_tone: u16,  // in 65,536ths
+  pixel: u16,
+  whole_cell: u16,
+  thickest_gap: u16,
+  thickest_line_tone: u16,
+}
+
+pub type RoughScreen {
+  u: Axis,
+  v: Axis,
+  cells: Rows,  // the lane of each offset's whole cells
+  screen: Screen,
+  thickness: Thickness,
+}
+
+// Also adds the offsets' whole cells to `cells`, with `stride` lanes for each.
+fn Axis.new(per_column: Int, per_row: Int, stride: Int, edit cells: Rows) -> Axis {
+  least = (side - 1) * (min(per_column, 0) + min(per_row, 0))
+  var axis = Axis { least, places: [[0; side]; side], is_a_place: [0; 1024] }
+  for row in 0..side {
+    for k in 0..side {
+      offset = k * per_column + row * per_row - least
+      place = u16.wrap(offset >> 16)
+      axis.places[row][k] = place
+      axis.is_a_place[place / 64] |= u64(1) << (place % 64)
+      cells[row][k] += u16((offset >> 32) * stride)
+    }
+  }
+
+  axis
+}
+
+fn Thickness.new(screen: Screen) -> Thickness {
+  (exact_pixel, thickest_line) = screen.line_steps()
+  (pixel_tone, line_tone) = (exact_pixel / F64(cell / solid), thickest_line / F64(cell / solid))
+  pixel = 1 << ((pixel_tone - 1.0).to_int_clamped(1, solid).bit_width() - 1)
+  scale = F64(pixel) / pixel_tone
+  Thickness {
+    per_tone: nearest(65_536.0 * scale),
+    pixel: u16(pixel),
+    whole_cell: nearest(F64(solid) * scale),
+    thickest_gap: nearest((F64(solid) - line_tone) * scale),
+    thickest_line_tone: nearest(line_tone),
+  }
+}
+
+fn nearest(number: F64) -> u16 {
+  u16(number.round().to_int(0, 65_535) else panic("it fits a lane"))
+}
+
+// Returns none if a tile could touch too many cells, which may be so if they're under 11 pixels
+// wide, or if they're so wide that a pixel is only a few steps of tone.
+pub fn RoughScreen.of(screen: Screen) -> RoughScreen? {
+  Phase { u, v } = screen.step
+  per_pixel = u.abs() + v.abs()
+  if (side - 1) * per_pixel >= (cells_across - 1) * cell or per_pixel < 8 * cell / solid {
+    return none
+  }
+
+  var cells: Rows = [[0; side]; side]
+  (along_u, along_v) = (Axis(u, -v, cells_down, edit cells), Axis(v, u, 1, edit cells))
+  RoughScreen { u: along_u, v: along_v, cells, screen, thickness: Thickness(screen) }
+}
+
+// Where a tile lies on the grid.
+type Site {
+  least: Phase,  // the least phase of its pixels, along each axis
+  last_u: u16,   // an offset whose place is above this reaches one cell further
+  last_v: u16,
+  dithers: [u32; side],
+}
+
+// The cells change at half a cell along u, and at `v_edge` along v.
+inline fn RoughScreen.site(self, x: Start, y: Start, v_edge: Int) -> Site {
+  corner = @screen.phase_at(u32(x), u32(y))
+  least = Phase { u: corner.u +% @u.least, v: corner.v +% @v.least }
+  (u, v) = (least.u +% cell / 2, least.v +% v_edge)
+  var dithers = [u32(0); side]
+  for k in 0..side {
+    dithers[k] =
+      screen.dither(u32.wrap(u >> 32) +% lane_columns[k], u32.wrap(v >> 32) +% lane_rows[k])
+  }
+
+  Site { least, last_u: ~u16.wrap(u >> 16), last_v: ~u16.wrap(v >> 16), dithers }
+}
+
+const lane_columns: [u32; side] = arrays.filled_by(k => u32(k / cells_down))
+const lane_rows: [u32; side] = arrays.filled_by(k => u32(k % cells_down))
+
+// The lane of a pixel's cell.
+inline fn RoughScreen.cell_at(self, site: Site, row: Int, k: Int) -> u16 {
+  whole = @cells[row][k]
+  across = if @u.places[row][k] > site.last_u { whole +% cells_down } else { whole }
+  if @v.places[row][k] > site.last_v { across +% 1 } else { across }
+}
+
+inline fn Axis.has_place(self, place: u16) -> Bool {
+  ((@is_a_place[place / 64] >> (place % 64)) & 1) == 1
+}
+
+// Sixteen bits can't tell which cell a pixel is in if it's right at the edge. Few tiles have one.
+inline fn RoughScreen.doubt_cell_edges(self, site: Site, edit unsure: Bits) {
+  if not (@u.has_place(site.last_u) | @v.has_place(site.last_v)) { return }
+  for row in 0..side {
+    unsure[row] |= masks.bitmask_x32(k => @u.places[row][k] == site.last_u)
+      | masks.bitmask_x32(k => @v.places[row][k] == site.last_v)
+  }
+}
+
+// What each cell adds to an offset's place along u and v, to make it the place from the center of
+// the cell's dot. The sum is within 1 of the exact place.
+inline fn RoughScreen.dot_shifts(self, site: Site) -> (Row, Row) {
+  var along_u: Row = [0; side], along_v: Row = [0; side]
+  for k in 0..side {
+    (u, v) = @screen.moved(site.least, site.dithers[k])
+    (along_u[k], along_v[k]) = (u16.wrap((u +% 65_536) >> 16), u16.wrap((v +% 65_536) >> 16))
+  }
+
+  (along_u, along_v)
+}
+
+// A round dot's threshold is a curve in the square of its radius, where 8,192 is a radius of 1. The
+// curve is straight up to there, and is cut into 31 straight pieces beyond.
+type Curve { starts: Row, slopes: Row }
+
+const whole_circle = 8192
+const piece_size = 272
+
+inline fn curve_piece(square: u16) -> Int {
+  Int(high_product(square.saturating_sub(whole_circle - piece_size), 65_536 / piece_size + 1) & 31)
+}
+
+inline fn Curve.at(self, square: u16) -> u16 {
+  piece = curve_piece(square)
+  @starts[piece] +% high_product(square +% square, @slopes[piece])
+}
+
+fn exact_curve(square: Int) -> F64 {
+  F64(screen.circle_in_square(F32(square) / F32(whole_circle))) * F64(solid / 2)
+}
+
+// Each piece is its chord, raised by half of the curve's bulge.
+fn fit_curve() -> Curve {
+  var curve = Curve { starts: [0; side], slopes: [0; side] }
+  for piece in 0..side {
+    first = whole_circle + (piece - 1) * piece_size
+    last = min(first + piece_size, 2 * whole_circle)
+    slope = nearest((exact_curve(last) - exact_curve(first)) / F64(last - first) * 32_768.0)
+    middle = (first + last) / 2
+    start = (
+      exact_curve(first) - F64(first * slope) / 32_768.0 + exact_curve(middle)
+        - F64(middle * slope) / 32_768.0
+    ) / 2.0
+    (curve.starts[piece], curve.slopes[piece]) = (nearest(max(start + 0.5, 0.0)), slope)
+  }
+
+  curve
+}
+
+const round_curve = fit_curve()
+
+// Each is more than a rough threshold can be from the exact one. Places that are off by 1 account
+// for 2, and products that are rounded down for 2 more. A round dot also has its curve's 6.
+const diamond_error: u16 = 5
+const round_error: u16 = 11
+
+const half: u16 = 32_768
+
+inline fn diamond_level(sum: u16) -> u16 {
+  past = sum.saturating_sub(half)
+  excess = high_product(past, past)
+  high_product(sum, sum) -% excess -% excess
+}
+
+inline fn round_level(curve: Curve, u: u16, v: u16, is_in_hole: Bool) -> u16 {
+  near_u = if is_in_hole { half -% u } else { u }
+  near_v = if is_in_hole { half -% v } else { v }
+  filled = curve.at(high_product(near_u, near_u) +% high_product(near_v, near_v))
+  if is_in_hole { half -% filled } else { filled }
+}
+
+inline fn RoughScreen.judge_dots(
+  self,
+  dot: Dot,
+  x: Start,
+  y: Start,
+  ceilings: Rows,
+  slack: u16,
+  edit verdict: Verdict,
+) {
+  site = @site(x, y, cell / 2)
+  (shifts_u, shifts_v) = @dot_shifts(site)
+  curve = round_curve
+  error = if dot is :round { round_error } else { diamond_error }
+  margin = error + slack
+  var at_seam: Bits = [0; side]
+  for row in 0..side {
+    var levels: Row = [0; side], sums: Row = [0; side]
+    for k in 0..side {
+      lane = Int(@cell_at(site, row, k) & 31)
+      u = i16.wrap(@u.places[row][k] +% shifts_u[lane]).abs()
+      v = i16.wrap(@v.places[row][k] +% shifts_v[lane]).abs()
+      sums[k] = u.saturating_add(v)
+      levels[k] = if dot is :round {
+        round_level(curve, u, v, sums[k] > half)
+      } else {
+        diamond_level(sums[k])
+      }
+    }
+
+    verdict.inked[row] = masks.bitmask_x32(k => levels[k] < ceilings[row][k].saturating_sub(margin))
+    verdict.unsure[row] = masks.bitmask_x32(k => levels[k] < ceilings[row][k] +% error)
+
+    // A round dot's threshold jumps where the dot ends and the hole begins.
+    if dot is :round {
+      at_seam[row] = masks.bitmask_x32(k => sums[k] -% (half - 3) <= 6)
+    }
+  }
+
+  for row in 0..side {
+    verdict.unsure[row] = (verdict.unsure[row] ^ verdict.inked[row]) | at_seam[row]
+  }
+
+  @doubt_cell_edges(site, edit verdict.unsure)
+}
+
+// Returns bounds on a thickness, each rounded down to whole pixels. It's given as a tone that may
+// be off by 2, and scaling it may lose 1.25 or gain 0.25.
+inline fn Thickness.whole_pixels(self, tone: u16) -> (u16, u16) {
+  scaled = high_product(tone, @per_tone)
+  (scaled.saturating_sub(3) & ~(@pixel -% 1), (scaled +% 4) & ~(@pixel -% 1))
+}
+
+// More than is lost or gained in scaling the tone, the dither, the gap's last step and the cell.
+const line_error: u16 = 4
+
+inline fn RoughScreen.judge_lines(
+  self,
+  x: Start,
+  y: Start,
+  ceilings: Rows,
+  slack: u16,
+  edit verdict: Verdict,
+) {
+  // These cells are the gaps'. Below a gap's middle, a line has the dither of the next one.
+  site = @site(x, y, 0)
+  var dithers: Row = [0; side]
+  for k in 0..side { dithers[k] = u16.wrap(site.dithers[k] >> 16) }
+  (shift, scale, margin) = (u16.wrap(site.least.v >> 16), @thickness, line_error + slack)
+  var at_seam: Bits = [0; side]
+  for row in 0..side {
+    var lows: Row = [0; side]
+    var highs: Row = [0; side]
+    var tones: Row = [0; side]
+    var reaches: Row = [0; side]
+    for k in 0..side {
+      place = i16.wrap(@v.places[row][k] +% shift)
+      reaches[k] = place.abs()
+      is_in_gap = reaches[k] >= scale.thickest_line_tone
+      gap = @cell_at(site, row, k)
+      lane = if (place < 0) & (not is_in_gap) { gap +% 1 } else { gap }
+      (low, high) = scale.whole_pixels(if is_in_gap { half -% reaches[k] } else { reaches[k] })
+      step = if is_in_gap {
+        min(scale.pixel, scale.thickest_gap.saturating_sub(low))
+      } else {
+        scale.pixel
+      }
+
+      part = high_product(dithers[Int(lane & 31)], step)
+      lows[k] = if is_in_gap { scale.whole_cell -% (high +% part) } else { low +% part }
+      highs[k] = if is_in_gap { scale.whole_cell -% (low +% part) } else { high +% part }
+      tones[k] = high_product(ceilings[row][k], scale.per_tone)
+    }
+
+    verdict.inked[row] = masks.bitmask_x32(k => highs[k] < tones[k].saturating_sub(margin))
+    verdict.unsure[row] = masks.bitmask_x32(k => lows[k] < tones[k] +% line_error)
+    at_seam[row] = masks.bitmask_x32(k => reaches[k] -% (scale.thickest_line_tone -% 3) <= 6)
+  }
+
+  for row in 0..side {
+    verdict.unsure[row] = (verdict.unsure[row] ^ verdict.inked[row]) | at_seam[row]
+  }
+
+  @doubt_cell_edges(site, edit verdict.unsure)
+}
+
+// Screens the tile at x and y. Each pixel's tone is at most its ceiling, and at most `slack` under.
+pub simd fn RoughScreen.judge(
+  self,
+  x: Start,
+  y: Start,
+  ceilings: Rows,
+  slack: u16,
+  edit verdict: Verdict,
+) {
+  simd512.enable()
+  match @screen.dot {
+    :round => @judge_dots(:round, x, y, ceilings, slack, edit verdict)
+    :diamond => @judge_dots(:diamond, x, y, ceilings, slack, edit verdict)
+    :line => @judge_lines(x, y, ceilings, slack, edit verdict)
+  }
+}
