@@ -1,7 +1,8 @@
 // Gradients, which give each pixel a position from 0 to `end`. A ramp turns that into a tone.
 import cpu/simd512
 import ./geometry { Coordinate, Extent, Pixel, Point, max_pixels }
-import ./tile { Start, side }
+import ./plane { Plane }
+import ./tile { Start, half_span, reach, side }
 
 pub const end = 1 << 24
 
@@ -60,5 +61,46 @@ pub simd fn Gradient.locate_tile(self, x: Start, y: Start, edit positions: [Posi
   simd512.enable()
   for row in 0..positions.size / side {
     @locate(x, y + row, edit positions[row * side..(row + 1) * side])
+  }
+}
+
+// F32 rounds a position four times at most, each by up to 2^-24 of the sizes that go into it.
+const float_error = 1.0 / 2_097_152.0
+
+// Returns the plane of a tile's positions, as they are before they're limited to -1 and `end`.
+pub inline fn Gradient.plane(self, x: Start, y: Start) -> Plane {
+  match self {
+    :linear(axis) => {
+      (column_step, row_step) = axis.steps()
+      (per_column, per_row) = (F64(column_step), F64(row_step))
+      (across, down) = (F64(x + side / 2 - axis.from.x), F64(y + side / 2 - axis.from.y))
+      size =
+        (across.abs() + half_span) * per_column.abs() + (down.abs() + half_span) * per_row.abs()
+      Plane {
+        center: across * per_column + down * per_row,
+        per_column,
+        per_row,
+        error: 1.0 + float_error * size,
+      }
+    }
+    :radial(center, radius) => {
+      scale = F64(end) / F64(radius)
+      (across, down) = (F64(x + side / 2 - center.x), F64(y + side / 2 - center.y))
+      distance = (across * across + down * down).sqrt()
+      rounding = 1.0 + float_error * (distance + reach) * scale
+      if distance < 2.0 * reach {
+        return Plane { ..Plane.level(distance * scale), error: reach * scale + rounding }
+      }
+
+      // A cone is above its tangent, by at most twice this.
+      bend = scale * (reach * reach / 4.0) / (distance - reach)
+      per_pixel = scale / distance
+      Plane {
+        center: distance * scale + bend,
+        per_column: across * per_pixel,
+        per_row: down * per_pixel,
+        error: bend + rounding,
+      }
+    }
   }
 }

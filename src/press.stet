@@ -1,13 +1,14 @@
 // Draws a plate, which gives the rows of that ink's sheet.
 import masks
 import ./cover { Cover, Layer }
-import ./fill { Fill, Tones }
+import ./fill { Fill }
 import ./geometry { Extent, max_pixels }
+import ./plane { Plane }
 import ./plate { Plate }
 import ./rough { RoughScreen, Verdict }
 import ./screen { Screen }
 import ./tile { Bits, Rows, Start, full_row, side }
-import ./tone { Tone }
+import ./tone { Tone, solid }
 
 // A plate that's ready to draw.
 pub type Press { screen: Screen, fills: [Fill], rough: RoughScreen? }
@@ -21,18 +22,14 @@ pub fn words_per_row(width: Extent) -> Int { width.ceil_div(side) }
 // Works out the tone and the threshold of each pixel in a tile's first rows.
 fn Press.draw_exactly(self, cover: Cover, tile: Int, rows: Int, edit inked: Bits) {
   x = cover.left + tile * side
-  var tones: Tones = [0; side * side]
+  var tones: Rows = [[0; side]; side]
   cover.each_piece(tile, piece => {
-    @fills[piece.layer].paint(
-      x,
-      cover.top,
-      cover.mask(piece),
-      piece.overprints,
-      edit tones[..rows * side],
-    )
+    @fills[piece.layer].paint(x, cover.top, cover.mask(piece), piece.overprints, edit tones[..rows])
   })
 
-  @screen.ink_tile(u32(x), u32(cover.top), tones[..rows * side], edit inked[..rows])
+  for row in 0..rows {
+    inked[row] = @screen.ink_run(u32(x), u32(cover.top + row), tones[row])
+  }
 }
 
 fn Press.tone_at(self, cover: Cover, tile: Int, k: Int, row: Int) -> Tone {
@@ -66,18 +63,52 @@ simd fn Press.settle(self, cover: Cover, tile: Int, edit verdict: Verdict) {
   }
 }
 
-fn Press.draw_roughly(self, rough: RoughScreen, cover: Cover, tile: Int, edit verdict: Verdict) {
-  x = cover.left + tile * side
-  var tones: Tones = [0; side * side], ceilings: Rows = [[0; side]; side]
-  cover.each_piece(tile, piece => {
-    @fills[piece.layer].paint(x, cover.top, cover.mask(piece), piece.overprints, edit tones)
+// Returns the plane of a tile's tones, if its layers come down to one.
+inline fn Press.only_plane(self, cover: Cover, tile: Int) -> Plane? {
+  var tones = Plane.level(0.0), is_known = true
+  cover.each_piece(tile, piece => if is_known {
+    if @fills[piece.layer].plane(cover.left + tile * side, cover.top) is some(wanted) {
+      if piece.is_whole() and (not piece.overprints or wanted.lowest() >= tones.highest()) {
+        tones = wanted
+      } else {
+        is_known = wanted.highest() <= tones.lowest()
+          and (piece.overprints or wanted.lowest() >= tones.highest())
+      }
+    } else {
+      is_known = false
+    }
   })
 
-  for row in 0..side {
-    for k in 0..side { ceilings[row][k] = tones[row * side + k] }
+  if is_known { tones } else { none }
+}
+
+// Paints a ceiling over each of a tile's tones, and returns the most that any is too high.
+fn Press.paint_ceilings(self, cover: Cover, tile: Int, edit ceilings: Rows) -> u16 {
+  x = cover.left + tile * side
+  var slack: u16 = 0
+  cover.each_piece(tile, piece => {
+    coloring = @fills[piece.layer]
+    if coloring.plane(x, cover.top) is some(tones) {
+      slack =
+        max(slack, fill.paint_ceiling(tones, cover.mask(piece), piece.overprints, edit ceilings))
+    } else {
+      coloring.paint(x, cover.top, cover.mask(piece), piece.overprints, edit ceilings)
+    }
+  })
+
+  slack
+}
+
+simd fn Press.draw_tile(self, cover: Cover, tile: Int, rows: Int, edit verdict: Verdict) {
+  if @only_plane(cover, tile) is some(tones) {
+    if tones.highest() <= 0.0 { return verdict.inked.fill(0) }
+    if tones.lowest() >= F64(solid) { return verdict.inked.fill(full_row) }
   }
 
-  rough.judge(x, cover.top, ceilings, 0, edit verdict)
+  rough = @rough else return @draw_exactly(cover, tile, rows, edit verdict.inked)
+  var ceilings: Rows = [[0; side]; side]
+  slack = @paint_ceilings(cover, tile, edit ceilings)
+  rough.judge(cover.left + tile * side, cover.top, ceilings, slack, edit verdict)
   @settle(cover, tile, edit verdict)
 }
 
@@ -100,12 +131,7 @@ pub fn Press.draw_strip(
   while done < stride {
     cover.find(layers, done * side, top, stride - done)
     for tile in 0..cover.tile_count() {
-      if @rough is some(rough) {
-        @draw_roughly(rough, cover, tile, edit verdict)
-      } else {
-        @draw_exactly(cover, tile, rows, edit verdict.inked)
-      }
-
+      @draw_tile(cover, tile, rows, edit verdict)
       for row in 0..rows { words[row * stride + done + tile] = verdict.inked[row] }
     }
 

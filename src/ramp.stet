@@ -1,6 +1,7 @@
 // A ramp says how one ink's tone changes along a gradient.
 import cpu/simd512
 import ./gradient { Position }
+import ./plane { Plane }
 import ./tone { Tone }
 
 pub data Stop { position: Position, tone: Tone }
@@ -96,4 +97,22 @@ pub simd fn Ramp.shade(self, positions: [Position], edit tones: [Tone]) {
       tones[k] = if positions[k] >= last.position { last.tone } else { tones[k] }
     }
   }
+}
+
+// Returns the plane of a tile's tones, unless a stop may lie in the tile.
+pub inline fn Ramp.plane(self, positions: Plane) -> Plane? {
+  lowest = positions.lowest()
+  passed = @stops.partition_point(stop => F64(stop.position) <= lowest)
+  if passed == @stops.size { return Plane.level(F64(@stops[passed - 1].tone)) }
+  to = @stops[passed]
+  if positions.highest() >= F64(to.position) { return none }
+  from = @stops[max(passed - 1, 0)]
+  if from.tone == to.tone { return Plane.level(F64(to.tone)) }
+
+  // The weight is rounded down, which loses up to one step of it, and then the tone is rounded.
+  change = F64(to.tone) - F64(from.tone)
+  slope = change / F64(to.position - from.position)
+  half_step = change / F64(2 * whole)
+  tones = positions.scaled(F64(from.tone) - half_step - slope * F64(from.position), slope)
+  Plane { ..tones, error: tones.error + half_step.abs() + 0.51 }
 }

@@ -8,10 +8,11 @@
 // whole, which keeps its dot in one piece and makes the misses cancel.
 import math { pi }
 import cpu/simd512
+import ./tile { Row }
 import ./tone { Tone, solid }
 
 // The pixels that are screened side by side. They make one word of a sheet.
-pub const lanes = 32
+pub const lanes = tile.side
 
 // Round and diamond dots meet in a checkerboard at 50%, and turn into holes above that.
 pub type Dot = round | diamond | line
@@ -156,18 +157,15 @@ pub inline fn Screen.inks(self, x: u32, y: u32, tone: Tone) -> Bool {
 
 spec fn has_bit(word: u32, k: Int) -> Bool { ((word >> k) & 1) == 1 }
 
-spec fn is_inked(words: [u32], at: Int) -> Bool { has_bit(words[at / lanes], at % lanes) }
-
-inline fn Screen.ink_word(self, dot: Dot, x: u32, y: u32, first: Size, tones: [Tone]) -> u32 {
-  require first + lanes <= tones.size
+inline fn Screen.ink_word(self, dot: Dot, x: u32, y: u32, tones: Row) -> u32 {
   tested claim every k in 0..lanes {
-    has_bit(result, k) == (@threshold(dot, @phase_at(x +% u32(k), y)) < tones[first + k])
+    has_bit(result, k) == (@threshold(dot, @phase_at(x +% u32(k), y)) < tones[k])
   }
 
   // Much of a sheet is usually clear, and there the thresholds don't matter.
   var has_tone: u32 = 0
   for k in 0..lanes {
-    has_tone |= if tones[first + k] > 0 { u32(1) << k } else { 0 }
+    has_tone |= if tones[k] > 0 { u32(1) << k } else { 0 }
   }
 
   if has_tone == 0 { return 0 }
@@ -175,73 +173,45 @@ inline fn Screen.ink_word(self, dot: Dot, x: u32, y: u32, first: Size, tones: [T
   var inked: u32 = 0
   for k in 0..lanes {
     phase = @phase_at(x +% u32(k), y)
-    inked |= if @threshold(dot, phase) < tones[first + k] { u32(1) << k } else { 0 }
+    inked |= if @threshold(dot, phase) < tones[k] { u32(1) << k } else { 0 }
   }
 
   inked
 }
 
-// The threshold of a tile's pixel, counting row by row.
-spec fn Screen.threshold_in_tile(self, dot: Dot, x: u32, y: u32, at: Size) -> Threshold {
-  @threshold(dot, @phase_at(x +% u32(at % lanes), y +% u32.wrap(at / lanes)))
-}
-
-inline fn Screen.ink_words(self, dot: Dot, x: u32, y: u32, tones: [Tone], edit words: [u32]) {
-  require tones.size == words.size * lanes
-  tested claim every at in 0..tones.size {
-    is_inked(words, at) == (@threshold_in_tile(dot, x, y, at) < tones[at])
-  }
-
-  for row in 0..words.size {
-    words[row] = @ink_word(dot, x, y +% u32.wrap(row), row * lanes, tones)
-  }
-}
-
-// Screens a tile whose top left pixel is at x and y. Each row is a word, whose bit k is set if its
-// pixel k is inked.
-pub simd fn Screen.ink_tile(self, x: u32, y: u32, tones: [Tone], edit words: [u32]) {
-  require tones.size == words.size * lanes
-  tested claim every at in 0..tones.size {
-    is_inked(words, at) == (@threshold_in_tile(@dot, x, y, at) < tones[at])
+// Screens a run of row y that starts in column x. Bit k is set if the run's pixel k is inked.
+pub simd fn Screen.ink_run(self, x: u32, y: u32, tones: Row) -> u32 {
+  tested claim every k in 0..lanes {
+    has_bit(result, k) == (@threshold(@dot, @phase_at(x +% u32(k), y)) < tones[k])
   }
 
   // No ink stays clear, and full strength is solid.
-  tested claim every at in 0..tones.size {
-    if tones[at] == 0 { not is_inked(words, at) }
+  tested claim every k in 0..lanes {
+    if tones[k] == 0 { not has_bit(result, k) }
   }
 
-  tested claim every at in 0..tones.size {
-    if tones[at] == solid { is_inked(words, at) }
+  tested claim every k in 0..lanes {
+    if tones[k] == solid { has_bit(result, k) }
   }
 
   simd512.enable()
 
   // Each dot gets its own copy of the loop, with no test of the dot inside it.
   match @dot {
-    :round => @ink_words(:round, x, y, tones, edit words)
-    :diamond => @ink_words(:diamond, x, y, tones, edit words)
-    :line => @ink_words(:line, x, y, tones, edit words)
+    :round => @ink_word(:round, x, y, tones)
+    :diamond => @ink_word(:diamond, x, y, tones)
+    :line => @ink_word(:line, x, y, tones)
   }
 }
 
-// Whatever the rest of the tile holds, a pixel that's inked stays inked at any darker tone.
-pub fn darker_keeps_ink(
-  screen: Screen,
-  x: u32,
-  y: u32,
-  light: [Tone],
-  dark: [Tone],
-) -> ProofOnly<Bool> {
-  require light.size == dark.size, light.size % lanes == 0
+// Whatever the rest of the run holds, a pixel that's inked stays inked at any darker tone.
+pub fn darker_keeps_ink(screen: Screen, x: u32, y: u32, light: Row, dark: Row) -> ProofOnly<Bool> {
   claim result
 
-  var before = List.filled(light.size / lanes, u32(0))
-  var after = List.filled(dark.size / lanes, u32(0))
-  screen.ink_tile(x, y, light, edit before)
-  screen.ink_tile(x, y, dark, edit after)
+  (before, after) = (screen.ink_run(x, y, light), screen.ink_run(x, y, dark))
   proof_only(
-    every at in 0..light.size {
-      if is_inked(before, at) and light[at] <= dark[at] { is_inked(after, at) }
+    every k in 0..lanes {
+      if has_bit(before, k) and light[k] <= dark[k] { has_bit(after, k) }
     }
   )
 }

@@ -1,16 +1,14 @@
+import arrays
 import random { Rng }
 import ./geometry { max_pixels }
 import /test/plain
 
-type Row = u32 where it < 1 << 20
+type Height = u32 where it < 1 << 20
 
 fn screened(screen: Screen, y: u32, tones: [Tone]) -> List<u32> {
-  var words = List.filled(tones.size / lanes, u32(0))
-  for at in 0..words.size {
-    screen.ink_tile(u32(at * lanes), y, tones[at * lanes..(at + 1) * lanes], edit words[at..at + 1])
-  }
-
-  words
+  List.filled_by(tones.size / lanes, at => {
+    screen.ink_run(u32(at * lanes), y, arrays.filled_by(k => u16(tones[at * lanes + k])))
+  })
 }
 
 fn flat(tone: Int, size: Int) -> List<Tone> { List.filled(size, Tone(tone)) }
@@ -63,7 +61,7 @@ fn any_ruling(dot: Dot, edit rng: Rng) -> Ruling {
   Ruling { dot, cell: cell + 0.02 * rng.float(), degrees: degrees + 0.3 * rng.float() }
 }
 
-// A pixel is inked at every tone above this, as `ink_tile` claims.
+// A pixel is inked at every tone above this, as `ink_run` claims.
 fn threshold_at(screen: Screen, x: Int, y: Int) -> Int {
   screen.threshold(screen.dot, screen.phase_at(u32(x), u32(y)))
 }
@@ -196,7 +194,7 @@ test "a row is screened as the plain version does it" (
   dot: Dot,
   pitch: u8,
   degrees: u8,
-  y: Row,
+  y: Height,
   seed: u64,
 ) {
   screen = Screen(dot, 1.0 / (2.0 + F64(pitch) / 7.0), F64(degrees))

@@ -3,6 +3,10 @@ import ./geometry { max_pixels }
 
 pub const side = 32
 
+// How far a tile's outer pixels are from its center, along a row and at most in any direction.
+pub const half_span = 15.5
+pub const reach = 22.0
+
 // The column or row of a tile's top left pixel.
 pub type Start = Int where 0 <= it <= max_pixels - side
 
