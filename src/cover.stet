@@ -35,6 +35,7 @@ type Stack {
 }
 
 pub type Cover {
+  layers: [Layer],
   pub readonly left: Start = 0,
   pub readonly top: Start = 0,
   stacks: List<Stack> = [],
@@ -48,7 +49,9 @@ pub type Cover {
 const max_tiles = 4096
 const usual_max_pieces = 1 << 15
 
-pub fn Cover.new(max_pieces: Size = usual_max_pieces) -> Cover { Cover { max_pieces } }
+pub fn Cover.new(layers: [Layer], max_pieces: Size = usual_max_pieces) -> Cover {
+  Cover { layers, max_pieces }
+}
 
 pub fn Cover.tile_count(self) -> Size { @stacks.size }
 
@@ -122,7 +125,7 @@ simd fn Cover.add(edit self, number: u32, layer: Layer) {
 }
 
 // Returns false if there are too many pieces, unless they're all in one tile.
-fn Cover.try_tiles(edit self, layers: [Layer], count: Size) -> Bool {
+fn Cover.try_tiles(edit self, count: Size) -> Bool {
   @stacks.clear()
   @stacks.grow_to(count, Stack {})
   @flipped.grow_to(count, [0; side])
@@ -130,6 +133,7 @@ fn Cover.try_tiles(edit self, layers: [Layer], count: Size) -> Bool {
   @pieces.push(Piece { layer: 0, overprints: false, mask: whole, above: no_piece })
   @masks.clear()
   @masks.push([full_row; side])
+  layers = @layers
   for number, layer in reverse layers {
     bounds = layer.bounds
     if (bounds.top >= @top + side) | (bounds.bottom <= @top) { continue }
@@ -142,10 +146,12 @@ fn Cover.try_tiles(edit self, layers: [Layer], count: Size) -> Bool {
 }
 
 // Covers `wanted` tiles in a row, or fewer if they'd take too much memory, but at least one.
-pub fn Cover.find(edit self, layers: [Layer], left: Start, top: Start, wanted: Size) {
+pub fn Cover.find(edit self, left: Start, top: Start, wanted: Size) {
   require wanted > 0, left + wanted * side <= max_pixels
 
+  // Each ink asks for the same tiles in turn.
+  if (@left, @top) == (left, top) and 0 < @stacks.size <= wanted { return }
   (@left, @top) = (left, top)
   var count = min(wanted, max_tiles)
-  while not @try_tiles(layers, count) { count /= 2 }
+  while not @try_tiles(count) { count /= 2 }
 }

@@ -34,9 +34,9 @@ fn showing(layers: [Layer], covering: [Int]) -> List<Int> {
 test "each pixel has the plain version's layers, however few pieces may be kept" (seed: u64) {
   var rng = random.new(seed)
   layers = List.filled_by(rng.below(6), _ => any_layer(edit rng))
-  var cover = Cover(max_pieces: [0, 5, 100][rng.below(3)]), done = 0
+  var cover = Cover(layers, [0, 5, 100][rng.below(3)]), done = 0
   while done < tiles {
-    cover.find(layers, left + done * side, top, tiles - done)
+    cover.find(left + done * side, top, tiles - done)
     for at in 0..cover.tile_count() * side * side {
       (x, row) = (at / side, at % side)
       var found = List<Int>(), expected = List<Int>()
@@ -57,8 +57,9 @@ test "each pixel has the plain version's layers, however few pieces may be kept"
 
 test "a layer that fills a tile hides those under it, unless it overprints" {
   everything = shape.rectangle(Point { x: 0, y: 0 }, Point { x: side, y: side })
-  var cover = Cover(), found = List<Int>()
-  cover.find([Layer(everything), Layer(everything), Layer(everything, overprints: true)], 0, 0, 1)
+  layers = [Layer(everything), Layer(everything), Layer(everything, overprints: true)]
+  var cover = Cover(layers), found = List<Int>()
+  cover.find(0, 0, 1)
   cover.each_piece(0, piece => if piece.is_whole() { found.push(piece.layer) })
   expect found == [1, 2]
 }
@@ -66,7 +67,8 @@ test "a layer that fills a tile hides those under it, unless it overprints" {
 test "a cover has fewer tiles if they'd have too many pieces" {
   line = Layer(shape.rectangle(Point { x: 0, y: 3 }, Point { x: 8 * side, y: 4 }))
   (max_pieces, expected) = each((100, 8), (10, 4), (0, 1))
-  var cover = Cover(max_pieces)
-  cover.find([line, line], 0, 0, 8)
+  layers = [line, line]
+  var cover = Cover(layers, max_pieces)
+  cover.find(0, 0, 8)
   expect cover.tile_count() == expected
 }

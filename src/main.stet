@@ -5,8 +5,7 @@ import cli
 import io
 import system
 import ./design { Design, Ink, Mistake, Sheet }
-import ./png
-import ./press { Press }
+import ./sheets
 
 // Turns a design into one black-and-white halftone sheet for each ink.
 data Options {
@@ -16,28 +15,7 @@ data Options {
 
 Options is cli.Cli { design as "DESIGN", folder as "FOLDER" }
 
-// The rows that are drawn and written at a time, which keeps memory small on a tall sheet.
-const band_rows = 256
-
 fn sheet_path(folder: Path, ink: Ink) -> Path { "{folder}/{ink.name}.png" }
-
-fn save_sheet(path: Path, artwork: Design, ink: Ink) {
-  sheet = artwork.sheet
-  inked = Press(ink.plate)
-  io.save_with(path, add => {
-    var encoder = png.Encoder(sheet.width, sheet.height, sheet.dpi)
-    add(encoder.start())
-    for top in 0..sheet.height by band_rows {
-      add(
-        encoder.rows(
-          inked.draw(artwork.layers, sheet.width, top, min(band_rows, sheet.height - top))
-        )
-      )
-    }
-
-    add(encoder.finish())
-  })
-}
 
 fn describe(sheet: Sheet, ink: Ink) -> Text {
   screen = "{ink.lpi} lpi at {F64(ink.angle) / 10.0} degrees, {ink.plate.screen.dot.name} dots"
@@ -55,8 +33,7 @@ fn save_sheets(artwork: Design, source: Path, folder: Path) {
     if io.is_same_file(source, sheet_path(folder, ink)) { fail OverwritesDesign { ink: ink.name } }
   }
 
-  io.make_folders(folder)
-  for ink in artwork.inks { save_sheet(sheet_path(folder, ink), artwork, ink) }
+  sheets.save(artwork, io.Folder.open_or_create(folder))
 }
 
 fn main() -> u8 {

@@ -1,7 +1,10 @@
 // Writes a sheet as a PNG with one bit for each pixel, where ink is black. The rows aren't
-// compressed, and they're taken a band at a time, so that a whole sheet is never in memory.
+// compressed, so each band of them has a known place in the file, and bands can be made in any
+// order.
 import crc
-import ./geometry { Extent }
+import cpu/simd512
+import ./adler { Adler }
+import ./geometry { Extent, Pixel }
 
 // A PNG gives its resolution in pixels per meter, which has to fit in 31 bits.
 pub const max_dpi = 50_000_000
@@ -10,40 +13,24 @@ pub type Dpi = Int where 1 <= it <= max_dpi
 const signature: [u8; 8] = [0x89, 'P', 'N', 'G', '\r', '\n', 0x1a, '\n']
 const zlib_header: [u8; 2] = [0x78, 0x01]
 const max_block_size = 65_535
-const adler_modulus = 65_521
+const block_header_size = 5
+const chunk_frame_size = 12
 
-// A file is the bytes of `start`, then of `rows` for each band from the top down, then of `finish`.
-pub type Encoder { width: Extent, height: Extent, dpi: Dpi, checksum: u32 = 1 }
+// The rows that go in one chunk.
+pub const band_rows = 256
 
-pub fn Encoder.new(width: Extent, height: Extent, dpi: Dpi) -> Encoder {
-  Encoder { width, height, dpi }
-}
+// A file is the bytes of `start`, then of each band from the top down, then of `finish`.
+pub data Encoder { width: Extent, height: Extent, dpi: Dpi }
 
 fn chunk(kind: Str, content: [u8]) -> List<u8> {
   checksum = crc.crc32(crc.crc32(0, kind), content)
   concat([u32(content.size).be_bytes(), kind, content, checksum.be_bytes()])
 }
 
-// Continues an Adler-32 checksum. The sums are reduced once for each piece, and not for each byte.
-fn adler32(checksum: u32, bytes: [u8]) -> u32 {
-  var low = Int(checksum & 0xffff), high = Int(checksum >> 16)
-  for piece in bytes.chunks(4096) {
-    for byte in piece {
-      low += byte
-      high += low
-    }
-
-    (low, high) = (low % adler_modulus, high % adler_modulus)
-  }
-
-  u32(high * 65_536 + low)
-}
-
-fn add_stored_block(edit out: List<u8>, bytes: [u8], is_last: Bool) {
+fn add_block_header(edit out: List<u8>, size: Size, is_last: Bool) {
   out.push(if is_last { 1 } else { 0 })
-  out.put_le16(u16(bytes.size))
-  out.put_le16(~u16(bytes.size))
-  out.extend(bytes)
+  out.put_le16(u16(size))
+  out.put_le16(~u16(size))
 }
 
 pub fn Encoder.start(self) -> List<u8> {
@@ -58,29 +45,85 @@ pub fn Encoder.start(self) -> List<u8> {
   ])
 }
 
-// Takes whole rows, laid out as `Plate.draw` makes them.
-pub fn Encoder.rows(edit self, words: [u32]) -> List<u8> {
-  require words.size % @width.ceil_div(32) == 0
+// Each row begins with a byte that says it has no filter.
+fn Encoder.line_size(self) -> Size { 1 + @width.ceil_div(8) }
 
-  var lines = List<u8>()
-  for row in words.chunks(@width.ceil_div(32)) {
-    lines.push(0)  // The row has no filter.
-    end = lines.size + @width.ceil_div(8)
-
-    // In a PNG the leftmost pixel is the highest bit, and black is 0.
-    for word in row { lines.put_be32(~word.reverse_bits()) }
-    lines.truncate(end)
-  }
-
-  @checksum = adler32(@checksum, lines)
-  var blocks = List<u8>()
-  for block in lines.chunks(max_block_size) { add_stored_block(edit blocks, block, is_last: false) }
-  chunk("IDAT", blocks)
+// The size of the blocks that hold this many rows.
+fn Encoder.content_size(self, rows: Size) -> Size {
+  size = rows * @line_size()
+  size + block_header_size * size.ceil_div(max_block_size)
 }
 
-pub fn Encoder.finish(self) -> List<u8> {
+// The bytes that the bands take from the top of the sheet to row `end`, at which a band ends.
+pub fn Encoder.bands_size(self, end: Size) -> Size {
+  chunk_frame_size * end.ceil_div(band_rows)
+    + end / band_rows * @content_size(band_rows)
+    + @content_size(end % band_rows)
+}
+
+// Encodes some of a sheet's rows as one chunk, a few at a time.
+pub type Band {
+  pub readonly checksum: Adler = Adler {},  // what its rows so far add to the sheet's
+  encoder: Encoder,
+  top: Pixel,
+  rows: Extent,
+  done: Size = 0,  // in rows
+  crc: u32 = 0,
+}
+
+pub fn Encoder.band(self, top: Pixel, rows: Extent) -> Band { Band { encoder: self, top, rows } }
+
+// In a PNG the leftmost pixel is the highest bit, and black is 0.
+simd fn to_bytes(words: [u32], edit bytes: [u8]) {
+  require bytes.size == 4 * words.size
+
+  simd512.enable()
+  for at, word in words { bytes.store_le32(4 * at, ~word.reverse_bits().swap_bytes()) }
+}
+
+// Adds a row's bytes, with a header wherever a block begins.
+fn Band.add_line(edit self, line: [u8], edit out: List<u8>) {
+  @checksum.add(line, (@encoder.height - @top - @done - 1) * line.size)
+  var at = 0
+  while at < line.size {
+    before = @done * line.size + at
+    room = max_block_size - before % max_block_size
+    if room == max_block_size {
+      add_block_header(edit out, min(room, @rows * line.size - before), is_last: false)
+    }
+
+    size = min(room, line.size - at)
+    out.extend(line[at..at + size])
+    at += size
+  }
+
+  @done += 1
+}
+
+// Takes the band's next rows, laid out as `Press.draw_strip` makes them, and sets `out` to the
+// file's next bytes.
+pub fn Band.encode(edit self, words: [u32], edit out: List<u8>) {
+  require words.size > 0, words.size % @encoder.width.ceil_div(32) == 0
+
+  out.clear()
+  if @done == 0 { out.put_be32(u32(@encoder.content_size(@rows))) }
+  checked = out.size
+  if @done == 0 { out.extend("IDAT") }
+  stride = @encoder.width.ceil_div(32)
+  var line = List.filled(1 + 4 * stride, u8(0))
+  for row in words.chunks(stride) {
+    to_bytes(row, edit line[1..])
+    @add_line(line[..@encoder.line_size()], edit out)
+  }
+
+  @crc = crc.crc32(@crc, out[checked..])
+  if @done == @rows { out.put_be32(@crc) }
+}
+
+// Takes the sum of all the bands' checksums.
+pub fn Encoder.finish(self, checksum: Adler) -> List<u8> {
   var ending = List<u8>()
-  add_stored_block(edit ending, [], is_last: true)
-  ending.put_be32(@checksum)
+  add_block_header(edit ending, 0, is_last: true)
+  ending.put_be32(checksum.of_whole(@height * @line_size()))
   chunk("IDAT", ending) + chunk("IEND", [])
 }

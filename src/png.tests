@@ -3,10 +3,21 @@ import random
 import /test/picture
 
 fn encoded(width: Int, dpi: Int, bands: [List<u32>]) -> List<u8> {
-  var encoder = Encoder(width, bands.sum(band => band.size) / width.ceil_div(32), dpi)
-  var file = encoder.start()
-  for band in bands { file.append(encoder.rows(band)) }
-  file + encoder.finish()
+  stride = width.ceil_div(32)
+  encoder = Encoder { width, height: bands.sum(band => band.size) / stride, dpi }
+  var file = encoder.start(), top = 0, checksum = Adler {}, bytes = List<u8>()
+  for words in bands {
+    var band = encoder.band(top, words.size / stride)
+    for rows in words.chunks(100 * stride) {
+      band.encode(rows, edit bytes)
+      file.extend(bytes)
+    }
+
+    checksum.join(band.checksum)
+    top += words.size / stride
+  }
+
+  file + encoder.finish(checksum)
 }
 
 fn random_words(seed: u64, count: Int) -> List<u32> {
@@ -56,4 +67,13 @@ test "a band may fill a block exactly, or run over into the next" {
 
 test "the highest resolution fits" {
   expect picture.decode(encoded(1, max_dpi, [[0]])).pixels_per_meter == 1_968_503_937
+}
+
+test "the bands' size is known before they're made" {
+  (width, height) = each((9, 1), (9, 256), (2040, 513), (3000, 300))
+  stride = width.ceil_div(32)
+  bands = random_words(1, stride * height).chunks(stride * band_rows).map(band => copy band)
+  encoder = Encoder { width, height, dpi: 1 }
+  expect encoded(width, 1, bands).size
+    == encoder.start().size + encoder.bands_size(height) + encoder.finish(Adler {}).size
 }

@@ -1,8 +1,8 @@
 // Draws a plate, which gives the rows of that ink's sheet.
 import masks
-import ./cover { Cover, Layer }
+import ./cover { Cover }
 import ./fill { Fill }
-import ./geometry { Extent, max_pixels }
+import ./geometry { Extent }
 import ./plane { Plane }
 import ./plate { Plate }
 import ./rough { RoughScreen, Verdict }
@@ -115,21 +115,14 @@ simd fn Press.draw_tile(self, cover: Cover, tile: Int, rows: Int, edit verdict: 
 // Draws the rows of a strip, which is at most a tile high. Each row takes `words_per_row` words, in
 // which bit x % 32 of word x / 32 is set if column x is inked. The bits after the last column are
 // clear.
-pub fn Press.draw_strip(
-  self,
-  layers: [Layer],
-  width: Extent,
-  top: Start,
-  edit cover: Cover,
-  edit words: [u32],
-) {
-  require layers.size == @fills.size, words.size <= side * words_per_row(width)
+pub fn Press.draw_strip(self, width: Extent, top: Start, edit cover: Cover, edit words: [u32]) {
+  require words.size <= side * words_per_row(width)
 
   stride = words_per_row(width)
   rows = words.size / stride
   var done = 0, verdict = Verdict {}
   while done < stride {
-    cover.find(layers, done * side, top, stride - done)
+    cover.find(done * side, top, stride - done)
     for tile in 0..cover.tile_count() {
       @draw_tile(cover, tile, rows, edit verdict)
       for row in 0..rows { words[row * stride + done + tile] = verdict.inked[row] }
@@ -141,18 +134,4 @@ pub fn Press.draw_strip(
   for row in 1..=rows {
     words[row * stride - 1] &= full_row >> (stride * side - width)
   }
-}
-
-// Draws `count` rows from `top` down, on all cores.
-pub fn Press.draw(self, layers: [Layer], width: Extent, top: Start, count: Extent) -> List<u32> {
-  require top + count <= max_pixels
-
-  stride = words_per_row(width)
-  var words = List.filled(stride * count, u32(0))
-  words.parallel_chunks(stride * side, (start, edit strip) => {
-    var cover = Cover()
-    @draw_strip(layers, width, top + start / stride, edit cover, edit strip)
-  })
-
-  words
 }

@@ -1,5 +1,6 @@
 import random { Rng }
-import ./geometry { Pixel, Point }
+import ./cover { Layer }
+import ./geometry { Pixel, Point, max_pixels }
 import ./gradient { Axis, Position }
 import ./ramp { Ramp, Stop }
 import ./screen { Dot }
@@ -68,7 +69,20 @@ fn any_artwork(edit rng: Rng, window: Window) -> Artwork {
 }
 
 fn drawn(artwork: Artwork, window: Window) -> List<u32> {
-  Press(artwork.plate).draw(artwork.layers, window.width, window.top, window.height)
+  stride = words_per_row(window.width)
+  press = Press(artwork.plate)
+  var words = List.filled(stride * window.height, u32(0x1234_5678)), cover = Cover(artwork.layers)
+  for top in 0..window.height by side {
+    end = min(top + side, window.height)
+    press.draw_strip(
+      window.width,
+      window.top + top,
+      edit cover,
+      edit words[top * stride..end * stride],
+    )
+  }
+
+  words
 }
 
 // Calls `check` with each bit of the drawing, including those after the last column.
@@ -145,6 +159,6 @@ test "a layer that overprints keeps all of the ink under it" (seed: u64) {
 }
 
 test "a plate with no layers is clear" {
-  expect Press(Plate { screen: Screen(:round, 0.1, 22.5), fills: [] }).draw([], 33, 0, 2)
-    == [0, 0, 0, 0]
+  blank = Artwork { layers: [], plate: Plate { screen: Screen(:round, 0.1, 22.5), fills: [] } }
+  expect drawn(blank, Window { width: 33, top: 0, height: 2 }) == [0, 0, 0, 0]
 }

@@ -18,7 +18,7 @@ pub fn Picture.rows(self) -> List<Text> {
   )
 }
 
-fn adler32(bytes: [u8]) -> Int {
+pub fn adler32(bytes: [u8]) -> Int {
   var low = 1, high = 0
   for byte in bytes {
     low = (low + byte) % 65_521
