@@ -5,7 +5,7 @@ import ./fill { Fill }
 import ./geometry { Extent }
 import ./plane { Plane }
 import ./plate { Plate }
-import ./rough { RoughScreen, Verdict }
+import ./rough { RoughScreen, Spots, Verdict }
 import ./screen { Screen }
 import ./tile { Bits, Rows, Start, full_row, side }
 import ./tone { Tone, solid }
@@ -99,16 +99,40 @@ fn Press.paint_ceilings(self, cover: Cover, tile: Int, edit ceilings: Rows) -> u
   slack
 }
 
-simd fn Press.draw_tile(self, cover: Cover, tile: Int, rows: Int, edit verdict: Verdict) {
-  if @only_plane(cover, tile) is some(tones) {
-    if tones.highest() <= 0.0 { return verdict.inked.fill(0) }
-    if tones.lowest() >= F64(solid) { return verdict.inked.fill(full_row) }
+// How a tile is to be drawn.
+type Plan = same(row: u32) | spots(Spots) | layers
+
+inline fn Press.plan(self, cover: Cover, tile: Int) -> Plan {
+  tones = @only_plane(cover, tile) else return :layers
+  if tones.highest() <= 0.0 { return :same(0) }
+  if tones.lowest() >= F64(solid) { return :same(full_row) }
+  if @rough?.spots(tones) is some(spots) { :spots(spots) } else { :layers }
+}
+
+simd fn Press.plan_tiles(self, cover: Cover, first: Int, edit plans: [Plan]) {
+  for at in 0..plans.size { plans[at] = @plan(cover, first + at) }
+}
+
+fn Press.draw_tile(
+  self,
+  cover: Cover,
+  tile: Int,
+  rows: Int,
+  plan: Plan,
+  edit ceilings: Rows,
+  edit verdict: Verdict,
+) {
+  if plan is :same(row) { return verdict.inked.fill(row) }
+  rough = @rough else return @draw_exactly(cover, tile, rows, edit verdict.inked)
+  x = cover.left + tile * side
+  if plan is :spots(spots) {
+    rough.judge_spots(x, cover.top, spots, edit verdict)
+  } else {
+    ceilings = [[0; side]; side]
+    slack = @paint_ceilings(cover, tile, edit ceilings)
+    rough.judge(x, cover.top, ceilings, slack, edit verdict)
   }
 
-  rough = @rough else return @draw_exactly(cover, tile, rows, edit verdict.inked)
-  var ceilings: Rows = [[0; side]; side]
-  slack = @paint_ceilings(cover, tile, edit ceilings)
-  rough.judge(cover.left + tile * side, cover.top, ceilings, slack, edit verdict)
   @settle(cover, tile, edit verdict)
 }
 
@@ -120,12 +144,16 @@ pub fn Press.draw_strip(self, width: Extent, top: Start, edit cover: Cover, edit
 
   stride = words_per_row(width)
   rows = words.size / stride
-  var done = 0, verdict = Verdict {}
+  var done = 0, verdict = Verdict {}, ceilings: Rows = [[0; side]; side], plans = [Plan.layers; 16]
   while done < stride {
     cover.find(done * side, top, stride - done)
-    for tile in 0..cover.tile_count() {
-      @draw_tile(cover, tile, rows, edit verdict)
-      for row in 0..rows { words[row * stride + done + tile] = verdict.inked[row] }
+    for first in 0..cover.tile_count() by 16 {
+      count = min(16, cover.tile_count() - first)
+      @plan_tiles(cover, first, edit plans[..count])
+      for tile in first..first + count {
+        @draw_tile(cover, tile, rows, plans[tile - first], edit ceilings, edit verdict)
+        for row in 0..rows { words[row * stride + done + tile] = verdict.inked[row] }
+      }
     }
 
     done += cover.tile_count()

@@ -3,8 +3,11 @@
 // A rough threshold is within a known distance of the exact one, which settles about 999 pixels in
 // 1,000. The others are reported as unsure, and the caller works them out exactly.
 import arrays
+import hint
 import masks
+import math { pi }
 import cpu/simd512
+import ./plane { Ceiling, Plane }
 import ./screen { Dot, Phase, Screen, cell }
 import ./tile { Bits, Row, Rows, Start, high_product, side }
 import ./tone { solid }
@@ -33,6 +36,7 @@ type Thickness {
   whole_cell: u16,
   thickest_gap: u16,
   thickest_line_tone: u16,
+  whole_gap_tone: u16,  // the thickest gap that's a whole number of pixels
 }
 
 pub type RoughScreen {
@@ -71,6 +75,7 @@ fn Thickness.new(screen: Screen) -> Thickness {
     whole_cell: nearest(F64(solid) * scale),
     thickest_gap: nearest((F64(solid) - line_tone) * scale),
     thickest_line_tone: nearest(line_tone),
+    whole_gap_tone: nearest(((F64(solid) - line_tone) / pixel_tone).floor() * pixel_tone),
   }
 }
 
@@ -128,22 +133,26 @@ inline fn Axis.has_place(self, place: u16) -> Bool {
   ((@is_a_place[place / 64] >> (place % 64)) & 1) == 1
 }
 
-// Sixteen bits can't tell which cell a pixel is in if it's right at the edge. Few tiles have one.
-inline fn RoughScreen.doubt_cell_edges(self, site: Site, edit unsure: Bits) {
-  if not (@u.has_place(site.last_u) | @v.has_place(site.last_v)) { return }
+simd fn Axis.doubt_place(self, place: u16, edit unsure: Bits) {
+  hint.no_inline()
   for row in 0..side {
-    unsure[row] |= masks.bitmask_x32(k => @u.places[row][k] == site.last_u)
-      | masks.bitmask_x32(k => @v.places[row][k] == site.last_v)
+    unsure[row] |= masks.bitmask_x32(k => @places[row][k] == place)
   }
 }
 
+// Sixteen bits can't tell which cell a pixel is in if it's right at the edge. Few tiles have one.
+inline fn RoughScreen.doubt_cell_edges(self, site: Site, edit unsure: Bits) {
+  if @u.has_place(site.last_u) { @u.doubt_place(site.last_u, edit unsure) }
+  if @v.has_place(site.last_v) { @v.doubt_place(site.last_v, edit unsure) }
+}
+
 // What each cell adds to an offset's place along u and v, to make it the place from the center of
-// the cell's dot. The sum is within 1 of the exact place.
-inline fn RoughScreen.dot_shifts(self, site: Site) -> (Row, Row) {
+// the cell's dot, plus `turn`. The sum is within 1 of the exact place.
+inline fn RoughScreen.dot_shifts(self, site: Site, turn: u16) -> (Row, Row) {
   var along_u: Row = [0; side], along_v: Row = [0; side]
   for k in 0..side {
     (u, v) = @screen.moved(site.least, site.dithers[k])
-    (along_u[k], along_v[k]) = (u16.wrap((u +% 65_536) >> 16), u16.wrap((v +% 65_536) >> 16))
+    (along_u[k], along_v[k]) = (u16.wrap(u >> 16) +% (turn +% 1), u16.wrap(v >> 16) +% (turn +% 1))
   }
 
   (along_u, along_v)
@@ -156,13 +165,9 @@ type Curve { starts: Row, slopes: Row }
 const whole_circle = 8192
 const piece_size = 272
 
-inline fn curve_piece(square: u16) -> Int {
-  Int(high_product(square.saturating_sub(whole_circle - piece_size), 65_536 / piece_size + 1) & 31)
-}
-
 inline fn Curve.at(self, square: u16) -> u16 {
-  piece = curve_piece(square)
-  @starts[piece] +% high_product(square +% square, @slopes[piece])
+  piece = high_product(square.saturating_sub(whole_circle - piece_size), 65_536 / piece_size + 1)
+  @starts[piece & 31] +% high_product(square +% square, @slopes[piece & 31])
 }
 
 fn exact_curve(square: Int) -> F64 {
@@ -219,7 +224,7 @@ inline fn RoughScreen.judge_dots(
   edit verdict: Verdict,
 ) {
   site = @site(x, y, cell / 2)
-  (shifts_u, shifts_v) = @dot_shifts(site)
+  (shifts_u, shifts_v) = @dot_shifts(site, 0)
   curve = round_curve
   error = if dot is :round { round_error } else { diamond_error }
   margin = error + slack
@@ -328,5 +333,101 @@ pub simd fn RoughScreen.judge(
     :round => @judge_dots(:round, x, y, ceilings, slack, edit verdict)
     :diamond => @judge_dots(:diamond, x, y, ceilings, slack, edit verdict)
     :line => @judge_lines(x, y, ceilings, slack, edit verdict)
+  }
+}
+
+// Where all of a tile is light, its pattern is only dots or lines, and where all of it is dark,
+// only holes or gaps. Either is a *spot*, which takes far fewer steps to screen.
+pub type Spots { are_clear: Bool, size: Ceiling }
+
+// Returns the spots of a tile with these tones, unless some are too near to 50%.
+pub inline fn RoughScreen.spots(self, tones: Plane) -> Spots? {
+  are_clear = tones.center > F64(solid / 2)
+
+  // A spot's size is compared in a unit of its own. A pixel's rough size is its exact one plus
+  // `bias`, to within `error`.
+  (largest, per_tone, bias, error) = match @screen.dot {
+    :round => (F64(solid) * pi / 8.0, 2.0 / pi, -1.0, 2.1)
+    :diamond => (F64(solid / 2), 1.0, -0.5, 2.6)
+    :line => (
+      F64(if are_clear { @thickness.whole_gap_tone } else { @thickness.thickest_line_tone }),
+      F64(@thickness.per_tone) / 65_536.0,
+      -0.5,
+      0.8,
+    )
+  }
+
+  if (if are_clear { F64(solid) - tones.lowest() } else { tones.highest() }) > largest - 2.0 {
+    return none
+  }
+
+  size = if are_clear {
+    tones.scaled(bias + per_tone * F64(solid), -per_tone)
+  } else {
+    tones.scaled(bias, per_tone)
+  }
+
+  Spots { are_clear, size: Plane { ..size, error: size.error + error }.ceiling() }
+}
+
+inline fn square_of(place: u16) -> u16 {
+  u16.wrap((i32(i16.wrap(place)) * i32(i16.wrap(place))) >> 16)
+}
+
+inline fn RoughScreen.judge_spots_of(
+  self,
+  dot: Dot,
+  x: Start,
+  y: Start,
+  spots: Spots,
+  edit verdict: Verdict,
+) {
+  // A hole or a gap is half a cell from a dot or a line. A gap has a dither of its own.
+  turn = if spots.are_clear { half } else { 0 }
+  site = @site(x, y, if dot is :line and spots.are_clear { 0 } else { cell / 2 })
+  (shifts_u, shifts_v) = @dot_shifts(site, turn)
+  var parts: Row = [0; side]
+  for k in 0..side {
+    parts[k] = high_product(u16.wrap(site.dithers[k] >> 16), @thickness.pixel)
+  }
+
+  (line_shift, scale) = (u16.wrap(site.least.v >> 16) +% turn, @thickness)
+  (size, middle) = (spots.size, spots.size.middle())
+  for row in 0..side {
+    var lows: Row = [0; side], highs: Row = [0; side], sizes: Row = [0; side]
+    for k in 0..side {
+      lane = Int(@cell_at(site, row, k) & 31)
+      (lows[k], highs[k]) = if dot is :line {
+        (low, high) = scale.whole_pixels(i16.wrap(@v.places[row][k] +% line_shift).abs())
+        (low | parts[lane], high | parts[lane])
+      } else {
+        (u, v) = (@u.places[row][k] +% shifts_u[lane], @v.places[row][k] +% shifts_v[lane])
+        sum = i16.wrap(u).abs().saturating_add(i16.wrap(v).abs())
+        level = if dot is :round { square_of(u) +% square_of(v) } else { high_product(sum, sum) }
+        (level, level)
+      }
+
+      sizes[k] = size.at(middle, row, k)
+    }
+
+    verdict.inked[row] = masks.bitmask_x32(k => highs[k] < sizes[k].saturating_sub(size.slack))
+    verdict.unsure[row] = masks.bitmask_x32(k => lows[k] < sizes[k])
+  }
+
+  for row in 0..side {
+    verdict.unsure[row] ^= verdict.inked[row]
+    verdict.inked[row] ^= if spots.are_clear { tile.full_row } else { 0 }
+  }
+
+  @doubt_cell_edges(site, edit verdict.unsure)
+}
+
+// Screens the tile at x and y.
+pub simd fn RoughScreen.judge_spots(self, x: Start, y: Start, spots: Spots, edit verdict: Verdict) {
+  simd512.enable()
+  match @screen.dot {
+    :round => @judge_spots_of(:round, x, y, spots, edit verdict)
+    :diamond => @judge_spots_of(:diamond, x, y, spots, edit verdict)
+    :line => @judge_spots_of(:line, x, y, spots, edit verdict)
   }
 }

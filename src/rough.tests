@@ -24,8 +24,6 @@ fn any_start(edit rng: Rng) -> Start {
   rng.below(if rng.chance(0.5) { 200 } else { max_pixels - side })
 }
 
-fn has_bit(bits: Bits, k: Int, row: Int) -> Bool { ((bits[row] >> k) & 1) == 1 }
-
 fn rows_of(value: fn(Int, Int) -> Int) -> Rows {
   var rows: Rows = [[0; side]; side]
   for row in 0..side {
@@ -85,6 +83,25 @@ test "nor is one on the finest screen that's accepted" (dot: Dot, degrees: u8) {
     0,
     0,
   )
+}
+
+test "a spot's pixel is never sure and wrong, at a flat tone that's right at its threshold" (
+  dot: Dot,
+  seed: u64,
+) {
+  var rng = random.new(seed), verdict = Verdict {}
+  screen = any_screen(dot, edit rng)
+  (rough, x, y) = (rough_of(screen), any_start(edit rng), any_start(edit rng))
+  thresholds = rows_of((k, row) => plain.threshold_at(screen, x + k, y + row))
+  for _ in 0..8 {
+    tone = Int(thresholds[rng.below(side)][rng.below(side)]) + rng.below(2)
+    spots = rough.spots(Plane.level(F64(tone))) else continue
+    rough.judge_spots(x, y, spots, edit verdict)
+    for row in 0..side {
+      expected = masks.bitmask_x32(k => thresholds[row][k] < tone)
+      expect ((verdict.inked[row] ^ expected) & ~verdict.unsure[row]) == 0
+    }
+  }
 }
 
 test "fewer than one pixel in 500 is unsure" {
