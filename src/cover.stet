@@ -1,7 +1,8 @@
 // Finds which layers show in each tile of a strip. That's the same for every ink.
+import masks
 import ./geometry { max_pixels }
 import ./shape { Bounds, Shape }
-import ./tile { Bits, Start, full_row, side }
+import ./tile { Bits, Start, Tile, Tiles, block_tiles, block_width, full_row, has, side }
 
 // A layer replaces the tones that are under it. One that overprints only replaces lighter ones.
 // All inks have the same layers, which are painted in order on a sheet that starts with no ink.
@@ -11,55 +12,60 @@ pub fn Layer.new(take shape: Shape, overprints: Bool = false) -> Layer {
   Layer { bounds: shape.bounds(), shape, overprints }
 }
 
-// The part of a layer that's in one tile.
+// The part of a layer that's in one block, less any tiles where it's hidden.
 pub type Piece {
   pub readonly layer: u32,
   pub readonly overprints: Bool,
-  mask: u32,   // its place in `masks`
+  pub readonly whole: Tiles,
+  pub readonly partial: Tiles,  // each of these has a mask
+  first_mask: u32,
   above: u32,  // the place in `pieces` of the next one up
 }
 
+pub inline fn Piece.tiles(self) -> Tiles { @whole | @partial }
+
 // The first mask is a whole tile, and the first piece stands for none.
-const whole: u32 = 0
+const whole_mask = 0
 const no_piece: u32 = 0
 
-pub fn Piece.is_whole(self) -> Bool { @mask == whole }
-
-// The pieces of one tile, and the outline of the layer that's being added. A row's pixels are
-// inside the layer after an odd number of crossings, so the crossings needn't be sorted.
+// One block's pieces, and the outline of the layer that's being added. A row's pixels are inside
+// the layer after an odd number of crossings, so the crossings needn't be sorted.
 type Stack {
   lowest: u32 = no_piece,
-  is_opaque: Bool = false,  // no lower layer can show
-  is_crossed: Bool = false,
-  flipped_rows: u32 = 0,  // the rows that are crossed an odd number of times
+  opaque: Tiles = 0,  // no lower layer can show in these
+  crossed: Tiles = 0,
 }
 
 pub type Cover {
   layers: [Layer],
+  max_parts: Size,
   pub readonly left: Start = 0,
   pub readonly top: Start = 0,
   stacks: List<Stack> = [],
   flipped: List<Bits> = [],  // in each tile, the pixels after an odd number of its crossings
   pieces: List<Piece> = [],
   masks: List<Bits> = [],
-  max_pieces: Size,
 }
 
-// These keep a cover to about 5 MB, however wide the sheet is and however many layers it has.
-const max_tiles = 4096
-const usual_max_pieces = 1 << 15
+// These keep a cover to about 5 MB, however wide the sheet is. Its parts are its pieces and masks.
+const max_blocks = 256
+const usual_max_parts = 1 << 15
 
-pub fn Cover.new(layers: [Layer], max_pieces: Size = usual_max_pieces) -> Cover {
-  Cover { layers, max_pieces }
+pub fn Cover.new(layers: [Layer], max_parts: Size = usual_max_parts) -> Cover {
+  Cover { layers, max_parts }
 }
 
-pub fn Cover.tile_count(self) -> Size { @stacks.size }
+pub fn Cover.block_count(self) -> Size { @stacks.size }
 
-pub fn Cover.mask(self, piece: Piece) -> read Bits { @masks[piece.mask] }
+// The pixels of one of a piece's tiles.
+pub inline fn Cover.mask(self, piece: Piece, tile: Tile) -> read Bits {
+  before = (piece.partial & ((u16(1) << tile) - 1)).count_ones()
+  @masks[if has(piece.partial, tile) { piece.first_mask + before } else { whole_mask }]
+}
 
-// Calls `visit` with a tile's pieces, from the bottom up. Those that are hidden may be left out.
-pub inline fn Cover.each_piece(self, tile: Int, visit: fn(Piece)) {
-  var at = @stacks[tile].lowest
+// Calls `visit` with a block's pieces, from the bottom up.
+pub inline fn Cover.each_piece(self, block: Int, visit: fn(Piece)) {
+  var at = @stacks[block].lowest
   while at != no_piece {
     piece = @pieces[at]
     visit(piece)
@@ -68,8 +74,8 @@ pub inline fn Cover.each_piece(self, tile: Int, visit: fn(Piece)) {
 }
 
 // Records where the rows cross a shape's outline, and returns those that start inside it.
-fn Cover.trace(edit self, shape: Shape) -> u32 {
-  (left, top, width) = (@left, @top, @stacks.size * side)
+inline fn Cover.trace(edit self, shape: Shape) -> u32 {
+  (left, top, width) = (@left, @top, @stacks.size * block_width)
   var inside: u32 = 0
   shape.each_crossing(top, top + side, (column, y) => {
     (x, row) = (column - left, y - top)
@@ -77,81 +83,106 @@ fn Cover.trace(edit self, shape: Shape) -> u32 {
       inside ^= u32(1) << row
     } else if x < width {
       @flipped[x / side][row] ^= full_row <<% (x % side)
-      edit stack = @stacks[x / side]
-      stack.flipped_rows ^= u32(1) << row
-      stack.is_crossed = true
+      @stacks[x / block_width].crossed |= u16(1) << (x / side % block_tiles)
     }
   })
 
   inside
 }
 
-inline fn Cover.put_under(edit self, tile: Int, layer: u32, overprints: Bool, mask: u32) {
-  edit stack = @stacks[tile]
-  @pieces.push(Piece { layer, overprints, mask, above: stack.lowest })
-  stack.lowest = u32(@pieces.size - 1)
-  stack.is_opaque = mask == whole and not overprints
-}
-
-// Adds a layer under those that are there.
-simd fn Cover.add(edit self, number: u32, layer: Layer) {
-  var inside = @trace(layer.shape)
-  first = max(layer.bounds.left - @left, 0) / side
-  for tile in first..min((layer.bounds.right - @left) / side + 1, @stacks.size) {
-    stack = @stacks[tile]
-    if not stack.is_crossed and (inside == 0 or stack.is_opaque) { continue }
-    if not stack.is_crossed and inside == full_row {
-      @put_under(tile, number, layer.overprints, whole)
+// Returns the tiles of a block that the traced layer fills, and those that it partly covers, whose
+// masks it adds. `inside` has the rows that are inside the layer, and is moved past the block.
+inline fn Cover.sweep(edit self, block: Int, edit inside: u32) -> (Tiles, Tiles) {
+  Stack { opaque, crossed, .. } = @stacks[block]
+  if crossed == 0 and inside == 0 { return (0, 0) }
+  if crossed == 0 and inside == full_row { return (~opaque, 0) }
+  var whole: Tiles = 0, partial: Tiles = 0
+  for tile in 0..block_tiles {
+    if not has(crossed, tile) and (inside == 0 or inside == full_row) {
+      whole |= u16(inside & 1) << tile
       continue
     }
 
-    var mask = replace(edit @flipped[tile], [0; side]), in_any: u32 = 0, in_all = full_row
+    var mask = replace(edit @flipped[block * block_tiles + tile], [0; side])
+    var in_any: u32 = 0, in_all = full_row
     for row in 0..side {
       mask[row] ^= if ((inside >> row) & 1) == 1 { full_row } else { 0 }
       in_any |= mask[row]
       in_all &= mask[row]
     }
 
-    inside ^= stack.flipped_rows
-    @stacks[tile] = Stack { lowest: stack.lowest, is_opaque: stack.is_opaque }
-    if stack.is_opaque or in_any == 0 { continue }
+    inside = masks.bitmask_x32(row => i32.wrap(mask[row]) < 0)
     if in_all == full_row {
-      @put_under(tile, number, layer.overprints, whole)
-    } else {
+      whole |= u16(1) << tile
+    } else if in_any != 0 and not has(opaque, tile) {
+      partial |= u16(1) << tile
       @masks.push(mask)
-      @put_under(tile, number, layer.overprints, u32(@masks.size - 1))
     }
+  }
+
+  (whole & ~opaque, partial)
+}
+
+// Adds a layer under those that are there.
+simd fn Cover.add(edit self, number: u32, layer: Layer) {
+  var inside = @trace(layer.shape)
+  first = max(layer.bounds.left - @left, 0) / block_width
+  for block in first..min((layer.bounds.right - @left) / block_width + 1, @stacks.size) {
+    first_mask = u32(@masks.size)
+    (whole, partial) = @sweep(block, edit inside)
+    edit stack = @stacks[block]
+    stack.crossed = 0
+    if (whole | partial) == 0 { continue }
+    @pieces.push(Piece {
+      layer: number,
+      overprints: layer.overprints,
+      whole,
+      partial,
+      first_mask,
+      above: stack.lowest,
+    })
+
+    stack.lowest = u32(@pieces.size - 1)
+    if not layer.overprints { stack.opaque |= whole }
   }
 }
 
-// Returns false if there are too many pieces, unless they're all in one tile.
-fn Cover.try_tiles(edit self, count: Size) -> Bool {
+// Returns false if there are too many parts, unless they're all in one block.
+fn Cover.try_blocks(edit self, count: Size) -> Bool {
   @stacks.clear()
   @stacks.grow_to(count, Stack {})
-  @flipped.grow_to(count, [0; side])
+  @flipped.grow_to(count * block_tiles, [0; side])
   @pieces.clear()
-  @pieces.push(Piece { layer: 0, overprints: false, mask: whole, above: no_piece })
+  @pieces.push(Piece {
+    layer: 0,
+    overprints: false,
+    whole: 0,
+    partial: 0,
+    first_mask: 0,
+    above: no_piece,
+  })
+
   @masks.clear()
   @masks.push([full_row; side])
   layers = @layers
   for number, layer in reverse layers {
     bounds = layer.bounds
     if (bounds.top >= @top + side) | (bounds.bottom <= @top) { continue }
-    if bounds.left >= @left + count * side or bounds.right <= @left { continue }
+    if bounds.left >= @left + count * block_width or bounds.right <= @left { continue }
     @add(u32(number), layer)
-    if @pieces.size > @max_pieces and count > 1 { return false }
+    if @pieces.size + @masks.size > @max_parts and count > 1 { return false }
   }
 
   true
 }
 
-// Covers `wanted` tiles in a row, or fewer if they'd take too much memory, but at least one.
+// Covers `wanted` blocks in a row, or fewer if they'd take too much memory, but at least one.
 pub fn Cover.find(edit self, left: Start, top: Start, wanted: Size) {
-  require wanted > 0, left + wanted * side <= max_pixels
+  require wanted > 0, left + wanted * block_width <= max_pixels
 
-  // Each ink asks for the same tiles in turn.
+  // Each ink asks for the same blocks in turn.
   if (@left, @top) == (left, top) and 0 < @stacks.size <= wanted { return }
   (@left, @top) = (left, top)
-  var count = min(wanted, max_tiles)
-  while not @try_tiles(count) { count /= 2 }
+  var count = min(wanted, max_blocks)
+  while not @try_blocks(count) { count /= 2 }
 }

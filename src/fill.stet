@@ -1,18 +1,21 @@
 // A fill gives one ink's tone at each pixel of a layer.
 import cpu/simd512
-import ./geometry { Pixel }
 import ./gradient { Gradient, Position }
-import ./plane { Plane }
+import ./plane { Ceiling, Plane, Planes, max_slope, unknown }
 import ./ramp { Ramp }
-import ./tile { Bits, Row, Rows, Start, side }
+import ./tile { Bits, Points, max_points, Row, Rows, Start, side }
 import ./tone { Tone }
 
 pub type Fill = flat(Tone) | graded(Gradient, Ramp)
 
-pub inline fn Fill.tone_at(self, x: Pixel, y: Pixel) -> Tone {
+pub inline fn Fill.shade_points(self, points: Points, edit tones: [Tone; max_points]) {
   match self {
-    :flat(tone) => tone
-    :graded(gradient, ramp) => ramp.tone_at(gradient.position_at(x, y))
+    :flat(tone) => tones = [tone; max_points]
+    :graded(gradient, ramp) => {
+      var positions = [Position(0); max_points]
+      gradient.locate_points(points, edit positions)
+      ramp.shade(positions, edit tones)
+    }
   }
 }
 
@@ -51,32 +54,28 @@ pub simd fn Fill.paint(self, x: Start, y: Start, mask: Bits, overprints: Bool, e
 }
 
 // Past this, so many pixels would be unsure that it's quicker to work out all of their tones.
-const max_error = 150.0
+const max_error: F32 = 150.0
 
-// Returns the plane of a tile's tones, if they're near enough to one.
-pub inline fn Fill.plane(self, x: Start, y: Start) -> Plane? {
+// Returns the planes of a block's tones. Those that are too steep or too far off are unknown.
+pub inline fn Fill.planes(self, x: Start, y: Start) -> Planes {
   match self {
-    :flat(tone) => Plane.level(F64(tone))
+    :flat(tone) => Planes.by(_ => Plane.level(F32(tone)))
     :graded(gradient, ramp) => {
-      tones = try ramp.plane(gradient.plane(x, y))
-      if tones.error <= max_error
-          and tones.per_column.abs() + tones.per_row.abs() < plane.max_slope {
-        tones
-      } else {
-        none
-      }
+      tones = ramp.planes(gradient.planes(x, y))
+      Planes.by(tile => {
+        one = tones.at(tile)
+        is_near = (one.error <= max_error) & (one.per_column.abs() + one.per_row.abs() < max_slope)
+        if is_near { one } else { Plane { ..Plane.level(0.0), error: unknown } }
+      })
     }
   }
 }
 
-// Paints a plane's ceiling, and returns its slack.
-pub simd fn paint_ceiling(tones: Plane, mask: Bits, overprints: Bool, edit ceilings: Rows) -> u16 {
+// Paints the pixels of a tile that are in the mask.
+pub simd fn paint_ceiling(ceiling: Ceiling, mask: Bits, overprints: Bool, edit tones: Rows) {
   simd512.enable()
-  ceiling = tones.ceiling()
   middle = ceiling.middle()
   for row in 0..side {
-    paint_row(mask[row], overprints, edit ceilings[row], k => ceiling.at(middle, row, k))
+    paint_row(mask[row], overprints, edit tones[row], k => ceiling.at(middle, row, k))
   }
-
-  ceiling.slack
 }

@@ -1,8 +1,9 @@
+import arrays
 import random { Rng }
 import ./geometry { Point, max_pixels }
 import ./gradient { Axis }
 import ./ramp { Stop }
-import ./tile { full_row }
+import ./tile { block_tiles, block_width, full_row }
 import ./tone { solid }
 import /test/plain
 
@@ -45,8 +46,8 @@ test "a tile's tones are the plain version's, and are under their ceilings by at
   seed: u64,
 ) {
   var rng = random.new(seed)
-  (x, y) =
-    (min(any_length(edit rng), max_pixels - side), min(any_length(edit rng), max_pixels - side))
+  (left, tile) = (min(any_length(edit rng), max_pixels - block_width), rng.below(block_tiles))
+  (x, y) = (left + tile * side, min(any_length(edit rng), max_pixels - side))
   shading = any_gradient(edit rng, x, y)
   fades = any_ramp(edit rng, plain.position_at(shading, x, y))
   coloring = Fill.graded(shading, fades)
@@ -56,16 +57,27 @@ test "a tile's tones are the plain version's, and are under their ceilings by at
     for k in 0..side {
       expect tones[row][k]
         == plain.tone_at_position(fades, plain.position_at(shading, x + k, y + row))
-      expect tones[row][k] == coloring.tone_at(x + k, y + row)
     }
   }
 
-  near = coloring.plane(x, y) else return
-  slack = paint_ceiling(near, [full_row; side], false, edit ceilings)
+  picks = List.filled_by(2 * max_points, _ => rng.below(side))
+  points = Points {
+    xs: arrays.filled_by(at => i32(x + picks[at])),
+    ys: arrays.filled_by(at => i32(y + picks[max_points + at])),
+  }
+
+  var picked = [Tone(1); max_points]
+  coloring.shade_points(points, edit picked)
+  for at, tone in picked { expect tone == tones[picks[max_points + at]][picks[at]] }
+
+  planes = coloring.planes(left, y)
+  (near, ceiling) = (planes.at(tile), planes.ceilings().at(tile))
+  if ceiling.slack == plane.endless_slack { return }
+  paint_ceiling(ceiling, [full_row; side], false, edit ceilings)
   for row in 0..side {
     for k, tone in tones[row] {
-      expect near.lowest() <= F64(tone) <= near.highest()
-      expect tone <= ceilings[row][k] <= tone + slack
+      expect near.lowest() <= F32(tone) <= near.highest()
+      expect tone <= ceilings[row][k] <= tone + ceiling.slack
     }
   }
 }
@@ -74,5 +86,5 @@ test "a long gradient has a plane with little slack, and a flat tone has one wit
   stops: List<Stop> = [Stop { position: 0, tone: 0 }, Stop { position: gradient.end, tone: solid }]
   (coloring, most) =
     each((Fill.graded(:radial(Point { x: 0, y: 0 }, 5000), Ramp { stops }), 7), (Fill.flat(900), 0))
-  expect coloring.plane(2000, 2000) is some(tones) and tones.ceiling().slack <= most
+  expect coloring.planes(2000, 2000).ceilings().at(each(0, 15)).slack <= most
 }

@@ -1,8 +1,8 @@
 // Gradients, which give each pixel a position from 0 to `end`. A ramp turns that into a tone.
 import cpu/simd512
-import ./geometry { Coordinate, Extent, Pixel, Point, max_pixels }
-import ./plane { Plane }
-import ./tile { Start, half_span, reach, side }
+import ./geometry { Coordinate, Extent, Point }
+import ./plane { Plane, Planes }
+import ./tile { Points, Start, max_points, half_span, reach, side }
 
 pub const end = 1 << 24
 
@@ -14,7 +14,7 @@ pub data Axis { from: Point, to: Point } where from != to
 pub type Gradient = linear(Axis) | radial(center: Point, radius: Extent)
 
 // The distance from a coordinate to the center of a pixel.
-inline fn offset(pixel: Pixel, origin: Coordinate) -> F32 { F32(i32(pixel) - i32(origin)) + 0.5 }
+inline fn offset(pixel: i32, origin: Coordinate) -> F32 { F32(pixel -% i32(origin)) + 0.5 }
 
 inline fn to_position(exact: F32) -> Position { Position(exact.to_int_clamped(-1, end)) }
 
@@ -25,82 +25,88 @@ inline fn Axis.steps(self) -> (F32, F32) {
   (F32(F64(run) * scale), F32(F64(rise) * scale))
 }
 
-// Finds the positions of a run of pixels in row y, the first of which is in column x.
-inline fn Gradient.locate(self, x: Pixel, y: Pixel, edit positions: [Position]) {
-  require x + positions.size <= max_pixels
+// Finds the position of each pixel, whose column and row `pixel` gives.
+inline fn Gradient.locate(self, edit positions: [Position], pixel: fn(i32) -> (i32, i32)) {
+  require positions.size <= side * side
 
   match self {
     :linear(axis) => {
       (per_column, per_row) = axis.steps()
-      from_row = offset(y, axis.from.y) * per_row
-      for k in 0..positions.size {
-        positions[k] = to_position(offset(x + k, axis.from.x) * per_column + from_row)
+      for at in 0..positions.size {
+        (x, y) = pixel(i32(at))
+        positions[at] =
+          to_position(offset(x, axis.from.x) * per_column + offset(y, axis.from.y) * per_row)
       }
     }
     :radial(center, radius) => {
       scale = F32(end) / F32(radius)
-      down = offset(y, center.y)
-      for k in 0..positions.size {
-        across = offset(x + k, center.x)
-        positions[k] = to_position((across * across + down * down).sqrt() * scale)
+      for at in 0..positions.size {
+        (x, y) = pixel(i32(at))
+        (across, down) = (offset(x, center.x), offset(y, center.y))
+        positions[at] = to_position((across * across + down * down).sqrt() * scale)
       }
     }
   }
 }
 
-pub inline fn Gradient.position_at(self, x: Pixel, y: Pixel) -> Position {
-  var positions = [Position(0)]
-  @locate(x, y, edit positions)
-  positions[0]
-}
-
-// Finds the positions of a tile's first rows.
+// Finds the positions of a tile's first pixels, row by row.
 pub simd fn Gradient.locate_tile(self, x: Start, y: Start, edit positions: [Position]) {
   require positions.size <= side * side
 
   simd512.enable()
-  for row in 0..positions.size / side {
-    @locate(x, y + row, edit positions[row * side..(row + 1) * side])
-  }
+  @locate(edit positions, at => (i32(x) + (at & 31), i32(y) + (at >> 5)))
 }
 
-// F32 rounds a position four times at most, each by up to 2^-24 of the sizes that go into it.
-const float_error = 1.0 / 2_097_152.0
+pub inline fn Gradient.locate_points(self, points: Points, edit positions: [Position; max_points]) {
+  @locate(edit positions, at => (points.xs[at], points.ys[at]))
+}
 
-// Returns the plane of a tile's positions, as they are before they're limited to -1 and `end`.
-pub inline fn Gradient.plane(self, x: Start, y: Start) -> Plane {
+// F32 rounds a position and its plane fewer than 32 times in all, each time by up to 2^-24 of the
+// sizes that go into them. A position then loses its fraction.
+inline fn rounding(size: F32) -> F32 { 1.0 + size * (1.0 / 524_288.0) }
+
+// The distance from a coordinate to the center of a block's tile.
+inline fn to_center(start: Start, tile: Int, origin: Coordinate) -> F32 {
+  F32(i32(start + side / 2 - origin) + i32.wrap(tile) *% side)
+}
+
+// Returns the planes of a block's positions, as they are before they're limited to -1 and `end`.
+pub inline fn Gradient.planes(self, x: Start, y: Start) -> Planes {
   match self {
     :linear(axis) => {
-      (column_step, row_step) = axis.steps()
-      (per_column, per_row) = (F64(column_step), F64(row_step))
-      (across, down) = (F64(x + side / 2 - axis.from.x), F64(y + side / 2 - axis.from.y))
-      size =
-        (across.abs() + half_span) * per_column.abs() + (down.abs() + half_span) * per_row.abs()
-      Plane {
-        center: across * per_column + down * per_row,
-        per_column,
-        per_row,
-        error: 1.0 + float_error * size,
-      }
+      (per_column, per_row) = axis.steps()
+      down = to_center(y, 0, axis.from.y)
+      Planes.by(tile => {
+        across = to_center(x, tile, axis.from.x)
+        size =
+          (across.abs() + half_span) * per_column.abs() + (down.abs() + half_span) * per_row.abs()
+        Plane {
+          center: across * per_column + down * per_row,
+          per_column,
+          per_row,
+          error: rounding(size),
+        }
+      })
     }
     :radial(center, radius) => {
-      scale = F64(end) / F64(radius)
-      (across, down) = (F64(x + side / 2 - center.x), F64(y + side / 2 - center.y))
-      distance = (across * across + down * down).sqrt()
-      rounding = 1.0 + float_error * (distance + reach) * scale
-      if distance < 2.0 * reach {
-        return Plane { ..Plane.level(distance * scale), error: reach * scale + rounding }
-      }
+      scale = F32(end) / F32(radius)
+      down = to_center(y, 0, center.y)
+      Planes.by(tile => {
+        across = to_center(x, tile, center.x)
+        distance = (across * across + down * down).sqrt()
 
-      // A cone is above its tangent, by at most twice this.
-      bend = scale * (reach * reach / 4.0) / (distance - reach)
-      per_pixel = scale / distance
-      Plane {
-        center: distance * scale + bend,
-        per_column: across * per_pixel,
-        per_row: down * per_pixel,
-        error: bend + rounding,
-      }
+        // A cone is above its tangent, by at most twice `bend`. Near its tip, the plane is level.
+        is_near_tip = distance < 2.0 * reach
+        bend = if is_near_tip { 0.0 } else { scale * (reach * reach / 4.0) / (distance - reach) }
+        per_pixel = if is_near_tip { 0.0 } else { scale / distance }
+        Plane {
+          center: distance * scale + bend,
+          per_column: across * per_pixel,
+          per_row: down * per_pixel,
+          error: (if is_near_tip { reach * scale } else { bend })
+            + rounding((distance + reach) * scale),
+        }
+      })
     }
   }
 }

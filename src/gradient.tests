@@ -1,8 +1,9 @@
+import ./geometry { Pixel, max_pixels }
 import /test/plain
 
 fn located(gradient: Gradient, x: Int, y: Int, count: Int) -> List<Position> {
   var positions = List.filled(count, Position(0))
-  gradient.locate(x, y, edit positions)
+  gradient.locate(edit positions, at => (i32(x + at), i32(y)))
   positions
 }
 

@@ -1,13 +1,20 @@
 // Draws a plate, which gives the rows of that ink's sheet.
+//
+// For each block it finds a plane that's near each tile's tones, screens the tiles roughly, and
+// then works out exactly the few pixels that are left unsure.
 import masks
-import ./cover { Cover }
+import cpu/simd512
+import ./cover { Cover, Piece }
 import ./fill { Fill }
 import ./geometry { Extent }
-import ./plane { Plane }
+import ./plane { Ceilings, Plane, Planes, endless_slack, unknown }
 import ./plate { Plate }
-import ./rough { RoughScreen, Spots, Verdict }
+import ./rough { RoughScreen, Verdicts }
 import ./screen { Screen }
-import ./tile { Bits, Rows, Start, full_row, side }
+import ./tile {
+  BlockBits, Points, Rows, Start, Tile, Tiles, block_tiles, block_width, full_row, has, max_points,
+  side,
+}
 import ./tone { Tone, solid }
 
 // A plate that's ready to draw.
@@ -19,144 +26,243 @@ pub fn Press.new(plate: Plate) -> Press {
 
 pub fn words_per_row(width: Extent) -> Int { width.ceil_div(side) }
 
-// Works out the tone and the threshold of each pixel in a tile's first rows.
-fn Press.draw_exactly(self, cover: Cover, tile: Int, rows: Int, edit inked: Bits) {
-  x = cover.left + tile * side
-  var tones: Rows = [[0; side]; side]
-  cover.each_piece(tile, piece => {
-    @fills[piece.layer].paint(x, cover.top, cover.mask(piece), piece.overprints, edit tones[..rows])
-  })
+// The block of a cover that's being drawn. Only its first tiles and rows may be on the sheet.
+type Block { number: Int, x: Start, y: Start, tiles: Int, rows: Int }
 
-  for row in 0..rows {
-    inked[row] = @screen.ink_run(u32(x), u32(cover.top + row), tones[row])
+// A piece, with the ceilings of its tones.
+type Coat { piece: Piece, ceilings: Ceilings }
+
+// Returns the plane of a tile's tones once a layer has been painted on it, if that's still one
+// plane.
+inline fn painted(under: Plane, over: Plane, piece: Piece, tile: Tile) -> Plane {
+  (is_darker, is_lighter) = (over.lowest() >= under.highest(), over.highest() <= under.lowest())
+  replaces = has(piece.whole, tile) & (is_darker | (not piece.overprints))
+  leaves = (not has(piece.tiles(), tile)) | (is_lighter & (is_darker | piece.overprints))
+  if replaces {
+    over
+  } else {
+    Plane { ..under, error: if leaves { under.error } else { unknown } }
   }
 }
 
-fn Press.tone_at(self, cover: Cover, tile: Int, k: Int, row: Int) -> Tone {
-  var tone: Tone = 0
-  cover.each_piece(tile, piece => if ((cover.mask(piece)[row] >> k) & 1) == 1 {
-    wanted = @fills[piece.layer].tone_at(cover.left + tile * side + k, cover.top + row)
-    tone = if piece.overprints { max(tone, wanted) } else { wanted }
+// Returns the planes of a block's tones, and lists the coats that they come from.
+inline fn Press.survey(self, cover: Cover, block: Block, edit coats: List<Coat>) -> Planes {
+  var tones = Planes.by(_ => Plane.level(0.0))
+  coats.clear()
+  cover.each_piece(block.number, piece => {
+    wanted = @fills[piece.layer].planes(block.x, block.y)
+    coats.push(Coat { piece, ceilings: wanted.ceilings() })
+    tones = Planes.by(tile => painted(tones.at(tile), wanted.at(tile), piece, tile))
   })
 
-  tone
+  tones
 }
 
-// Past this many, it's quicker to work out a whole tile than to take its pixels one at a time.
-const max_unsure = 64
-
-// Works out the pixels that a rough screen left unsure.
-simd fn Press.settle(self, cover: Cover, tile: Int, edit verdict: Verdict) {
-  var rows = masks.bitmask_x32(row => verdict.unsure[row] != 0)
-  if rows.count_ones() > side / 4 and verdict.unsure.sum(row => row.count_ones()) > max_unsure {
-    return @draw_exactly(cover, tile, side, edit verdict.inked)
-  }
-
-  while rows != 0 {
-    row = rows.trailing_zeros()
-    k = verdict.unsure[row].trailing_zeros()
-    tone = @tone_at(cover, tile, k, row)
-    is_inked = @screen.inks(u32(cover.left + tile * side + k), u32(cover.top + row), tone)
-    verdict.inked[row] = (verdict.inked[row] & ~(u32(1) << k)) | (u32(is_inked) << k)
-    verdict.unsure[row] ^= u32(1) << k
-    rows ^= u32(verdict.unsure[row] == 0) << row
-  }
-}
-
-// Returns the plane of a tile's tones, if its layers come down to one.
-inline fn Press.only_plane(self, cover: Cover, tile: Int) -> Plane? {
-  var tones = Plane.level(0.0), is_known = true
-  cover.each_piece(tile, piece => if is_known {
-    if @fills[piece.layer].plane(cover.left + tile * side, cover.top) is some(wanted) {
-      if piece.is_whole() and (not piece.overprints or wanted.lowest() >= tones.highest()) {
-        tones = wanted
-      } else {
-        is_known = wanted.highest() <= tones.lowest()
-          and (piece.overprints or wanted.lowest() >= tones.highest())
-      }
-    } else {
-      is_known = false
-    }
-  })
-
-  if is_known { tones } else { none }
-}
-
-// Paints a ceiling over each of a tile's tones, and returns the most that any is too high.
-fn Press.paint_ceilings(self, cover: Cover, tile: Int, edit ceilings: Rows) -> u16 {
-  x = cover.left + tile * side
+// Paints a ceiling over each of a tile's tones, and returns the most that any is too high. That's 0
+// unless `may_estimate`.
+inline fn Press.paint(
+  self,
+  cover: Cover,
+  block: Block,
+  tile: Tile,
+  coats: [Coat],
+  may_estimate: Bool,
+  edit tones: Rows,
+) -> u16 {
   var slack: u16 = 0
-  cover.each_piece(tile, piece => {
-    coloring = @fills[piece.layer]
-    if coloring.plane(x, cover.top) is some(tones) {
-      slack =
-        max(slack, fill.paint_ceiling(tones, cover.mask(piece), piece.overprints, edit ceilings))
+  for row in 0..side { tones[row] = [0; side] }
+  for coat in coats {
+    if not has(coat.piece.tiles(), tile) { continue }
+    (ceiling, mask) = (coat.ceilings.at(tile), cover.mask(coat.piece, tile))
+    if ceiling.slack == 0 or (may_estimate and ceiling.slack != endless_slack) {
+      fill.paint_ceiling(ceiling, mask, coat.piece.overprints, edit tones)
+      slack = max(slack, ceiling.slack)
     } else {
-      coloring.paint(x, cover.top, cover.mask(piece), piece.overprints, edit ceilings)
+      @fills[coat.piece.layer].paint(
+        block.x + tile * side,
+        block.y,
+        mask,
+        coat.piece.overprints,
+        edit tones[..block.rows],
+      )
     }
-  })
+  }
 
   slack
 }
 
-// How a tile is to be drawn.
-type Plan = same(row: u32) | spots(Spots) | layers
-
-inline fn Press.plan(self, cover: Cover, tile: Int) -> Plan {
-  tones = @only_plane(cover, tile) else return :layers
-  if tones.highest() <= 0.0 { return :same(0) }
-  if tones.lowest() >= F64(solid) { return :same(full_row) }
-  if @rough?.spots(tones) is some(spots) { :spots(spots) } else { :layers }
-}
-
-simd fn Press.plan_tiles(self, cover: Cover, first: Int, edit plans: [Plan]) {
-  for at in 0..plans.size { plans[at] = @plan(cover, first + at) }
-}
-
-fn Press.draw_tile(
+// Works out the first `count` points, and inks those that should be.
+simd fn Press.settle(
   self,
   cover: Cover,
-  tile: Int,
-  rows: Int,
-  plan: Plan,
-  edit ceilings: Rows,
-  edit verdict: Verdict,
+  block: Block,
+  points: Points,
+  count: Int,
+  edit inked: BlockBits,
 ) {
-  if plan is :same(row) { return verdict.inked.fill(row) }
-  rough = @rough else return @draw_exactly(cover, tile, rows, edit verdict.inked)
-  x = cover.left + tile * side
-  if plan is :spots(spots) {
-    rough.judge_spots(x, cover.top, spots, edit verdict)
-  } else {
-    ceilings = [[0; side]; side]
-    slack = @paint_ceilings(cover, tile, edit ceilings)
-    rough.judge(x, cover.top, ceilings, slack, edit verdict)
+  simd512.enable()
+  var tones = [Tone(0); max_points], wanted = [Tone(0); max_points], tiles = [u32(0); max_points]
+  for at in 0..max_points { tiles[at] = u32(1) << ((points.xs[at] >> 5) & 15) }
+  waiting = u16((1 << count) - 1)
+  cover.each_piece(block.number, piece => {
+    var covered = waiting & masks.bitmask_x16(at => (tiles[at] & u32(piece.whole)) != 0)
+    var at_edge = waiting & masks.bitmask_x16(at => (tiles[at] & u32(piece.partial)) != 0)
+    while at_edge != 0 {
+      at = at_edge.trailing_zeros()
+      (x, row) = (points.xs[at] - block.x, points.ys[at] - block.y)
+      covered |= u16((cover.mask(piece, x / side)[row] >> (x % side)) & 1) << at
+      at_edge &= at_edge - 1
+    }
+
+    if covered != 0 {
+      @fills[piece.layer].shade_points(points, edit wanted)
+      for at in 0..max_points {
+        tone = if piece.overprints { max(tones[at], wanted[at]) } else { wanted[at] }
+        tones[at] = if has(covered, at) { tone } else { tones[at] }
+      }
+    }
+  })
+
+  found = u32(@screen.ink_points(points, tones))
+  for at in 0..count {
+    (x, row) = (points.xs[at] - block.x, points.ys[at] - block.y)
+    inked[row][x / side] |= ((found >> at) & 1) << (x % side)
+  }
+}
+
+// Works out the pixels that are unsure, which have to be clear in `inked`.
+inline fn Press.settle_all(
+  self,
+  cover: Cover,
+  block: Block,
+  unsure: BlockBits,
+  edit inked: BlockBits,
+) {
+  var points = Points { xs: [i32(block.x); max_points], ys: [i32(block.y); max_points] }, count = 0
+  for first_row in 0..block.rows by 4 {
+    var words: u64 = 0
+    for row in 0..4 {
+      words |= u64(masks.bitmask_x16(tile => unsure[first_row + row][tile] != 0))
+        << (block_tiles * row)
+    }
+
+    while words != 0 {
+      (row, tile) =
+        (first_row + words.trailing_zeros() / block_tiles, words.trailing_zeros() % block_tiles)
+      var word = unsure[row][tile]
+      while word != 0 {
+        (points.xs[count], points.ys[count]) =
+          (i32(block.x + tile * side + word.trailing_zeros()), i32(block.y + row))
+        count += 1
+        if count == max_points {
+          @settle(cover, block, points, count, edit inked)
+          count = 0
+        }
+
+        word &= word - 1
+      }
+
+      words &= words - 1
+    }
   }
 
-  @settle(cover, tile, edit verdict)
+  if count > 0 { @settle(cover, block, points, count, edit inked) }
+}
+
+// Space that each block of a strip uses in turn.
+type Scratch { tones: Rows, verdicts: Verdicts, inked: BlockBits, unsure: BlockBits }
+
+// Leaves a block's pixels in `scratch.inked`.
+inline fn Press.draw_block(
+  self,
+  cover: Cover,
+  block: Block,
+  edit coats: List<Coat>,
+  edit scratch: Scratch,
+) {
+  tones = @survey(cover, block, edit coats)
+  clear = masks.bitmask_x16(tile => tones.at(tile).highest() <= 0.0)
+  var inverted = masks.bitmask_x16(tile => tones.at(tile).lowest() >= F32(solid))
+  screened = u16((1 << block.tiles) - 1) & ~(clear | inverted)
+  if @rough is some(rough) {
+    spots = rough.spots(tones)
+    inverted |= spots.are_clear
+    var left = screened & spots.tiles
+    while left != 0 {
+      tile = left.trailing_zeros()
+      rough.judge_spots(block.x, block.y, tile, spots, edit scratch.verdicts)
+      left &= left - 1
+    }
+
+    left = screened & ~spots.tiles
+    while left != 0 {
+      tile = left.trailing_zeros()
+      slack = @paint(cover, block, tile, coats, true, edit scratch.tones)
+      rough.judge(block.x, block.y, tile, scratch.tones, slack, edit scratch.verdicts)
+      left &= left - 1
+    }
+  } else {
+    for tile in 0..block.tiles {
+      if not has(screened, tile) { continue }
+      _ = @paint(cover, block, tile, coats, false, edit scratch.tones)
+      for row in 0..block.rows {
+        word = @screen.ink_run(u32(block.x + tile * side), u32(block.y + row), scratch.tones[row])
+        (scratch.verdicts.surely[row][tile], scratch.verdicts.maybe[row][tile]) = (word, word)
+      }
+    }
+  }
+
+  scratch.verdicts.read(screened, inverted, edit scratch.inked, edit scratch.unsure)
+  if screened != 0 and @rough is not none {
+    @settle_all(cover, block, scratch.unsure, edit scratch.inked)
+  }
 }
 
 // Draws the rows of a strip, which is at most a tile high. Each row takes `words_per_row` words, in
 // which bit x % 32 of word x / 32 is set if column x is inked. The bits after the last column are
 // clear.
-pub fn Press.draw_strip(self, width: Extent, top: Start, edit cover: Cover, edit words: [u32]) {
+pub simd fn Press.draw_strip(
+  self,
+  width: Extent,
+  top: Start,
+  edit cover: Cover,
+  edit words: [u32],
+) {
   require words.size <= side * words_per_row(width)
 
+  simd512.enable()
   stride = words_per_row(width)
   rows = words.size / stride
-  var done = 0, verdict = Verdict {}, ceilings: Rows = [[0; side]; side], plans = [Plan.layers; 16]
-  while done < stride {
-    cover.find(done * side, top, stride - done)
-    for first in 0..cover.tile_count() by 16 {
-      count = min(16, cover.tile_count() - first)
-      @plan_tiles(cover, first, edit plans[..count])
-      for tile in first..first + count {
-        @draw_tile(cover, tile, rows, plans[tile - first], edit ceilings, edit verdict)
-        for row in 0..rows { words[row * stride + done + tile] = verdict.inked[row] }
-      }
-    }
+  blank: BlockBits = [[0; block_tiles]; side]
+  var scratch = Scratch {
+    tones: [[0; side]; side],
+    verdicts: Verdicts(),
+    inked: blank,
+    unsure: blank,
+  }
 
-    done += cover.tile_count()
+  var coats = List<Coat>(), done = 0
+  while done < stride {
+    cover.find(done * side, top, (stride - done).ceil_div(block_tiles))
+    for number in 0..cover.block_count() {
+      tiles = min(block_tiles, stride - done)
+      @draw_block(
+        cover,
+        Block { number, x: done * side, y: top, tiles, rows },
+        edit coats,
+        edit scratch,
+      )
+      for row in 0..rows {
+        at = row * stride + done
+        if tiles == block_tiles {
+          words[at..at + block_tiles].copy_from(scratch.inked[row])
+        } else {
+          for tile in 0..tiles { words[at + tile] = scratch.inked[row][tile] }
+        }
+      }
+
+      done += tiles
+    }
   }
 
   for row in 1..=rows {

@@ -14,7 +14,7 @@ data Window { width: Extent, top: Pixel, height: Extent }
 // It's either many tiles wide or more than one high, and may be far down the sheet.
 fn any_window(edit rng: Rng) -> Window {
   top = if rng.below(2) == 0 { 0 } else { rng.below(max_pixels - 100) }
-  if rng.below(2) == 0 { return Window { width: 1 + rng.below(600), top, height: 3 } }
+  if rng.below(2) == 0 { return Window { width: 1 + rng.below(1100), top, height: 3 } }
   Window { width: 1 + rng.below(70), top, height: 1 + rng.below(40) }
 }
 

@@ -1,7 +1,8 @@
 // A ramp says how one ink's tone changes along a gradient.
 import cpu/simd512
 import ./gradient { Position }
-import ./plane { Plane }
+import ./plane { Plane, Planes, unknown }
+import ./tile { block_tiles }
 import ./tone { Tone }
 
 pub data Stop { position: Position, tone: Tone }
@@ -55,13 +56,6 @@ inline fn faded(from: Stop, to: Stop, position: Position) -> Tone {
   )
 }
 
-pub inline fn Ramp.tone_at(self, position: Position) -> Tone {
-  passed = @passed(position)
-  if passed == 0 { return @stops[0].tone }
-  from = @stops[passed - 1]
-  if passed == @stops.size { from.tone } else { faded(from, @stops[passed], position) }
-}
-
 // Sets the tone of each pixel that's at `from` or beyond it.
 inline fn fade(from: Stop, to: Stop, positions: [Position], edit tones: [Tone]) {
   require from.position < to.position, tones.size == positions.size
@@ -99,20 +93,43 @@ pub simd fn Ramp.shade(self, positions: [Position], edit tones: [Tone]) {
   }
 }
 
-// Returns the plane of a tile's tones, unless a stop may lie in the tile.
-pub inline fn Ramp.plane(self, positions: Plane) -> Plane? {
-  lowest = positions.lowest()
-  passed = @stops.partition_point(stop => F64(stop.position) <= lowest)
-  if passed == @stops.size { return Plane.level(F64(@stops[passed - 1].tone)) }
-  to = @stops[passed]
-  if positions.highest() >= F64(to.position) { return none }
-  from = @stops[max(passed - 1, 0)]
-  if from.tone == to.tone { return Plane.level(F64(to.tone)) }
+// Returns the planes of a block's tones. That of a tile which a stop may lie in is unknown.
+pub inline fn Ramp.planes(self, positions: Planes) -> Planes {
+  var starts = [i32(0); block_tiles], lowest: i32 = gradient.end, highest: i32 = -1
+  for tile in 0..block_tiles {
+    starts[tile] = i32(positions.at(tile).lowest().floor().to_int_clamped(-1, gradient.end))
+    (lowest, highest) = (min(lowest, starts[tile]), max(highest, starts[tile]))
+  }
 
-  // The weight is rounded down, which loses up to one step of it, and then the tone is rounded.
-  change = F64(to.tone) - F64(from.tone)
-  slope = change / F64(to.position - from.position)
-  half_step = change / F64(2 * whole)
-  tones = positions.scaled(F64(from.tone) - half_step - slope * F64(from.position), slope)
-  Plane { ..tones, error: tones.error + half_step.abs() + 0.51 }
+  // Each tile gets the last stop at or before its start, and the next, or the same one at either
+  // end.
+  first = @stops[0]
+  var from_position = [F32(0); block_tiles], to_position = [F32(first.position); block_tiles]
+  var from_tone = [F32(first.tone); block_tiles], to_tone = copy from_tone
+  for at in max(@passed(Position(lowest)) - 1, 0)..@stops.size {
+    (from, to) = (@stops[at], @stops[min(at + 1, @stops.size - 1)])
+    if from.position > highest { break }
+    limit = if at + 1 == @stops.size { F32.infinity() } else { F32(to.position) }
+    for tile in 0..block_tiles {
+      is_past = starts[tile] >= from.position
+      from_position[tile] = if is_past { F32(from.position) } else { from_position[tile] }
+      to_position[tile] = if is_past { limit } else { to_position[tile] }
+      from_tone[tile] = if is_past { F32(from.tone) } else { from_tone[tile] }
+      to_tone[tile] = if is_past { F32(to.tone) } else { to_tone[tile] }
+    }
+  }
+
+  Planes.by(tile => {
+    // The weight is rounded down, which loses up to one step of it, and then the tone is rounded.
+    places = positions.at(tile)
+    change = to_tone[tile] - from_tone[tile]
+    slope = if change == 0.0 { 0.0 } else { change / (to_position[tile] - from_position[tile]) }
+    half_step = change * (0.5 / F32(whole))
+    tones = Plane { ..places, center: places.center - from_position[tile] }.scaled(
+      from_tone[tile] - half_step,
+      slope,
+    )
+    error = if change == 0.0 { 0.0 } else { tones.error + half_step.abs() + 0.6 }
+    Plane { ..tones, error: if places.highest() < to_position[tile] { error } else { unknown } }
+  })
 }

@@ -7,13 +7,47 @@ import hint
 import masks
 import math { pi }
 import cpu/simd512
-import ./plane { Ceiling, Plane }
+import ./plane { Ceilings, Plane, Planes }
 import ./screen { Dot, Phase, Screen, cell }
-import ./tile { Bits, Row, Rows, Start, high_product, side }
+import ./tile {
+  BlockBits, Row, Rows, Start, Tile, Tiles, block_tiles, full_row, has, high_product, side,
+}
 import ./tone { solid }
 
-// A pixel that's unsure may be set in `inked` or not.
-pub data Verdict { inked: Bits = [0; side], unsure: Bits = [0; side] }
+// What screening found for each pixel of a block.
+pub type Verdicts {
+  pub surely: BlockBits = [[0; block_tiles]; side],
+  pub maybe: BlockBits = [[0; block_tiles]; side],
+  in_doubt: BlockBits = [[0; block_tiles]; side],  // the other two say nothing about these
+}
+
+pub fn Verdicts.new() -> Verdicts { Verdicts {} }
+
+// Finds the pixels that are surely inked and those that are unsure, and gets ready for the next
+// block. A tile that wasn't screened is clear, and then each that's inverted has its ink reversed.
+pub inline fn Verdicts.read(
+  edit self,
+  screened: Tiles,
+  inverted: Tiles,
+  edit inked: BlockBits,
+  edit unsure: BlockBits,
+) {
+  var kept = [u32(0); block_tiles], flipped = copy kept
+  for tile in 0..block_tiles {
+    kept[tile] = if has(screened, tile) { full_row } else { 0 }
+    flipped[tile] = if has(inverted, tile) { full_row } else { 0 }
+  }
+
+  for row in 0..side {
+    for tile in 0..block_tiles {
+      surely = @surely[row][tile]
+      doubt = ((surely ^ @maybe[row][tile]) | @in_doubt[row][tile]) & kept[tile]
+      inked[row][tile] = ((surely & kept[tile]) ^ flipped[tile]) & ~doubt
+      unsure[row][tile] = doubt
+      @in_doubt[row][tile] = 0
+    }
+  }
+}
 
 // The cells that a tile may touch, along u and v. Each has a lane in a row, with v counting
 // fastest.
@@ -133,17 +167,17 @@ inline fn Axis.has_place(self, place: u16) -> Bool {
   ((@is_a_place[place / 64] >> (place % 64)) & 1) == 1
 }
 
-simd fn Axis.doubt_place(self, place: u16, edit unsure: Bits) {
+simd fn Axis.doubt_place(self, place: u16, tile: Tile, edit in_doubt: BlockBits) {
   hint.no_inline()
   for row in 0..side {
-    unsure[row] |= masks.bitmask_x32(k => @places[row][k] == place)
+    in_doubt[row][tile] |= masks.bitmask_x32(k => @places[row][k] == place)
   }
 }
 
 // Sixteen bits can't tell which cell a pixel is in if it's right at the edge. Few tiles have one.
-inline fn RoughScreen.doubt_cell_edges(self, site: Site, edit unsure: Bits) {
-  if @u.has_place(site.last_u) { @u.doubt_place(site.last_u, edit unsure) }
-  if @v.has_place(site.last_v) { @v.doubt_place(site.last_v, edit unsure) }
+inline fn RoughScreen.doubt_cell_edges(self, site: Site, tile: Tile, edit in_doubt: BlockBits) {
+  if @u.has_place(site.last_u) { @u.doubt_place(site.last_u, tile, edit in_doubt) }
+  if @v.has_place(site.last_v) { @v.doubt_place(site.last_v, tile, edit in_doubt) }
 }
 
 // What each cell adds to an offset's place along u and v, to make it the place from the center of
@@ -219,16 +253,16 @@ inline fn RoughScreen.judge_dots(
   dot: Dot,
   x: Start,
   y: Start,
+  tile: Tile,
   ceilings: Rows,
   slack: u16,
-  edit verdict: Verdict,
+  edit verdicts: Verdicts,
 ) {
-  site = @site(x, y, cell / 2)
+  site = @site(x + tile * side, y, cell / 2)
   (shifts_u, shifts_v) = @dot_shifts(site, 0)
   curve = round_curve
   error = if dot is :round { round_error } else { diamond_error }
   margin = error + slack
-  var at_seam: Bits = [0; side]
   for row in 0..side {
     var levels: Row = [0; side], sums: Row = [0; side]
     for k in 0..side {
@@ -243,20 +277,17 @@ inline fn RoughScreen.judge_dots(
       }
     }
 
-    verdict.inked[row] = masks.bitmask_x32(k => levels[k] < ceilings[row][k].saturating_sub(margin))
-    verdict.unsure[row] = masks.bitmask_x32(k => levels[k] < ceilings[row][k] +% error)
+    verdicts.surely[row][tile] =
+      masks.bitmask_x32(k => levels[k] < ceilings[row][k].saturating_sub(margin))
+    verdicts.maybe[row][tile] = masks.bitmask_x32(k => levels[k] < ceilings[row][k] +% error)
 
     // A round dot's threshold jumps where the dot ends and the hole begins.
     if dot is :round {
-      at_seam[row] = masks.bitmask_x32(k => sums[k] -% (half - 3) <= 6)
+      verdicts.in_doubt[row][tile] = masks.bitmask_x32(k => sums[k] -% (half - 3) <= 6)
     }
   }
 
-  for row in 0..side {
-    verdict.unsure[row] = (verdict.unsure[row] ^ verdict.inked[row]) | at_seam[row]
-  }
-
-  @doubt_cell_edges(site, edit verdict.unsure)
+  @doubt_cell_edges(site, tile, edit verdicts.in_doubt)
 }
 
 // Returns bounds on a thickness, each rounded down to whole pixels. It's given as a tone that may
@@ -273,16 +304,16 @@ inline fn RoughScreen.judge_lines(
   self,
   x: Start,
   y: Start,
+  tile: Tile,
   ceilings: Rows,
   slack: u16,
-  edit verdict: Verdict,
+  edit verdicts: Verdicts,
 ) {
   // These cells are the gaps'. Below a gap's middle, a line has the dither of the next one.
-  site = @site(x, y, 0)
+  site = @site(x + tile * side, y, 0)
   var dithers: Row = [0; side]
   for k in 0..side { dithers[k] = u16.wrap(site.dithers[k] >> 16) }
   (shift, scale, margin) = (u16.wrap(site.least.v >> 16), @thickness, line_error + slack)
-  var at_seam: Bits = [0; side]
   for row in 0..side {
     var lows: Row = [0; side]
     var highs: Row = [0; side]
@@ -307,67 +338,73 @@ inline fn RoughScreen.judge_lines(
       tones[k] = high_product(ceilings[row][k], scale.per_tone)
     }
 
-    verdict.inked[row] = masks.bitmask_x32(k => highs[k] < tones[k].saturating_sub(margin))
-    verdict.unsure[row] = masks.bitmask_x32(k => lows[k] < tones[k] +% line_error)
-    at_seam[row] = masks.bitmask_x32(k => reaches[k] -% (scale.thickest_line_tone -% 3) <= 6)
+    verdicts.surely[row][tile] = masks.bitmask_x32(k => highs[k] < tones[k].saturating_sub(margin))
+    verdicts.maybe[row][tile] = masks.bitmask_x32(k => lows[k] < tones[k] +% line_error)
+    verdicts.in_doubt[row][tile] =
+      masks.bitmask_x32(k => reaches[k] -% (scale.thickest_line_tone -% 3) <= 6)
   }
 
-  for row in 0..side {
-    verdict.unsure[row] = (verdict.unsure[row] ^ verdict.inked[row]) | at_seam[row]
-  }
-
-  @doubt_cell_edges(site, edit verdict.unsure)
+  @doubt_cell_edges(site, tile, edit verdicts.in_doubt)
 }
 
-// Screens the tile at x and y. Each pixel's tone is at most its ceiling, and at most `slack` under.
+// Screens a tile of the block at x and y. Each pixel's tone is at most its ceiling, and at most
+// `slack` under.
 pub simd fn RoughScreen.judge(
   self,
   x: Start,
   y: Start,
+  tile: Tile,
   ceilings: Rows,
   slack: u16,
-  edit verdict: Verdict,
+  edit verdicts: Verdicts,
 ) {
   simd512.enable()
   match @screen.dot {
-    :round => @judge_dots(:round, x, y, ceilings, slack, edit verdict)
-    :diamond => @judge_dots(:diamond, x, y, ceilings, slack, edit verdict)
-    :line => @judge_lines(x, y, ceilings, slack, edit verdict)
+    :round => @judge_dots(:round, x, y, tile, ceilings, slack, edit verdicts)
+    :diamond => @judge_dots(:diamond, x, y, tile, ceilings, slack, edit verdicts)
+    :line => @judge_lines(x, y, tile, ceilings, slack, edit verdicts)
   }
 }
 
 // Where all of a tile is light, its pattern is only dots or lines, and where all of it is dark,
 // only holes or gaps. Either is a *spot*, which takes far fewer steps to screen.
-pub type Spots { are_clear: Bool, size: Ceiling }
+pub type Spots {
+  pub readonly tiles: Tiles,      // those of a block that have only spots
+  pub readonly are_clear: Tiles,  // those whose spots are holes or gaps
+  sizes: Ceilings,
+}
 
-// Returns the spots of a tile with these tones, unless some are too near to 50%.
-pub inline fn RoughScreen.spots(self, tones: Plane) -> Spots? {
-  are_clear = tones.center > F64(solid / 2)
-
+// Returns the spots of a block with these tones.
+pub inline fn RoughScreen.spots(self, tones: Planes) -> Spots {
   // A spot's size is compared in a unit of its own. A pixel's rough size is its exact one plus
   // `bias`, to within `error`.
-  (largest, per_tone, bias, error) = match @screen.dot {
-    :round => (F64(solid) * pi / 8.0, 2.0 / pi, -1.0, 2.1)
-    :diamond => (F64(solid / 2), 1.0, -0.5, 2.6)
+  (largest_inked, largest_clear, per_tone, bias, error): (
+    F32,
+    F32,
+    F32,
+    F32,
+    F32,
+  ) = match @screen.dot {
+    :round => (F32(F64(solid) * pi / 8.0), F32(F64(solid) * pi / 8.0), F32(2.0 / pi), -1.0, 2.1)
+    :diamond => (F32(solid / 2), F32(solid / 2), 1.0, -0.5, 2.6)
     :line => (
-      F64(if are_clear { @thickness.whole_gap_tone } else { @thickness.thickest_line_tone }),
-      F64(@thickness.per_tone) / 65_536.0,
+      F32(@thickness.thickest_line_tone),
+      F32(@thickness.whole_gap_tone),
+      F32(@thickness.per_tone) / 65_536.0,
       -0.5,
       0.8,
     )
   }
 
-  if (if are_clear { F64(solid) - tones.lowest() } else { tones.highest() }) > largest - 2.0 {
-    return none
-  }
+  light = masks.bitmask_x16(tile => tones.at(tile).highest() < largest_inked - 2.0)
+  dark = masks.bitmask_x16(tile => F32(solid) - tones.at(tile).lowest() < largest_clear - 2.0)
+  sizes = Planes.by(tile => {
+    start = if has(dark, tile) { bias + per_tone * F32(solid) } else { bias }
+    size = tones.at(tile).scaled(start, if has(dark, tile) { -per_tone } else { per_tone })
+    Plane { ..size, error: size.error + error }
+  })
 
-  size = if are_clear {
-    tones.scaled(bias + per_tone * F64(solid), -per_tone)
-  } else {
-    tones.scaled(bias, per_tone)
-  }
-
-  Spots { are_clear, size: Plane { ..size, error: size.error + error }.ceiling() }
+  Spots { tiles: light | dark, are_clear: dark, sizes: sizes.ceilings() }
 }
 
 inline fn square_of(place: u16) -> u16 {
@@ -379,12 +416,14 @@ inline fn RoughScreen.judge_spots_of(
   dot: Dot,
   x: Start,
   y: Start,
+  tile: Tile,
   spots: Spots,
-  edit verdict: Verdict,
+  edit verdicts: Verdicts,
 ) {
   // A hole or a gap is half a cell from a dot or a line. A gap has a dither of its own.
-  turn = if spots.are_clear { half } else { 0 }
-  site = @site(x, y, if dot is :line and spots.are_clear { 0 } else { cell / 2 })
+  are_clear = has(spots.are_clear, tile)
+  turn = if are_clear { half } else { 0 }
+  site = @site(x + tile * side, y, if dot is :line and are_clear { 0 } else { cell / 2 })
   (shifts_u, shifts_v) = @dot_shifts(site, turn)
   var parts: Row = [0; side]
   for k in 0..side {
@@ -392,7 +431,8 @@ inline fn RoughScreen.judge_spots_of(
   }
 
   (line_shift, scale) = (u16.wrap(site.least.v >> 16) +% turn, @thickness)
-  (size, middle) = (spots.size, spots.size.middle())
+  size = spots.sizes.at(tile)
+  middle = size.middle()
   for row in 0..side {
     var lows: Row = [0; side], highs: Row = [0; side], sizes: Row = [0; side]
     for k in 0..side {
@@ -410,24 +450,27 @@ inline fn RoughScreen.judge_spots_of(
       sizes[k] = size.at(middle, row, k)
     }
 
-    verdict.inked[row] = masks.bitmask_x32(k => highs[k] < sizes[k].saturating_sub(size.slack))
-    verdict.unsure[row] = masks.bitmask_x32(k => lows[k] < sizes[k])
+    verdicts.surely[row][tile] =
+      masks.bitmask_x32(k => highs[k] < sizes[k].saturating_sub(size.slack))
+    verdicts.maybe[row][tile] = masks.bitmask_x32(k => lows[k] < sizes[k])
   }
 
-  for row in 0..side {
-    verdict.unsure[row] ^= verdict.inked[row]
-    verdict.inked[row] ^= if spots.are_clear { tile.full_row } else { 0 }
-  }
-
-  @doubt_cell_edges(site, edit verdict.unsure)
+  @doubt_cell_edges(site, tile, edit verdicts.in_doubt)
 }
 
-// Screens the tile at x and y.
-pub simd fn RoughScreen.judge_spots(self, x: Start, y: Start, spots: Spots, edit verdict: Verdict) {
+// Screens a tile of the block at x and y.
+pub simd fn RoughScreen.judge_spots(
+  self,
+  x: Start,
+  y: Start,
+  tile: Tile,
+  spots: Spots,
+  edit verdicts: Verdicts,
+) {
   simd512.enable()
   match @screen.dot {
-    :round => @judge_spots_of(:round, x, y, spots, edit verdict)
-    :diamond => @judge_spots_of(:diamond, x, y, spots, edit verdict)
-    :line => @judge_spots_of(:line, x, y, spots, edit verdict)
+    :round => @judge_spots_of(:round, x, y, tile, spots, edit verdicts)
+    :diamond => @judge_spots_of(:diamond, x, y, tile, spots, edit verdicts)
+    :line => @judge_spots_of(:line, x, y, tile, spots, edit verdicts)
   }
 }

@@ -21,7 +21,7 @@ fn rough_of(screen: Screen) -> RoughScreen {
 }
 
 fn any_start(edit rng: Rng) -> Start {
-  rng.below(if rng.chance(0.5) { 200 } else { max_pixels - side })
+  rng.below(if rng.chance(0.5) { 200 } else { max_pixels - tile.block_width })
 }
 
 fn rows_of(value: fn(Int, Int) -> Int) -> Rows {
@@ -33,18 +33,30 @@ fn rows_of(value: fn(Int, Int) -> Int) -> Rows {
   rows
 }
 
+// Which of a row's pixels are surely inked, and which are unsure.
+data RowVerdict { inked: u32, unsure: u32 }
+
+// Screens the first tile of a block.
+fn verdicts_of(inverted: Tiles, screen_tile: fn(edit Verdicts)) -> List<RowVerdict> {
+  var verdicts = Verdicts(), inked: BlockBits = [[0; block_tiles]; side], unsure = copy inked
+  screen_tile(edit verdicts)
+  verdicts.read(1, inverted, edit inked, edit unsure)
+  List.filled_by(side, row => RowVerdict { inked: inked[row][0], unsure: unsure[row][0] })
+}
+
+fn judged(rough: RoughScreen, x: Start, y: Start, ceilings: Rows, slack: u16) -> List<RowVerdict> {
+  verdicts_of(0, (edit verdicts) => rough.judge(x, y, 0, ceilings, slack, edit verdicts))
+}
+
 // Gives each pixel the darkest tone that leaves it clear, and then the lightest that inks it, each
 // at the far end of the slack. If no verdict on those is wrong, nor is one on any other tone.
 fn check_hardest_tones(screen: Screen, x: Start, y: Start, slack: u16) {
   rough = rough_of(screen)
   thresholds = rows_of((k, row) => plain.threshold_at(screen, x + k, y + row))
-  var clear = Verdict {}, inked = Verdict {}
-  rough.judge(x, y, rows_of((k, row) => thresholds[row][k] + slack), slack, edit clear)
-  rough.judge(x, y, rows_of((k, row) => thresholds[row][k] + 1), slack, edit inked)
-  for row in 0..side {
-    expect (clear.inked[row] & ~clear.unsure[row]) == 0
-    expect (~inked.inked[row] & ~inked.unsure[row]) == 0
-  }
+  expect judged(rough, x, y, rows_of((k, row) => thresholds[row][k] + slack), slack)
+    .all(row => row.inked == 0)
+  expect judged(rough, x, y, rows_of((k, row) => thresholds[row][k] + 1), slack)
+    .all(row => (row.inked | row.unsure) == full_row)
 }
 
 test "a pixel is never sure and wrong" (dot: Dot, seed: u64) {
@@ -89,27 +101,30 @@ test "a spot's pixel is never sure and wrong, at a flat tone that's right at its
   dot: Dot,
   seed: u64,
 ) {
-  var rng = random.new(seed), verdict = Verdict {}
+  var rng = random.new(seed)
   screen = any_screen(dot, edit rng)
   (rough, x, y) = (rough_of(screen), any_start(edit rng), any_start(edit rng))
   thresholds = rows_of((k, row) => plain.threshold_at(screen, x + k, y + row))
   for _ in 0..8 {
     tone = Int(thresholds[rng.below(side)][rng.below(side)]) + rng.below(2)
-    spots = rough.spots(Plane.level(F64(tone))) else continue
-    rough.judge_spots(x, y, spots, edit verdict)
-    for row in 0..side {
-      expected = masks.bitmask_x32(k => thresholds[row][k] < tone)
-      expect ((verdict.inked[row] ^ expected) & ~verdict.unsure[row]) == 0
+    spots = rough.spots(Planes.by(_ => Plane.level(F32(tone))))
+    if spots.tiles == 0 { continue }
+    found = verdicts_of(
+      spots.are_clear,
+      (edit verdicts) => rough.judge_spots(x, y, 0, spots, edit verdicts),
+    )
+    for row, verdict in found {
+      expect verdict.inked == (masks.bitmask_x32(k => thresholds[row][k] < tone) & ~verdict.unsure)
     }
   }
 }
 
 test "fewer than one pixel in 500 is unsure" {
   rough = rough_of(Screen(each(Dot.all), 45.0 / 1200.0, 22.5))
-  var rng = random.new(1), verdict = Verdict {}, unsure = 0
+  var rng = random.new(1), unsure = 0
   for at in 0..50 {
-    rough.judge(at * side, 0, rows_of((_, _) => rng.below(solid + 1)), 0, edit verdict)
-    unsure += verdict.unsure.sum(row => row.count_ones())
+    found = judged(rough, at * side, 0, rows_of((_, _) => rng.below(solid + 1)), 0)
+    unsure += found.sum(row => row.unsure.count_ones())
   }
 
   expect unsure < 50 * side * side / 500

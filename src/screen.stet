@@ -6,9 +6,10 @@
 // A cell has only a few pixels, so it can't cover just the part that's asked for. Where the grid
 // lines up with the pixels, every cell would miss in the same way. So each cell is dithered as a
 // whole, which keeps its dot in one piece and makes the misses cancel.
+import masks
 import math { pi }
 import cpu/simd512
-import ./tile { Row }
+import ./tile { Points, Row, max_points }
 import ./tone { Tone, solid }
 
 // The pixels that are screened side by side. They make one word of a sheet.
@@ -151,10 +152,6 @@ inline fn Screen.threshold(self, dot: Dot, phase: Phase) -> Threshold {
   (coverage * F32(solid)).to_int_clamped(0, solid - 1)
 }
 
-pub inline fn Screen.inks(self, x: u32, y: u32, tone: Tone) -> Bool {
-  @threshold(@dot, @phase_at(x, y)) < tone
-}
-
 spec fn has_bit(word: u32, k: Int) -> Bool { ((word >> k) & 1) == 1 }
 
 inline fn Screen.ink_word(self, dot: Dot, x: u32, y: u32, tones: Row) -> u32 {
@@ -201,6 +198,21 @@ pub simd fn Screen.ink_run(self, x: u32, y: u32, tones: Row) -> u32 {
     :round => @ink_word(:round, x, y, tones)
     :diamond => @ink_word(:diamond, x, y, tones)
     :line => @ink_word(:line, x, y, tones)
+  }
+}
+
+inline fn Screen.ink_points_of(self, dot: Dot, points: Points, tones: [Tone; max_points]) -> u16 {
+  masks.bitmask_x16(
+    at => @threshold(dot, @phase_at(u32.wrap(points.xs[at]), u32.wrap(points.ys[at]))) < tones[at]
+  )
+}
+
+// Screens pixels that needn't be side by side, and sets the bit of each that's inked.
+pub inline fn Screen.ink_points(self, points: Points, tones: [Tone; max_points]) -> u16 {
+  match @dot {
+    :round => @ink_points_of(:round, points, tones)
+    :diamond => @ink_points_of(:diamond, points, tones)
+    :line => @ink_points_of(:line, points, tones)
   }
 }
 

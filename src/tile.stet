@@ -1,4 +1,4 @@
-// A sheet is drawn in square tiles. A row of them is a strip.
+// A sheet is drawn in square tiles. A row of them is a strip, and 16 of a strip's make a block.
 import ./geometry { max_pixels }
 
 pub const side = 32
@@ -21,3 +21,22 @@ pub type Rows = [Row; side]
 
 // Multiplies a lane by a fraction that's in 65,536ths, and rounds down.
 pub inline fn high_product(a: u16, b: u16) -> u16 { u16.wrap((u32(a) * u32(b)) >> 16) }
+
+// What's worked out once for a tile is done for a whole block together, with a tile in each lane.
+pub const block_tiles = 16
+pub const block_width = block_tiles * side
+
+// A tile's place in its block.
+pub type Tile = Int where 0 <= it < block_tiles
+
+// A bit for each tile of a block.
+pub type Tiles = u16
+
+pub inline fn has(tiles: Tiles, tile: Tile) -> Bool { ((tiles >> tile) & 1) == 1 }
+
+// A bit for each pixel of a block. Each row has a word for each tile.
+pub type BlockBits = [[u32; block_tiles]; side]
+
+// Pixels from anywhere in a block, one in each lane.
+pub const max_points = 16
+pub data Points { xs: [i32; max_points], ys: [i32; max_points] }
