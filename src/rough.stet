@@ -358,6 +358,7 @@ pub simd fn RoughScreen.judge(
   slack: u16,
   edit verdicts: Verdicts,
 ) {
+  hint.no_inline()
   simd512.enable()
   match @screen.dot {
     :round => @judge_dots(:round, x, y, tile, ceilings, slack, edit verdicts)
@@ -467,6 +468,7 @@ pub simd fn RoughScreen.judge_spots(
   spots: Spots,
   edit verdicts: Verdicts,
 ) {
+  hint.no_inline()
   simd512.enable()
   match @screen.dot {
     :round => @judge_spots_of(:round, x, y, tile, spots, edit verdicts)
