@@ -15,7 +15,7 @@ data Options {
 
 Options is cli.Cli { design as "DESIGN", folder as "FOLDER" }
 
-fn sheet_path(folder: Path, ink: Ink) -> Path { "{folder}/{ink.name}.png" }
+fn sheet_path(folder: Path, ink: Ink) -> Path { "{folder}/{sheets.file_name(ink)}" }
 
 fn describe(sheet: Sheet, ink: Ink) -> Text {
   screen = "{ink.lpi} lpi at {F64(ink.angle) / 10.0} degrees, {ink.plate.screen.dot.name} dots"

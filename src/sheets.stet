@@ -5,7 +5,7 @@
 import cores
 import file_changes { PendingFile, SaveOptions }
 import io
-import system { FileId }
+import system { Disk, FileId }
 import tasks
 import ./adler { Adler }
 import ./cover { Cover }
@@ -20,6 +20,8 @@ const inks_at_a_time = 8
 // A sync waits for the disk, so another thread does them while the rows are still being drawn.
 // Otherwise the disk would only start once they all were.
 const usual_bytes_per_sync = 16 << 20
+
+pub fn file_name(ink: Ink) -> Text { "{ink.name}.png" }
 
 // An ink's sheet, while it's being written.
 type Output { press: Press, file: FileId, name: Text }
@@ -47,6 +49,13 @@ locked port Progress = Tally { start_band, finish_band, finished_bands, checksum
 
 fn Output.write_at(self, at: Size, bytes: [u8]) {
   @file.write_at(at, bytes) catch reason { fail io.Error { path: @name, reason } }
+}
+
+// Where the disk can do this, the writes take less work.
+fn Output.reserve(self, size: Size) {
+  if Disk.reserve(@file, 0, size) is :failed(reason) and reason is not :unsupported {
+    fail io.Error { path: @name, reason }
+  }
 }
 
 fn draw_bands(artwork: Design, encoder: Encoder, outputs: [Output]) {
@@ -105,7 +114,12 @@ fn write_outputs(artwork: Design, outputs: [Output], bytes_per_sync: Size) {
   step = bytes_per_sync.ceil_div(outputs.size * encoder.bands_size(band_rows))
   drawers = min(min(cores.count(), bands), cores.most_threads)
   header = encoder.start()
-  for output in outputs { output.write_at(0, header) }
+  ending_at = header.size + encoder.bands_size(encoder.height)
+  for output in outputs {
+    output.reserve(ending_at)
+    output.write_at(0, header)
+  }
+
   with Progress = Tally { bands, checksums: List.filled(outputs.size, Adler {}) } {
     cores.each(drawers + Int(step < bands), thread => {
       if thread < drawers {
@@ -116,49 +130,41 @@ fn write_outputs(artwork: Design, outputs: [Output], bytes_per_sync: Size) {
     })
 
     for at, output in outputs {
-      output.write_at(
-        header.size + encoder.bands_size(encoder.height),
-        encoder.finish(Progress.checksum(at)),
-      )
+      output.write_at(ending_at, encoder.finish(Progress.checksum(at)))
     }
   }
 }
 
-// Opens a file for each of the inks, the last first, and then writes them all and puts each in
-// place.
+// Opens a file for each ink that isn't `pending` yet, and then writes them all and puts each in
+// place. It's recursive because a file stays open only for the length of a call.
 fn save_together(
   artwork: Design,
-  folder: io.Folder,
   inks: [Ink],
-  files: [FileId],
-  all: [Ink],
+  folder: io.Folder,
+  pending: List<PendingFile>,
   bytes_per_sync: Size,
 ) {
-  ink = inks.last() else {
-    outputs = List.filled_by(all.size, at => Output {
-      press: Press(all[at].plate),
-      file: files[all.size - 1 - at],
-      name: folder.name_of("{all[at].name}.png"),
+  if inks.get(pending.size) is some(ink) {
+    options = SaveOptions { mode: 0o666 }
+    return file_changes.with_uncommitted_file_in(folder, file_name(ink), options, file => {
+      var more = copy pending
+      more.push(file)
+      save_together(artwork, inks, folder, more, bytes_per_sync)
     })
-
-    return write_outputs(artwork, outputs, bytes_per_sync)
   }
 
-  file_changes.with_uncommitted_file_in(
-    folder,
-    "{ink.name}.png",
-    SaveOptions { mode: 0o666 },
-    pending => {
-      var more = copy files
-      more.push(pending.file)
-      save_together(artwork, folder, inks[..inks.size - 1], more, all, bytes_per_sync)
-      pending.commit()
-    },
-  )
+  outputs = List.filled_by(inks.size, at => Output {
+    press: Press(inks[at].plate),
+    file: pending[at].file,
+    name: folder.name_of(file_name(inks[at])),
+  })
+
+  write_outputs(artwork, outputs, bytes_per_sync)
+  for file in pending { file.commit() }
 }
 
 pub fn save(artwork: Design, folder: io.Folder, bytes_per_sync: Size = usual_bytes_per_sync) {
   for inks in artwork.inks.chunks(inks_at_a_time) {
-    save_together(artwork, folder, inks, [], inks, bytes_per_sync)
+    save_together(artwork, inks, folder, [], bytes_per_sync)
   }
 }
