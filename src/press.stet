@@ -7,6 +7,7 @@ import cpu/simd512
 import ./cover { Cover, Piece }
 import ./fill { Fill }
 import ./geometry { Extent }
+import ./grid { Sites }
 import ./plane { Ceilings, Plane, Planes, endless_slack, unknown }
 import ./plate { Plate }
 import ./rough { RoughScreen, Verdicts }
@@ -170,7 +171,7 @@ inline fn Press.settle_all(
 }
 
 // Space that each block of a strip uses in turn.
-type Scratch { tones: Rows, verdicts: Verdicts, inked: BlockBits, unsure: BlockBits }
+type Scratch { tones: Rows, sites: Sites, verdicts: Verdicts, inked: BlockBits, unsure: BlockBits }
 
 // Leaves a block's pixels in `scratch.inked`.
 inline fn Press.draw_block(
@@ -187,10 +188,11 @@ inline fn Press.draw_block(
   if @rough is some(rough) {
     spots = rough.spots(tones)
     inverted |= spots.are_clear
+    rough.find_sites(block.x, block.y, screened, spots, edit scratch.sites)
     var left = screened & spots.tiles
     while left != 0 {
       tile = left.trailing_zeros()
-      rough.judge_spots(block.x, block.y, tile, spots, edit scratch.verdicts)
+      rough.judge_spots(scratch.sites[tile], tile, spots, edit scratch.verdicts)
       left &= left - 1
     }
 
@@ -198,7 +200,7 @@ inline fn Press.draw_block(
     while left != 0 {
       tile = left.trailing_zeros()
       slack = @paint(cover, block, tile, coats, true, edit scratch.tones)
-      rough.judge(block.x, block.y, tile, scratch.tones, slack, edit scratch.verdicts)
+      rough.judge(scratch.sites[tile], tile, scratch.tones, slack, edit scratch.verdicts)
       left &= left - 1
     }
   } else {
@@ -236,6 +238,7 @@ pub simd fn Press.draw_strip(
   blank: BlockBits = [[0; block_tiles]; side]
   var scratch = Scratch {
     tones: [[0; side]; side],
+    sites: grid.blank_sites(),
     verdicts: Verdicts(),
     inked: blank,
     unsure: blank,

@@ -2,15 +2,15 @@
 //
 // A rough threshold is within a known distance of the exact one, which settles about 999 pixels in
 // 1,000. The others are reported as unsure, and the caller works them out exactly.
-import arrays
 import hint
 import masks
 import math { pi }
 import cpu/simd512
+import ./grid { Grid, Site, Sites, half }
 import ./plane { Ceilings, Plane, Planes }
-import ./screen { Dot, Phase, Screen, cell }
+import ./screen { Dot, Screen, cell }
 import ./tile {
-  BlockBits, Row, Rows, Start, Tile, Tiles, block_tiles, full_row, has, high_product, side,
+  BlockBits, Row, Rows, Start, Tile, Tiles, block_tiles, full_row, has, high_product, look_up, side,
 }
 import ./tone { solid }
 
@@ -49,19 +49,6 @@ pub inline fn Verdicts.read(
   }
 }
 
-// The cells that a tile may touch, along u and v. Each has a lane in a row, with v counting
-// fastest.
-const cells_across = 5
-const cells_down = 6
-
-// One of the grid's axes. A pixel's phase along it is the least in its tile, plus an offset that's
-// the same in every tile.
-type Axis {
-  least: Int,               // from the tile's top left pixel
-  places: Rows,             // each offset's place in a cell, in 65,536ths, rounded down
-  is_a_place: [u64; 1024],  // a bit for each value in `places`
-}
-
 // A line's thickness is rounded to whole pixels. These are in a unit that makes a pixel a power of
 // two, so that a mask does the rounding.
 type Thickness {
@@ -73,30 +60,7 @@ type Thickness {
   whole_gap_tone: u16,  // the thickest gap that's a whole number of pixels
 }
 
-pub type RoughScreen {
-  u: Axis,
-  v: Axis,
-  cells: Rows,  // the lane of each offset's whole cells
-  screen: Screen,
-  thickness: Thickness,
-}
-
-// Also adds the offsets' whole cells to `cells`, with `stride` lanes for each.
-fn Axis.new(per_column: Int, per_row: Int, stride: Int, edit cells: Rows) -> Axis {
-  least = (side - 1) * (min(per_column, 0) + min(per_row, 0))
-  var axis = Axis { least, places: [[0; side]; side], is_a_place: [0; 1024] }
-  for row in 0..side {
-    for k in 0..side {
-      offset = k * per_column + row * per_row - least
-      place = u16.wrap(offset >> 16)
-      axis.places[row][k] = place
-      axis.is_a_place[place / 64] |= u64(1) << (place % 64)
-      cells[row][k] += u16((offset >> 32) * stride)
-    }
-  }
-
-  axis
-}
+pub type RoughScreen { grid: Grid, dot: Dot, thickness: Thickness }
 
 fn Thickness.new(screen: Screen) -> Thickness {
   (exact_pixel, thickest_line) = screen.line_steps()
@@ -117,79 +81,11 @@ fn nearest(number: F64) -> u16 {
   u16(number.round().to_int(0, 65_535) else panic("it fits a lane"))
 }
 
-// Returns none if a tile could touch too many cells, which may be so if they're under 11 pixels
-// wide, or if they're so wide that a pixel is only a few steps of tone.
+// Returns none if the cells are too narrow for a grid, or so wide that a pixel is only a few steps
+// of tone.
 pub fn RoughScreen.of(screen: Screen) -> RoughScreen? {
-  Phase { u, v } = screen.step
-  per_pixel = u.abs() + v.abs()
-  if (side - 1) * per_pixel >= (cells_across - 1) * cell or per_pixel < 8 * cell / solid {
-    return none
-  }
-
-  var cells: Rows = [[0; side]; side]
-  (along_u, along_v) = (Axis(u, -v, cells_down, edit cells), Axis(v, u, 1, edit cells))
-  RoughScreen { u: along_u, v: along_v, cells, screen, thickness: Thickness(screen) }
-}
-
-// Where a tile lies on the grid.
-type Site {
-  least: Phase,  // the least phase of its pixels, along each axis
-  last_u: u16,   // an offset whose place is above this reaches one cell further
-  last_v: u16,
-  dithers: [u32; side],
-}
-
-// The cells change at half a cell along u, and at `v_edge` along v.
-inline fn RoughScreen.site(self, x: Start, y: Start, v_edge: Int) -> Site {
-  corner = @screen.phase_at(u32(x), u32(y))
-  least = Phase { u: corner.u +% @u.least, v: corner.v +% @v.least }
-  (u, v) = (least.u +% cell / 2, least.v +% v_edge)
-  var dithers = [u32(0); side]
-  for k in 0..side {
-    dithers[k] =
-      screen.dither(u32.wrap(u >> 32) +% lane_columns[k], u32.wrap(v >> 32) +% lane_rows[k])
-  }
-
-  Site { least, last_u: ~u16.wrap(u >> 16), last_v: ~u16.wrap(v >> 16), dithers }
-}
-
-const lane_columns: [u32; side] = arrays.filled_by(k => u32(k / cells_down))
-const lane_rows: [u32; side] = arrays.filled_by(k => u32(k % cells_down))
-
-// The lane of a pixel's cell.
-inline fn RoughScreen.cell_at(self, site: Site, row: Int, k: Int) -> u16 {
-  whole = @cells[row][k]
-  across = if @u.places[row][k] > site.last_u { whole +% cells_down } else { whole }
-  if @v.places[row][k] > site.last_v { across +% 1 } else { across }
-}
-
-inline fn Axis.has_place(self, place: u16) -> Bool {
-  ((@is_a_place[place / 64] >> (place % 64)) & 1) == 1
-}
-
-simd fn Axis.doubt_place(self, place: u16, tile: Tile, edit in_doubt: BlockBits) {
-  hint.no_inline()
-  for row in 0..side {
-    in_doubt[row][tile] |= masks.bitmask_x32(k => @places[row][k] == place)
-  }
-}
-
-// Sixteen bits can't tell which cell a pixel is in if it's right at the edge. Few tiles have one.
-inline fn RoughScreen.doubt_cell_edges(self, site: Site, tile: Tile, edit in_doubt: BlockBits) {
-  if @u.has_place(site.last_u) { @u.doubt_place(site.last_u, tile, edit in_doubt) }
-  if @v.has_place(site.last_v) { @v.doubt_place(site.last_v, tile, edit in_doubt) }
-}
-
-// What each cell adds to an offset's place along u and v, to make it the place from the center of
-// the cell's dot, plus `turn`. The sum is within 1 of the exact place.
-inline fn RoughScreen.dot_shifts(self, site: Site, turn: u16) -> (Row, Row) {
-  var along_u: Row = [0; side], along_v: Row = [0; side]
-  for k in 0..side {
-    (u, v) = @screen.moved(site.least, site.dithers[k])
-    (along_u[k], along_v[k]) = (u16.wrap(u >> 16) +% (turn +% 1), u16.wrap(v >> 16) +% (turn +% 1))
-  }
-
-  (along_u, along_v)
+  if screen.step.u.abs() + screen.step.v.abs() < 8 * cell / solid { return none }
+  RoughScreen { grid: try Grid.of(screen), dot: screen.dot, thickness: Thickness(screen) }
 }
 
 // A round dot's threshold is a curve in the square of its radius, where 8,192 is a radius of 1. The
@@ -201,7 +97,7 @@ const piece_size = 272
 
 inline fn Curve.at(self, square: u16) -> u16 {
   piece = high_product(square.saturating_sub(whole_circle - piece_size), 65_536 / piece_size + 1)
-  @starts[piece & 31] +% high_product(square +% square, @slopes[piece & 31])
+  look_up(@starts, piece) +% high_product(square +% square, look_up(@slopes, piece))
 }
 
 fn exact_curve(square: Int) -> F64 {
@@ -233,8 +129,6 @@ const round_curve = fit_curve()
 const diamond_error: u16 = 5
 const round_error: u16 = 11
 
-const half: u16 = 32_768
-
 inline fn diamond_level(sum: u16) -> u16 {
   past = sum.saturating_sub(half)
   excess = high_product(past, past)
@@ -251,24 +145,20 @@ inline fn round_level(curve: Curve, u: u16, v: u16, is_in_hole: Bool) -> u16 {
 inline fn RoughScreen.judge_dots(
   self,
   dot: Dot,
-  x: Start,
-  y: Start,
+  site: Site,
   tile: Tile,
   ceilings: Rows,
   slack: u16,
   edit verdicts: Verdicts,
 ) {
-  site = @site(x + tile * side, y, cell / 2)
-  (shifts_u, shifts_v) = @dot_shifts(site, 0)
   curve = round_curve
   error = if dot is :round { round_error } else { diamond_error }
   margin = error + slack
   for row in 0..side {
     var levels: Row = [0; side], sums: Row = [0; side]
     for k in 0..side {
-      lane = Int(@cell_at(site, row, k) & 31)
-      u = i16.wrap(@u.places[row][k] +% shifts_u[lane]).abs()
-      v = i16.wrap(@v.places[row][k] +% shifts_v[lane]).abs()
+      (along_u, along_v) = @grid.from_dot(site, row, k)
+      (u, v) = (along_u.abs(), along_v.abs())
       sums[k] = u.saturating_add(v)
       levels[k] = if dot is :round {
         round_level(curve, u, v, sums[k] > half)
@@ -287,7 +177,7 @@ inline fn RoughScreen.judge_dots(
     }
   }
 
-  @doubt_cell_edges(site, tile, edit verdicts.in_doubt)
+  @grid.mark_edges(site, tile, edit verdicts.in_doubt)
 }
 
 // Returns bounds on a thickness, each rounded down to whole pixels. It's given as a tone that may
@@ -302,28 +192,25 @@ const line_error: u16 = 4
 
 inline fn RoughScreen.judge_lines(
   self,
-  x: Start,
-  y: Start,
+  site: Site,
   tile: Tile,
   ceilings: Rows,
   slack: u16,
   edit verdicts: Verdicts,
 ) {
-  // These cells are the gaps'. Below a gap's middle, a line has the dither of the next one.
-  site = @site(x + tile * side, y, 0)
-  var dithers: Row = [0; side]
-  for k in 0..side { dithers[k] = u16.wrap(site.dithers[k] >> 16) }
-  (shift, scale, margin) = (u16.wrap(site.least.v >> 16), @thickness, line_error + slack)
+  (dithers, scale, margin) = (site.line_dithers(), @thickness, line_error + slack)
   for row in 0..side {
     var lows: Row = [0; side]
     var highs: Row = [0; side]
     var tones: Row = [0; side]
     var reaches: Row = [0; side]
     for k in 0..side {
-      place = i16.wrap(@v.places[row][k] +% shift)
+      place = @grid.from_line(site, row, k)
       reaches[k] = place.abs()
       is_in_gap = reaches[k] >= scale.thickest_line_tone
-      gap = @cell_at(site, row, k)
+
+      // The cells are the gaps'. Past a gap's middle, a line has the dither of the next one.
+      gap = @grid.lane(site, row, k)
       lane = if (place < 0) & (not is_in_gap) { gap +% 1 } else { gap }
       (low, high) = scale.whole_pixels(if is_in_gap { half -% reaches[k] } else { reaches[k] })
       step = if is_in_gap {
@@ -332,7 +219,7 @@ inline fn RoughScreen.judge_lines(
         scale.pixel
       }
 
-      part = high_product(dithers[Int(lane & 31)], step)
+      part = high_product(look_up(dithers, lane), step)
       lows[k] = if is_in_gap { scale.whole_cell -% (high +% part) } else { low +% part }
       highs[k] = if is_in_gap { scale.whole_cell -% (low +% part) } else { high +% part }
       tones[k] = high_product(ceilings[row][k], scale.per_tone)
@@ -344,15 +231,13 @@ inline fn RoughScreen.judge_lines(
       masks.bitmask_x32(k => reaches[k] -% (scale.thickest_line_tone -% 3) <= 6)
   }
 
-  @doubt_cell_edges(site, tile, edit verdicts.in_doubt)
+  @grid.mark_edges(site, tile, edit verdicts.in_doubt)
 }
 
-// Screens a tile of the block at x and y. Each pixel's tone is at most its ceiling, and at most
-// `slack` under.
+// Screens a tile in which each pixel's tone is at most its ceiling, and at most `slack` under it.
 pub simd fn RoughScreen.judge(
   self,
-  x: Start,
-  y: Start,
+  site: Site,
   tile: Tile,
   ceilings: Rows,
   slack: u16,
@@ -360,10 +245,10 @@ pub simd fn RoughScreen.judge(
 ) {
   hint.no_inline()
   simd512.enable()
-  match @screen.dot {
-    :round => @judge_dots(:round, x, y, tile, ceilings, slack, edit verdicts)
-    :diamond => @judge_dots(:diamond, x, y, tile, ceilings, slack, edit verdicts)
-    :line => @judge_lines(x, y, tile, ceilings, slack, edit verdicts)
+  match @dot {
+    :round => @judge_dots(:round, site, tile, ceilings, slack, edit verdicts)
+    :diamond => @judge_dots(:diamond, site, tile, ceilings, slack, edit verdicts)
+    :line => @judge_lines(site, tile, ceilings, slack, edit verdicts)
   }
 }
 
@@ -379,13 +264,7 @@ pub type Spots {
 pub inline fn RoughScreen.spots(self, tones: Planes) -> Spots {
   // A spot's size is compared in a unit of its own. A pixel's rough size is its exact one plus
   // `bias`, to within `error`.
-  (largest_inked, largest_clear, per_tone, bias, error): (
-    F32,
-    F32,
-    F32,
-    F32,
-    F32,
-  ) = match @screen.dot {
+  (largest_inked, largest_clear, per_tone, bias, error): (F32, F32, F32, F32, F32) = match @dot {
     :round => (F32(F64(solid) * pi / 8.0), F32(F64(solid) * pi / 8.0), F32(2.0 / pi), -1.0, 2.1)
     :diamond => (F32(solid / 2), F32(solid / 2), 1.0, -0.5, 2.6)
     :line => (
@@ -408,42 +287,43 @@ pub inline fn RoughScreen.spots(self, tones: Planes) -> Spots {
   Spots { tiles: light | dark, are_clear: dark, sizes: sizes.ceilings() }
 }
 
-inline fn square_of(place: u16) -> u16 {
-  u16.wrap((i32(i16.wrap(place)) * i32(i16.wrap(place))) >> 16)
+// Finds the sites of some tiles of the block at x and y, which has these spots.
+pub inline fn RoughScreen.find_sites(
+  self,
+  x: Start,
+  y: Start,
+  tiles: Tiles,
+  spots: Spots,
+  edit sites: Sites,
+) {
+  @grid.find_sites(x, y, tiles, spots.are_clear, spots.tiles & ~spots.are_clear, edit sites)
 }
+
+inline fn square_of(place: i16) -> u16 { u16.wrap((i32(place) * i32(place)) >> 16) }
 
 inline fn RoughScreen.judge_spots_of(
   self,
   dot: Dot,
-  x: Start,
-  y: Start,
+  site: Site,
   tile: Tile,
   spots: Spots,
   edit verdicts: Verdicts,
 ) {
-  // A hole or a gap is half a cell from a dot or a line. A gap has a dither of its own.
-  are_clear = has(spots.are_clear, tile)
-  turn = if are_clear { half } else { 0 }
-  site = @site(x + tile * side, y, if dot is :line and are_clear { 0 } else { cell / 2 })
-  (shifts_u, shifts_v) = @dot_shifts(site, turn)
+  (dithers, scale) = (site.line_dithers(), @thickness)
   var parts: Row = [0; side]
-  for k in 0..side {
-    parts[k] = high_product(u16.wrap(site.dithers[k] >> 16), @thickness.pixel)
-  }
-
-  (line_shift, scale) = (u16.wrap(site.least.v >> 16) +% turn, @thickness)
+  for k in 0..side { parts[k] = high_product(dithers[k], scale.pixel) }
   size = spots.sizes.at(tile)
   middle = size.middle()
   for row in 0..side {
     var lows: Row = [0; side], highs: Row = [0; side], sizes: Row = [0; side]
     for k in 0..side {
-      lane = Int(@cell_at(site, row, k) & 31)
       (lows[k], highs[k]) = if dot is :line {
-        (low, high) = scale.whole_pixels(i16.wrap(@v.places[row][k] +% line_shift).abs())
-        (low | parts[lane], high | parts[lane])
+        (low, high) = scale.whole_pixels(@grid.from_line(site, row, k).abs())
+        part = look_up(parts, @grid.lane(site, row, k))
+        (low | part, high | part)
       } else {
-        (u, v) = (@u.places[row][k] +% shifts_u[lane], @v.places[row][k] +% shifts_v[lane])
-        sum = i16.wrap(u).abs().saturating_add(i16.wrap(v).abs())
+        (u, v) = @grid.from_dot(site, row, k)
+        sum = u.abs().saturating_add(v.abs())
         level = if dot is :round { square_of(u) +% square_of(v) } else { high_product(sum, sum) }
         (level, level)
       }
@@ -456,23 +336,22 @@ inline fn RoughScreen.judge_spots_of(
     verdicts.maybe[row][tile] = masks.bitmask_x32(k => lows[k] < sizes[k])
   }
 
-  @doubt_cell_edges(site, tile, edit verdicts.in_doubt)
+  @grid.mark_edges(site, tile, edit verdicts.in_doubt)
 }
 
-// Screens a tile of the block at x and y.
+// Screens one of the tiles that have only spots. A pixel that's in a spot counts as inked.
 pub simd fn RoughScreen.judge_spots(
   self,
-  x: Start,
-  y: Start,
+  site: Site,
   tile: Tile,
   spots: Spots,
   edit verdicts: Verdicts,
 ) {
   hint.no_inline()
   simd512.enable()
-  match @screen.dot {
-    :round => @judge_spots_of(:round, x, y, tile, spots, edit verdicts)
-    :diamond => @judge_spots_of(:diamond, x, y, tile, spots, edit verdicts)
-    :line => @judge_spots_of(:line, x, y, tile, spots, edit verdicts)
+  match @dot {
+    :round => @judge_spots_of(:round, site, tile, spots, edit verdicts)
+    :diamond => @judge_spots_of(:diamond, site, tile, spots, edit verdicts)
+    :line => @judge_spots_of(:line, site, tile, spots, edit verdicts)
   }
 }

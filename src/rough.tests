@@ -36,16 +36,31 @@ fn rows_of(value: fn(Int, Int) -> Int) -> Rows {
 // Which of a row's pixels are surely inked, and which are unsure.
 data RowVerdict { inked: u32, unsure: u32 }
 
-// Screens the first tile of a block.
-fn verdicts_of(inverted: Tiles, screen_tile: fn(edit Verdicts)) -> List<RowVerdict> {
-  var verdicts = Verdicts(), inked: BlockBits = [[0; block_tiles]; side], unsure = copy inked
-  screen_tile(edit verdicts)
-  verdicts.read(1, inverted, edit inked, edit unsure)
+// Screens the first tile of a block, which has these spots.
+fn verdicts_of(
+  rough: RoughScreen,
+  x: Start,
+  y: Start,
+  spots: Spots,
+  screen_tile: fn(Site, edit Verdicts),
+) -> List<RowVerdict> {
+  var sites = grid.blank_sites(), verdicts = Verdicts()
+  var inked: BlockBits = [[0; block_tiles]; side], unsure = copy inked
+  rough.find_sites(x, y, 1, spots, edit sites)
+  screen_tile(sites[0], edit verdicts)
+  verdicts.read(1, spots.are_clear, edit inked, edit unsure)
   List.filled_by(side, row => RowVerdict { inked: inked[row][0], unsure: unsure[row][0] })
 }
 
 fn judged(rough: RoughScreen, x: Start, y: Start, ceilings: Rows, slack: u16) -> List<RowVerdict> {
-  verdicts_of(0, (edit verdicts) => rough.judge(x, y, 0, ceilings, slack, edit verdicts))
+  no_spots = rough.spots(Planes.by(_ => Plane { ..Plane.level(0.0), error: plane.unknown }))
+  verdicts_of(
+    rough,
+    x,
+    y,
+    no_spots,
+    (site, edit verdicts) => rough.judge(site, 0, ceilings, slack, edit verdicts),
+  )
 }
 
 // Gives each pixel the darkest tone that leaves it clear, and then the lightest that inks it, each
@@ -110,8 +125,11 @@ test "a spot's pixel is never sure and wrong, at a flat tone that's right at its
     spots = rough.spots(Planes.by(_ => Plane.level(F32(tone))))
     if spots.tiles == 0 { continue }
     found = verdicts_of(
-      spots.are_clear,
-      (edit verdicts) => rough.judge_spots(x, y, 0, spots, edit verdicts),
+      rough,
+      x,
+      y,
+      spots,
+      (site, edit verdicts) => rough.judge_spots(site, 0, spots, edit verdicts),
     )
     for row, verdict in found {
       expect verdict.inked == (masks.bitmask_x32(k => thresholds[row][k] < tone) & ~verdict.unsure)

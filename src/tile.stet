@@ -22,6 +22,9 @@ pub type Rows = [Row; side]
 // Multiplies a lane by a fraction that's in 65,536ths, and rounds down.
 pub inline fn high_product(a: u16, b: u16) -> u16 { u16.wrap((u32(a) * u32(b)) >> 16) }
 
+// Reads a table that's one vector, by an index that's under `side`.
+pub inline fn look_up(entries: Row, index: u16) -> u16 { entries[index & 31] }
+
 // What's worked out once for a tile is done for a whole block together, with a tile in each lane.
 pub const block_tiles = 16
 pub const block_width = block_tiles * side
