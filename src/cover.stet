@@ -1,4 +1,5 @@
 // Finds which layers show in each tile of a strip. That's the same for every ink.
+import arrays
 import masks
 import ./geometry { max_pixels }
 import ./shape { Bounds, Shape }
@@ -17,7 +18,8 @@ pub type Piece {
   pub readonly layer: u32,
   pub readonly overprints: Bool,
   pub readonly whole: Tiles,
-  pub readonly partial: Tiles,  // each of these has a mask
+  pub readonly partial: Tiles,  // these have masks
+  has_one_mask: Bool,
   first_mask: u32,
   above: u32,  // the place in `pieces` of the next one up
 }
@@ -39,6 +41,7 @@ type Stack {
 pub type Cover {
   layers: [Layer],
   max_parts: Size,
+  likely_blocks: Size = max_blocks,  // about as many as last fit
   pub readonly left: Start = 0,
   pub readonly top: Start = 0,
   stacks: List<Stack> = [],
@@ -59,7 +62,12 @@ pub fn Cover.block_count(self) -> Size { @stacks.size }
 
 // The pixels of one of a piece's tiles.
 pub inline fn Cover.mask(self, piece: Piece, tile: Tile) -> read Bits {
-  before = (piece.partial & ((u16(1) << tile) - 1)).count_ones()
+  before = if piece.has_one_mask {
+    0
+  } else {
+    (piece.partial & ((u16(1) << tile) - 1)).count_ones()
+  }
+
   @masks[if has(piece.partial, tile) { piece.first_mask + before } else { whole_mask }]
 }
 
@@ -90,12 +98,24 @@ inline fn Cover.trace(edit self, shape: Shape) -> u32 {
   inside
 }
 
+// A row's pixels before any crossing.
+inline fn row_start(inside: u32, row: Int) -> u32 {
+  if ((inside >> row) & 1) == 1 { full_row } else { 0 }
+}
+
 // Returns the tiles of a block that the traced layer fills, and those that it partly covers, whose
 // masks it adds. `inside` has the rows that are inside the layer, and is moved past the block.
 inline fn Cover.sweep(edit self, block: Int, edit inside: u32) -> (Tiles, Tiles) {
   Stack { opaque, crossed, .. } = @stacks[block]
   if crossed == 0 and inside == 0 { return (0, 0) }
   if crossed == 0 and inside == full_row { return (~opaque, 0) }
+
+  // Where the outline only runs along the rows, as a thin rule's does, the tiles share one mask.
+  if crossed == 0 {
+    @masks.push(arrays.filled_by(row => row_start(inside, row)))
+    return (0, ~opaque)
+  }
+
   var whole: Tiles = 0, partial: Tiles = 0
   for tile in 0..block_tiles {
     if not has(crossed, tile) and (inside == 0 or inside == full_row) {
@@ -106,7 +126,7 @@ inline fn Cover.sweep(edit self, block: Int, edit inside: u32) -> (Tiles, Tiles)
     var mask = replace(edit @flipped[block * block_tiles + tile], [0; side])
     var in_any: u32 = 0, in_all = full_row
     for row in 0..side {
-      mask[row] ^= if ((inside >> row) & 1) == 1 { full_row } else { 0 }
+      mask[row] ^= row_start(inside, row)
       in_any |= mask[row]
       in_all &= mask[row]
     }
@@ -131,6 +151,7 @@ simd fn Cover.add(edit self, number: u32, layer: Layer) {
     first_mask = u32(@masks.size)
     (whole, partial) = @sweep(block, edit inside)
     edit stack = @stacks[block]
+    has_one_mask = stack.crossed == 0
     stack.crossed = 0
     if (whole | partial) == 0 { continue }
     @pieces.push(Piece {
@@ -138,6 +159,7 @@ simd fn Cover.add(edit self, number: u32, layer: Layer) {
       overprints: layer.overprints,
       whole,
       partial,
+      has_one_mask,
       first_mask,
       above: stack.lowest,
     })
@@ -146,6 +168,8 @@ simd fn Cover.add(edit self, number: u32, layer: Layer) {
     if not layer.overprints { stack.opaque |= whole }
   }
 }
+
+fn Cover.part_count(self) -> Int { @pieces.size + @masks.size }
 
 // Returns false if there are too many parts, unless they're all in one block.
 fn Cover.try_blocks(edit self, count: Size) -> Bool {
@@ -158,6 +182,7 @@ fn Cover.try_blocks(edit self, count: Size) -> Bool {
     overprints: false,
     whole: 0,
     partial: 0,
+    has_one_mask: true,
     first_mask: 0,
     above: no_piece,
   })
@@ -170,7 +195,7 @@ fn Cover.try_blocks(edit self, count: Size) -> Bool {
     if (bounds.top >= @top + side) | (bounds.bottom <= @top) { continue }
     if bounds.left >= @left + count * block_width or bounds.right <= @left { continue }
     @add(u32(number), layer)
-    if @pieces.size + @masks.size > @max_parts and count > 1 { return false }
+    if @part_count() > @max_parts and count > 1 { return false }
   }
 
   true
@@ -183,6 +208,6 @@ pub fn Cover.find(edit self, left: Start, top: Start, wanted: Size) {
   // Each ink asks for the same blocks in turn.
   if (@left, @top) == (left, top) and 0 < @stacks.size <= wanted { return }
   (@left, @top) = (left, top)
-  var count = min(wanted, max_blocks)
-  while not @try_blocks(count) { count /= 2 }
+  while not @try_blocks(min(wanted, @likely_blocks)) { @likely_blocks = @stacks.size / 2 }
+  if @part_count() < @max_parts / 2 { @likely_blocks = min(2 * @likely_blocks, max_blocks) }
 }

@@ -72,7 +72,7 @@ test "a layer that fills a tile hides those under it, unless it overprints" {
 
 test "a cover has fewer blocks if they'd have too many parts" {
   line = Layer(shape.rectangle(Point { x: 0, y: 3 }, Point { x: 8 * block_width, y: 4 }))
-  (max_parts, expected) = each((1000, 8), (150, 4), (0, 1))
+  (max_parts, expected) = each((1000, 8), (20, 4), (0, 1))
   layers = [line, line]
   var cover = Cover(layers, max_parts)
   cover.find(0, 0, 8)

@@ -13,8 +13,8 @@ import ./plate { Plate }
 import ./rough { RoughScreen, Verdicts }
 import ./screen { Screen }
 import ./tile {
-  BlockBits, Points, Rows, Start, Tile, Tiles, block_tiles, block_width, full_row, has, max_points,
-  side,
+  Bits, BlockBits, Points, Rows, Start, Tile, Tiles, block_tiles, block_width, full_row, has,
+  max_points, side,
 }
 import ./tone { Tone, solid }
 
@@ -59,6 +59,21 @@ inline fn Press.survey(self, cover: Cover, block: Block, edit coats: List<Coat>)
   tones
 }
 
+// Returns the number of coats at the bottom that those above them hide, between them, in a tile.
+// That's only worth finding out if there are many.
+inline fn hidden_coats(cover: Cover, tile: Tile, coats: [Coat]) -> Size {
+  if coats.size < side { return 0 }
+  var hidden: Bits = [0; side]
+  for at, coat in reverse coats {
+    if coat.piece.overprints or not has(coat.piece.tiles(), tile) { continue }
+    mask = cover.mask(coat.piece, tile)
+    for row in 0..side { hidden[row] |= mask[row] }
+    if masks.bitmask_x32(row => hidden[row] != full_row) == 0 { return at }
+  }
+
+  0
+}
+
 // Paints a ceiling over each of a tile's tones, and returns the most that any is too high. That's 0
 // unless `may_estimate`.
 inline fn Press.paint(
@@ -72,7 +87,7 @@ inline fn Press.paint(
 ) -> u16 {
   var slack: u16 = 0
   for row in 0..side { tones[row] = [0; side] }
-  for coat in coats {
+  for coat in coats[hidden_coats(cover, tile, coats)..] {
     if not has(coat.piece.tiles(), tile) { continue }
     (ceiling, mask) = (coat.ceilings.at(tile), cover.mask(coat.piece, tile))
     if ceiling.slack == 0 or (may_estimate and ceiling.slack != endless_slack) {

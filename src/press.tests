@@ -118,6 +118,25 @@ test "a plate is drawn as the plain version draws it" (seed: u64) {
   })
 }
 
+test "so is one with many thin rules, which hide each other" (seed: u64) {
+  var rng = random.new(seed)
+  window = Window { width: 40, top: 0, height: side }
+  var artwork = any_artwork(edit rng, window)
+  for _ in 0..2 * side {
+    y = rng.below(side + 8) - 8
+    rule = shape.rectangle(
+      Point { x: -1, y },
+      Point { x: [35, 600][rng.below(2)], y: y + 1 + rng.below(8) },
+    )
+    artwork.layers.push(Layer(rule, rng.chance(0.1)))
+    artwork.plate.fills.push(any_fill(edit rng, window))
+  }
+
+  each_bit(artwork, window, (x, y, is_inked) => {
+    expect is_inked == (x < window.width and plain.is_inked(artwork.layers, artwork.plate, x, y))
+  })
+}
+
 test "a top layer of no ink is clear, and one at full strength is solid" (
   seed: u64,
   is_solid: Bool,
