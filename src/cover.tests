@@ -23,7 +23,7 @@ fn any_layer(edit rng: Rng) -> Layer {
   outline: Shape = match rng.below(3) {
     0 => shape.rectangle(any_point(edit rng), any_point(edit rng))
     1 => :circle(any_point(edit rng), 1 + rng.below(700))
-    else => :polygon(List.filled_by(3 + rng.below(5), _ => any_point(edit rng)))
+    else => shape.polygon(List.filled_by(3 + rng.below(5), _ => any_point(edit rng)))
   }
 
   Layer(outline, rng.chance(0.3))

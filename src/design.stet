@@ -22,8 +22,6 @@ const default_lpi = 45.0
 // A name becomes a file's, so two names mustn't differ only in case.
 const name_chars = ascii_set("abcdefghijklmnopqrstuvwxyz0123456789-_")
 
-type Line { number: Int, words: List<Str> }
-
 // An ink as it was written, before the angles are settled.
 type InkRequest {
   line: Int,
@@ -33,28 +31,28 @@ type InkRequest {
   dot: Dot = :round,
 }
 
-type Reader { sheet: Sheet, ruler: Ruler, inks: List<InkRequest> = [], figures: List<Figure> = [] }
-
-// Leaves out comments, blank lines and a byte-order mark.
-fn split_lines(text: Str) -> List<Line> {
-  var lines = List<Line>()
-  for index, line in text.trim_prefix("\u{feff}").lines() {
-    words = line.cut('#').0.words().list()
-    if not words.is_empty() { lines.push(Line { number: index + 1, words }) }
-  }
-
-  lines
+type Reader {
+  sheet_line: Int,
+  sheet: Sheet,
+  ruler: Ruler,
+  ink_numbers: Map<Text, Size> = Map(),
+  inks: List<InkRequest> = [],
+  figures: List<Figure> = [],
 }
 
 fn read_dpi(word: Str) -> Dpi? { Dpi.of(try word.to_int()) }
 
-fn read_sheet(words: [Str]) -> Reader {
+fn read_sheet(line: Int, words: [Str]) -> Reader {
   ["sheet", width, "x", height, unit, "at", resolution, "dpi"] =
     words else fail complaint("a design begins with a line such as 'sheet 8 x 10 in at 600 dpi'")
   dpi = read_dpi(resolution)
     else fail complaint("the dpi is a whole number from 1 to {max_dpi.with_commas()}")
   ruler = Ruler(unit, dpi)
-  Reader { sheet: Sheet { width: ruler.extent(width), height: ruler.extent(height), dpi }, ruler }
+  Reader {
+    sheet_line: line,
+    sheet: Sheet { width: ruler.extent(width), height: ruler.extent(height), dpi },
+    ruler,
+  }
 }
 
 fn InkRequest.set(edit self, setting: [Str]) {
@@ -73,7 +71,7 @@ fn Reader.add_ink(edit self, line: Int, words: [Str]) {
     fail complaint("an ink's name has only lower-case letters, digits, - and _")
   }
 
-  if @inks.any(ink => ink.name == name) { fail complaint("there's already an ink named {name}") }
+  if @ink_numbers.has(name) { fail complaint("there's already an ink named {name}") }
 
   var ink = InkRequest { line, name }, seen = Set<Text>()
   for setting in words[1..].chunks(2) {
@@ -86,19 +84,20 @@ fn Reader.add_ink(edit self, line: Int, words: [Str]) {
     fail complaint("{name} has {ink.lpi} lpi, but it has to be from 1 to half of the dpi")
   }
 
+  @ink_numbers[name] = @inks.size
   @inks.push(ink)
 }
 
-fn Reader.add_line(edit self, line: Line) {
-  match line.words[0] {
+fn Reader.add_line(edit self, line: Int, words: [Str]) {
+  match words[0] {
     "sheet" => fail complaint("a design has only one sheet line")
-    "ink" => @add_ink(line.number, line.words[1..])
-    "rectangle" | "circle" | "polygon" => @figures.push(Figure(line.number, line.words, @ruler))
+    "ink" => @add_ink(line, words[1..])
+    "rectangle" | "circle" | "polygon" => @figures.push(Figure(line, words, @ruler))
     "flat" | "linear" | "radial" | "stop" | "overprint" => {
-      if @figures.is_empty() { fail complaint("{line.words[0]} belongs after a shape") }
-      @figures[@figures.size - 1].add_line(line.words, @ruler, @inks.map(ink => ink.name))
+      if @figures.is_empty() { fail complaint("{words[0]} belongs after a shape") }
+      @figures[@figures.size - 1].add_line(words, @ruler, @ink_numbers)
     }
-    else => fail complaint("a line can't begin with '{line.words[0]}'")
+    else => fail complaint("a line can't begin with '{words[0]}'")
   }
 }
 
@@ -114,7 +113,7 @@ fn Reader.settle_angles(self) -> List<Angle> {
   }
 }
 
-fn Reader.fills(self, ink: Str) -> List<Fill> {
+fn Reader.fills(self, ink: Size) -> List<Fill> {
   @figures.map(figure => figure.fill(ink) catch e {
     fail Mistake { line: figure.line, message: e.message }
   })
@@ -129,29 +128,49 @@ fn Reader.separate(take self) -> Design {
       name: request.name,
       lpi: request.lpi,
       angle,
-      plate: Plate { screen, fills: @fills(request.name) },
+      plate: Plate { screen, fills: @fills(at) },
     })
   }
 
   var layers = List<Layer>()
+  layers.reserve(@figures.size)
   for figure in take @figures { layers.push(figure.into_layer()) }
   Design { sheet: @sheet, layers, inks }
 }
 
-pub fn parse(text: Str) -> Design {
-  lines = split_lines(text)
-  first = lines.first() else fail Mistake { line: 1, message: "the design is empty" }
-  var reader = read_sheet(first.words) catch e {
-    fail Mistake { line: first.number, message: e.message }
-  }
+// Takes a design a line at a time, so that its text is never all in memory.
+pub type Parser { lines: Size = 0, reader: Reader? = none }
 
-  for line in lines[1..] {
-    reader.add_line(line) catch e { fail Mistake { line: line.number, message: e.message } }
-  }
+pub fn Parser.new() -> Parser { Parser {} }
 
+// Passes over comments, blank lines and a byte-order mark.
+pub fn Parser.add_line(edit self, text: Str) {
+  @lines += 1
+  line = @lines
+  words = (if line == 1 { text.trim_prefix("\u{feff}") } else { text }).cut('#').0.words().list()
+  if words.is_empty() { return }
+  {
+    if edit @reader is some(reader) {
+      reader.add_line(line, words)
+    } else {
+      @reader = read_sheet(line, words)
+    }
+  } catch e {
+    fail Mistake { line, message: e.message }
+  }
+}
+
+pub fn Parser.finish(take self) -> Design {
+  reader = take @reader else fail Mistake { line: 1, message: "the design is empty" }
   if reader.inks.is_empty() {
-    fail Mistake { line: first.number, message: "the design has no inks" }
+    fail Mistake { line: reader.sheet_line, message: "the design has no inks" }
   }
 
   reader.separate()
+}
+
+pub fn parse(text: Str) -> Design {
+  var parser = Parser()
+  for line in text.lines() { parser.add_line(line) }
+  parser.finish()
 }

@@ -91,7 +91,7 @@ test "a polygon with a radial gradient and a hard edge" {
   text = header + "ink red\npolygon 0,0 8,0 4,4\nradial 4,0 3\nstop 100% red 100%\nstop 100%"
   corners: List<Point> = [Point { x: 0, y: 0 }, Point { x: 8, y: 0 }, Point { x: 4, y: 4 }]
   stops: List<Stop> = [Stop { position: 1 << 24, tone: solid }, Stop { position: 1 << 24, tone: 0 }]
-  expect parse(text).layers == [Layer(:polygon(corners))]
+  expect parse(text).layers == [Layer(shape.polygon(corners))]
   expect parse(text).inks[0].plate.fills
     == [:graded(:radial(Point { x: 4, y: 0 }, 3), Ramp { stops })]
 }

@@ -3,12 +3,12 @@ import ./cover { Layer }
 import ./fill { Fill }
 import ./gradient { Axis, Gradient, Position }
 import ./ramp { Ramp, Stop }
-import ./shape { Shape }
+import ./shape { Corner, Shape }
 import ./tone { Tone }
 import ./values { Ruler, complaint }
 
-// The tones of some inks, by name. Any other ink is at 0%.
-type Color { tones: Map<Text, Tone> }
+// The tones of some inks, by their numbers. Any other ink is at 0%.
+type Color { tones: List<(u32, Tone)> }
 
 type ColorStop { position: Position, color: Color }
 
@@ -21,15 +21,16 @@ pub type Figure {
   overprints: Bool = false,
 }
 
-fn Color.tone_of(self, ink: Str) -> Tone { @tones.get(ink) else 0 }
+fn Color.tone_of(self, ink: Size) -> Tone { @tones.first_where(tone => tone.0 == ink)?.1 else 0 }
 
-fn read_color(words: [Str], inks: [Text]) -> Color {
-  var tones = Map<Text, Tone>()
+fn read_color(words: [Str], inks: Map<Text, Size>) -> Color {
+  var tones = List<(u32, Tone)>()
+  tones.reserve(words.size / 2)
   for pair in words.chunks(2) {
-    if not inks.any(ink => ink == pair[0]) { fail complaint("no ink above is named '{pair[0]}'") }
+    number = inks.get(pair[0]) else fail complaint("no ink above is named '{pair[0]}'")
     [ink, percent] = pair else fail complaint("{pair[0]} needs a tone, such as 50%")
-    if tones.has(ink) { fail complaint("{ink} is given twice") }
-    tones[ink] = values.read_tone(percent)
+    if tones.any(tone => tone.0 == number) { fail complaint("{ink} is given twice") }
+    tones.push((u32(number), values.read_tone(percent)))
   }
 
   Color { tones }
@@ -41,7 +42,7 @@ fn read_shape(words: [Str], ruler: Ruler) -> Shape {
     ["rectangle", ..] => fail complaint("expected 'rectangle X,Y X,Y'")
     ["circle", center, radius] => :circle(ruler.point(center), ruler.extent(radius))
     ["circle", ..] => fail complaint("expected 'circle X,Y RADIUS'")
-    ["polygon", _, _, _, ..] => :polygon(words[1..].map(word => ruler.point(word)))
+    ["polygon", _, _, _, ..] => :polygon(words[1..].map(word => Corner(ruler.point(word))))
     else => fail complaint("a polygon needs at least three corners")
   }
 }
@@ -75,7 +76,7 @@ fn Figure.color(edit self, take coloring: Coloring) {
   @coloring = coloring
 }
 
-fn Figure.add_stop(edit self, words: [Str], inks: [Text]) {
+fn Figure.add_stop(edit self, words: [Str], inks: Map<Text, Size>) {
   :graded(_, stops) =
     edit @coloring else fail complaint("a stop belongs after a linear or radial line")
   percent = words.first() else fail complaint("expected 'stop N% INK N% ...'")
@@ -88,7 +89,7 @@ fn Figure.add_stop(edit self, words: [Str], inks: [Text]) {
 }
 
 // Takes a flat, linear, radial, stop or overprint line.
-pub fn Figure.add_line(edit self, words: [Str], ruler: Ruler, inks: [Text]) {
+pub fn Figure.add_line(edit self, words: [Str], ruler: Ruler, inks: Map<Text, Size>) {
   match words[0] {
     "flat" => @color(:flat(read_color(words[1..], inks)))
     "stop" => @add_stop(words[1..], inks)
@@ -101,7 +102,7 @@ pub fn Figure.add_line(edit self, words: [Str], ruler: Ruler, inks: [Text]) {
 }
 
 // Returns the figure's coloring as one ink's plate has it.
-pub fn Figure.fill(self, ink: Str) -> Fill {
+pub fn Figure.fill(self, ink: Size) -> Fill {
   match @coloring {
     :missing => fail complaint("this shape needs a flat, linear or radial line after it")
     :flat(color) => :flat(color.tone_of(ink))

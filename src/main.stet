@@ -26,6 +26,20 @@ fn report_error(exit_code: u8, message: Str) -> u8 {
   io.report(exit_code, "halftone: {system.unquoted_line(message)}")
 }
 
+// It reads on after a mistake, since a file that isn't text is reported as that.
+fn read_design(path: Path) -> Design {
+  var parser = design.Parser(), first_mistake: Mistake? = none
+  io.reader(path).each_line(bytes => {
+    line = bytes.utf8() else fail io.error(path, :not_utf8)
+    if first_mistake is none {
+      parser.add_line(line) catch mistake { first_mistake = mistake }
+    }
+  })
+
+  if first_mistake is some(mistake) { fail mistake }
+  parser.finish()
+}
+
 type OverwritesDesign { ink: Text }
 
 fn save_sheets(artwork: Design, source: Path, folder: Path) {
@@ -38,8 +52,13 @@ fn save_sheets(artwork: Design, source: Path, folder: Path) {
 
 fn main() -> u8 {
   options = cli.read<Options>("halftone") catch e { return cli.report(e) }
-  text = io.read_text(options.design.path()) catch e { return report_error(2, "{e}") }
-  artwork = design.parse(text) catch e { return report_error(1, "line {e.line}: {e.message}") }
+  artwork = read_design(options.design.path()) catch e {
+    return match e {
+      Mistake(mistake) => report_error(1, "line {mistake.line}: {mistake.message}")
+      io.Error(reason) => report_error(2, "{reason}")
+    }
+  }
+
   save_sheets(artwork, options.design.path(), options.folder.path()) catch e {
     return match e {
       OverwritesDesign(clash) => report_error(2, "{clash.ink}.png would replace the design")

@@ -158,6 +158,13 @@ test "files that can't be read or written" with scenarios {
   })
 }
 
+test "a design that isn't text is refused as that, even after a mistake" with scenarios {
+  with_tool(() => {
+    write_file("binary", concat(["nonsense\n", [u8(0xff)]]))
+    expect run_command("binary out") == refusal(2, "\"binary\": it isn't UTF-8 text")
+  })
+}
+
 test "a sheet never replaces the design" with scenarios {
   with_tool(() => {
     write_file("blue.png", card)

@@ -30,7 +30,7 @@ fn any_shape(edit rng: Rng, window: Window) -> Shape {
   match rng.below(3) {
     0 => shape.rectangle(a, b)
     1 => :circle(a, 1 + rng.below(window.width))
-    else => :polygon([a, b, any_point(edit rng, window), any_point(edit rng, window)])
+    else => shape.polygon([a, b, any_point(edit rng, window), any_point(edit rng, window)])
   }
 }
 

@@ -1,14 +1,24 @@
 // The areas that a design fills. A shape covers a pixel if it covers the pixel's center. All of
 // this is exact, in half pixels, so two shapes that share an edge neither overlap nor leave a gap.
-import ./geometry { Extent, Pixel, Point }
+import ./geometry { Extent, Pixel, Point, max_pixels }
 
-pub type Corners = List<Point> where it.size >= 3
+// A point in half the room, since traced outlines are most of a large design.
+pub type Corner { x: Short, y: Short }
+type Short = i32 where -max_pixels <= it <= max_pixels
+
+pub fn Corner.new(point: Point) -> Corner { Corner { x: i32(point.x), y: i32(point.y) } }
+
+pub inline fn Corner.point(self) -> Point { Point { x: @x, y: @y } }
+
+pub type Corners = List<Corner> where it.size >= 3
 
 // Where a polygon crosses itself, the parts that it encloses twice are left out.
 pub type Shape = circle(center: Point, radius: Extent) | polygon(Corners)
 
+pub fn polygon(points: [Point]) -> Shape { :polygon(points.map(point => Corner(point))) }
+
 pub fn rectangle(a: Point, b: Point) -> Shape {
-  :polygon([a, Point { x: b.x, y: a.y }, b, Point { x: a.x, y: b.y }])
+  polygon([a, Point { x: b.x, y: a.y }, b, Point { x: a.x, y: b.y }])
 }
 
 // A shape has no pixel outside the columns `left..right` and the rows `top..bottom`.
@@ -23,7 +33,7 @@ pub fn Shape.bounds(self) -> Bounds {
       bottom: y + radius,
     }
     :polygon(corners) => {
-      Point { x, y } = corners[0]
+      Point { x, y } = corners[0].point()
       var bounds = Bounds { left: x, top: y, right: x, bottom: y }
       for corner in corners {
         (bounds.left, bounds.right) = (min(bounds.left, corner.x), max(bounds.right, corner.x))
@@ -59,8 +69,9 @@ pub inline fn Shape.each_crossing(self, top: Pixel, bottom: Extent, cross: fn(In
       cross(center.x + reach, y)
     }
     :polygon(corners) => {
-      var previous = corners[corners.size - 1]
-      for corner in corners {
+      var previous = corners[corners.size - 1].point()
+      for next in corners {
+        corner = next.point()
         (first, end) = (max(top, min(previous.y, corner.y)), min(bottom, max(previous.y, corner.y)))
         if first < end {
           (upper, lower) = if previous.y < corner.y {

@@ -34,7 +34,7 @@ test "a circle" {
 }
 
 test "a polygon can have several spans in a row" {
-  expect picture(:polygon([at(0, 0), at(4, 3), at(8, 0), at(8, 4), at(0, 4)]), 4)
+  expect picture(polygon([at(0, 0), at(4, 3), at(8, 0), at(8, 4), at(0, 4)]), 4)
     == ["#......#", "##....##", "###..###", "########"]
 }
 
@@ -43,8 +43,8 @@ test "two triangles that share an edge cover each pixel of their rectangle once"
   y: Near,
 ) {
   (a, b) = (at(1, 2), at(x, y))
-  upper = Shape.polygon([a, at(x, 2), b])
-  lower = Shape.polygon([a, at(1, y), b])
+  upper = polygon([a, at(x, 2), b])
+  lower = polygon([a, at(1, y), b])
   for row in 0..12 {
     for column in 0..12 {
       times = Int(covers(upper, column, row)) + Int(covers(lower, column, row))
@@ -59,7 +59,7 @@ test "small shapes cover what the plain version's do" (
   radius: u8,
 ) {
   corners = points.map(((across, down)) => at(across, down)) + [at(x, 0), at(9, x), at(0, 9)]
-  for shape in [Shape.polygon(corners), :circle(at(x, 4), 1 + Int(radius) % 9)] {
+  for shape in [polygon(corners), :circle(at(x, 4), 1 + Int(radius) % 9)] {
     for row in 0..12 {
       for column in 0..12 {
         expect covers(shape, column, row) == plain.covers(shape, column, row)
@@ -79,6 +79,6 @@ test "large shapes end where the plain version's do" (shape: Shape, y: Pixel) {
 test "the largest shapes don't overflow" {
   far = max_pixels
   expect edges_of(:circle(at(far, far), far), far - 1) == [0, 2 * far]
-  expect edges_of(:polygon([at(-far, -far), at(far, far), at(-far, far)]), far - 1)
+  expect edges_of(polygon([at(-far, -far), at(far, far), at(-far, far)]), far - 1)
     == [-far, far - 1]
 }

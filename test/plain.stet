@@ -117,8 +117,9 @@ pub fn covers(shape: Shape, x: Int, y: Int) -> Bool {
     :polygon(corners) => {
       // A point is inside if an odd number of edges pass on its left.
       var is_inside = false
-      for i, a in corners {
-        b = corners[if i == 0 { corners.size - 1 } else { i - 1 }]
+      for i in 0..corners.size {
+        (a, b) =
+          (corners[i].point(), corners[if i == 0 { corners.size - 1 } else { i - 1 }].point())
         if (a.y <= y) == (b.y <= y) { continue }
         (top, bottom) = if a.y < b.y { (a, b) } else { (b, a) }
         (across, down) = (2 * (x - top.x) + 1, 2 * (y - top.y) + 1)
