@@ -54,7 +54,7 @@ pub simd fn Fill.paint(self, x: Start, y: Start, mask: Bits, overprints: Bool, e
 }
 
 // Past this, so many pixels would be unsure that it's quicker to work out all of their tones.
-const max_error: F32 = 150.0
+const max_error: F32 = 400.0
 
 // Returns the planes of a block's tones. Those that are too steep or too far off are unknown.
 pub inline fn Fill.planes(self, x: Start, y: Start) -> Planes {

@@ -5,7 +5,7 @@
 import cores
 import file_changes { PendingFile, SaveOptions }
 import io
-import system { Disk, FileId }
+import system { FileId }
 import tasks
 import ./adler { Adler }
 import ./cover { Cover }
@@ -49,13 +49,6 @@ locked port Progress = Tally { start_band, finish_band, finished_bands, checksum
 
 fn Output.write_at(self, at: Size, bytes: [u8]) {
   @file.write_at(at, bytes) catch reason { fail io.Error { path: @name, reason } }
-}
-
-// Where the disk can do this, the writes take less work.
-fn Output.reserve(self, size: Size) {
-  if Disk.reserve(@file, 0, size) is :failed(reason) and reason is not :unsupported {
-    fail io.Error { path: @name, reason }
-  }
 }
 
 fn draw_bands(artwork: Design, encoder: Encoder, outputs: [Output]) {
@@ -115,11 +108,7 @@ fn write_outputs(artwork: Design, outputs: [Output], bytes_per_sync: Size) {
   drawers = min(min(cores.count(), bands), cores.most_threads)
   header = encoder.start()
   ending_at = header.size + encoder.bands_size(encoder.height)
-  for output in outputs {
-    output.reserve(ending_at)
-    output.write_at(0, header)
-  }
-
+  for output in outputs { output.write_at(0, header) }
   with Progress = Tally { bands, checksums: List.filled(outputs.size, Adler {}) } {
     cores.each(drawers + Int(step < bands), thread => {
       if thread < drawers {
