@@ -155,7 +155,7 @@ inline fn Screen.threshold(self, dot: Dot, phase: Phase) -> Threshold {
 spec fn has_bit(word: u32, k: Int) -> Bool { ((word >> k) & 1) == 1 }
 
 inline fn Screen.ink_word(self, dot: Dot, x: u32, y: u32, tones: Row) -> u32 {
-  tested claim every k in 0..lanes {
+  claim every k in 0..lanes {
     has_bit(result, k) == (@threshold(dot, @phase_at(x +% u32(k), y)) < tones[k])
   }
 
@@ -178,16 +178,16 @@ inline fn Screen.ink_word(self, dot: Dot, x: u32, y: u32, tones: Row) -> u32 {
 
 // Screens a run of row y that starts in column x. Bit k is set if the run's pixel k is inked.
 pub simd fn Screen.ink_run(self, x: u32, y: u32, tones: Row) -> u32 {
-  tested claim every k in 0..lanes {
+  claim every k in 0..lanes {
     has_bit(result, k) == (@threshold(@dot, @phase_at(x +% u32(k), y)) < tones[k])
   }
 
   // No ink stays clear, and full strength is solid.
-  tested claim every k in 0..lanes {
+  claim every k in 0..lanes {
     if tones[k] == 0 { not has_bit(result, k) }
   }
 
-  tested claim every k in 0..lanes {
+  claim every k in 0..lanes {
     if tones[k] == solid { has_bit(result, k) }
   }
 
