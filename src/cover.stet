@@ -1,9 +1,8 @@
 // Finds which layers show in each tile of a strip. That's the same for every ink.
-import arrays
 import masks
 import ./geometry { max_pixels }
 import ./shape { Bounds, Shape }
-import ./tile { Bits, Start, Tile, Tiles, block_tiles, block_width, full_row, has, side }
+import ./tile { Bits, Start, Tile, Tiles, block_tiles, block_width, full_row, has, per_lane, side }
 
 // A layer replaces the tones that are under it. One that overprints only replaces lighter ones.
 // All inks have the same layers, which are painted in order on a sheet that starts with no ink.
@@ -112,7 +111,7 @@ inline fn Cover.sweep(edit self, block: Int, edit inside: u32) -> (Tiles, Tiles)
 
   // Where the outline only runs along the rows, as a thin rule's does, the tiles share one mask.
   if crossed == 0 {
-    @masks.push(arrays.filled_by(row => row_start(inside, row)))
+    @masks.push(per_lane(u32(0), row => row_start(inside, row)))
     return (0, ~opaque)
   }
 

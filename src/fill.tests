@@ -1,9 +1,8 @@
-import arrays
 import random { Rng }
 import ./geometry { Point, max_pixels }
 import ./gradient { Axis }
 import ./ramp { Stop }
-import ./tile { block_tiles, block_width, full_row }
+import ./tile { block_tiles, block_width, full_row, per_lane }
 import ./tone { solid }
 import /test/plain
 
@@ -62,8 +61,8 @@ test "a tile's tones are the plain version's, and are under their ceilings by at
 
   picks = List.filled_by(2 * max_points, _ => rng.below(side))
   points = Points {
-    xs: arrays.filled_by(at => i32(x + picks[at])),
-    ys: arrays.filled_by(at => i32(y + picks[max_points + at])),
+    xs: per_lane(i32(0), at => i32(x + picks[at])),
+    ys: per_lane(i32(0), at => i32(y + picks[max_points + at])),
   }
 
   var picked = [Tone(1); max_points]

@@ -2,12 +2,12 @@
 //
 // A pixel's phase is the least in its tile, plus an offset that's the same in every tile. So the
 // offsets are in tables, and the few cells that a tile touches are each hashed only once.
-import arrays
-import hint
 import masks
 import cpu/simd512
 import ./screen { Phase, Screen, cell }
-import ./tile { BlockBits, Row, Rows, Start, Tile, Tiles, block_tiles, has, look_up, side }
+import ./tile {
+  BlockBits, Row, Rows, Start, Tile, Tiles, block_tiles, has, look_up, per_lane, side,
+}
 
 // Half of a cell, as a place. Places are in 65,536ths of a cell.
 pub const half: u16 = 32_768
@@ -62,8 +62,8 @@ pub fn Grid.of(screen: Screen) -> Grid? {
     u: along_u,
     v: along_v,
     lanes,
-    lane_columns: arrays.filled_by(k => u32(k / rows)),
-    lane_rows: arrays.filled_by(k => u32(k % rows)),
+    lane_columns: per_lane(u32(0), k => u32(k / rows)),
+    lane_rows: per_lane(u32(0), k => u32(k % rows)),
     lanes_per_column: u16(rows),
     lane_count: columns * rows,
     screen,
@@ -103,7 +103,6 @@ pub simd fn Grid.find_sites(
   by_lines: Tiles,
   edit sites: Sites,
 ) {
-  hint.no_inline()
   simd512.enable()
   is_line = @screen.dot is :line
   var left = tiles
@@ -172,7 +171,6 @@ inline fn Axis.has_place(self, place: u16) -> Bool {
 }
 
 simd fn Axis.mark_place(self, place: u16, tile: Tile, edit marked: BlockBits) {
-  hint.no_inline()
   for row in 0..side {
     marked[row][tile] |= masks.bitmask_x32(k => @places[row][k] == place)
   }

@@ -1,6 +1,5 @@
 // Over one tile, a gradient is nearly always close to a plane, which is far cheaper to work out.
-import arrays
-import ./tile { Row, Tile, block_tiles, half_span, side }
+import ./tile { Row, Tile, block_tiles, half_span, per_lane, side }
 
 // Each pixel's true value is within `error` of the plane. Unless the plane is level, that leaves
 // room for the rounding of the few sums below.
@@ -63,8 +62,8 @@ pub type Ceiling { center: u16, per_column: i16, per_row: i16, pub readonly slac
 
 // A slope is in 32nds, and a pixel's distance from the center is in 2,048ths.
 pub const max_slope: F32 = 1000.0
-const distances: [i16; side] = arrays.filled_by(k => i16((2 * k - (side - 1)) * 1024))
-const row_distances: [[i16; side]; side] = arrays.filled_by(row => [distances[row]; side])
+const distances: [i16; side] = per_lane(i16(0), k => i16((2 * k - (side - 1)) * 1024))
+const row_distances: [[i16; side]; side] = per_lane(distances, row => [distances[row]; side])
 
 // A ceiling for each tile of a block.
 pub type Ceilings {

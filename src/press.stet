@@ -13,8 +13,8 @@ import ./plate { Plate }
 import ./rough { RoughScreen, Verdicts }
 import ./screen { Screen }
 import ./tile {
-  Bits, BlockBits, Points, Rows, Start, Tile, Tiles, block_tiles, block_width, full_row, has,
-  max_points, side,
+  Bits, BlockBits, Points, Rows, Start, Tile, Tiles, block_tiles, block_width, each_tile, full_row,
+  has, max_points, side,
 }
 import ./tone { Tone, solid }
 
@@ -46,8 +46,12 @@ inline fn painted(under: Plane, over: Plane, piece: Piece, tile: Tile) -> Plane 
   }
 }
 
-// Returns the planes of a block's tones, and lists the coats that they come from.
-inline fn Press.survey(self, cover: Cover, block: Block, edit coats: List<Coat>) -> Planes {
+// The planes of a block's tones, and the tiles that are all clear or all solid.
+type Survey { tones: Planes, clear: Tiles, solid: Tiles }
+
+// Also lists the coats that the tones come from.
+simd fn Press.survey(self, cover: Cover, block: Block, edit coats: List<Coat>) -> Survey {
+  simd512.enable()
   var tones = Planes.by(_ => Plane.level(0.0))
   coats.clear()
   cover.each_piece(block.number, piece => {
@@ -56,13 +60,16 @@ inline fn Press.survey(self, cover: Cover, block: Block, edit coats: List<Coat>)
     tones = Planes.by(tile => painted(tones.at(tile), wanted.at(tile), piece, tile))
   })
 
-  tones
+  Survey {
+    clear: masks.bitmask_x16(tile => tones.at(tile).highest() <= 0.0),
+    solid: masks.bitmask_x16(tile => tones.at(tile).lowest() >= F32(solid)),
+    tones,
+  }
 }
 
 // Returns the number of coats at the bottom that those above them hide, between them, in a tile.
 // That's only worth finding out if there are many.
-inline fn hidden_coats(cover: Cover, tile: Tile, coats: [Coat]) -> Size {
-  if coats.size < side { return 0 }
+simd fn hidden_coats(cover: Cover, tile: Tile, coats: [Coat]) -> Size {
   var hidden: Bits = [0; side]
   for at, coat in reverse coats {
     if coat.piece.overprints or not has(coat.piece.tiles(), tile) { continue }
@@ -75,8 +82,8 @@ inline fn hidden_coats(cover: Cover, tile: Tile, coats: [Coat]) -> Size {
 }
 
 // Paints a ceiling over each of a tile's tones, and returns the most that any is too high. That's 0
-// unless `may_estimate`.
-inline fn Press.paint(
+// unless `may_estimate`. The tile has to have a coat, as any that isn't clear does.
+fn Press.paint(
   self,
   cover: Cover,
   block: Block,
@@ -85,20 +92,25 @@ inline fn Press.paint(
   may_estimate: Bool,
   edit tones: Rows,
 ) -> u16 {
-  var slack: u16 = 0
-  for row in 0..side { tones[row] = [0; side] }
-  for coat in coats[hidden_coats(cover, tile, coats)..] {
+  var slack: u16 = 0, is_first = true
+  hidden = if coats.size < side { 0 } else { hidden_coats(cover, tile, coats) }
+  for coat in coats[hidden..] {
     if not has(coat.piece.tiles(), tile) { continue }
+
+    // A first coat that fills the tile has nothing under it, so the old tones needn't be cleared.
+    if is_first and not has(coat.piece.whole, tile) { tones = [[0; side]; side] }
+    overprints = coat.piece.overprints and not is_first
+    is_first = false
     (ceiling, mask) = (coat.ceilings.at(tile), cover.mask(coat.piece, tile))
     if ceiling.slack == 0 or (may_estimate and ceiling.slack != endless_slack) {
-      fill.paint_ceiling(ceiling, mask, coat.piece.overprints, edit tones)
+      fill.paint_ceiling(ceiling, mask, overprints, edit tones)
       slack = max(slack, ceiling.slack)
     } else {
       @fills[coat.piece.layer].paint(
         block.x + tile * side,
         block.y,
         mask,
-        coat.piece.overprints,
+        overprints,
         edit tones[..block.rows],
       )
     }
@@ -118,7 +130,10 @@ simd fn Press.settle(
 ) {
   simd512.enable()
   var tones = [Tone(0); max_points], wanted = [Tone(0); max_points], tiles = [u32(0); max_points]
-  for at in 0..max_points { tiles[at] = u32(1) << ((points.xs[at] >> 5) & 15) }
+  for at in 0..max_points {
+    tiles[at] = u32(1) << (((points.xs[at] -% i32(block.x)) >> 5) & 15)
+  }
+
   waiting = u16((1 << count) - 1)
   cover.each_piece(block.number, piece => {
     var covered = waiting & masks.bitmask_x16(at => (tiles[at] & u32(piece.whole)) != 0)
@@ -147,21 +162,17 @@ simd fn Press.settle(
 }
 
 // Works out the pixels that are unsure, which have to be clear in `inked`.
-inline fn Press.settle_all(
+simd fn Press.settle_all(
   self,
   cover: Cover,
   block: Block,
   unsure: BlockBits,
   edit inked: BlockBits,
 ) {
+  simd512.enable()
   var points = Points { xs: [i32(block.x); max_points], ys: [i32(block.y); max_points] }, count = 0
   for first_row in 0..block.rows by 4 {
-    var words: u64 = 0
-    for row in 0..4 {
-      words |= u64(masks.bitmask_x16(tile => unsure[first_row + row][tile] != 0))
-        << (block_tiles * row)
-    }
-
+    var words = masks.bitmask_x64(at => unsure[first_row + at / block_tiles][at % block_tiles] != 0)
     while words != 0 {
       (row, tile) =
         (first_row + words.trailing_zeros() / block_tiles, words.trailing_zeros() % block_tiles)
@@ -188,66 +199,90 @@ inline fn Press.settle_all(
 // Space that each block of a strip uses in turn.
 type Scratch { tones: Rows, sites: Sites, verdicts: Verdicts, inked: BlockBits, unsure: BlockBits }
 
+// Screens some of a block's tiles, and returns those whose verdicts are about their clear pixels.
+fn Press.screen_roughly(
+  self,
+  rough: RoughScreen,
+  cover: Cover,
+  block: Block,
+  tiles: Tiles,
+  tones: Planes,
+  coats: [Coat],
+  edit scratch: Scratch,
+) -> Tiles {
+  spots = rough.spots(tones)
+  rough.find_sites(block.x, block.y, tiles, spots, edit scratch.sites)
+  each_tile(tiles & spots.tiles, tile => {
+    rough.judge_spots(scratch.sites[tile], tile, spots, edit scratch.verdicts)
+  })
+
+  each_tile(tiles & ~spots.tiles, tile => {
+    slack = @paint(cover, block, tile, coats, may_estimate: true, edit scratch.tones)
+    rough.judge(scratch.sites[tile], tile, scratch.tones, slack, edit scratch.verdicts)
+  })
+
+  each_tile(tiles, tile => rough.doubt_edges(scratch.sites[tile], tile, edit scratch.verdicts))
+  spots.are_clear
+}
+
+// Works out the tone and the threshold of every pixel in some of a block's tiles.
+fn Press.screen_exactly(
+  self,
+  cover: Cover,
+  block: Block,
+  tiles: Tiles,
+  coats: [Coat],
+  edit scratch: Scratch,
+) {
+  each_tile(tiles, tile => {
+    _ = @paint(cover, block, tile, coats, may_estimate: false, edit scratch.tones)
+    for row in 0..block.rows {
+      word = @screen.ink_run(u32(block.x + tile * side), u32(block.y + row), scratch.tones[row])
+      (scratch.verdicts.surely[row][tile], scratch.verdicts.maybe[row][tile]) = (word, word)
+    }
+  })
+}
+
 // Leaves a block's pixels in `scratch.inked`.
-inline fn Press.draw_block(
+fn Press.draw_block(
   self,
   cover: Cover,
   block: Block,
   edit coats: List<Coat>,
   edit scratch: Scratch,
 ) {
-  tones = @survey(cover, block, edit coats)
-  clear = masks.bitmask_x16(tile => tones.at(tile).highest() <= 0.0)
-  var inverted = masks.bitmask_x16(tile => tones.at(tile).lowest() >= F32(solid))
-  screened = u16((1 << block.tiles) - 1) & ~(clear | inverted)
+  survey = @survey(cover, block, edit coats)
+  screened = u16((1 << block.tiles) - 1) & ~(survey.clear | survey.solid)
+  var inverted = survey.solid
   if @rough is some(rough) {
-    spots = rough.spots(tones)
-    inverted |= spots.are_clear
-    rough.find_sites(block.x, block.y, screened, spots, edit scratch.sites)
-    var left = screened & spots.tiles
-    while left != 0 {
-      tile = left.trailing_zeros()
-      rough.judge_spots(scratch.sites[tile], tile, spots, edit scratch.verdicts)
-      left &= left - 1
-    }
-
-    left = screened & ~spots.tiles
-    while left != 0 {
-      tile = left.trailing_zeros()
-      slack = @paint(cover, block, tile, coats, true, edit scratch.tones)
-      rough.judge(scratch.sites[tile], tile, scratch.tones, slack, edit scratch.verdicts)
-      left &= left - 1
-    }
+    inverted |= @screen_roughly(rough, cover, block, screened, survey.tones, coats, edit scratch)
   } else {
-    for tile in 0..block.tiles {
-      if not has(screened, tile) { continue }
-      _ = @paint(cover, block, tile, coats, false, edit scratch.tones)
-      for row in 0..block.rows {
-        word = @screen.ink_run(u32(block.x + tile * side), u32(block.y + row), scratch.tones[row])
-        (scratch.verdicts.surely[row][tile], scratch.verdicts.maybe[row][tile]) = (word, word)
-      }
-    }
+    @screen_exactly(cover, block, screened, coats, edit scratch)
   }
 
   scratch.verdicts.read(screened, inverted, edit scratch.inked, edit scratch.unsure)
-  if screened != 0 and @rough is not none {
-    @settle_all(cover, block, scratch.unsure, edit scratch.inked)
+  @settle_all(cover, block, scratch.unsure, edit scratch.inked)
+}
+
+// Copies a block's pixels to a strip whose rows are `stride` words apart.
+simd fn store(inked: BlockBits, block: Block, stride: Int, edit words: [u32]) {
+  simd512.enable()
+  for row in 0..block.rows {
+    at = row * stride + block.x / side
+    if block.tiles == block_tiles {
+      words[at..at + block_tiles].copy_from(inked[row])
+    } else {
+      for tile in 0..block.tiles { words[at + tile] = inked[row][tile] }
+    }
   }
 }
 
 // Draws the rows of a strip, which is at most a tile high. Each row takes `words_per_row` words, in
 // which bit x % 32 of word x / 32 is set if column x is inked. The bits after the last column are
 // clear.
-pub simd fn Press.draw_strip(
-  self,
-  width: Extent,
-  top: Start,
-  edit cover: Cover,
-  edit words: [u32],
-) {
+pub fn Press.draw_strip(self, width: Extent, top: Start, edit cover: Cover, edit words: [u32]) {
   require words.size <= side * words_per_row(width)
 
-  simd512.enable()
   stride = words_per_row(width)
   rows = words.size / stride
   blank: BlockBits = [[0; block_tiles]; side]
@@ -264,21 +299,9 @@ pub simd fn Press.draw_strip(
     cover.find(done * side, top, (stride - done).ceil_div(block_tiles))
     for number in 0..cover.block_count() {
       tiles = min(block_tiles, stride - done)
-      @draw_block(
-        cover,
-        Block { number, x: done * side, y: top, tiles, rows },
-        edit coats,
-        edit scratch,
-      )
-      for row in 0..rows {
-        at = row * stride + done
-        if tiles == block_tiles {
-          words[at..at + block_tiles].copy_from(scratch.inked[row])
-        } else {
-          for tile in 0..tiles { words[at + tile] = scratch.inked[row][tile] }
-        }
-      }
-
+      block = Block { number, x: done * side, y: top, tiles, rows }
+      @draw_block(cover, block, edit coats, edit scratch)
+      store(scratch.inked, block, stride, edit words)
       done += tiles
     }
   }

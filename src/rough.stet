@@ -2,7 +2,6 @@
 //
 // A rough threshold is within a known distance of the exact one, which settles about 999 pixels in
 // 1,000. The others are reported as unsure, and the caller works them out exactly.
-import hint
 import masks
 import math { pi }
 import cpu/simd512
@@ -25,13 +24,14 @@ pub fn Verdicts.new() -> Verdicts { Verdicts {} }
 
 // Finds the pixels that are surely inked and those that are unsure, and gets ready for the next
 // block. A tile that wasn't screened is clear, and then each that's inverted has its ink reversed.
-pub inline fn Verdicts.read(
+pub simd fn Verdicts.read(
   edit self,
   screened: Tiles,
   inverted: Tiles,
   edit inked: BlockBits,
   edit unsure: BlockBits,
 ) {
+  simd512.enable()
   var kept = [u32(0); block_tiles], flipped = copy kept
   for tile in 0..block_tiles {
     kept[tile] = if has(screened, tile) { full_row } else { 0 }
@@ -176,8 +176,6 @@ inline fn RoughScreen.judge_dots(
       verdicts.in_doubt[row][tile] = masks.bitmask_x32(k => sums[k] -% (half - 3) <= 6)
     }
   }
-
-  @grid.mark_edges(site, tile, edit verdicts.in_doubt)
 }
 
 // Returns bounds on a thickness, each rounded down to whole pixels. It's given as a tone that may
@@ -230,8 +228,6 @@ inline fn RoughScreen.judge_lines(
     verdicts.in_doubt[row][tile] =
       masks.bitmask_x32(k => reaches[k] -% (scale.thickest_line_tone -% 3) <= 6)
   }
-
-  @grid.mark_edges(site, tile, edit verdicts.in_doubt)
 }
 
 // Screens a tile in which each pixel's tone is at most its ceiling, and at most `slack` under it.
@@ -243,7 +239,6 @@ pub simd fn RoughScreen.judge(
   slack: u16,
   edit verdicts: Verdicts,
 ) {
-  hint.no_inline()
   simd512.enable()
   match @dot {
     :round => @judge_dots(:round, site, tile, ceilings, slack, edit verdicts)
@@ -261,7 +256,9 @@ pub type Spots {
 }
 
 // Returns the spots of a block with these tones.
-pub inline fn RoughScreen.spots(self, tones: Planes) -> Spots {
+pub simd fn RoughScreen.spots(self, tones: Planes) -> Spots {
+  simd512.enable()
+
   // A spot's size is compared in a unit of its own. A pixel's rough size is its exact one plus
   // `bias`, to within `error`.
   (largest_inked, largest_clear, per_tone, bias, error): (F32, F32, F32, F32, F32) = match @dot {
@@ -288,7 +285,7 @@ pub inline fn RoughScreen.spots(self, tones: Planes) -> Spots {
 }
 
 // Finds the sites of some tiles of the block at x and y, which has these spots.
-pub inline fn RoughScreen.find_sites(
+pub fn RoughScreen.find_sites(
   self,
   x: Start,
   y: Start,
@@ -335,8 +332,6 @@ inline fn RoughScreen.judge_spots_of(
       masks.bitmask_x32(k => highs[k] < sizes[k].saturating_sub(size.slack))
     verdicts.maybe[row][tile] = masks.bitmask_x32(k => lows[k] < sizes[k])
   }
-
-  @grid.mark_edges(site, tile, edit verdicts.in_doubt)
 }
 
 // Screens one of the tiles that have only spots. A pixel that's in a spot counts as inked.
@@ -347,11 +342,15 @@ pub simd fn RoughScreen.judge_spots(
   spots: Spots,
   edit verdicts: Verdicts,
 ) {
-  hint.no_inline()
   simd512.enable()
   match @dot {
     :round => @judge_spots_of(:round, site, tile, spots, edit verdicts)
     :diamond => @judge_spots_of(:diamond, site, tile, spots, edit verdicts)
     :line => @judge_spots_of(:line, site, tile, spots, edit verdicts)
   }
+}
+
+// Puts in doubt the pixels that may have been judged in the wrong cell. It follows either `judge`.
+pub fn RoughScreen.doubt_edges(self, site: Site, tile: Tile, edit verdicts: Verdicts) {
+  @grid.mark_edges(site, tile, edit verdicts.in_doubt)
 }

@@ -48,6 +48,7 @@ fn verdicts_of(
   var inked: BlockBits = [[0; block_tiles]; side], unsure = copy inked
   rough.find_sites(x, y, 1, spots, edit sites)
   screen_tile(sites[0], edit verdicts)
+  rough.doubt_edges(sites[0], 0, edit verdicts)
   verdicts.read(1, spots.are_clear, edit inked, edit unsure)
   List.filled_by(side, row => RowVerdict { inked: inked[row][0], unsure: unsure[row][0] })
 }

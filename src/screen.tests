@@ -1,13 +1,13 @@
-import arrays
 import random { Rng }
 import ./geometry { max_pixels }
+import ./tile { per_lane }
 import /test/plain
 
 type Height = u32 where it < 1 << 20
 
 fn screened(screen: Screen, y: u32, tones: [Tone]) -> List<u32> {
   List.filled_by(tones.size / lanes, at => {
-    screen.ink_run(u32(at * lanes), y, arrays.filled_by(k => u16(tones[at * lanes + k])))
+    screen.ink_run(u32(at * lanes), y, per_lane(u16(0), k => u16(tones[at * lanes + k])))
   })
 }
 

@@ -19,6 +19,13 @@ pub const full_row: u32 = 0xffff_ffff
 pub type Row = [u16; side]
 pub type Rows = [Row; side]
 
+// Makes a vector from a function of each lane's number.
+pub inline fn per_lane<T: Plain, n>(blank: T, item_at: fn(Int) -> T) -> [T; n] {
+  var items = [blank; n]
+  for k in 0..n { items[k] = item_at(k) }
+  items
+}
+
 // Multiplies a lane by a fraction that's in 65,536ths, and rounds down.
 pub inline fn high_product(a: u16, b: u16) -> u16 { u16.wrap((u32(a) * u32(b)) >> 16) }
 
@@ -36,6 +43,14 @@ pub type Tile = Int where 0 <= it < block_tiles
 pub type Tiles = u16
 
 pub inline fn has(tiles: Tiles, tile: Tile) -> Bool { ((tiles >> tile) & 1) == 1 }
+
+pub inline fn each_tile(tiles: Tiles, visit: fn(Tile)) {
+  var left = tiles
+  while left != 0 {
+    visit(left.trailing_zeros())
+    left &= left - 1
+  }
+}
 
 // A bit for each pixel of a block. Each row has a word for each tile.
 pub type BlockBits = [[u32; block_tiles]; side]
