@@ -29,5 +29,7 @@
 - An ink that no shape uses still gets a sheet, which is clear.
 - A design with a mistake writes nothing, and nor does one that a sheet would replace.
 - The folder is made if it's missing, and other files in it are left alone.
-- Sheets are replaced one at a time, so a run that's stopped can leave some old and some new.
+- Up to eight sheets are written together, beside the old ones, so the disk needs room for both. If
+  one can't be written, none of those eight is replaced.
+- Sheets are then replaced one at a time, so a run that's stopped can leave some old and some new.
 - The PNGs aren't compressed, and take a byte for each eight pixels.

@@ -8,7 +8,7 @@ ready to burn onto screens.
 
 That writes navy.png, pink.png, teal.png and yellow.png. Each is a one-bit PNG that records its
 resolution, and is black where the ink goes. The sample's four sheets of 20 million pixels take about
-a tenth of a second on four cores.
+a fiftieth of a second on four cores.
 
 The exit code is 1 for a mistake in the design, 2 for a wrong command line or a design that can't be
 read, and 3 if a sheet can't be written.
@@ -55,10 +55,28 @@ To get there, each dot is moved by up to half a pixel each way, and a line's thi
 or down to whole pixels, a cell's length at a time. So a line or a gap that's thinner than a pixel
 comes out as dashes, and where a dot would be about a pixel or less, some cells have none.
 
+## How it's fast
+
+A busy poster of 24 x 36 in at 1200 dpi, with six inks and 2,000 shapes, takes about 0.7 s and 8 MB on
+four cores with AVX-512. Writing its 933 MB to the same disk takes 0.5 s by itself. With only AVX2, it
+takes about 2.6 s.
+
+Sheets are drawn in tiles of 32 by 32 pixels, and a tile's row is one vector of 16-bit lanes.
+
+1. src/cover.stet finds the shapes that show in each tile, once for all inks.
+2. src/fill.stet finds a plane that's near each shape's tones in the tile, and how far off it may be.
+3. src/rough.stet compares rough thresholds with those tones. It leaves a pixel unsure if the errors
+   could change the answer, which is about one in 1,000.
+4. src/press.stet works those pixels out exactly, so the sheet is still the plain version's.
+
+If a screen's cells are under 8 to 11 pixels wide, depending on its angle, or are over about 4,000,
+every pixel is worked out exactly. That's several times slower.
+
 ## What's proved
 
-- The SIMD code that turns a row of tones into dots leaves a pixel clear at 0%, inks it at 100%, and
-  keeps its ink at any darker tone. That holds for every screen and pixel.
+- The SIMD code that screens a run of pixels exactly leaves a pixel clear at 0%, inks it at 100%, and
+  keeps its ink at any darker tone. That holds for every screen and pixel. But that code draws only
+  the finest and coarsest screens. For the others, these rules are only tested.
 - A blend of two stops lies between their tones, and darkening either stop never lightens it.
 - When angles are assigned, no two inks get the same one, or ones that are quarter turns apart, and
   an ink that asks for an angle gets it.
@@ -66,7 +84,10 @@ comes out as dashes, and where a dot would be about a pixel or less, some cells 
 ## What's only tested
 
 - Each sheet is identical to the one that test/plain.stet draws pixel by pixel. That's compared on
-  generated artwork, and on every pixel of the sample as the built program writes it.
+  generated artwork, and on every pixel of the sample and of 20 generated posters, as the built
+  program writes them.
+- The errors of the planes and of the rough thresholds, which were worked out by hand. They're tested
+  on generated gradients and screens, with each pixel at the two tones that are hardest to tell apart.
 - Finding each pixel's tone from the shapes and stops. So for a whole design, the rules about clear,
   solid and darker areas are tested, on generated artwork.
 - The 1.5 points above, at every tone, on generated screens that mostly line up with the pixels. It
