@@ -57,9 +57,9 @@ comes out as dashes, and where a dot would be about a pixel or less, some cells 
 
 ## How it's fast
 
-A busy poster of 24 x 36 in at 1200 dpi, with six inks and 2,000 shapes, takes about 0.7 s and 8 MB on
-four cores with AVX-512. Writing its 933 MB to the same disk takes 0.5 s by itself. With only AVX2, it
-takes about 2.6 s.
+A busy poster of 24 x 36 in at 1200 dpi, with six inks and 2,000 shapes, takes 0.65 to 0.85 s and 8 MB
+on four cores with AVX-512. Writing its 933 MB to the same disk takes 0.5 s by itself, and replacing
+old sheets adds about 0.25 s. With only AVX2, the poster takes about 2.6 s.
 
 Sheets are drawn in tiles of 32 by 32 pixels, and a tile's row is one vector of 16-bit lanes.
 
