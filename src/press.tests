@@ -27,24 +27,51 @@ fn any_tone(edit rng: Rng) -> Tone { Tone([0, solid, rng.below(solid + 1)][rng.b
 
 fn any_shape(edit rng: Rng, window: Window) -> Shape {
   (a, b) = (any_point(edit rng, window), any_point(edit rng, window))
-  match rng.below(3) {
+  match rng.below(4) {
     0 => shape.rectangle(a, b)
     1 => :circle(a, 1 + rng.below(window.width))
-    else => shape.polygon([a, b, any_point(edit rng, window), any_point(edit rng, window)])
+    2 => shape.polygon([a, b, any_point(edit rng, window), any_point(edit rng, window)])
+    else => shape.polygon(List.filled_by(3 + rng.below(14), _ => any_point(edit rng, window)))
   }
 }
 
+// It has a few stops, which often share a position, or up to 40 that may be anywhere.
+fn any_ramp(edit rng: Rng) -> Ramp {
+  has_many = rng.chance(0.3)
+  stops = List.filled_by(1 + rng.below(if has_many { 40 } else { 5 }), _ => Stop {
+    position: Position(if has_many { rng.below(gradient.end + 1) } else { rng.below(9) << 21 }),
+    tone: any_tone(edit rng),
+  })
+
+  Ramp { stops: stops.sorted_by(stop => stop.position) }
+}
+
+// Some gradients are far longer than the window, since only a gentle one has planes.
 fn any_fill(edit rng: Rng, window: Window) -> Fill {
   if rng.below(4) == 0 { return :flat(any_tone(edit rng)) }
-  var stops = List<Stop>()
-  for _ in 0..=rng.below(5) {
-    stops.push(Stop { position: Position(rng.below(9) << 21), tone: any_tone(edit rng) })
-  }
-
-  ramp = Ramp { stops: stops.sorted_by(stop => stop.position) }
-  (from, to) = (any_point(edit rng, window), any_point(edit rng, window))
+  ramp = any_ramp(edit rng)
+  reach = if rng.chance(0.4) { rng.below(64 << rng.below(10)) } else { 0 }
+  (first, last) = (any_point(edit rng, window), any_point(edit rng, window))
+  from = Point { x: first.x - reach, y: first.y - rng.below(reach + 1) }
+  to = Point { x: last.x + reach, y: last.y }
   if from != to and rng.below(2) == 0 { return :graded(:linear(Axis { from, to }), ramp) }
-  :graded(:radial(from, 1 + rng.below(window.width)), ramp)
+  :graded(:radial(from, 1 + 2 * reach + rng.below(window.width)), ramp)
+}
+
+// Its cells are from 2 to 8,000 pixels wide, and most are of a width that's screened roughly. Many
+// screens line up with the pixels, so that whole rows of those are at the edge of a cell.
+fn any_screen(edit rng: Rng) -> Screen {
+  width = [
+    1.0 / (0.01 + 0.49 * rng.float()),
+    1.0 / (0.01 + 0.08 * rng.float()),
+    F64(2 + rng.below(40)),
+    F64(2 + rng.below(40)) * F64(2.0).sqrt(),
+    100.0 * F64(80.0).pow(rng.float()),
+  ][rng.below(5)]
+  slope = [0.0, 0.0, 1.0, 1.0, 1.0 / 2.0, 3.0 / 4.0][rng.below(6)]
+  lined_up = slope.atan().to_degrees() + 90.0 * F64(rng.below(4))
+  degrees = if rng.chance(0.5) { lined_up } else { 360.0 * rng.float() }
+  Screen(Dot.all[rng.below(3)], 1.0 / width, degrees)
 }
 
 // The layers of a design, with one ink's plate.
@@ -56,10 +83,7 @@ fn Artwork.add_any_layer(edit self, edit rng: Rng, window: Window, overprints: B
 }
 
 fn any_artwork(edit rng: Rng, window: Window) -> Artwork {
-  // Most screens are coarse enough to be screened roughly.
-  finest = if rng.chance(0.3) { 0.5 } else { 0.09 }
-  screen = Screen(Dot.all[rng.below(3)], 0.01 + (finest - 0.01) * rng.float(), 360.0 * rng.float())
-  var artwork = Artwork { layers: [], plate: Plate { screen, fills: [] } }
+  var artwork = Artwork { layers: [], plate: Plate { screen: any_screen(edit rng), fills: [] } }
   for _ in 0..=rng.below(4) {
     overprints = rng.below(3) == 0
     artwork.add_any_layer(edit rng, window, overprints)
@@ -109,13 +133,31 @@ fn retone(edit fill: Fill, change: fn(Tone) -> Tone) {
   }
 }
 
-test "a plate is drawn as the plain version draws it" (seed: u64) {
-  var rng = random.new(seed)
-  window = any_window(edit rng)
-  artwork = any_artwork(edit rng, window)
+fn check_against_plain(artwork: Artwork, window: Window) {
   each_bit(artwork, window, (x, y, is_inked) => {
     expect is_inked == (x < window.width and plain.is_inked(artwork.layers, artwork.plate, x, y))
   })
+}
+
+test "a plate is drawn as the plain version draws it" (seed: u64) {
+  var rng = random.new(seed)
+  window = any_window(edit rng)
+  check_against_plain(any_artwork(edit rng, window), window)
+}
+
+// A window shows only a little of a wide cell, so other tones would seldom put an edge in it.
+test "so is one whose tones are all near to a threshold in the window" (seed: u64) {
+  var rng = random.new(seed)
+  window = any_window(edit rng)
+  var artwork = any_artwork(edit rng, window)
+  artwork.layers[0] = Layer(:circle(Point { x: 0, y: window.top }, 2000))
+  middle = plain.threshold_at(artwork.plate.screen, rng.below(window.width), window.top)
+  spread = 1 << rng.below(10)
+  for edit fill in artwork.plate.fills {
+    retone(edit fill, _ => Tone((middle + rng.between(-spread, spread)).clamp(0, solid)))
+  }
+
+  check_against_plain(artwork, window)
 }
 
 test "so is one with many thin rules, which hide each other" (seed: u64) {
@@ -132,9 +174,7 @@ test "so is one with many thin rules, which hide each other" (seed: u64) {
     artwork.plate.fills.push(any_fill(edit rng, window))
   }
 
-  each_bit(artwork, window, (x, y, is_inked) => {
-    expect is_inked == (x < window.width and plain.is_inked(artwork.layers, artwork.plate, x, y))
-  })
+  check_against_plain(artwork, window)
 }
 
 test "a top layer of no ink is clear, and one at full strength is solid" (

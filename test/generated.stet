@@ -22,11 +22,13 @@ fn any_color(edit rng: Rng) -> Text {
     .join("")
 }
 
+// Half of the outlines go around their centers more than once, and so cross themselves.
 fn any_outline(edit rng: Rng) -> Text {
   (x, y, radius) = (F64(rng.below(width)), F64(rng.below(height)), F64(rng.between(10, 500)))
   count = rng.between(3, 20)
+  turns = if rng.chance(0.5) { 1 } else { rng.between(2, 5) }
   corners = List.filled_by(count, at => {
-    (angle, reach) = (tau * F64(at) / F64(count), radius * (0.6 + 0.4 * rng.float()))
+    (angle, reach) = (tau * F64(turns * at) / F64(count), radius * (0.6 + 0.4 * rng.float()))
     "{x + reach * angle.cos()},{y + reach * angle.sin()}"
   })
 
@@ -44,19 +46,28 @@ fn any_coloring(edit rng: Rng) -> Text {
     "linear {x},{y} {x + length},{rng.below(length)}\n"
   }
 
-  for percent in List.filled_by(rng.between(2, 6), _ => rng.below(101)).sorted() {
+  most_stops = if rng.chance(0.2) { 30 } else { 6 }
+  for percent in List.filled_by(rng.between(2, most_stops), _ => rng.below(101)).sorted() {
     text.add("stop {percent}%{any_color(edit rng)}\n")
   }
 
   text
 }
 
-// It has each kind of dot, on cells that are from 6 to 60 pixels wide.
+// It has each kind of dot, on cells that are from 6 to 1,200 pixels wide. In half of the posters,
+// two of the screens line up with the pixels.
 fn any_poster(edit rng: Rng) -> Text {
   var text = "sheet {width} x {height} px at 1200 dpi\n"
+  (is_lined_up, first) = (rng.chance(0.5), rng.below(3))
   for at, dot in ["round", "diamond", "line"] {
-    lpi = if rng.chance(0.2) { rng.between(20, 200) } else { rng.between(35, 55) }
-    text.add("ink {inks[at]} dot {dot} lpi {lpi} angle {3 * rng.below(120) + at}\n")
+    (lowest, highest) = [(1, 20), (20, 200), (35, 55), (35, 55), (35, 55)][rng.below(5)]
+    angle = if is_lined_up {
+      [0, 45, 30][(first + at) % 3] + 90 * rng.below(4)
+    } else {
+      3 * rng.below(120) + at
+    }
+
+    text.add("ink {inks[at]} dot {dot} lpi {rng.between(lowest, highest)} angle {angle}\n")
   }
 
   text.add("rectangle 5,5 {width - 5},{height - 5}\n{any_coloring(edit rng)}")
@@ -76,5 +87,5 @@ fn any_poster(edit rng: Rng) -> Text {
 
 fn main() {
   var rng = random.new(1)
-  for _ in 0..20 { compare.check_design(any_poster(edit rng)) }
+  for _ in 0..30 { compare.check_design(any_poster(edit rng)) }
 }
