@@ -2,13 +2,30 @@
 import cpu/simd512
 import ./gradient { Gradient, Position }
 import ./plane { Ceiling, Plane, Planes, max_slope, unknown }
-import ./ramp { Ramp }
+import ./ramp { Ramp, level_stops_give_their_tone }
 import ./tile { Bits, Points, max_points, Row, Rows, Start, side }
 import ./tone { Tone }
 
 pub type Fill = flat(Tone) | graded(Gradient, Ramp)
 
+// The tone of the pixel in column x and row y.
+pub spec fn Fill.tone_at(self, x: Int, y: Int) -> Tone {
+  opaque
+
+  match self {
+    :flat(tone) => tone
+    :graded(gradient, ramp) => ramp.tone_at(gradient.position_at(x, y))
+  }
+}
+
+// A pixel's tone once another has been painted over it.
+pub spec fn over(tone: Int, under: Int, overprints: Bool) -> Int {
+  if overprints { max(tone, under) } else { tone }
+}
+
 pub inline fn Fill.shade_points(self, points: Points, edit tones: [Tone; max_points]) {
+  claim every at in 0..max_points { tones[at] == @tone_at(points.xs[at], points.ys[at]) }
+
   match self {
     :flat(tone) => tones = [tone; max_points]
     :graded(gradient, ramp) => {
@@ -21,10 +38,16 @@ pub inline fn Fill.shade_points(self, points: Points, edit tones: [Tone; max_poi
 
 // Sets the tones of a tile's first rows.
 fn Fill.shade(self, x: Start, y: Start, edit tones: [Tone]) {
+  claim every at in 0..tones.size { tones[at] == @tone_at(x + at % side, y + at / side) }
+
   match self {
     :flat(tone) => tones.fill(tone)
     :graded(gradient, ramp) => {
-      if ramp.level_tone() is some(tone) { return tones.fill(tone) }
+      if ramp.level_tone() is some(tone) {
+        proof level_stops_give_their_tone(ramp, tone)
+        return tones.fill(tone)
+      }
+
       var positions = [Position(0); side * side]
       gradient.locate_tile(x, y, edit positions[..tones.size])
       ramp.shade(positions[..tones.size], edit tones)
@@ -34,6 +57,15 @@ fn Fill.shade(self, x: Start, y: Start, edit tones: [Tone]) {
 
 // Paints the pixels of a row that are in the mask.
 inline fn paint_row(mask: u32, overprints: Bool, edit under: Row, tone_of: fn(Int) -> u16) {
+  claim every k in 0..side {
+    under[k]
+      == if has_bit32(mask, k) {
+        over(tone_of(k), (old under)[k], overprints)
+      } else {
+        (old under)[k]
+      }
+  }
+
   kept = if overprints { u16(0xffff) } else { 0 }
   for k in 0..side {
     tone = max(tone_of(k), under[k] & kept)
@@ -44,6 +76,17 @@ inline fn paint_row(mask: u32, overprints: Bool, edit under: Row, tone_of: fn(In
 // Paints the pixels of a tile's first rows that are in the mask.
 pub simd fn Fill.paint(self, x: Start, y: Start, mask: Bits, overprints: Bool, edit tones: [Row]) {
   require tones.size <= side
+
+  claim every row in 0..tones.size {
+    every k in 0..side {
+      tones[row][k]
+        == if has_bit32(mask[row], k) {
+          over(@tone_at(x + k, y + row), (old tones)[row][k], overprints)
+        } else {
+          (old tones)[row][k]
+        }
+    }
+  }
 
   simd512.enable()
   var wanted = [Tone(0); side * side]

@@ -13,6 +13,26 @@ pub data Axis { from: Point, to: Point } where from != to
 
 pub type Gradient = linear(Axis) | radial(center: Point, radius: Extent)
 
+// The position of the pixel in column x and row y.
+pub spec fn Gradient.position_at(self, x: Int, y: Int) -> Position {
+  opaque
+
+  exact = match self {
+    :linear(axis) => {
+      (per_column, per_row) = axis.steps()
+      past(axis.from.x, x) * per_column + past(axis.from.y, y) * per_row
+    }
+    :radial(center, radius) => {
+      (across, down) = (past(center.x, x), past(center.y, y))
+      (across * across + down * down).sqrt() * (F32(end) / F32(radius))
+    }
+  }
+
+  Position(exact.to_int_clamped(-1, end))
+}
+
+spec fn past(origin: Int, pixel: Int) -> F32 { F32(i32.wrap(pixel - origin)) + 0.5 }
+
 // The distance from a coordinate to the center of a pixel.
 inline fn offset(pixel: i32, origin: Coordinate) -> F32 { F32(pixel -% i32(origin)) + 0.5 }
 
@@ -28,6 +48,10 @@ inline fn Axis.steps(self) -> (F32, F32) {
 // Finds the position of each pixel, whose column and row `pixel` gives.
 inline fn Gradient.locate(self, edit positions: [Position], pixel: fn(i32) -> (i32, i32)) {
   require positions.size <= side * side
+
+  claim every at in 0..positions.size {
+    positions[at] == @position_at(pixel(i32(at)).0, pixel(i32(at)).1)
+  }
 
   match self {
     :linear(axis) => {
@@ -53,11 +77,17 @@ inline fn Gradient.locate(self, edit positions: [Position], pixel: fn(i32) -> (i
 pub simd fn Gradient.locate_tile(self, x: Start, y: Start, edit positions: [Position]) {
   require positions.size <= side * side
 
+  claim every at in 0..positions.size {
+    positions[at] == @position_at(x + at % side, y + at / side)
+  }
+
   simd512.enable()
   @locate(edit positions, at => (i32(x) + (at & 31), i32(y) + (at >> 5)))
 }
 
 pub inline fn Gradient.locate_points(self, points: Points, edit positions: [Position; max_points]) {
+  claim every at in 0..max_points { positions[at] == @position_at(points.xs[at], points.ys[at]) }
+
   @locate(edit positions, at => (points.xs[at], points.ys[at]))
 }
 

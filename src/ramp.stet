@@ -5,12 +5,94 @@ import ./plane { Plane, Planes, unknown }
 import ./tile { block_tiles }
 import ./tone { Tone }
 
-pub data Stop { position: Position, tone: Tone }
+// Only a pixel can be before the start of its gradient.
+pub data Stop { position: Position, tone: Tone } where position >= 0
 
 // The tone is level before the first stop and after the last, and fades evenly between each two.
 // Two stops at one position make a hard edge, and the position itself takes the later one's tone.
 pub data Ramp { stops: List<Stop> }
   where stops.size > 0 and every i in 1..stops.size { stops[i - 1].position <= stops[i].position }
+
+// The number of the first `count` stops that are at a position or before it.
+spec fn Ramp.passed_of(self, count: Int, position: Int) -> Int {
+  opaque
+
+  require 0 <= count <= @stops.size
+  decreases count
+
+  claim 0 <= result <= count
+  claim result == 0 or @stops[result - 1].position <= position
+  claim every at in result..count { position < @stops[at].position }
+
+  if count == 0 or @stops[count - 1].position <= position { return count }
+  @passed_of(count - 1, position)
+}
+
+// The tone at a position that's from one stop to the next.
+spec fn tone_between(from: Stop, to: Stop, position: Position) -> Tone {
+  opaque
+
+  claim min(from.tone, to.tone) <= result <= max(from.tone, to.tone)
+
+  weight = weight_between(from, to, position)
+  Tone((from.tone * (32_768 - weight) + to.tone * weight + 16_384) / 32_768)
+}
+
+spec fn weight_between(from: Stop, to: Stop, position: Position) -> Int {
+  exact = F32(position - from.position) * (32_768.0 / F32(to.position - from.position))
+  exact.to_int_clamped(0, 32_768)
+}
+
+pub spec fn Ramp.tone_at(self, position: Position) -> Tone {
+  opaque
+
+  passed = @passed_of(@stops.size, position)
+  if passed == 0 { return @stops[0].tone }
+  if passed == @stops.size { return @stops[passed - 1].tone }
+  tone_between(@stops[passed - 1], @stops[passed], position)
+}
+
+pub spec fn Ramp.is_level_at(self, tone: Int) -> Bool {
+  every at in 0..@stops.size { @stops[at].tone == tone }
+}
+
+// It has the stops of `light`, each at the same tone or a darker one.
+pub spec fn Ramp.darkens(self, light: Ramp) -> Bool {
+  @stops.size == light.stops.size and every at in 0..@stops.size {
+    @stops[at].position == light.stops[at].position and @stops[at].tone >= light.stops[at].tone
+  }
+}
+
+pub proof fn level_stops_give_their_tone(ramp: Ramp, tone: Int) {
+  require ramp.is_level_at(tone)
+
+  claim every position: Position { ramp.tone_at(position) == tone }
+}
+
+pub proof fn darker_stops_never_shade_lighter(light: Ramp, dark: Ramp, position: Position) {
+  require dark.darkens(light)
+
+  claim light.tone_at(position) <= dark.tone_at(position)
+
+  passed = light.passed_of(light.stops.size, position)
+  prove dark.passed_of(dark.stops.size, position) == passed
+  unfold light.tone_at(position)
+  unfold dark.tone_at(position)
+  if 0 < passed < light.stops.size {
+    (from, to) = (light.stops[passed - 1], light.stops[passed])
+    (darker_from, darker_to) = (dark.stops[passed - 1], dark.stops[passed])
+    weight = Weight(weight_between(from, to, position))
+    darker_stops_never_blend_lighter(from.tone, to.tone, darker_from.tone, darker_to.tone, weight)
+    unfold tone_between(from, to, position)
+    unfold tone_between(darker_from, darker_to, position)
+  }
+}
+
+proof fn stops_are_in_order(ramp: Ramp) {
+  claim every j in 0..ramp.stops.size {
+    every i in 0..j { ramp.stops[i].position <= ramp.stops[j].position }
+  }
+}
 
 // How far a pixel is from one stop to the next.
 const whole = 1 << 15
@@ -38,16 +120,24 @@ pub proof fn darker_stops_never_blend_lighter(
 
 // Returns the tone if it's the same at every position.
 pub fn Ramp.level_tone(self) -> Tone? {
+  claim if result is some(tone) { @is_level_at(tone) }
+
   first = @stops[0].tone
   if @stops.all(stop => stop.tone == first) { first } else { none }
 }
 
 // The number of stops that are at a position or before it.
 inline fn Ramp.passed(self, position: Position) -> Size {
+  claim result == @passed_of(@stops.size, position)
+
+  proof stops_are_in_order(self)
   @stops.partition_point(stop => stop.position <= position)
 }
 
 inline fn faded(from: Stop, to: Stop, position: Position) -> Tone {
+  claim result == tone_between(from, to, position)
+
+  proof unfold tone_between(from, to, position)
   scale = F32(whole) / F32(to.position - from.position)
   blend(
     from.tone,
@@ -60,6 +150,15 @@ inline fn faded(from: Stop, to: Stop, position: Position) -> Tone {
 inline fn fade(from: Stop, to: Stop, positions: [Position], edit tones: [Tone]) {
   require from.position < to.position, tones.size == positions.size
 
+  claim every k in 0..tones.size {
+    tones[k]
+      == if positions[k] >= from.position {
+        tone_between(from, to, positions[k])
+      } else {
+        (old tones)[k]
+      }
+  }
+
   for k in 0..positions.size {
     tones[k] = if positions[k] >= from.position { faded(from, to, positions[k]) } else { tones[k] }
   }
@@ -70,9 +169,14 @@ inline fn fade(from: Stop, to: Stop, positions: [Position], edit tones: [Tone]) 
 pub simd fn Ramp.shade(self, positions: [Position], edit tones: [Tone]) {
   require tones.size == positions.size
 
+  claim every k in 0..tones.size { tones[k] == @tone_at(positions[k]) }
+
   simd512.enable()
+  proof stops_are_in_order(self)
   var lowest: i32 = gradient.end, highest: i32 = -1
-  for position in positions {
+  for at, position in positions {
+    invariant every k in 0..at { lowest <= positions[k] <= highest }
+
     lowest = min(lowest, position)
     highest = max(highest, position)
   }
@@ -80,6 +184,10 @@ pub simd fn Ramp.shade(self, positions: [Position], edit tones: [Tone]) {
   passed = @passed(Position(lowest))
   if passed == 0 { tones.fill(@stops[0].tone) }
   for at in max(passed, 1)..@stops.size {
+    invariant every k in 0..tones.size {
+      if @passed_of(@stops.size, positions[k]) < at { tones[k] == @tone_at(positions[k]) }
+    }
+
     (from, to) = (@stops[at - 1], @stops[at])
     if from.position > highest { break }
     if from.position < to.position { fade(from, to, positions, edit tones) }
