@@ -18,6 +18,23 @@ pub spec fn Fill.tone_at(self, x: Int, y: Int) -> Tone {
   }
 }
 
+// True if it asks for just this tone, as a flat color or at each of its stops.
+pub spec fn Fill.is_level_at(self, tone: Int) -> Bool {
+  match self {
+    :flat(level) => level == tone
+    :graded(_, ramp) => ramp.is_level_at(tone)
+  }
+}
+
+// True if it's the same as `light`, except that any of its tones may be darker.
+pub spec fn Fill.darkens(self, light: Fill) -> Bool {
+  match self {
+    :flat(tone) => light is :flat(lighter) and lighter <= tone
+    :graded(gradient, ramp) =>
+      light is :graded(same, lighter) and same == gradient and ramp.darkens(lighter)
+  }
+}
+
 // A pixel's tone once another has been painted over it.
 pub spec fn over(tone: Int, under: Int, overprints: Bool) -> Int {
   if overprints { max(tone, under) } else { tone }

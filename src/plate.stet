@@ -1,6 +1,107 @@
 // A plate is all that a design says about one ink.
-import ./fill { Fill }
+//
+// The specs here say which pixels it inks, one at a time, and the lemmas are the rules that follow.
+import ./cover { Layer }
+import ./fill { Fill, over }
+import ./ramp { darker_stops_never_shade_lighter, level_stops_give_their_tone }
 import ./screen { Screen }
+import ./tone { solid }
 
 // It has a fill for each layer.
 pub data Plate { screen: Screen, fills: List<Fill> }
+
+// A pixel's tone once the first `count` layers have been painted.
+pub spec fn tone_after(layers: [Layer], fills: [Fill], count: Int, x: Int, y: Int) -> Int {
+  require 0 <= count <= layers.size, layers.size == fills.size
+  decreases count
+
+  claim 0 <= result <= solid
+
+  if count == 0 { return 0 }
+  (layer, under) = (layers[count - 1], tone_after(layers, fills, count - 1, x, y))
+  if not layer.shape.covers(x, y) { return under }
+  over(fills[count - 1].tone_at(x, y), under, layer.overprints)
+}
+
+// True if the pixel in column x and row y is inked.
+pub spec fn Plate.inks(self, layers: [Layer], x: Int, y: Int) -> Bool {
+  require layers.size == @fills.size
+
+  @screen.threshold_at(x, y) < tone_after(layers, @fills, layers.size, x, y)
+}
+
+// True if a layer replaces whatever is under it at a pixel.
+pub spec fn hides(layer: Layer, x: Int, y: Int) -> Bool {
+  layer.shape.covers(x, y) and not layer.overprints
+}
+
+// A pixel is clear if each layer that covers it asks for no ink. Those under `lowest` don't count
+// if that one hides them.
+pub proof fn no_ink_stays_clear(layers: [Layer], plate: Plate, lowest: Int, x: Int, y: Int) {
+  require layers.size == plate.fills.size
+  require lowest == 0 or 0 <= lowest < layers.size and hides(layers[lowest], x, y)
+  require every at in lowest..layers.size {
+    if layers[at].shape.covers(x, y) { plate.fills[at].is_level_at(0) }
+  }
+
+  claim not plate.inks(layers, x, y)
+
+  prove every at in lowest..layers.size {
+    if layers[at].shape.covers(x, y) { plate.fills[at].tone_at(x, y) == 0 }
+  } by {
+    level_fill_gives_its_tone(plate.fills[at], 0, x, y)
+  }
+
+  prove every count in lowest + 1..layers.size + 1 {
+    tone_after(layers, plate.fills, count, x, y) == 0
+  }
+}
+
+// A pixel is inked if a layer asks for full strength there, unless a later one replaces it.
+pub proof fn full_strength_is_solid(layers: [Layer], plate: Plate, layer: Int, x: Int, y: Int) {
+  require layers.size == plate.fills.size, 0 <= layer < layers.size
+  require layers[layer].shape.covers(x, y), plate.fills[layer].is_level_at(solid)
+  require every at in layer + 1..layers.size { not hides(layers[at], x, y) }
+
+  claim plate.inks(layers, x, y)
+
+  level_fill_gives_its_tone(plate.fills[layer], solid, x, y)
+  prove every count in layer + 1..layers.size + 1 {
+    tone_after(layers, plate.fills, count, x, y) == solid
+  }
+}
+
+// With the same screen and shapes, darkening any colors and stops takes ink from no pixel.
+pub proof fn darker_plate_keeps_ink(layers: [Layer], light: Plate, dark: Plate, x: Int, y: Int) {
+  require light.screen == dark.screen
+  require layers.size == light.fills.size, layers.size == dark.fills.size
+  require every at in 0..layers.size { dark.fills[at].darkens(light.fills[at]) }
+
+  claim if light.inks(layers, x, y) { dark.inks(layers, x, y) }
+
+  prove every at in 0..layers.size {
+    light.fills[at].tone_at(x, y) <= dark.fills[at].tone_at(x, y)
+  } by {
+    darker_fill_is_never_lighter(light.fills[at], dark.fills[at], x, y)
+  }
+
+  prove every count in 0..layers.size + 1 {
+    tone_after(layers, light.fills, count, x, y) <= tone_after(layers, dark.fills, count, x, y)
+  }
+}
+
+proof fn level_fill_gives_its_tone(fill: Fill, tone: Int, x: Int, y: Int) {
+  claim if fill.is_level_at(tone) { fill.tone_at(x, y) == tone }
+
+  if fill is :graded(_, ramp) and ramp.is_level_at(tone) { level_stops_give_their_tone(ramp, tone) }
+}
+
+proof fn darker_fill_is_never_lighter(light: Fill, dark: Fill, x: Int, y: Int) {
+  require dark.darkens(light)
+
+  claim light.tone_at(x, y) <= dark.tone_at(x, y)
+
+  if light is :graded(gradient, lighter) and dark is :graded(_, ramp) {
+    darker_stops_never_shade_lighter(lighter, ramp, gradient.position_at(x, y))
+  }
+}

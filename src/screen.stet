@@ -152,6 +152,15 @@ inline fn Screen.threshold(self, dot: Dot, phase: Phase) -> Threshold {
   (coverage * F32(solid)).to_int_clamped(0, solid - 1)
 }
 
+// The pixel in column x and row y is inked at any tone that's above this.
+pub spec fn Screen.threshold_at(self, x: Int, y: Int) -> Int {
+  opaque
+
+  claim 0 <= result < solid
+
+  @threshold(@dot, @phase_at(u32.wrap(x), u32.wrap(y)))
+}
+
 spec fn has_bit(word: u32, k: Int) -> Bool { ((word >> k) & 1) == 1 }
 
 inline fn Screen.ink_word(self, dot: Dot, x: u32, y: u32, tones: Row) -> u32 {

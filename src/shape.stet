@@ -21,6 +21,48 @@ pub fn rectangle(a: Point, b: Point) -> Shape {
   polygon([a, Point { x: b.x, y: a.y }, b, Point { x: a.x, y: b.y }])
 }
 
+// True if an edge crosses a pixel's row at the pixel's center or to the left of it.
+pub spec fn passes_left(a: Corner, b: Corner, x: Int, y: Int) -> Bool {
+  opaque
+
+  (top, bottom) = if a.y < b.y { (a, b) } else { (b, a) }
+  (across, down) = (2 * (x - top.x) + 1, 2 * (y - top.y) + 1)
+  top.y <= y < bottom.y and down * (bottom.x - top.x) <= across * (bottom.y - top.y)
+}
+
+// The corner at which an edge starts. It ends at the one that has its number.
+pub spec fn start_of(corners: Corners, edge: Int) -> Corner {
+  require 0 <= edge <= corners.size
+
+  corners[if edge == 0 { corners.size - 1 } else { edge - 1 }]
+}
+
+// True if an odd number of a polygon's first edges pass on a pixel's left.
+pub spec fn is_odd(corners: Corners, edges: Int, x: Int, y: Int) -> Bool {
+  require 0 <= edges <= corners.size
+  decreases edges
+
+  if edges == 0 { return false }
+  is_odd(corners, edges - 1, x, y)
+    != passes_left(start_of(corners, edges - 1), corners[edges - 1], x, y)
+}
+
+pub spec fn is_in_circle(center: Point, radius: Int, x: Int, y: Int) -> Bool {
+  opaque
+
+  (across, down) = (2 * (x - center.x) + 1, 2 * (y - center.y) + 1)
+  across * across + down * down <= 4 * radius * radius
+}
+
+pub spec fn Shape.covers(self, x: Int, y: Int) -> Bool {
+  opaque
+
+  match self {
+    :circle(center, radius) => is_in_circle(center, radius, x, y)
+    :polygon(corners) => is_odd(corners, corners.size, x, y)
+  }
+}
+
 // A shape has no pixel outside the columns `left..right` and the rows `top..bottom`.
 pub data Bounds { left: Int, top: Int, right: Int, bottom: Int }
 
