@@ -9,7 +9,8 @@ import ./grid { Grid, Site, Sites, half }
 import ./plane { Ceilings, Plane, Planes }
 import ./screen { Dot, Screen, cell }
 import ./tile {
-  BlockBits, Row, Rows, Start, Tile, Tiles, block_tiles, full_row, has, high_product, look_up, side,
+  BlockBits, Lane, Row, Rows, Start, Tile, Tiles, block_tiles, full_row, has, high_product, look_up,
+  per_lane, side,
 }
 import ./tone { solid }
 
@@ -18,6 +19,38 @@ pub type Verdicts {
   pub surely: BlockBits = [[0; block_tiles]; side],
   pub maybe: BlockBits = [[0; block_tiles]; side],
   in_doubt: BlockBits = [[0; block_tiles]; side],  // the other two say nothing about these
+}
+
+// True if the verdict on a pixel is unsure, or is `answer`.
+pub spec fn Verdicts.allows(self, tile: Tile, row: Lane, k: Lane, answer: Bool) -> Bool {
+  has_bit(@in_doubt[row][tile], k)
+    or has_bit(@surely[row][tile], k) == answer
+    or has_bit(@maybe[row][tile], k) == answer
+}
+
+// True if each pixel of a tile's row is unsure and left clear, or else has the only answer that its
+// verdict allows.
+pub spec fn Verdicts.reads_as(
+  self,
+  tile: Tile,
+  row: Lane,
+  is_screened: Bool,
+  is_inverted: Bool,
+  inked: u32,
+  unsure: u32,
+) -> Bool {
+  opaque
+
+  every k in 0..side {
+    answer = has_bit(inked, k) != is_inverted
+    if has_bit(unsure, k) {
+      not has_bit(inked, k)
+    } else if is_screened {
+      not @allows(tile, row, k, not answer)
+    } else {
+      not answer
+    }
+  }
 }
 
 pub fn Verdicts.new() -> Verdicts { Verdicts {} }
@@ -31,22 +64,54 @@ pub simd fn Verdicts.read(
   edit inked: BlockBits,
   edit unsure: BlockBits,
 ) {
-  simd512.enable()
-  var kept = [u32(0); block_tiles], flipped = copy kept
-  for tile in 0..block_tiles {
-    kept[tile] = if has(screened, tile) { full_row } else { 0 }
-    flipped[tile] = if has(inverted, tile) { full_row } else { 0 }
-  }
-
-  for row in 0..side {
-    for tile in 0..block_tiles {
-      surely = @surely[row][tile]
-      doubt = ((surely ^ @maybe[row][tile]) | @in_doubt[row][tile]) & kept[tile]
-      inked[row][tile] = ((surely & kept[tile]) ^ flipped[tile]) & ~doubt
-      unsure[row][tile] = doubt
-      @in_doubt[row][tile] = 0
+  claim every row in 0..side {
+    every tile in 0..block_tiles {
+      (old self).reads_as(
+        tile,
+        row,
+        has(screened, tile),
+        has(inverted, tile),
+        inked[row][tile],
+        unsure[row][tile],
+      )
     }
   }
+
+  simd512.enable()
+  kept: [u32; block_tiles] =
+    per_lane(u32(0), tile => if has(screened, tile) { full_row } else { 0 })
+  flipped: [u32; block_tiles] =
+    per_lane(u32(0), tile => if has(inverted, tile) { full_row } else { 0 })
+  for row in 0..side {
+    invariant every done in 0..row {
+      every tile in 0..block_tiles {
+        (old self).reads_as(
+          tile,
+          done,
+          has(screened, tile),
+          has(inverted, tile),
+          inked[done][tile],
+          unsure[done][tile],
+        )
+      }
+    }
+
+    for tile in 0..block_tiles {
+      (inked[row][tile], unsure[row][tile]) = @read_word(tile, row, kept[tile], flipped[tile])
+    }
+  }
+
+  @in_doubt = [[0; block_tiles]; side]
+}
+
+inline fn Verdicts.read_word(self, tile: Tile, row: Lane, kept: u32, flipped: u32) -> (u32, u32) {
+  proved require kept == 0 or kept == full_row, flipped == 0 or flipped == full_row
+
+  claim @reads_as(tile, row, kept != 0, flipped != 0, result.0, result.1)
+
+  surely = @surely[row][tile]
+  doubt = ((surely ^ @maybe[row][tile]) | @in_doubt[row][tile]) & kept
+  (((surely & kept) ^ flipped) & ~doubt, doubt)
 }
 
 // A line's thickness is rounded to whole pixels. These are in a unit that makes a pixel a power of

@@ -161,35 +161,19 @@ pub spec fn Screen.threshold_at(self, x: Int, y: Int) -> Int {
   @threshold(@dot, @phase_at(u32.wrap(x), u32.wrap(y)))
 }
 
-spec fn has_bit(word: u32, k: Int) -> Bool { ((word >> k) & 1) == 1 }
-
 inline fn Screen.ink_word(self, dot: Dot, x: u32, y: u32, tones: Row) -> u32 {
   claim every k in 0..lanes {
     has_bit(result, k) == (@threshold(dot, @phase_at(x +% u32(k), y)) < tones[k])
   }
 
   // Much of a sheet is usually clear, and there the thresholds don't matter.
-  var has_tone: u32 = 0
-  for k in 0..lanes {
-    has_tone |= if tones[k] > 0 { u32(1) << k } else { 0 }
-  }
-
-  if has_tone == 0 { return 0 }
-
-  var inked: u32 = 0
-  for k in 0..lanes {
-    phase = @phase_at(x +% u32(k), y)
-    inked |= if @threshold(dot, phase) < tones[k] { u32(1) << k } else { 0 }
-  }
-
-  inked
+  if masks.bitmask_x32(k => tones[k] > 0) == 0 { return 0 }
+  masks.bitmask_x32(k => @threshold(dot, @phase_at(x +% u32(k), y)) < tones[k])
 }
 
 // Screens a run of row y that starts in column x. Bit k is set if the run's pixel k is inked.
 pub simd fn Screen.ink_run(self, x: u32, y: u32, tones: Row) -> u32 {
-  claim every k in 0..lanes {
-    has_bit(result, k) == (@threshold(@dot, @phase_at(x +% u32(k), y)) < tones[k])
-  }
+  claim every k in 0..lanes { has_bit(result, k) == (@threshold_at(x + k, y) < tones[k]) }
 
   // No ink stays clear, and full strength is solid.
   claim every k in 0..lanes {
@@ -211,6 +195,11 @@ pub simd fn Screen.ink_run(self, x: u32, y: u32, tones: Row) -> u32 {
 }
 
 inline fn Screen.ink_points_of(self, dot: Dot, points: Points, tones: [Tone; max_points]) -> u16 {
+  claim every at in 0..max_points {
+    has_bit(result, at)
+      == (@threshold(dot, @phase_at(u32.wrap(points.xs[at]), u32.wrap(points.ys[at]))) < tones[at])
+  }
+
   masks.bitmask_x16(
     at => @threshold(dot, @phase_at(u32.wrap(points.xs[at]), u32.wrap(points.ys[at]))) < tones[at]
   )
@@ -218,6 +207,10 @@ inline fn Screen.ink_points_of(self, dot: Dot, points: Points, tones: [Tone; max
 
 // Screens pixels that needn't be side by side, and sets the bit of each that's inked.
 pub inline fn Screen.ink_points(self, points: Points, tones: [Tone; max_points]) -> u16 {
+  claim every at in 0..max_points {
+    has_bit(result, at) == (@threshold_at(points.xs[at], points.ys[at]) < tones[at])
+  }
+
   match @dot {
     :round => @ink_points_of(:round, points, tones)
     :diamond => @ink_points_of(:diamond, points, tones)

@@ -10,6 +10,9 @@ pub const reach = 22.0
 // The column or row of a tile's top left pixel.
 pub type Start = Int where 0 <= it <= max_pixels - side
 
+// A column or a row of a tile.
+pub type Lane = Int where 0 <= it < side
+
 // A bit for each pixel of a tile. Each word is a row, and its bit k is column k.
 pub type Bits = [u32; side]
 
