@@ -83,6 +83,55 @@ pub inline fn Screen.moved(self, phase: Phase, bits: u32) -> (i32, i32) {
   )
 }
 
+pub spec fn Screen.phase_of(self, x: Int, y: Int) -> Phase {
+  opaque
+
+  @phase_at(u32.wrap(x), u32.wrap(y))
+}
+
+pub spec fn dither_of(column: u32, row: u32) -> u32 {
+  opaque
+
+  dither(column, row)
+}
+
+// The dither of a pixel's cell. A gap's cell is half of a cell along v from a line's or a dot's.
+pub spec fn Screen.dither_for(self, x: Int, y: Int, is_gap: Bool) -> u32 {
+  Phase { u, v } = @phase_of(x, y)
+  dither_of(
+    u32.wrap((u +% cell / 2) >> 32),
+    u32.wrap((v +% (if is_gap { 0 } else { cell / 2 })) >> 32),
+  )
+}
+
+pub proof fn phases_are_linear(screen: Screen, x: Int, y: Int, right: Int, down: Int) {
+  require 0 <= x <= 1 << 24, 0 <= y <= 1 << 24, 0 <= right < lanes, 0 <= down < lanes
+  require screen.step.u.abs() <= cell, screen.step.v.abs() <= cell
+
+  spec (corner, moved) = (screen.phase_of(x, y), screen.phase_of(x + right, y + down))
+  claim moved.u == corner.u +% (right * screen.step.u - down * screen.step.v)
+  claim moved.v == corner.v +% (right * screen.step.v + down * screen.step.u)
+
+  unfold screen.phase_of(x, y)
+  unfold screen.phase_of(x + right, y + down)
+}
+
+// What a dither adds to the places in its cell.
+pub spec fn Screen.move_of(self, bits: u32) -> (i32, i32) {
+  opaque
+
+  @moved(Phase { u: 0, v: 0 }, bits)
+}
+
+// A pixel's place from the center of its cell's dot.
+pub spec fn Screen.from_dot(self, x: Int, y: Int) -> (i32, i32) {
+  (phase, move) = (@phase_of(x, y), @move_of(@dither_for(x, y, false)))
+  (i32.wrap(phase.u) +% move.0, i32.wrap(phase.v) +% move.1)
+}
+
+// A pixel's place from the middle of the nearest line.
+pub spec fn Screen.from_line(self, x: Int, y: Int) -> i32 { i32.wrap(@phase_of(x, y).v) }
+
 // Returns 0 at the center of a cell, and 1 at its edge.
 inline fn from_center(place: i32) -> F32 { F32(place).abs() * (1.0 / 2147483648.0) }
 

@@ -29,6 +29,19 @@ pub inline fn per_lane<T: Plain, n>(blank: T, item_at: fn(Int) -> T) -> [T; n] {
   items
 }
 
+pub inline fn per_pixel(item_at: fn(Lane, Lane) -> u16) -> Rows {
+  claim every row in 0..side {
+    every k in 0..side { result[row][k] == item_at(row, k) }
+  }
+
+  var rows: Rows = [[0; side]; side]
+  for row in 0..side {
+    for k in 0..side { rows[row][k] = item_at(row, k) }
+  }
+
+  rows
+}
+
 // Multiplies a lane by a fraction that's in 65,536ths, and rounds down.
 pub inline fn high_product(a: u16, b: u16) -> u16 { u16.wrap((u32(a) * u32(b)) >> 16) }
 
@@ -47,16 +60,33 @@ pub type Tiles = u16
 
 pub inline fn has(tiles: Tiles, tile: Tile) -> Bool { ((tiles >> tile) & 1) == 1 }
 
+// Removes the first of some tiles, and returns it.
+pub inline fn take_tile(edit tiles: Tiles) -> Tile {
+  proved require tiles != 0
+
+  claim has(old tiles, result)
+  claim every tile in 0..block_tiles {
+    has(tiles, tile) == (has(old tiles, tile) and tile != result)
+  }
+
+  first = tiles.trailing_zeros()
+  tiles &= tiles - 1
+  first
+}
+
 pub inline fn each_tile(tiles: Tiles, visit: fn(Tile)) {
   var left = tiles
-  while left != 0 {
-    visit(left.trailing_zeros())
-    left &= left - 1
-  }
+  while left != 0 { visit(take_tile(edit left)) }
 }
 
 // A bit for each pixel of a block. Each row has a word for each tile.
 pub type BlockBits = [[u32; block_tiles]; side]
+
+pub spec fn same_except(a: BlockBits, b: BlockBits, tile: Tile) -> Bool {
+  every row in 0..side {
+    every other in 0..block_tiles { other == tile or a[row][other] == b[row][other] }
+  }
+}
 
 // Pixels from anywhere in a block, one in each lane.
 pub const max_points = 16
