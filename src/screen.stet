@@ -6,6 +6,8 @@
 // A cell has only a few pixels, so it can't cover just the part that's asked for. Where the grid
 // lines up with the pixels, every cell would miss in the same way. So each cell is dithered as a
 // whole, which keeps its dot in one piece and makes the misses cancel.
+part proofs/screen
+
 import masks
 import math { pi }
 import cpu/simd512
@@ -104,18 +106,6 @@ pub spec fn Screen.dither_for(self, x: Int, y: Int, is_gap: Bool) -> u32 {
   )
 }
 
-pub proof fn phases_are_linear(screen: Screen, x: Int, y: Int, right: Int, down: Int) {
-  require 0 <= x <= 1 << 24, 0 <= y <= 1 << 24, 0 <= right < lanes, 0 <= down < lanes
-  require screen.step.u.abs() <= cell, screen.step.v.abs() <= cell
-
-  spec (corner, moved) = (screen.phase_of(x, y), screen.phase_of(x + right, y + down))
-  claim moved.u == corner.u +% (right * screen.step.u - down * screen.step.v)
-  claim moved.v == corner.v +% (right * screen.step.v + down * screen.step.u)
-
-  unfold screen.phase_of(x, y)
-  unfold screen.phase_of(x + right, y + down)
-}
-
 // What a dither adds to the places in its cell.
 pub spec fn Screen.move_of(self, bits: u32) -> (i32, i32) {
   opaque
@@ -142,12 +132,8 @@ pub inline fn circle_in_square(radius_squared: F32) -> F32 {
   F32(pi / 4.0) * radius_squared - excess * excess.sqrt() * (0.65 - 0.0792 * excess)
 }
 
-// The part of a cell that's inked by the time that its dot reaches this pixel.
-//
-// Each dot is moved by up to half a pixel each way. So a pixel is judged at any of its points with
-// the same chance, and on average it's inked as much as the exact dot covers it.
-inline fn Screen.dot_coverage(self, dot: Dot, phase: Phase) -> F32 {
-  (place_u, place_v) = @moved(phase, dither_at(phase.u +% cell / 2, phase.v +% cell / 2))
+// The part of a cell that's inked by the time that its dot reaches this place.
+inline fn coverage_at(dot: Dot, place_u: i32, place_v: i32) -> F32 {
   (u, v) = (from_center(place_u), from_center(place_v))
 
   // The dot fills the diamond u + v <= 1, and then the hole at the cell's corner shrinks likewise.
@@ -161,6 +147,13 @@ inline fn Screen.dot_coverage(self, dot: Dot, phase: Phase) -> F32 {
   }
 
   if is_in_dot { 0.5 * filled } else { 1.0 - 0.5 * filled }
+}
+
+// Each dot is moved by up to half a pixel each way. So a pixel is judged at any of its points with
+// the same chance, and on average it's inked as much as the exact dot covers it.
+inline fn Screen.dot_coverage(self, dot: Dot, phase: Phase) -> F32 {
+  (place_u, place_v) = @moved(phase, dither_at(phase.u +% cell / 2, phase.v +% cell / 2))
+  coverage_at(dot, place_u, place_v)
 }
 
 // Returns a pixel's thickness, and that of the thickest line, past which it's the gap that's
