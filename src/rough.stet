@@ -2,12 +2,14 @@
 //
 // A rough threshold is within a known distance of the exact one, which settles about 999 pixels in
 // 1,000. The others are reported as unsure, and the caller works them out exactly.
+part proofs/rough
+
 import masks
 import math { pi }
 import cpu/simd512
-import ./grid { Grid, Site, Sites, half }
+import ./grid { Grid, Site, Sites, from_dot_is_near, half, is_near }
 import ./plane { Ceilings, Plane, Planes }
-import ./screen { Dot, Screen, cell }
+import ./screen { Dot, Screen, cell, circle_level, distance_of, dot_level, square_at }
 import ./tile {
   BlockBits, Lane, Row, Rows, Start, Tile, Tiles, block_tiles, full_row, has, high_product, look_up,
   per_lane, side,
@@ -21,19 +23,39 @@ pub type Verdicts {
   in_doubt: BlockBits = [[0; block_tiles]; side],  // the other two say nothing about these
 }
 
+// What screening found for a row of a tile.
+pub data Verdict { surely: u32, maybe: u32, in_doubt: u32 }
+
+pub inline fn Verdicts.at(self, tile: Tile, row: Lane) -> Verdict {
+  Verdict { surely: @surely[row][tile], maybe: @maybe[row][tile], in_doubt: @in_doubt[row][tile] }
+}
+
+pub inline fn Verdicts.put(edit self, tile: Tile, row: Lane, verdict: Verdict) {
+  claim every other in 0..block_tiles {
+    every at in 0..side {
+      @at(other, at) == if other == tile and at == row { verdict } else { (old self).at(other, at) }
+    }
+  }
+
+  (@surely[row][tile], @maybe[row][tile]) = (verdict.surely, verdict.maybe)
+  @in_doubt[row][tile] = verdict.in_doubt
+}
+
 // True if the verdict on a pixel is unsure, or is `answer`.
-pub spec fn Verdicts.allows(self, tile: Tile, row: Lane, k: Lane, answer: Bool) -> Bool {
-  has_bit(@in_doubt[row][tile], k)
-    or has_bit(@surely[row][tile], k) == answer
-    or has_bit(@maybe[row][tile], k) == answer
+pub spec fn Verdict.allows(self, k: Int, answer: Bool) -> Bool {
+  has_bit(@in_doubt, k) or has_bit(@surely, k) == answer or has_bit(@maybe, k) == answer
+}
+
+pub spec fn Verdicts.same_except(self, other: Verdicts, changed: Tile) -> Bool {
+  every tile in 0..block_tiles {
+    every row in 0..side { tile == changed or @at(tile, row) == other.at(tile, row) }
+  }
 }
 
 // True if each pixel of a tile's row is unsure and left clear, or else has the only answer that its
 // verdict allows.
-pub spec fn Verdicts.reads_as(
+pub spec fn Verdict.reads_as(
   self,
-  tile: Tile,
-  row: Lane,
   is_screened: Bool,
   is_inverted: Bool,
   inked: u32,
@@ -46,7 +68,7 @@ pub spec fn Verdicts.reads_as(
     if has_bit(unsure, k) {
       not has_bit(inked, k)
     } else if is_screened {
-      not @allows(tile, row, k, not answer)
+      not @allows(k, not answer)
     } else {
       not answer
     }
@@ -66,14 +88,8 @@ pub simd fn Verdicts.read(
 ) {
   claim every row in 0..side {
     every tile in 0..block_tiles {
-      (old self).reads_as(
-        tile,
-        row,
-        has(screened, tile),
-        has(inverted, tile),
-        inked[row][tile],
-        unsure[row][tile],
-      )
+      (old self).at(tile, row)
+        .reads_as(has(screened, tile), has(inverted, tile), inked[row][tile], unsure[row][tile])
     }
   }
 
@@ -85,33 +101,26 @@ pub simd fn Verdicts.read(
   for row in 0..side {
     invariant every done in 0..row {
       every tile in 0..block_tiles {
-        (old self).reads_as(
-          tile,
-          done,
-          has(screened, tile),
-          has(inverted, tile),
-          inked[done][tile],
-          unsure[done][tile],
-        )
+        (old self).at(tile, done)
+          .reads_as(has(screened, tile), has(inverted, tile), inked[done][tile], unsure[done][tile])
       }
     }
 
     for tile in 0..block_tiles {
-      (inked[row][tile], unsure[row][tile]) = @read_word(tile, row, kept[tile], flipped[tile])
+      (inked[row][tile], unsure[row][tile]) = @at(tile, row).read(kept[tile], flipped[tile])
     }
   }
 
   @in_doubt = [[0; block_tiles]; side]
 }
 
-inline fn Verdicts.read_word(self, tile: Tile, row: Lane, kept: u32, flipped: u32) -> (u32, u32) {
+inline fn Verdict.read(self, kept: u32, flipped: u32) -> (u32, u32) {
   proved require kept == 0 or kept == full_row, flipped == 0 or flipped == full_row
 
-  claim @reads_as(tile, row, kept != 0, flipped != 0, result.0, result.1)
+  claim @reads_as(kept != 0, flipped != 0, result.0, result.1)
 
-  surely = @surely[row][tile]
-  doubt = ((surely ^ @maybe[row][tile]) | @in_doubt[row][tile]) & kept
-  (((surely & kept) ^ flipped) & ~doubt, doubt)
+  doubt = ((@surely ^ @maybe) | @in_doubt) & kept
+  (((@surely & kept) ^ flipped) & ~doubt, doubt)
 }
 
 // A line's thickness is rounded to whole pixels. These are in a unit that makes a pixel a power of
@@ -125,7 +134,53 @@ type Thickness {
   whole_gap_tone: u16,  // the thickest gap that's a whole number of pixels
 }
 
-pub type RoughScreen { grid: Grid, dot: Dot, thickness: Thickness }
+pub type RoughScreen { pub readonly grid: Grid, dot: Dot, thickness: Thickness }
+  claim @dot == @grid.screen.dot
+
+// True if a row's verdict allows the exact screen's answer for a pixel at this tone. In a site
+// that's turned, the verdict is about clear pixels. One at the edge of a cell is left to
+// `doubt_edges`.
+pub spec fn RoughScreen.is_right(
+  self,
+  site: Site,
+  row: Lane,
+  k: Lane,
+  tone: Int,
+  verdict: Verdict,
+) -> Bool {
+  opaque
+
+  is_inked = @grid.screen.threshold_at(site.siting.x + k, site.siting.y + row) < tone
+  @grid.is_at_edge(site, row, k) or verdict.allows(k, is_inked != site.siting.is_turned)
+}
+
+// A ceiling has to leave room in its lane for the errors that are added to it.
+pub const max_ceiling = 60_000
+
+// True if a verdict is right for any tones that are at most `slack` under a row's ceilings.
+pub spec fn RoughScreen.is_right_under(
+  self,
+  site: Site,
+  row: Lane,
+  ceilings: Row,
+  slack: u16,
+  verdict: Verdict,
+) -> Bool {
+  opaque
+
+  every k in 0..side {
+    every tone in 0..solid + 1 {
+      if ceilings[k] - slack <= tone <= ceilings[k] <= max_ceiling {
+        @is_right(site, row, k, tone, verdict)
+      }
+    }
+  }
+}
+
+// True if a site is one that `judge` can use.
+pub spec fn RoughScreen.can_judge(self, site: Site) -> Bool {
+  @grid.fits(site) and not site.siting.is_turned and site.siting.is_by_gaps == (@dot is :line)
+}
 
 fn Thickness.new(screen: Screen) -> Thickness {
   (exact_pixel, thickest_line) = screen.line_steps()
@@ -149,6 +204,8 @@ fn nearest(number: F64) -> u16 {
 // Returns none if the cells are too narrow for a grid, or so wide that a pixel is only a few steps
 // of tone.
 pub fn RoughScreen.of(screen: Screen) -> RoughScreen? {
+  claim if result is some(rough) { rough.grid.screen == screen }
+
   if screen.step.u.abs() + screen.step.v.abs() < 8 * cell / solid { return none }
   RoughScreen { grid: try Grid.of(screen), dot: screen.dot, thickness: Thickness(screen) }
 }
@@ -187,7 +244,15 @@ fn fit_curve() -> Curve {
   curve
 }
 
-const round_curve = fit_curve()
+// The build checks every square, so proofs can rely on the fit without knowing how it was found.
+type FittedCurve = Curve where every square in 0..2 * whole_circle + 1 { it.fits_at(square) }
+
+fn Curve.fits_at(self, square: Int) -> Bool {
+  level = @at(u16.wrap(square))
+  level <= half and (F64(level) - exact_curve(square)).abs() <= 6.0
+}
+
+const round_curve: FittedCurve = fit_curve()
 
 // Each is more than a rough threshold can be from the exact one. Places that are off by 1 account
 // for 2, and products that are rounded down for 2 more. A round dot also has its curve's 6.
@@ -207,6 +272,61 @@ inline fn round_level(curve: Curve, u: u16, v: u16, is_in_hole: Bool) -> u16 {
   if is_in_hole { half -% filled } else { filled }
 }
 
+// Returns a pixel's rough threshold, and the sum of its distances from its dot.
+inline fn RoughScreen.level_at(
+  self,
+  dot: Dot,
+  curve: FittedCurve,
+  site: Site,
+  row: Lane,
+  k: Lane,
+) -> (u16, u16) {
+  proved require dot == @dot, dot is not :line, @can_judge(site)
+
+  claim @is_near_level(site, row, k, result.0, result.1)
+
+  (along_u, along_v) = @grid.from_dot(site, row, k)
+  (u, v) = (along_u.abs(), along_v.abs())
+  sum = u.saturating_add(v)
+  proof dot_level_is_near(self, curve, site, row, k)
+  (if dot is :round { round_level(curve, u, v, sum > half) } else { diamond_level(sum) }, sum)
+}
+
+// A round dot's threshold jumps where the dot ends and the hole begins.
+inline fn is_at_seam(sum: u16) -> Bool { sum -% (half - 3) <= 6 }
+
+inline fn error_of(dot: Dot) -> u16 {
+  if dot is :round { round_error } else { diamond_error }
+}
+
+inline fn RoughScreen.judge_dot_row(
+  self,
+  dot: Dot,
+  curve: FittedCurve,
+  site: Site,
+  row: Lane,
+  ceilings: Row,
+  slack: u16,
+) -> Verdict {
+  proved require dot == @dot, dot is not :line, @can_judge(site)
+
+  claim @is_right_under(site, row, ceilings, slack, result)
+
+  (error, margin) = (error_of(dot), error_of(dot) + slack)
+  var levels: Row = [0; side], sums: Row = [0; side]
+  for k in 0..side {
+    invariant every j in 0..k { @is_near_level(site, row, j, levels[j], sums[j]) }
+
+    (levels[k], sums[k]) = @level_at(dot, curve, site, row, k)
+  }
+
+  Verdict {
+    surely: masks.bitmask_x32(k => levels[k] < ceilings[k].saturating_sub(margin)),
+    maybe: masks.bitmask_x32(k => levels[k] < ceilings[k] +% error),
+    in_doubt: if dot is :round { masks.bitmask_x32(k => is_at_seam(sums[k])) } else { 0 },
+  }
+}
+
 inline fn RoughScreen.judge_dots(
   self,
   dot: Dot,
@@ -216,30 +336,23 @@ inline fn RoughScreen.judge_dots(
   slack: u16,
   edit verdicts: Verdicts,
 ) {
+  proved require dot == @dot, dot is not :line, @can_judge(site)
+
+  claim every row in 0..side {
+    @is_right_under(site, row, ceilings[row], slack, verdicts.at(tile, row))
+  }
+
+  claim verdicts.same_except(old verdicts, tile)
+
   curve = round_curve
-  error = if dot is :round { round_error } else { diamond_error }
-  margin = error + slack
   for row in 0..side {
-    var levels: Row = [0; side], sums: Row = [0; side]
-    for k in 0..side {
-      (along_u, along_v) = @grid.from_dot(site, row, k)
-      (u, v) = (along_u.abs(), along_v.abs())
-      sums[k] = u.saturating_add(v)
-      levels[k] = if dot is :round {
-        round_level(curve, u, v, sums[k] > half)
-      } else {
-        diamond_level(sums[k])
-      }
+    invariant every done in 0..row {
+      @is_right_under(site, done, ceilings[done], slack, verdicts.at(tile, done))
     }
 
-    verdicts.surely[row][tile] =
-      masks.bitmask_x32(k => levels[k] < ceilings[row][k].saturating_sub(margin))
-    verdicts.maybe[row][tile] = masks.bitmask_x32(k => levels[k] < ceilings[row][k] +% error)
+    invariant verdicts.same_except(old verdicts, tile)
 
-    // A round dot's threshold jumps where the dot ends and the hole begins.
-    if dot is :round {
-      verdicts.in_doubt[row][tile] = masks.bitmask_x32(k => sums[k] -% (half - 3) <= 6)
-    }
+    verdicts.put(tile, row, @judge_dot_row(dot, curve, site, row, ceilings[row], slack))
   }
 }
 
@@ -304,6 +417,14 @@ pub simd fn RoughScreen.judge(
   slack: u16,
   edit verdicts: Verdicts,
 ) {
+  proved require @can_judge(site)
+
+  claim if @dot is not :line {
+    every row in 0..side {
+      @is_right_under(site, row, ceilings[row], slack, verdicts.at(tile, row))
+    }
+  }
+
   simd512.enable()
   match @dot {
     :round => @judge_dots(:round, site, tile, ceilings, slack, edit verdicts)

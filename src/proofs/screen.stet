@@ -53,14 +53,25 @@ proof fn sums_round_little(u: F32, v: F32, a: F64, b: F64) {
 pub spec fn dot_level(dot: Dot, u: i32, v: i32) -> F64 {
   opaque
 
+  claim -1e6 <= result <= 1e6
+
   F64(coverage_at(dot, u, v) * F32(solid))
 }
 
 // True if a threshold is a level that's been rounded down, and kept below `solid`.
 pub spec fn is_threshold_of(threshold: Int, level: F64) -> Bool {
+  opaque
+
   0 <= threshold < solid
     and (threshold == 0 or F64(threshold) <= level + 0.001)
     and (threshold == solid - 1 or level <= F64(threshold) + 1.001)
+}
+
+pub proof fn threshold_is_near(threshold: Int, level: F64, rough: u16, error: u16) {
+  require is_threshold_of(threshold, level), rough < solid + error
+  require 0.01 - F64(error) <= level - F64(rough) <= F64(error) + 0.99
+
+  claim rough - error <= threshold <= rough + error
 }
 
 pub proof fn dot_threshold_is_its_level(screen: Screen, x: Int, y: Int) {
@@ -80,7 +91,6 @@ pub proof fn dot_threshold_is_its_level(screen: Screen, x: Int, y: Int) {
 
   prove screen.threshold(screen.dot, phase)
     == (coverage_at(screen.dot, u, v) * F32(solid)).to_int_clamped(0, solid - 1)
-  dot_level_is_in_range(screen.dot, u, v)
   unfold dot_level(screen.dot, u, v)
   is_rounded_down(coverage_at(screen.dot, u, v) * F32(solid))
 }
@@ -89,12 +99,6 @@ proof fn is_rounded_down(level: F32) {
   require -1e6 <= F64(level) <= 1e6
 
   claim is_threshold_of(level.to_int_clamped(0, solid - 1), F64(level))
-}
-
-proof fn dot_level_is_in_range(dot: Dot, u: i32, v: i32) {
-  claim -1e6 <= dot_level(dot, u, v) <= 1e6
-
-  unfold dot_level(dot, u, v)
 }
 
 // A diamond's level is a parabola in the sum of the two distances, and a hole's is that upside
@@ -218,14 +222,23 @@ pub spec fn square_at(along_u: F64, along_v: F64) -> F64 {
   (along_u * along_u + along_v * along_v) / 65_536.0
 }
 
+pub spec fn is_in_dot(u: i32, v: i32) -> Bool {
+  opaque
+
+  from_center(u) + from_center(v) <= 1.0
+}
+
 // The level is that of a circle around the center of the dot or of the hole. Just where those meet,
 // rounding picks either.
 pub proof fn round_level_is_a_circle(u: i32, v: i32) {
   spec (a, b, level) = (distance_of(u), distance_of(v), dot_level(:round, u, v))
-  claim a + b <= 32_768.02 and (level - circle_level(square_at(a, b))).abs() <= 0.07
-    or a + b >= 32_767.98
-      and (32_768.0 - level - circle_level(square_at(32_768.0 - a, 32_768.0 - b))).abs() <= 0.07
+  claim if is_in_dot(u, v) { a + b <= 32_768.02 } else { a + b >= 32_767.98 }
+  claim if is_in_dot(u, v) { (level - circle_level(square_at(a, b))).abs() <= 0.07 }
+  claim if not is_in_dot(u, v) {
+    (32_768.0 - level - circle_level(square_at(32_768.0 - a, 32_768.0 - b))).abs() <= 0.07
+  }
 
+  unfold is_in_dot(u, v)
   (both, across) = (from_center(u) + from_center(v), from_center(u) - from_center(v))
   sum_and_difference_are_near(u, v)
   if both <= 1.0 {
