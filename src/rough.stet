@@ -9,7 +9,7 @@ import math { pi }
 import cpu/simd512
 import ./grid { Grid, Site, Sites, from_dot_is_near, half, is_near }
 import ./plane { Ceilings, Plane, Planes }
-import ./screen { Dot, Screen, cell, circle_level, distance_of, dot_level, square_at }
+import ./screen { Dot, Screen, cell, circle_level, distance_of, dot_level, square_at, turned }
 import ./tile {
   BlockBits, Lane, Row, Rows, Start, Tile, Tiles, block_tiles, full_row, has, high_product, look_up,
   per_lane, side,

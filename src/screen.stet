@@ -6,7 +6,7 @@
 // A cell has only a few pixels, so it can't cover just the part that's asked for. Where the grid
 // lines up with the pixels, every cell would miss in the same way. So each cell is dithered as a
 // whole, which keeps its dot in one piece and makes the misses cancel.
-part proofs/screen
+part proofs/screen, proofs/screen_lines
 
 import masks
 import math { pi }

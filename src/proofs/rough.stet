@@ -42,11 +42,6 @@ proof fn dot_level_is_near(rough: RoughScreen, curve: FittedCurve, site: Site, r
   }
 }
 
-// A distance as a site counts it.
-spec fn turned(distance: F64, is_turned: Bool) -> F64 {
-  if is_turned { 32_768.0 - distance } else { distance }
-}
-
 proof fn distance_is_near(rough: u16, exact: i32, is_turned: Bool, error: Int) {
   require 0 <= error <= 2, is_near(rough, exact, is_turned, error)
 
