@@ -1,7 +1,7 @@
 // A fill gives one ink's tone at each pixel of a layer.
 import cpu/simd512
 import ./gradient { Gradient, Position }
-import ./plane { Ceiling, Plane, Planes, max_slope, unknown }
+import ./plane { Ceiling, Plane, Planes, max_error, max_slope, unknown }
 import ./ramp { Ramp, level_stops_give_their_tone }
 import ./tile { Bits, Points, max_points, Row, Rows, Start, side }
 import ./tone { Tone }
@@ -113,9 +113,6 @@ pub simd fn Fill.paint(self, x: Start, y: Start, mask: Bits, overprints: Bool, e
   }
 }
 
-// Past this, so many pixels would be unsure that it's quicker to work out all of their tones.
-const max_error: F32 = 400.0
-
 // Returns the planes of a block's tones. Those that are too steep or too far off are unknown.
 pub inline fn Fill.planes(self, x: Start, y: Start) -> Planes {
   match self {
@@ -133,6 +130,17 @@ pub inline fn Fill.planes(self, x: Start, y: Start) -> Planes {
 
 // Paints the pixels of a tile that are in the mask.
 pub simd fn paint_ceiling(ceiling: Ceiling, mask: Bits, overprints: Bool, edit tones: Rows) {
+  claim every row in 0..side {
+    every k in 0..side {
+      tones[row][k]
+        == if has_bit32(mask[row], k) {
+          over(ceiling.value_at(row, k), (old tones)[row][k], overprints)
+        } else {
+          (old tones)[row][k]
+        }
+    }
+  }
+
   simd512.enable()
   middle = ceiling.middle()
   for row in 0..side {

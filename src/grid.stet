@@ -51,6 +51,7 @@ pub type Grid {
   pub readonly screen: Screen,
 }
   claim @is_laid_out()
+  claim is_gentle(@screen.step.u, @screen.step.v)
 
 // How far a pixel's phase is above the least in its tile.
 fn offset(per_column: Int, per_row: Int, row: Lane, k: Lane) -> Int {

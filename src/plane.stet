@@ -1,8 +1,10 @@
 // Over one tile, a gradient is nearly always close to a plane, which is far cheaper to work out.
-import ./tile { Row, Tile, block_tiles, half_span, per_lane, side }
+part proofs/plane
 
-// Each pixel's true value is within `error` of the plane. Unless the plane is level, that leaves
-// room for the rounding of the few sums below.
+import ./tile { Lane, Row, Tile, block_tiles, half_span, per_lane, side }
+import ./tone { Tone, solid }
+
+// Each pixel's true value is within `error` of the plane.
 pub data Plane { center: F32, per_column: F32, per_row: F32, error: F32 }
 
 pub inline fn Plane.level(value: F32) -> Plane {
@@ -11,6 +13,44 @@ pub inline fn Plane.level(value: F32) -> Plane {
 
 // The error of a plane that says nothing about its tile.
 pub const unknown: F32 = 1.0e9
+
+// Past this, so many pixels would be unsure that it's quicker to work out all of their tones.
+pub const max_error: F32 = 400.0
+
+// How far a column or a row of a tile is from its center.
+pub spec fn from_middle(lane: Lane) -> F64 {
+  opaque
+
+  claim -15.5 <= result <= 15.5, (result - (F64(lane) - 15.5)).abs() <= 1e-12
+
+  F64(lane) - 15.5
+}
+
+// The plane's value at a pixel, with next to no rounding.
+pub spec fn Plane.value_at(self, row: Lane, k: Lane) -> F64 {
+  opaque
+
+  F64(@center) + from_middle(k) * F64(@per_column) + from_middle(row) * F64(@per_row)
+}
+
+// True if a plane of tones is unknown, or is gentle and near enough to have a ceiling.
+pub spec fn Plane.is_of_tones(self) -> Bool {
+  opaque
+
+  -401.0 <= @center <= 33_200.0
+    and @per_column.abs() + @per_row.abs() < max_slope
+    and (@error == unknown or 0.0 <= @error <= max_error and F64(@center) + F64(@error) >= -0.01)
+}
+
+// True if a pixel may have this tone. The small allowance is for rounding, and since tones are
+// whole numbers, it changes no comparison of them.
+pub spec fn Plane.admits(self, row: Lane, k: Lane, tone: Int) -> Bool {
+  opaque
+
+  @is_of_tones()
+    and 0 <= tone <= solid
+    and (F64(tone) - @value_at(row, k)).abs() <= F64(@error) + 0.005
+}
 
 // The furthest that a pixel's true value is from the center's.
 inline fn Plane.spread(self) -> F32 { half_span * (@per_column.abs() + @per_row.abs()) + @error }
@@ -38,8 +78,14 @@ pub type Planes {
 }
 
 pub inline fn Planes.by(plane_of: fn(Tile) -> Plane) -> Planes {
+  claim every tile in 0..block_tiles { identical(result.at(tile), plane_of(tile)) }
+
   var center = [F32(0); block_tiles], per_column = center, per_row = center, error = center
   for tile in 0..block_tiles {
+    invariant every done in 0..tile {
+      identical(Planes { center, per_column, per_row, error }.at(done), plane_of(done))
+    }
+
     one = plane_of(tile)
     (center[tile], per_column[tile]) = (one.center, one.per_column)
     (per_row[tile], error[tile]) = (one.per_row, one.error)
@@ -80,19 +126,41 @@ inline fn to_lane(number: F32) -> i32 { i32(number.to_int_clamped(0, endless_sla
 
 inline fn to_slope(slope: F32) -> i32 { to_lane(32.0 * slope + 32_768.5) - 32_768 }
 
+// Returns a ceiling's center and slack. Each of its two products is rounded down, and its slope's
+// rounding moves it by under 0.25.
+inline fn Plane.raised(self) -> (i32, i32) {
+  is_level = @per_column.abs() + @per_row.abs() == 0.0
+  (lost, gained) = if is_level { (F32(0), F32(0)) } else { (F32(2.5), F32(0.5)) }
+  raised = (@center + @error + lost).ceil()
+  (to_lane(raised), to_lane((raised - @center + @error + gained).ceil()))
+}
+
+pub spec fn Plane.ceiling(self) -> Ceiling {
+  opaque
+
+  Ceiling {
+    center: u16.wrap(@raised().0),
+    per_column: i16.wrap(to_slope(@per_column)),
+    per_row: i16.wrap(to_slope(@per_row)),
+    slack: u16.wrap(@raised().1),
+  }
+}
+
 // A known plane's slopes have to be under `max_slope`, and its true values have to fit in a lane
 // with room for the slack.
 pub inline fn Planes.ceilings(self) -> Ceilings {
+  claim every tile in 0..block_tiles { result.at(tile) == @at(tile).ceiling() }
+
   var center = [i32(0); block_tiles], per_column = center, per_row = center, slack = center
   for tile in 0..block_tiles {
-    // Each of the two products is rounded down, and its slope's rounding moves it by under 0.25.
+    invariant every done in 0..tile {
+      Ceilings { center, per_column, per_row, slack }.at(done) == @at(done).ceiling()
+    }
+
     one = @at(tile)
-    is_level = one.per_column.abs() + one.per_row.abs() == 0.0
-    (lost, gained) = if is_level { (F32(0), F32(0)) } else { (F32(2.5), F32(0.5)) }
-    raised = (one.center + one.error + lost).ceil()
-    (center[tile], slack[tile]) =
-      (to_lane(raised), to_lane((raised - one.center + one.error + gained).ceil()))
+    (center[tile], slack[tile]) = one.raised()
     (per_column[tile], per_row[tile]) = (to_slope(one.per_column), to_slope(one.per_row))
+    proof unfold one.ceiling()
   }
 
   Ceilings { center, per_column, per_row, slack }
@@ -109,13 +177,37 @@ pub inline fn Ceilings.at(self, tile: Tile) -> Ceiling {
 
 inline fn rise(distance: i16, slope: i16) -> u16 { u16.wrap((i32(distance) * i32(slope)) >> 16) }
 
+pub spec fn Ceiling.value_at(self, row: Lane, k: Lane) -> u16 {
+  opaque
+
+  @center
+    +% rise(i16((2 * k - 31) * 1024), @per_column)
+    +% rise(i16((2 * row - 31) * 1024), @per_row)
+}
+
+// True if a pixel's value is at most the ceiling, and at most the slack under it.
+pub spec fn Ceiling.bounds(self, row: Lane, k: Lane, value: Int) -> Bool {
+  value <= @value_at(row, k) <= value + @slack
+}
+
 // The ceiling halfway down the tile.
 pub inline fn Ceiling.middle(self) -> Row {
+  claim @has_middle(result)
+
   var middle: Row = [0; side]
   for k in 0..side { middle[k] = @center +% rise(distances[k], @per_column) }
   middle
 }
 
-pub inline fn Ceiling.at(self, middle: Row, row: Int, k: Int) -> u16 {
+pub spec fn Ceiling.has_middle(self, middle: Row) -> Bool {
+  every k in 0..side { middle[k] == @center +% rise(distances[k], @per_column) }
+}
+
+pub inline fn Ceiling.at(self, middle: Row, row: Lane, k: Lane) -> u16 {
+  claim if @has_middle(middle) { result == @value_at(row, k) }
+
+  prove distances[k] == (2 * k - 31) * 1024 by { cases k }
+  prove row_distances[row][k] == (2 * row - 31) * 1024 by { cases row }
+  proof unfold @value_at(row, k)
   middle[k] +% rise(row_distances[row][k], @per_row)
 }

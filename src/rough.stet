@@ -2,14 +2,17 @@
 //
 // A rough threshold is within a known distance of the exact one, which settles about 999 pixels in
 // 1,000. The others are reported as unsure, and the caller works them out exactly.
-part proofs/rough
+part proofs/rough, proofs/rough_lines
 
 import masks
 import math { pi }
 import cpu/simd512
-import ./grid { Grid, Site, Sites, from_dot_is_near, half, is_near }
+import ./grid { Grid, Site, Sites, from_dot_is_near, from_line_is_near, half, is_near }
 import ./plane { Ceilings, Plane, Planes }
-import ./screen { Dot, Screen, cell, circle_level, distance_of, dot_level, square_at, turned }
+import ./screen {
+  Dot, Screen, Stripe, cell, circle_level, distance_of, dot_level, square_at, turned,
+  line_steps_are_near,
+}
 import ./tile {
   BlockBits, Lane, Row, Rows, Start, Tile, Tiles, block_tiles, full_row, has, high_product, look_up,
   per_lane, side,
@@ -126,6 +129,7 @@ inline fn Verdict.read(self, kept: u32, flipped: u32) -> (u32, u32) {
 // A line's thickness is rounded to whole pixels. These are in a unit that makes a pixel a power of
 // two, so that a mask does the rounding.
 type Thickness {
+  unit: ProofOnly<Unit>,
   per_tone: u16,  // in 65,536ths
   pixel: u16,
   whole_cell: u16,
@@ -136,6 +140,7 @@ type Thickness {
 
 pub type RoughScreen { pub readonly grid: Grid, dot: Dot, thickness: Thickness }
   claim @dot == @grid.screen.dot
+  claim @grid.screen.is_moderate() and @thickness.is_of(@grid.screen)
 
 // True if a row's verdict allows the exact screen's answer for a pixel at this tone. In a site
 // that's turned, the verdict is about clear pixels. One at the edge of a cell is left to
@@ -157,7 +162,21 @@ pub spec fn RoughScreen.is_right(
 // A ceiling has to leave room in its lane for the errors that are added to it.
 pub const max_ceiling = 60_000
 
-// True if a verdict is right for any tones that are at most `slack` under a row's ceilings.
+// True if a pixel's verdict is right for any tone that's at most `slack` under its ceiling.
+pub spec fn RoughScreen.is_right_at(
+  self,
+  site: Site,
+  row: Lane,
+  k: Lane,
+  ceiling: u16,
+  slack: u16,
+  verdict: Verdict,
+) -> Bool {
+  every tone in 0..solid + 1 {
+    if ceiling - slack <= tone <= ceiling <= max_ceiling { @is_right(site, row, k, tone, verdict) }
+  }
+}
+
 pub spec fn RoughScreen.is_right_under(
   self,
   site: Site,
@@ -168,13 +187,7 @@ pub spec fn RoughScreen.is_right_under(
 ) -> Bool {
   opaque
 
-  every k in 0..side {
-    every tone in 0..solid + 1 {
-      if ceilings[k] - slack <= tone <= ceilings[k] <= max_ceiling {
-        @is_right(site, row, k, tone, verdict)
-      }
-    }
-  }
+  every k in 0..side { @is_right_at(site, row, k, ceilings[k], slack, verdict) }
 }
 
 // True if a site is one that `judge` can use.
@@ -183,21 +196,58 @@ pub spec fn RoughScreen.can_judge(self, site: Site) -> Bool {
 }
 
 fn Thickness.new(screen: Screen) -> Thickness {
+  proved require screen.is_moderate()
+
+  claim result.is_of(screen)
+
   (exact_pixel, thickest_line) = screen.line_steps()
   (pixel_tone, line_tone) = (exact_pixel / F64(cell / solid), thickest_line / F64(cell / solid))
-  pixel = 1 << ((pixel_tone - 1.0).to_int_clamped(1, solid).bit_width() - 1)
+  proof line_steps_are_near(screen)
+  Thickness.of(pixel_tone, line_tone)
+}
+
+fn Thickness.of(pixel_tone: F64, line_tone: F64) -> Thickness {
+  proved require 3.999 <= pixel_tone <= 4300.001, 13_000.0 <= line_tone <= 19_100.0
+
+  claim result.is_scaled(pixel_tone, line_tone)
+
+  pixel = power_within((pixel_tone - 1.0).to_int_clamped(1, solid))
   scale = F64(pixel) / pixel_tone
-  Thickness {
+  gap_pixels = ((F64(solid) - line_tone) / pixel_tone).floor()
+  spec unit = Unit { scale, gap_pixels: gap_pixels.to_int_clamped(0, 65_535) }
+  proof scale_is_moderate(pixel, pixel_tone)
+  proof whole_gap_is_near(pixel_tone, line_tone)
+  thickness = Thickness {
+    unit: proof_only(unit),
     per_tone: nearest(65_536.0 * scale),
     pixel: u16(pixel),
     whole_cell: nearest(F64(solid) * scale),
     thickest_gap: nearest((F64(solid) - line_tone) * scale),
     thickest_line_tone: nearest(line_tone),
-    whole_gap_tone: nearest(((F64(solid) - line_tone) / pixel_tone).floor() * pixel_tone),
+    whole_gap_tone: nearest(gap_pixels * pixel_tone),
   }
+
+  proof rounding_is_kept(
+    thickness.whole_gap_tone,
+    gap_pixels * pixel_tone,
+    F64(unit.gap_pixels) * pixel_tone,
+  )
+  proof is_scaled_by_parts(thickness, pixel_tone, line_tone)
+  thickness
+}
+
+// The largest power of two that's at most a number.
+fn power_within(number: Int) -> Int {
+  require 2 <= number < 8192
+
+  claim is_power(result), result <= number < 2 * result
+
+  1 << (number.bit_width() - 1)
 }
 
 fn nearest(number: F64) -> u16 {
+  claim if -1e6 <= number <= 1e6 { is_nearest(result, number) }
+
   u16(number.round().to_int(0, 65_535) else panic("it fits a lane"))
 }
 
@@ -366,6 +416,102 @@ inline fn Thickness.whole_pixels(self, tone: u16) -> (u16, u16) {
 // More than is lost or gained in scaling the tone, the dither, the gap's last step and the cell.
 const line_error: u16 = 4
 
+// Returns bounds on a pixel's scaled threshold, given its rough distance from the middle of its
+// line or its gap.
+inline fn Thickness.bounds(self, distance: u16, is_in_gap: Bool, dither: u16) -> (u16, u16) {
+  (low, high) = @whole_pixels(distance)
+  step = if is_in_gap { min(@pixel, @thickest_gap.saturating_sub(low)) } else { @pixel }
+  part = high_product(dither, step)
+  (
+    if is_in_gap { @whole_cell -% (high +% part) } else { low +% part },
+    if is_in_gap { @whole_cell -% (low +% part) } else { high +% part },
+  )
+}
+
+// A line's threshold jumps where the line ends and the gap begins.
+inline fn Thickness.is_at_seam(self, reach: u16) -> Bool {
+  reach -% (@thickest_line_tone -% 3) <= 6
+}
+
+// Returns bounds on a pixel's scaled threshold, and its distance from the middle of its line.
+inline fn RoughScreen.bounds_at(
+  self,
+  scale: Thickness,
+  dithers: Row,
+  site: Site,
+  row: Lane,
+  k: Lane,
+) -> (u16, u16, u16) {
+  proved require @dot is :line, @can_judge(site)
+  proved require identical(scale, @thickness), dithers == site.line_dithers()
+
+  claim @is_bracketed(site, row, k, result.0, result.1, result.2)
+
+  place = @grid.from_line(site, row, k)
+  reach = place.abs()
+  is_in_gap = reach >= scale.thickest_line_tone
+
+  // The cells are the gaps'. Past a gap's middle, a line has the dither of the next one.
+  gap = @grid.lane(site, row, k)
+  dither = look_up(dithers, if (place < 0) & (not is_in_gap) { gap +% 1 } else { gap })
+  (low, high) = scale.bounds(if is_in_gap { half -% reach } else { reach }, is_in_gap, dither)
+  proof line_is_bracketed(self, site, row, k, dither)
+  (low, high, reach)
+}
+
+inline fn RoughScreen.judge_line_row(
+  self,
+  scale: Thickness,
+  dithers: Row,
+  site: Site,
+  row: Lane,
+  ceilings: Row,
+  slack: u16,
+) -> Verdict {
+  proved require @dot is :line, @can_judge(site)
+  proved require identical(scale, @thickness), dithers == site.line_dithers()
+
+  claim @is_right_under(site, row, ceilings, slack, result)
+
+  margin = line_error + slack
+  var lows: Row = [0; side]
+  var highs: Row = [0; side]
+  var tones: Row = [0; side]
+  var reaches: Row = [0; side]
+  for k in 0..side {
+    invariant every j in 0..k {
+      @is_bracketed(site, row, j, lows[j], highs[j], reaches[j])
+        and tones[j] == scale.scaled(ceilings[j])
+    }
+
+    (lows[k], highs[k], reaches[k]) = @bounds_at(scale, dithers, site, row, k)
+    tones[k] = high_product(ceilings[k], scale.per_tone)
+  }
+
+  verdict = Verdict {
+    surely: masks.bitmask_x32(k => highs[k] < tones[k].saturating_sub(margin)),
+    maybe: masks.bitmask_x32(k => lows[k] < tones[k] +% line_error),
+    in_doubt: masks.bitmask_x32(k => scale.is_at_seam(reaches[k])),
+  }
+
+  prove every k in 0..side { @is_right_at(site, row, k, ceilings[k], slack, verdict) } by {
+    line_verdict_is_right(
+      self,
+      site,
+      row,
+      k,
+      lows[k],
+      highs[k],
+      reaches[k],
+      ceilings[k],
+      slack,
+      verdict,
+    )
+  }
+
+  verdict
+}
+
 inline fn RoughScreen.judge_lines(
   self,
   site: Site,
@@ -374,37 +520,23 @@ inline fn RoughScreen.judge_lines(
   slack: u16,
   edit verdicts: Verdicts,
 ) {
-  (dithers, scale, margin) = (site.line_dithers(), @thickness, line_error + slack)
+  proved require @dot is :line, @can_judge(site)
+
+  claim every row in 0..side {
+    @is_right_under(site, row, ceilings[row], slack, verdicts.at(tile, row))
+  }
+
+  claim verdicts.same_except(old verdicts, tile)
+
+  (dithers, scale) = (site.line_dithers(), @thickness)
   for row in 0..side {
-    var lows: Row = [0; side]
-    var highs: Row = [0; side]
-    var tones: Row = [0; side]
-    var reaches: Row = [0; side]
-    for k in 0..side {
-      place = @grid.from_line(site, row, k)
-      reaches[k] = place.abs()
-      is_in_gap = reaches[k] >= scale.thickest_line_tone
-
-      // The cells are the gaps'. Past a gap's middle, a line has the dither of the next one.
-      gap = @grid.lane(site, row, k)
-      lane = if (place < 0) & (not is_in_gap) { gap +% 1 } else { gap }
-      (low, high) = scale.whole_pixels(if is_in_gap { half -% reaches[k] } else { reaches[k] })
-      step = if is_in_gap {
-        min(scale.pixel, scale.thickest_gap.saturating_sub(low))
-      } else {
-        scale.pixel
-      }
-
-      part = high_product(look_up(dithers, lane), step)
-      lows[k] = if is_in_gap { scale.whole_cell -% (high +% part) } else { low +% part }
-      highs[k] = if is_in_gap { scale.whole_cell -% (low +% part) } else { high +% part }
-      tones[k] = high_product(ceilings[row][k], scale.per_tone)
+    invariant every done in 0..row {
+      @is_right_under(site, done, ceilings[done], slack, verdicts.at(tile, done))
     }
 
-    verdicts.surely[row][tile] = masks.bitmask_x32(k => highs[k] < tones[k].saturating_sub(margin))
-    verdicts.maybe[row][tile] = masks.bitmask_x32(k => lows[k] < tones[k] +% line_error)
-    verdicts.in_doubt[row][tile] =
-      masks.bitmask_x32(k => reaches[k] -% (scale.thickest_line_tone -% 3) <= 6)
+    invariant verdicts.same_except(old verdicts, tile)
+
+    verdicts.put(tile, row, @judge_line_row(scale, dithers, site, row, ceilings[row], slack))
   }
 }
 
@@ -419,11 +551,11 @@ pub simd fn RoughScreen.judge(
 ) {
   proved require @can_judge(site)
 
-  claim if @dot is not :line {
-    every row in 0..side {
-      @is_right_under(site, row, ceilings[row], slack, verdicts.at(tile, row))
-    }
+  claim every row in 0..side {
+    @is_right_under(site, row, ceilings[row], slack, verdicts.at(tile, row))
   }
+
+  claim verdicts.same_except(old verdicts, tile)
 
   simd512.enable()
   match @dot {

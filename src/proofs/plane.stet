@@ -1,0 +1,289 @@
+// Why the tones that a plane admits are within its lowest and highest, and under its ceiling.
+part of plane
+
+pub proof fn level_plane_admits(tone: Tone, row: Lane, k: Lane) {
+  claim Plane.level(F32(tone)).admits(row, k, tone)
+
+  unfold Plane.level(F32(tone)).value_at(row, k)
+  unfold Plane.level(F32(tone)).is_of_tones()
+  unfold Plane.level(F32(tone)).admits(row, k, tone)
+}
+
+proof fn slopes_add_little(plane: Plane, row: Lane, k: Lane) {
+  require plane.per_column.abs() + plane.per_row.abs() < max_slope, plane.center.abs() <= 1e5
+
+  spec slopes = F64(plane.per_column.abs()) + F64(plane.per_row.abs())
+  claim 0.0 <= slopes <= 1000.001
+  claim (plane.value_at(row, k) - F64(plane.center)).abs() <= 15.5 * slopes + 1e-6
+
+  unfold plane.value_at(row, k)
+  rise_is_bounded(from_middle(k), plane.per_column)
+  rise_is_bounded(from_middle(row), plane.per_row)
+}
+
+pub proof fn rise_is_bounded(distance: F64, slope: F32) {
+  require -15.5 <= distance <= 15.5, slope.abs() <= 1e9
+
+  claim (distance * F64(slope)).abs() <= 15.500000001 * F64(slope.abs()) + 1e-12
+
+  cases slope < 0.0
+}
+
+pub proof fn unknown_plane_admits(plane: Plane, row: Lane, k: Lane, tone: Tone) {
+  require plane.is_of_tones()
+
+  spec vague = Plane { ..plane, error: unknown }
+  claim vague.admits(row, k, tone)
+
+  unfold plane.is_of_tones()
+  unfold vague.is_of_tones()
+  slopes_add_little(vague, row, k)
+  unfold vague.admits(row, k, tone)
+}
+
+// A tone that's admitted is from the lowest to the highest, but for rounding.
+pub proof fn admitted_tone_is_in_range(plane: Plane, row: Lane, k: Lane, tone: Int) {
+  require plane.admits(row, k, tone)
+
+  claim plane.is_of_tones(), 0 <= tone <= solid
+  claim -2e9 <= F64(plane.lowest()) <= F64(tone) + 0.1,
+    F64(tone) - 0.1 <= F64(plane.highest()) <= 2e9
+  claim if plane.error == unknown { plane.lowest() < -1e8 and plane.highest() > 1e8 }
+
+  unfold plane.admits(row, k, tone)
+  unfold plane.is_of_tones()
+  slopes_add_little(plane, row, k)
+  slopes = F64(plane.per_column.abs()) + F64(plane.per_row.abs())
+  if plane.error == unknown {
+    prove 9e8 <= plane.spread() <= 1.1e9
+  } else {
+    spread_is_near(plane.per_column.abs(), plane.per_row.abs(), plane.error)
+    spread_reaches(plane.center, plane.spread(), plane.error, slopes, plane.value_at(row, k), tone)
+  }
+}
+
+proof fn spread_is_near(across: F32, down: F32, error: F32) {
+  require 0.0 <= across, 0.0 <= down, across + down < max_slope, 0.0 <= error <= max_error
+
+  spec spread = half_span * (across + down) + error
+  claim (F64(spread) - (15.5 * (F64(across) + F64(down)) + F64(error))).abs() <= 0.01
+
+  prove across <= 1001.0 and down <= 1001.0
+}
+
+proof fn spread_reaches(center: F32, spread: F32, error: F32, slopes: F64, value: F64, tone: Int) {
+  require center.abs() <= 34_000.0,
+    0.0 <= error <= max_error,
+    0.0 <= slopes <= 1001.0,
+    0 <= tone <= solid
+  require (F64(spread) - (15.5 * slopes + F64(error))).abs() <= 0.01
+  require (value - F64(center)).abs() <= 15.5 * slopes + 1e-6,
+    (F64(tone) - value).abs() <= F64(error) + 0.005
+
+  claim -2e9 <= F64(center - spread) <= F64(tone) + 0.1,
+    F64(tone) - 0.1 <= F64(center + spread) <= 2e9
+}
+
+// A slope in 32nds gives a rise that's off by under 0.25, and is then rounded down.
+proof fn rise_is_near(slope: F32, lane: Lane) {
+  require slope.abs() <= 1000.01
+
+  spec rounded = i16.wrap(rise(i16((2 * lane - 31) * 1024), i16.wrap(to_slope(slope))))
+  claim -1.25 <= F64(Int(rounded)) - from_middle(lane) * F64(slope) <= 0.25
+  claim if slope == 0.0 { rounded == 0 }
+
+  steps = Int(to_slope(slope))
+  prove (F64(steps) - 32.0 * F64(slope)).abs() <= 0.51
+  prove -32_002 <= steps <= 32_002
+  prove if slope == 0.0 { steps == 0 }
+  rise_is_rounded_down(steps, lane)
+  prove (from_middle(lane) * (F64(steps) - 32.0 * F64(slope))).abs() <= 7.95
+}
+
+proof fn rise_is_rounded_down(steps: Int, lane: Lane) {
+  require -32_002 <= steps <= 32_002
+
+  spec rounded = i16.wrap(rise(i16((2 * lane - 31) * 1024), i16.wrap(steps)))
+  claim -0.99 <= F64(Int(rounded)) - from_middle(lane) * F64(steps) / 32.0 <= 0.001
+  claim if steps == 0 { rounded == 0 }
+
+  product = (2 * lane - 31) * steps
+  prove -1_000_000 <= product <= 1_000_000
+  prove rise(i16((2 * lane - 31) * 1024), i16.wrap(steps)) == u16.wrap(product >> 6)
+  prove 64 * rounded <= product < 64 * rounded + 64
+  prove (F64(product) - 2.0 * from_middle(lane) * F64(steps)).abs() <= 0.001
+}
+
+proof fn lane_is_rounded_up(number: F32) {
+  require -0.5 <= number <= 60_000.0
+
+  claim (F64(Int(to_lane(number.ceil()))) - F64(number.ceil())).abs() <= 0.001
+  claim number <= number.ceil(), F64(number.ceil()) <= F64(number) + 1.001
+}
+
+proof fn raising_is_enough(plane: Plane, lost: F32, gained: F32) {
+  require -500.0 <= plane.center <= 34_000.0, 0.0 <= plane.error <= 410.0
+  require F64(plane.center) + F64(plane.error) >= -0.2, 0.0 <= lost <= 2.5, 0.0 <= gained <= 0.5
+
+  spec raised = (plane.center + plane.error + lost).ceil()
+  spec (center, slack) =
+    (Int(to_lane(raised)), Int(to_lane((raised - plane.center + plane.error + gained).ceil())))
+  claim F64(center) >= F64(plane.center) + F64(plane.error) + F64(lost) - 0.01
+  claim F64(center - slack) <= F64(plane.center) - F64(plane.error) - F64(gained) + 0.01
+  claim slack <= 830
+
+  lane_is_rounded_up(plane.center + plane.error + lost)
+  prove -0.01 <= F64(raised) - (F64(plane.center) + F64(plane.error) + F64(lost)) <= 1.01
+  slack_is_enough(plane.center, plane.error, gained, raised, center)
+}
+
+proof fn slack_is_enough(center: F32, error: F32, gained: F32, raised: F32, lane: Int) {
+  require -500.0 <= center <= 34_000.0, 0.0 <= error <= 410.0, 0.0 <= gained <= 0.5
+  require -0.01 <= F64(raised) - (F64(center) + F64(error)) <= 3.6
+  require 0 <= lane <= 65_535, (F64(lane) - F64(raised)).abs() <= 0.001
+
+  spec slack = Int(to_lane((raised - center + error + gained).ceil()))
+  claim F64(lane - slack) <= F64(center) - F64(error) - F64(gained) + 0.01, slack <= 830
+
+  wanted = raised - center + error + gained
+  prove -0.02 <= raised - center <= 414.0
+  prove (F64(wanted) - (F64(raised) - F64(center) + F64(error) + F64(gained))).abs() <= 0.006 by {
+    cases raised - center >= 0.0
+  }
+
+  prove -0.1 <= wanted <= 825.0
+  lane_is_rounded_up(wanted)
+  prove F64(wanted) - 0.002 <= F64(slack) <= 827.0
+}
+
+proof fn level_has_no_slopes(plane: Plane, row: Lane, k: Lane) {
+  require plane.per_column.abs() + plane.per_row.abs() == 0.0, plane.center.abs() <= 1e5
+
+  claim plane.per_column == 0.0, plane.per_row == 0.0
+  claim (plane.value_at(row, k) - F64(plane.center)).abs() <= 1e-6
+
+  zeros_add_to_zero(plane.per_column, plane.per_row)
+  unfold plane.value_at(row, k)
+}
+
+proof fn zeros_add_to_zero(a: F32, b: F32) {
+  claim if a.abs() + b.abs() == 0.0 { a == 0.0 and b == 0.0 }
+}
+
+proof fn rises_are_near(plane: Plane, row: Lane, k: Lane, across: Int, down: Int) {
+  require plane.center.abs() <= 1e5,
+    plane.per_column.abs() <= 1000.01,
+    plane.per_row.abs() <= 1000.01
+  require -32_768 <= across <= 32_767,
+    -1.25 <= F64(across) - from_middle(k) * F64(plane.per_column) <= 0.25
+  require -32_768 <= down <= 32_767,
+    -1.25 <= F64(down) - from_middle(row) * F64(plane.per_row) <= 0.25
+
+  claim -2.501 <= F64(across + down) - (plane.value_at(row, k) - F64(plane.center)) <= 0.501
+
+  unfold plane.value_at(row, k)
+}
+
+// A ceiling is over all that its plane allows at a pixel, and its slack reaches under all of that.
+pub proof fn ceiling_is_around(plane: Plane, row: Lane, k: Lane) {
+  require -500.0 <= plane.center <= 34_000.0, 0.0 <= plane.error <= 410.0
+  require plane.per_column.abs() <= 1000.01, plane.per_row.abs() <= 1000.01
+  require F64(plane.center) + F64(plane.error) >= -0.2
+  require plane.value_at(row, k) + F64(plane.error) >= -0.2, plane.value_at(row, k) <= 35_000.0
+
+  spec (top, slack) = (plane.ceiling().value_at(row, k), plane.ceiling().slack)
+  claim F64(top) >= plane.value_at(row, k) + F64(plane.error) - 0.015
+  claim F64(top - slack) <= plane.value_at(row, k) - F64(plane.error) + 0.015
+  claim slack <= 830
+
+  across = Int(i16.wrap(rise(i16((2 * k - 31) * 1024), i16.wrap(to_slope(plane.per_column)))))
+  down = Int(i16.wrap(rise(i16((2 * row - 31) * 1024), i16.wrap(to_slope(plane.per_row)))))
+  (center, spare) = (Int(plane.raised().0), Int(plane.raised().1))
+  rise_is_near(plane.per_column, k)
+  rise_is_near(plane.per_row, row)
+  if plane.per_column.abs() + plane.per_row.abs() == 0.0 {
+    raising_is_enough(plane, 0.0, 0.0)
+    level_has_no_slopes(plane, row, k)
+    sums_are_around(plane, plane.value_at(row, k), center, spare, across + down, 0.0, 0.0)
+  } else {
+    raising_is_enough(plane, 2.5, 0.5)
+    rises_are_near(plane, row, k, across, down)
+    sums_are_around(plane, plane.value_at(row, k), center, spare, across + down, 2.5, 0.5)
+  }
+
+  prove top == center + across + down and slack == spare by {
+    unfold plane.ceiling()
+    unfold plane.ceiling().value_at(row, k)
+  }
+}
+
+proof fn sums_are_around(
+  plane: Plane,
+  value: F64,
+  center: Int,
+  slack: Int,
+  rises: Int,
+  lost: F32,
+  gained: F32,
+) {
+  require -500.0 <= plane.center <= 34_000.0,
+    0.0 <= plane.error <= 410.0,
+    0.0 <= lost <= 2.5,
+    0.0 <= gained <= 0.5
+  require 0 <= center <= 65_535, 0 <= slack <= 830, -70_000 <= rises <= 70_000
+  require value + F64(plane.error) >= -0.2, value <= 35_000.0
+  require F64(center) >= F64(plane.center) + F64(plane.error) + F64(lost) - 0.01
+  require F64(center - slack) <= F64(plane.center) - F64(plane.error) - F64(gained) + 0.01
+  require -F64(lost) - 0.002 <= F64(rises) - (value - F64(plane.center)) <= F64(gained) + 0.002
+
+  claim 0 <= center + rises <= 65_535
+  claim F64(center + rises) >= value + F64(plane.error) - 0.015
+  claim F64(center + rises - slack) <= value - F64(plane.error) + 0.015
+}
+
+// Unless its slack is endless, a ceiling bounds each tone that its plane admits.
+pub proof fn ceiling_bounds_tone(plane: Plane, row: Lane, k: Lane, tone: Int) {
+  require plane.admits(row, k, tone)
+
+  spec ceiling = plane.ceiling()
+  claim ceiling.slack == endless_slack or ceiling.slack <= 830 and ceiling.bounds(row, k, tone)
+
+  unfold plane.admits(row, k, tone)
+  unfold plane.is_of_tones()
+  if plane.error == unknown {
+    unknown_ceiling_is_endless(plane)
+  } else {
+    ceiling_is_around(plane, row, k)
+    whole_tone_is_bounded(
+      plane.value_at(row, k),
+      plane.error,
+      tone,
+      ceiling.value_at(row, k),
+      ceiling.slack,
+    )
+  }
+}
+
+proof fn whole_tone_is_bounded(value: F64, error: F32, tone: Int, top: u16, slack: u16) {
+  require 0 <= tone <= solid,
+    0.0 <= error <= max_error,
+    (F64(tone) - value).abs() <= F64(error) + 0.005
+  require F64(top) >= value + F64(error) - 0.015, F64(top - slack) <= value - F64(error) + 0.015
+
+  claim tone <= top <= tone + slack
+
+  prove F64(top) >= F64(tone) - 0.1
+  prove F64(top - slack) <= F64(tone) + 0.1
+}
+
+proof fn unknown_ceiling_is_endless(plane: Plane) {
+  require plane.error == unknown, plane.center.abs() <= 1e5
+
+  claim plane.ceiling().slack == endless_slack
+
+  prove plane.raised().1 == endless_slack by {
+    cases plane.per_column.abs() + plane.per_row.abs() == 0.0
+  }
+
+  unfold plane.ceiling()
+}
