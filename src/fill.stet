@@ -1,9 +1,11 @@
 // A fill gives one ink's tone at each pixel of a layer.
+part proofs/fill
+
 import cpu/simd512
 import ./gradient { Gradient, Position }
 import ./plane { Ceiling, Plane, Planes, max_error, max_slope, unknown }
-import ./ramp { Ramp, level_stops_give_their_tone }
-import ./tile { Bits, Points, max_points, Row, Rows, Start, side }
+import ./ramp { Ramp, level_stops_give_their_tone, ramp_plane_is_near }
+import ./tile { Bits, Points, max_points, Row, Lane, Rows, Start, block_tiles, side }
 import ./tone { Tone }
 
 pub type Fill = flat(Tone) | graded(Gradient, Ramp)
@@ -113,17 +115,43 @@ pub simd fn Fill.paint(self, x: Start, y: Start, mask: Bits, overprints: Bool, e
   }
 }
 
+// True if a plane admits the tone of each pixel in the tile at x and y.
+pub spec fn Fill.is_near(self, plane: Plane, x: Int, y: Int) -> Bool {
+  opaque
+
+  every row in 0..side {
+    every k in 0..side { plane.admits(row, k, @tone_at(x + k, y + row)) }
+  }
+}
+
+inline fn if_gentle(plane: Plane) -> Plane {
+  if plane.is_gentle() { plane } else { Plane { ..Plane.level(0.0), error: unknown } }
+}
+
 // Returns the planes of a block's tones. Those that are too steep or too far off are unknown.
 pub inline fn Fill.planes(self, x: Start, y: Start) -> Planes {
+  claim every tile in 0..block_tiles { @is_near(result.at(tile), x + tile * side, y) }
+
   match self {
-    :flat(tone) => Planes.by(_ => Plane.level(F32(tone)))
+    :flat(tone) => {
+      prove every tile in 0..block_tiles {
+        @is_near(Plane.level(F32(tone)), x + tile * side, y)
+      } by {
+        flat_plane_is_near(tone, x + tile * side, y)
+      }
+
+      Planes.by(_ => Plane.level(F32(tone)))
+    }
     :graded(gradient, ramp) => {
-      tones = ramp.planes(gradient.planes(x, y))
-      Planes.by(tile => {
-        one = tones.at(tile)
-        is_near = (one.error <= max_error) & (one.per_column.abs() + one.per_row.abs() < max_slope)
-        if is_near { one } else { Plane { ..Plane.level(0.0), error: unknown } }
-      })
+      positions = gradient.planes(x, y)
+      tones = ramp.planes(positions)
+      prove every tile in 0..block_tiles {
+        @is_near(if_gentle(tones.at(tile)), x + tile * side, y)
+      } by {
+        graded_plane_is_near(self, positions.at(tile), x + tile * side, y)
+      }
+
+      Planes.by(tile => if_gentle(tones.at(tile)))
     }
   }
 }

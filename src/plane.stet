@@ -39,7 +39,10 @@ pub spec fn Plane.is_of_tones(self) -> Bool {
 
   -401.0 <= @center <= 33_200.0
     and @per_column.abs() + @per_row.abs() < max_slope
-    and (@error == unknown or 0.0 <= @error <= max_error and F64(@center) + F64(@error) >= -0.01)
+    and (@error == unknown
+      or 0.0 <= @error <= max_error
+        and F64(@center) + F64(@error) >= -0.01
+        and F64(@center) - F64(@error) <= 32_768.01)
 }
 
 // True if a pixel may have this tone. The small allowance is for rounding, and since tones are
@@ -49,6 +52,20 @@ pub spec fn Plane.admits(self, row: Lane, k: Lane, tone: Int) -> Bool {
 
   @is_of_tones()
     and 0 <= tone <= solid
+    and (F64(tone) - @value_at(row, k)).abs() <= F64(@error) + 0.005
+}
+
+// True if it's near enough to its tones, and level enough, to be worth having.
+pub inline fn Plane.is_gentle(self) -> Bool {
+  (@error <= max_error) & (@per_column.abs() + @per_row.abs() < max_slope)
+}
+
+// True if a pixel's tone is within the error.
+pub spec fn Plane.is_near(self, row: Lane, k: Lane, tone: Int) -> Bool {
+  opaque
+
+  0.0 <= @error
+    and @center.abs() <= 1e5
     and (F64(tone) - @value_at(row, k)).abs() <= F64(@error) + 0.005
 }
 

@@ -1,8 +1,10 @@
 // A ramp says how one ink's tone changes along a gradient.
+part proofs/ramp
+
 import cpu/simd512
-import ./gradient { Position }
-import ./plane { Plane, Planes, unknown }
-import ./tile { block_tiles }
+import ./gradient { Position, is_located, magnitude_of }
+import ./plane { Plane, Planes, from_middle, unknown }
+import ./tile { Lane, Tile, block_tiles, per_lane }
 import ./tone { Tone }
 
 // Only a pixel can be before the start of its gradient.
@@ -201,43 +203,121 @@ pub simd fn Ramp.shade(self, positions: [Position], edit tones: [Tone]) {
   }
 }
 
+// No position in a plane's tile is before this, unless it's `end`.
+inline fn start_of(places: Plane) -> i32 {
+  i32(places.lowest().floor().to_int_clamped(-1, gradient.end))
+}
+
+// A tile's last stop at or before its start, and the next, or the same one at either end.
+data Fade { from_position: i32, to_position: i32, from_tone: i32, to_tone: i32 }
+
+inline fn Fade.new(from: Stop, to: Stop) -> Fade {
+  Fade {
+    from_position: from.position,
+    to_position: to.position,
+    from_tone: from.tone,
+    to_tone: to.tone,
+  }
+}
+
+// The plane of a tile's tones, given that of its positions.
+inline fn Fade.plane(self, places: Plane, start: i32) -> Plane {
+  (change, is_level) = (F32(@to_tone -% @from_tone), @to_tone == @from_tone)
+  slope = if is_level { 0.0 } else { change / F32(@to_position -% @from_position) }
+
+  // The weight is rounded down, which loses up to one step of it, and then the tone is rounded.
+  half_step = change * (0.5 / F32(whole))
+  shifted = Plane { ..places, center: places.center - F32(@from_position) }
+  tones = shifted.scaled(F32(@from_tone) - half_step, slope)
+  error = if is_level { 0.0 } else { tones.error + half_step.abs() + 0.6 }
+  has_no_stop = (places.highest() < F32(@to_position)) | (start >= @to_position)
+  Plane { ..tones, error: if has_no_stop { error } else { unknown } }
+}
+
+// The plane of a tile's tones, given that of its positions.
+pub spec fn Ramp.plane_of(self, places: Plane) -> Plane {
+  opaque
+
+  @fade_after(@passed_of(@stops.size, start_of(places))).plane(places, start_of(places))
+}
+
 // Returns the planes of a block's tones. That of a tile which a stop may lie in is unknown.
 pub inline fn Ramp.planes(self, positions: Planes) -> Planes {
+  claim every tile in 0..block_tiles { identical(result.at(tile), @plane_of(positions.at(tile))) }
+
   var starts = [i32(0); block_tiles], lowest: i32 = gradient.end, highest: i32 = -1
   for tile in 0..block_tiles {
-    starts[tile] = i32(positions.at(tile).lowest().floor().to_int_clamped(-1, gradient.end))
+    invariant every done in 0..tile {
+      starts[done] == start_of(positions.at(done)) and lowest <= starts[done] <= highest
+    }
+
+    starts[tile] = start_of(positions.at(tile))
     (lowest, highest) = (min(lowest, starts[tile]), max(highest, starts[tile]))
   }
 
-  // Each tile gets the last stop at or before its start, and the next, or the same one at either
-  // end.
-  first = @stops[0]
-  var from_position = [F32(0); block_tiles], to_position = [F32(first.position); block_tiles]
-  var from_tone = [F32(first.tone); block_tiles], to_tone = copy from_tone
-  for at in max(@passed(Position(lowest)) - 1, 0)..@stops.size {
-    (from, to) = (@stops[at], @stops[min(at + 1, @stops.size - 1)])
-    if from.position > highest { break }
-    limit = if at + 1 == @stops.size { F32.infinity() } else { F32(to.position) }
-    for tile in 0..block_tiles {
-      is_past = starts[tile] >= from.position
-      from_position[tile] = if is_past { F32(from.position) } else { from_position[tile] }
-      to_position[tile] = if is_past { limit } else { to_position[tile] }
-      from_tone[tile] = if is_past { F32(from.tone) } else { from_tone[tile] }
-      to_tone[tile] = if is_past { F32(to.tone) } else { to_tone[tile] }
-    }
+  fades = @fades(starts, lowest, highest)
+  Planes.by(tile => fades.at(tile).plane(positions.at(tile), starts[tile]))
+}
+
+// A fade for each tile of a block.
+type Fades {
+  from_position: [i32; block_tiles],
+  to_position: [i32; block_tiles],
+  from_tone: [i32; block_tiles],
+  to_tone: [i32; block_tiles],
+}
+
+inline fn Fades.at(self, tile: Tile) -> Fade {
+  Fade {
+    from_position: @from_position[tile],
+    to_position: @to_position[tile],
+    from_tone: @from_tone[tile],
+    to_tone: @to_tone[tile],
+  }
+}
+
+// Finds the fade that each of some starts is in.
+inline fn Ramp.fades(self, starts: [i32; block_tiles], lowest: i32, highest: i32) -> Fades {
+  proved require every tile in 0..block_tiles { lowest <= starts[tile] <= highest }
+
+  claim every tile in 0..block_tiles {
+    result.at(tile) == @fade_after(@passed_of(@stops.size, starts[tile]))
   }
 
-  Planes.by(tile => {
-    // The weight is rounded down, which loses up to one step of it, and then the tone is rounded.
-    places = positions.at(tile)
-    change = to_tone[tile] - from_tone[tile]
-    slope = if change == 0.0 { 0.0 } else { change / (to_position[tile] - from_position[tile]) }
-    half_step = change * (0.5 / F32(whole))
-    tones = Plane { ..places, center: places.center - from_position[tile] }.scaled(
-      from_tone[tile] - half_step,
-      slope,
-    )
-    error = if change == 0.0 { 0.0 } else { tones.error + half_step.abs() + 0.6 }
-    Plane { ..tones, error: if places.highest() < to_position[tile] { error } else { unknown } }
-  })
+  first = @stops[0]
+  var from_position = [i32(first.position); block_tiles], to_position = copy from_position
+  var from_tone = [i32(first.tone); block_tiles], to_tone = copy from_tone
+  proof stops_are_in_order(self)
+  skipped = max(@passed(Position(lowest)) - 1, 0)
+  for at in skipped..@stops.size {
+    invariant every tile in 0..block_tiles {
+      passed = @passed_of(@stops.size, starts[tile])
+      if passed <= at {
+        Fades { from_position, to_position, from_tone, to_tone }.at(tile) == @fade_after(passed)
+      }
+    }
+
+    next = Fade(@stops[at], @stops[min(at + 1, @stops.size - 1)])
+    if next.from_position > highest { break }
+    from_position = pick(starts, next.from_position, next.from_position, from_position)
+    to_position = pick(starts, next.from_position, next.to_position, to_position)
+    from_tone = pick(starts, next.from_position, next.from_tone, from_tone)
+    to_tone = pick(starts, next.from_position, next.to_tone, to_tone)
+  }
+
+  Fades { from_position, to_position, from_tone, to_tone }
+}
+
+// Gives `value` to each tile that starts at a position or past it.
+inline fn pick(
+  starts: [i32; block_tiles],
+  position: i32,
+  value: i32,
+  others: [i32; block_tiles],
+) -> [i32; block_tiles] {
+  claim every tile in 0..block_tiles {
+    result[tile] == if starts[tile] >= position { value } else { others[tile] }
+  }
+
+  per_lane(i32(0), tile => if starts[tile] >= position { value } else { others[tile] })
 }

@@ -287,3 +287,196 @@ proof fn unknown_ceiling_is_endless(plane: Plane) {
 
   unfold plane.ceiling()
 }
+
+// A gentle plane that's near the tones of two opposite corners has its center among the tones.
+pub proof fn near_plane_admits(
+  plane: Plane,
+  first: Tone,
+  last: Tone,
+  row: Lane,
+  k: Lane,
+  tone: Tone,
+) {
+  require plane.is_gentle(), plane.is_near(0, 0, first), plane.is_near(side - 1, side - 1, last)
+  require plane.is_near(row, k, tone)
+
+  claim plane.admits(row, k, tone)
+
+  unfold plane.is_near(0, 0, first)
+  unfold plane.is_near(side - 1, side - 1, last)
+  unfold plane.is_near(row, k, tone)
+  corners_surround_center(plane)
+  prove plane.is_of_tones() by { unfold plane.is_of_tones() }
+  unfold plane.admits(row, k, tone)
+}
+
+proof fn corners_surround_center(plane: Plane) {
+  require plane.per_column.abs() + plane.per_row.abs() < max_slope, plane.center.abs() <= 1e5
+
+  spec (first, last) = (plane.value_at(0, 0), plane.value_at(side - 1, side - 1))
+  claim first.abs() <= 2e5,
+    last.abs() <= 2e5,
+    (first + last - 2.0 * F64(plane.center)).abs() <= 1e-6
+
+  prove plane.per_column.abs() <= 1001.0 and plane.per_row.abs() <= 1001.0
+  unfold plane.value_at(0, 0)
+  unfold plane.value_at(side - 1, side - 1)
+}
+
+// One term of a scaled plane, with its rounding.
+proof fn scaled_rise_is_near(distance: F64, slope: F32, factor: F32) {
+  require distance.abs() <= 15.5,
+    slope.abs() <= 1e8,
+    factor.abs() <= 33_000.0,
+    (factor * slope).abs() <= 1002.0
+
+  spec (exact, scaled) = (F64(factor) * (distance * F64(slope)), distance * F64(factor * slope))
+  claim (scaled - exact).abs() <= 0.001, scaled.abs() <= 15.5 * F64((factor * slope).abs()) + 0.001
+  claim if factor.abs() >= 1.0 { slope.abs() <= 1003.0 }
+
+  prove (F64(factor) * F64(slope)).abs() <= 1002.1 by { cases factor < 0.0, slope < 0.0 }
+  prove (F64(factor * slope) - F64(factor) * F64(slope)).abs() <= 6.1e-5
+  rise_is_bounded(distance, factor * slope)
+  cases factor < 0.0, slope < 0.0
+}
+
+// Scaling a value's distance from a plane scales each of the plane's terms.
+proof fn scaling_spreads(factor: F64, value: F64, center: F64, across: F64, down: F64, error: F64) {
+  require factor.abs() <= 33_000.0, value.abs() <= 2e7, 0.0 <= error <= 1.1e10, center.abs() <= 2e10
+  require across.abs() <= 2e9, down.abs() <= 2e9, (value - (center + across + down)).abs() <= error
+  require factor.abs() <= 1.0
+    or value.abs() <= 1e5 and across.abs() <= 1e5 and down.abs() <= 1e5 and error <= 1e5
+
+  spec terms = factor * center + factor * across + factor * down
+  claim (factor * value - terms).abs() <= factor.abs() * error + 0.001
+
+  rest = value - (center + across + down)
+  if factor.abs() <= 1.0 {
+    prove (factor * rest).abs() <= factor.abs() * error + 1e-4 by { cases factor < 0.0 }
+    prove (factor * value - terms - factor * rest).abs() <= 1e-4
+  } else {
+    prove center.abs() <= 5e5
+    prove (factor * rest).abs() <= factor.abs() * error + 1e-4 by { cases factor < 0.0 }
+    prove (factor * value - terms - factor * rest).abs() <= 1e-4
+  }
+}
+
+proof fn scaled_error_is_near(factor: F32, error: F32, extra: F64, value: F64) {
+  require factor.abs() <= 33_000.0, 0.0 <= error <= 1e10, factor.abs() * error <= 402.0
+  require 0.0 <= extra <= 0.01, F64(factor).abs() * extra <= 0.006
+  require value.abs() <= 2e7, (F64(factor) * value).abs() <= 33_000.0
+
+  claim 0.0 <= factor.abs() * error
+  claim F64(factor).abs() * (F64(error) + extra) <= F64(factor.abs() * error) + 0.007
+  claim if factor.abs() >= 1.0 { error <= 403.0 and value.abs() <= 33_001.0 }
+
+  prove F64(factor).abs() * F64(error) <= 402.1 by { cases factor < 0.0 }
+
+  cases factor < 0.0, value < 0.0
+}
+
+proof fn scaled_center_is_near(start: F32, factor: F32, center: F32) {
+  require start.abs() <= 33_000.0, factor.abs() <= 33_000.0, center.abs() <= 2e10
+  require (F64(factor) * F64(center)).abs() <= 50_000.0
+
+  claim (F64(start + factor * center) - (F64(start) + F64(factor) * F64(center))).abs() <= 0.009
+  claim (start + factor * center).abs() <= 1e5
+
+  prove (F64(factor * center) - F64(factor) * F64(center)).abs() <= 0.0031 by {
+    cases factor < 0.0, center < 0.0
+  }
+
+  prove (factor * center).abs() <= 50_001.0
+}
+
+// The terms of a scaled plane: exact, and as they're rounded.
+spec data Scaling {
+  value: F64,
+  center: F64,
+  across: F64,
+  down: F64,
+  rough_across: F64,
+  rough_down: F64,
+  reach: F64,
+  error: F64,
+}
+
+spec fn Scaling.is_near(self) -> Bool {
+  @across.abs() <= 1e15
+    and @down.abs() <= 1e15
+    and @rough_across.abs() <= 16_000.0
+    and @rough_down.abs() <= 16_000.0
+    and @value.abs() <= 33_000.0
+    and @center.abs() <= 1e15
+    and 0.0 <= @error <= 402.0
+    and @rough_across.abs() + @rough_down.abs() <= 15_600.0
+    and (@rough_across - @across).abs() <= 0.001
+    and (@rough_down - @down).abs() <= 0.001
+    and 0.0 <= @reach <= @error + 0.007
+    and (@value - (@center + @across + @down)).abs() <= @reach + 0.001
+}
+
+proof fn scaled_terms_add_up(terms: Scaling, start: F32, center: F32) {
+  require terms.is_near(), start.abs() <= 33_000.0
+
+  claim terms.center.abs() <= 50_000.0
+  claim if (F64(center) - (F64(start) + terms.center)).abs() <= 0.009 {
+    (F64(start) + terms.value - (F64(center) + terms.rough_across + terms.rough_down)).abs()
+      <= terms.error + 0.02
+  }
+
+  prove terms.center.abs() <= 50_000.0
+}
+
+// A value that's near a plane is near it once both are scaled, if the result is gentle.
+pub proof fn scaled_plane_is_near(
+  plane: Plane,
+  start: F32,
+  factor: F32,
+  row: Lane,
+  k: Lane,
+  value: F64,
+  extra: F64,
+) {
+  spec scaled = plane.scaled(start, factor)
+
+  require plane.center.abs() <= 2e10, plane.per_column.abs() <= 1e8, plane.per_row.abs() <= 1e8
+  require 0.0 <= plane.error <= 1e10, start.abs() <= 33_000.0, factor.abs() <= 33_000.0
+  require value.abs() <= 2e7, (F64(factor) * value).abs() <= 33_000.0
+  require 0.0 <= extra <= 0.01, F64(factor).abs() * extra <= 0.006
+  require (value - plane.value_at(row, k)).abs() <= F64(plane.error) + extra
+  require scaled.error <= 402.0, scaled.per_column.abs() + scaled.per_row.abs() <= 1001.0
+
+  claim 0.0 <= scaled.error, scaled.center.abs() <= 1e5
+  claim (F64(start) + F64(factor) * value - scaled.value_at(row, k)).abs()
+    <= F64(scaled.error) + 0.02
+
+  (across, down) = (from_middle(k) * F64(plane.per_column), from_middle(row) * F64(plane.per_row))
+  terms = Scaling {
+    value: F64(factor) * value,
+    center: F64(factor) * F64(plane.center),
+    across: F64(factor) * across,
+    down: F64(factor) * down,
+    rough_across: from_middle(k) * F64(scaled.per_column),
+    rough_down: from_middle(row) * F64(scaled.per_row),
+    reach: F64(factor).abs() * (F64(plane.error) + extra),
+    error: F64(scaled.error),
+  }
+
+  unfold plane.value_at(row, k)
+  slopes_are_each_gentle(scaled.per_column, scaled.per_row)
+  scaled_rise_is_near(from_middle(k), plane.per_column, factor)
+  scaled_rise_is_near(from_middle(row), plane.per_row, factor)
+  scaled_error_is_near(factor, plane.error, extra, value)
+  scaling_spreads(F64(factor), value, F64(plane.center), across, down, F64(plane.error) + extra)
+  prove terms.is_near()
+  scaled_terms_add_up(terms, start, scaled.center)
+  scaled_center_is_near(start, factor, plane.center)
+  unfold scaled.value_at(row, k)
+}
+
+pub proof fn slopes_are_each_gentle(a: F32, b: F32) {
+  require a.abs() + b.abs() <= 1001.0
+
+  claim a.abs() <= 1002.0, b.abs() <= 1002.0, F64(a.abs()) + F64(b.abs()) <= 1001.1
+}
