@@ -2,13 +2,13 @@
 //
 // A rough threshold is within a known distance of the exact one, which settles about 999 pixels in
 // 1,000. The others are reported as unsure, and the caller works them out exactly.
-part proofs/rough, proofs/rough_lines
+part proofs/rough, proofs/rough_lines, proofs/rough_spots
 
 import masks
 import math { pi }
 import cpu/simd512
 import ./grid { Grid, Site, Sites, from_dot_is_near, from_line_is_near, half, is_near }
-import ./plane { Ceilings, Plane, Planes }
+import ./plane { Ceiling, Ceilings, Plane, Planes }
 import ./screen {
   Dot, Screen, Stripe, cell, circle_level, distance_of, dot_level, square_at, turned,
   line_steps_are_near,
@@ -570,17 +570,17 @@ pub simd fn RoughScreen.judge(
 pub type Spots {
   pub readonly tiles: Tiles,      // those of a block that have only spots
   pub readonly are_clear: Tiles,  // those whose spots are holes or gaps
+  pub readonly tones: ProofOnly<Planes>,
   sizes: Ceilings,
 }
 
-// Returns the spots of a block with these tones.
-pub simd fn RoughScreen.spots(self, tones: Planes) -> Spots {
-  simd512.enable()
+// A spot's size is compared in a unit of its own. A pixel's rough size is its exact one plus
+// `bias`, to within `error`.
+data SpotUnit { largest_inked: F32, largest_clear: F32, per_tone: F32, bias: F32, error: F32 }
 
-  // A spot's size is compared in a unit of its own. A pixel's rough size is its exact one plus
-  // `bias`, to within `error`.
+inline fn RoughScreen.spot_unit(self) -> SpotUnit {
   (largest_inked, largest_clear, per_tone, bias, error): (F32, F32, F32, F32, F32) = match @dot {
-    :round => (F32(F64(solid) * pi / 8.0), F32(F64(solid) * pi / 8.0), F32(2.0 / pi), -1.0, 2.1)
+    :round => (F32(F64(solid) * pi / 8.0), F32(F64(solid) * pi / 8.0), F32(2.0 / pi), -1.0, 2.2)
     :diamond => (F32(solid / 2), F32(solid / 2), 1.0, -0.5, 2.6)
     :line => (
       F32(@thickness.thickest_line_tone),
@@ -591,15 +591,53 @@ pub simd fn RoughScreen.spots(self, tones: Planes) -> Spots {
     )
   }
 
-  light = masks.bitmask_x16(tile => tones.at(tile).highest() < largest_inked - 2.0)
-  dark = masks.bitmask_x16(tile => F32(solid) - tones.at(tile).lowest() < largest_clear - 2.0)
-  sizes = Planes.by(tile => {
-    start = if has(dark, tile) { bias + per_tone * F32(solid) } else { bias }
-    size = tones.at(tile).scaled(start, if has(dark, tile) { -per_tone } else { per_tone })
-    Plane { ..size, error: size.error + error }
-  })
+  SpotUnit { largest_inked, largest_clear, per_tone, bias, error }
+}
 
-  Spots { tiles: light | dark, are_clear: dark, sizes: sizes.ceilings() }
+inline fn SpotUnit.is_light(self, tones: Plane) -> Bool { tones.highest() < @largest_inked - 2.0 }
+
+inline fn SpotUnit.is_dark(self, tones: Plane) -> Bool {
+  F32(solid) - tones.lowest() < @largest_clear - 2.0
+}
+
+inline fn SpotUnit.sizes(self, tones: Plane, is_dark: Bool) -> Plane {
+  start = if is_dark { @bias + @per_tone * F32(solid) } else { @bias }
+  size = tones.scaled(start, if is_dark { -@per_tone } else { @per_tone })
+  Plane { ..size, error: size.error + @error }
+}
+
+// Returns the spots of a block with these tones.
+pub simd fn RoughScreen.spots(self, tones: Planes) -> Spots {
+  claim identical(result.tones, tones), @has_spots(result)
+
+  simd512.enable()
+  unit = @spot_unit()
+  light = masks.bitmask_x16(tile => unit.is_light(tones.at(tile)))
+  dark = masks.bitmask_x16(tile => unit.is_dark(tones.at(tile)))
+  sizes = Planes.by(tile => unit.sizes(tones.at(tile), has(dark, tile)))
+  spots = Spots {
+    tiles: light | dark,
+    are_clear: dark,
+    tones: proof_only(tones),
+    sizes: sizes.ceilings(),
+  }
+
+  prove every tile in 0..block_tiles { @has_spot(spots, tile) } by {
+    prove has(dark, tile) == unit.is_dark(tones.at(tile))
+    prove has(light | dark, tile) == (unit.is_light(tones.at(tile)) or has(dark, tile))
+    prove identical(sizes.at(tile), unit.sizes(tones.at(tile), has(dark, tile)))
+    unfold @has_spot(spots, tile)
+  }
+
+  spots
+}
+
+// True if a site is the one for a tile that has these spots, or has none.
+pub spec fn RoughScreen.suits(self, site: Site, spots: Spots, tile: Tile) -> Bool {
+  @grid.fits(site)
+    and site.siting.is_turned == has(spots.are_clear, tile)
+    and site.siting.is_by_gaps
+      == (@grid.screen.dot is :line and (has(spots.are_clear, tile) or not has(spots.tiles, tile)))
 }
 
 // Finds the sites of some tiles of the block at x and y, which has these spots.
@@ -611,10 +649,97 @@ pub fn RoughScreen.find_sites(
   spots: Spots,
   edit sites: Sites,
 ) {
+  claim every tile in 0..block_tiles {
+    if has(tiles, tile) {
+      @suits(sites[tile], spots, tile)
+        and sites[tile].siting.x == x + tile * side
+        and sites[tile].siting.y == y
+    }
+  }
+
   @grid.find_sites(x, y, tiles, spots.are_clear, spots.tiles & ~spots.are_clear, edit sites)
 }
 
 inline fn square_of(place: i16) -> u16 { u16.wrap((i32(place) * i32(place)) >> 16) }
+
+// Returns bounds on the size at which a spot reaches a pixel. `parts` has what each cell's dither
+// adds to a line.
+inline fn RoughScreen.spot_bounds(
+  self,
+  dot: Dot,
+  scale: Thickness,
+  parts: Row,
+  site: Site,
+  row: Lane,
+  k: Lane,
+) -> (u16, u16) {
+  proved require dot == @dot, identical(scale, @thickness), @has_parts(site, parts)
+
+  claim result == @spot_bounds_at(site, row, k)
+
+  proof unfold @spot_bounds_at(site, row, k)
+  if dot is :line {
+    (low, high) = scale.whole_pixels(@grid.from_line(site, row, k).abs())
+    part = look_up(parts, @grid.lane(site, row, k))
+    (low | part, high | part)
+  } else {
+    (u, v) = @grid.from_dot(site, row, k)
+    sum = u.abs().saturating_add(v.abs())
+    level = if dot is :round { square_of(u) +% square_of(v) } else { high_product(sum, sum) }
+    (level, level)
+  }
+}
+
+// True if a verdict is right for any tones that a plane admits in a row.
+pub spec fn RoughScreen.is_right_near(
+  self,
+  site: Site,
+  row: Lane,
+  tones: Plane,
+  verdict: Verdict,
+) -> Bool {
+  opaque
+
+  every k in 0..side {
+    every tone in 0..solid + 1 {
+      if tones.admits(row, k, tone) { @is_right(site, row, k, tone, verdict) }
+    }
+  }
+}
+
+inline fn RoughScreen.judge_spot_row(
+  self,
+  dot: Dot,
+  scale: Thickness,
+  parts: Row,
+  site: Site,
+  row: Lane,
+  size: Ceiling,
+  middle: Row,
+) -> Verdict {
+  proved require dot == @dot,
+    identical(scale, @thickness),
+    @has_parts(site, parts),
+    size.has_middle(middle)
+
+  claim @compares_sizes(site, row, size, result)
+
+  var lows: Row = [0; side], highs: Row = [0; side], sizes: Row = [0; side]
+  for k in 0..side {
+    invariant every j in 0..k {
+      (lows[j], highs[j]) == @spot_bounds_at(site, row, j) and sizes[j] == size.value_at(row, j)
+    }
+
+    (lows[k], highs[k]) = @spot_bounds(dot, scale, parts, site, row, k)
+    sizes[k] = size.at(middle, row, k)
+  }
+
+  Verdict {
+    surely: masks.bitmask_x32(k => highs[k] < sizes[k].saturating_sub(size.slack)),
+    maybe: masks.bitmask_x32(k => lows[k] < sizes[k]),
+    in_doubt: 0,
+  }
+}
 
 inline fn RoughScreen.judge_spots_of(
   self,
@@ -624,31 +749,25 @@ inline fn RoughScreen.judge_spots_of(
   spots: Spots,
   edit verdicts: Verdicts,
 ) {
+  proved require dot == @dot
+
+  claim every row in 0..side {
+    @compares_sizes(site, row, spots.sizes.at(tile), verdicts.at(tile, row))
+  }
+
+  claim verdicts.same_except(old verdicts, tile)
+
   (dithers, scale) = (site.line_dithers(), @thickness)
   var parts: Row = [0; side]
   for k in 0..side { parts[k] = high_product(dithers[k], scale.pixel) }
   size = spots.sizes.at(tile)
   middle = size.middle()
+  prove @has_parts(site, parts)
   for row in 0..side {
-    var lows: Row = [0; side], highs: Row = [0; side], sizes: Row = [0; side]
-    for k in 0..side {
-      (lows[k], highs[k]) = if dot is :line {
-        (low, high) = scale.whole_pixels(@grid.from_line(site, row, k).abs())
-        part = look_up(parts, @grid.lane(site, row, k))
-        (low | part, high | part)
-      } else {
-        (u, v) = @grid.from_dot(site, row, k)
-        sum = u.abs().saturating_add(v.abs())
-        level = if dot is :round { square_of(u) +% square_of(v) } else { high_product(sum, sum) }
-        (level, level)
-      }
+    invariant every done in 0..row { @compares_sizes(site, done, size, verdicts.at(tile, done)) }
+    invariant verdicts.same_except(old verdicts, tile)
 
-      sizes[k] = size.at(middle, row, k)
-    }
-
-    verdicts.surely[row][tile] =
-      masks.bitmask_x32(k => highs[k] < sizes[k].saturating_sub(size.slack))
-    verdicts.maybe[row][tile] = masks.bitmask_x32(k => lows[k] < sizes[k])
+    verdicts.put(tile, row, @judge_spot_row(dot, scale, parts, site, row, size, middle))
   }
 }
 
@@ -660,15 +779,50 @@ pub simd fn RoughScreen.judge_spots(
   spots: Spots,
   edit verdicts: Verdicts,
 ) {
+  proved require @has_spots(spots), has(spots.tiles, tile), @suits(site, spots, tile)
+
+  claim every row in 0..side {
+    @is_right_near(site, row, spots.tones.at(tile), verdicts.at(tile, row))
+  }
+
+  claim verdicts.same_except(old verdicts, tile)
+
   simd512.enable()
   match @dot {
     :round => @judge_spots_of(:round, site, tile, spots, edit verdicts)
     :diamond => @judge_spots_of(:diamond, site, tile, spots, edit verdicts)
     :line => @judge_spots_of(:line, site, tile, spots, edit verdicts)
   }
+
+  prove every row in 0..side {
+    @is_right_near(site, row, spots.tones.at(tile), verdicts.at(tile, row))
+  } by {
+    spot_row_is_right(self, site, spots, tile, row, verdicts.at(tile, row))
+  }
 }
 
 // Puts in doubt the pixels that may have been judged in the wrong cell. It follows either `judge`.
 pub fn RoughScreen.doubt_edges(self, site: Site, tile: Tile, edit verdicts: Verdicts) {
+  claim every row in 0..side {
+    @doubts_edges(site, row, (old verdicts).at(tile, row), verdicts.at(tile, row))
+  }
+
+  claim verdicts.same_except(old verdicts, tile)
+
   @grid.mark_edges(site, tile, edit verdicts.in_doubt)
+}
+
+// True if `after` allows all that `before` does, and any answer at the edge of a cell.
+pub spec fn RoughScreen.doubts_edges(
+  self,
+  site: Site,
+  row: Lane,
+  before: Verdict,
+  after: Verdict,
+) -> Bool {
+  opaque
+
+  after.surely == before.surely and after.maybe == before.maybe and every k in 0..side {
+    has_bit(after.in_doubt, k) == (has_bit(before.in_doubt, k) or @grid.is_at_edge(site, row, k))
+  }
 }

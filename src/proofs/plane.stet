@@ -86,7 +86,7 @@ proof fn spread_reaches(center: F32, spread: F32, error: F32, slopes: F64, value
 
 // A slope in 32nds gives a rise that's off by under 0.25, and is then rounded down.
 proof fn rise_is_near(slope: F32, lane: Lane) {
-  require slope.abs() <= 1000.01
+  require slope.abs() <= 1000.1
 
   spec rounded = i16.wrap(rise(i16((2 * lane - 31) * 1024), i16.wrap(to_slope(slope))))
   claim -1.25 <= F64(Int(rounded)) - from_middle(lane) * F64(slope) <= 0.25
@@ -94,14 +94,14 @@ proof fn rise_is_near(slope: F32, lane: Lane) {
 
   steps = Int(to_slope(slope))
   prove (F64(steps) - 32.0 * F64(slope)).abs() <= 0.51
-  prove -32_002 <= steps <= 32_002
+  prove -32_005 <= steps <= 32_005
   prove if slope == 0.0 { steps == 0 }
   rise_is_rounded_down(steps, lane)
   prove (from_middle(lane) * (F64(steps) - 32.0 * F64(slope))).abs() <= 7.95
 }
 
 proof fn rise_is_rounded_down(steps: Int, lane: Lane) {
-  require -32_002 <= steps <= 32_002
+  require -32_005 <= steps <= 32_005
 
   spec rounded = i16.wrap(rise(i16((2 * lane - 31) * 1024), i16.wrap(steps)))
   claim -0.99 <= F64(Int(rounded)) - from_middle(lane) * F64(steps) / 32.0 <= 0.001
@@ -171,9 +171,7 @@ proof fn zeros_add_to_zero(a: F32, b: F32) {
 }
 
 proof fn rises_are_near(plane: Plane, row: Lane, k: Lane, across: Int, down: Int) {
-  require plane.center.abs() <= 1e5,
-    plane.per_column.abs() <= 1000.01,
-    plane.per_row.abs() <= 1000.01
+  require plane.center.abs() <= 1e5, plane.per_column.abs() <= 1000.1, plane.per_row.abs() <= 1000.1
   require -32_768 <= across <= 32_767,
     -1.25 <= F64(across) - from_middle(k) * F64(plane.per_column) <= 0.25
   require -32_768 <= down <= 32_767,
@@ -187,7 +185,7 @@ proof fn rises_are_near(plane: Plane, row: Lane, k: Lane, across: Int, down: Int
 // A ceiling is over all that its plane allows at a pixel, and its slack reaches under all of that.
 pub proof fn ceiling_is_around(plane: Plane, row: Lane, k: Lane) {
   require -500.0 <= plane.center <= 34_000.0, 0.0 <= plane.error <= 410.0
-  require plane.per_column.abs() <= 1000.01, plane.per_row.abs() <= 1000.01
+  require plane.per_column.abs() <= 1000.1, plane.per_row.abs() <= 1000.1
   require F64(plane.center) + F64(plane.error) >= -0.2
   require plane.value_at(row, k) + F64(plane.error) >= -0.2, plane.value_at(row, k) <= 35_000.0
 

@@ -301,3 +301,24 @@ pub proof fn circle_in_square_is_a_level(radius_squared: F32, square: F64) {
     circle_level_is_gentle(square, rounded)
   }
 }
+
+// Until a dot touches its neighbors, its level is its area.
+pub proof fn circle_level_is_straight(square: F64) {
+  require 0.0 <= square <= 8191.9
+
+  claim (circle_level(square) - pi / 2.0 * square).abs() <= 0.001
+
+  prove max(square / 8192.0 - 1.0, 0.0) == 0.0
+  prove max(square / 8192.0 - 1.0, 0.0).sqrt().abs() <= 1e-9
+
+  unfold circle_level(square)
+}
+
+pub proof fn circle_level_is_at_most_half(square: F64) {
+  require 0.0 <= square <= 16_390.0
+
+  claim circle_level(square) <= 16_400.0
+
+  circle_level_is_gentle(square, 16_390.0)
+  unfold circle_level(16_390.0)
+}
