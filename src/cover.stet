@@ -1,12 +1,14 @@
 // Finds which layers show in each tile of a strip. That's the same for every ink.
-import masks
+
 import ./geometry { max_pixels }
+import ./outline { Outline, Part }
 import ./shape { Bounds, Shape }
-import ./tile { Bits, Start, Tile, Tiles, block_tiles, block_width, full_row, has, per_lane, side }
+import ./tile { Bits, Start, Tile, Tiles, block_width, full_row, has, side }
 
 // A layer replaces the tones that are under it. One that overprints only replaces lighter ones.
 // All inks have the same layers, which are painted in order on a sheet that starts with no ink.
 pub type Layer { pub readonly shape: Shape, pub readonly overprints: Bool, bounds: Bounds }
+  claim @shape.is_within(@bounds)
 
 pub fn Layer.new(take shape: Shape, overprints: Bool = false) -> Layer {
   Layer { bounds: shape.bounds(), shape, overprints }
@@ -16,25 +18,20 @@ pub fn Layer.new(take shape: Shape, overprints: Bool = false) -> Layer {
 pub type Piece {
   pub readonly layer: u32,
   pub readonly overprints: Bool,
-  pub readonly whole: Tiles,
-  pub readonly partial: Tiles,  // these have masks
-  has_one_mask: Bool,
-  first_mask: u32,
+  pub readonly part: Part,
   above: u32,  // the place in `pieces` of the next one up
 }
 
-pub inline fn Piece.tiles(self) -> Tiles { @whole | @partial }
+pub inline fn Piece.tiles(self) -> Tiles { @part.whole | @part.partial }
 
 // The first mask is a whole tile, and the first piece stands for none.
 const whole_mask = 0
 const no_piece: u32 = 0
 
-// One block's pieces, and the outline of the layer that's being added. A row's pixels are inside
-// the layer after an odd number of crossings, so the crossings needn't be sorted.
+// One block's pieces.
 type Stack {
   lowest: u32 = no_piece,
   opaque: Tiles = 0,  // no lower layer can show in these
-  crossed: Tiles = 0,
 }
 
 pub type Cover {
@@ -43,8 +40,8 @@ pub type Cover {
   likely_blocks: Size = max_blocks,  // about as many as last fit
   pub readonly left: Start = 0,
   pub readonly top: Start = 0,
+  outline: Outline = Outline(),  // of the layer that's being added
   stacks: List<Stack> = [],
-  flipped: List<Bits> = [],  // in each tile, the pixels after an odd number of its crossings
   pieces: List<Piece> = [],
   masks: List<Bits> = [],
 }
@@ -61,13 +58,7 @@ pub fn Cover.block_count(self) -> Size { @stacks.size }
 
 // The pixels of one of a piece's tiles.
 pub inline fn Cover.mask(self, piece: Piece, tile: Tile) -> read Bits {
-  before = if piece.has_one_mask {
-    0
-  } else {
-    (piece.partial & ((u16(1) << tile) - 1)).count_ones()
-  }
-
-  @masks[if has(piece.partial, tile) { piece.first_mask + before } else { whole_mask }]
+  @masks[if has(piece.part.partial, tile) { piece.part.mask_at(tile) } else { whole_mask }]
 }
 
 // Calls `visit` with a block's pieces, from the bottom up.
@@ -80,91 +71,18 @@ pub inline fn Cover.each_piece(self, block: Int, visit: fn(Piece)) {
   }
 }
 
-// Records where the rows cross a shape's outline, and returns those that start inside it.
-inline fn Cover.trace(edit self, shape: Shape) -> u32 {
-  (left, top, width) = (@left, @top, @stacks.size * block_width)
-  var inside: u32 = 0
-  shape.each_crossing(top, top + side, (column, y) => {
-    (x, row) = (column - left, y - top)
-    if x <= 0 {
-      inside ^= u32(1) << row
-    } else if x < width {
-      @flipped[x / side][row] ^= full_row <<% (x % side)
-      @stacks[x / block_width].crossed |= u16(1) << (x / side % block_tiles)
-    }
-  })
-
-  inside
-}
-
-// A row's pixels before any crossing.
-inline fn row_start(inside: u32, row: Int) -> u32 {
-  if ((inside >> row) & 1) == 1 { full_row } else { 0 }
-}
-
-// Returns the tiles of a block that the traced layer fills, and those that it partly covers, whose
-// masks it adds. `inside` has the rows that are inside the layer, and is moved past the block.
-inline fn Cover.sweep(edit self, block: Int, edit inside: u32) -> (Tiles, Tiles) {
-  Stack { opaque, crossed, .. } = @stacks[block]
-  if crossed == 0 and inside == 0 { return (0, 0) }
-  if crossed == 0 and inside == full_row { return (~opaque, 0) }
-
-  // Where the outline only runs along the rows, as a thin rule's does, the tiles share one mask.
-  if crossed == 0 {
-    @masks.push(per_lane(u32(0), row => row_start(inside, row)))
-    return (0, ~opaque)
-  }
-
-  var whole: Tiles = 0, partial: Tiles = 0
-  for tile in 0..block_tiles {
-    if not has(crossed, tile) and (inside == 0 or inside == full_row) {
-      whole |= u16(inside & 1) << tile
-      continue
-    }
-
-    var mask = replace(edit @flipped[block * block_tiles + tile], [0; side])
-    var in_any: u32 = 0, in_all = full_row
-    for row in 0..side {
-      mask[row] ^= row_start(inside, row)
-      in_any |= mask[row]
-      in_all &= mask[row]
-    }
-
-    inside = masks.bitmask_x32(row => i32.wrap(mask[row]) < 0)
-    if in_all == full_row {
-      whole |= u16(1) << tile
-    } else if in_any != 0 and not has(opaque, tile) {
-      partial |= u16(1) << tile
-      @masks.push(mask)
-    }
-  }
-
-  (whole & ~opaque, partial)
-}
-
 // Adds a layer under those that are there.
 simd fn Cover.add(edit self, number: u32, layer: Layer) {
-  var inside = @trace(layer.shape)
-  first = max(layer.bounds.left - @left, 0) / block_width
-  for block in first..min((layer.bounds.right - @left) / block_width + 1, @stacks.size) {
-    first_mask = u32(@masks.size)
-    (whole, partial) = @sweep(block, edit inside)
+  @outline.trace(layer.shape, layer.bounds)
+  (first, end) = @outline.blocks_in(layer.bounds)
+  for block in first..end {
     edit stack = @stacks[block]
-    has_one_mask = stack.crossed == 0
-    stack.crossed = 0
-    if (whole | partial) == 0 { continue }
-    @pieces.push(Piece {
-      layer: number,
-      overprints: layer.overprints,
-      whole,
-      partial,
-      has_one_mask,
-      first_mask,
-      above: stack.lowest,
-    })
-
+    part =
+      @outline.sweep(block, stack.opaque, edit @masks, proof_only(layer.shape), proof_only(end))
+    if (part.whole | part.partial) == 0 { continue }
+    @pieces.push(Piece { layer: number, overprints: layer.overprints, part, above: stack.lowest })
     stack.lowest = u32(@pieces.size - 1)
-    if not layer.overprints { stack.opaque |= whole }
+    if not layer.overprints { stack.opaque |= part.whole }
   }
 }
 
@@ -174,15 +92,12 @@ fn Cover.part_count(self) -> Int { @pieces.size + @masks.size }
 fn Cover.try_blocks(edit self, count: Size) -> Bool {
   @stacks.clear()
   @stacks.grow_to(count, Stack {})
-  @flipped.grow_to(count * block_tiles, [0; side])
+  @outline.place(@left, @top, count)
   @pieces.clear()
   @pieces.push(Piece {
     layer: 0,
     overprints: false,
-    whole: 0,
-    partial: 0,
-    has_one_mask: true,
-    first_mask: 0,
+    part: Part { whole: 0, partial: 0, has_one_mask: true, first_mask: 0 },
     above: no_piece,
   })
 

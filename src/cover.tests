@@ -1,5 +1,6 @@
 import random { Rng }
 import ./geometry { Point }
+import ./tile { block_tiles }
 import /test/plain
 
 // The blocks that a test covers.
@@ -66,7 +67,7 @@ test "a layer that fills a tile hides those under it, unless it overprints" {
   layers = [Layer(everything), Layer(everything), Layer(everything, overprints: true)]
   var cover = Cover(layers), found = List<(Int, Int)>()
   cover.find(0, 0, 1)
-  cover.each_piece(0, piece => found.push((piece.layer, piece.whole)))
+  cover.each_piece(0, piece => found.push((piece.layer, piece.part.whole)))
   expect found == [(1, 1), (2, 1)]
 }
 

@@ -37,7 +37,7 @@ type Coat { piece: Piece, ceilings: Ceilings }
 // plane.
 inline fn painted(under: Plane, over: Plane, piece: Piece, tile: Tile) -> Plane {
   (is_darker, is_lighter) = (over.lowest() >= under.highest(), over.highest() <= under.lowest())
-  replaces = has(piece.whole, tile) & (is_darker | (not piece.overprints))
+  replaces = has(piece.part.whole, tile) & (is_darker | (not piece.overprints))
   leaves = (not has(piece.tiles(), tile)) | (is_lighter & (is_darker | piece.overprints))
   if replaces {
     over
@@ -98,7 +98,7 @@ fn Press.paint(
     if not has(coat.piece.tiles(), tile) { continue }
 
     // A first coat that fills the tile has nothing under it, so the old tones needn't be cleared.
-    if is_first and not has(coat.piece.whole, tile) { tones = [[0; side]; side] }
+    if is_first and not has(coat.piece.part.whole, tile) { tones = [[0; side]; side] }
     overprints = coat.piece.overprints and not is_first
     is_first = false
     (ceiling, mask) = (coat.ceilings.at(tile), cover.mask(coat.piece, tile))
@@ -136,8 +136,8 @@ simd fn Press.settle(
 
   waiting = u16((1 << count) - 1)
   cover.each_piece(block.number, piece => {
-    var covered = waiting & masks.bitmask_x16(at => (tiles[at] & u32(piece.whole)) != 0)
-    var at_edge = waiting & masks.bitmask_x16(at => (tiles[at] & u32(piece.partial)) != 0)
+    var covered = waiting & masks.bitmask_x16(at => (tiles[at] & u32(piece.part.whole)) != 0)
+    var at_edge = waiting & masks.bitmask_x16(at => (tiles[at] & u32(piece.part.partial)) != 0)
     while at_edge != 0 {
       at = at_edge.trailing_zeros()
       (x, row) = (points.xs[at] - block.x, points.ys[at] - block.y)

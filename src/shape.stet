@@ -1,5 +1,7 @@
 // The areas that a design fills. A shape covers a pixel if it covers the pixel's center. All of
 // this is exact, in half pixels, so two shapes that share an edge neither overlap nor leave a gap.
+part proofs/shape
+
 import ./geometry { Extent, Pixel, Point, max_pixels }
 
 // A point in half the room, since traced outlines are most of a large design.
@@ -22,7 +24,7 @@ pub fn rectangle(a: Point, b: Point) -> Shape {
 }
 
 // True if an edge crosses a pixel's row at the pixel's center or to the left of it.
-pub spec fn passes_left(a: Corner, b: Corner, x: Int, y: Int) -> Bool {
+pub spec fn passes_left(a: Point, b: Point, x: Int, y: Int) -> Bool {
   opaque
 
   (top, bottom) = if a.y < b.y { (a, b) } else { (b, a) }
@@ -44,7 +46,7 @@ pub spec fn is_odd(corners: Corners, edges: Int, x: Int, y: Int) -> Bool {
 
   if edges == 0 { return false }
   is_odd(corners, edges - 1, x, y)
-    != passes_left(start_of(corners, edges - 1), corners[edges - 1], x, y)
+    != passes_left(start_of(corners, edges - 1).point(), corners[edges - 1].point(), x, y)
 }
 
 pub spec fn is_in_circle(center: Point, radius: Int, x: Int, y: Int) -> Bool {
@@ -64,9 +66,26 @@ pub spec fn Shape.covers(self, x: Int, y: Int) -> Bool {
 }
 
 // A shape has no pixel outside the columns `left..right` and the rows `top..bottom`.
-pub data Bounds { left: Int, top: Int, right: Int, bottom: Int }
+pub data Bounds { left: Reach, top: Reach, right: Reach, bottom: Reach }
+type Reach = Int where -2 * max_pixels <= it <= 2 * max_pixels
+
+pub spec fn Bounds.has(self, corner: Corner) -> Bool {
+  @left <= corner.x <= @right and @top <= corner.y <= @bottom
+}
+
+pub spec fn Shape.is_within(self, bounds: Bounds) -> Bool {
+  match self {
+    :circle(Point { x, y }, radius) => bounds.left <= x - radius
+      and x + radius <= bounds.right
+      and bounds.top <= y - radius
+      and y + radius <= bounds.bottom
+    :polygon(corners) => every at in 0..corners.size { bounds.has(corners[at]) }
+  }
+}
 
 pub fn Shape.bounds(self) -> Bounds {
+  claim @is_within(result)
+
   match self {
     :circle(Point { x, y }, radius) => Bounds {
       left: x - radius,
@@ -77,7 +96,9 @@ pub fn Shape.bounds(self) -> Bounds {
     :polygon(corners) => {
       Point { x, y } = corners[0].point()
       var bounds = Bounds { left: x, top: y, right: x, bottom: y }
-      for corner in corners {
+      for at, corner in corners {
+        invariant every done in 0..at { bounds.has(corners[done]) }
+
         (bounds.left, bounds.right) = (min(bounds.left, corner.x), max(bounds.right, corner.x))
         (bounds.top, bounds.bottom) = (min(bounds.top, corner.y), max(bounds.bottom, corner.y))
       }
@@ -88,45 +109,40 @@ pub fn Shape.bounds(self) -> Bounds {
 }
 
 // The first column whose pixel in row y is centered on this edge or to the right of it.
-inline fn crossing(top: Point, bottom: Point, y: Pixel) -> Int {
+pub inline fn crossing(top: Point, bottom: Point, y: Pixel) -> Int {
   require top.y <= y < bottom.y
+
+  claim is_crossing(top, bottom, y, result)
 
   height = bottom.y - top.y
   along = (2 * (y - top.y) + 1) * (bottom.x - top.x)
+  proof quotient_is_the_crossing(top, bottom, y, (along - height).ceil_div(2 * height))
   top.x + (along - height).ceil_div(2 * height)
 }
 
-// Calls `cross` with each column and row at which the rows `top..bottom` enter or leave the shape,
-// in no order. The column may be off the sheet. A pixel is in the shape if an odd number of its
-// row's crossings are in its column or to the left of it.
-pub inline fn Shape.each_crossing(self, top: Pixel, bottom: Extent, cross: fn(Int, Pixel)) {
-  match self {
-    :circle(center, radius) => for y in max(top, center.y - radius)..min(
-      bottom,
-      center.y + radius,
-    ) {
-      down = 2 * (y - center.y) + 1
-      reach = ((4 * radius * radius - down * down).isqrt() + 1) / 2
-      cross(center.x - reach, y)
-      cross(center.x + reach, y)
-    }
-    :polygon(corners) => {
-      var previous = corners[corners.size - 1].point()
-      for next in corners {
-        corner = next.point()
-        (first, end) = (max(top, min(previous.y, corner.y)), min(bottom, max(previous.y, corner.y)))
-        if first < end {
-          (upper, lower) = if previous.y < corner.y {
-            (previous, corner)
-          } else {
-            (corner, previous)
-          }
+pub spec fn is_crossing(top: Point, bottom: Point, y: Int, column: Int) -> Bool {
+  opaque
 
-          for y in first..end { cross(crossing(upper, lower, y), y) }
-        }
+  min(top.x, bottom.x) <= column <= max(top.x, bottom.x)
+    and every x in 0..2 * max_pixels { passes_left(top, bottom, x, y) == (column <= x) }
+}
 
-        previous = corner
-      }
-    }
+// A circle has this many pixels of row y on each side of its center.
+pub inline fn half_width(center: Point, radius: Extent, y: Pixel) -> Int {
+  require center.y - radius <= y < center.y + radius
+
+  claim is_half_width(center, radius, y, result)
+
+  down = 2 * (y - center.y) + 1
+  root = (4 * radius * radius - down * down).isqrt()
+  proof root_is_the_width(center, radius, y, root)
+  (root + 1) / 2
+}
+
+pub spec fn is_half_width(center: Point, radius: Int, y: Int, width: Int) -> Bool {
+  opaque
+
+  0 <= width <= radius and every x in 0..2 * max_pixels {
+    is_in_circle(center, radius, x, y) == (center.x - width <= x < center.x + width)
   }
 }

@@ -6,9 +6,23 @@ type Near = Int where -3 <= it <= 12
 fn at(x: Int, y: Int) -> Point { Point { x, y } }
 
 fn edges_of(shape: Shape, y: Int) -> List<Int> {
-  var edges = List<Int>()
-  shape.each_crossing(y, y + 1, (x, _) => edges.push(x))
-  edges.sorted()
+  match shape {
+    :circle(center, radius) => {
+      if not (center.y - radius <= y < center.y + radius) { return [] }
+      reach = half_width(center, radius, y)
+      [center.x - reach, center.x + reach]
+    }
+    :polygon(corners) => {
+      var edges = List<Int>()
+      for number, corner in corners {
+        (a, b) = (corner.point(), corners[(number + 1) % corners.size].point())
+        if a.y <= y < b.y { edges.push(crossing(a, b, y)) }
+        if b.y <= y < a.y { edges.push(crossing(b, a, y)) }
+      }
+
+      edges.sorted()
+    }
+  }
 }
 
 fn covers(shape: Shape, x: Int, y: Int) -> Bool {
