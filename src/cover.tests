@@ -1,6 +1,5 @@
 import random { Rng }
 import ./geometry { Point }
-import ./tile { block_tiles }
 import /test/plain
 
 // The blocks that a test covers.
@@ -28,6 +27,15 @@ fn any_layer(edit rng: Rng) -> Layer {
   }
 
   Layer(outline, rng.chance(0.3))
+}
+
+// Calls `visit` with a block's pieces, from the bottom up.
+fn Cover.each_piece(self, block: Int, visit: fn(Piece)) {
+  var next = @lowest(block)
+  while next is some(piece) {
+    visit(piece)
+    next = @above(piece, proof_only(block))
+  }
 }
 
 // The layers that matter at a pixel, from the bottom up.

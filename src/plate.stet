@@ -1,7 +1,7 @@
 // A plate is all that a design says about one ink.
 //
 // The specs here say which pixels it inks, one at a time, and the lemmas are the rules that follow.
-import ./cover { Layer }
+import ./cover { Layer, hides }
 import ./fill { Fill, over }
 import ./ramp { darker_stops_never_shade_lighter, level_stops_give_their_tone }
 import ./screen { Screen }
@@ -28,11 +28,6 @@ pub spec fn Plate.inks(self, layers: [Layer], x: Int, y: Int) -> Bool {
   require layers.size == @fills.size
 
   @screen.threshold_at(x, y) < tone_after(layers, @fills, layers.size, x, y)
-}
-
-// True if a layer replaces whatever is under it at a pixel.
-pub spec fn hides(layer: Layer, x: Int, y: Int) -> Bool {
-  layer.shape.covers(x, y) and not layer.overprints
 }
 
 // A pixel is clear if each layer that covers it asks for no ink. Those under `lowest` don't count

@@ -54,11 +54,13 @@ simd fn Press.survey(self, cover: Cover, block: Block, edit coats: List<Coat>) -
   simd512.enable()
   var tones = Planes.by(_ => Plane.level(0.0))
   coats.clear()
-  cover.each_piece(block.number, piece => {
+  var next = cover.lowest(block.number)
+  while next is some(piece) {
     wanted = @fills[piece.layer].planes(block.x, block.y)
     coats.push(Coat { piece, ceilings: wanted.ceilings() })
     tones = Planes.by(tile => painted(tones.at(tile), wanted.at(tile), piece, tile))
-  })
+    next = cover.above(piece, proof_only(block.number))
+  }
 
   Survey {
     clear: masks.bitmask_x16(tile => tones.at(tile).highest() <= 0.0),
@@ -135,7 +137,8 @@ simd fn Press.settle(
   }
 
   waiting = u16((1 << count) - 1)
-  cover.each_piece(block.number, piece => {
+  var next = cover.lowest(block.number)
+  while next is some(piece) {
     var covered = waiting & masks.bitmask_x16(at => (tiles[at] & u32(piece.part.whole)) != 0)
     var at_edge = waiting & masks.bitmask_x16(at => (tiles[at] & u32(piece.part.partial)) != 0)
     while at_edge != 0 {
@@ -152,7 +155,9 @@ simd fn Press.settle(
         tones[at] = if has(covered, at) { tone } else { tones[at] }
       }
     }
-  })
+
+    next = cover.above(piece, proof_only(block.number))
+  }
 
   found = u32(@screen.ink_points(points, tones))
   for at in 0..count {
