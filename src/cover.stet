@@ -92,6 +92,12 @@ pub fn Cover.block_count(self) -> Size { @pile.stacks.size }
 
 // The pixels of one of a piece's tiles.
 pub inline fn Cover.mask(self, piece: Piece, tile: Tile) -> read Bits {
+  claim if has(piece.tiles(), tile) {
+    every row in 0..side {
+      every k in 0..side { has_bit(result[row], k) == @paints(piece, tile, row, k) }
+    }
+  }
+
   @pile.masks[if has(piece.part.partial, tile) { piece.part.mask_at(tile) } else { whole_mask }]
 }
 

@@ -78,7 +78,7 @@ fn Fill.shade(self, x: Start, y: Start, edit tones: [Tone]) {
 inline fn paint_row(mask: u32, overprints: Bool, edit under: Row, tone_of: fn(Int) -> u16) {
   claim every k in 0..side {
     under[k]
-      == if has_bit32(mask, k) {
+      == if has_bit(mask, k) {
         over(tone_of(k), (old under)[k], overprints)
       } else {
         (old under)[k]
@@ -99,7 +99,7 @@ pub simd fn Fill.paint(self, x: Start, y: Start, mask: Bits, overprints: Bool, e
   claim every row in 0..tones.size {
     every k in 0..side {
       tones[row][k]
-        == if has_bit32(mask[row], k) {
+        == if has_bit(mask[row], k) {
           over(@tone_at(x + k, y + row), (old tones)[row][k], overprints)
         } else {
           (old tones)[row][k]
@@ -161,7 +161,7 @@ pub simd fn paint_ceiling(ceiling: Ceiling, mask: Bits, overprints: Bool, edit t
   claim every row in 0..side {
     every k in 0..side {
       tones[row][k]
-        == if has_bit32(mask[row], k) {
+        == if has_bit(mask[row], k) {
           over(ceiling.value_at(row, k), (old tones)[row][k], overprints)
         } else {
           (old tones)[row][k]

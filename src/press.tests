@@ -3,7 +3,7 @@ import ./cover { Layer }
 import ./geometry { Pixel, Point, max_pixels }
 import ./gradient { Axis, Position }
 import ./ramp { Ramp, Stop }
-import ./screen { Dot }
+import ./screen { Dot, Screen }
 import ./shape { Shape }
 import ./tone { Tone, solid }
 import /test/plain
