@@ -2,21 +2,21 @@
 //
 // For each block it finds a plane that's near each tile's tones, screens the tiles roughly, and
 // then works out exactly the few pixels that are left unsure.
-part proofs/press, proofs/press_points
+part proofs/press, proofs/press_points, proofs/press_blocks
 
 import masks
 import cpu/simd512
 import ./cover { Area, Cover, Piece, piece_is_its_layer, skipped_layers_dont_show }
 import ./fill { Fill, over }
 import ./geometry { Extent }
-import ./grid { Sites }
+import ./grid { Site, Sites }
 import ./plane { Ceiling, Ceilings, Plane, Planes, endless_slack, unknown }
 import ./plate { Plate, tone_after }
-import ./rough { RoughScreen, Verdicts }
+import ./rough { RoughScreen, Spots, Verdict, Verdicts, dark_spots_have_ink }
 
 import ./tile {
-  Bits, BlockBits, Lane, Points, Rows, Start, Tile, Tiles, block_tiles, block_width, each_tile,
-  full_row, has, max_points, side, take_tile,
+  Bits, BlockBits, Lane, Points, Rows, Start, Tile, Tiles, block_tiles, block_width, full_row, has,
+  max_points, side, take_tile,
 }
 import ./tone { Tone, solid }
 
@@ -546,6 +546,127 @@ simd fn Press.settle_all(
 // Space that each block of a strip uses in turn.
 type Scratch { tones: Rows, sites: Sites, verdicts: Verdicts, inked: BlockBits, unsure: BlockBits }
 
+// Screens the tiles that have only spots.
+inline fn judge_spots(
+  rough: RoughScreen,
+  tiles: Tiles,
+  spots: Spots,
+  sites: Sites,
+  edit verdicts: Verdicts,
+  scene: ProofOnly<Scene>,
+) {
+  proved require rough.has_spots(spots),
+    scene.is_near(spots.tones),
+    scene.has_sites(rough, tiles, spots, sites)
+
+  claim every tile in 0..block_tiles {
+    if has(tiles, tile) and has(spots.tiles, tile) {
+      scene.is_judged(rough, sites[tile], tile, side, verdicts)
+    }
+  }
+
+  var left = tiles & spots.tiles
+  while left != 0 {
+    invariant every tile in 0..block_tiles {
+      if has(left, tile) {
+        has(tiles, tile) and has(spots.tiles, tile)
+      } else {
+        not (has(tiles, tile) and has(spots.tiles, tile))
+          or scene.is_judged(rough, sites[tile], tile, side, verdicts)
+      }
+    }
+
+    tile = take_tile(edit left)
+    rough.judge_spots(sites[tile], tile, spots, edit verdicts)
+    proof spots_are_judged(scene, rough, sites[tile], tile, spots.tones, verdicts)
+  }
+}
+
+// Paints and screens the tiles that have more than spots.
+inline fn Press.judge_others(
+  self,
+  rough: RoughScreen,
+  cover: Cover,
+  block: Block,
+  tiles: Tiles,
+  spots: Spots,
+  coats: [Coat],
+  sites: Sites,
+  edit tones: Rows,
+  edit verdicts: Verdicts,
+) {
+  spec scene = @scene(cover, block)
+  proved require @can_draw(cover, block), scene.has_coats(cover, block, coats, cover.layers.size)
+  proved require scene.has_sites(rough, tiles, spots, sites),
+    every tile in 0..block_tiles { has(spots.tiles, tile) or not has(spots.are_clear, tile) }
+  proved require every tile in 0..block_tiles {
+    if has(tiles, tile) and has(spots.tiles, tile) {
+      scene.is_judged(rough, sites[tile], tile, block.rows, verdicts)
+    }
+  }
+
+  claim every tile in 0..block_tiles {
+    if has(tiles, tile) {
+      scene.is_judged(rough, sites[tile], tile, block.rows, verdicts)
+    }
+  }
+
+  var left = tiles & ~spots.tiles
+  while left != 0 {
+    invariant every tile in 0..block_tiles {
+      if has(left, tile) {
+        has(tiles, tile) and not has(spots.tiles, tile)
+      } else {
+        not has(tiles, tile) or scene.is_judged(rough, sites[tile], tile, block.rows, verdicts)
+      }
+    }
+
+    tile = take_tile(edit left)
+    slack = @paint(cover, block, tile, coats, may_estimate: true, edit tones)
+    rough.judge(sites[tile], tile, tones, slack, edit verdicts)
+    proof ceilings_are_judged(scene, rough, sites[tile], tile, block.rows, tones, slack, verdicts)
+  }
+}
+
+// Puts in doubt the pixels at the edges of cells, after which no verdict is wrong.
+inline fn doubt_edges(
+  rough: RoughScreen,
+  tiles: Tiles,
+  sites: Sites,
+  edit verdicts: Verdicts,
+  scene: ProofOnly<Scene>,
+  rows: ProofOnly<Int>,
+) {
+  proved require rough.grid.screen == scene.plate.screen,
+    every tile in 0..block_tiles {
+      if has(tiles, tile) {
+        scene.is_at(sites[tile], tile) and scene.is_judged(rough, sites[tile], tile, rows, verdicts)
+      }
+    }
+
+  claim every tile in 0..block_tiles {
+    if has(tiles, tile) {
+      scene.is_allowed(tile, rows, sites[tile].siting.is_turned, verdicts)
+    }
+  }
+
+  var left = tiles
+  while left != 0 {
+    invariant every tile in 0..block_tiles {
+      if has(left, tile) {
+        has(tiles, tile) and scene.is_judged(rough, sites[tile], tile, rows, verdicts)
+      } else {
+        not has(tiles, tile) or scene.is_allowed(tile, rows, sites[tile].siting.is_turned, verdicts)
+      }
+    }
+
+    spec before = verdicts
+    tile = take_tile(edit left)
+    rough.doubt_edges(sites[tile], tile, edit verdicts)
+    proof edges_are_doubted(scene, rough, sites[tile], tile, rows, before, verdicts)
+  }
+}
+
 // Screens some of a block's tiles, and returns those whose verdicts are about their clear pixels.
 fn Press.screen_roughly(
   self,
@@ -557,18 +678,43 @@ fn Press.screen_roughly(
   coats: [Coat],
   edit scratch: Scratch,
 ) -> Tiles {
+  spec scene = @scene(cover, block)
+  proved require @can_draw(cover, block), rough.grid.screen == @plate.screen
+  proved require scene.has_coats(cover, block, coats, cover.layers.size), scene.is_near(tones)
+
+  claim every tile in 0..block_tiles {
+    if has(tiles, tile) {
+      scene.is_allowed(tile, block.rows, has(result, tile), scratch.verdicts)
+    }
+  }
+
+  claim every tile in 0..block_tiles {
+    if has(result, tile) { scene.tone_at(tile, 0, 0) > 0 }
+  }
+
   spots = rough.spots(tones)
+  proof dark_tiles_have_ink(scene, rough, spots)
   rough.find_sites(block.x, block.y, tiles, spots, edit scratch.sites)
-  each_tile(tiles & spots.tiles, tile => {
-    rough.judge_spots(scratch.sites[tile], tile, spots, edit scratch.verdicts)
-  })
-
-  each_tile(tiles & ~spots.tiles, tile => {
-    slack = @paint(cover, block, tile, coats, may_estimate: true, edit scratch.tones)
-    rough.judge(scratch.sites[tile], tile, scratch.tones, slack, edit scratch.verdicts)
-  })
-
-  each_tile(tiles, tile => rough.doubt_edges(scratch.sites[tile], tile, edit scratch.verdicts))
+  judge_spots(rough, tiles, spots, scratch.sites, edit scratch.verdicts, proof_only(scene))
+  @judge_others(
+    rough,
+    cover,
+    block,
+    tiles,
+    spots,
+    coats,
+    scratch.sites,
+    edit scratch.tones,
+    edit scratch.verdicts,
+  )
+  doubt_edges(
+    rough,
+    tiles,
+    scratch.sites,
+    edit scratch.verdicts,
+    proof_only(scene),
+    proof_only(block.rows),
+  )
   spots.are_clear
 }
 
@@ -581,14 +727,54 @@ fn Press.screen_exactly(
   coats: [Coat],
   edit scratch: Scratch,
 ) {
-  each_tile(tiles, tile => {
-    _ = @paint(cover, block, tile, coats, may_estimate: false, edit scratch.tones)
-    for row in 0..block.rows {
-      word =
-        @plate.screen.ink_run(u32(block.x + tile * side), u32(block.y + row), scratch.tones[row])
-      (scratch.verdicts.surely[row][tile], scratch.verdicts.maybe[row][tile]) = (word, word)
+  spec scene = @scene(cover, block)
+  proved require @can_draw(cover, block), scene.has_coats(cover, block, coats, cover.layers.size)
+
+  claim every tile in 0..block_tiles {
+    if has(tiles, tile) { scene.is_allowed(tile, block.rows, false, scratch.verdicts) }
+  }
+
+  var left = tiles
+  while left != 0 {
+    invariant every tile in 0..block_tiles {
+      not has(tiles, tile)
+        or has(left, tile)
+        or scene.is_allowed(tile, block.rows, false, scratch.verdicts)
     }
-  })
+
+    tile = take_tile(edit left)
+    _ = @paint(cover, block, tile, coats, may_estimate: false, edit scratch.tones)
+    @screen_tile(block, tile, scratch.tones, edit scratch.verdicts, proof_only(scene))
+  }
+}
+
+inline fn Press.screen_tile(
+  self,
+  block: Block,
+  tile: Tile,
+  tones: Rows,
+  edit verdicts: Verdicts,
+  scene: ProofOnly<Scene>,
+) {
+  proved require scene.plate.screen == @plate.screen,
+    scene.area.x == block.x,
+    scene.area.y == block.y,
+    block.rows <= side
+  proved require every row in 0..block.rows {
+    every k in 0..side { tones[row][k] == scene.tone_at(tile, row, k) }
+  }
+
+  claim scene.is_allowed(tile, block.rows, false, verdicts),
+    verdicts.same_except(old verdicts, tile)
+
+  for row in 0..block.rows {
+    invariant scene.is_allowed(tile, row, false, verdicts)
+      and verdicts.same_except(old verdicts, tile)
+
+    word = @plate.screen.ink_run(u32(block.x + tile * side), u32(block.y + row), tones[row])
+    proof exact_word_is_allowed(scene, tile, row, word)
+    verdicts.put(tile, row, Verdict { surely: word, maybe: word, in_doubt: 0 })
+  }
 }
 
 // Leaves a block's pixels in `scratch.inked`.
@@ -599,17 +785,43 @@ fn Press.draw_block(
   edit coats: List<Coat>,
   edit scratch: Scratch,
 ) {
+  spec scene = @scene(cover, block)
+  proved require @can_draw(cover, block)
+
+  claim every row in 0..block.rows {
+    every tile in 0..block.tiles { scene.is_drawn(tile, row, scratch.inked[row][tile]) }
+  }
+
   survey = @survey(cover, block, edit coats)
   screened = u16((1 << block.tiles) - 1) & ~(survey.clear | survey.solid)
-  var inverted = survey.solid
+  var turned: Tiles = 0
   if @rough is some(rough) {
-    inverted |= @screen_roughly(rough, cover, block, screened, survey.tones, coats, edit scratch)
+    turned = @screen_roughly(rough, cover, block, screened, survey.tones, coats, edit scratch)
   } else {
     @screen_exactly(cover, block, screened, coats, edit scratch)
   }
 
-  scratch.verdicts.read(screened, inverted, edit scratch.inked, edit scratch.unsure)
+  spec verdicts = scratch.verdicts
+  scratch.verdicts.read(screened, survey.solid | turned, edit scratch.inked, edit scratch.unsure)
+  spec sure = scratch.inked
   @settle_all(cover, block, scratch.unsure, edit scratch.inked)
+  prove every row in 0..block.rows {
+    every tile in 0..block.tiles { scene.is_drawn(tile, row, scratch.inked[row][tile]) }
+  } by {
+    tiles_are_told_apart(block.tiles, survey, screened, turned, tile)
+    word_is_drawn(
+      scene,
+      survey,
+      screened,
+      turned,
+      verdicts.at(tile, row),
+      sure,
+      scratch.unsure[row][tile],
+      scratch.inked,
+      tile,
+      row,
+    )
+  }
 }
 
 // Copies a block's pixels to a strip whose rows are `stride` words apart.

@@ -74,11 +74,6 @@ pub inline fn take_tile(edit tiles: Tiles) -> Tile {
   first
 }
 
-pub inline fn each_tile(tiles: Tiles, visit: fn(Tile)) {
-  var left = tiles
-  while left != 0 { visit(take_tile(edit left)) }
-}
-
 // A bit for each pixel of a block. Each row has a word for each tile.
 pub type BlockBits = [[u32; block_tiles]; side]
 

@@ -1,0 +1,264 @@
+// Why no verdict on a block is wrong, and so why it ends up with just the plate's pixels.
+part of press
+
+spec fn Scene.is_at(self, site: Site, tile: Tile) -> Bool {
+  site.siting.x == @area.x + tile * side and site.siting.y == @area.y
+}
+
+spec fn Scene.has_sites(
+  self,
+  rough: RoughScreen,
+  tiles: Tiles,
+  spots: Spots,
+  sites: Sites,
+) -> Bool {
+  every tile in 0..block_tiles {
+    if has(tiles, tile) {
+      rough.suits(sites[tile], spots, tile) and @is_at(sites[tile], tile)
+    }
+  }
+}
+
+spec fn Scene.is_row_judged(
+  self,
+  rough: RoughScreen,
+  site: Site,
+  tile: Tile,
+  row: Lane,
+  verdict: Verdict,
+) -> Bool {
+  opaque
+
+  every k in 0..side {
+    rough.is_right(site, row, k, @tone_at(tile, row, k), verdict)
+  }
+}
+
+// True if a tile's verdicts are right, except at the edges of cells.
+spec fn Scene.is_judged(
+  self,
+  rough: RoughScreen,
+  site: Site,
+  tile: Tile,
+  rows: Int,
+  verdicts: Verdicts,
+) -> Bool {
+  every row in 0..min(rows, side) {
+    @is_row_judged(rough, site, tile, row, verdicts.at(tile, row))
+  }
+}
+
+spec fn Scene.is_row_allowed(
+  self,
+  tile: Tile,
+  row: Lane,
+  is_turned: Bool,
+  verdict: Verdict,
+) -> Bool {
+  opaque
+
+  every k in 0..side { verdict.allows(k, @inks(tile, row, k) != is_turned) }
+}
+
+// True if each verdict in a tile allows the plate's answer, or its opposite if the tile is turned.
+spec fn Scene.is_allowed(self, tile: Tile, rows: Int, is_turned: Bool, verdicts: Verdicts) -> Bool {
+  every row in 0..min(rows, side) {
+    @is_row_allowed(tile, row, is_turned, verdicts.at(tile, row))
+  }
+}
+
+proof fn dark_tiles_have_ink(scene: Scene, rough: RoughScreen, spots: Spots) {
+  require rough.has_spots(spots), scene.is_near(spots.tones)
+
+  claim every tile in 0..block_tiles {
+    if has(spots.are_clear, tile) { scene.tone_at(tile, 0, 0) > 0 and has(spots.tiles, tile) }
+  } by {
+    unfold scene.is_near(spots.tones)
+    dark_spots_have_ink(rough, spots, tile, 0, 0, scene.tone_at(tile, 0, 0))
+  }
+}
+
+proof fn spots_are_judged(
+  scene: Scene,
+  rough: RoughScreen,
+  site: Site,
+  tile: Tile,
+  tones: Planes,
+  verdicts: Verdicts,
+) {
+  require scene.is_near(tones),
+    every row in 0..side {
+      rough.is_right_near(site, row, tones.at(tile), verdicts.at(tile, row))
+    }
+
+  claim scene.is_judged(rough, site, tile, side, verdicts)
+
+  unfold scene.is_near(tones)
+  prove every row in 0..side {
+    scene.is_row_judged(rough, site, tile, row, verdicts.at(tile, row))
+  } by {
+    unfold rough.is_right_near(site, row, tones.at(tile), verdicts.at(tile, row))
+    unfold scene.is_row_judged(rough, site, tile, row, verdicts.at(tile, row))
+  }
+}
+
+proof fn ceilings_are_judged(
+  scene: Scene,
+  rough: RoughScreen,
+  site: Site,
+  tile: Tile,
+  rows: Int,
+  tones: Rows,
+  slack: u16,
+  verdicts: Verdicts,
+) {
+  require rows <= side, slack <= most_slack
+  require every row in 0..rows {
+    every k in 0..side {
+      scene.tone_at(tile, row, k) <= tones[row][k] <= scene.tone_at(tile, row, k) + slack
+    }
+  }
+
+  require every row in 0..side {
+    rough.is_right_under(site, row, tones[row], slack, verdicts.at(tile, row))
+  }
+
+  claim scene.is_judged(rough, site, tile, rows, verdicts)
+
+  prove every row in 0..rows {
+    scene.is_row_judged(rough, site, tile, row, verdicts.at(tile, row))
+  } by {
+    unfold rough.is_right_under(site, row, tones[row], slack, verdicts.at(tile, row))
+    unfold scene.is_row_judged(rough, site, tile, row, verdicts.at(tile, row))
+  }
+}
+
+proof fn row_edges_are_doubted(
+  scene: Scene,
+  rough: RoughScreen,
+  site: Site,
+  tile: Tile,
+  row: Lane,
+  before: Verdict,
+  after: Verdict,
+) {
+  require rough.grid.screen == scene.plate.screen, scene.is_at(site, tile)
+  require scene.is_row_judged(rough, site, tile, row, before),
+    rough.doubts_edges(site, row, before, after)
+
+  claim scene.is_row_allowed(tile, row, site.siting.is_turned, after)
+
+  unfold scene.is_row_judged(rough, site, tile, row, before)
+  unfold rough.doubts_edges(site, row, before, after)
+  prove every k in 0..side {
+    after.allows(k, scene.inks(tile, row, k) != site.siting.is_turned)
+  } by {
+    unfold rough.is_right(site, row, k, scene.tone_at(tile, row, k), before)
+    unfold scene.inks(tile, row, k)
+  }
+
+  unfold scene.is_row_allowed(tile, row, site.siting.is_turned, after)
+}
+
+proof fn edges_are_doubted(
+  scene: Scene,
+  rough: RoughScreen,
+  site: Site,
+  tile: Tile,
+  rows: Int,
+  before: Verdicts,
+  after: Verdicts,
+) {
+  require rough.grid.screen == scene.plate.screen,
+    scene.is_at(site, tile),
+    scene.is_judged(rough, site, tile, rows, before)
+  require every row in 0..side {
+    rough.doubts_edges(site, row, before.at(tile, row), after.at(tile, row))
+  }
+
+  claim scene.is_allowed(tile, rows, site.siting.is_turned, after)
+
+  prove every row in 0..min(rows, side) {
+    scene.is_row_allowed(tile, row, site.siting.is_turned, after.at(tile, row))
+  } by {
+    row_edges_are_doubted(scene, rough, site, tile, row, before.at(tile, row), after.at(tile, row))
+  }
+}
+
+proof fn exact_word_is_allowed(scene: Scene, tile: Tile, row: Lane, word: u32) {
+  require every k in 0..side {
+    has_bit(word, k)
+      == (scene.plate.screen.threshold_at(scene.area.x + tile * side + k, scene.area.y + row)
+        < scene.tone_at(tile, row, k))
+  }
+
+  spec verdict = Verdict { surely: word, maybe: word, in_doubt: 0 }
+  claim scene.is_row_allowed(tile, row, false, verdict)
+
+  prove every k in 0..side { has_bit(word, k) == scene.inks(tile, row, k) } by {
+    unfold scene.inks(tile, row, k)
+  }
+
+  unfold scene.is_row_allowed(tile, row, false, verdict)
+}
+
+// True if a word has just the plate's pixels in a row of a tile.
+spec fn Scene.is_drawn(self, tile: Tile, row: Lane, word: u32) -> Bool {
+  opaque
+
+  every k in 0..side { has_bit(word, k) == @inks(tile, row, k) }
+}
+
+proof fn tiles_are_told_apart(
+  count: Int,
+  survey: Survey,
+  screened: Tiles,
+  turned: Tiles,
+  tile: Tile,
+) {
+  require tile < count <= block_tiles,
+    screened == u16((1 << count) - 1) & ~(survey.clear | survey.solid)
+
+  claim has(screened, tile) == not (has(survey.clear, tile) or has(survey.solid, tile))
+  claim has(survey.solid | turned, tile) == (has(survey.solid, tile) or has(turned, tile))
+
+  first_bits_are_set(count, u16((1 << count) - 1), tile)
+}
+
+proof fn word_is_drawn(
+  scene: Scene,
+  survey: Survey,
+  screened: Tiles,
+  turned: Tiles,
+  verdict: Verdict,
+  sure: BlockBits,
+  unsure: u32,
+  inked: BlockBits,
+  tile: Tile,
+  row: Lane,
+) {
+  spec is_inverted = has(survey.solid, tile) or has(turned, tile)
+
+  require scene.is_level(survey.clear, 0), scene.is_level(survey.solid, solid)
+  require has(screened, tile) == not (has(survey.clear, tile) or has(survey.solid, tile))
+  require if has(screened, tile) { scene.is_row_allowed(tile, row, has(turned, tile), verdict) }
+  require if has(turned, tile) { scene.tone_at(tile, 0, 0) > 0 }
+  require verdict.reads_as(has(screened, tile), is_inverted, sure[row][tile], unsure),
+    scene.adds_right_ink(sure, inked)
+  require every k in 0..side { not has_bit(unsure, k) or scene.is_done(inked, tile, row, k) }
+
+  claim scene.is_drawn(tile, row, inked[row][tile])
+
+  unfold scene.is_level(survey.clear, 0)
+  unfold scene.is_level(survey.solid, solid)
+  unfold scene.is_row_allowed(tile, row, has(turned, tile), verdict)
+  unfold verdict.reads_as(has(screened, tile), is_inverted, sure[row][tile], unsure)
+  prove every k in 0..side { has_bit(inked[row][tile], k) == scene.inks(tile, row, k) } by {
+    unfold scene.inks(tile, row, k)
+    unfold is_set(sure, tile, row, k)
+    unfold is_set(inked, tile, row, k)
+    cases has(screened, tile), has_bit(unsure, k)
+  }
+
+  unfold scene.is_drawn(tile, row, inked[row][tile])
+}
