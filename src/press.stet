@@ -2,11 +2,11 @@
 //
 // For each block it finds a plane that's near each tile's tones, screens the tiles roughly, and
 // then works out exactly the few pixels that are left unsure.
-part proofs/press, proofs/press_points, proofs/press_blocks
+part proofs/press, proofs/press_points, proofs/press_blocks, proofs/press_strips
 
 import masks
 import cpu/simd512
-import ./cover { Area, Cover, Piece, piece_is_its_layer, skipped_layers_dont_show }
+import ./cover { Area, Cover, Layer, Piece, piece_is_its_layer, skipped_layers_dont_show }
 import ./fill { Fill, over }
 import ./geometry { Extent }
 import ./grid { Site, Sites }
@@ -826,22 +826,66 @@ fn Press.draw_block(
 
 // Copies a block's pixels to a strip whose rows are `stride` words apart.
 simd fn store(inked: BlockBits, block: Block, stride: Int, edit words: [u32]) {
+  proved require 0 < block.tiles <= block_tiles, block.x / side + block.tiles <= stride
+  proved require block.rows == words.size / stride, block.rows <= side
+
+  claim has_block(old words, words, stride, block, inked, block.rows)
+
   simd512.enable()
   for row in 0..block.rows {
+    invariant has_block(old words, words, stride, block, inked, row)
+
+    spec before = copy words
     at = row * stride + block.x / side
     if block.tiles == block_tiles {
       words[at..at + block_tiles].copy_from(inked[row])
     } else {
-      for tile in 0..block.tiles { words[at + tile] = inked[row][tile] }
+      for tile in 0..block.tiles {
+        invariant every index in 0..words.size {
+          words[index]
+            == if 0 <= index - at < tile { inked[row][index - at] } else { before[index] }
+        }
+
+        words[at + tile] = inked[row][tile]
+      }
     }
+
+    proof row_is_stored(before, words, stride, row, block.x / side, inked[row][..block.tiles])
   }
 }
 
-// Draws the rows of a strip, which is at most a tile high. Each row takes `words_per_row` words, in
-// which bit x % 32 of word x / 32 is set if column x is inked. The bits after the last column are
+// Clears each row's bits after the last column.
+fn trim(width: Extent, edit words: [u32]) {
+  spec apart = words_per_row(width)
+  claim is_trimmed(old words, words, apart, full_row >> (apart * side - width), words.size / apart)
+
+  stride = words_per_row(width)
+  kept = full_row >> (stride * side - width)
+  for row in 0..words.size / stride {
+    invariant is_trimmed(old words, words, stride, kept, row)
+
+    spec before = copy words
+    words[row * stride + stride - 1] &= kept
+    proof row_is_trimmed(old words, before, words, stride, kept, row)
+  }
+}
+
+// A strip's pixel. Each row takes `words_per_row` words, and column x is bit x % 32 of word x / 32.
+pub spec fn is_inked(words: [u32], width: Extent, x: Int, row: Int) -> Bool {
+  has_bit(words.get(row * words_per_row(width) + x / side) else 0, x % side)
+}
+
+// Draws the rows of a strip, which is at most a tile high. The bits after the last column are
 // clear.
 pub fn Press.draw_strip(self, width: Extent, top: Start, edit cover: Cover, edit words: [u32]) {
-  require words.size <= side * words_per_row(width)
+  require words.size <= side * words_per_row(width), cover.layers.size == @plate.fills.size
+
+  claim cover.layers == old cover.layers
+  claim every row in 0..words.size / words_per_row(width) {
+    every x in 0..words_per_row(width) * side {
+      is_inked(words, width, x, row) == (x < width and @plate.inks(cover.layers, x, top + row))
+    }
+  }
 
   stride = words_per_row(width)
   rows = words.size / stride
@@ -856,17 +900,32 @@ pub fn Press.draw_strip(self, width: Extent, top: Start, edit cover: Cover, edit
 
   var coats = List<Coat>(), done = 0
   while done < stride {
+    invariant cover.layers == old cover.layers and 0 <= done <= stride
+    invariant @has_drawn(cover.layers, top, stride, words, done)
+
     cover.find(done * side, top, (stride - done).ceil_div(block_tiles))
+    spec first = done
     for number in 0..cover.block_count() {
+      invariant done == min(first + number * block_tiles, stride)
+      invariant @has_drawn(cover.layers, top, stride, words, done)
+
       tiles = min(block_tiles, stride - done)
       block = Block { number, x: done * side, y: top, tiles, rows }
       @draw_block(cover, block, edit coats, edit scratch)
+      spec before = copy words
       store(scratch.inked, block, stride, edit words)
+      proof block_is_drawn(self, cover, block, scratch.inked, stride, before, words, done)
       done += tiles
     }
   }
 
-  for row in 1..=rows {
-    words[row * stride - 1] &= full_row >> (stride * side - width)
+  spec drawn = copy words
+  trim(width, edit words)
+  prove every row in 0..rows {
+    every x in 0..stride * side {
+      is_inked(words, width, x, row) == (x < width and @plate.inks(cover.layers, x, top + row))
+    }
+  } by {
+    pixel_is_in_place(self, cover.layers, width, top, drawn, words, row, x)
   }
 }
