@@ -21,7 +21,15 @@ pub type Figure {
   overprints: Bool = false,
 }
 
-fn Color.tone_of(self, ink: Size) -> Tone { @tones.first_where(tone => tone.0 == ink)?.1 else 0 }
+fn Color.tone_of(self, ink: Size) -> Tone {
+  claim if (any named in @tones { named.0 == ink }) {
+    any named in @tones { named.0 == ink and named.1 == result }
+  } else {
+    result == 0
+  }
+
+  @tones.first_where(tone => tone.0 == ink)?.1 else 0
+}
 
 fn read_color(words: [Str], inks: Map<Text, Size>) -> Color {
   var tones = List<(u32, Tone)>()
@@ -101,8 +109,25 @@ pub fn Figure.add_line(edit self, words: [Str], ruler: Ruler, inks: Map<Text, Si
   }
 }
 
+// True if a fill has the figure's flat color, or its gradient and stops, in this ink.
+pub spec fn Figure.separates_into(self, ink: Size, fill: Fill) -> Bool {
+  match @coloring {
+    :missing => false
+    :flat(color) => fill == :flat(color.tone_of(ink))
+    :graded(gradient, colors) => fill is :graded(same, ramp)
+      and same == gradient
+      and ramp.stops.size == colors.size
+      and every at in 0..colors.size {
+        ramp.stops[at].position == colors[at].position
+          and ramp.stops[at].tone == colors[at].color.tone_of(ink)
+      }
+  }
+}
+
 // Returns the figure's coloring as one ink's plate has it.
 pub fn Figure.fill(self, ink: Size) -> Fill {
+  claim if succeeds { @separates_into(ink, result) }
+
   match @coloring {
     :missing => fail complaint("this shape needs a flat, linear or radial line after it")
     :flat(color) => :flat(color.tone_of(ink))

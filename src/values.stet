@@ -44,18 +44,43 @@ fn not_a_point(word: Str) -> Complaint {
   complaint("expected a point such as 2,3.5 with no space, but found '{word}'")
 }
 
-// Returns that percentage of `whole`, to the nearest whole number.
-fn percentage(word: Str, whole: Size) -> Int {
+pub type Percent = F64 where 0.0 <= it <= 100.0
+
+fn read_percent(word: Str) -> Percent {
   if word.strip_suffix("%")?.to_float() is some(percent) and 0.0 <= percent <= 100.0 {
-    return (percent / 100.0 * F64(whole)).round().to_int(0, whole) else panic("it's at most 100%")
+    return Percent(percent)
   }
 
   fail complaint("expected 0% to 100%, but found '{word}'")
 }
 
-pub fn read_tone(word: Str) -> Tone { Tone(percentage(word, solid)) }
+// Returns that percentage of `whole`, to the nearest whole number.
+fn share(percent: Percent, whole: Size) -> Int {
+  (percent / 100.0 * F64(whole)).round().to_int_clamped(0, whole)
+}
 
-pub fn read_position(word: Str) -> Position { Position(percentage(word, gradient.end)) }
+pub fn tone_of(percent: Percent) -> Tone {
+  claim if percent == 0.0 { result == 0 }
+  claim if percent == 100.0 { result == solid }
+
+  Tone(share(percent, solid))
+}
+
+pub proof fn higher_percent_is_never_lighter(low: Percent, high: Percent) {
+  require low <= high
+
+  claim tone_of(low) <= tone_of(high)
+
+  (less, more) = ((low / 100.0 * 32_768.0).round(), (high / 100.0 * 32_768.0).round())
+  prove 0.0 <= less <= more <= 32_768.0
+  prove less.to_int_clamped(0, solid) <= more.to_int_clamped(0, solid)
+  prove tone_of(low) == less.to_int_clamped(0, solid)
+  prove tone_of(high) == more.to_int_clamped(0, solid)
+}
+
+pub fn read_tone(word: Str) -> Tone { tone_of(read_percent(word)) }
+
+pub fn read_position(word: Str) -> Position { Position(share(read_percent(word), gradient.end)) }
 
 pub fn read_angle(word: Str) -> Angle {
   tenths = (number(word) * 10.0).round().to_int(-3600, 3600)
