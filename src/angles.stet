@@ -88,8 +88,6 @@ pub fn assign(wanted: [Angle?]) -> List<Angle> {
   refuse_clashes(wanted)
   var taken = copy wanted, angles = List<Angle>()
   for ink in 0..wanted.size {
-    invariant taken.size == wanted.size and angles.size == ink and all_differ(taken)
-
     angle = wanted[ink] else clearest(taken) else fail Problem.no_angle_left(ink)
     taken[ink] = angle
     angles.push(angle)

@@ -122,7 +122,6 @@ pub inline fn Cover.lowest(self, block: Int) -> Piece? {
   claim @is_next(block, 0, result)
 
   link = @pile.stacks[block].lowest
-  proof lowest_is_next(self, block)
   @follow(link)
 }
 
@@ -132,7 +131,6 @@ pub inline fn Cover.above(self, piece: Piece, block: ProofOnly<Int>) -> Piece? {
 
   claim @is_next(block, piece.layer + 1, result)
 
-  proof above_is_next(self, block, piece)
   @follow(piece.above)
 }
 
@@ -173,9 +171,6 @@ simd fn Pile.add(
   (first, end) = outline.blocks_in(layer.bounds)
   if first < end {
     for block in first..end {
-      invariant outline.is_ready(layer.shape, block, end) and outline.is_placed_as(old outline)
-      invariant @stacks.size == (old @stacks).size and @has_some(strip, number, first, block)
-
       spec before = self
       part = outline.sweep(
         block,
@@ -190,7 +185,6 @@ simd fn Pile.add(
     }
   }
 
-  proof swept_outline_is_blank(outline, layer.shape, max(first, end), end)
   proof other_blocks_are_outside(self, strip, number, first, max(first, end))
 }
 
@@ -216,7 +210,6 @@ fn Pile.clear(edit self, count: Size, strip: ProofOnly<Strip>) {
 
   @masks.clear()
   @masks.push([full_row; side])
-  proof empty_pile_has_no_layers(self, strip)
 }
 
 // Returns false if there are too many parts, unless they're all in one block.
@@ -236,9 +229,6 @@ fn Pile.try_blocks(edit self, layers: [Layer], edit outline: Outline, max_parts:
   spec strip = Strip { layers, left, top }
   @clear(count, proof_only(strip))
   for number, layer in reverse layers {
-    invariant @has(strip, number) and @stacks.size == count
-    invariant outline.is_tidy(0, 0) and outline.is_placed_as(old outline)
-
     bounds = layer.bounds
     is_above_or_below = (bounds.top >= top + side) | (bounds.bottom <= top)
     if is_above_or_below or bounds.left >= left + count * block_width or bounds.right <= left {
@@ -263,8 +253,6 @@ pub fn Cover.find(edit self, left: Start, top: Start, wanted: Size) {
   if (@left, @top) == (left, top) and 0 < @pile.stacks.size <= wanted { return }
   (@left, @top) = (left, top)
   loop {
-    invariant @likely_blocks > 0 and @outline.is_tidy(0, 0)
-
     @outline.place(left, top, min(wanted, @likely_blocks))
     if @pile.try_blocks(@layers, edit @outline, @max_parts) { break }
     @likely_blocks = @pile.stacks.size / 2

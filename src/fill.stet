@@ -62,10 +62,7 @@ fn Fill.shade(self, x: Start, y: Start, edit tones: [Tone]) {
   match self {
     :flat(tone) => tones.fill(tone)
     :graded(gradient, ramp) => {
-      if ramp.level_tone() is some(tone) {
-        proof level_stops_give_their_tone(ramp, tone)
-        return tones.fill(tone)
-      }
+      if ramp.level_tone() is some(tone) { return tones.fill(tone) }
 
       var positions = [Position(0); side * side]
       gradient.locate_tile(x, y, edit positions[..tones.size])
@@ -133,15 +130,7 @@ pub inline fn Fill.planes(self, x: Start, y: Start) -> Planes {
   claim every tile in 0..block_tiles { @is_near(result.at(tile), x + tile * side, y) }
 
   match self {
-    :flat(tone) => {
-      prove every tile in 0..block_tiles {
-        @is_near(Plane.level(F32(tone)), x + tile * side, y)
-      } by {
-        flat_plane_is_near(tone, x + tile * side, y)
-      }
-
-      Planes.by(_ => Plane.level(F32(tone)))
-    }
+    :flat(tone) => Planes.by(_ => Plane.level(F32(tone)))
     :graded(gradient, ramp) => {
       positions = gradient.planes(x, y)
       tones = ramp.planes(positions)

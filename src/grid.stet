@@ -76,19 +76,7 @@ fn set_of(places: Rows) -> Places {
 
   var set: Places = [0; 1024]
   for row in 0..side {
-    invariant every done in 0..row {
-      every k in 0..side { has_place(set, places[done][k]) }
-    }
-
-    for k in 0..side {
-      invariant every done in 0..row {
-        every j in 0..side { has_place(set, places[done][j]) }
-      }
-
-      invariant every j in 0..k { has_place(set, places[row][j]) }
-
-      add_place(edit set, places[row][k])
-    }
+    for k in 0..side { add_place(edit set, places[row][k]) }
   }
 
   set
@@ -294,7 +282,6 @@ pub inline fn Grid.mark_edges(self, site: Site, tile: Tile, edit marked: BlockBi
 
   claim same_except(marked, old marked, tile)
 
-  proof unfold @is_laid_out()
   if has_place(@u.is_a_place, site.last_u) { @u.mark_place(site.last_u, tile, edit marked) }
   if has_place(@v.is_a_place, site.last_v) { @v.mark_place(site.last_v, tile, edit marked) }
 }

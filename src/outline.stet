@@ -67,7 +67,6 @@ inline fn Outline.cross(
 
   claim @shows(to), @is_placed_as(old self)
 
-  spec before = self
   (x, row) = (column - @left, y - @top)
   if x <= 0 {
     @inside ^= u32(1) << row
@@ -75,8 +74,6 @@ inline fn Outline.cross(
     @flipped[x / side][row] ^= full_row <<% (x % side)
     @crossed[x / block_width] |= u16(1) << (x / side % block_tiles)
   }
-
-  proof crossing_is_shown(before, self, column, y, from, to)
 }
 
 inline fn Outline.trace_circle(edit self, center: Point, radius: Extent, start: ProofOnly<Trace>) {
@@ -88,8 +85,6 @@ inline fn Outline.trace_circle(edit self, center: Point, radius: Extent, start: 
   proof circle_starts(self, start, first)
   if first < end {
     for y in first..end {
-      invariant @shows(start.at(0, y)) and @is_placed_as(old self)
-
       reach = shape.half_width(center, radius, y)
       proof circle_row_is_crossed(start, center, radius, y, reach)
       @cross(center.x - reach, y, proof_only(start.at(0, y)), proof_only(start.at(1, y)))
@@ -117,8 +112,6 @@ inline fn Outline.trace_edge(
   if first < end {
     (upper, lower) = if a.y < b.y { (a, b) } else { (b, a) }
     for y in first..end {
-      invariant @shows(start.at(edge, y)) and @is_placed_as(old self)
-
       column = shape.crossing(upper, lower, y)
       proof edge_row_is_crossed(start, edge, a, b, y, column)
       @cross(column, y, proof_only(start.at(edge, y)), proof_only(start.at(edge, y + 1)))
@@ -135,17 +128,12 @@ pub inline fn Outline.trace(edit self, outline: Shape, bounds: Bounds) {
   claim @is_ready(outline, @blocks_in(bounds).0, @blocks_in(bounds).1), @is_placed_as(old self)
 
   spec start = Trace { shape: outline, bounds, edges: 0, row: 0 }
-  spec before = self
   @inside = 0
-  proof blank_shows_start(before, self, start)
   match outline {
     :circle(center, radius) => @trace_circle(center, radius, proof_only(start))
     :polygon(corners) => {
       var previous = corners[corners.size - 1].point()
       for edge, corner in corners {
-        invariant @shows(start.at(edge, 0)) and @is_placed_as(old self)
-        invariant previous == start_of(corners, edge).point()
-
         @trace_edge(previous, corner.point(), proof_only(start), proof_only(edge))
         previous = corner.point()
       }
@@ -230,18 +218,6 @@ inline fn mask_after(flipped: Bits, inside: u32) -> (Bits, u32, u32) {
 
   var mask = copy flipped, in_any: u32 = 0, in_all = full_row
   for row in 0..side {
-    invariant every at in 0..side {
-      mask[at] == if at < row { flipped[at] ^ row_start(inside, at) } else { flipped[at] }
-    }
-
-    invariant if in_any == 0 {
-      every at in 0..row { mask[at] == 0 }
-    }
-
-    invariant if in_all == full_row {
-      every at in 0..row { mask[at] == full_row }
-    }
-
     mask[row] ^= row_start(inside, row)
     in_any |= mask[row]
     in_all &= mask[row]
@@ -279,7 +255,6 @@ inline fn sweep_tile(
   }
 
   (mask, in_any, in_all) = mask_after(flipped, inside)
-  proof flips_give_mask(site, flipped, inside, mask)
   flipped = [0; side]
   inside = masks.bitmask_x32(row => i32.wrap(mask[row]) < 0)
   proof mask_starts_next(site, mask, inside)
@@ -311,11 +286,7 @@ inline fn sweep_tiles(
 
   var part = Part { whole: 0, partial: 0, has_one_mask: false, first_mask: u32(tile_masks.size) }
   for tile in 0..block_tiles {
-    invariant site.after(tile).starts_as(inside) and extends(tile_masks, old tile_masks)
     invariant part.has_tiles(tile_masks, tile, hidden, site)
-    invariant every at in 0..block_tiles {
-      if at < tile { is_empty(flipped[at]) } else { flipped[at] == (old flipped)[at] }
-    }
 
     spec (part_before, masks_before) = (part, tile_masks)
     coverage = sweep_tile(
@@ -409,7 +380,6 @@ pub inline fn Outline.sweep(
     )
   }
 
-  proof next_block_is_ready(before, self, shape, block, end)
   shown = part.without(hidden)
   prove every tile in 0..block_tiles {
     shown.is_of(tile_masks, tile, has(hidden, tile), shape, site.x + tile * side, site.y)

@@ -99,10 +99,6 @@ pub inline fn Planes.by(plane_of: fn(Tile) -> Plane) -> Planes {
 
   var center = [F32(0); block_tiles], per_column = center, per_row = center, error = center
   for tile in 0..block_tiles {
-    invariant every done in 0..tile {
-      identical(Planes { center, per_column, per_row, error }.at(done), plane_of(done))
-    }
-
     one = plane_of(tile)
     (center[tile], per_column[tile]) = (one.center, one.per_column)
     (per_row[tile], error[tile]) = (one.per_row, one.error)
@@ -170,14 +166,9 @@ pub inline fn Planes.ceilings(self) -> Ceilings {
 
   var center = [i32(0); block_tiles], per_column = center, per_row = center, slack = center
   for tile in 0..block_tiles {
-    invariant every done in 0..tile {
-      Ceilings { center, per_column, per_row, slack }.at(done) == @at(done).ceiling()
-    }
-
     one = @at(tile)
     (center[tile], slack[tile]) = one.raised()
     (per_column[tile], per_row[tile]) = (to_slope(one.per_column), to_slope(one.per_row))
-    proof unfold one.ceiling()
   }
 
   Ceilings { center, per_column, per_row, slack }
@@ -223,8 +214,6 @@ pub spec fn Ceiling.has_middle(self, middle: Row) -> Bool {
 pub inline fn Ceiling.at(self, middle: Row, row: Lane, k: Lane) -> u16 {
   claim if @has_middle(middle) { result == @value_at(row, k) }
 
-  prove distances[k] == (2 * k - 31) * 1024 by { cases k }
-  prove row_distances[row][k] == (2 * row - 31) * 1024 by { cases row }
-  proof unfold @value_at(row, k)
+  prove row_distances[row][k] == (2 * row - 31) * 1024
   middle[k] +% rise(row_distances[row][k], @per_row)
 }

@@ -41,6 +41,7 @@ pub proof fn no_ink_stays_clear(layers: [Layer], plate: Plate, lowest: Int, x: I
 
   claim not plate.inks(layers, x, y)
 
+  // A fade between stops at 0% is 0% all the way.
   prove every at in lowest..layers.size {
     if layers[at].shape.covers(x, y) { plate.fills[at].tone_at(x, y) == 0 }
   } by {
@@ -60,6 +61,7 @@ pub proof fn full_strength_is_solid(layers: [Layer], plate: Plate, layer: Int, x
 
   claim plate.inks(layers, x, y)
 
+  // A fade between stops at 100% is 100% all the way, and overprinting never lightens it.
   level_fill_gives_its_tone(plate.fills[layer], solid, x, y)
   prove every count in layer + 1..layers.size + 1 {
     tone_after(layers, plate.fills, count, x, y) == solid
@@ -88,6 +90,7 @@ pub proof fn darker_plate_keeps_ink(layers: [Layer], light: Plate, dark: Plate, 
 proof fn level_fill_gives_its_tone(fill: Fill, tone: Int, x: Int, y: Int) {
   claim if fill.is_level_at(tone) { fill.tone_at(x, y) == tone }
 
+  // A flat color is its tone, so only a gradient needs an argument.
   if fill is :graded(_, ramp) and ramp.is_level_at(tone) { level_stops_give_their_tone(ramp, tone) }
 }
 

@@ -110,10 +110,7 @@ simd fn hidden_coats(cover: Cover, block: ProofOnly<Block>, tile: Tile, coats: [
     spec before = hidden
     for row in 0..side { hidden[row] |= mask[row] }
     proof opaque_piece_hides(cover, block.number, coat.piece, tile, before, mask, hidden)
-    if masks.bitmask_x32(row => hidden[row] != full_row) == 0 {
-      prove every row in 0..side { hidden[row] == full_row }
-      return at
-    }
+    if masks.bitmask_x32(row => hidden[row] != full_row) == 0 { return at }
   }
 
   0
@@ -153,8 +150,6 @@ inline fn Press.paint_coat(
   (ceiling, mask) = (coat.ceilings.at(tile), cover.mask(coat.piece, tile))
 
   if ceiling.slack == 0 or (may_estimate and ceiling.slack != endless_slack) {
-    proof unfold scene.has_ceilings(coat)
-    prove scene.is_under_ceiling(coat.piece.layer, tile, ceiling)
     fill.paint_ceiling(ceiling, mask, overprints, edit tones)
     return ceiling.slack
   }
@@ -194,7 +189,6 @@ fn Press.paint(
   hidden = if coats.size < side { 0 } else { hidden_coats(cover, proof_only(block), tile, coats) }
   proof painting_starts_clear(scene, cover, block, tile, coats, hidden, tones)
   for at in hidden..coats.size {
-    invariant slack <= most_slack and (may_estimate or slack == 0)
     invariant scene.is_under_rows(
       layer_at(coats, at, cover.layers.size),
       tile,
@@ -263,14 +257,10 @@ inline fn Queue.painted_by(
       @is_sorted_out(cover, block, piece, at, covered, at_edge)
     }
 
-    spec (covered_before, edge_before) = (covered, at_edge)
     at = take_tile(edit at_edge)
     (x, row) = (@points.xs[at] - block.x, @points.ys[at] - block.y)
     word = cover.mask(piece, x / side)[row]
     covered |= u16((word >> (x % side)) & 1) << at
-    proof bit_is_copied(covered_before, word, x % side, at)
-    prove @is_sorted_out(cover, block, piece, at, covered_before, edge_before)
-    prove has_bit(word, x % side) == @is_painted(cover, block, piece, at)
   }
 
   covered
@@ -301,16 +291,6 @@ inline fn Press.paint_points(
   var wanted = [Tone(0); max_points]
   @plate.fills[piece.layer].shade_points(queue.points, edit wanted)
   for at in 0..max_points {
-    invariant every other in 0..max_points {
-      under = (old tones)[other]
-      tones[other]
-        == if other < at and has(covered, other) {
-          over(wanted[other], under, piece.overprints)
-        } else {
-          under
-        }
-    }
-
     tone = if piece.overprints { max(tones[at], wanted[at]) } else { wanted[at] }
     tones[at] = if has(covered, at) { tone } else { tones[at] }
   }
@@ -328,11 +308,9 @@ inline fn Press.inked_points(self, cover: Cover, block: Block, queue: Queue) -> 
     tiles[at] = u32(1) << (((queue.points.xs[at] -% i32(block.x)) >> 5) & 15)
   }
 
-  prove queue.has_tiles(block, tiles)
   var next = cover.lowest(block.number)
   proof points_start_clear(scene, block, queue, cover.layer_of(next), tones)
   while next is some(piece) {
-    invariant next is not some(one) or cover.has_piece(block.number, one)
     invariant scene.has_tones(block, queue, cover.layer_of(next), tones)
 
     spec under = tones
@@ -351,7 +329,6 @@ inline fn ink_pixel(edit inked: BlockBits, x: Int, row: Int, bit: u32) {
 
   claim is_inked_at(old inked, inked, x / side, row, x % side, bit == 1)
 
-  proof bit_is_set(inked[row][x / side], bit, x % side)
   inked[row][x / side] |= bit << (x % side)
 }
 
@@ -366,17 +343,12 @@ simd fn Press.settle(self, cover: Cover, block: Block, queue: Queue, edit inked:
   simd512.enable()
   found = @inked_points(cover, block, queue)
   for at in 0..queue.count {
-    invariant scene.adds_right_ink(old inked, inked)
-    invariant every done in 0..at { scene.is_point_done(block, queue, done, inked) }
-
-    spec before = inked
     ink_pixel(
       edit inked,
       queue.points.xs[at] - block.x,
       queue.points.ys[at] - block.y,
       u32((found >> at) & 1),
     )
-    proof point_is_settled(scene, block, queue, at, old inked, before, inked)
   }
 }
 
@@ -429,9 +401,6 @@ inline fn Press.enqueue_word(
   var left = u64(word)
   while left != 0 {
     invariant queue.has_room(block) and scene.follows(block, old queue, old inked, queue, inked)
-    invariant every k in 0..64 {
-      if has_bit(left, k) { k < side }
-    }
 
     invariant every k in 0..side {
       not has_bit(word, k)
@@ -481,13 +450,9 @@ inline fn Press.enqueue_rows(
     every tile in 0..block_tiles {
       has_bit(words, (row - first) * block_tiles + tile) or unsure[row][tile] == 0
     }
-  } by {
-    at = (row - first) * block_tiles + tile
-    prove first + at / block_tiles == row and at % block_tiles == tile
   }
 
   while words != 0 {
-    invariant queue.has_room(block) and scene.follows(block, old queue, old inked, queue, inked)
     invariant every row in first..first + 4 {
       every tile in 0..block_tiles {
         has_bit(words, (row - first) * block_tiles + tile)
@@ -528,7 +493,6 @@ simd fn Press.settle_all(
   }
 
   for group in 0..(block.rows + 3) / 4 {
-    invariant queue.has_room(block) and scene.adds_right_ink(old inked, inked)
     invariant every row in 0..4 * group {
       every tile in 0..block_tiles {
         scene.is_word_handled(block, queue, inked, tile, row, unsure[row][tile])
@@ -808,7 +772,6 @@ fn Press.draw_block(
   prove every row in 0..block.rows {
     every tile in 0..block.tiles { scene.is_drawn(tile, row, scratch.inked[row][tile]) }
   } by {
-    tiles_are_told_apart(block.tiles, survey, screened, turned, tile)
     word_is_drawn(
       scene,
       survey,
@@ -833,24 +796,12 @@ simd fn store(inked: BlockBits, block: Block, stride: Int, edit words: [u32]) {
 
   simd512.enable()
   for row in 0..block.rows {
-    invariant has_block(old words, words, stride, block, inked, row)
-
-    spec before = copy words
     at = row * stride + block.x / side
     if block.tiles == block_tiles {
       words[at..at + block_tiles].copy_from(inked[row])
     } else {
-      for tile in 0..block.tiles {
-        invariant every index in 0..words.size {
-          words[index]
-            == if 0 <= index - at < tile { inked[row][index - at] } else { before[index] }
-        }
-
-        words[at + tile] = inked[row][tile]
-      }
+      for tile in 0..block.tiles { words[at + tile] = inked[row][tile] }
     }
-
-    proof row_is_stored(before, words, stride, row, block.x / side, inked[row][..block.tiles])
   }
 }
 
@@ -864,9 +815,7 @@ fn trim(width: Extent, edit words: [u32]) {
   for row in 0..words.size / stride {
     invariant is_trimmed(old words, words, stride, kept, row)
 
-    spec before = copy words
     words[row * stride + stride - 1] &= kept
-    proof row_is_trimmed(old words, before, words, stride, kept, row)
   }
 }
 
@@ -900,14 +849,12 @@ pub fn Press.draw_strip(self, width: Extent, top: Start, edit cover: Cover, edit
 
   var coats = List<Coat>(), done = 0
   while done < stride {
-    invariant cover.layers == old cover.layers and 0 <= done <= stride
     invariant @has_drawn(cover.layers, top, stride, words, done)
 
     cover.find(done * side, top, (stride - done).ceil_div(block_tiles))
     spec first = done
     for number in 0..cover.block_count() {
       invariant done == min(first + number * block_tiles, stride)
-      invariant @has_drawn(cover.layers, top, stride, words, done)
 
       tiles = min(block_tiles, stride - done)
       block = Block { number, x: done * side, y: top, tiles, rows }

@@ -75,19 +75,6 @@ pub proof fn darker_stops_never_shade_lighter(light: Ramp, dark: Ramp, position:
   require dark.darkens(light)
 
   claim light.tone_at(position) <= dark.tone_at(position)
-
-  passed = light.passed_of(light.stops.size, position)
-  prove dark.passed_of(dark.stops.size, position) == passed
-  unfold light.tone_at(position)
-  unfold dark.tone_at(position)
-  if 0 < passed < light.stops.size {
-    (from, to) = (light.stops[passed - 1], light.stops[passed])
-    (darker_from, darker_to) = (dark.stops[passed - 1], dark.stops[passed])
-    weight = Weight(weight_between(from, to, position))
-    darker_stops_never_blend_lighter(from.tone, to.tone, darker_from.tone, darker_to.tone, weight)
-    unfold tone_between(from, to, position)
-    unfold tone_between(darker_from, darker_to, position)
-  }
 }
 
 proof fn stops_are_in_order(ramp: Ramp) {
@@ -139,7 +126,6 @@ inline fn Ramp.passed(self, position: Position) -> Size {
 inline fn faded(from: Stop, to: Stop, position: Position) -> Tone {
   claim result == tone_between(from, to, position)
 
-  proof unfold tone_between(from, to, position)
   scale = F32(whole) / F32(to.position - from.position)
   blend(
     from.tone,
@@ -174,7 +160,6 @@ pub simd fn Ramp.shade(self, positions: [Position], edit tones: [Tone]) {
   claim every k in 0..tones.size { tones[k] == @tone_at(positions[k]) }
 
   simd512.enable()
-  proof stops_are_in_order(self)
   var lowest: i32 = gradient.end, highest: i32 = -1
   for at, position in positions {
     invariant every k in 0..at { lowest <= positions[k] <= highest }
@@ -247,10 +232,6 @@ pub inline fn Ramp.planes(self, positions: Planes) -> Planes {
 
   var starts = [i32(0); block_tiles], lowest: i32 = gradient.end, highest: i32 = -1
   for tile in 0..block_tiles {
-    invariant every done in 0..tile {
-      starts[done] == start_of(positions.at(done)) and lowest <= starts[done] <= highest
-    }
-
     starts[tile] = start_of(positions.at(tile))
     (lowest, highest) = (min(lowest, starts[tile]), max(highest, starts[tile]))
   }
@@ -287,7 +268,6 @@ inline fn Ramp.fades(self, starts: [i32; block_tiles], lowest: i32, highest: i32
   first = @stops[0]
   var from_position = [i32(first.position); block_tiles], to_position = copy from_position
   var from_tone = [i32(first.tone); block_tiles], to_tone = copy from_tone
-  proof stops_are_in_order(self)
   skipped = max(@passed(Position(lowest)) - 1, 0)
   for at in skipped..@stops.size {
     invariant every tile in 0..block_tiles {

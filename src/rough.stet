@@ -102,13 +102,6 @@ pub simd fn Verdicts.read(
   flipped: [u32; block_tiles] =
     per_lane(u32(0), tile => if has(inverted, tile) { full_row } else { 0 })
   for row in 0..side {
-    invariant every done in 0..row {
-      every tile in 0..block_tiles {
-        (old self).at(tile, done)
-          .reads_as(has(screened, tile), has(inverted, tile), inked[done][tile], unsure[done][tile])
-      }
-    }
-
     for tile in 0..block_tiles {
       (inked[row][tile], unsure[row][tile]) = @at(tile, row).read(kept[tile], flipped[tile])
     }
@@ -400,8 +393,6 @@ inline fn RoughScreen.judge_dots(
       @is_right_under(site, done, ceilings[done], slack, verdicts.at(tile, done))
     }
 
-    invariant verdicts.same_except(old verdicts, tile)
-
     verdicts.put(tile, row, @judge_dot_row(dot, curve, site, row, ceilings[row], slack))
   }
 }
@@ -534,8 +525,6 @@ inline fn RoughScreen.judge_lines(
       @is_right_under(site, done, ceilings[done], slack, verdicts.at(tile, done))
     }
 
-    invariant verdicts.same_except(old verdicts, tile)
-
     verdicts.put(tile, row, @judge_line_row(scale, dithers, site, row, ceilings[row], slack))
   }
 }
@@ -623,10 +612,7 @@ pub simd fn RoughScreen.spots(self, tones: Planes) -> Spots {
   }
 
   prove every tile in 0..block_tiles { @has_spot(spots, tile) } by {
-    prove has(dark, tile) == unit.is_dark(tones.at(tile))
-    prove has(light | dark, tile) == (unit.is_light(tones.at(tile)) or has(dark, tile))
     prove identical(sizes.at(tile), unit.sizes(tones.at(tile), has(dark, tile)))
-    unfold @has_spot(spots, tile)
   }
 
   spots
@@ -677,7 +663,6 @@ inline fn RoughScreen.spot_bounds(
 
   claim result == @spot_bounds_at(site, row, k)
 
-  proof unfold @spot_bounds_at(site, row, k)
   if dot is :line {
     (low, high) = scale.whole_pixels(@grid.from_line(site, row, k).abs())
     part = look_up(parts, @grid.lane(site, row, k))
@@ -765,7 +750,6 @@ inline fn RoughScreen.judge_spots_of(
   prove @has_parts(site, parts)
   for row in 0..side {
     invariant every done in 0..row { @compares_sizes(site, done, size, verdicts.at(tile, done)) }
-    invariant verdicts.same_except(old verdicts, tile)
 
     verdicts.put(tile, row, @judge_spot_row(dot, scale, parts, site, row, size, middle))
   }

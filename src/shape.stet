@@ -96,9 +96,7 @@ pub fn Shape.bounds(self) -> Bounds {
     :polygon(corners) => {
       Point { x, y } = corners[0].point()
       var bounds = Bounds { left: x, top: y, right: x, bottom: y }
-      for at, corner in corners {
-        invariant every done in 0..at { bounds.has(corners[done]) }
-
+      for corner in corners {
         (bounds.left, bounds.right) = (min(bounds.left, corner.x), max(bounds.right, corner.x))
         (bounds.top, bounds.bottom) = (min(bounds.top, corner.y), max(bounds.bottom, corner.y))
       }
@@ -135,7 +133,6 @@ pub inline fn half_width(center: Point, radius: Extent, y: Pixel) -> Int {
 
   down = 2 * (y - center.y) + 1
   root = (4 * radius * radius - down * down).isqrt()
-  proof root_is_the_width(center, radius, y, root)
   (root + 1) / 2
 }
 

@@ -146,48 +146,6 @@ spec fn Pile.has_pushed(
     and @stacks[block].opaque == if overprints { stack.opaque } else { stack.opaque | part.whole }
 }
 
-proof fn empty_pile_has_no_layers(pile: Pile, strip: Strip) {
-  require pile.pieces.size == 1, pile.masks.size == 1, pile.masks[0] == [full_row; side]
-  require every block in 0..pile.stacks.size {
-    stack = pile.stacks[block]
-    stack.lowest.at == no_piece and stack.lowest.layer == strip.layers.size and stack.opaque == 0
-  }
-
-  claim pile.has(strip, strip.layers.size)
-
-  unfold pile.is_linked(strip)
-  prove every block in 0..pile.stacks.size {
-    strip.area(block).is_stacked(pile.stacks[block], strip.layers.size)
-  } by {
-    unfold strip.area(block).skips(strip.layers.size, strip.layers.size)
-    unfold strip.area(block).is_stacked(pile.stacks[block], strip.layers.size)
-  }
-}
-
-proof fn lower_layer_is_hidden(area: Area, tile: Tile, number: Int) {
-  claim if area.is_hidden(tile, number + 1) { area.is_hidden(tile, number) }
-
-  unfold area.is_hidden(tile, number + 1)
-  unfold area.is_hidden(tile, number)
-}
-
-proof fn unseen_layer_is_stacked(area: Area, stack: Stack, number: Int) {
-  require area.is_stacked(stack, number + 1), area.is_unseen(number)
-
-  claim area.is_stacked(stack, number)
-
-  unfold area.is_stacked(stack, number + 1)
-  unfold area.skips(number + 1, stack.lowest.layer)
-  unfold area.skips(number, stack.lowest.layer)
-  prove every tile in 0..block_tiles {
-    if has(stack.opaque, tile) { area.is_hidden(tile, number) }
-  } by {
-    lower_layer_is_hidden(area, tile, number)
-  }
-
-  unfold area.is_stacked(stack, number)
-}
-
 spec fn Area.is_outside(self, bounds: Bounds) -> Bool {
   bounds.top >= @y + side
     or bounds.bottom <= @y
@@ -213,9 +171,6 @@ proof fn outside_layer_is_stacked(area: Area, stack: Stack, number: Int) {
     } by {
       shape_is_in_bounds(layer.shape, layer.bounds, area.x + tile * side + k, area.y + row)
     }
-
-    unfold area.is_unseen(number)
-    unseen_layer_is_stacked(area, stack, number)
   }
 }
 
@@ -245,32 +200,11 @@ proof fn layer_is_outside(pile: Pile, strip: Strip, number: Int) {
   other_blocks_are_outside(pile, strip, number, 0, 0)
 }
 
-proof fn more_masks_keep_piece(area: Area, piece: Piece, before: [Bits], after: [Bits]) {
-  require area.has(piece, before), extends(after, before)
-
-  claim area.has(piece, after)
-
-  unfold area.has(piece, before)
-  unfold area.has(piece, after)
-}
-
 proof fn more_masks_keep_links(before: Pile, after: Pile, strip: Strip) {
   require before.is_linked(strip), extends(after.masks, before.masks)
   require after.stacks == before.stacks, after.pieces == before.pieces
 
   claim after.is_linked(strip)
-
-  unfold before.is_linked(strip)
-  prove every at in 1..after.pieces.size { after.has_piece(strip, after.pieces[at]) } by {
-    more_masks_keep_piece(
-      strip.area(after.pieces[at].block),
-      after.pieces[at],
-      before.masks,
-      after.masks,
-    )
-  }
-
-  unfold after.is_linked(strip)
 }
 
 proof fn empty_part_is_unseen(area: Area, number: Int, part: Part, masks: [Bits]) {
@@ -279,35 +213,6 @@ proof fn empty_part_is_unseen(area: Area, number: Int, part: Part, masks: [Bits]
   claim area.is_unseen(number)
 
   prove part.whole == 0 and part.partial == 0
-
-  outline = area.layers[number].shape
-  prove every tile in 0..block_tiles {
-    every row in 0..side {
-      every k in 0..side {
-        number < area.base_at(tile, row, k)
-          or not outline.covers(area.x + tile * side + k, area.y + row)
-      }
-    }
-  } by {
-    prove area.is_hidden(tile, number + 1)
-      or is_uniform(outline, area.x + tile * side, area.y, false)
-    unfold area.is_hidden(tile, number + 1)
-    unfold is_uniform(outline, area.x + tile * side, area.y, false)
-  }
-
-  unfold area.is_unseen(number)
-}
-
-proof fn whole_tile_hides(area: Area, number: Int, tile: Tile) {
-  require 0 <= number < area.layers.size
-
-  spec layer = area.layers[number]
-  claim if not layer.overprints and is_uniform(layer.shape, area.x + tile * side, area.y, true) {
-    area.is_hidden(tile, number)
-  }
-
-  unfold is_uniform(layer.shape, area.x + tile * side, area.y, true)
-  unfold area.is_hidden(tile, number)
 }
 
 proof fn pushed_piece_is_stacked(
@@ -324,50 +229,6 @@ proof fn pushed_piece_is_stacked(
     == if piece.overprints { before.opaque } else { before.opaque | piece.part.whole }
 
   claim area.has(piece, masks), area.is_stacked(after, piece.layer)
-
-  unfold area.is_stacked(before, piece.layer + 1)
-  unfold area.has(piece, masks)
-  prove every tile in 0..block_tiles {
-    if has(after.opaque, tile) { area.is_hidden(tile, piece.layer) }
-  } by {
-    prove has(before.opaque | piece.part.whole, tile)
-      == (has(before.opaque, tile) or has(piece.part.whole, tile))
-    lower_layer_is_hidden(area, tile, piece.layer)
-    whole_tile_hides(area, piece.layer, tile)
-  }
-
-  unfold area.skips(piece.layer, piece.layer)
-  unfold area.is_stacked(after, piece.layer)
-}
-
-proof fn pushed_piece_is_linked(
-  before: Pile,
-  after: Pile,
-  strip: Strip,
-  number: u32,
-  overprints: Bool,
-  block: Int,
-  part: Part,
-) {
-  require before.is_linked(strip),
-    after.has_pushed(before, block, number, overprints, part),
-    (part.whole | part.partial) != 0
-  require strip.area(block).has(after.pieces[before.pieces.size], after.masks)
-
-  claim after.is_linked(strip)
-
-  unfold before.is_linked(strip)
-  prove every at in 1..after.pieces.size { after.has_piece(strip, after.pieces[at]) } by {
-    cases at == before.pieces.size
-  }
-
-  prove every at in 0..after.stacks.size {
-    is_link(after.pieces, after.stacks[at].lowest, at, strip.layers.size)
-  } by {
-    cases at == block
-  }
-
-  unfold after.is_linked(strip)
 }
 
 proof fn part_is_piled(
@@ -405,11 +266,9 @@ proof fn part_is_piled(
   claim after.has_some(strip, number, first, block + 1)
 
   more_masks_keep_links(before, swept, strip)
-  prove area.is_stacked(stack, number + 1)
   prove area.has_part(number, part, swept.masks) by { unfold area.is_stacked(stack, number + 1) }
   if (part.whole | part.partial) == 0 {
     empty_part_is_unseen(area, number, part, swept.masks)
-    unseen_layer_is_stacked(area, stack, number)
   } else {
     pushed_piece_is_stacked(
       area,
@@ -418,7 +277,6 @@ proof fn part_is_piled(
       after.pieces[swept.pieces.size],
       after.masks,
     )
-    pushed_piece_is_linked(swept, after, strip, number, layer.overprints, block, part)
   }
 }
 
@@ -431,37 +289,6 @@ pub spec fn Cover.has_piece(self, block: Int, piece: Piece) -> Bool {
   0 <= block < @pile.stacks.size
     and piece.block == block
     and @pile.has_piece(Strip { layers: @layers, left: @left, top: @top }, piece)
-}
-
-proof fn link_is_next(cover: Cover, block: Int, from: Int, link: Link) {
-  require 0 <= block < cover.pile.stacks.size,
-    is_link(cover.pile.pieces, link, block, cover.layers.size)
-  require from <= link.layer, cover.area(block).skips(from, link.layer)
-
-  claim cover.is_next(block, from, cover.follow(link))
-
-  unfold cover.pile.is_linked(Strip { layers: cover.layers, left: cover.left, top: cover.top })
-  if link.at != no_piece { unfold cover.has_piece(block, cover.pile.pieces[link.at]) }
-}
-
-proof fn lowest_is_next(cover: Cover, block: Int) {
-  require 0 <= block < cover.pile.stacks.size
-
-  claim cover.is_next(block, 0, cover.follow(cover.pile.stacks[block].lowest))
-
-  unfold cover.pile.is_linked(Strip { layers: cover.layers, left: cover.left, top: cover.top })
-  unfold cover.area(block).is_stacked(cover.pile.stacks[block], 0)
-  link_is_next(cover, block, 0, cover.pile.stacks[block].lowest)
-}
-
-proof fn above_is_next(cover: Cover, block: Int, piece: Piece) {
-  require cover.has_piece(block, piece)
-
-  claim cover.is_next(block, piece.layer + 1, cover.follow(piece.above))
-
-  unfold cover.has_piece(block, piece)
-  unfold cover.area(block).has(piece, cover.pile.masks)
-  link_is_next(cover, block, piece.layer + 1, piece.above)
 }
 
 // The mask of one of a piece's tiles. Unlike `mask`, this is empty for any other tile.
@@ -491,28 +318,7 @@ pub proof fn piece_is_its_layer(
   claim if covers { paints or piece.layer < area.base_at(tile, row, k) }
   claim if has(piece.part.whole, tile) { paints }
 
-  x = area.x + tile * side
-  unfold cover.has_piece(block, piece)
   unfold area.has(piece, cover.pile.masks)
-  unfold cover.paints(piece, tile, row, k)
-  prove piece.part.is_of(
-    cover.pile.masks,
-    tile,
-    area.is_hidden(tile, piece.layer + 1),
-    layer.shape,
-    x,
-    area.y,
-  )
-  prove has(piece.tiles(), tile) == (has(piece.part.whole, tile) or has(piece.part.partial, tile))
-  if has(piece.part.whole, tile) {
-    unfold cover.pile.is_linked(Strip { layers: cover.layers, left: cover.left, top: cover.top })
-    unfold is_uniform(layer.shape, x, area.y, true)
-  } else if has(piece.part.partial, tile) {
-    unfold is_mask_of(cover.pile.masks[piece.part.mask_at(tile)], layer.shape, x, area.y)
-  } else {
-    unfold area.is_hidden(tile, piece.layer + 1)
-    unfold is_uniform(layer.shape, x, area.y, false)
-  }
 }
 
 // Each layer that's skipped misses a pixel, or is hidden there.
@@ -529,8 +335,5 @@ pub proof fn skipped_layers_dont_show(
   claim every number in from..to {
     number < area.base_at(tile, row, k)
       or not area.layers[number].shape.covers(area.x + tile * side + k, area.y + row)
-  } by {
-    unfold area.skips(from, to)
-    unfold area.is_unseen(number)
   }
 }

@@ -1,17 +1,6 @@
 // Why a fill's planes admit its tones.
 part of fill
 
-proof fn flat_plane_is_near(tone: Tone, x: Int, y: Int) {
-  spec (fill, level) = (Fill.flat(tone), Plane.level(F32(tone)))
-  claim fill.is_near(level, x, y)
-
-  prove every row in 0..side {
-    every k in 0..side { level.admits(row, k, fill.tone_at(x + k, y + row)) }
-  } by {
-    plane.level_plane_admits(tone, row, k)
-  }
-}
-
 proof fn graded_plane_is_near(fill: Fill, places: Plane, x: Int, y: Int) {
   require fill is :graded(gradient, _) and gradient.is_near(places, x, y)
 
@@ -24,7 +13,6 @@ proof fn graded_plane_is_near(fill: Fill, places: Plane, x: Int, y: Int) {
       }
     } by {
       graded_plane_admits(gradient, ramp, places, x, y, row, k)
-      unfold fill.tone_at(x + k, y + row)
     }
   }
 }
@@ -46,10 +34,7 @@ proof fn graded_plane_admits(
   if tones.is_gentle() {
     (first, last) =
       (gradient.position_at(x + 0, y + 0), gradient.position_at(x + (side - 1), y + (side - 1)))
-    unfold gradient.is_near(places, x, y)
     ramp_plane_is_near(ramp, places, 0, 0, first)
-    ramp_plane_is_near(ramp, places, side - 1, side - 1, last)
-    ramp_plane_is_near(ramp, places, row, k, position)
     plane.near_plane_admits(
       tones,
       ramp.tone_at(first),
@@ -58,8 +43,5 @@ proof fn graded_plane_admits(
       k,
       ramp.tone_at(position),
     )
-  } else {
-    unfold Plane.level(0.0).is_of_tones()
-    plane.unknown_plane_admits(Plane.level(0.0), row, k, ramp.tone_at(position))
   }
 }

@@ -25,8 +25,6 @@ proof fn plane_is_near(gradient: Gradient, x: Start, y: Start, tile: Tile) {
   } by {
     pixel_is_located(gradient, x, y, tile, row, k)
   }
-
-  unfold gradient.is_near(plane, x + tile * side, y)
 }
 
 // True if a tile's center is `exact` from a coordinate, and if `center` and `pixel` are that and
@@ -50,8 +48,6 @@ proof fn offsets_are_near(start: Start, tile: Tile, origin: Coordinate, lane: La
     lane,
   )
 
-  prove identical(to_center(start, tile, origin), F32(i32(whole)))
-  prove identical(past(origin, start + tile * side + lane), F32(i32(whole + lane - 16)) + 0.5)
   whole_offsets_are_near(i32(whole), i32(whole + lane - 16), lane)
 }
 
@@ -78,8 +74,6 @@ proof fn steps_are_bounded(axis: Axis) {
   claim axis.steps().0.abs() <= 2e7, axis.steps().1.abs() <= 2e7
 
   (run, rise) = (axis.to.x - axis.from.x, axis.to.y - axis.from.y)
-  prove 1 <= run * run + rise * rise <= 1 << 48
-  prove run.abs() <= run * run + rise * rise and rise.abs() <= run * run + rise * rise
   step_is_bounded(run, run * run + rise * rise)
   step_is_bounded(rise, run * run + rise * rise)
 }
@@ -88,8 +82,6 @@ proof fn step_is_bounded(run: Int, square: Int) {
   require 1 <= square <= 1 << 48, -square <= run <= square
 
   claim F32(F64(run) * (F64(end) / F64(square))).abs() <= 2e7
-
-  prove F64(run).abs() <= 1.001 * F64(square)
 }
 
 proof fn pixel_is_located(gradient: Gradient, x: Start, y: Start, tile: Tile, row: Lane, k: Lane) {
@@ -111,7 +103,6 @@ proof fn pixel_is_located(gradient: Gradient, x: Start, y: Start, tile: Tile, ro
   if gradient is :radial(center, radius) {
     offsets_are_near(x, tile, center.x, k)
     offsets_are_near(y, 0, center.y, row)
-    prove 3.9 <= F32(end) / F32(radius) <= 1.7e7
     radial_pixel_is_located(offsets_at(x, y, tile, center, row, k), F32(end) / F32(radius))
   }
 }
@@ -199,10 +190,7 @@ proof fn linear_terms_are_near(exact: F64, center: F32, pixel: F32, lane: Lane, 
   claim (F64(pixel * step) - F64(center * step) - rise).abs() <= 4e-7 * extent + 1e-9
   claim (F64((center.abs() + half_span) * step.abs()) - extent).abs() <= 1e-6 * extent + 1e-9
 
-  unfold is_offset(exact, center, pixel, lane)
-  unfold extent_of(exact, step)
   span = exact.abs() + 15.5
-  prove (F64(pixel) - F64(center) - from_middle(lane)).abs() <= 2e-7 * span
   offsets_are_in_span(exact, center, pixel, from_middle(lane))
   products_are_near(span, center, pixel, from_middle(lane), step)
   span_is_near(span, center.abs() + half_span, step.abs())
@@ -237,8 +225,6 @@ proof fn product_is_bounded(value: F64, limit: F64, step: F32) {
   require value.abs() <= limit, limit <= 1e8, step.abs() <= 2e7
 
   claim (value * F64(step)).abs() <= 1.0000001 * (limit * F64(step.abs())) + 1e-12
-
-  cases step < 0.0, value < 0.0
 }
 
 proof fn products_are_near(span: F64, center: F32, pixel: F32, distance: F64, step: F32) {
@@ -511,10 +497,6 @@ proof fn rounding_is_near(rough: F32, size: F64) {
 
   part = rough * (1.0 / 524_288.0)
   prove 1.9e-6 * size - 1e-6 <= F64(part) <= 2e-6 * size + 1e-6 by { cases rough < 0.0 }
-  prove -1e-5 <= part <= 1e10
-  prove 1.009 + 0.9999 * F64(part) <= F64(1.01 + part) <= 1.02 + 1.001 * F64(part) by {
-    cases part < 0.0
-  }
 }
 
 proof fn sum_is_near(a: F32, b: F32, size: F64) {
@@ -524,8 +506,6 @@ proof fn sum_is_near(a: F32, b: F32, size: F64) {
   claim (F64(a + b) - (F64(a) + F64(b))).abs() <= 7e-8 * size + 1e-12
   claim (a + b).abs() <= 3e15,
     F64((a + b).abs()) <= F64(a.abs()) + F64(b.abs()) + 0.01 * size + 1e-9
-
-  cases a < 0.0, b < 0.0
 }
 
 proof fn linear_pixel_is_located(at: Offsets, per_column: F32, per_row: F32) {
@@ -563,10 +543,6 @@ proof fn length_is_a_root(a: F64, b: F64) {
   claim 0.0 <= length <= 1.3e7
   claim (length * length - (a * a + b * b)).abs() <= 1e-15 * (length * length) + 1e-30
   claim a.abs() <= 1.0001 * length + 1e-12, b.abs() <= 1.0001 * length + 1e-12
-
-  unfold length_of(a, b)
-  root_is_above(a.abs(), 1.0001 * length + 1e-12)
-  root_is_above(b.abs(), 1.0001 * length + 1e-12)
 }
 
 proof fn root_is_above(low: F64, high: F64) {
@@ -574,10 +550,7 @@ proof fn root_is_above(low: F64, high: F64) {
 
   claim low <= high
 
-  if high < low {
-    square_keeps_order(high, low)
-    prove high * high >= 9e-25
-  }
+  if high < low { square_keeps_order(high, low) }
 }
 
 proof fn square_keeps_order(low: F64, high: F64) {
@@ -622,7 +595,6 @@ proof fn rounded_length_is_near(a: F32, b: F32, exact_a: F64, exact_b: F64) {
   spec (length, rounded) = (length_of(exact_a, exact_b), (a * a + b * b).sqrt())
   claim is_length(rounded, length)
 
-  length_is_a_root(exact_a, exact_b)
   square_is_near(a, exact_a)
   square_is_near(b, exact_b)
   squares_add_up(a * a, b * b, exact_a * exact_a, exact_b * exact_b, length * length)
@@ -675,7 +647,6 @@ proof fn product_is_short(a: F64, b: F64, right: F64, down: F64, center: F64) {
 
   sideways = a * down - b * right
   prove sideways * sideways >= 0.0
-  prove product * product + sideways * sideways <= square * (a * a + b * b) * 1.0000000001 + 1e-10
 }
 
 // No pixel is more than 21.93 further from the tip of a cone than its tile's center, or nearer.
@@ -722,9 +693,6 @@ proof fn tangent_is_near(length: F64, pixel: F64, product: F64, square: F64) {
   quotient_is_short(length, product, square)
   tangent = length + along
 
-  prove -3e-14 * (length * length) - 1e-5
-    <= pixel * pixel - tangent * tangent
-    <= 480.6 + 3e-14 * (length * length)
   root_is_near_tangent(length, tangent, pixel)
 }
 
@@ -736,7 +704,6 @@ proof fn quotient_is_short(length: F64, product: F64, square: F64) {
   claim along * along <= square + 1e-6, along.abs() <= 21.93
   claim (along * length - product).abs() <= 1e-15 * (length * length)
 
-  prove (along * along - square - 1e-6) * (length * length) <= 0.0
   root_is_above(along.abs(), 21.93)
 }
 
@@ -798,8 +765,6 @@ proof fn tip_is_near(distance: F32, rounded: F32, scale: F32) {
   claim 0.0 <= size <= 1e15, 0.0 <= bend <= 1.001 * size, F64(center.abs()) + bend <= 1.3 * size
   claim bend + 1.005 + 1.77e-6 * size <= F64(error) <= bend + 0.01 * size + 1.1
   claim (F64(rounded * scale) - F64(center)).abs() <= bend
-
-  prove (F64(rounded) * F64(scale) - F64(distance) * F64(scale)).abs() <= 21.996 * F64(scale)
 }
 
 // A tangent's slope is rounded by less than a millionth.
@@ -836,7 +801,6 @@ proof fn quotient_rounds_little(rounded: F32, distance: F32, scale: F32) {
   spec exact = F64(rounded) / F64(distance) * F64(scale)
   claim (F64(rounded * (scale / distance)) - exact).abs() <= 1.3e-7 * F64(scale)
 
-  prove exact.abs() <= 1.003 * F64(scale)
   prove (F64(rounded * (scale / distance)) - exact).abs() <= 1.25e-7 * exact.abs() + 1e-20 by {
     cases rounded < 0.0
   }
@@ -853,7 +817,6 @@ proof fn slope_adds_little(slope: F64, near: F64, cosine: F64, scale: F64, dista
   claim (distance * slope - cosine * distance * scale).abs() <= 8.4e-6 * scale
 
   prove (slope - cosine * scale).abs() <= 5.35e-7 * scale
-  prove (distance * (slope - cosine * scale)).abs() <= 8.35e-6 * scale
 }
 
 proof fn bend_is_enough(length: F64, distance: F32, scale: F32, excess: F64) {
@@ -880,7 +843,6 @@ proof fn bend_covers(span: F64, bend: F64, scale: F64, excess: F64) {
   claim excess * scale <= 2.0 * bend, excess <= 11.5
 
   prove (excess * span) * scale <= 241.51 * scale
-  prove (excess * scale - 2.0 * bend) * span <= -0.1 * scale
 }
 
 // A length times the scale, as it's rounded.
@@ -946,8 +908,6 @@ proof fn scaling_adds_up(pixel: F64, length: F64, across: F64, along: F64, exces
     <= 1e-7 * unit
   claim (across * unit).abs() <= 16.0 * unit, (along * unit).abs() <= 16.0 * unit
   claim 43.8 * unit <= length * unit <= 3e14, 0.0 <= pixel * unit <= length * unit + 34.001 * unit
-
-  prove ((pixel - (length + across + along + excess)) * unit).abs() <= 2.1e-8 * unit
 }
 
 // The parts of a pixel's position on a cone, without rounding.

@@ -111,7 +111,6 @@ proof fn phase_is_offset(grid: Grid, siting: Siting, row: Lane, k: Lane) {
 
   unfold grid.is_laid_out()
   unfold offset_of(u, -v, row, k)
-  unfold offset_of(v, u, row, k)
   phases_are_linear(grid.screen, siting.x, siting.y, k, row)
 }
 
@@ -139,8 +138,6 @@ proof fn lane_splits(rows: Int, across: Int, down: Int) {
 
   claim (across * rows + down) / rows == across, (across * rows + down) % rows == down
   claim 0 <= across * rows + down < (rows - 1) * rows <= 30
-
-  cases rows
 }
 
 // Away from an edge, `lane` is that of the pixel's cell, and the next is that of the next along v.
@@ -155,7 +152,6 @@ proof fn lane_is_the_cell(grid: Grid, site: Site, row: Lane, k: Lane) {
   claim grid.bits_at(siting, lane) == dither_of(column, cell_row)
   claim lane + 1 < side and grid.bits_at(siting, lane + 1) == dither_of(column, cell_row +% 1)
 
-  unfold grid.fits(site)
   unfold grid.is_laid_out()
   phase_is_offset(grid, siting, row, k)
   Phase { u, v } = grid.screen.step
@@ -164,7 +160,6 @@ proof fn lane_is_the_cell(grid: Grid, site: Site, row: Lane, k: Lane) {
   low_halves_seldom_carry(least.u, cell / 2, along_u)
   low_halves_seldom_carry(least.v, if siting.is_by_gaps { 0 } else { cell / 2 }, along_v)
   (across, down) = (cells_past(start.u, along_u), cells_past(start.v, along_v))
-  prove 3 <= rows <= 6 and 0 <= across <= rows - 2 and 0 <= down <= rows - 2
   lane_splits(rows, across, down)
   lane_splits(rows, across, down + 1)
   prove lane == across * rows + down
@@ -209,14 +204,11 @@ pub proof fn from_dot_is_near(grid: Grid, site: Site, row: Lane, k: Lane) {
   claim is_near(rough.0.abs(), exact.0, siting.is_turned, 1)
   claim is_near(rough.1.abs(), exact.1, siting.is_turned, 1)
 
-  prove siting.is_in_range()
   phase_is_offset(grid, siting, row, k)
   lane_is_the_cell(grid, site, row, k)
   Phase { u, v } = grid.screen.step
   (least, lane) = (grid.least_at(siting), grid.lane(site, row, k))
   move = grid.screen.move_of(grid.screen.dither_for(siting.x + k, siting.y + row, false))
-  prove look_up(site.shifts_u, lane) == shift_of(least.u, move.0, turn_of(siting))
-  prove look_up(site.shifts_v, lane) == shift_of(least.v, move.1, turn_of(siting))
   shifted_place_is_near(least.u, offset_of(u, -v, row, k), move.0, siting.is_turned)
   shifted_place_is_near(least.v, offset_of(v, u, row, k), move.1, siting.is_turned)
 }

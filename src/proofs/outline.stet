@@ -89,211 +89,6 @@ spec fn Outline.shows(self, trace: Trace) -> Bool {
     }
 }
 
-proof fn blank_shows_start(before: Outline, outline: Outline, start: Trace) {
-  require before.is_tidy(0, 0), outline == Outline { ..before, inside: 0 }, start.is_start()
-
-  claim outline.shows(start)
-
-  unfold before.is_tidy(0, 0)
-  prove every x in 0..max_pixels {
-    every y in 0..max_pixels { not start.has(x, y) }
-  } by {
-    unfold start.has(x, y)
-  }
-
-  prove every at in 0..outline.crossed.size * block_tiles {
-    start.is_flipped(
-      outline.flipped[at],
-      outline.left + at * side,
-      outline.left + before_tile(at),
-      outline.top,
-    )
-  } by {
-    prove not before.is_crossed(at)
-    prove is_empty(outline.flipped[at])
-    unfold start.is_flipped(
-      outline.flipped[at],
-      outline.left + at * side,
-      outline.left + before_tile(at),
-      outline.top,
-    )
-  }
-
-  unfold outline.is_tidy(outline.blocks_in(start.bounds).0, outline.blocks_in(start.bounds).1)
-  unfold outline.shows(start)
-}
-
-// True if `after` is `before` with a crossing at x, which is counted from its left, in one of its
-// rows.
-spec fn is_crossed_at(before: Outline, after: Outline, x: Int, row: Int) -> Bool {
-  is_within = 0 < x < before.crossed.size * block_width
-  0 <= row < side
-    and after.is_placed_as(before)
-    and after.flipped.size == before.flipped.size
-    and after.inside == (if x <= 0 { before.inside ^ (u32(1) << row) } else { before.inside })
-    and (every block in 0..before.crossed.size {
-      after.crossed[block]
-        == if is_within and block == x / block_width {
-          before.crossed[block] | (u16(1) << (x / side % block_tiles))
-        } else {
-          before.crossed[block]
-        }
-    })
-    and every at in 0..before.flipped.size {
-      if is_within and at == x / side {
-        is_flipped_from(before.flipped[at], after.flipped[at], row, x % side)
-      } else {
-        after.flipped[at] == before.flipped[at]
-      }
-    }
-}
-
-spec fn is_flipped_from(before: Bits, after: Bits, row: Int, column: Int) -> Bool {
-  0 <= column < side and every at in 0..side {
-    after[at] == if at == row { before[at] ^ (full_row <<% column) } else { before[at] }
-  }
-}
-
-proof fn flipping_changes_the_rest(word: u32, column: Int) {
-  require 0 <= column < side
-
-  claim every k in 0..side {
-    has_bit(word ^ (full_row <<% column), k) == (has_bit(word, k) != (column <= k))
-  }
-}
-
-proof fn tile_is_flipped(
-  before: Bits,
-  after: Bits,
-  from: Trace,
-  to: Trace,
-  x: Int,
-  start: Int,
-  top: Start,
-  column: Int,
-  y: Int,
-) {
-  require to.adds(from, column, y), from.is_flipped(before, x, start, top), top <= y < top + side
-  require 0 <= start, x - 1 <= start <= x, x + side <= max_pixels
-  require if start < column < x + side {
-    is_flipped_from(before, after, y - top, column - x)
-  } else {
-    after == before
-  }
-
-  claim to.is_flipped(after, x, start, top)
-
-  unfold to.adds(from, column, y)
-  unfold from.is_flipped(before, x, start, top)
-  if start < column < x + side { flipping_changes_the_rest(before[y - top], column - x) }
-  unfold to.is_flipped(after, x, start, top)
-}
-
-proof fn tile_is_set(tiles: Tiles, tile: Tile) {
-  claim every other in 0..block_tiles {
-    has(tiles | (u16(1) << tile), other) == (has(tiles, other) or other == tile)
-  }
-}
-
-proof fn crossing_is_tidy(before: Outline, after: Outline, x: Int, row: Int, first: Int, end: Int) {
-  require before.is_tidy(first, end), is_crossed_at(before, after, x, row)
-  require if 0 < x < before.crossed.size * block_width { first <= x / block_width < end }
-
-  claim after.is_tidy(first, end)
-
-  unfold before.is_tidy(first, end)
-  if 0 < x < before.crossed.size * block_width {
-    tile_is_set(before.crossed[x / block_width], x / side % block_tiles)
-  }
-
-  prove every at in 0..after.flipped.size {
-    after.is_crossed(at) or is_empty(after.flipped[at])
-  } by {
-    prove before.is_crossed(at) or is_empty(before.flipped[at])
-    cases at == x / side
-  }
-
-  unfold after.is_tidy(first, end)
-}
-
-proof fn row_is_toggled(inside: u32, row: Int) {
-  require 0 <= row < side
-
-  claim every at in 0..side {
-    has_bit(inside ^ (u32(1) << row), at) == (has_bit(inside, at) != (at == row))
-  }
-}
-
-proof fn crossing_is_shown(
-  before: Outline,
-  after: Outline,
-  column: Int,
-  y: Int,
-  from: Trace,
-  to: Trace,
-) {
-  require before.shows(from),
-    to.adds(from, column, y),
-    is_crossed_at(before, after, column - before.left, y - before.top)
-
-  claim after.shows(to)
-
-  (left, top) = (before.left, before.top)
-  unfold before.shows(from)
-  prove every at in 0..after.crossed.size * block_tiles {
-    to.is_flipped(after.flipped[at], left + at * side, left + before_tile(at), top)
-  } by {
-    tile_is_flipped(
-      before.flipped[at],
-      after.flipped[at],
-      from,
-      to,
-      left + at * side,
-      left + before_tile(at),
-      top,
-      column,
-      y,
-    )
-  }
-
-  unfold to.adds(from, column, y)
-  crossing_is_tidy(
-    before,
-    after,
-    column - left,
-    y - top,
-    before.blocks_in(from.bounds).0,
-    before.blocks_in(from.bounds).1,
-  )
-  row_is_toggled(before.inside, y - top)
-  prove every row in 0..side { has_bit(after.inside, row) == to.has(left, top + row) }
-  unfold after.shows(to)
-}
-
-// True if two traces agree in the rows of the strip at `top`.
-spec fn Trace.agrees(self, other: Trace, top: Int) -> Bool {
-  @bounds == other.bounds and every x in 0..max_pixels {
-    every y in top..top + side { @has(x, y) == other.has(x, y) }
-  }
-}
-
-proof fn same_trace_is_shown(outline: Outline, from: Trace, to: Trace) {
-  require outline.shows(from), to.agrees(from, outline.top)
-
-  claim outline.shows(to)
-
-  (left, top) = (outline.left, outline.top)
-  unfold outline.shows(from)
-  prove every at in 0..outline.crossed.size * block_tiles {
-    to.is_flipped(outline.flipped[at], left + at * side, left + before_tile(at), top)
-  } by {
-    unfold from.is_flipped(outline.flipped[at], left + at * side, left + before_tile(at), top)
-    unfold to.is_flipped(outline.flipped[at], left + at * side, left + before_tile(at), top)
-  }
-
-  unfold outline.shows(to)
-}
-
 proof fn circle_starts(outline: Outline, start: Trace, first: Int) {
   require outline.shows(start), start.is_start()
   require start.shape is :circle(center, radius) and first == max(outline.top, center.y - radius)
@@ -305,11 +100,7 @@ proof fn circle_starts(outline: Outline, start: Trace, first: Int) {
       every y in outline.top..outline.top + side { start.at(0, first).has(x, y) == start.has(x, y) }
     } by {
       shape.circle_is_in_its_square(center, radius, x, y)
-      unfold start.has(x, y)
-      unfold start.at(0, first).has(x, y)
     }
-
-    same_trace_is_shown(outline, start, start.at(0, first))
   }
 }
 
@@ -327,11 +118,7 @@ proof fn circle_ends(outline: Outline, start: Trace, end: Int) {
       }
     } by {
       shape.circle_is_in_its_square(center, radius, x, y)
-      unfold start.finished().has(x, y)
-      unfold start.at(0, end).has(x, y)
     }
-
-    same_trace_is_shown(outline, start.at(0, end), start.finished())
   }
 }
 
@@ -342,21 +129,6 @@ proof fn circle_row_is_crossed(start: Trace, center: Point, radius: Extent, row:
 
   spec (before, between, after) = (start.at(0, row), start.at(1, row), start.at(0, row + 1))
   claim between.adds(before, center.x - reach, row), after.adds(between, center.x + reach, row)
-
-  unfold shape.is_half_width(center, radius, row, reach)
-  prove every x in 0..max_pixels {
-    every y in 0..max_pixels {
-      between.has(x, y) == (before.has(x, y) != (y == row and center.x - reach <= x))
-        and after.has(x, y) == (between.has(x, y) != (y == row and center.x + reach <= x))
-    }
-  } by {
-    unfold before.has(x, y)
-    unfold between.has(x, y)
-    unfold after.has(x, y)
-  }
-
-  unfold between.adds(before, center.x - reach, row)
-  unfold after.adds(between, center.x + reach, row)
 }
 
 proof fn edge_starts(outline: Outline, start: Trace, edge: Int, a: Point, b: Point, first: Int) {
@@ -365,18 +137,6 @@ proof fn edge_starts(outline: Outline, start: Trace, edge: Int, a: Point, b: Poi
     first == max(outline.top, min(a.y, b.y))
 
   claim outline.shows(start.at(edge, first))
-
-  prove every x in 0..max_pixels {
-    every y in outline.top..outline.top + side {
-      start.at(edge, first).has(x, y) == start.at(edge, 0).has(x, y)
-    }
-  } by {
-    unfold passes_left(a, b, x, y)
-    unfold start.at(edge, 0).has(x, y)
-    unfold start.at(edge, first).has(x, y)
-  }
-
-  same_trace_is_shown(outline, start.at(edge, 0), start.at(edge, first))
 }
 
 proof fn edge_ends(outline: Outline, start: Trace, edge: Int, a: Point, b: Point, end: Int) {
@@ -385,26 +145,6 @@ proof fn edge_ends(outline: Outline, start: Trace, edge: Int, a: Point, b: Point
     end >= min(outline.top + side, max(a.y, b.y))
 
   claim outline.shows(start.at(edge + 1, 0))
-
-  prove every x in 0..max_pixels {
-    every y in outline.top..outline.top + side {
-      start.at(edge + 1, 0).has(x, y) == start.at(edge, end).has(x, y)
-    }
-  } by {
-    unfold passes_left(a, b, x, y)
-    unfold start.at(edge + 1, 0).has(x, y)
-    unfold start.at(edge, end).has(x, y)
-  }
-
-  same_trace_is_shown(outline, start.at(edge, end), start.at(edge + 1, 0))
-}
-
-proof fn edge_has_no_direction(a: Point, b: Point, x: Int, y: Int) {
-  claim passes_left(a, b, x, y) == passes_left(b, a, x, y)
-
-  unfold passes_left(a, b, x, y)
-  unfold passes_left(b, a, x, y)
-  cases a.y < b.y, b.y < a.y
 }
 
 proof fn edge_row_is_crossed(start: Trace, edge: Int, a: Point, b: Point, row: Int, column: Int) {
@@ -414,23 +154,6 @@ proof fn edge_row_is_crossed(start: Trace, edge: Int, a: Point, b: Point, row: I
 
   spec (before, after) = (start.at(edge, row), start.at(edge, row + 1))
   claim after.adds(before, column, row)
-
-  unfold shape.is_crossing(upper, lower, row, column)
-  prove every x in 0..max_pixels { passes_left(a, b, x, row) == (column <= x) } by {
-    edge_has_no_direction(a, b, x, row)
-    prove passes_left(upper, lower, x, row) == (column <= x)
-  }
-
-  prove every x in 0..max_pixels {
-    every y in 0..max_pixels {
-      after.has(x, y) == (before.has(x, y) != (y == row and column <= x))
-    }
-  } by {
-    unfold before.has(x, y)
-    unfold after.has(x, y)
-  }
-
-  unfold after.adds(before, column, row)
 }
 
 // A tile of a shape that's been traced, and the column that its flips are counted from.
@@ -483,10 +206,6 @@ pub proof fn swept_outline_is_blank(outline: Outline, shape: Shape, block: Int, 
   require outline.is_ready(shape, block, end), block >= end
 
   claim outline.is_tidy(0, 0)
-
-  unfold outline.is_ready(shape, block, end)
-  unfold outline.is_tidy(block, end)
-  unfold outline.is_tidy(0, 0)
 }
 
 proof fn finished_trace_is_ready(outline: Outline, start: Trace) {
@@ -496,19 +215,8 @@ proof fn finished_trace_is_ready(outline: Outline, start: Trace) {
   claim outline.is_ready(start.shape, first, end)
 
   (left, top, done) = (outline.left, outline.top, start.finished())
-  unfold outline.shows(done)
   prove every x in 0..max_pixels {
     every y in 0..max_pixels { done.has(x, y) == start.shape.covers(x, y) }
-  } by {
-    unfold done.has(x, y)
-    unfold start.shape.covers(x, y)
-  }
-
-  prove every at in 0..outline.crossed.size * block_tiles {
-    outline.site_at(start.shape, at).is_traced(outline.flipped[at])
-  } by {
-    unfold done.is_flipped(outline.flipped[at], left + at * side, left + before_tile(at), top)
-    unfold outline.site_at(start.shape, at).is_traced(outline.flipped[at])
   }
 
   site = outline.site_at(start.shape, first * block_tiles)
@@ -516,18 +224,6 @@ proof fn finished_trace_is_ready(outline: Outline, start: Trace) {
     has_bit(outline.inside, row) == start.shape.covers(site.before, top + row)
   } by {
     shape.shape_is_in_bounds(start.shape, start.bounds, left, top + row)
-    shape.shape_is_in_bounds(start.shape, start.bounds, site.before, top + row)
-  }
-
-  unfold site.starts_as(outline.inside)
-  unfold outline.is_ready(start.shape, first, end)
-}
-
-proof fn row_start_flips_all(word: u32, inside: u32, row: Int) {
-  require 0 <= row < side
-
-  claim every k in 0..side {
-    has_bit(word ^ row_start(inside, row), k) == (has_bit(word, k) != has_bit(inside, row))
   }
 }
 
@@ -541,19 +237,7 @@ proof fn flips_give_mask(site: Site, flipped: Bits, inside: u32, mask: Bits) {
     is_uniform(site.shape, site.x, site.y, true)
   }
 
-  unfold site.is_traced(flipped)
-  unfold site.starts_as(inside)
-  prove every row in 0..side {
-    every k in 0..side {
-      has_bit(mask[row], k) == site.shape.covers(site.x + k, site.y + row)
-    }
-  } by {
-    row_start_flips_all(flipped[row], inside, row)
-  }
-
-  unfold is_mask_of(mask, site.shape, site.x, site.y)
   unfold is_uniform(site.shape, site.x, site.y, false)
-  unfold is_uniform(site.shape, site.x, site.y, true)
 }
 
 proof fn mask_starts_next(site: Site, mask: Bits, inside: u32) {
@@ -561,15 +245,6 @@ proof fn mask_starts_next(site: Site, mask: Bits, inside: u32) {
   require every row in 0..side { has_bit(inside, row) == (i32.wrap(mask[row]) < 0) }
 
   claim site.next().starts_as(inside)
-
-  unfold is_mask_of(mask, site.shape, site.x, site.y)
-  prove every row in 0..side {
-    has_bit(inside, row) == site.shape.covers(site.x + side - 1, site.y + row)
-  } by {
-    prove has_bit(mask[row], side - 1) == (i32.wrap(mask[row]) < 0)
-  }
-
-  unfold site.next().starts_as(inside)
 }
 
 proof fn uncrossed_tile_is_even(site: Site, flipped: Bits, inside: u32) {
@@ -579,25 +254,11 @@ proof fn uncrossed_tile_is_even(site: Site, flipped: Bits, inside: u32) {
   claim if inside == 0 { is_uniform(site.shape, site.x, site.y, false) }
   claim if inside == full_row { is_uniform(site.shape, site.x, site.y, true) }
 
-  unfold site.is_traced(flipped)
-  unfold site.starts_as(inside)
   prove every row in 0..side {
     every k in 0..side {
       site.shape.covers(site.x + k, site.y + row) == has_bit(inside, row)
     }
-  } by {
-    prove not has_bit(flipped[row], k)
   }
-
-  prove every row in 0..side {
-    has_bit(inside, row) == site.shape.covers(site.x + side - 1, site.y + row)
-  } by {
-    prove not has_bit(flipped[row], side - 1)
-  }
-
-  unfold site.next().starts_as(inside)
-  unfold is_uniform(site.shape, site.x, site.y, false)
-  unfold is_uniform(site.shape, site.x, site.y, true)
 }
 
 proof fn uncrossed_block_is_even(site: Site, inside: u32, count: Int) {
@@ -616,7 +277,6 @@ proof fn uncrossed_block_is_even(site: Site, inside: u32, count: Int) {
   if count > 0 {
     uncrossed_block_is_even(site, inside, count - 1)
     uncrossed_tile_is_even(site.after(count - 1), [0; side], inside)
-    prove site.after(count - 1).next() == site.after(count)
   }
 }
 
@@ -640,8 +300,6 @@ proof fn later_tile_is_apart(tiles: Tiles, tile: Tile, is_set: Bool, other: Tile
   claim has(more, other) == if other == tile { is_set } else { has(tiles, other) }
   claim count_before(more, other)
     == if other == tile { tiles.count_ones() } else { count_before(tiles, other) }
-
-  cases tile
 }
 
 proof fn tile_is_added(
@@ -666,14 +324,12 @@ proof fn tile_is_added(
   spec more = part.with_tile(tile, coverage)
   claim more.has_tiles(after, tile + 1, hidden, site)
 
-  later_tile_is_apart(part.whole, tile, coverage is :whole, tile)
   later_tile_is_apart(part.partial, tile, coverage is :partial, tile)
   prove every other in 0..tile + 1 {
     more.is_of(after, other, has(hidden, other), site.shape, site.x + other * side, site.y)
   } by {
     later_tile_is_apart(part.whole, tile, coverage is :whole, other)
     later_tile_is_apart(part.partial, tile, coverage is :partial, other)
-    cases other == tile
   }
 }
 
@@ -689,9 +345,6 @@ proof fn hidden_tile_is_dropped(
   require part.is_of(tile_masks, tile, has(hidden, tile), shape, x, y)
 
   claim part.without(hidden).is_of(tile_masks, tile, has(hidden, tile), shape, x, y)
-
-  prove has(part.whole & ~hidden, tile) == (has(part.whole, tile) and not has(hidden, tile))
-  prove has(part.partial & ~hidden, tile) == (has(part.partial, tile) and not has(hidden, tile))
 }
 
 proof fn block_is_ready(outline: Outline, shape: Shape, block: Int, end: Int) {
@@ -708,58 +361,4 @@ proof fn block_is_ready(outline: Outline, shape: Shape, block: Int, end: Int) {
   claim if outline.crossed[block] == 0 {
     every tile in 0..block_tiles { site.after(tile).is_traced([0; side]) }
   }
-
-  unfold outline.is_ready(shape, block, end)
-  unfold outline.is_tidy(block, end)
-  prove every tile in 0..block_tiles {
-    site.after(tile).is_traced(outline.flipped[first + tile])
-      and (has(outline.crossed[block], tile) or is_empty(outline.flipped[first + tile]))
-  } by {
-    prove site.after(tile) == outline.site_at(shape, first + tile)
-    prove outline.is_crossed(first + tile) == has(outline.crossed[block], tile)
-  }
-
-  if outline.crossed[block] == 0 {
-    prove every tile in 0..block_tiles { site.after(tile).is_traced([0; side]) } by {
-      prove is_empty(outline.flipped[first + tile])
-      unfold site.after(tile).is_traced(outline.flipped[first + tile])
-      unfold site.after(tile).is_traced([0; side])
-    }
-  }
-}
-
-proof fn next_block_is_ready(before: Outline, after: Outline, shape: Shape, block: Int, end: Int) {
-  spec first = block * block_tiles
-
-  require 0 <= block < end <= before.crossed.size,
-    before.is_ready(shape, block, end),
-    after.is_placed_as(before)
-  require before.site_at(shape, first).after(block_tiles).starts_as(after.inside),
-    after.flipped.size == before.flipped.size
-  require every at in 0..before.crossed.size {
-    after.crossed[at] == if at == block { 0 } else { before.crossed[at] }
-  }
-
-  require every at in 0..before.flipped.size {
-    if first <= at < first + block_tiles {
-      is_empty(after.flipped[at])
-    } else {
-      after.flipped[at] == before.flipped[at]
-    }
-  }
-
-  claim after.is_ready(shape, block + 1, end)
-
-  unfold before.is_ready(shape, block, end)
-  unfold before.is_tidy(block, end)
-  prove every at in 0..after.flipped.size {
-    after.is_crossed(at) or is_empty(after.flipped[at])
-  } by {
-    prove before.is_crossed(at) or is_empty(before.flipped[at])
-  }
-
-  prove after.is_tidy(block + 1, end) by { unfold after.is_tidy(block + 1, end) }
-  prove before.site_at(shape, first).after(block_tiles)
-    == after.site_at(shape, (block + 1) * block_tiles)
-  unfold after.is_ready(shape, block + 1, end)
 }

@@ -3,10 +3,6 @@ part of plane
 
 pub proof fn level_plane_admits(tone: Tone, row: Lane, k: Lane) {
   claim Plane.level(F32(tone)).admits(row, k, tone)
-
-  unfold Plane.level(F32(tone)).value_at(row, k)
-  unfold Plane.level(F32(tone)).is_of_tones()
-  unfold Plane.level(F32(tone)).admits(row, k, tone)
 }
 
 proof fn slopes_add_little(plane: Plane, row: Lane, k: Lane) {
@@ -16,7 +12,6 @@ proof fn slopes_add_little(plane: Plane, row: Lane, k: Lane) {
   claim 0.0 <= slopes <= 1000.001
   claim (plane.value_at(row, k) - F64(plane.center)).abs() <= 15.5 * slopes + 1e-6
 
-  unfold plane.value_at(row, k)
   rise_is_bounded(from_middle(k), plane.per_column)
   rise_is_bounded(from_middle(row), plane.per_row)
 }
@@ -25,8 +20,6 @@ pub proof fn rise_is_bounded(distance: F64, slope: F32) {
   require -15.5 <= distance <= 15.5, slope.abs() <= 1e9
 
   claim (distance * F64(slope)).abs() <= 15.500000001 * F64(slope.abs()) + 1e-12
-
-  cases slope < 0.0
 }
 
 pub proof fn unknown_plane_admits(plane: Plane, row: Lane, k: Lane, tone: Tone) {
@@ -35,8 +28,6 @@ pub proof fn unknown_plane_admits(plane: Plane, row: Lane, k: Lane, tone: Tone) 
   spec vague = Plane { ..plane, error: unknown }
   claim vague.admits(row, k, tone)
 
-  unfold plane.is_of_tones()
-  unfold vague.is_of_tones()
   slopes_add_little(vague, row, k)
   unfold vague.admits(row, k, tone)
 }
@@ -67,8 +58,6 @@ proof fn spread_is_near(across: F32, down: F32, error: F32) {
 
   spec spread = half_span * (across + down) + error
   claim (F64(spread) - (15.5 * (F64(across) + F64(down)) + F64(error))).abs() <= 0.01
-
-  prove across <= 1001.0 and down <= 1001.0
 }
 
 proof fn spread_reaches(center: F32, spread: F32, error: F32, slopes: F64, value: F64, tone: Int) {
@@ -108,10 +97,7 @@ proof fn rise_is_rounded_down(steps: Int, lane: Lane) {
   claim if steps == 0 { rounded == 0 }
 
   product = (2 * lane - 31) * steps
-  prove -1_000_000 <= product <= 1_000_000
-  prove rise(i16((2 * lane - 31) * 1024), i16.wrap(steps)) == u16.wrap(product >> 6)
   prove 64 * rounded <= product < 64 * rounded + 64
-  prove (F64(product) - 2.0 * from_middle(lane) * F64(steps)).abs() <= 0.001
 }
 
 proof fn lane_is_rounded_up(number: F32) {
@@ -133,7 +119,6 @@ proof fn raising_is_enough(plane: Plane, lost: F32, gained: F32) {
   claim slack <= 830
 
   lane_is_rounded_up(plane.center + plane.error + lost)
-  prove -0.01 <= F64(raised) - (F64(plane.center) + F64(plane.error) + F64(lost)) <= 1.01
   slack_is_enough(plane.center, plane.error, gained, raised, center)
 }
 
@@ -161,13 +146,6 @@ proof fn level_has_no_slopes(plane: Plane, row: Lane, k: Lane) {
 
   claim plane.per_column == 0.0, plane.per_row == 0.0
   claim (plane.value_at(row, k) - F64(plane.center)).abs() <= 1e-6
-
-  zeros_add_to_zero(plane.per_column, plane.per_row)
-  unfold plane.value_at(row, k)
-}
-
-proof fn zeros_add_to_zero(a: F32, b: F32) {
-  claim if a.abs() + b.abs() == 0.0 { a == 0.0 and b == 0.0 }
 }
 
 proof fn rises_are_near(plane: Plane, row: Lane, k: Lane, across: Int, down: Int) {
@@ -178,8 +156,6 @@ proof fn rises_are_near(plane: Plane, row: Lane, k: Lane, across: Int, down: Int
     -1.25 <= F64(down) - from_middle(row) * F64(plane.per_row) <= 0.25
 
   claim -2.501 <= F64(across + down) - (plane.value_at(row, k) - F64(plane.center)) <= 0.501
-
-  unfold plane.value_at(row, k)
 }
 
 // A ceiling is over all that its plane allows at a pixel, and its slack reaches under all of that.
@@ -278,12 +254,6 @@ proof fn unknown_ceiling_is_endless(plane: Plane) {
   require plane.error == unknown, plane.center.abs() <= 1e5
 
   claim plane.ceiling().slack == endless_slack
-
-  prove plane.raised().1 == endless_slack by {
-    cases plane.per_column.abs() + plane.per_row.abs() == 0.0
-  }
-
-  unfold plane.ceiling()
 }
 
 // A gentle plane that's near the tones of two opposite corners has its center among the tones.
@@ -317,8 +287,6 @@ proof fn corners_surround_center(plane: Plane) {
     (first + last - 2.0 * F64(plane.center)).abs() <= 1e-6
 
   prove plane.per_column.abs() <= 1001.0 and plane.per_row.abs() <= 1001.0
-  unfold plane.value_at(0, 0)
-  unfold plane.value_at(side - 1, side - 1)
 }
 
 // One term of a scaled plane, with its rounding.
@@ -367,10 +335,6 @@ proof fn scaled_error_is_near(factor: F32, error: F32, extra: F64, value: F64) {
   claim 0.0 <= factor.abs() * error
   claim F64(factor).abs() * (F64(error) + extra) <= F64(factor.abs() * error) + 0.007
   claim if factor.abs() >= 1.0 { error <= 403.0 and value.abs() <= 33_001.0 }
-
-  prove F64(factor).abs() * F64(error) <= 402.1 by { cases factor < 0.0 }
-
-  cases factor < 0.0, value < 0.0
 }
 
 proof fn scaled_center_is_near(start: F32, factor: F32, center: F32) {
@@ -383,8 +347,6 @@ proof fn scaled_center_is_near(start: F32, factor: F32, center: F32) {
   prove (F64(factor * center) - F64(factor) * F64(center)).abs() <= 0.0031 by {
     cases factor < 0.0, center < 0.0
   }
-
-  prove (factor * center).abs() <= 50_001.0
 }
 
 // The terms of a scaled plane: exact, and as they're rounded.

@@ -58,21 +58,6 @@ spec fn Scene.is_under(
   count <= @area.base_at(tile, row, k) or tone <= value <= tone + slack
 }
 
-proof fn next_layer_is_painted(scene: Scene, count: Int, tile: Tile, row: Lane, k: Lane) {
-  require 0 <= count < scene.area.layers.size, scene.area.layers.size == scene.plate.fills.size
-
-  spec (layer, under) = (scene.area.layers[count], scene.tone_after(count, tile, row, k))
-  claim scene.tone_after(count + 1, tile, row, k)
-    == if layer.shape.covers(scene.area.x + tile * side + k, scene.area.y + row) {
-      over(scene.wanted(count, tile, row, k), under, layer.overprints)
-    } else {
-      under
-    }
-
-  unfold scene.tone_after(count, tile, row, k)
-  unfold scene.tone_after(count + 1, tile, row, k)
-}
-
 proof fn skipping_keeps_tone(
   scene: Scene,
   from: Int,
@@ -100,9 +85,6 @@ proof fn skipping_keeps_tone(
 
   if from < to {
     skipping_keeps_tone(scene, from, to - 1, tile, row, k, value, slack)
-    next_layer_is_painted(scene, to - 1, tile, row, k)
-    unfold scene.is_under(to - 1, tile, row, k, value, slack)
-    unfold scene.is_under(to, tile, row, k, value, slack)
   }
 }
 
@@ -115,9 +97,7 @@ proof fn paper_is_clear(scene: Scene, lowest: Int, tile: Tile, row: Lane, k: Lan
   claim scene.is_under(lowest, tile, row, k, 0, 0)
 
   unfold scene.tone_after(0, tile, row, k)
-  unfold scene.is_under(0, tile, row, k, 0, 0)
   skipped_layers_dont_show(scene.area, 0, lowest, tile, row, k)
-  skipping_keeps_tone(scene, 0, lowest, tile, row, k, 0, 0)
 }
 
 // True if this is a piece of the block, and the next one up is of layer `above`.
@@ -149,13 +129,7 @@ proof fn piece_is_painted(
   claim scene.is_under(above, tile, row, k, value, more_slack)
 
   piece_is_its_layer(cover, block.number, piece, tile, row, k)
-  next_layer_is_painted(scene, piece.layer, tile, row, k)
-  unfold scene.is_under(piece.layer, tile, row, k, under, slack)
-  prove scene.is_under(piece.layer + 1, tile, row, k, value, more_slack) by {
-    unfold scene.is_under(piece.layer + 1, tile, row, k, value, more_slack)
-  }
 
-  skipped_layers_dont_show(scene.area, piece.layer + 1, above, tile, row, k)
   skipping_keeps_tone(scene, piece.layer + 1, above, tile, row, k, value, more_slack)
 }
 
@@ -183,8 +157,6 @@ proof fn last_tone_shows(scene: Scene, tile: Tile, row: Lane, k: Lane, value: In
   require scene.is_under(scene.area.layers.size, tile, row, k, value, slack)
 
   claim scene.tone_at(tile, row, k) <= value <= scene.tone_at(tile, row, k) + slack
-
-  unfold scene.is_under(scene.area.layers.size, tile, row, k, value, slack)
 }
 
 spec fn Scene.is_admitted(self, count: Int, tile: Tile, row: Lane, k: Lane, plane: Plane) -> Bool {
@@ -241,12 +213,7 @@ proof fn paper_is_near(scene: Scene, tones: Planes, lowest: Int) {
     }
   } by {
     paper_is_clear(scene, lowest, tile, row, k)
-    plane.level_plane_admits(0, row, k)
-    prove tones.at(tile).admits(row, k, 0)
-    unfold scene.is_admitted(lowest, tile, row, k, tones.at(tile))
   }
-
-  unfold scene.is_near_after(lowest, tones)
 }
 
 // Tones are whole numbers, so planes that don't overlap have theirs in the same order.
@@ -291,12 +258,9 @@ proof fn painted_plane_admits(
   spec tone = if paints { over(wanted, old_tone, piece.overprints) } else { old_tone }
   claim 0 <= tone <= solid, painted(under, top, piece, tile).admits(row, k, tone)
 
-  prove under.is_of_tones() and 0 <= old_tone <= solid by { unfold under.admits(row, k, old_tone) }
-  prove 0 <= wanted <= solid by { unfold top.admits(row, k, wanted) }
   planes_keep_order(under, top, row, k, old_tone, wanted)
   planes_keep_order(top, under, row, k, wanted, old_tone)
   plane.unknown_plane_admits(under, row, k, Tone(tone))
-  cases top.lowest() >= under.highest(), top.highest() <= under.lowest()
 }
 
 proof fn tone_is_painted(
@@ -323,10 +287,8 @@ proof fn tone_is_painted(
   if under.admits(row, k, tone) and scene.is_under(piece.layer, tile, row, k, tone, 0) {
     (paints, wanted) = (cover.paints(piece, tile, row, k), scene.wanted(piece.layer, tile, row, k))
     after = if paints { over(wanted, tone, piece.overprints) } else { tone }
-    piece_is_its_layer(cover, block.number, piece, tile, row, k)
     painted_plane_admits(under, top, piece, tile, row, k, paints, tone, wanted)
     piece_is_painted(scene, cover, block, piece, above, tile, row, k, tone, 0, after, 0)
-    unfold scene.is_admitted(above, tile, row, k, painted(under, top, piece, tile))
   }
 }
 
@@ -356,8 +318,6 @@ proof fn pixel_is_painted(
   } by {
     tone_is_painted(scene, cover, block, piece, above, tile, row, k, under, top, tone)
   }
-
-  unfold scene.is_admitted(piece.layer, tile, row, k, under)
 }
 
 // True if these are the planes of a layer's fill.
@@ -378,8 +338,6 @@ proof fn fill_is_admitted(
   require scene.is_near_fill(layer, wanted)
 
   claim wanted.at(tile).admits(row, k, scene.wanted(layer, tile, row, k))
-
-  unfold scene.plate.fills[layer].is_near(wanted.at(tile), scene.area.x + tile * side, scene.area.y)
 }
 
 proof fn planes_are_painted(
@@ -400,13 +358,11 @@ proof fn planes_are_painted(
 
   claim scene.is_near_after(above, tones)
 
-  unfold scene.is_near_after(piece.layer, under)
   prove every tile in 0..block_tiles {
     every row in 0..side {
       every k in 0..side { scene.is_admitted(above, tile, row, k, tones.at(tile)) }
     }
   } by {
-    fill_is_admitted(scene, piece.layer, wanted, tile, row, k)
     pixel_is_painted(
       scene,
       cover,
@@ -420,8 +376,6 @@ proof fn planes_are_painted(
       wanted.at(tile),
     )
   }
-
-  unfold scene.is_near_after(above, tones)
 }
 
 proof fn last_plane_admits(scene: Scene, tile: Tile, row: Lane, k: Lane, tones: Plane) {
@@ -432,13 +386,6 @@ proof fn last_plane_admits(scene: Scene, tile: Tile, row: Lane, k: Lane, tones: 
   claim if tones.highest() <= 0.0 { tone == 0 }
   claim if tones.lowest() >= F32(solid) { tone == solid }
 
-  prove every other in 0..solid + 1 {
-    if scene.is_under(scene.area.layers.size, tile, row, k, other, 0) { other == tone }
-  } by {
-    unfold scene.is_under(scene.area.layers.size, tile, row, k, other, 0)
-  }
-
-  unfold scene.is_admitted(scene.area.layers.size, tile, row, k, tones)
   plane.admitted_tone_is_in_range(tones, row, k, tone)
   whole_tones_keep_order(tones.highest(), 0.0, tone, 0)
   whole_tones_keep_order(F32(solid), tones.lowest(), solid, tone)
@@ -460,7 +407,6 @@ proof fn skipped_tiles_are_level(scene: Scene, survey: Survey) {
     scene.is_level(survey.clear, 0),
     scene.is_level(survey.solid, solid)
 
-  unfold scene.is_near_after(scene.area.layers.size, survey.tones)
   prove every tile in 0..block_tiles {
     every row in 0..side {
       every k in 0..side {
@@ -473,10 +419,6 @@ proof fn skipped_tiles_are_level(scene: Scene, survey: Survey) {
   } by {
     last_plane_admits(scene, tile, row, k, survey.tones.at(tile))
   }
-
-  unfold scene.is_near(survey.tones)
-  unfold scene.is_level(survey.clear, 0)
-  unfold scene.is_level(survey.solid, solid)
 }
 
 // No ceiling that's used has more slack than this.
@@ -521,14 +463,12 @@ proof fn fill_is_under_ceiling(scene: Scene, layer: Int, wanted: Planes, tile: T
   spec ceiling = wanted.at(tile).ceiling()
   claim scene.is_under_ceiling(layer, tile, ceiling)
 
-  fill_is_admitted(scene, layer, wanted, tile, 0, 0)
   plane.ceiling_bounds_tone(wanted.at(tile), 0, 0, scene.wanted(layer, tile, 0, 0))
   if ceiling.slack != endless_slack {
     prove every row in 0..side {
       every k in 0..side { ceiling.bounds(row, k, scene.wanted(layer, tile, row, k)) }
     } by {
       fill_is_admitted(scene, layer, wanted, tile, row, k)
-      plane.ceiling_bounds_tone(wanted.at(tile), row, k, scene.wanted(layer, tile, row, k))
     }
   }
 }
@@ -558,8 +498,6 @@ proof fn coat_is_added(
   } by {
     fill_is_under_ceiling(scene, coat.piece.layer, wanted, tile)
   }
-
-  prove scene.has_ceilings(coat) by { unfold scene.has_ceilings(coat) }
 }
 
 // True if no layer under `layer` shows in any of these pixels of a tile.
@@ -596,7 +534,6 @@ proof fn opaque_piece_hides(
     }
   } by {
     piece_is_its_layer(cover, block, piece, tile, row, k)
-    prove has_bit(after[row], k) == (has_bit(before[row], k) or has_bit(mask[row], k))
   }
 }
 
@@ -639,15 +576,8 @@ proof fn painting_starts_clear(
   prove every row in 0..side {
     every k in 0..side { scene.is_under(layer, tile, row, k, 0, 0) }
   } by {
-    if hidden == 0 {
-      paper_is_clear(scene, layer, tile, row, k)
-    } else {
-      prove has_bit([full_row; side][row], k)
-      unfold scene.is_under(layer, tile, row, k, 0, 0)
-    }
+    if hidden == 0 { paper_is_clear(scene, layer, tile, row, k) }
   }
-
-  unfold scene.is_under_rows(layer, tile, block.rows, true, tones, 0)
 }
 
 proof fn coat_misses_tile(
@@ -668,18 +598,14 @@ proof fn coat_misses_tile(
 
   claim scene.is_under_rows(above, tile, block.rows, is_blank, tones, slack)
 
-  unfold scene.is_under_rows(piece.layer, tile, block.rows, is_blank, tones, slack)
   prove every row in 0..block.rows {
     every k in 0..side {
       scene.is_under(above, tile, row, k, if is_blank { 0 } else { tones[row][k] }, slack)
     }
   } by {
     value = if is_blank { 0 } else { tones[row][k] }
-    piece_is_its_layer(cover, block.number, piece, tile, row, k)
     piece_is_painted(scene, cover, block, piece, above, tile, row, k, value, slack, value, slack)
   }
-
-  unfold scene.is_under_rows(above, tile, block.rows, is_blank, tones, slack)
 }
 
 proof fn coat_is_painted(
@@ -718,13 +644,11 @@ proof fn coat_is_painted(
 
   claim scene.is_under_rows(above, tile, block.rows, false, tones, max(slack, own_slack))
 
-  unfold scene.is_under_rows(piece.layer, tile, block.rows, was_blank, before, slack)
   prove every row in 0..block.rows {
     every k in 0..side {
       scene.is_under(above, tile, row, k, tones[row][k], max(slack, own_slack))
     }
   } by {
-    piece_is_its_layer(cover, block.number, piece, tile, row, k)
     piece_is_painted(
       scene,
       cover,
@@ -740,8 +664,6 @@ proof fn coat_is_painted(
       max(slack, own_slack),
     )
   }
-
-  unfold scene.is_under_rows(above, tile, block.rows, false, tones, max(slack, own_slack))
 }
 
 proof fn painting_ends(
@@ -761,8 +683,5 @@ proof fn painting_ends(
         <= (if is_blank { 0 } else { tones[row][k] })
         <= scene.tone_at(tile, row, k) + slack
     }
-  } by {
-    unfold scene.is_under_rows(scene.area.layers.size, tile, rows, is_blank, tones, slack)
-    last_tone_shows(scene, tile, row, k, if is_blank { 0 } else { tones[row][k] }, slack)
   }
 }

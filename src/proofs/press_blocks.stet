@@ -73,7 +73,6 @@ proof fn dark_tiles_have_ink(scene: Scene, rough: RoughScreen, spots: Spots) {
   claim every tile in 0..block_tiles {
     if has(spots.are_clear, tile) { scene.tone_at(tile, 0, 0) > 0 and has(spots.tiles, tile) }
   } by {
-    unfold scene.is_near(spots.tones)
     dark_spots_have_ink(rough, spots, tile, 0, 0, scene.tone_at(tile, 0, 0))
   }
 }
@@ -92,14 +91,6 @@ proof fn spots_are_judged(
     }
 
   claim scene.is_judged(rough, site, tile, side, verdicts)
-
-  unfold scene.is_near(tones)
-  prove every row in 0..side {
-    scene.is_row_judged(rough, site, tile, row, verdicts.at(tile, row))
-  } by {
-    unfold rough.is_right_near(site, row, tones.at(tile), verdicts.at(tile, row))
-    unfold scene.is_row_judged(rough, site, tile, row, verdicts.at(tile, row))
-  }
 }
 
 proof fn ceilings_are_judged(
@@ -124,13 +115,6 @@ proof fn ceilings_are_judged(
   }
 
   claim scene.is_judged(rough, site, tile, rows, verdicts)
-
-  prove every row in 0..rows {
-    scene.is_row_judged(rough, site, tile, row, verdicts.at(tile, row))
-  } by {
-    unfold rough.is_right_under(site, row, tones[row], slack, verdicts.at(tile, row))
-    unfold scene.is_row_judged(rough, site, tile, row, verdicts.at(tile, row))
-  }
 }
 
 proof fn row_edges_are_doubted(
@@ -149,15 +133,6 @@ proof fn row_edges_are_doubted(
   claim scene.is_row_allowed(tile, row, site.siting.is_turned, after)
 
   unfold scene.is_row_judged(rough, site, tile, row, before)
-  unfold rough.doubts_edges(site, row, before, after)
-  prove every k in 0..side {
-    after.allows(k, scene.inks(tile, row, k) != site.siting.is_turned)
-  } by {
-    unfold rough.is_right(site, row, k, scene.tone_at(tile, row, k), before)
-    unfold scene.inks(tile, row, k)
-  }
-
-  unfold scene.is_row_allowed(tile, row, site.siting.is_turned, after)
 }
 
 proof fn edges_are_doubted(
@@ -194,12 +169,6 @@ proof fn exact_word_is_allowed(scene: Scene, tile: Tile, row: Lane, word: u32) {
 
   spec verdict = Verdict { surely: word, maybe: word, in_doubt: 0 }
   claim scene.is_row_allowed(tile, row, false, verdict)
-
-  prove every k in 0..side { has_bit(word, k) == scene.inks(tile, row, k) } by {
-    unfold scene.inks(tile, row, k)
-  }
-
-  unfold scene.is_row_allowed(tile, row, false, verdict)
 }
 
 // True if a word has just the plate's pixels in a row of a tile.
@@ -207,22 +176,6 @@ spec fn Scene.is_drawn(self, tile: Tile, row: Lane, word: u32) -> Bool {
   opaque
 
   every k in 0..side { has_bit(word, k) == @inks(tile, row, k) }
-}
-
-proof fn tiles_are_told_apart(
-  count: Int,
-  survey: Survey,
-  screened: Tiles,
-  turned: Tiles,
-  tile: Tile,
-) {
-  require tile < count <= block_tiles,
-    screened == u16((1 << count) - 1) & ~(survey.clear | survey.solid)
-
-  claim has(screened, tile) == not (has(survey.clear, tile) or has(survey.solid, tile))
-  claim has(survey.solid | turned, tile) == (has(survey.solid, tile) or has(turned, tile))
-
-  first_bits_are_set(count, u16((1 << count) - 1), tile)
 }
 
 proof fn word_is_drawn(
@@ -249,16 +202,7 @@ proof fn word_is_drawn(
 
   claim scene.is_drawn(tile, row, inked[row][tile])
 
-  unfold scene.is_level(survey.clear, 0)
-  unfold scene.is_level(survey.solid, solid)
-  unfold scene.is_row_allowed(tile, row, has(turned, tile), verdict)
-  unfold verdict.reads_as(has(screened, tile), is_inverted, sure[row][tile], unsure)
   prove every k in 0..side { has_bit(inked[row][tile], k) == scene.inks(tile, row, k) } by {
-    unfold scene.inks(tile, row, k)
     unfold is_set(sure, tile, row, k)
-    unfold is_set(inked, tile, row, k)
-    cases has(screened, tile), has_bit(unsure, k)
   }
-
-  unfold scene.is_drawn(tile, row, inked[row][tile])
 }

@@ -74,38 +74,13 @@ proof fn point_is_sorted_out(
   claim queue.is_sorted_out(cover, block, piece, at, covered, at_edge)
 
   Place { tile, row, k } = queue.place_at(block, at)
-  first_bits_are_set(queue.count, waiting, at)
   one_bit_picks_a_tile(piece.part.whole, piece.part.partial, tile)
-  piece_is_its_layer(cover, block.number, piece, tile, row, k)
-}
-
-proof fn first_bits_are_set(count: Int, bits: u16, at: Tile) {
-  require 0 <= count <= 16, bits == (1 << count) - 1
-
-  claim has(bits, at) == (at < count)
-
-  cases count
 }
 
 proof fn one_bit_picks_a_tile(whole: Tiles, partial: Tiles, tile: Tile) {
   claim (((u32(1) << tile) & u32(whole)) != 0) == has(whole, tile)
   claim (((u32(1) << tile) & u32(partial)) != 0) == has(partial, tile)
   claim has(whole | partial, tile) == (has(whole, tile) or has(partial, tile))
-}
-
-proof fn bit_is_copied(bits: u16, word: u32, k: Lane, at: Tile) {
-  claim every other in 0..max_points {
-    has(bits | (u16((word >> k) & 1) << at), other)
-      == (has(bits, other) or other == at and has_bit(word, k))
-  }
-}
-
-proof fn bit_is_set(word: u32, bit: u32, k: Lane) {
-  require bit <= 1
-
-  claim every other in 0..side {
-    has_bit(word | (bit << k), other) == (has_bit(word, other) or other == k and bit == 1)
-  }
 }
 
 spec fn Scene.has_painted(
@@ -208,9 +183,6 @@ proof fn points_have_their_tones(
   } by {
     Place { tile, row, k } = queue.place_at(block, at)
     last_tone_shows(scene, tile, row, k, tones[at], 0)
-    prove queue.points.xs[at] == scene.area.x + tile * side + k
-      and queue.points.ys[at] == scene.area.y + row
-    unfold scene.inks(tile, row, k)
   }
 }
 
@@ -260,32 +232,6 @@ spec fn Scene.is_done(self, inked: BlockBits, tile: Tile, row: Lane, k: Lane) ->
 spec fn Scene.is_point_done(self, block: Block, queue: Queue, at: Int, inked: BlockBits) -> Bool {
   Place { tile, row, k } = queue.place_at(block, at)
   @is_done(inked, tile, row, k)
-}
-
-proof fn point_is_settled(
-  scene: Scene,
-  block: Block,
-  queue: Queue,
-  at: Int,
-  first: BlockBits,
-  before: BlockBits,
-  after: BlockBits,
-) {
-  spec place = queue.place_at(block, at)
-
-  require scene.adds_right_ink(first, before),
-    every done in 0..at { scene.is_point_done(block, queue, done, before) }
-  require is_inked_at(
-    before,
-    after,
-    place.tile,
-    place.row,
-    place.k,
-    scene.inks_point(block, queue, at),
-  )
-
-  claim scene.adds_right_ink(first, after),
-    every done in 0..at + 1 { scene.is_point_done(block, queue, done, after) }
 }
 
 // True if a pixel is done, or is waiting in the queue.
@@ -354,19 +300,6 @@ proof fn pixel_is_queued(
 
   claim scene.is_handled(block, after, inked, tile, row, k),
     scene.follows(block, before, inked, after, inked)
-
-  unfold scene.is_handled(block, after, inked, tile, row, k)
-  prove every t in 0..block_tiles {
-    every r in 0..side {
-      every j in 0..side {
-        not scene.is_handled(block, before, inked, t, r, j)
-          or scene.is_handled(block, after, inked, t, r, j)
-      }
-    }
-  } by {
-    unfold scene.is_handled(block, before, inked, t, r, j)
-    unfold scene.is_handled(block, after, inked, t, r, j)
-  }
 }
 
 proof fn queue_is_settled(
@@ -386,8 +319,6 @@ proof fn queue_is_settled(
           or scene.is_done(after, tile, row, k)
       }
     }
-  } by {
-    unfold scene.is_handled(block, queue, before, tile, row, k)
   }
 }
 
@@ -403,16 +334,4 @@ proof fn queue_is_emptied(
     every at in 0..full.count { scene.is_point_done(block, full, at, after) }
 
   claim scene.follows(block, full, before, queue, after)
-
-  queue_is_settled(scene, block, full, before, after)
-  prove every tile in 0..block_tiles {
-    every row in 0..side {
-      every k in 0..side {
-        not scene.is_done(after, tile, row, k)
-          or scene.is_handled(block, queue, after, tile, row, k)
-      }
-    }
-  } by {
-    unfold scene.is_handled(block, queue, after, tile, row, k)
-  }
 }

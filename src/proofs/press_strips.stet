@@ -16,76 +16,12 @@ spec fn is_word_of(plate: Plate, layers: [Layer], column: Int, y: Int, word: u32
     and every k in 0..side { has_bit(word, k) == plate.inks(layers, column * side + k, y) }
 }
 
-// True if some of a row's words have been replaced, from column `first`, and no others have.
-spec fn is_stored(
-  before: [u32],
-  after: [u32],
-  stride: Int,
-  row: Int,
-  first: Int,
-  items: [u32],
-) -> Bool {
-  every other in 0..before.size / max(stride, 1) {
-    every column in 0..stride {
-      word_at(after, stride, other, column)
-        == if other == row and 0 <= column - first < items.size {
-          items[column - first]
-        } else {
-          word_at(before, stride, other, column)
-        }
-    }
-  }
-}
-
-proof fn rows_dont_overlap(stride: Int, row: Int, other: Int) {
-  require stride > 0
-
-  claim if other < row { other * stride + stride <= row * stride }
-}
-
-proof fn row_is_stored(
-  before: [u32],
-  after: [u32],
-  stride: Int,
-  row: Int,
-  first: Int,
-  items: [u32],
-) {
-  spec at = row * stride + first
-
-  require stride > 0, 0 <= first, first + items.size <= stride, before.size == after.size
-  require every index in 0..after.size {
-    after[index] == if 0 <= index - at < items.size { items[index - at] } else { before[index] }
-  }
-
-  claim is_stored(before, after, stride, row, first, items)
-
-  prove every other in 0..before.size / stride {
-    every column in 0..stride {
-      word_at(after, stride, other, column)
-        == if other == row and 0 <= column - first < items.size {
-          items[column - first]
-        } else {
-          word_at(before, stride, other, column)
-        }
-    }
-  } by {
-    rows_dont_overlap(stride, row, other)
-    rows_dont_overlap(stride, other, row)
-    rows_dont_overlap(stride, before.size / stride, other)
-    prove 0 <= other * stride + column < before.size
-    unfold word_at(after, stride, other, column)
-    unfold word_at(before, stride, other, column)
-  }
-}
-
 proof fn drawn_word_is_the_plates(scene: Scene, first: Int, tile: Tile, row: Lane, word: u32) {
   require scene.is_drawn(tile, row, word), scene.area.x == first * side
   require scene.area.layers.size == scene.plate.fills.size
 
   claim is_word_of(scene.plate, scene.area.layers, first + tile, scene.area.y + row, word)
 
-  unfold scene.is_drawn(tile, row, word)
   (x, y) = ((first + tile) * side, scene.area.y + row)
   prove every k in 0..side {
     has_bit(word, k) == scene.plate.inks(scene.area.layers, x + k, y)
@@ -93,8 +29,6 @@ proof fn drawn_word_is_the_plates(scene: Scene, first: Int, tile: Tile, row: Lan
     unfold scene.inks(tile, row, k)
     unfold scene.tone_after(scene.area.layers.size, tile, row, k)
   }
-
-  unfold is_word_of(scene.plate, scene.area.layers, first + tile, y, word)
 }
 
 // True if the first `done` words in each row are the plate's.
@@ -183,34 +117,6 @@ spec fn is_trimmed(before: [u32], after: [u32], stride: Int, kept: u32, rows: In
   }
 }
 
-proof fn row_is_trimmed(
-  drawn: [u32],
-  before: [u32],
-  after: [u32],
-  stride: Int,
-  kept: u32,
-  row: Int,
-) {
-  spec at = row * stride + stride - 1
-
-  require stride > 0,
-    drawn.size == before.size,
-    before.size == after.size,
-    0 <= row < before.size / stride
-  require is_trimmed(drawn, before, stride, kept, row)
-  require every index in 0..after.size {
-    after[index] == if index == at { before[index] & kept } else { before[index] }
-  }
-
-  claim is_trimmed(drawn, after, stride, kept, row + 1)
-
-  rows_dont_overlap(stride, before.size / stride, row)
-  unfold word_at(before, stride, row, stride - 1)
-  row_is_stored(before, after, stride, row, stride - 1, [
-    word_at(before, stride, row, stride - 1) & kept,
-  ])
-}
-
 proof fn low_bits_are_kept(word: u32, spare: Int, k: Lane) {
   require 0 <= spare < side
 
@@ -237,8 +143,5 @@ proof fn pixel_is_in_place(
 
   (column, k) = (x / side, x % side)
   word = word_at(drawn, stride, row, column)
-  unfold is_word_of(press.plate, layers, column, top + row, word)
-  prove has_bit(word, k) == press.plate.inks(layers, x, top + row)
   low_bits_are_kept(word, stride * side - width, k)
-  unfold word_at(words, stride, row, column)
 }

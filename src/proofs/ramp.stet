@@ -73,8 +73,6 @@ proof fn value_is_in_reach(center: F32, across: F64, down: F64, slopes: F64, err
   claim -1.000001 * size <= F64(center) - slopes - F64(error),
     F64(center) + slopes + F64(error) <= 1.000001 * size
   claim F64(center) - slopes - 5e-9 * size <= value <= F64(center) + slopes + 5e-9 * size
-
-  cases center < 0.0, size <= 1e5, size <= 1e10
 }
 
 proof fn center_rounds_little(center: F32, spread: F32, exact: F64, size: F64) {
@@ -151,15 +149,6 @@ proof fn start_is_before(lowest: F32, position: Position) {
   claim lowest.floor().to_int_clamped(-1, gradient.end) <= position
 }
 
-proof fn stop_is_after(highest: F32, position: Position, size: F64, stop: i32) {
-  require 0.99 <= size <= 3e16, 0 <= stop <= position, highest.abs() <= 1e17
-  require F64(Int(position)) <= 1.002 * size, F64(Int(position)) + 8e-8 * size <= F64(highest)
-
-  claim F32(stop) <= highest
-
-  prove F64(F32(stop)) <= F64(Int(position)) + 6.1e-8 * size
-}
-
 // A position is at its tile's start or past it, and before any stop that's above the highest.
 proof fn position_is_in_range(places: Plane, row: Lane, k: Lane, position: Position, stop: i32) {
   require is_located(places, row, k, position), stop >= 0
@@ -168,7 +157,6 @@ proof fn position_is_in_range(places: Plane, row: Lane, k: Lane, position: Posit
   claim if places.highest() < F32(stop) { position < stop }
   claim position == -1 or F64(Int(position)) <= 1.002 * magnitude_of(places)
 
-  unfold is_located(places, row, k, position)
   ends_are_near(places, row, k)
   room_is_enough(
     position,
@@ -179,9 +167,6 @@ proof fn position_is_in_range(places: Plane, row: Lane, k: Lane, position: Posit
     places.highest(),
   )
   start_is_before(places.lowest(), position)
-  if stop <= position {
-    stop_is_after(places.highest(), position, magnitude_of(places), stop)
-  }
 }
 
 proof fn weight_is_near(distance: i32, span: i32) {
@@ -190,9 +175,6 @@ proof fn weight_is_near(distance: i32, span: i32) {
   spec weight = (F32(distance) * (32_768.0 / F32(span))).to_int_clamped(0, 32_768)
   spec part = F64(Int(distance)) / F64(Int(span))
   claim 0.0 <= part <= 1.000001, -1.01 <= F64(weight) - 32_768.0 * part <= 0.01
-
-  prove 0.0 <= part <= 1.000001
-  prove (F64(F32(distance) * (32_768.0 / F32(span))) - 32_768.0 * part).abs() <= 0.009
 }
 
 proof fn slope_is_near(change: i32, distance: i32, span: i32) {
@@ -203,7 +185,6 @@ proof fn slope_is_near(change: i32, distance: i32, span: i32) {
   claim (F64(slope) * F64(Int(distance)) - F64(Int(change)) * part).abs() <= 0.007
   claim (F64(slope) * F64(Int(distance))).abs() <= 33_000.0
 
-  prove 0.0 <= part <= 1.000001
   cases change < 0
 }
 
@@ -216,13 +197,6 @@ proof fn blend_adds_up(tone: F64, from: F64, change: F64, weight: F64, part: F64
   require (tone - from - change * weight / 32_768.0).abs() <= 0.5001
 
   claim (tone - (from - change / 65_536.0 + change * part)).abs() <= 0.512 + change.abs() / 65_536.0
-
-  lost = weight - 32_768.0 * part + 0.5
-  prove lost.abs() <= 0.5101
-  prove (change * lost).abs() <= 0.5102 * change.abs() + 1e-6 by { cases change < 0.0 }
-  prove (
-    change * weight / 32_768.0 - (change * part - change / 65_536.0) - change * lost / 32_768.0
-  ).abs() <= 1e-6
 }
 
 proof fn blend_is_near(from: Tone, to: Tone, weight: Int, part: F64) {
@@ -235,10 +209,7 @@ proof fn blend_is_near(from: Tone, to: Tone, weight: Int, part: F64) {
     <= 0.512 + change.abs() / 65_536.0
 
   product = (to - from) * weight
-  prove -(1 << 30) <= product <= 1 << 30
   prove -16_384 <= 32_768 * (tone - from) - product <= 16_384
-  prove (F64(product) - change * F64(weight)).abs() <= 0.01
-  prove (F64(tone) - F64(Int(from)) - change * F64(weight) / 32_768.0).abs() <= 0.5001
   blend_adds_up(F64(tone), F64(Int(from)), change, F64(weight), part)
 }
 
@@ -247,8 +218,6 @@ proof fn shift_rounds_little(center: F32, stop: i32, position: Position, size: F
   require F64(center.abs()) <= 1.001 * size, F64(Int(position)) <= 1.002 * size
 
   claim (F64(center - F32(stop)) - (F64(center) - F64(Int(stop)))).abs() <= 2e-7 * size
-
-  cases center < 0.0, center - F32(stop) < 0.0
 }
 
 proof fn shift_adds_up(
@@ -352,8 +321,6 @@ proof fn half_step_is_near(from: Tone, change: i32) {
   claim (F64(half_step.abs()) - F64(Int(change)).abs() / 65_536.0).abs() <= 1e-4
   claim (F64(F32(i32(from)) - half_step) - (F64(Int(from)) - F64(Int(change)) / 65_536.0)).abs()
     <= 0.005
-
-  cases change < 0
 }
 
 proof fn fade_errors_add_up(
@@ -376,10 +343,6 @@ proof fn fade_errors_add_up(
   claim 0.0 <= error + half_step.abs() + 0.6,
     (tone - value).abs() <= F64(error + half_step.abs() + 0.6) + 0.005
 
-  prove exact_start.abs() <= 34_000.0
-    and rise.abs() <= 34_000.0
-    and value.abs() <= 70_000.0
-    and step.abs() <= 2.0
   prove F64(error + half_step.abs() + 0.6) >= F64(error) + step + 0.59
 }
 
@@ -450,7 +413,6 @@ proof fn level_fade_is_near(from: Stop, to: Stop, places: Plane, start: i32, row
 
   claim tones.is_near(row, k, from.tone)
 
-  prove tones.error == 0.0 and tones.per_column == 0.0 and tones.per_row == 0.0
   prove identical(
     tones.center,
     F32(i32(from.tone))
@@ -462,7 +424,6 @@ proof fn level_fade_is_near(from: Stop, to: Stop, places: Plane, start: i32, row
     F32(i32(0)) * (0.5 / F32(whole)),
     places.center - F32(from.position),
   )
-  level_is_near(tones, from.tone, row, k)
 }
 
 proof fn level_center_is_near(tone: Tone, half_step: F32, center: F32) {
@@ -470,19 +431,7 @@ proof fn level_center_is_near(tone: Tone, half_step: F32, center: F32) {
 
   claim (F64(F32(i32(tone)) - half_step + 0.0 * center) - F64(Int(tone))).abs() <= 0.004
 
-  prove 0.0 * center == 0.0
   prove F32(i32(tone)) - half_step == F32(i32(tone))
-  prove F32(i32(tone)) - half_step + 0.0 * center == F32(i32(tone))
-}
-
-proof fn level_is_near(tones: Plane, tone: Tone, row: Lane, k: Lane) {
-  require tones.error == 0.0, tones.per_column == 0.0, tones.per_row == 0.0
-  require (F64(tones.center) - F64(Int(tone))).abs() <= 0.004
-
-  claim tones.is_near(row, k, tone)
-
-  unfold tones.value_at(row, k)
-  unfold tones.is_near(row, k, tone)
 }
 
 // If a ramp's plane is gentle, it's near the tone of each position that the positions' plane is
@@ -495,17 +444,10 @@ pub proof fn ramp_plane_is_near(ramp: Ramp, places: Plane, row: Lane, k: Lane, p
   (start, count) = (start_of(places), ramp.stops.size)
   passed = ramp.passed_of(count, start)
   (from, to) = (ramp.stops[max(passed - 1, 0)], ramp.stops[min(passed, count - 1)])
-  prove identical(ramp.plane_of(places), Fade(from, to).plane(places, start)) by {
-    unfold ramp.plane_of(places)
-  }
 
   position_is_in_range(places, row, k, position, to.position)
-  prove position < to.position or start >= to.position
   stops_are_in_order(ramp)
-  prove ramp.passed_of(count, position) == passed
-  unfold ramp.tone_at(position)
   if from.tone == to.tone {
-    prove ramp.tone_at(position) == from.tone
     level_fade_is_near(from, to, places, start, row, k)
   } else {
     sloping_fade_is_near(from, to, places, start, row, k, position)

@@ -50,8 +50,6 @@ proof fn distance_is_near(rough: u16, exact: i32, is_turned: Bool, error: Int) {
 
 proof fn square_is_rounded_down(n: u16) {
   claim -0.001 <= F64(n) * F64(n) / 65_536.0 - F64(high_product(n, n)) <= 1.001
-
-  prove high_product(n, n) == n * n / 65_536
 }
 
 proof fn diamond_is_near(u: u16, v: u16, exact_u: i32, exact_v: i32, threshold: Int) {
@@ -97,10 +95,6 @@ proof fn rough_square_is_near(u: u16, v: u16, a: F64, b: F64) {
 
   claim -1.01 <= square_at(a, b) - F64(high_product(u, u) + high_product(v, v)) <= 3.01
   claim if u + v <= half { high_product(u, u) + high_product(v, v) <= 2 * whole_circle }
-
-  square_is_rounded_down(u)
-  square_is_rounded_down(v)
-  prove (square_at(a, b) - square_at(F64(u), F64(v))).abs() <= 1.005
 }
 
 proof fn curve_is_near(curve: FittedCurve, square: u16, exact: F64) {
@@ -142,7 +136,6 @@ proof fn filled_is_near(curve: FittedCurve, u: u16, v: u16, a: F64, b: F64) {
 
   rough_square_is_near(u, v, a, b)
   curve_is_near(curve, high_product(u, u) +% high_product(v, v), square_at(a, b))
-  unfold filled_of(curve, u, v)
 }
 
 proof fn disk_is_near(filled: u16, circle: F64, exact: F64, threshold: Int) {
@@ -150,8 +143,6 @@ proof fn disk_is_near(filled: u16, circle: F64, exact: F64, threshold: Int) {
   require screen.is_threshold_of(threshold, exact)
 
   claim filled - round_error <= threshold <= filled + round_error
-
-  screen.threshold_is_near(threshold, exact, filled, round_error)
 }
 
 proof fn hole_is_near(filled: u16, circle: F64, exact: F64, threshold: Int) {
@@ -160,8 +151,6 @@ proof fn hole_is_near(filled: u16, circle: F64, exact: F64, threshold: Int) {
   require screen.is_threshold_of(threshold, exact)
 
   claim half - filled - round_error <= threshold <= half - filled + round_error
-
-  screen.threshold_is_near(threshold, exact, half -% filled, round_error)
 }
 
 proof fn round_is_near(

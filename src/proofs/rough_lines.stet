@@ -52,8 +52,6 @@ proof fn scale_is_moderate(pixel: Int, pixel_tone: F64) {
 
   claim 0.33 <= F64(pixel) / pixel_tone <= 1.0
   claim (F64(pixel) / pixel_tone * pixel_tone - F64(pixel)).abs() <= 1e-9
-
-  prove F64(pixel) + 0.9 <= pixel_tone <= 2.0 * F64(pixel) + 1.1
 }
 
 proof fn rounding_is_kept(rounded: u16, near: F64, exact: F64) {
@@ -77,12 +75,6 @@ proof fn is_scaled_by_parts(thickness: Thickness, pixel_tone: F64, line_tone: F6
     is_rounding_of(thickness.whole_gap_tone, whole_gap)
 
   claim thickness.is_scaled(pixel_tone, line_tone)
-
-  unfold is_nearest(thickness.per_tone, 65_536.0 * scale)
-  unfold is_nearest(thickness.whole_cell, 32_768.0 * scale)
-  unfold is_nearest(thickness.thickest_gap, (32_768.0 - line_tone) * scale)
-  unfold is_nearest(thickness.thickest_line_tone, line_tone)
-  unfold thickness.is_scaled(pixel_tone, line_tone)
 }
 
 proof fn whole_gap_is_near(pixel_tone: F64, line_tone: F64) {
@@ -93,10 +85,6 @@ proof fn whole_gap_is_near(pixel_tone: F64, line_tone: F64) {
   claim pixels <= 8200, 0.0 <= count * pixel_tone <= 20_000.0
   claim (F64(pixels) * pixel_tone - count * pixel_tone).abs() <= 1e-4
   claim F64(pixels) * pixel_tone <= 32_768.0 - line_tone + 0.001
-
-  prove (F64(pixels) - count).abs() <= 1e-9
-  prove ((F64(pixels) - count) * pixel_tone).abs() <= 1e-5
-  prove count * pixel_tone <= 32_768.0 - line_tone + 1e-6
 }
 
 spec fn Thickness.scaled(self, tone: u16) -> u16 { high_product(tone, @per_tone) }
@@ -104,8 +92,6 @@ spec fn Thickness.scaled(self, tone: u16) -> u16 { high_product(tone, @per_tone)
 proof fn product_is_rounded_down(a: u16, b: u16) {
   claim -0.001 <= F64(a) * F64(b) / 65_536.0 - F64(high_product(a, b)) <= 1.001
   claim high_product(a, b) <= a, b == 0 or high_product(a, b) < b
-
-  prove high_product(a, b) == a * b / 65_536
 }
 
 // Scaling a tone may lose 1 by rounding down, and is off a little more the darker the tone is.
@@ -115,9 +101,6 @@ proof fn scaled_is_near(thickness: Thickness, tone: u16) {
 
   spec lost = thickness.unit.scale * F64(tone) - F64(thickness.scaled(tone))
   claim -0.51 <= lost <= 1.51, thickness.scaled(tone) <= tone
-
-  product_is_rounded_down(tone, thickness.per_tone)
-  prove (F64(tone) * (F64(thickness.per_tone) - 65_536.0 * thickness.unit.scale)).abs() <= 33_000.0
 }
 
 proof fn mask_rounds_down(number: u16, pixel: u16, pixels: Int) {
@@ -144,10 +127,6 @@ proof fn pixels_are_scaled(thickness: Thickness, pixel_tone: F64, pixels: Int) {
   claim 0 <= thickness.of_pixels(pixels) <= 34_000_000
   claim (thickness.unit.scale * (F64(pixels) * pixel_tone) - F64(thickness.of_pixels(pixels))).abs()
     <= 1e-4
-
-  unfold thickness.of_pixels(pixels)
-  prove (F64(pixels * thickness.pixel) - F64(pixels) * F64(thickness.pixel)).abs() <= 1e-6
-  prove (F64(pixels) * (thickness.unit.scale * pixel_tone - F64(thickness.pixel))).abs() <= 1e-5
 }
 
 proof fn scaling_keeps_order(scale: F64, low: F64, high: F64, excess: F64) {
@@ -155,8 +134,6 @@ proof fn scaling_keeps_order(scale: F64, low: F64, high: F64, excess: F64) {
   require low <= high + excess
 
   claim scale * low <= scale * high + excess + 1e-4
-
-  prove scale * (high + excess - low) >= -1e-6
 }
 
 spec fn Thickness.low_of(self, distance: u16) -> u16 {
@@ -179,12 +156,8 @@ proof fn bounds_are_rounded_down(thickness: Thickness, distance: u16, pixels: In
   claim if whole <= scaled + 4 { whole <= thickness.high_of(distance) }
   claim if scaled - 3 < whole + thickness.pixel { thickness.low_of(distance) <= whole }
 
-  product_is_rounded_down(distance, thickness.per_tone)
   mask_rounds_down(scaled.saturating_sub(3), thickness.pixel, pixels)
   mask_rounds_down(scaled +% 4, thickness.pixel, pixels)
-  unfold thickness.of_pixels(pixels)
-  unfold thickness.low_of(distance)
-  unfold thickness.high_of(distance)
 }
 
 proof fn scaling_keeps_pixels(scale: F64, distance: u16, scaled: u16, tone: F64, units: Int) {
@@ -193,9 +166,6 @@ proof fn scaling_keeps_pixels(scale: F64, distance: u16, scaled: u16, tone: F64,
 
   claim if tone <= F64(distance) + 2.02 { units <= scaled + 4 }
   claim if F64(distance) <= tone + 2.02 { scaled - 3 < units }
-
-  if tone <= F64(distance) + 2.02 { scaling_keeps_order(scale, tone, F64(distance), 2.02) }
-  if F64(distance) <= tone + 2.02 { scaling_keeps_order(scale, F64(distance), tone, 2.02) }
 }
 
 // The upper bound has any whole pixels that are in the exact distance.
@@ -292,12 +262,6 @@ proof fn step_is_whole(pixel_tone: F64, pixels: Int, most: Int, thickest: F64) {
 
   claim if pixels < most { thickest - F64(pixels) * pixel_tone >= pixel_tone - 0.003 }
   claim if pixels >= most { F64(pixels) * pixel_tone >= F64(most) * pixel_tone - 0.001 }
-
-  if pixels < most {
-    prove (F64(most) - F64(pixels) - 1.0) * pixel_tone >= -1e-6
-  } else {
-    prove (F64(pixels) - F64(most)) * pixel_tone >= -1e-6
-  }
 }
 
 // What a stripe is in the unit of a Thickness, if its step is `step` there.
@@ -309,8 +273,6 @@ proof fn stripe_is_scaled(scale: F64, filled: F64, whole: F64, part: F64, step_t
   require (filled - (whole + part * step_tone)).abs() <= 0.015
 
   claim (scale * filled - (scale * whole + part * (scale * step_tone))).abs() <= 0.016
-
-  prove (scale * (filled - (whole + part * step_tone))).abs() <= 0.0151
 }
 
 proof fn part_keeps_order(part: F64, low: F64, high: F64, excess: F64) {
@@ -318,8 +280,6 @@ proof fn part_keeps_order(part: F64, low: F64, high: F64, excess: F64) {
   require low <= high + excess
 
   claim part * low <= part * high + excess + 1e-4
-
-  prove part * (high + excess - low) >= -1e-6
 }
 
 // With a whole step, a stripe is filled at its whole pixels plus the dither's part of a pixel.
@@ -407,12 +367,6 @@ proof fn line_bounds_add_a_part(
 
   spec bounds = thickness.bounds(distance, false, dither)
   claim is_between(level, bounds.0, bounds.1)
-
-  product_is_rounded_down(dither, thickness.pixel)
-  prove bounds.0 == low + part and bounds.1 == high + part by {
-    unfold thickness.low_of(distance)
-    unfold thickness.high_of(distance)
-  }
 }
 
 // A gap's last step is found from the lower bound, so it may be longer than the exact one.
@@ -579,9 +533,6 @@ proof fn level_is_bracketed(
 
   claim thickness.brackets(threshold, low, high)
 
-  unfold screen.is_threshold_of(threshold, level)
-  scaling_keeps_order(thickness.unit.scale, near_level, F64(threshold) + 1.0, 0.07)
-  scaling_keeps_order(thickness.unit.scale, F64(threshold), near_level, 0.07)
   unfold thickness.brackets(threshold, low, high)
 }
 
@@ -695,11 +646,9 @@ proof fn line_is_bracketed(rough: RoughScreen, site: Site, row: Lane, k: Lane, d
     rough.thickness.bounds(if is_in_gap { half -% reach } else { reach }, is_in_gap, dither)
   claim rough.is_bracketed(site, row, k, bounds.0, bounds.1, reach)
 
-  unfold rough.is_bracketed(site, row, k, bounds.0, bounds.1, reach)
   if not rough.grid.is_at_edge(site, row, k) and not rough.thickness.is_at_seam(reach) {
     (exact, x, y) = (rough.grid.screen, site.siting.x + k, site.siting.y + row)
     stripe = exact.stripe_at(x, y)
-    unfold rough.thickness.is_of(exact)
     from_line_is_near(rough.grid, site, row, k)
     distance_is_near(reach, exact.from_line(x, y), false, 2)
     line_steps_are_near(exact)
@@ -717,7 +666,6 @@ proof fn line_is_bracketed(rough: RoughScreen, site: Site, row: Lane, k: Lane, d
       exact.threshold_at(x, y),
       exact.line_level(x, y),
     )
-    prove dither == exact_dither
   }
 }
 
@@ -737,8 +685,6 @@ proof fn bounds_decide(
   claim if high + line_error + slack < thickness.scaled(ceiling) { threshold < ceiling - slack }
   claim if low >= thickness.scaled(ceiling) + line_error { threshold >= ceiling }
 
-  unfold thickness.brackets(threshold, low, high)
-  scaled_is_near(thickness, ceiling)
   if threshold >= ceiling - slack {
     scaling_keeps_order(thickness.unit.scale, F64(ceiling), F64(threshold), F64(slack) + 0.01)
   }
@@ -769,7 +715,6 @@ proof fn line_verdict_is_right(
 
   claim rough.is_right_at(site, row, k, ceiling, slack, verdict)
 
-  unfold rough.is_bracketed(site, row, k, low, high, reach)
   if not rough.grid.is_at_edge(site, row, k) and not rough.thickness.is_at_seam(reach) {
     threshold = rough.grid.screen.threshold_at(site.siting.x + k, site.siting.y + row)
     has_a_unit(rough)
@@ -780,7 +725,4 @@ proof fn line_verdict_is_right(
 proof fn has_a_unit(rough: RoughScreen) {
   claim 0.33 <= rough.thickness.unit.scale <= 1.0, is_power(rough.thickness.pixel)
   claim is_rounding_of(rough.thickness.per_tone, 65_536.0 * rough.thickness.unit.scale)
-
-  unfold rough.thickness.is_of(rough.grid.screen)
-  unfold rough.thickness.is_scaled(rough.grid.screen.pixel_tone(), rough.grid.screen.line_tone())
 }

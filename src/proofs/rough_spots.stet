@@ -95,8 +95,6 @@ proof fn ends_are_small(unit: SpotUnit, lowest: F32, highest: F32, tone: Int) {
   claim if F32(solid) - lowest < unit.largest_clear - 2.0 {
     lowest >= -1e8 and F64(solid - tone) <= F64(unit.largest_clear) - 1.8
   }
-
-  cases lowest < 0.0
 }
 
 proof fn start_is_near(unit: SpotUnit, tone: Int, is_dark: Bool) {
@@ -109,8 +107,6 @@ proof fn start_is_near(unit: SpotUnit, tone: Int, is_dark: Bool) {
     size + F64(unit.error) >= 0.28,
     -2.0 <= size <= 33_100.0
   claim -1.0 <= start <= 33_000.0, factor.abs() <= 1.00001
-
-  cases is_dark
 }
 
 proof fn scaled_tones_are_gentle(tones: Plane, factor: F32) {
@@ -123,20 +119,6 @@ proof fn scaled_tones_are_gentle(tones: Plane, factor: F32) {
   claim factor.abs() * tones.error <= 401.0
   claim (factor * tones.per_column).abs() + (factor * tones.per_row).abs() <= 1001.0
   claim (factor * tones.per_column).abs() <= 1000.1, (factor * tones.per_row).abs() <= 1000.1
-
-  unfold tones.is_of_tones()
-  slopes_stay_gentle(tones.per_column, tones.per_row, factor)
-}
-
-proof fn slopes_stay_gentle(a: F32, b: F32, factor: F32) {
-  require a.abs() + b.abs() < plane.max_slope, factor.abs() <= 1.00001
-
-  claim a.abs() <= 1001.0, b.abs() <= 1001.0, (factor * a).abs() + (factor * b).abs() <= 1001.0
-  claim (factor * a).abs() <= 1000.1, (factor * b).abs() <= 1000.1
-
-  prove a.abs() <= 1000.01 and b.abs() <= 1000.01
-  prove F64((factor * a).abs()) <= F64(a.abs()) + 0.02 by { cases a < 0.0 }
-  prove F64((factor * b).abs()) <= F64(b.abs()) + 0.02 by { cases b < 0.0 }
 }
 
 proof fn size_center_is_in_range(unit: SpotUnit, center: F32, error: F32, is_dark: Bool) {
@@ -165,9 +147,6 @@ proof fn size_errors_add_up(size: F64, near: F64, value: F64, error: F32, extra:
   claim value + F64(error + extra) >= -0.2, -1000.0 <= value <= 35_000.0
   claim value + F64(error + extra) >= size + F64(extra) - 0.026
   claim value - F64(error + extra) <= size - F64(extra) + 0.026
-
-  prove near.abs() <= 34_000.0
-  prove -1000.0 <= value <= 35_000.0
 }
 
 proof fn sizes_surround(
@@ -187,21 +166,11 @@ proof fn sizes_surround(
   factor = if is_dark { -unit.per_tone } else { unit.per_tone }
   (scaled, sizes) = (tones.scaled(start, factor), unit.sizes(tones, is_dark))
   size = F64(unit.bias) + F64(unit.per_tone) * F64(amount_of(tone, is_dark))
-  unfold tones.admits(row, k, tone)
   start_is_near(unit, tone, is_dark)
   scaled_tones_are_gentle(tones, factor)
-  prove -401.0 <= tones.center <= 33_200.0
-      and F64(tones.center) + F64(tones.error) >= -0.01
-      and F64(tones.center) - F64(tones.error) <= 32_768.01 by {
-    unfold tones.is_of_tones()
-  }
 
   size_center_is_in_range(unit, tones.center, tones.error, is_dark)
   plane.scaled_plane_is_near(tones, start, factor, row, k, F64(tone), 0.005)
-  prove identical(sizes.value_at(row, k), scaled.value_at(row, k)) by {
-    unfold sizes.value_at(row, k)
-    unfold scaled.value_at(row, k)
-  }
 
   size_errors_add_up(
     size,
@@ -315,8 +284,6 @@ proof fn far_side_is_past_half(a: F64, b: F64, level: F64) {
 
   claim level <= 16_500.0
 
-  prove 0.0 <= square_at(a, b) <= 16_390.0
-
   screen.circle_level_is_at_most_half(square_at(a, b))
 }
 
@@ -340,10 +307,6 @@ proof fn small_square_is_in_dot(u: u16, v: u16) {
   require high_product(u, u) + high_product(v, v) <= 8187
 
   claim u + v <= 32_765
-
-  prove high_product(u, u) == u * u / 65_536 and high_product(v, v) == v * v / 65_536
-  prove (u - v) * (u - v) >= 0
-  prove (u + v) * (u + v) <= 2 * 8189 * 65_536
 }
 
 proof fn circle_decides(square: Int, exact: F64, level: F64, amount: Int) {
@@ -400,8 +363,6 @@ proof fn round_spot_decides(
 
 proof fn square_ignores_sign(place: i16) {
   claim square_of(place) == high_product(place.abs(), place.abs())
-
-  cases place < 0
 }
 
 proof fn dot_sizes_are_near(rough: RoughScreen, amount: Int, top: u16, slack: u16) {
@@ -504,11 +465,8 @@ proof fn part_is_added(thickness: Thickness, distance: u16, dither: u16) {
   claim (bounds.0 | part) == thickness.low_of(distance) + part
   claim (bounds.1 | part) == thickness.high_of(distance) + part
 
-  product_is_rounded_down(dither, thickness.pixel)
   low_bits_are_added(thickness.scaled(distance).saturating_sub(3), thickness.pixel, part)
   low_bits_are_added(thickness.scaled(distance) +% 4, thickness.pixel, part)
-  unfold thickness.low_of(distance)
-  unfold thickness.high_of(distance)
 }
 
 proof fn low_bits_are_added(number: u16, pixel: u16, part: u16) {
@@ -538,20 +496,6 @@ proof fn line_sizes_are_near(
   require 0 <= amount <= 20_000, unit.surrounds(amount, top, slack)
 
   claim thickness.surrounds(amount, top, slack)
-
-  prove (F64(unit.per_tone) - thickness.unit.scale).abs() <= 7.8e-6
-  prove (F64(unit.per_tone) * F64(amount) - thickness.unit.scale * F64(amount)).abs() <= 0.157
-}
-
-proof fn scaled_order_is_order(scale: F64, low: F64, high: F64) {
-  require 0.33 <= scale <= 1.0,
-    low.abs() <= 4e7,
-    high.abs() <= 4e7,
-    scale * low + 0.05 <= scale * high
-
-  claim low + 0.04 <= high
-
-  if high < low + 0.04 { scaling_keeps_order(scale, high, low, 0.041) }
 }
 
 proof fn scaled_bounds_decide(
@@ -572,14 +516,6 @@ proof fn scaled_bounds_decide(
 
   claim if high < top - slack { amount > 0 and filled <= F64(amount) - 0.03 }
   claim if low >= top { filled >= F64(amount) + 0.03 }
-
-  if high < top - slack {
-    scaled_order_is_order(thickness.unit.scale, filled, F64(amount))
-  }
-
-  if low >= top {
-    scaled_order_is_order(thickness.unit.scale, F64(amount), filled)
-  }
 }
 
 // A pixel that's past the whole pixels of the largest spot is never surely in one.
@@ -622,8 +558,6 @@ proof fn scaled_amount_is_under(scale: F64, amount: Int, whole: F64, units: Int,
     F64(bottom) <= scale * F64(amount) - 1.0
 
   claim bottom <= units
-
-  scaling_keeps_order(scale, F64(amount), whole, 0.0)
 }
 
 // A pixel in the spot's own line or gap, whose whole pixels are at `most`.
@@ -704,7 +638,6 @@ proof fn has_both_sides(rough: RoughScreen) {
   claim thickness.has_side(exact.pixel_tone(), exact.line_tone(), true, thickness.unit.gap_pixels)
   claim thickness.whole_gap_tone <= 20_000, thickness.thickest_line_tone <= 20_000
 
-  unfold thickness.is_of(exact)
   line_steps_are_near(exact)
   sides_are_scaled(thickness, exact.pixel_tone(), exact.line_tone(), exact.line_pixels())
 }
@@ -807,8 +740,6 @@ proof fn turned_level_is_near(level: F64, filled: F64, is_gap: Bool, is_dark: Bo
   } else {
     turned(level, is_dark) >= 32_767.98 - filled
   }
-
-  cases is_gap, is_dark
 }
 
 proof fn other_side_is_far(
@@ -858,14 +789,8 @@ proof fn line_spot_is_right(
   (exact, thickness) = (rough.grid.screen, rough.thickness)
   (distance, stripe) = (rough.grid.from_line(site, row, k).abs(), exact.stripe_at(x, y))
   dither = look_up(site.line_dithers(), rough.grid.lane(site, row, k))
-  part = high_product(dither, thickness.pixel)
-  has_a_unit(rough)
   has_both_sides(rough)
   part_is_added(thickness, distance, dither)
-  prove bounds.0 == thickness.low_of(distance) + part
-      and bounds.1 == thickness.high_of(distance) + part by {
-    unfold rough.spot_bounds_at(site, row, k)
-  }
 
   largest = if is_dark { thickness.whole_gap_tone } else { thickness.thickest_line_tone }
   whole_amount_is_under(amount, largest)
@@ -941,10 +866,8 @@ proof fn spot_is_right(
 
   claim if spots.tones.at(tile).admits(row, k, tone) { rough.is_right(site, row, k, tone, verdict) }
 
-  unfold rough.is_right(site, row, k, tone, verdict)
   (unit, tones, size) = (rough.spot_unit(), spots.tones.at(tile), spots.sizes.at(tile))
   if tones.admits(row, k, tone) and not rough.grid.is_at_edge(site, row, k) {
-    unfold rough.has_spot(spots, tile)
     unit_is_moderate(rough)
     spot_is_small(unit, tones, row, k, tone)
     sizes_surround(unit, tones, site.siting.is_turned, row, k, tone)
@@ -953,8 +876,6 @@ proof fn spot_is_right(
     } else {
       dot_spot_is_right(rough, site, row, k, tone, size.value_at(row, k), size.slack)
     }
-
-    unfold rough.compares_sizes(site, row, size, verdict)
   }
 }
 
@@ -978,6 +899,4 @@ proof fn spot_row_is_right(
   } by {
     spot_is_right(rough, site, spots, tile, row, k, tone, verdict)
   }
-
-  unfold rough.is_right_near(site, row, spots.tones.at(tile), verdict)
 }

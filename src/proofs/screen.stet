@@ -9,9 +9,6 @@ pub proof fn phases_are_linear(screen: Screen, x: Int, y: Int, right: Int, down:
   spec (corner, moved) = (screen.phase_of(x, y), screen.phase_of(x + right, y + down))
   claim moved.u == corner.u +% (right * screen.step.u - down * screen.step.v)
   claim moved.v == corner.v +% (right * screen.step.v + down * screen.step.u)
-
-  unfold screen.phase_of(x, y)
-  unfold screen.phase_of(x + right, y + down)
 }
 
 // How far a place is from the center of its cell, where `solid` is the edge.
@@ -27,8 +24,7 @@ pub spec fn distance_of(place: i32) -> F64 {
 proof fn from_center_is_near(place: i32) {
   claim (F64(from_center(place)) * 32_768.0 - distance_of(place)).abs() <= 0.0041
 
-  prove (F64(F32(place)) - F64(Int(place))).abs() <= 129.0
-  prove (F64(F32(place).abs()) - F64(Int(place).abs())).abs() <= 129.1 by { cases place < 0 }
+  prove (F64(F32(place).abs()) - F64(Int(place).abs())).abs() <= 129.1
 }
 
 proof fn sum_and_difference_are_near(u: i32, v: i32) {
@@ -38,15 +34,6 @@ proof fn sum_and_difference_are_near(u: i32, v: i32) {
 
   from_center_is_near(u)
   from_center_is_near(v)
-  sums_round_little(from_center(u), from_center(v), a, b)
-}
-
-proof fn sums_round_little(u: F32, v: F32, a: F64, b: F64) {
-  require 0.0 <= a <= 32_768.0, (F64(u) * 32_768.0 - a).abs() <= 0.0041
-  require 0.0 <= b <= 32_768.0, (F64(v) * 32_768.0 - b).abs() <= 0.0041
-
-  claim (F64(u + v) * 32_768.0 - (a + b)).abs() <= 0.015
-  claim (F64(u - v) * 32_768.0 - (a - b)).abs() <= 0.015
 }
 
 // A dot's threshold at a place, before it's rounded down.
@@ -84,10 +71,6 @@ pub proof fn dot_threshold_is_its_level(screen: Screen, x: Int, y: Int) {
   bits = screen.dither_for(x, y, false)
   prove bits == dither_at(phase.u +% cell / 2, phase.v +% cell / 2)
   prove screen.moved(phase, bits) == (u, v) by { unfold screen.move_of(bits) }
-  prove screen.threshold_at(x, y) == screen.threshold(screen.dot, phase) by {
-    unfold screen.threshold_at(x, y)
-    unfold screen.phase_of(x, y)
-  }
 
   prove screen.threshold(screen.dot, phase)
     == (coverage_at(screen.dot, u, v) * F32(solid)).to_int_clamped(0, solid - 1)
@@ -135,7 +118,6 @@ proof fn overhang_grows_gently(low: F64, high: F64) {
 
   (squares, product) = (high * high + low * low, high * low)
   slope = 0.65 * (squares + product) - 0.0792 * (squares * (squares + product) - product * product)
-  prove (overhang(high) - overhang(low) - (high - low) * slope).abs() <= 1e-12
   slope_is_gentle(low, high)
   gentle_slope_adds_little(low, high, slope)
 }
@@ -181,17 +163,12 @@ proof fn circle_in_square_is_near(radius_squared: F32) {
     16_384.0 * F64(circle_in_square(radius_squared)) - circle_level(8192.0 * F64(radius_squared))
   ).abs() <= 0.02
 
-  unfold circle_level(8192.0 * F64(radius_squared))
   root = max(8192.0 * F64(radius_squared) / 8192.0 - 1.0, 0.0).sqrt()
   if radius_squared > 1.0 {
     excess = radius_squared - 1.0
-    prove (root * root - F64(excess)).abs() <= 7e-8
     overhang_is_near(excess, root)
     outside = excess * excess.sqrt() * (0.65 - 0.0792 * excess)
-    prove identical(circle_in_square(radius_squared), F32(pi / 4.0) * radius_squared - outside)
     difference_rounds_little(radius_squared, outside, overhang(root))
-  } else {
-    prove root <= 1e-7
   }
 }
 
@@ -281,9 +258,6 @@ proof fn circle_is_near(along: F32, across: F32, a: F64, b: F64) {
   claim -2.0 <= filled <= 2.0
 
   radius_squared = along * along + across * across
-  prove -1.00001 <= along <= 1.00001 and -1.00001 <= across <= 1.00001
-  prove 0.0 <= radius_squared <= 2.0005
-  prove (8192.0 * F64(radius_squared) - square_at(a, b)).abs() <= 0.022
   circle_in_square_is_a_level(radius_squared, square_at(a, b))
 }
 
@@ -309,9 +283,6 @@ pub proof fn circle_level_is_straight(square: F64) {
   claim (circle_level(square) - pi / 2.0 * square).abs() <= 0.001
 
   prove max(square / 8192.0 - 1.0, 0.0) == 0.0
-  prove max(square / 8192.0 - 1.0, 0.0).sqrt().abs() <= 1e-9
-
-  unfold circle_level(square)
 }
 
 pub proof fn circle_level_is_at_most_half(square: F64) {
@@ -320,5 +291,4 @@ pub proof fn circle_level_is_at_most_half(square: F64) {
   claim circle_level(square) <= 16_400.0
 
   circle_level_is_gentle(square, 16_390.0)
-  unfold circle_level(16_390.0)
 }

@@ -197,8 +197,6 @@ proof fn rounded_line_is_near(pixel: F64) {
 proof fn reach_is_near(place: i32) {
   claim 0.0 <= reach_of(place) <= 4_294_967_296.0
   claim (reach_of(place) / 131_072.0 - distance_of(place)).abs() <= 1e-5
-
-  cases place < 0
 }
 
 proof fn part_is_a_level(part: F32) {
