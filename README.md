@@ -63,7 +63,8 @@ old sheets adds about 0.25 s. With only AVX2, the poster takes about 2.6 s.
 
 Sheets are drawn in tiles of 32 by 32 pixels, and a tile's row is one vector of 16-bit lanes.
 
-1. src/cover.stet finds the shapes that show in each tile, once for all inks.
+1. src/cover.stet finds the shapes that show in each tile, once for all inks. src/outline.stet traces
+   their edges.
 2. src/fill.stet finds a plane that's near each shape's tones in the tile, and how far off it may be.
 3. src/rough.stet compares rough thresholds with those tones. It leaves a pixel unsure if the errors
    could change the answer, which is about one in 1,000.
@@ -74,28 +75,52 @@ every pixel is worked out exactly. That's several times slower.
 
 ## What's proved
 
-- The SIMD code that screens a run of pixels exactly leaves a pixel clear at 0%, inks it at 100%, and
-  keeps its ink at any darker tone. That holds for every screen and pixel. But that code draws only
-  the finest and coarsest screens. For the others, these rules are only tested.
-- A blend of two stops lies between their tones, and darkening either stop never lightens it.
+**Each strip that's drawn has just the pixels that the plate asks for.** A pixel is inked if its
+threshold is below its tone, and its tone comes from painting each shape that covers it, in order.
+That's `Plate.inks` in src/plate.stet, and the claim is on `Press.draw_strip` in src/press.stet. It
+holds for every screen, shape, gradient and sheet size. So it covers:
+
+- The rough screening, the pixels that are worked out exactly, and the tiles and shapes that are
+  skipped as clear, solid or hidden.
+- The error bounds of the rough thresholds, the planes and the ceilings, with each rounding of their
+  floats. No pixel is decided roughly unless the exact answer is the same.
+- Where each pixel lands in its strip's words, and that the bits past the sheet's edge are clear.
+
+These rules are proved of `Plate.inks`, and so hold for each pixel that's drawn:
+
+- A pixel is clear if every shape that shows there has the ink at 0%, flat or at all of its stops.
+- It's inked if a shape there has the ink at 100%, flat or at all of its stops, and no later shape
+  replaces that one.
+- With the same screen, shapes and places of stops, darkening any colors or stops takes ink from no
+  pixel.
+
+And on their own:
+
+- 0% becomes no ink, 100% becomes full strength, and a higher percentage is never a lighter tone.
+- A shape's fill for an ink has that ink's tone from its flat color or from each of its stops, or 0%
+  where the color doesn't name it.
+- A blend of two stops lies between their tones.
 - When angles are assigned, no two inks get the same one, or ones that are quarter turns apart, and
   an ink that asks for an angle gets it.
 
+The proofs say what a call gives if it returns. They start from a design that's been read, and stop
+at a strip's words. They take the formulas for a pixel's threshold and its place in a gradient as
+given, so they don't say that a dot has the right size or shape. The lemmas are in src/proofs/.
+
 ## What's only tested
 
-- Each sheet is identical to the one that test/plain.stet draws pixel by pixel. That's compared on
-  generated artwork, and on every pixel of the sample and of 20 generated posters, as the built
-  program writes them.
-- The errors of the planes and of the rough thresholds, which were worked out by hand. They're tested
-  on generated gradients and screens, with each pixel at the two tones that are hardest to tell apart.
-- Finding each pixel's tone from the shapes and stops. So for a whole design, the rules about clear,
-  solid and darker areas are tested, on generated artwork.
+- Each sheet is identical to the one that test/plain.stet draws pixel by pixel. That's a separate
+  program from `Plate.inks`. It's compared on generated artwork, and on every pixel of the sample and
+  of 30 generated posters, as the built program writes them. Those have outlines that cross
+  themselves, dozens of stops, huge cells, and angles that line up with the pixels.
+- Sharing a sheet's strips among the cores, and writing each to its place in its ink's file.
 - The 1.5 points above, at every tone, on generated screens that mostly line up with the pixels. It
   rests on the errors of a square's 2,500 cells canceling, as random ones would.
 - On those screens, dots and lines are within a pixel of their exact shape (for round dots, that's
   tested below 39% and above 61%), and a line or a gap that's a pixel wide is unbroken. Once a dot is
   four pixels, fewer than one cell in 100 has a loose pixel of ink.
-- Reading a design, which angles are chosen, and the PNG format.
+- Reading a design's words and giving each ink its plate, which angles are chosen, and the PNG format.
 - A kill, a power cut or a failing disk never leaves part of a sheet in place of a whole one.
 
-Indexes and sums that the compiler couldn't prove safe are checked at run time.
+The rough curve of a round dot is checked against the exact one, at each of its 16,385 points, when
+the program is built. Indexes and sums that the compiler couldn't prove safe are checked at run time.
