@@ -66,13 +66,21 @@ fn threshold_at(screen: Screen, x: Int, y: Int) -> Int {
   screen.threshold(screen.dot, screen.phase_at(u32(x), u32(y)))
 }
 
-// The thresholds of a square that's 50 cells wide, anywhere on the largest sheet, row by row.
-fn any_square(ruling: Ruling, edit rng: Rng) -> List<List<Int>> {
-  screen = ruling.screen()
-  size = (50.0 * ruling.cell).round().to_int() else panic("a cell has a width")
-  reach = if rng.chance(0.5) { 100 } else { max_pixels - size }
-  (left, top) = (rng.below(reach), rng.below(reach))
+// The width of 50 cells, in whole pixels.
+fn Ruling.square_size(self) -> Int {
+  (50.0 * @cell).round().to_int() else panic("a cell has a width")
+}
+
+// The thresholds of a square that's 50 cells wide, row by row.
+fn Ruling.square(self, left: Int, top: Int) -> List<List<Int>> {
+  (screen, size) = (@screen(), @square_size())
   List.filled_by(size, y => List.filled_by(size, x => threshold_at(screen, left + x, top + y)))
+}
+
+// It may be anywhere on the largest sheet.
+fn any_square(ruling: Ruling, edit rng: Rng) -> List<List<Int>> {
+  reach = if rng.chance(0.5) { 100 } else { max_pixels - ruling.square_size() }
+  ruling.square(rng.below(reach), rng.below(reach))
 }
 
 // The most that the inked part of a square differs from the tone, at any tone.
@@ -139,6 +147,14 @@ test "a flat square 50 cells wide gets every tone, to 1.5 points" (dot: Dot, see
   var rng = random.new(seed)
   ruling = any_ruling(dot, edit rng)
   expect worst_tone_error(any_square(ruling, edit rng)) <= 0.015
+}
+
+// A search of billions of squares found these, where cells that are each rounded by their own
+// chance mostly go the same way.
+test "so do the unluckiest squares of fine lines" {
+  (width, left, top) = each((5.0297, 71_440, 140_631), (5.02475, 325_366, 198_508))
+  ruling = Ruling { dot: :line, cell: width, degrees: 0.0 }
+  expect worst_tone_error(ruling.square(left, top)) <= 0.015
 }
 
 test "dots and lines have their shape, spacing and angle, to within a pixel" (dot: Dot, seed: u64) {
