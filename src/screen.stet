@@ -71,6 +71,14 @@ pub inline fn dither(column: u32, row: u32) -> u32 {
   bits ^ (bits >> 15)
 }
 
+// Each run of eight cells along a line has a dither in each eighth of the range. So at any tone,
+// the right share of them is rounded up, to within one cell, and no run of luck can build up.
+pub proof fn line_dithers_are_spread(run: u32, row: u32, eighth: u32) {
+  require eighth < 8
+
+  claim any k in 0..8 { dither((run <<% 3) +% u32(k), row) >> 29 == eighth }
+}
+
 // The dither of the cell whose corner is at or before this place.
 inline fn dither_at(u: Int, v: Int) -> u32 { dither(u32.wrap(u >> 32), u32.wrap(v >> 32)) }
 
