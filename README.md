@@ -100,6 +100,7 @@ And on their own:
 - A shape's fill for an ink has that ink's tone from its flat color or from each of its stops, or 0%
   where the color doesn't name it.
 - A blend of two stops lies between their tones.
+- Along a line, the chances that round its thickness are spread evenly over each run of eight cells.
 - When angles are assigned, no two inks get the same one, or ones that are quarter turns apart, and
   an ink that asks for an angle gets it.
 
@@ -115,7 +116,8 @@ given, so they don't say that a dot has the right size or shape. The lemmas are 
   themselves, dozens of stops, huge cells, and angles that line up with the pixels.
 - Sharing a sheet's strips among the cores, and writing each to its place in its ink's file.
 - The 1.5 points above, at every tone, on generated screens that mostly line up with the pixels. It
-  rests on the errors of a square's 2,500 cells canceling, as random ones would.
+  rests on the errors of a square's 2,500 cells canceling, as random ones would, so it isn't certain.
+  On the finest screens, a miss would take about 8 standard deviations for dots, and 12 for lines.
 - On those screens, dots and lines are within a pixel of their exact shape (for round dots, that's
   tested below 39% and above 61%), and a line or a gap that's a pixel wide is unbroken. Once a dot is
   four pixels, fewer than one cell in 100 has a loose pixel of ink.

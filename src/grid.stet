@@ -201,6 +201,7 @@ inline fn Grid.find_site(self, siting: Siting, edit site: Site) {
       invariant every j in 0..k { bits[j] == @bits_at(siting, first + j) }
 
       bits[k] = screen.dither(
+        @screen.dot,
         u32.wrap(u >> 32) +% @lane_columns[first + k],
         u32.wrap(v >> 32) +% @lane_rows[first + k],
       )

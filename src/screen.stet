@@ -64,11 +64,21 @@ pub inline fn Screen.phase_at(self, x: u32, y: u32) -> Phase {
 
 // Returns bits that look random for each cell. A regular pattern would be cheaper, but some screen
 // would line up with that too.
-pub inline fn dither(column: u32, row: u32) -> u32 {
+inline fn scramble(column: u32, row: u32) -> u32 {
   var bits = column *% 0x9e37_79b1 +% row
   bits = (bits ^ (bits >> 16)) *% 0x21f0_aaad
   bits = (bits ^ (bits >> 15)) *% 0x735a_2d97
   bits ^ (bits >> 15)
+}
+
+// A line's cells share their bits in runs of eight, and each adds three eighths of the range to the
+// one before. A whole pixel of thickness is too much to leave to each cell's own chance.
+pub inline fn dither(dot: Dot, column: u32, row: u32) -> u32 {
+  if dot is :line {
+    scramble(column >> 3, row) +% column *% (3 << 29)
+  } else {
+    scramble(column, row)
+  }
 }
 
 // Each run of eight cells along a line has a dither in each eighth of the range. So at any tone,
@@ -76,11 +86,13 @@ pub inline fn dither(column: u32, row: u32) -> u32 {
 pub proof fn line_dithers_are_spread(run: u32, row: u32, eighth: u32) {
   require eighth < 8
 
-  claim any k in 0..8 { dither((run <<% 3) +% u32(k), row) >> 29 == eighth }
+  claim any k in 0..8 { dither(:line, (run <<% 3) +% u32(k), row) >> 29 == eighth }
 }
 
 // The dither of the cell whose corner is at or before this place.
-inline fn dither_at(u: Int, v: Int) -> u32 { dither(u32.wrap(u >> 32), u32.wrap(v >> 32)) }
+inline fn dither_at(dot: Dot, u: Int, v: Int) -> u32 {
+  dither(dot, u32.wrap(u >> 32), u32.wrap(v >> 32))
+}
 
 // Returns a phase's place in its cell, when the cell's dot has been moved by its dither.
 pub inline fn Screen.moved(self, phase: Phase, bits: u32) -> (i32, i32) {
@@ -99,16 +111,17 @@ pub spec fn Screen.phase_of(self, x: Int, y: Int) -> Phase {
   @phase_at(u32.wrap(x), u32.wrap(y))
 }
 
-pub spec fn dither_of(column: u32, row: u32) -> u32 {
+pub spec fn dither_of(dot: Dot, column: u32, row: u32) -> u32 {
   opaque
 
-  dither(column, row)
+  dither(dot, column, row)
 }
 
 // The dither of a pixel's cell. A gap's cell is half of a cell along v from a line's or a dot's.
 pub spec fn Screen.dither_for(self, x: Int, y: Int, is_gap: Bool) -> u32 {
   Phase { u, v } = @phase_of(x, y)
   dither_of(
+    @dot,
     u32.wrap((u +% cell / 2) >> 32),
     u32.wrap((v +% (if is_gap { 0 } else { cell / 2 })) >> 32),
   )
@@ -160,7 +173,7 @@ inline fn coverage_at(dot: Dot, place_u: i32, place_v: i32) -> F32 {
 // Each dot is moved by up to half a pixel each way. So a pixel is judged at any of its points with
 // the same chance, and on average it's inked as much as the exact dot covers it.
 inline fn Screen.dot_coverage(self, dot: Dot, phase: Phase) -> F32 {
-  (place_u, place_v) = @moved(phase, dither_at(phase.u +% cell / 2, phase.v +% cell / 2))
+  (place_u, place_v) = @moved(phase, dither_at(dot, phase.u +% cell / 2, phase.v +% cell / 2))
   coverage_at(dot, place_u, place_v)
 }
 
@@ -191,7 +204,8 @@ inline fn Screen.line_coverage(self, phase: Phase) -> F32 {
   // A cell needn't be a whole number of pixels, so the gap's last step may be a short one.
   rounded_down = (thickness * (1.0 / pixel)).floor() * pixel
   last_step = min(pixel, thickest - rounded_down)
-  bits = dither_at(phase.u +% cell / 2, if is_in_line { phase.v +% cell / 2 } else { phase.v })
+  bits =
+    dither_at(:line, phase.u +% cell / 2, if is_in_line { phase.v +% cell / 2 } else { phase.v })
   filled = F32(rounded_down + F64(i32(bits >> 16)) / 65_536.0 * last_step) / F32(cell)
   if is_in_line { filled } else { 1.0 - filled }
 }

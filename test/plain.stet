@@ -28,6 +28,11 @@ fn dither(column: Int, row: Int) -> u32 {
   bits ^ (bits >> 15)
 }
 
+fn line_dither(column: Int, row: Int) -> u32 {
+  eighths = 3 * column.floor_mod(8)
+  u32.wrap(Int(dither(Int(u32.wrap(column)) / 8, row)) + eighths * (cell / 8))
+}
+
 fn nearest_cell(phase: Int) -> Int { (phase + cell / 2).floor_div(cell) }
 
 fn dot_coverage(screen: Screen, exact_u: Int, exact_v: Int) -> F32 {
@@ -57,12 +62,12 @@ fn line_coverage(screen: Screen, u: Int, v: Int) -> F32 {
   thickness = if offset >= 0 { 2 * offset } else { -2 * offset - 1 }
   from_line = thickness / pixel
   if from_line < line_pixels {
-    bits = dither(nearest_cell(u), nearest_cell(v))
+    bits = line_dither(nearest_cell(u), nearest_cell(v))
     return between(from_line * pixel, (from_line + 1) * pixel, bits)
   }
 
   from_gap = (cell - 1 - thickness) / pixel
-  bits = dither(nearest_cell(u), v.floor_div(cell))
+  bits = line_dither(nearest_cell(u), v.floor_div(cell))
   1.0 - between(from_gap * pixel, min((from_gap + 1) * pixel, cell - line_pixels * pixel), bits)
 }
 

@@ -65,6 +65,7 @@ spec fn Grid.start_at(self, siting: Siting) -> Phase {
 spec fn Grid.bits_at(self, siting: Siting, lane: Lane) -> u32 {
   start = @start_at(siting)
   dither_of(
+    @screen.dot,
     u32.wrap(start.u >> 32) +% @lane_columns[lane],
     u32.wrap(start.v >> 32) +% @lane_rows[lane],
   )
@@ -149,8 +150,9 @@ proof fn lane_is_the_cell(grid: Grid, site: Site, row: Lane, k: Lane) {
   spec column = u32.wrap((phase.u +% cell / 2) >> 32)
   spec cell_row = u32.wrap((phase.v +% (if siting.is_by_gaps { 0 } else { cell / 2 })) >> 32)
   claim lane + 1 < side and grid.has_cell(site, lane) and grid.has_cell(site, lane + 1)
-  claim grid.bits_at(siting, lane) == dither_of(column, cell_row)
-  claim lane + 1 < side and grid.bits_at(siting, lane + 1) == dither_of(column, cell_row +% 1)
+  claim grid.bits_at(siting, lane) == dither_of(grid.screen.dot, column, cell_row)
+  claim lane + 1 < side
+    and grid.bits_at(siting, lane + 1) == dither_of(grid.screen.dot, column, cell_row +% 1)
 
   unfold grid.is_laid_out()
   phase_is_offset(grid, siting, row, k)

@@ -69,7 +69,7 @@ pub proof fn dot_threshold_is_its_level(screen: Screen, x: Int, y: Int) {
 
   phase = screen.phase_of(x, y)
   bits = screen.dither_for(x, y, false)
-  prove bits == dither_at(phase.u +% cell / 2, phase.v +% cell / 2)
+  prove bits == dither_at(screen.dot, phase.u +% cell / 2, phase.v +% cell / 2)
   prove screen.moved(phase, bits) == (u, v) by { unfold screen.move_of(bits) }
 
   prove screen.threshold(screen.dot, phase)

@@ -250,7 +250,7 @@ pub proof fn line_threshold_is_its_stripe(screen: Screen, x: Int, y: Int) {
   if reach < thickest_line {
     bits = screen.dither_for(x, y, false)
     part = part_filled(reach, thickest_line, pixel, bits)
-    prove bits == dither_at(phase.u +% cell / 2, phase.v +% cell / 2)
+    prove bits == dither_at(:line, phase.u +% cell / 2, phase.v +% cell / 2)
     prove identical(screen.line_coverage(phase), part) by {
       unfold part_filled(reach, thickest_line, pixel, bits)
     }
@@ -262,7 +262,7 @@ pub proof fn line_threshold_is_its_stripe(screen: Screen, x: Int, y: Int) {
     bits = screen.dither_for(x, y, true)
     (thickness, thickest) = (F64(cell) - reach, F64(cell) - thickest_line)
     part = part_filled(thickness, thickest, pixel, bits)
-    prove bits == dither_at(phase.u +% cell / 2, phase.v)
+    prove bits == dither_at(:line, phase.u +% cell / 2, phase.v)
     prove identical(screen.line_coverage(phase), 1.0 - part) by {
       unfold part_filled(thickness, thickest, pixel, bits)
     }
