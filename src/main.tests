@@ -1,7 +1,7 @@
 // These tests run the real main on a simulated machine.
 import server/scenarios {
-  CommandResult, check_all_or_nothing, check_concurrent, read_file, read_file_bytes, run_command,
-  write_file,
+  CommandResult, check_all_or_nothing, check_concurrent, main_host, read_file, read_file_bytes,
+  run_command, write_file,
 }
 import /test/picture { Picture }
 import /test/plain
@@ -178,6 +178,17 @@ test "whatever fails, a sheet is the old one or the new one" with scenarios {
   with_tool(() => {
     write_file("out/red.png", "an old sheet")
     check_all_or_nothing("ribbon out")
+  })
+}
+
+test "a disk that fails once the first sheet is synced leaves both old sheets" with scenarios {
+  with_tool(() => {
+    write_file("out/red.png", "an old sheet")
+    write_file("out/blue.png", "an old sheet")
+    main_host().edit_disk(disk => { disk.syncs_before_failure = 2 })
+    expect run_command("card out").exit_code == 3
+    expect read_file_bytes("out/red.png") == "an old sheet".bytes
+    expect read_file_bytes("out/blue.png") == "an old sheet".bytes
   })
 }
 
