@@ -1,4 +1,7 @@
-import server/scenarios { check_all_or_nothing, read_file_bytes, run_command, write_file }
+import system { FakeDisk }
+import server/scenarios {
+  check_all_or_nothing, main_host, read_file_bytes, run_command, write_file,
+}
 import /test/picture
 import /test/plain
 
@@ -40,5 +43,34 @@ test "whatever fails while a sheet is being synced, it's the old one or the new 
   scenarios.run(save_ribbon, autostart: false, () => {
     write_file("out/i0.png", "an old sheet")
     check_all_or_nothing("a")
+  })
+}
+
+// Has the disk fail while three old sheets are replaced, which has to leave three of a kind.
+fn check_sheets_stay_together(fault: nonblocking fn(edit FakeDisk)) {
+  paths = List.filled_by(3, at => "out/i{at}.png")
+  for path in paths { write_file(path, "an old sheet") }
+  main_host().edit_disk(fault)
+  exit_code = run_command("a b c").exit_code
+  files = paths.map(path => read_file_bytes(path) else panic("a sheet was lost"))
+  if exit_code == 3 and files.all(file => file == "an old sheet".bytes) { return }
+  expect exit_code is 0 | 3
+  for file in files {
+    expect file != "an old sheet".bytes
+    expect picture.decode(file).height == 520
+  }
+}
+
+test "whichever sync fails first, the sheets are all old or all new" with scenarios {
+  syncs = each(0..16)
+  scenarios.run(save_ribbon, autostart: false, () => {
+    check_sheets_stay_together(disk => { disk.syncs_before_failure = syncs })
+  })
+}
+
+test "wherever the disk fills up, the sheets are all old or all new" with scenarios {
+  room = 500 * each(0..12)
+  scenarios.run(save_ribbon, autostart: false, () => {
+    check_sheets_stay_together(disk => { disk.free_bytes = room })
   })
 }
