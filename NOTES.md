@@ -31,5 +31,8 @@
 - The folder is made if it's missing, and other files in it are left alone.
 - Up to eight sheets are written together, beside the old ones, so the disk needs room for both. If
   one can't be written, none of those eight is replaced.
-- Sheets are then replaced one at a time, so a run that's stopped can leave some old and some new.
+- Sheets are then replaced one at a time, so a run that's stopped, or a rename that fails, can leave
+  some old and some new. A stopped run also leaves hidden unfinished files, which the next run with
+  those inks clears away.
+- A sheet isn't written over a link, a folder or a pipe.
 - The PNGs aren't compressed, and take a byte for each eight pixels.

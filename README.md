@@ -123,6 +123,8 @@ given, so they don't say that a dot has the right size or shape. The lemmas are 
   four pixels, fewer than one cell in 100 has a loose pixel of ink.
 - Reading a design's words and giving each ink its plate, which angles are chosen, and the PNG format.
 - A kill, a power cut or a failing disk never leaves part of a sheet in place of a whole one.
+- A disk that fills up, or fails at a sync, leaves the sheets that are written together all old or
+  all new.
 
 The rough curve of a round dot is checked against the exact one, at each of its 16,385 points, when
 the program is built. Indexes and sums that the compiler couldn't prove safe are checked at run time.

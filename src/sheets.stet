@@ -51,6 +51,10 @@ fn Output.write_at(self, at: Size, bytes: [u8]) {
   @file.write_at(at, bytes) catch reason { fail io.Error { path: @name, reason } }
 }
 
+fn Output.sync(self) {
+  @file.sync() catch reason { fail io.Error { path: @name, reason } }
+}
+
 fn draw_bands(artwork: Design, encoder: Encoder, outputs: [Output]) {
   (width, height) = (encoder.width, encoder.height)
   stride = press.words_per_row(width)
@@ -90,9 +94,7 @@ fn keep_syncing(outputs: [Output], bands: Size, step: Size) {
     }
 
     synced = finished
-    for output in outputs {
-      output.file.sync() catch reason { fail io.Error { path: output.name, reason } }
-    }
+    for output in outputs { output.sync() }
   }
 }
 
@@ -149,7 +151,14 @@ fn save_together(
   })
 
   write_outputs(artwork, outputs, bytes_per_sync)
-  for file in pending { file.commit() }
+
+  // A full or failing disk may only say so at a sync, so all are synced before any is put in place.
+  for output in outputs { output.sync() }
+  for file in pending { file.commit_unsynced() }
+  folder.sync() catch io.Error { reason: :unsupported, .. } {
+    // A folder that can't be listed can't be synced, but most disks sync a name with its file.
+    for output in outputs { output.sync() }
+  }
 }
 
 pub fn save(artwork: Design, folder: io.Folder, bytes_per_sync: Size = usual_bytes_per_sync) {

@@ -1,3 +1,4 @@
+import file_details
 import system { FakeDisk }
 import server/scenarios {
   check_all_or_nothing, main_host, read_file_bytes, run_command, write_file,
@@ -72,5 +73,34 @@ test "wherever the disk fills up, the sheets are all old or all new" with scenar
   room = 500 * each(0..12)
   scenarios.run(save_ribbon, autostart: false, () => {
     check_sheets_stay_together(disk => { disk.free_bytes = room })
+  })
+}
+
+test "once they're saved, all of the sheets outlast a power cut" with scenarios {
+  seed = each(0..10)
+  scenarios.run(save_ribbon, autostart: false, () => {
+    expect run_command("a b c").exit_code == 0
+    main_host().edit_disk(disk => disk.restart(seed))
+    for at in 0..3 {
+      file = read_file_bytes("out/i{at}.png") else panic("a sheet was lost")
+      expect picture.decode(file).height == 520
+    }
+  })
+}
+
+fn save_to_drop_box() -> u8 {
+  {
+    io.make_folders("out")
+    file_details.chmod("out", 0o300)
+  } catch _ {
+    return 2
+  }
+
+  save_ribbon()
+}
+
+test "sheets can be saved in a folder that can't be listed" with scenarios {
+  scenarios.run(save_to_drop_box, autostart: false, () => {
+    expect run_command("a b").exit_code == 0
   })
 }
