@@ -33,3 +33,13 @@ END
   "$PROGRAM" design sheets > printed
   grep -qF "red.png: $size pixels" printed
 done
+
+# Far too many inks are refused as soon as they've been read.
+{
+  echo 'sheet 1 x 1 in at 100 dpi'
+  seq 200000 | sed 's/^/ink /'
+} > design
+code=0
+timeout 20 "$PROGRAM" design sheets 2> errors || code=$?
+[ "$code" = 1 ]
+grep -qF 'line 902: every angle is taken' errors
