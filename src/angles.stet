@@ -7,6 +7,9 @@ pub type Angle = Int where 0 <= it < 3600
 // A square grid looks the same after a quarter turn.
 const quarter_turn = 900
 
+// There are no more angles than this. It also keeps it quick to compare every ink with every other.
+const max_inks = quarter_turn
+
 // Screens that are this far apart make a fine rosette, and more distance doesn't help.
 const far_enough = 300
 
@@ -46,6 +49,8 @@ fn clearance(angle: Angle, taken: [Angle?]) -> Int {
 
 // Returns the angle that's farthest from those taken, and a customary one if there's a tie.
 fn clearest(taken: [Angle?]) -> Angle? {
+  proved require taken.size <= max_inks
+
   claim is_free(result, taken)
 
   var best: Angle? = none, best_clearance = 0
@@ -61,6 +66,8 @@ fn clearest(taken: [Angle?]) -> Angle? {
 }
 
 fn refuse_clashes(wanted: [Angle?]) {
+  proved require wanted.size <= max_inks
+
   claim succeeds == all_differ(wanted)
 
   for ink in 0..wanted.size {
