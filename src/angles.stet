@@ -92,10 +92,11 @@ pub fn assign(wanted: [Angle?]) -> List<Angle> {
     }
   }
 
+  if wanted.size > max_inks { fail Problem.no_angle_left(max_inks) }
   refuse_clashes(wanted)
   var taken = copy wanted, angles = List<Angle>()
   for ink in 0..wanted.size {
-    angle = wanted[ink] else clearest(taken) else fail Problem.no_angle_left(ink)
+    angle = wanted[ink] else clearest(taken) else panic("there's an angle for each ink")
     taken[ink] = angle
     angles.push(angle)
   }
