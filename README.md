@@ -88,9 +88,10 @@ holds for every screen, shape, gradient and sheet size. So it covers:
 
 These rules are proved of `Plate.inks`, and so hold for each pixel that's drawn:
 
-- A pixel is clear if every shape that shows there has the ink at 0%, flat or at all of its stops.
-- It's inked if a shape there has the ink at 100%, flat or at all of its stops, and no later shape
-  replaces that one.
+- A pixel is clear if every shape that shows there has the ink at 0%. In a gradient, that means at
+  the stop on each side of the pixel, or at the nearest one if it's beyond them all.
+- It's inked if a shape there has the ink at 100%, in the same sense, and no later shape replaces
+  that one.
 - With the same screen, shapes and places of stops, darkening any colors or stops takes ink from no
   pixel.
 

@@ -20,11 +20,11 @@ pub spec fn Fill.tone_at(self, x: Int, y: Int) -> Tone {
   }
 }
 
-// True if it asks for just this tone, as a flat color or at each of its stops.
-pub spec fn Fill.is_level_at(self, tone: Int) -> Bool {
+// True if it asks for just this tone at a pixel, as a flat color or at the stops on each side.
+pub spec fn Fill.asks_for(self, tone: Int, x: Int, y: Int) -> Bool {
   match self {
     :flat(level) => level == tone
-    :graded(_, ramp) => ramp.is_level_at(tone)
+    :graded(gradient, ramp) => ramp.asks_for(tone, gradient.position_at(x, y))
   }
 }
 

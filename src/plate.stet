@@ -3,7 +3,7 @@
 // The specs here say which pixels it inks, one at a time, and the lemmas are the rules that follow.
 import ./cover { Layer, hides }
 import ./fill { Fill, over }
-import ./ramp { darker_stops_never_shade_lighter, level_stops_give_their_tone }
+import ./ramp { darker_stops_never_shade_lighter, level_stretch_gives_its_tone }
 import ./screen { Screen }
 import ./tone { solid }
 
@@ -36,7 +36,7 @@ pub proof fn no_ink_stays_clear(layers: [Layer], plate: Plate, lowest: Int, x: I
   require layers.size == plate.fills.size
   require lowest == 0 or 0 <= lowest < layers.size and hides(layers[lowest], x, y)
   require every at in lowest..layers.size {
-    if layers[at].shape.covers(x, y) { plate.fills[at].is_level_at(0) }
+    if layers[at].shape.covers(x, y) { plate.fills[at].asks_for(0, x, y) }
   }
 
   claim not plate.inks(layers, x, y)
@@ -56,7 +56,7 @@ pub proof fn no_ink_stays_clear(layers: [Layer], plate: Plate, lowest: Int, x: I
 // A pixel is inked if a layer asks for full strength there, unless a later one replaces it.
 pub proof fn full_strength_is_solid(layers: [Layer], plate: Plate, layer: Int, x: Int, y: Int) {
   require layers.size == plate.fills.size, 0 <= layer < layers.size
-  require layers[layer].shape.covers(x, y), plate.fills[layer].is_level_at(solid)
+  require layers[layer].shape.covers(x, y), plate.fills[layer].asks_for(solid, x, y)
   require every at in layer + 1..layers.size { not hides(layers[at], x, y) }
 
   claim plate.inks(layers, x, y)
@@ -88,10 +88,12 @@ pub proof fn darker_plate_keeps_ink(layers: [Layer], light: Plate, dark: Plate, 
 }
 
 proof fn level_fill_gives_its_tone(fill: Fill, tone: Int, x: Int, y: Int) {
-  claim if fill.is_level_at(tone) { fill.tone_at(x, y) == tone }
+  claim if fill.asks_for(tone, x, y) { fill.tone_at(x, y) == tone }
 
   // A flat color is its tone, so only a gradient needs an argument.
-  if fill is :graded(_, ramp) and ramp.is_level_at(tone) { level_stops_give_their_tone(ramp, tone) }
+  if fill is :graded(gradient, ramp) and fill.asks_for(tone, x, y) {
+    level_stretch_gives_its_tone(ramp, tone, gradient.position_at(x, y))
+  }
 }
 
 proof fn darker_fill_is_never_lighter(light: Fill, dark: Fill, x: Int, y: Int) {

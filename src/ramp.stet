@@ -58,6 +58,15 @@ pub spec fn Ramp.is_level_at(self, tone: Int) -> Bool {
   every at in 0..@stops.size { @stops[at].tone == tone }
 }
 
+// True if the stops on each side of a position have this tone. Past either end there's only one.
+pub spec fn Ramp.asks_for(self, tone: Int, position: Position) -> Bool {
+  every at in 0..@stops.size {
+    is_past_previous = at == 0 or @stops[at - 1].position <= position
+    is_before_next = at == @stops.size - 1 or position < @stops[at + 1].position
+    if is_past_previous and is_before_next { @stops[at].tone == tone }
+  }
+}
+
 // It has the stops of `light`, each at the same tone or a darker one.
 pub spec fn Ramp.darkens(self, light: Ramp) -> Bool {
   @stops.size == light.stops.size and every at in 0..@stops.size {
@@ -69,6 +78,14 @@ pub proof fn level_stops_give_their_tone(ramp: Ramp, tone: Int) {
   require ramp.is_level_at(tone)
 
   claim every position: Position { ramp.tone_at(position) == tone }
+}
+
+pub proof fn level_stretch_gives_its_tone(ramp: Ramp, tone: Int, position: Position) {
+  require ramp.asks_for(tone, position)
+
+  claim ramp.tone_at(position) == tone
+
+  stops_are_in_order(ramp)
 }
 
 pub proof fn darker_stops_never_shade_lighter(light: Ramp, dark: Ramp, position: Position) {
