@@ -98,8 +98,10 @@ These rules are proved of `Plate.inks`, and so hold for each pixel that's drawn:
 And on their own:
 
 - 0% becomes no ink, 100% becomes full strength, and a higher percentage is never a lighter tone.
+  Each is within one of the 32,768 steps of what it says.
 - A shape's fill for an ink has that ink's tone from its flat color or from each of its stops, or 0%
-  where the color doesn't name it.
+  where the color doesn't name it. Each ink's plate gets its own fill for every shape, and the shapes
+  keep their order and whether they overprint.
 - A blend of two stops lies between their tones.
 - Along a line, the chances that round its thickness are spread evenly over each run of eight cells.
 - When angles are assigned, no two inks get the same one, or ones that are quarter turns apart, and
@@ -122,7 +124,8 @@ given, so they don't say that a dot has the right size or shape. The lemmas are 
 - On those screens, dots and lines are within a pixel of their exact shape (for round dots, that's
   tested below 39% and above 61%), and a line or a gap that's a pixel wide is unbroken. Once a dot is
   four pixels, fewer than one cell in 100 has a loose pixel of ink.
-- Reading a design's words and giving each ink its plate, which angles are chosen, and the PNG format.
+- Reading a design's words, accepting every good design, and giving each ink its screen.
+- Which angles are chosen, and the PNG format.
 - A kill, a power cut or a failing disk never leaves part of a sheet in place of a whole one.
 - A disk that fills up, or fails at a sync, leaves the sheets that are written together all old or
   all new.

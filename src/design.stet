@@ -113,13 +113,35 @@ fn Reader.settle_angles(self) -> List<Angle> {
   }
 }
 
+// True if there's a fill for each figure, with that figure's tones of this ink.
+spec fn Reader.separates_into(self, ink: Size, fills: [Fill]) -> Bool {
+  fills.size == @figures.size
+    and every at in 0..fills.size { @figures[at].separates_into(ink, fills[at]) }
+}
+
 fn Reader.fills(self, ink: Size) -> List<Fill> {
+  claim if succeeds { @separates_into(ink, result) }
+
   @figures.map(figure => figure.fill(ink) catch e {
     fail Mistake { line: figure.line, message: e.message }
   })
 }
 
 fn Reader.separate(take self) -> Design {
+  // Each ink gets its own tones, and the shapes keep their order.
+  claim if succeeds {
+    result.inks.size == @inks.size and every at in 0..@inks.size {
+      result.inks[at].name == @inks[at].name and @separates_into(at, result.inks[at].plate.fills)
+    }
+  }
+
+  claim if succeeds {
+    result.layers.size == @figures.size and every at in 0..@figures.size {
+      result.layers[at].shape == @figures[at].shape
+        and result.layers[at].overprints == @figures[at].overprints
+    }
+  }
+
   var inks = List<Ink>()
   for at, angle in @settle_angles() {
     request = @inks[at]

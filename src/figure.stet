@@ -16,9 +16,9 @@ type Coloring = missing | flat(Color) | graded(Gradient, List<ColorStop>)
 
 pub type Figure {
   pub readonly line: Int,
-  shape: Shape,
+  pub readonly shape: Shape,
   coloring: Coloring = :missing,
-  overprints: Bool = false,
+  pub readonly overprints: Bool = false,
 }
 
 fn Color.tone_of(self, ink: Size) -> Tone {

@@ -62,7 +62,13 @@ fn share(percent: Percent, whole: Size) -> Int {
 pub fn tone_of(percent: Percent) -> Tone {
   claim if percent == 0.0 { result == 0 }
   claim if percent == 100.0 { result == solid }
+  claim (F64(result) - percent / 100.0 * 32_768.0).abs() <= 1.0
 
+  spec nearest = (percent / 100.0 * 32_768.0).round()
+  prove 0.0 <= nearest <= 32_768.0
+  prove (nearest - percent / 100.0 * 32_768.0).abs() <= 0.6
+  prove F64(nearest.to_int_clamped(0, solid)) == nearest
+  prove share(percent, solid) == nearest.to_int_clamped(0, solid)
   Tone(share(percent, solid))
 }
 
