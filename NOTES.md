@@ -1,5 +1,13 @@
 # Notes
 
+## Open questions
+- Should a web color such as `flat #ff8800` or `stop 0% #ff8800` be refused? Today the `#` starts a
+  comment, so that's bare paper, with no message. Refusing it would also refuse such a comment.
+- Should a gradient's hard edge be perfectly straight where it runs through the centers of pixels, as
+  a 45 degree one can? Today rounding gives each of those pixels either color, so the edge can be
+  ragged by one pixel. Try `linear 0,0 100,100` in px, with two stops at 50%. A polygon's edge is
+  exact. The alternative is new arithmetic, which would change a few pixels in any linear gradient.
+
 ## Rules that must always hold
 1. Where I ask for none of an ink, its sheet is completely clear.
 2. Where I ask for an ink at full strength, its sheet is solid.
@@ -26,6 +34,7 @@
   count as the same, even for line screens, so there can be at most 900 inks.
 - Adding or reordering inks can change the angles of those that don't give one.
 - An ink's name has only lower-case letters, digits, - and _. It's declared above its first use.
+- Memory grows with inks times shapes, by about 70 bytes for each pair, and more for a gradient.
 - An ink that no shape uses still gets a sheet, which is clear.
 - A design with a mistake writes nothing, and nor does one that a sheet would replace.
 - The folder is made if it's missing, and other files in it are left alone.

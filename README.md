@@ -11,7 +11,8 @@ resolution, and is black where the ink goes. The sample's four sheets of 20 mill
 a fiftieth of a second on four cores.
 
 The exit code is 1 for a mistake in the design, 2 for a wrong command line or a design that can't be
-read, and 3 if a sheet can't be written.
+read, and 3 if a sheet can't be written. The list of sheets is printed once they're all saved, and
+if that fails the code is 101, or 141 for a closed pipe.
 
 ## A design
 
