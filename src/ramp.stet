@@ -84,8 +84,6 @@ pub proof fn level_stretch_gives_its_tone(ramp: Ramp, tone: Int, position: Posit
   require ramp.asks_for(tone, position)
 
   claim ramp.tone_at(position) == tone
-
-  stops_are_in_order(ramp)
 }
 
 pub proof fn darker_stops_never_shade_lighter(light: Ramp, dark: Ramp, position: Position) {
