@@ -6,6 +6,8 @@ import server/scenarios {
 import /test/picture { Picture }
 import /test/plain
 
+const sample: [u8] = embed "../samples/sunset.txt"
+
 const card = """
   sheet 12 x 3 px at 100 dpi
   ink red
@@ -82,6 +84,25 @@ test "a sheet of several bands is the plain version's" with scenarios {
     for y in 0..260 {
       for x in 0..9 {
         expect sheet.is_black(x, y) == plain.is_inked(artwork.layers, artwork.inks[0].plate, x, y)
+      }
+    }
+  })
+}
+
+// With --thorough, stet also damages this design to look for panics.
+test "a small copy of the sample poster is the plain version's" with scenarios {
+  text = sample.utf8_lossy().replace("in at 500 dpi", "mm at 600 dpi")
+  with_tool(() => {
+    write_file("poster", text)
+    expect run_command("poster out").exit_code == 0
+    artwork = design.parse(text)
+    expect (artwork.sheet.width, artwork.sheet.height, artwork.inks.size) == (189, 236, 4)
+    for ink in artwork.inks {
+      sheet = sheet_at("out/{ink.name}.png")
+      for y in 0..236 {
+        for x in 0..189 {
+          expect sheet.is_black(x, y) == plain.is_inked(artwork.layers, ink.plate, x, y)
+        }
       }
     }
   })
