@@ -1,13 +1,5 @@
 # Notes
 
-## Open questions
-- Should a web color such as `flat #ff8800` or `stop 0% #ff8800` be refused? Today the `#` starts a
-  comment, so that's bare paper, with no message. Refusing it would also refuse such a comment.
-- Should a gradient's hard edge be perfectly straight where it runs through the centers of pixels, as
-  a 45 degree one can? Today rounding gives each of those pixels either color, so the edge can be
-  ragged by one pixel. Try `linear 0,0 100,100` in px, with two stops at 50%. A polygon's edge is
-  exact. The alternative is new arithmetic, which would change a few pixels in any linear gradient.
-
 ## Rules that must always hold
 1. Where I ask for none of an ink, its sheet is completely clear.
 2. Where I ask for an ink at full strength, its sheet is solid.
@@ -19,6 +11,9 @@
 7. Dots stay compact and lines stay lines, at the lpi and angle that are printed, with no spray of
    loose pixels between them.
 8. A mistake in my design is pointed out by its line, and I never get half of a sheet.
+9. A web color in my design is pointed out by its line, and no sheet is written or replaced.
+10. Adding or removing a comment that's accepted never changes a sheet.
+11. Each ink's sheet has the dot, lpi and angle that are printed for it.
 
 ## Other rules
 - Lengths are rounded to whole pixels, so a shape that's thinner than a pixel may vanish. A radius or

@@ -46,6 +46,9 @@ An ink that a color doesn't name is at 0%. Shapes are drawn in order, and one th
 replaces every ink under it. Inks with no angle get 22.5, 52.5, 82.5 and 7.5 degrees, or others that
 keep clear of the angles that you chose.
 
+A pixel whose center lies on a gradient's hard edge may take either color, so that edge can be ragged
+by one pixel. A polygon's edge is exact.
+
 ## How true the tones are
 
 A cell is dpi divided by lpi pixels wide. **If it's at least five pixels,** any flat square that's 50
