@@ -170,6 +170,63 @@ test "a mistake is named by its line, and no sheet is written" with scenarios {
   })
 }
 
+test "a web color is named with its line, and no sheet is written or replaced" with scenarios {
+  shape = "ink red\nink gold\nrectangle 0,0 2,2\n"
+  (lines, line, color) = each(
+    (shape + "  flat #ff8800", 5, "#ff8800"),
+    (shape + "  linear 0,0 0,2\n  stop 0% red 100%#Fc0; warm\n  stop 100% #203060", 6, "#Fc0"),
+    ("ink red #ff0000cc lpi 35 angle 45", 2, "#ff0000cc"),
+    (shape + "  flat red #c01020", 5, "#c01020"),
+  )
+
+  advice = "name inks and tones instead, or put a space after the # for a comment"
+  with_tool(() => {
+    write_file("colored", "sheet 2 x 2 in at 300 dpi\n{lines}\n")
+    write_file("out/red.png", "an old sheet")
+    expect run_command("colored out") == refusal(1, "line {line}: {color} is a web color: {advice}")
+    expect read_file("out/red.png") == "an old sheet"
+    expect read_file_bytes("out/gold.png") is none
+  })
+}
+
+test "every other # starts a comment, which changes no sheet" with scenarios {
+  commented = """
+    #ff8800 is the orange I want
+    sheet 2 x 2 in at 300 dpi #12
+    ink red # fade
+    ink gold #sky
+      #fc0
+    rectangle 0,0 2,2 #123456789
+      flat red 40% gold 100% # like #ff8800
+    circle 1,1 0.5 #faces
+      flat #
+    """
+
+  bare = """
+    sheet 2 x 2 in at 300 dpi
+    ink red
+    ink gold
+    rectangle 0,0 2,2
+      flat red 40% gold 100%
+    circle 1,1 0.5
+      flat
+    """
+
+  with_tool(() => {
+    for (name, text) in [("commented", commented), ("bare", bare)] {
+      write_file("{name}.txt", text)
+      expect run_command("{name}.txt {name}") == CommandResult {
+        stdout: "red.png: 600 x 600 pixels, 45 lpi at 22.5 degrees, round dots\n"
+          + "gold.png: 600 x 600 pixels, 45 lpi at 52.5 degrees, round dots\n",
+      }
+    }
+
+    for ink in ["red", "gold"] {
+      expect sheet_at("commented/{ink}.png") == sheet_at("bare/{ink}.png")
+    }
+  })
+}
+
 test "files that can't be read or written" with scenarios {
   with_tool(() => {
     expect run_command("x out") == refusal(2, "\"x\": no such file or folder")
