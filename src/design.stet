@@ -160,6 +160,22 @@ fn Reader.separate(take self) -> Design {
   Design { sheet: @sheet, layers, inks }
 }
 
+// True if the line has a web color from `start` to `end`, by the rule in README.md.
+spec fn is_web_color(line: [u8], start: Int, end: Int) -> Bool {
+  line.find('#') == start
+    and (any at in 0..start { not line[at].is_space() })
+    and 3 <= end - (start + 1) <= 8
+    and end <= line.size
+    and (every at in start + 1..end { line[at] is '0'..='9' | 'a'..='f' | 'A'..='F' })
+    and (end == line.size or not (line[end].is_letter() or line[end].is_digit()))
+}
+
+spec fn has_web_color(line: [u8]) -> Bool {
+  any start in 0..line.size {
+    any end in 0..=line.size { is_web_color(line, start, end) }
+  }
+}
+
 // Takes a design a line at a time, so that its text is never all in memory.
 pub type Parser { lines: Size = 0, reader: Reader? = none }
 
@@ -167,6 +183,11 @@ pub fn Parser.new() -> Parser { Parser {} }
 
 // Passes over comments, blank lines and a byte-order mark.
 pub fn Parser.add_line(edit self, text: Str) {
+  // No kind of line gets by with a web color.
+  claim if has_web_color(if old @lines == 0 { text.trim_prefix("\u{feff}") } else { text }) {
+    fails Mistake { line: number, .. } and number == old @lines + 1
+  }
+
   @lines += 1
   line = @lines
   words = (if line == 1 { text.trim_prefix("\u{feff}") } else { text }).cut('#').0.words().list()

@@ -1,3 +1,4 @@
+import random { Rng }
 import ./geometry { Point }
 import ./gradient { Axis }
 import ./ramp { Ramp, Stop }
@@ -125,4 +126,72 @@ test coloring_mistake {
   "radial 0,0 1\nstop"             => "5: expected 'stop N% INK N% ...'"
   "radial 0,0 1\nstop 0%"          => "3: this shape's gradient needs at least two stops"
   "radial 0,0 1\nstop 9%\nstop 8%" => "6: a stop can't be at a lower percentage than the one above it"
+}
+
+// It has each kind of line, and a blank one.
+const every_line: List<Text> = [
+  "sheet 8 x 4 px at 100 dpi",
+  "ink red lpi 20 angle 15",
+  " \t",
+  "rectangle 0,0 8,4",
+  "  flat red 40%",
+  "circle 4,2 2",
+  "  radial 4,2 2",
+  "  stop 0% red 100%",
+  "  stop 100%",
+  "  overprint",
+  "polygon 0,0 8,0 4,4",
+  "  linear 0,0 8,0",
+  "  stop 0%",
+  "  stop 100% red 5%",
+]
+
+const hex_digits = "0123456789abcdefABCDEF"
+
+// None of these goes on with a run of ASCII letters and digits.
+const endings: List<Text> = ["", " lpi 35", "; warm", "_a", "-1", "é", "#", " #fff", "\r"]
+
+fn any_run(chars: Str, size: Int, edit rng: Rng) -> Text {
+  List.filled_by(size, _ => "{Char(chars[rng.below(chars.size)])}").join("")
+}
+
+fn any_of(choices: [Text], edit rng: Rng) -> Text { choices[rng.below(choices.size)] }
+
+fn any_web_color(edit rng: Rng) -> Text { "#{any_run(hex_digits, rng.between(3, 8), edit rng)}" }
+
+// It just misses being a web color.
+fn any_comment(edit rng: Rng) -> Text {
+  start = match rng.below(4) {
+    0 => any_run(hex_digits, rng.between(0, 2), edit rng)
+    1 => any_run(hex_digits, rng.between(9, 12), edit rng)
+    2 => any_run(" \t#_", 1, edit rng) + any_run(hex_digits, 6, edit rng)
+    else => any_run(hex_digits, rng.between(0, 8), edit rng) + any_run("gGzZ", 1, edit rng)
+  }
+
+  "#{start}{any_of(endings, edit rng)}"
+}
+
+test "a web color is refused on any line, ahead of that line's other mistakes" (seed: u64) {
+  var rng = random.new(seed)
+  for at, line in every_line {
+    if line.is_blank() { continue }
+
+    // Cutting the line short, or adding a word, usually gives it another mistake.
+    before = any_of([line, line + " ", line[..line.size - 2], "oops {line}\t"], edit rng)
+    color = any_web_color(edit rng)
+    var lines = copy every_line
+    lines[at] = before + color + any_of(endings, edit rng)
+    expect mistake(lines.join("\n")).starts_with("{at + 1}: {color} is a web color")
+  }
+}
+
+test "adding other comments is accepted, and changes nothing" (seed: u64) {
+  var rng = random.new(seed), text = any_of(["", "\u{feff}"], edit rng)
+  for line in every_line {
+    // On a line of its own, a web color is a comment too.
+    text.add("{any_of(["", " ", "\t"], edit rng)}{any_web_color(edit rng)}\n")
+    text.add("{line}{any_of(["", " "], edit rng)}{any_comment(edit rng)}\n")
+  }
+
+  expect parse(text) == parse(every_line.join("\n"))
 }
