@@ -28,7 +28,8 @@ if that fails the code is 101, or 141 for a closed pipe.
     circle 50,60 20
       flat gold 100%
 
-The `sheet` line comes first. Indenting is optional, and `#` starts a comment.
+The `sheet` line comes first. Indenting is optional, and `#` starts a comment, unless it's a
+[web color](#web-colors-are-refused).
 
 | Line | Meaning |
 |-|-|
@@ -48,6 +49,19 @@ keep clear of the angles that you chose.
 
 A pixel whose center lies on a gradient's hard edge may take either color, so that edge can be ragged
 by one pixel. A polygon's edge is exact.
+
+### Web colors are refused
+
+A color is given by inks and tones, so `flat #ff8800` is a mistake, and not a comment.
+
+- Only a line's first `#` counts, and only if something other than white space comes before it. A
+  line that's all comment is never refused.
+- Take the whole run of ASCII letters and digits directly after that `#`. If it's three to eight
+  long, and all hex digits in either case, it's a web color. It needs no space before it.
+- That's a mistake on any kind of line, and is reported ahead of any other on its line. The message
+  gives the line and the color, the exit code is 1, and nothing is written.
+- Every other `#` starts a comment. So `# fade` and `#sky` are comments, though `#fade` after other
+  words is refused.
 
 ## How true the tones are
 
@@ -110,9 +124,11 @@ And on their own:
 - Along a line, the chances that round its thickness are spread evenly over each run of eight cells.
 - When angles are assigned, no two inks get the same one, or ones that are quarter turns apart, and
   an ink that asks for an angle gets it.
+- A line with a web color is refused, by its number. Splitting any other line into words succeeds,
+  and gives just those before its first `#`.
 
-The proofs say what a call gives if it returns. They start from a design that's been read, and stop
-at a strip's words. They take the formulas for a pixel's threshold and its place in a gradient as
+The proofs say what a call gives if it returns. Apart from comments and web colors, they start from
+a design that's been read, and they stop at a strip's words. They take the formulas for a pixel's threshold and its place in a gradient as
 given, so they don't say that a dot has the right size or shape. The lemmas are in src/proofs/.
 
 ## What's only tested
@@ -129,6 +145,8 @@ given, so they don't say that a dot has the right size or shape. The lemmas are 
   tested below 39% and above 61%), and a line or a gap that's a pixel wide is unbroken. Once a dot is
   four pixels, fewer than one cell in 100 has a loose pixel of ink.
 - Reading a design's words, accepting every good design, and giving each ink its screen.
+- The message for a web color, that it comes ahead of its line's other mistakes, and that nothing is
+  then written. Also that a whole design is the same with its comments as without.
 - Which angles are chosen, and the PNG format.
 - A kill, a power cut or a failing disk never leaves part of a sheet in place of a whole one.
 - A disk that fills up, or fails at a sync, leaves the sheets that are written together all old or

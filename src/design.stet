@@ -22,6 +22,9 @@ const default_lpi = 45.0
 // A name becomes a file's, so two names mustn't differ only in case.
 const name_chars = ascii_set("abcdefghijklmnopqrstuvwxyz0123456789-_")
 
+const letters_and_digits = ascii_set_where(c => c.is_letter() or c.is_digit())
+const hex_digits = ascii_set("0123456789abcdefABCDEF")
+
 // An ink as it was written, before the angles are settled.
 type InkRequest {
   line: Int,
@@ -176,6 +179,25 @@ spec fn has_web_color(line: [u8]) -> Bool {
   }
 }
 
+// Returns a line's words up to its comment. A web color isn't taken for a comment, since the rest
+// of its line is often still good, and would silently mean something else.
+fn words_of(line: Str) -> List<Str> {
+  claim fails == has_web_color(line)
+  claim if succeeds { result == line.cut('#').0.word_list() }
+
+  (content, comment) = line.cut('#')
+  if comment is some(rest) and not content.trim().is_empty() {
+    run = rest[..rest.skip(0, letters_and_digits)]
+    if 3 <= run.size <= 8 and run.skip(0, hex_digits) == run.size {
+      prove is_web_color(line, content.size, content.size + 1 + run.size)
+      advice = "name inks and tones instead, or put a space after the # for a comment"
+      fail complaint("#{run} is a web color: {advice}")
+    }
+  }
+
+  content.words().list()
+}
+
 // Takes a design a line at a time, so that its text is never all in memory.
 pub type Parser { lines: Size = 0, reader: Reader? = none }
 
@@ -190,9 +212,9 @@ pub fn Parser.add_line(edit self, text: Str) {
 
   @lines += 1
   line = @lines
-  words = (if line == 1 { text.trim_prefix("\u{feff}") } else { text }).cut('#').0.words().list()
-  if words.is_empty() { return }
   {
+    words = words_of(if line == 1 { text.trim_prefix("\u{feff}") } else { text })
+    if words.is_empty() { return }
     if edit @reader is some(reader) {
       reader.add_line(line, words)
     } else {

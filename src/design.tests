@@ -146,7 +146,7 @@ const every_line: List<Text> = [
   "  stop 100% red 5%",
 ]
 
-const hex_digits = "0123456789abcdefABCDEF"
+const hex = "0123456789abcdefABCDEF"
 
 // None of these goes on with a run of ASCII letters and digits.
 const endings: List<Text> = ["", " lpi 35", "; warm", "_a", "-1", "é", "#", " #fff", "\r"]
@@ -157,15 +157,15 @@ fn any_run(chars: Str, size: Int, edit rng: Rng) -> Text {
 
 fn any_of(choices: [Text], edit rng: Rng) -> Text { choices[rng.below(choices.size)] }
 
-fn any_web_color(edit rng: Rng) -> Text { "#{any_run(hex_digits, rng.between(3, 8), edit rng)}" }
+fn any_web_color(edit rng: Rng) -> Text { "#{any_run(hex, rng.between(3, 8), edit rng)}" }
 
 // It just misses being a web color.
 fn any_comment(edit rng: Rng) -> Text {
   start = match rng.below(4) {
-    0 => any_run(hex_digits, rng.between(0, 2), edit rng)
-    1 => any_run(hex_digits, rng.between(9, 12), edit rng)
-    2 => any_run(" \t#_", 1, edit rng) + any_run(hex_digits, 6, edit rng)
-    else => any_run(hex_digits, rng.between(0, 8), edit rng) + any_run("gGzZ", 1, edit rng)
+    0 => any_run(hex, rng.between(0, 2), edit rng)
+    1 => any_run(hex, rng.between(9, 12), edit rng)
+    2 => any_run(" \t#_", 1, edit rng) + any_run(hex, 6, edit rng)
+    else => any_run(hex, rng.between(0, 8), edit rng) + any_run("gGzZ", 1, edit rng)
   }
 
   "#{start}{any_of(endings, edit rng)}"
