@@ -13,6 +13,13 @@ pub data Sheet { width: Extent, height: Extent, dpi: Dpi }
 
 pub data Ink { name: Text, lpi: F64, angle: Angle, plate: Plate }
 
+// True if the ink's screen is made from its lpi and angle, which are the ones that are printed.
+spec fn Ink.has_its_screen(self, dpi: Dpi) -> Bool {
+  (cells_per_pixel, degrees) = (@lpi / F64(dpi), F64(@angle) / 10.0)
+  0.0 <= cells_per_pixel <= 1.0
+    and @plate.screen == Screen(@plate.screen.dot, cells_per_pixel, degrees)
+}
+
 pub data Design { sheet: Sheet, layers: List<Layer>, inks: List<Ink> }
 
 pub data Mistake { line: Int, message: Text }
@@ -122,6 +129,11 @@ spec fn Reader.separates_into(self, ink: Size, fills: [Fill]) -> Bool {
     and every at in 0..fills.size { @figures[at].separates_into(ink, fills[at]) }
 }
 
+// True if an ink has the dot and lpi that were asked for, and the angle if one was.
+spec fn InkRequest.is_met_by(self, ink: Ink) -> Bool {
+  ink.plate.screen.dot == @dot and ink.lpi == @lpi and (@angle is none or @angle == ink.angle)
+}
+
 fn Reader.fills(self, ink: Size) -> List<Fill> {
   claim if succeeds { @separates_into(ink, result) }
 
@@ -145,8 +157,31 @@ fn Reader.separate(take self) -> Design {
     }
   }
 
+  // Each ink gets the screen that it asked for, and that's printed for it.
+  claim if succeeds {
+    result.sheet == @sheet and every at in 0..@inks.size {
+      @inks[at].is_met_by(result.inks[at]) and result.inks[at].has_its_screen(@sheet.dpi)
+    }
+  }
+
+  // No two inks share an angle, even a quarter turn apart.
+  claim if succeeds {
+    every at in 0..@inks.size {
+      every earlier in 0..at {
+        result.inks[at].angle % 900 != result.inks[earlier].angle % 900
+      }
+    }
+  }
+
   var inks = List<Ink>()
-  for at, angle in @settle_angles() {
+  settled = @settle_angles()
+  for at, angle in settled {
+    invariant inks.size == at and every done in 0..at {
+      inks[done].angle == settled[done]
+        and @inks[done].is_met_by(inks[done])
+        and inks[done].has_its_screen(@sheet.dpi)
+    }
+
     request = @inks[at]
     screen = Screen(request.dot, request.lpi / F64(@sheet.dpi), F64(angle) / 10.0)
     inks.push(Ink {
