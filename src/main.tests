@@ -1,8 +1,12 @@
 // These tests run the real main on a simulated machine.
+import random { Rng }
 import server/scenarios {
   CommandResult, check_all_or_nothing, check_concurrent, main_host, read_file, read_file_bytes,
   run_command, write_file,
 }
+import ./png { max_dpi }
+import ./screen { Dot }
+import ./tone { solid }
 import /test/picture { Picture }
 import /test/plain
 
@@ -150,6 +154,117 @@ test "each strip of a fade in horizontal lines gets its own tone" with scenarios
     sheet = sheet_at("out/red.png")
     for strip in 0..10 {
       expect percent_inked(sheet, 432 * strip, 432).is_near(F64(5 + 10 * strip), 1.5)
+    }
+  })
+}
+
+// Expects the sheet that a printed line names to be a flat 50%, on the screen that the line gives.
+fn expect_printed_screen(line: Str, dpi: Int) {
+  (sheet, screen) = (sheet_at("out/{line.cut(':').0}"), plain.printed_screen(line, dpi))
+  expect (F64(sheet.pixels_per_meter) * 0.0254).is_near(F64(dpi), 0.02)
+  for y in 0..sheet.height {
+    for x in 0..sheet.width {
+      expect sheet.is_black(x, y) == plain.is_inked_at_tone(screen, x, y, solid / 2)
+    }
+  }
+}
+
+// Returns an ink's settings, and what has to be printed for them. Each may be left out. The angle
+// is `turn` tenths of a degree past a whole one, so that inks with different turns can't clash.
+fn any_settings(dpi: Int, turn: Int, edit rng: Rng) -> (Text, List<Text>) {
+  var settings = "", lpi = 45.0, dot = Dot.round, printed = List<Text>()
+  if dpi < 90 or rng.chance(0.8) {
+    // Most cells are small enough for the sheet to show several.
+    widest = if rng.chance(0.8) { min(dpi, 30) } else { dpi }
+    lpi = F64(dpi) / (2.0 * (F64(widest) / 2.0).pow(rng.float()))
+    settings.add(" lpi {lpi}")
+  }
+
+  if rng.chance(0.6) {
+    tenths = 10 * rng.between(-360, 359) + turn
+    settings.add(" angle {F64(tenths) / 10.0}")
+    printed.push(" at {F64(tenths.floor_mod(3600)) / 10.0} degrees")
+  }
+
+  if rng.chance(0.8) {
+    dot = Dot.all[rng.below(3)]
+    settings.add(" dot {dot.name}")
+  }
+
+  (settings, printed + [", {lpi} lpi ", ", {dot.name} dots"])
+}
+
+test "each sheet has the dot, lpi and angle that are printed for it" (seed: u64) with scenarios {
+  var rng = random.new(seed)
+  dpi = rng.between(2, max(2, max_dpi >> rng.below(26)))
+
+  // There may be more inks than are drawn together, or than there are customary angles.
+  inks = List.filled_by(rng.between(1, 10), at => any_settings(dpi, at, edit rng))
+  var text = "sheet 64 x 40 px at {dpi} dpi\n", color = ""
+  for at, (settings, _) in inks {
+    text.add("ink i{at}{settings}\n")
+    color.add(" i{at} 50%")
+  }
+
+  with_tool(() => {
+    write_file("flat", "{text}rectangle 0,0 64,40\nflat{color}")
+    run = run_command("flat out")
+    expect (run.exit_code, run.stdout.lines().size) == (0, inks.size)
+    for at, line in run.stdout.lines() {
+      expect line.starts_with("i{at}.png: 64 x 40 pixels")
+      for part in inks[at].1 { expect line.contains(part) }
+      expect_printed_screen(line, dpi)
+    }
+  })
+}
+
+test "inks at 15 and 17.4 degrees are each at their own angle" with scenarios {
+  with_tool(() => {
+    write_file(
+      "near",
+      """
+        sheet 1 x 1 in at 600 dpi
+        ink red angle 15
+        ink blue angle 17.4
+        rectangle 0,0 1,1
+          flat red 50% blue 50%
+        """,
+    )
+    printed = "red.png: 600 x 600 pixels, 45 lpi at 15 degrees, round dots\n"
+      + "blue.png: 600 x 600 pixels, 45 lpi at 17.4 degrees, round dots\n"
+    expect run_command("near out") == CommandResult { stdout: printed }
+    expect sheet_at("out/red.png") != sheet_at("out/blue.png")
+    for line in printed.lines() { expect_printed_screen(line, 600) }
+  })
+}
+
+test "lines at 90 degrees stand upright" with scenarios {
+  with_tool(() => {
+    write_file(
+      "upright",
+      "sheet 1 x 1 in at 360 dpi\nink red angle 90 dot line\nrectangle 0,0 1,1\n  flat red 50%\n",
+    )
+    expect run_command("upright out")
+      == CommandResult { stdout: "red.png: 360 x 360 pixels, 45 lpi at 90 degrees, line dots\n" }
+    for row in sheet_at("out/red.png").rows() { expect row == "##....##".repeat(45) }
+  })
+}
+
+test "75 lines to the inch repeat every eight rows at 600 dpi" with scenarios {
+  with_tool(() => {
+    write_file(
+      "fine",
+      """
+        sheet 1 x 1 in at 600 dpi
+        ink red lpi 75 angle 0 dot line
+        rectangle 0,0 1,1
+          flat red 50%
+        """,
+    )
+    expect run_command("fine out")
+      == CommandResult { stdout: "red.png: 600 x 600 pixels, 75 lpi at 0 degrees, line dots\n" }
+    for y, row in sheet_at("out/red.png").rows() {
+      expect row == (if y % 8 is 2..=5 { "." } else { "#" }).repeat(600)
     }
   })
 }

@@ -1,4 +1,5 @@
-// Runs the built program on a design, and compares every pixel with the plain version's.
+// Runs the built program on a design, and compares every pixel with the plain version's, on the
+// screen that was printed for its sheet.
 import exec
 import io
 import parallel
@@ -24,16 +25,19 @@ fn count_differences(sheet: Picture, layers: [Layer], plate: Plate) -> Int {
 pub fn check_design(text: Str) {
   program = Env.get("PROGRAM") else panic("PROGRAM isn't set")
   io.save("design.txt", text)
-  _ = exec.output("{program} design.txt sheets", timeout: 10s)  // It has to be ready in seconds.
+
+  // It has to be ready in seconds.
+  printed = exec.output("{program} design.txt sheets", timeout: 10s)
 
   poster = design.parse(text)
-  for ink in poster.inks {
+  for at, ink in poster.inks {
     sheet = picture.decode(io.read("sheets/{ink.name}.png"))
     if (sheet.width, sheet.height) != (poster.sheet.width, poster.sheet.height) {
       panic("a sheet has the wrong size")
     }
 
-    differences = count_differences(sheet, poster.layers, ink.plate)
+    screen = plain.printed_screen(printed.lines()[at], poster.sheet.dpi)
+    differences = count_differences(sheet, poster.layers, Plate { screen, fills: ink.plate.fills })
     Console.print("{ink.name}: {differences} pixels differ")
     if differences > 0 { panic("a sheet isn't the plain version's") }
   }

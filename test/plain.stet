@@ -5,10 +5,27 @@ import /src/cover { Layer }
 import /src/gradient { Gradient }
 import /src/plate { Plate }
 import /src/ramp { Ramp }
-import /src/screen { Screen }
+import /src/screen { Dot, Phase, Screen }
 import /src/shape { Shape }
 
 const cell = 1 << 32
+
+fn fixed_point(cells: F64) -> Int {
+  (cells * 4294967296.0).round().to_int() else panic("a cell is at least a pixel wide")
+}
+
+// Returns the screen that the program's line for a sheet describes.
+pub fn printed_screen(line: Str, dpi: Int) -> Screen {
+  [_, _, "x", _, "pixels,", lpi, "lpi", "at", degrees, "degrees,", dot, "dots"] =
+    line.words().list() else panic("that isn't a sheet's line")
+  pixel = (lpi.to_float() else panic("the lpi isn't a number")) / F64(dpi)
+  radians = (degrees.to_float() else panic("the angle isn't a number")).to_radians()
+  Screen {
+    dot: Dot.from_name(dot) else panic("there's no such dot"),
+    origin: Phase { u: fixed_point(0.13 * pixel), v: fixed_point(0.31 * pixel) },
+    step: Phase { u: fixed_point(radians.cos() * pixel), v: fixed_point(radians.sin() * pixel) },
+  }
+}
 
 fn from_center(phase: Int) -> F32 { F32(i32.wrap(phase)).abs() / 2147483648.0 }
 
