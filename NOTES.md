@@ -1,5 +1,11 @@
 # Notes
 
+## Open questions
+- Should an ink be refused if its cells are over five million pixels wide, which takes over five
+  million dpi? Rounding can then move its angle by more than a twentieth of a degree, against rules 5
+  and 11. At 50,000,000 dpi and 1 lpi it's up to half of a degree, and inks at 0 and 0.1 degrees get
+  the same sheet. Such a cell is wider than any sheet, and today it's accepted.
+
 ## Rules that must always hold
 1. Where I ask for none of an ink, its sheet is completely clear.
 2. Where I ask for an ink at full strength, its sheet is solid.
@@ -31,6 +37,7 @@
 - An ink's name has only lower-case letters, digits, - and _. It's declared above its first use.
 - Memory grows with inks times shapes, by about 70 bytes for each pair, and more for a gradient.
 - An ink that no shape uses still gets a sheet, which is clear.
+- Only one mistake is reported at a time, so a web color waits for a bad line above it.
 - A design with a mistake writes nothing, and nor does one that a sheet would replace.
 - The folder is made if it's missing, and other files in it are left alone.
 - Up to eight sheets are written together, beside the old ones, so the disk needs room for both. If

@@ -1,5 +1,6 @@
 import random { Rng }
 import ./geometry { max_pixels }
+import ./png { max_dpi }
 import ./tile { per_lane }
 import /test/plain
 
@@ -175,6 +176,25 @@ test "dots and lines have their shape, spacing and angle, to within a pixel" (do
     from_hole = ruling.outside(half - u, half - v, part)
     if from_hole.abs() > 0.75 {
       expect (threshold_at(screen, x, y) < solid - tone) == (from_hole > 0.0)
+    }
+  }
+}
+
+// No sheet in a test can show several cells of the widest screens, so this measures their steps.
+test "a screen of any size has its spacing, at every angle" (seed: u64) {
+  var rng = random.new(seed)
+  (narrowest, widest) = (2.0, F64(max_dpi))
+  for width in [narrowest, narrowest * (widest / narrowest).pow(rng.float()), widest] {
+    length = F64(cell) / width
+    for tenths in 0..3600 {
+      degrees = F64(tenths) / 10.0
+      step = Screen(:round, 1.0 / width, degrees).step
+      (u, v) = (F64(step.u), F64(step.v))
+
+      // Rounding its two parts moves the end of a step by up to half of a square's diagonal.
+      expect u.hypot(v).is_near(length, 0.71)
+      turn = (v.atan2(u).to_degrees() - degrees) / 360.0
+      expect (turn - turn.round()).abs() * 2.0 * pi * length <= 0.71
     }
   }
 }
