@@ -122,14 +122,18 @@ And on their own:
   keep their order and whether they overprint.
 - A blend of two stops lies between their tones.
 - Along a line, the chances that round its thickness are spread evenly over each run of eight cells.
-- When angles are assigned, no two inks get the same one, or ones that are quarter turns apart, and
-  an ink that asks for an angle gets it.
+- No two inks get the same angle, or ones that are quarter turns apart. Each ink gets the dot and lpi
+  that were read for it, and its angle if it asks for one.
+- Each ink's screen is made from just that ink's dot, lpi and angle, and the sheet's dpi. That holds
+  for all of their values, and for angles that the program chooses. Printing those settings, and the
+  arithmetic that makes a screen of them, are only tested.
 - A line with a web color is refused, by its number. Splitting any other line into words succeeds,
   and gives just those before its first `#`.
 
 The proofs say what a call gives if it returns. Apart from comments and web colors, they start from
-a design that's been read, and they stop at a strip's words. They take the formulas for a pixel's threshold and its place in a gradient as
-given, so they don't say that a dot has the right size or shape. The lemmas are in src/proofs/.
+a design that's been read, and they stop at a strip's words. They take the formulas for a screen, a
+pixel's threshold and its place in a gradient as given, so they don't say that a dot has the right
+size or shape. The lemmas are in src/proofs/.
 
 ## What's only tested
 
@@ -144,7 +148,12 @@ given, so they don't say that a dot has the right size or shape. The lemmas are 
 - On those screens, dots and lines are within a pixel of their exact shape (for round dots, that's
   tested below 39% and above 61%), and a line or a gap that's a pixel wide is unbroken. Once a dot is
   four pixels, fewer than one cell in 100 has a loose pixel of ink.
-- Reading a design's words, accepting every good design, and giving each ink its screen.
+- Each sheet has the dot, lpi and angle that are printed for it. The plain version makes its own
+  screen from the printed line, for those posters and for generated designs with up to ten inks and
+  any dot, lpi, angle and dpi.
+- A screen's spacing and angle are the ones that it was made from, at each of the 3,600 angles, to
+  within rounding. That's under a twentieth of a degree for cells of up to five million pixels.
+- Reading a design's words, and accepting every good design.
 - The message for a web color, that it comes ahead of its line's other mistakes, and that nothing is
   then written. Also that a whole design is the same with its comments as without.
 - Which angles are chosen, and the PNG format.
