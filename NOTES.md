@@ -1,25 +1,21 @@
 # Notes
 
-## Open questions
-- Should an ink be refused if its cells are over five million pixels wide, which takes over five
-  million dpi? Rounding can then move its angle by more than a twentieth of a degree, against rules 5
-  and 11. At 50,000,000 dpi and 1 lpi it's up to half of a degree, and inks at 0 and 0.1 degrees get
-  the same sheet. Such a cell is wider than any sheet, and today it's accepted.
-
 ## Rules that must always hold
-1. Where I ask for none of an ink, its sheet is completely clear.
-2. Where I ask for an ink at full strength, its sheet is solid.
-3. If I keep the screen settings and ask for a darker tone, no pixel loses its ink.
+1. Where I ask for none of an ink, its sheet is completely clear, with any gain and mesh.
+2. Where I ask for an ink at full strength, its sheet is solid, with any gain and mesh.
+3. If I keep the screen, gain and mesh and ask for a darker tone, no pixel loses its ink.
 4. Each sheet is exactly the one that a plain version draws, pixel by pixel.
 5. No two of my inks share a screen angle.
-6. A flat square that's 50 cells wide gets the tone that I asked for, to 1.5 percentage points. That
-   holds for every dot, angle and tone, anywhere on the sheet, if a cell is at least five pixels.
+6. A flat square that's 50 cells wide gets the coverage that prints as my tone, to 1.5 percentage
+   points. That holds for every dot, angle, tone, gain and mesh, anywhere on the sheet, if a cell is
+   at least five pixels.
 7. Dots stay compact and lines stay lines, at the lpi and angle that are printed, with no spray of
    loose pixels between them.
 8. A mistake in my design is pointed out by its line, and I never get half of a sheet.
 9. A web color in my design is pointed out by its line, and no sheet is written or replaced.
 10. Adding or removing a comment that's accepted never changes a sheet.
 11. Each ink's sheet has the dot, lpi and angle that are printed for it.
+12. In a flat area, no dot or hole is smaller than at my mesh's limit, unless an edge cuts it.
 
 ## Other rules
 - Lengths are rounded to whole pixels, so a shape that's thinner than a pixel may vanish. A radius or
@@ -28,9 +24,13 @@
   dpi is a whole number up to 50,000,000, about the most that a PNG can record.
 - A shape may reach off the sheet. Where a polygon encloses an area twice, that area is left out.
 - A gradient keeps its first color before its first stop, and its last color after its last.
-- Tones have 32,768 steps, with no allowance for dot gain.
+- Tones and coverages have 32,768 steps. A tone that's on the same step as a gain pair's gets that
+  pair's coverage.
+- A percentage in a `gain` or `mesh` line that's halfway between two tenths is rounded away from 0.
+- A `gain` or `mesh` line is named in the ink's printed line even if it changes nothing.
 - A design always gives the same sheets, though the dots of a flat area differ at their edges.
-- The lpi is from 1 to half of the dpi, so below 90 dpi each ink has to give its own.
+- The lpi is from 1 to half of the dpi, so below 90 dpi each ink has to give its own. An ink
+  whose cell is over 4,194,304 pixels wide is refused, on its line.
 - Angles are from -360 to 360, rounded to a tenth of a degree. Those that are quarter turns apart
   count as the same, even for line screens, so there can be at most 900 inks.
 - Adding or reordering inks can change the angles of those that don't give one.
