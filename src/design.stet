@@ -3,7 +3,7 @@ import ./angles { Angle }
 import ./cover { Layer }
 import ./figure { Figure }
 import ./fill { Fill }
-import ./geometry { Extent }
+import ./geometry { Extent, max_pixels }
 import ./plate { Plate }
 import ./png { Dpi, max_dpi }
 import ./screen { Dot, Screen }
@@ -92,6 +92,11 @@ fn Reader.add_ink(edit self, line: Int, words: [Str]) {
   // A cell needs two pixels across, one for the dot and one for the gap.
   if not (1.0 <= ink.lpi <= F64(@sheet.dpi) / 2.0) {
     fail complaint("{name} has {ink.lpi} lpi, but it has to be from 1 to half of the dpi")
+  }
+
+  // A screen's steps are rounded, which in a wider cell would turn it from its printed angle.
+  if F64(@sheet.dpi) > ink.lpi * F64(max_pixels) {
+    fail complaint("{name}'s cells are over {max_pixels.with_commas()} pixels wide")
   }
 
   @ink_numbers[name] = @inks.size

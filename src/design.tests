@@ -64,6 +64,14 @@ test "a cell is from two pixels to an inch across" {
     == "2: red has {lpi} lpi, but it has to be from 1 to half of the dpi"
 }
 
+test "a cell is at most 4,194,304 pixels wide" {
+  too_wide = "cells are over 4,194,304 pixels wide"
+  expect mistake("sheet 10 x 10 px at 4194304 dpi\nink red lpi 1") == "none"
+  expect mistake("sheet 10 x 10 px at 4194305 dpi\nink red lpi 1") == "2: red's {too_wide}"
+  expect mistake("sheet 10 x 10 px at 8388608 dpi\nink red lpi 2\nink gold lpi 1.9")
+    == "3: gold's {too_wide}"
+}
+
 test "each ink's plate has every shape, with that ink's tones" {
   design = parse("""
     sheet 2 x 1 in at 100 dpi

@@ -4,6 +4,7 @@ import server/scenarios {
   CommandResult, check_all_or_nothing, check_concurrent, main_host, read_file, read_file_bytes,
   run_command, write_file,
 }
+import ./geometry { max_pixels }
 import ./png { max_dpi }
 import ./screen { Dot }
 import ./tone { solid }
@@ -175,7 +176,7 @@ fn any_settings(dpi: Int, turn: Int, edit rng: Rng) -> (Text, List<Text>) {
   var settings = "", lpi = 45.0, dot = Dot.round, printed = List<Text>()
   if dpi < 90 or rng.chance(0.8) {
     // Most cells are small enough for the sheet to show several.
-    widest = if rng.chance(0.8) { min(dpi, 30) } else { dpi }
+    widest = if rng.chance(0.8) { min(dpi, 30) } else { min(dpi, max_pixels) }
     lpi = F64(dpi) / (2.0 * (F64(widest) / 2.0).pow(rng.float()))
     settings.add(" lpi {lpi}")
   }
