@@ -2,7 +2,7 @@
 import ./angles { Angle }
 import ./geometry { Coordinate, Extent, Point, max_pixels }
 import ./gradient { Position }
-import ./tone { Tone, solid }
+import ./tone { Tenths, Tone, solid }
 
 // What's wrong with a line, in words for the design's author.
 pub data Complaint { message: Text }
@@ -85,6 +85,18 @@ pub proof fn higher_percent_is_never_lighter(low: Percent, high: Percent) {
 }
 
 pub fn read_tone(word: Str) -> Tone { tone_of(read_percent(word)) }
+
+// Rounds a percentage to a tenth, and then checks that it's from `low` to `high` percent.
+pub fn read_tenths(word: Str, low: Int, high: Int) -> Tenths {
+  require 0 <= low <= high <= 100
+
+  if word.strip_suffix("%")?.to_float() is some(percent)
+      and (percent * 10.0).round().to_int(10 * low, 10 * high) is some(tenths) {
+    return Tenths(tenths)
+  }
+
+  fail complaint("expected {low}% to {high}%, but found '{word}'")
+}
 
 pub fn read_position(word: Str) -> Position { Position(share(read_percent(word), gradient.end)) }
 

@@ -36,6 +36,23 @@ test "a higher percentage is never a lighter tone" (a: Thousandths, b: Thousandt
   expect read_tone(percent(min(a, b))) <= read_tone(percent(max(a, b)))
 }
 
+test "a percentage goes to the nearest tenth, and up from halfway" {
+  for thousandths in 0..=100_000 by 5 {
+    expect read_tenths(percent(Thousandths(thousandths)), 0, 100) == (thousandths + 50) / 100
+  }
+}
+
+test "it's rounded before it's checked" {
+  expect (read_tenths("-0.04%", 0, 30), read_tenths("30.04%", 0, 30)) == (0, 300)
+  expect read_tenths(each("-0.05%", "30.05%", "1e308%", "nan%", "5"), 0, 30) fails Complaint { .. }
+}
+
+test "a percentage in tenths has the same tone as in a color" {
+  for tenths in 0..=1000 {
+    expect tone.of_tenths(tenths) == read_tone(percent(100 * tenths))
+  }
+}
+
 test read_angle {
   "22.5"  => 225
   "18.43" => 184

@@ -2,6 +2,7 @@
 // It takes the program's types, but calls none of its drawing code, so that a slip there shows.
 import math { pi }
 import /src/cover { Layer }
+import /src/gain { Gain }
 import /src/gradient { Gradient }
 import /src/plate { Plate }
 import /src/ramp { Ramp }
@@ -166,6 +167,26 @@ fn tone_at(layers: [Layer], plate: Plate, x: Int, y: Int) -> Int {
   }
 
   tone
+}
+
+fn step_of(tenths: Int) -> Int { nearest(F64(tenths) * 32768.0 / 1000.0) }
+
+fn nearest(number: F64) -> Int { number.round().to_int() else panic("it's a number of steps") }
+
+// The lowest coverage that prints as a tone, except that 100% stays solid.
+pub fn coverage_for(gain: Gain, tone: Int) -> Int {
+  if tone == 32768 { return tone }
+  for at, to in gain.pairs {
+    if step_of(to.tone) == tone { return step_of(to.coverage) }
+    if step_of(to.tone) < tone { continue }
+    from = gain.pairs[at - 1]
+    (past, left) = (1000 * tone - 32768 * from.tone, 32768 * to.tone - 1000 * tone)
+    return nearest(
+      F64(from.coverage * left + to.coverage * past) / F64(1000 * (to.tone - from.tone))
+    )
+  }
+
+  panic("the last pair is 100% as 100%")
 }
 
 pub fn is_inked(layers: [Layer], plate: Plate, x: Int, y: Int) -> Bool {
