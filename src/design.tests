@@ -118,6 +118,17 @@ test figure_mistake {
 }
 
 // The lines begin at line 4.
+fn fit_mistake(lines: Str) -> Text { figure_mistake("ink gold\n" + lines) }
+
+test fit_mistake {
+  "gain"                                 => "4: gain needs the name of an ink"
+  "gain red"                             => "4: expected 'gain INK N% as N% ...'"
+  "gain blue 5% as 9%\nink blue"         => "4: no ink above is named 'blue'"
+  "gain red 5% as 9%\ngain red 5% as 9%" => "5: red already has a gain line"
+  "gain red 50% as 70%\ngain gold 50% as 70%  100% as 98%" => "5: 100% can't print as anything but 100%"
+}
+
+// The lines begin at line 4.
 fn coloring_mistake(lines: Str) -> Text { figure_mistake("circle 0,0 1\n" + lines) }
 
 test coloring_mistake {
@@ -146,6 +157,7 @@ const every_line: List<Text> = [
   "circle 4,2 2",
   "  radial 4,2 2",
   "  stop 0% red 100%",
+  "gain red 25% as 40%",
   "  stop 100%",
   "  overprint",
   "polygon 0,0 8,0 4,4",

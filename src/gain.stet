@@ -1,5 +1,6 @@
 // Ink spreads, so a coverage on the sheet prints as a darker tone. A gain says by how much, and
 // finds the coverage that prints as each tone.
+import ./tile { Row, side }
 import ./tone { Tenths, Tone, of_tenths, solid }
 import ./values { complaint }
 
@@ -76,4 +77,28 @@ pub fn Gain.coverage(self, tone: Tone) -> Tone {
   next = @pairs.partition_point(pair => of_tenths(pair.tone) < tone)
   if of_tenths(@pairs[next].tone) == tone { return of_tenths(@pairs[next].coverage) }
   between(@pairs[next - 1], @pairs[next], tone)
+}
+
+// A gain's coverage for every tone, which is quicker to look up than to work out.
+pub type GainTable { pub readonly gain: read Gain, coverages: List<Tone> }
+  claim @coverages.size == solid + 1
+  claim every tone in 0..solid + 1 { @coverages[tone] == @gain.coverage(Tone(tone)) }
+
+pub fn GainTable.new(gain: Gain) -> GainTable {
+  claim result.gain == gain
+
+  GainTable { gain, coverages: List.filled_by(solid + 1, tone => gain.coverage(Tone(tone))) }
+}
+
+pub inline fn GainTable.coverage(self, tone: Tone) -> Tone {
+  claim result == @gain.coverage(tone)
+
+  @coverages[tone]
+}
+
+// Turns the tones of a tile's first rows into coverages.
+pub fn GainTable.correct(self, edit tones: [Row]) {
+  for row in 0..tones.size {
+    for k in 0..side { tones[row][k] = @coverage(Tone(tones[row][k])) }
+  }
 }

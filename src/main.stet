@@ -19,7 +19,9 @@ fn sheet_path(folder: Path, ink: Ink) -> Path { "{folder}/{sheets.file_name(ink)
 
 fn describe(sheet: Sheet, ink: Ink) -> Text {
   screen = "{ink.lpi} lpi at {F64(ink.angle) / 10.0} degrees, {ink.plate.screen.dot.name} dots"
-  "{ink.name}.png: {sheet.width} x {sheet.height} pixels, {screen}"
+  var line = "{ink.name}.png: {sheet.width} x {sheet.height} pixels, {screen}"
+  if ink.plate.gain is not none { line.add(", corrected for gain") }
+  line
 }
 
 fn report_error(exit_code: u8, message: Str) -> u8 {

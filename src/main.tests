@@ -159,6 +159,42 @@ test "each strip of a fade in horizontal lines gets its own tone" with scenarios
   })
 }
 
+// The percentage of these columns that's inked.
+fn percent_across(sheet: Picture, left: Int, width: Int) -> F64 {
+  var inked = 0
+  for y in 0..sheet.height {
+    for x in left..left + width { inked += Int(sheet.is_black(x, y)) }
+  }
+
+  100.0 * F64(inked) / F64(width * sheet.height)
+}
+
+test "a fade is corrected for gain after it's blended" with scenarios {
+  with_tool(() => {
+    write_file(
+      "fade",
+      """
+        sheet 10 x 2 in at 360 dpi
+        ink red dot diamond
+        gain red 25% as 40%  50% as 70%  75% as 90%
+        rectangle 0,0 10,2
+          linear 0,0 10,0
+          stop 0%
+          stop 100% red 100%
+        """,
+    )
+    screen = "45 lpi at 22.5 degrees, diamond dots"
+    expect run_command("fade out")
+      == CommandResult { stdout: "red.png: 3600 x 720 pixels, {screen}, corrected for gain\n" }
+
+    // The strips' tones are 5%, 15% and so on.
+    sheet = sheet_at("out/red.png")
+    for strip, coverage in [3.1, 9.4, 15.6, 21.9, 29.2, 37.5, 45.8, 56.3, 68.8, 87.5] {
+      expect percent_across(sheet, 360 * strip, 360).is_near(coverage, 0.3)
+    }
+  })
+}
+
 // Expects the sheet that a printed line names to be a flat 50%, on the screen that the line gives.
 fn expect_printed_screen(line: Str, dpi: Int) {
   (sheet, screen) = (sheet_at("out/{line.cut(':').0}"), plain.printed_screen(line, dpi))

@@ -8,6 +8,7 @@ import masks
 import cpu/simd512
 import ./cover { Area, Cover, Layer, Piece, piece_is_its_layer, skipped_layers_dont_show }
 import ./fill { Fill, over }
+import ./gain { GainTable }
 import ./geometry { Extent }
 import ./grid { Site, Sites }
 import ./plane { Ceiling, Ceilings, Plane, Planes, endless_slack, unknown }
@@ -21,13 +22,14 @@ import ./tile {
 import ./tone { Tone, solid }
 
 // A plate that's ready to draw.
-pub type Press { pub readonly plate: read Plate, rough: RoughScreen? }
+pub type Press { pub readonly plate: read Plate, rough: RoughScreen?, gain: GainTable? }
   claim if @rough is some(rough) { rough.grid.screen == @plate.screen }
 
 pub fn Press.new(plate: Plate) -> Press {
   claim result.plate == plate
 
-  Press { plate, rough: RoughScreen.of(plate.screen) }
+  if plate.gain is some(gain) { return Press { plate, rough: none, gain: GainTable(gain) } }
+  Press { plate, rough: RoughScreen.of(plate.screen), gain: none }
 }
 
 pub fn words_per_row(width: Extent) -> Int { width.ceil_div(side) }
@@ -708,6 +710,7 @@ fn Press.screen_exactly(
 
     tile = take_tile(edit left)
     _ = @paint(cover, block, tile, coats, may_estimate: false, edit scratch.tones)
+    if @gain is some(gain) { gain.correct(edit scratch.tones[..block.rows]) }
     @screen_tile(block, tile, scratch.tones, edit scratch.verdicts, proof_only(scene))
   }
 }

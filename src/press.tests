@@ -1,11 +1,13 @@
 import random { Rng }
 import ./cover { Layer }
+import ./gain { read_gain }
 import ./geometry { Pixel, Point, max_pixels }
 import ./gradient { Axis, Position }
 import ./ramp { Ramp, Stop }
 import ./screen { Dot, Screen }
 import ./shape { Shape }
 import ./tone { Tone, solid }
+import /test/any_fit
 import /test/plain
 
 // The part of a sheet that a test draws.
@@ -82,11 +84,15 @@ fn Artwork.add_any_layer(edit self, edit rng: Rng, window: Window, overprints: B
   @plate.fills.push(any_fill(edit rng, window))
 }
 
-fn any_artwork(edit rng: Rng, window: Window) -> Artwork {
+fn any_artwork(edit rng: Rng, window: Window, is_fitted: Bool) -> Artwork {
   var artwork = Artwork { layers: [], plate: Plate { screen: any_screen(edit rng), fills: [] } }
   for _ in 0..=rng.below(4) {
     overprints = rng.below(3) == 0
     artwork.add_any_layer(edit rng, window, overprints)
+  }
+
+  if is_fitted {
+    artwork.plate.gain = read_gain(any_fit.gain_words(edit rng).words().list())
   }
 
   artwork
@@ -142,14 +148,14 @@ fn check_against_plain(artwork: Artwork, window: Window) {
 test "a plate is drawn as the plain version draws it" (seed: u64) {
   var rng = random.new(seed)
   window = any_window(edit rng)
-  check_against_plain(any_artwork(edit rng, window), window)
+  check_against_plain(any_artwork(edit rng, window, is_fitted: each(false, true)), window)
 }
 
 // A window shows only a little of a wide cell, so other tones would seldom put an edge in it.
 test "so is one whose tones are all near to a threshold in the window" (seed: u64) {
   var rng = random.new(seed)
   window = any_window(edit rng)
-  var artwork = any_artwork(edit rng, window)
+  var artwork = any_artwork(edit rng, window, is_fitted: each(false, true))
   artwork.layers[0] = Layer(:circle(Point { x: 0, y: window.top }, 2000))
   middle = plain.threshold_at(artwork.plate.screen, rng.below(window.width), window.top)
   spread = 1 << rng.below(10)
@@ -163,7 +169,7 @@ test "so is one whose tones are all near to a threshold in the window" (seed: u6
 test "so is one with many thin rules, which hide each other" (seed: u64) {
   var rng = random.new(seed)
   window = Window { width: 40, top: 0, height: side }
-  var artwork = any_artwork(edit rng, window)
+  var artwork = any_artwork(edit rng, window, is_fitted: each(false, true))
   for _ in 0..2 * side {
     y = rng.below(side + 8) - 8
     rule = shape.rectangle(
@@ -183,7 +189,7 @@ test "a top layer of no ink is clear, and one at full strength is solid" (
 ) {
   var rng = random.new(seed)
   window = any_window(edit rng)
-  var artwork = any_artwork(edit rng, window)
+  var artwork = any_artwork(edit rng, window, is_fitted: each(false, true))
   last = artwork.layers.size - 1
 
   // If it overprinted, the ink under it would stay.
@@ -199,7 +205,7 @@ test "a top layer of no ink is clear, and one at full strength is solid" (
 test "darkening any of a plate's tones keeps all of its ink" (seed: u64, most: Tone) {
   var rng = random.new(seed)
   window = any_window(edit rng)
-  var artwork = any_artwork(edit rng, window)
+  var artwork = any_artwork(edit rng, window, is_fitted: each(false, true))
   light = drawn(artwork, window)
   for edit fill in artwork.plate.fills {
     retone(edit fill, tone => Tone(min(tone + rng.below(2) * rng.below(most + 1), solid)))
@@ -211,7 +217,7 @@ test "darkening any of a plate's tones keeps all of its ink" (seed: u64, most: T
 test "a layer that overprints keeps all of the ink under it" (seed: u64) {
   var rng = random.new(seed)
   window = any_window(edit rng)
-  var artwork = any_artwork(edit rng, window)
+  var artwork = any_artwork(edit rng, window, is_fitted: each(false, true))
   under = drawn(artwork, window)
   artwork.add_any_layer(edit rng, window, overprints: true)
   for at, over in drawn(artwork, window) { expect (under[at] & ~over) == 0 }

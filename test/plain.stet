@@ -17,7 +17,7 @@ fn fixed_point(cells: F64) -> Int {
 
 // Returns the screen that the program's line for a sheet describes.
 pub fn printed_screen(line: Str, dpi: Int) -> Screen {
-  [_, _, "x", _, "pixels,", lpi, "lpi", "at", degrees, "degrees,", dot, "dots"] =
+  [_, _, "x", _, "pixels,", lpi, "lpi", "at", degrees, "degrees,", dot, "dots" | "dots,", ..] =
     line.words().list() else panic("that isn't a sheet's line")
   pixel = (lpi.to_float() else panic("the lpi isn't a number")) / F64(dpi)
   radians = (degrees.to_float() else panic("the angle isn't a number")).to_radians()
@@ -190,5 +190,7 @@ pub fn coverage_for(gain: Gain, tone: Int) -> Int {
 }
 
 pub fn is_inked(layers: [Layer], plate: Plate, x: Int, y: Int) -> Bool {
-  is_inked_at_tone(plate.screen, x, y, tone_at(layers, plate, x, y))
+  tone = tone_at(layers, plate, x, y)
+  coverage = if plate.gain is some(gain) { coverage_for(gain, tone) } else { tone }
+  is_inked_at_tone(plate.screen, x, y, coverage)
 }
