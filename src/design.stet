@@ -5,6 +5,7 @@ import ./figure { Figure }
 import ./fill { Fill }
 import ./gain { Gain, read_gain }
 import ./geometry { Extent, max_pixels }
+import ./mesh { Mesh, read_mesh }
 import ./plate { Plate }
 import ./png { Dpi, max_dpi }
 import ./screen { Dot, Screen }
@@ -41,6 +42,7 @@ type InkRequest {
   angle: Angle? = none,
   dot: Dot = :round,
   gain: Gain? = none,
+  mesh: Mesh? = none,
 }
 
 type Reader {
@@ -105,20 +107,25 @@ fn Reader.add_ink(edit self, line: Int, words: [Str]) {
   @inks.push(ink)
 }
 
-// Takes a gain line.
+// Takes a gain or a mesh line.
 fn Reader.fit_ink(edit self, words: [Str]) {
   name = words.get(1) else fail complaint("{words[0]} needs the name of an ink")
   number = @ink_numbers.get(name) else fail complaint("no ink above is named '{name}'")
   edit ink = @inks[number]
-  if ink.gain is not none { fail complaint("{name} already has a gain line") }
-  ink.gain = read_gain(words[2..])
+  if words[0] == "gain" {
+    if ink.gain is not none { fail complaint("{name} already has a gain line") }
+    ink.gain = read_gain(words[2..])
+  } else {
+    if ink.mesh is not none { fail complaint("{name} already has a mesh line") }
+    ink.mesh = read_mesh(words[2..])
+  }
 }
 
 fn Reader.add_line(edit self, line: Int, words: [Str]) {
   match words[0] {
     "sheet" => fail complaint("a design has only one sheet line")
     "ink" => @add_ink(line, words[1..])
-    "gain" => @fit_ink(words)
+    "gain" | "mesh" => @fit_ink(words)
     "rectangle" | "circle" | "polygon" => @figures.push(Figure(line, words, @ruler))
     "flat" | "linear" | "radial" | "stop" | "overprint" => {
       if @figures.is_empty() { fail complaint("{words[0]} belongs after a shape") }
@@ -146,12 +153,13 @@ spec fn Reader.separates_into(self, ink: Size, fills: [Fill]) -> Bool {
     and every at in 0..fills.size { @figures[at].separates_into(ink, fills[at]) }
 }
 
-// True if an ink has the dot, lpi and gain that were asked for, and the angle if one was.
+// True if an ink has the dot, lpi, gain and mesh that were asked for, and the angle if one was.
 spec fn InkRequest.is_met_by(self, ink: Ink) -> Bool {
   ink.plate.screen.dot == @dot
     and ink.lpi == @lpi
     and (@angle is none or @angle == ink.angle)
     and ink.plate.gain == @gain
+    and ink.plate.mesh == @mesh
 }
 
 fn Reader.fills(self, ink: Size) -> List<Fill> {
@@ -208,7 +216,7 @@ fn Reader.separate(take self) -> Design {
       name: request.name,
       lpi: request.lpi,
       angle,
-      plate: Plate { screen, fills: @fills(at), gain: request.gain },
+      plate: Plate { screen, fills: @fills(at), gain: request.gain, mesh: request.mesh },
     })
   }
 

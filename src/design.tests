@@ -121,11 +121,17 @@ test figure_mistake {
 fn fit_mistake(lines: Str) -> Text { figure_mistake("ink gold\n" + lines) }
 
 test fit_mistake {
-  "gain"                                 => "4: gain needs the name of an ink"
-  "gain red"                             => "4: expected 'gain INK N% as N% ...'"
-  "gain blue 5% as 9%\nink blue"         => "4: no ink above is named 'blue'"
-  "gain red 5% as 9%\ngain red 5% as 9%" => "5: red already has a gain line"
+  "gain"                                         => "4: gain needs the name of an ink"
+  "gain red"                                     => "4: expected 'gain INK N% as N% ...'"
+  "gain blue 5% as 9%\nink blue"                 => "4: no ink above is named 'blue'"
+  "gain red 5% as 9%\ngain red 5% as 9%"         => "5: red already has a gain line"
   "gain red 50% as 70%\ngain gold 50% as 70%  100% as 98%" => "5: 100% can't print as anything but 100%"
+  "mesh blue 8% to 90%"                          => "4: no ink above is named 'blue'"
+  "mesh red 8% 90%"                              => "4: expected 'mesh INK N% to N%'"
+  "mesh red 8% to 90% 95%"                       => "4: expected 'mesh INK N% to N%'"
+  "mesh red 30% to 100%\nmesh gold 30.1% to 90%" => "5: expected 0% to 30%, but found '30.1%'"
+  "mesh red 8% to 69.94%"                        => "4: expected 70% to 100%, but found '69.94%'"
+  "mesh red 0% to 100%\nmesh red 8% to 90%"      => "5: red already has a mesh line"
 }
 
 // The lines begin at line 4.
@@ -161,6 +167,7 @@ const every_line: List<Text> = [
   "  stop 100%",
   "  overprint",
   "polygon 0,0 8,0 4,4",
+  "mesh red 8% to 90%",
   "  linear 0,0 8,0",
   "  stop 0%",
   "  stop 100% red 5%",

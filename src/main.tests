@@ -195,6 +195,92 @@ test "a fade is corrected for gain after it's blended" with scenarios {
   })
 }
 
+// Returns what's printed for a design, whose sheets go in a folder with its name.
+fn printed_for(name: Str, text: Str) -> Text {
+  write_file("{name}.txt", text)
+  run = run_command("{name}.txt {name}")
+  expect (run.exit_code, run.stderr) == (0, "")
+  run.stdout
+}
+
+test "a mesh keeps a quarter of the dots at 2%, and half of the holes at 95%" with scenarios {
+  text = """
+    sheet 4 x 2 in at 600 dpi
+    ink red
+    mesh red 8% to 90%
+    rectangle 0,0 2,2
+      flat red 2%
+    rectangle 2,0 4,2
+      flat red 95%
+    """
+
+  with_tool(() => {
+    expect printed_for("held", text)
+      == "red.png: 2400 x 1200 pixels, 45 lpi at 22.5 degrees, round dots, held from 8% to 90%\n"
+    _ = printed_for(
+      "limits",
+      text.replace("mesh red 8% to 90%", "").replace("2%", "8%").replace("95%", "90%"),
+    )
+    (held, limits) = (sheet_at("held/red.png"), sheet_at("limits/red.png"))
+    expect percent_across(held, 0, 1200).is_near(2.0, 0.05)
+    expect percent_across(held, 1200, 1200).is_near(95.0, 0.05)
+    for y in 0..1200 {
+      for x in 0..1200 {
+        expect limits.is_black(x, y) or not held.is_black(x, y)
+        expect held.is_black(1200 + x, y) or not limits.is_black(1200 + x, y)
+      }
+    }
+  })
+}
+
+test "gain and mesh lines may stand anywhere below their ink, and change no other" with scenarios {
+  lines: List<Text> = [
+    "sheet 6 x 2 in at 600 dpi",
+    "ink gold",
+    "ink blue lpi 35 dot line",
+    "rectangle 0,0 2,2",
+    "  flat gold 3% blue 0%",
+    "rectangle 2,0 4,2",
+    "  mesh blue 12.54% to 69.96%",
+    "  flat gold 50% blue 3.5%",
+    "rectangle 4,0 6,2",
+    "  flat gold 97% blue 100%",
+    "gain blue 0% as 0%  4% as 0%  50% as 70%  90% as 100%  95% as 100%  100% as 100%",
+  ]
+
+  with_tool(() => {
+    expect printed_for("fitted", lines.join("\n"))
+      == "gold.png: 3600 x 1200 pixels, 45 lpi at 22.5 degrees, round dots\n"
+        + "blue.png: 3600 x 1200 pixels, 35 lpi at 52.5 degrees, line dots, corrected for gain, "
+        + "held from 12.5% to 70%\n"
+    blue = sheet_at("fitted/blue.png")
+    expect (percent_across(blue, 0, 1200), percent_across(blue, 2400, 1200)) == (0.0, 100.0)
+    expect percent_across(blue, 1200, 1200).is_near(6.3, 0.1)
+
+    _ = printed_for("bare", (lines[..6] + lines[7..10]).join("\n"))
+    expect sheet_at("fitted/gold.png") == sheet_at("bare/gold.png")
+  })
+}
+
+test "a second mesh line is refused, and no sheet is written" with scenarios {
+  with_tool(() => {
+    write_file(
+      "twice",
+      """
+        sheet 2 x 2 in at 300 dpi
+        ink red
+        mesh red 0% to 100%
+        gain red 50% as 50%
+        rectangle 0,0 2,2
+          flat red 40%
+        mesh red 8% to 90%
+        """,
+    )
+    expect run_command("twice out") == refusal(1, "line 7: red already has a mesh line")
+    expect read_file_bytes("out/red.png") is none
+  })
+}
+
 // Expects the sheet that a printed line names to be a flat 50%, on the screen that the line gives.
 fn expect_printed_screen(line: Str, dpi: Int) {
   (sheet, screen) = (sheet_at("out/{line.cut(':').0}"), plain.printed_screen(line, dpi))

@@ -4,12 +4,13 @@
 import ./cover { Layer, hides }
 import ./fill { Fill, over }
 import ./gain { Gain }
+import ./mesh { Mesh }
 import ./ramp { darker_stops_never_shade_lighter, level_stretch_gives_its_tone }
 import ./screen { Screen }
 import ./tone { Tone, solid }
 
 // It has a fill for each layer.
-pub data Plate { screen: Screen, fills: List<Fill>, gain: Gain? = none }
+pub data Plate { screen: Screen, fills: List<Fill>, gain: Gain? = none, mesh: Mesh? = none }
 
 // A pixel's tone once the first `count` layers have been painted.
 pub spec fn tone_after(layers: [Layer], fills: [Fill], count: Int, x: Int, y: Int) -> Int {
@@ -24,16 +25,17 @@ pub spec fn tone_after(layers: [Layer], fills: [Fill], count: Int, x: Int, y: In
   over(fills[count - 1].tone_at(x, y), under, layer.overprints)
 }
 
-// The coverage that prints as a tone.
-pub spec fn Plate.coverage(self, tone: Tone) -> Tone {
-  if @gain is some(gain) { gain.coverage(tone) } else { tone }
+// What a pixel's threshold is compared with: the coverage that prints as its tone, as it's held.
+pub spec fn Plate.coverage(self, tone: Tone, x: Int, y: Int) -> Int {
+  coverage = if @gain is some(gain) { gain.coverage(tone) } else { tone }
+  if @mesh is some(mesh) { mesh.held(@screen, coverage, x, y) } else { coverage }
 }
 
 // True if the pixel in column x and row y is inked.
 pub spec fn Plate.inks(self, layers: [Layer], x: Int, y: Int) -> Bool {
   require layers.size == @fills.size
 
-  @screen.threshold_at(x, y) < @coverage(Tone(tone_after(layers, @fills, layers.size, x, y)))
+  @screen.threshold_at(x, y) < @coverage(Tone(tone_after(layers, @fills, layers.size, x, y)), x, y)
 }
 
 // A pixel is clear if each layer that covers it asks for no ink. Those under `lowest` don't count
@@ -74,9 +76,10 @@ pub proof fn full_strength_is_solid(layers: [Layer], plate: Plate, layer: Int, x
   }
 }
 
-// With the same screen, gain and shapes, darkening any colors and stops takes ink from no pixel.
+// With the same screen, gain, mesh and shapes, darkening any colors and stops takes ink from no
+// pixel.
 pub proof fn darker_plate_keeps_ink(layers: [Layer], light: Plate, dark: Plate, x: Int, y: Int) {
-  require light.screen == dark.screen, light.gain == dark.gain
+  require light.screen == dark.screen, light.gain == dark.gain, light.mesh == dark.mesh
   require layers.size == light.fills.size, layers.size == dark.fills.size
   require every at in 0..layers.size { dark.fills[at].darkens(light.fills[at]) }
 

@@ -29,7 +29,11 @@ pub fn Press.new(plate: Plate) -> Press {
   claim result.plate == plate
 
   if plate.gain is some(gain) { return Press { plate, rough: none, gain: GainTable(gain) } }
-  Press { plate, rough: RoughScreen.of(plate.screen), gain: none }
+  Press {
+    plate,
+    rough: if plate.mesh is none { RoughScreen.of(plate.screen) } else { none },
+    gain: none,
+  }
 }
 
 pub fn words_per_row(width: Extent) -> Int { width.ceil_div(side) }
@@ -711,6 +715,10 @@ fn Press.screen_exactly(
     tile = take_tile(edit left)
     _ = @paint(cover, block, tile, coats, may_estimate: false, edit scratch.tones)
     if @gain is some(gain) { gain.correct(edit scratch.tones[..block.rows]) }
+    if @plate.mesh is some(mesh) {
+      mesh.hold(@plate.screen, block.x + tile * side, block.y, edit scratch.tones[..block.rows])
+    }
+
     @screen_tile(block, tile, scratch.tones, edit scratch.verdicts, proof_only(scene))
   }
 }

@@ -3,6 +3,7 @@ import ./cover { Layer }
 import ./gain { read_gain }
 import ./geometry { Pixel, Point, max_pixels }
 import ./gradient { Axis, Position }
+import ./mesh { read_mesh }
 import ./ramp { Ramp, Stop }
 import ./screen { Dot, Screen }
 import ./shape { Shape }
@@ -92,7 +93,14 @@ fn any_artwork(edit rng: Rng, window: Window, is_fitted: Bool) -> Artwork {
   }
 
   if is_fitted {
-    artwork.plate.gain = read_gain(any_fit.gain_words(edit rng).words().list())
+    (has_gain, has_mesh) = [(true, false), (false, true), (true, true)][rng.below(3)]
+    if has_gain {
+      artwork.plate.gain = read_gain(any_fit.gain_words(edit rng).words().list())
+    }
+
+    if has_mesh {
+      artwork.plate.mesh = read_mesh(any_fit.mesh_words(edit rng).words().list())
+    }
   }
 
   artwork

@@ -19,3 +19,14 @@ pub fn gain_words(edit rng: Rng) -> Text {
     .sorted()
   List.filled_by(tones.size, at => "{percent(coverages[at])} as {percent(tones[at])}").join("  ")
 }
+
+// Each limit is often at an end of its range, or a tenth from one.
+pub fn mesh_words(edit rng: Rng) -> Text {
+  margins = List.filled_by(2, _ => if rng.chance(0.6) {
+    rng.below(301)
+  } else {
+    [0, 1, 300, 300][rng.below(4)]
+  })
+
+  "{percent(margins[0])} to {percent(1000 - margins[1])}"
+}

@@ -4,6 +4,7 @@ import math { pi }
 import /src/cover { Layer }
 import /src/gain { Gain }
 import /src/gradient { Gradient }
+import /src/mesh { Mesh }
 import /src/plate { Plate }
 import /src/ramp { Ramp }
 import /src/screen { Dot, Phase, Screen }
@@ -53,11 +54,19 @@ fn line_dither(column: Int, row: Int) -> u32 {
 
 fn nearest_cell(phase: Int) -> Int { (phase + cell / 2).floor_div(cell) }
 
-fn dot_coverage(screen: Screen, exact_u: Int, exact_v: Int) -> F32 {
+// A pixel's phase once its cell's dot has been moved.
+fn moved(screen: Screen, exact_u: Int, exact_v: Int) -> (Int, Int) {
   bits = dither(nearest_cell(exact_u), nearest_cell(exact_v))
   (right, down) = (Int(i16.wrap(bits)), Int(i16.wrap(bits >> 16)))
-  u = from_center(exact_u + right * (screen.step.u / 65_536) - down * (screen.step.v / 65_536))
-  v = from_center(exact_v + right * (screen.step.v / 65_536) + down * (screen.step.u / 65_536))
+  (
+    exact_u + right * (screen.step.u / 65_536) - down * (screen.step.v / 65_536),
+    exact_v + right * (screen.step.v / 65_536) + down * (screen.step.u / 65_536),
+  )
+}
+
+fn dot_coverage(screen: Screen, exact_u: Int, exact_v: Int) -> F32 {
+  (moved_u, moved_v) = moved(screen, exact_u, exact_v)
+  (u, v) = (from_center(moved_u), from_center(moved_v))
   along = if u + v <= 1.0 { u + v } else { 2.0 - (u + v) }
   filled = if screen.dot is :diamond {
     along * along
@@ -89,9 +98,14 @@ fn line_coverage(screen: Screen, u: Int, v: Int) -> F32 {
   1.0 - between(from_gap * pixel, min((from_gap + 1) * pixel, cell - line_pixels * pixel), bits)
 }
 
-fn coverage_at(screen: Screen, x: Int, y: Int) -> F32 {
+fn phase_at(screen: Screen, x: Int, y: Int) -> (Int, Int) {
   u = screen.origin.u + x * screen.step.u - y * screen.step.v
   v = screen.origin.v + x * screen.step.v + y * screen.step.u
+  (u, v)
+}
+
+fn coverage_at(screen: Screen, x: Int, y: Int) -> F32 {
+  (u, v) = phase_at(screen, x, y)
   if screen.dot is :line { line_coverage(screen, u, v) } else { dot_coverage(screen, u, v) }
 }
 
@@ -189,8 +203,43 @@ pub fn coverage_for(gain: Gain, tone: Int) -> Int {
   panic("the last pair is 100% as 100%")
 }
 
+// The column and row of the dot or the hole that a pixel is part of, if it's part of one.
+fn spot_at(screen: Screen, x: Int, y: Int, is_hole: Bool) -> (Int, Int) {
+  (exact_u, exact_v) = phase_at(screen, x, y)
+  (u, v) = if screen.dot is :line { (exact_u, exact_v) } else { moved(screen, exact_u, exact_v) }
+  if not is_hole { return (nearest_cell(u), nearest_cell(v)) }
+  (if screen.dot is :line { nearest_cell(u) } else { u.floor_div(cell) }, v.floor_div(cell))
+}
+
+// True if a spot is among those that are inked, when `part` of each `whole` of them are. They take
+// their turns in the order of a Bayer matrix of 32 by 32.
+fn has_its_turn(spot: (Int, Int), part: Int, whole: Int) -> Bool {
+  var turn = 0
+  for bit in 0..5 {
+    turn = 4 * turn + [[0, 2], [3, 1]][(spot.1 >> bit) & 1][(spot.0 >> bit) & 1]
+  }
+
+  (2 * turn + 1) * whole < 2048 * part
+}
+
+pub fn is_inked_on_mesh(screen: Screen, mesh: Mesh, x: Int, y: Int, coverage: Int) -> Bool {
+  (lightest, darkest) = (step_of(mesh.lightest), step_of(mesh.darkest))
+  if coverage < lightest {
+    return is_inked_at_tone(screen, x, y, lightest)
+      and has_its_turn(spot_at(screen, x, y, false), coverage, lightest)
+  }
+
+  if coverage > darkest {
+    return is_inked_at_tone(screen, x, y, darkest)
+      or has_its_turn(spot_at(screen, x, y, true), coverage - darkest, 32768 - darkest)
+  }
+
+  is_inked_at_tone(screen, x, y, coverage)
+}
+
 pub fn is_inked(layers: [Layer], plate: Plate, x: Int, y: Int) -> Bool {
   tone = tone_at(layers, plate, x, y)
   coverage = if plate.gain is some(gain) { coverage_for(gain, tone) } else { tone }
+  if plate.mesh is some(mesh) { return is_inked_on_mesh(plate.screen, mesh, x, y, coverage) }
   is_inked_at_tone(plate.screen, x, y, coverage)
 }
