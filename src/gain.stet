@@ -1,6 +1,7 @@
 // Ink spreads, so a coverage on the sheet prints as a darker tone. A gain says by how much, and
 // finds the coverage that prints as each tone.
-import ./tile { Row, side }
+import cpu/simd512
+import ./tile { Row, look_up, side }
 import ./tone { Tenths, Tone, of_tenths, solid }
 import ./values { complaint }
 
@@ -56,6 +57,8 @@ pub fn read_gain(words: [Str]) -> Gain {
 
   if pairs[0] != clear { pairs.insert(0, clear) }
   if pairs[pairs.size - 1] != full { pairs.push(full) }
+
+  // allow(slow-guard): the order is checked once for each line, and never while drawing.
   Gain { pairs }
 }
 
@@ -101,4 +104,43 @@ pub fn GainTable.correct(self, edit tones: [Row]) {
   for row in 0..tones.size {
     for k in 0..side { tones[row][k] = @coverage(Tone(tones[row][k])) }
   }
+}
+
+// Turns ceilings that are at most `slack` over a tile's tones into ones over its coverages, and
+// returns their slack.
+//
+// Looking up each pixel would be slow. So the tile's ceilings are sorted into 32 bins, and each
+// gets the highest coverage in its bin. Tones seldom differ much in a tile, so that adds little.
+pub simd fn GainTable.correct_roughly(self, slack: u16, edit ceilings: [Row]) -> u16 {
+  simd512.enable()
+  (lowest, highest) = range_of(ceilings)
+  shift = max((highest.saturating_sub(lowest)).bit_width() - 5, 0)
+  var tops: Row = [0; side], widest: u16 = 0
+  for bin in 0..side {
+    first = min(lowest + (bin << shift), highest)
+    last = min(first + (1 << shift) - 1, highest)
+    tops[bin] = @coverage(Tone(min(last, solid)))
+    widest = max(widest, tops[bin] -% @coverage(Tone((first - slack).clamp(0, solid))))
+  }
+
+  for row in 0..ceilings.size {
+    for k in 0..side {
+      ceilings[row][k] = look_up(tops, (ceilings[row][k] -% lowest) >> shift)
+    }
+  }
+
+  widest
+}
+
+inline fn range_of(rows: [Row]) -> (u16, u16) {
+  var lowest: Row = [65_535; side], highest: Row = [0; side]
+  for row in 0..rows.size {
+    for k in 0..side {
+      (lowest[k], highest[k]) = (min(lowest[k], rows[row][k]), max(highest[k], rows[row][k]))
+    }
+  }
+
+  var low: u16 = 65_535, high: u16 = 0
+  for k in 0..side { (low, high) = (min(low, lowest[k]), max(high, highest[k])) }
+  (low, high)
 }

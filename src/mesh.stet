@@ -2,9 +2,10 @@
 //
 // Each pixel's coverage is held: where its dot is kept it's raised to the mesh's lightest, and
 // where it's not it's 0. Holes go likewise. The pixel is then screened as usual.
+import masks
 import cpu/simd512
-import ./screen { Dot, Screen }
-import ./tile { Row, Start, high_product, look_up, per_lane, side }
+import ./screen { Dot, Phase, Screen, cell }
+import ./tile { Bits, Points, Row, Start, high_product, look_up, max_points, per_lane, side }
 import ./tone { Tenths, Tone, of_tenths, solid }
 import ./values { complaint }
 
@@ -35,10 +36,10 @@ inline fn rank_of(column: u16, row: u16) -> u16 {
 // The ranks of the dot and of the hole that are nearest to a pixel.
 data Ranks { dot: u16, hole: u16 }
 
-inline fn ranks_at(screen: Screen, dot: Dot, x: u32, y: u32) -> Ranks {
-  // These are in 2,048ths of a cell, so they repeat with the matrix.
-  phase = screen.moved_phase(dot, screen.phase_at(x, y))
-  (u, v) = (u16.wrap(phase.u >> 21), u16.wrap(phase.v >> 21))
+// A pixel's place along an axis of the matrix, in 2,048ths of a cell.
+inline fn place_of(phase: Int) -> u16 { u16.wrap(phase >> 21) }
+
+inline fn Ranks.new(dot: Dot, u: u16, v: u16) -> Ranks {
   (column, row) = ((u +% 1024) >> 11, (v +% 1024) >> 11)
 
   // A hole is at a cell's corner, but a gap runs beside a cell's length of line.
@@ -46,6 +47,23 @@ inline fn ranks_at(screen: Screen, dot: Dot, x: u32, y: u32) -> Ranks {
     dot: rank_of(column, row),
     hole: rank_of(if dot is :line { column } else { u >> 11 }, v >> 11),
   }
+}
+
+// True if moving a dot or a hole can take part of it past the edge of its cell. A diamond of 30% is
+// over a tenth of a cell from there, and it's moved by at most half of this sum.
+inline fn may_stray(screen: Screen) -> Bool {
+  screen.dot is not :line and screen.step.u.abs() + screen.step.v.abs() > cell / 5
+}
+
+inline fn place_at(screen: Screen, is_moved: Bool, x: u32, y: u32) -> (u16, u16) {
+  phase = screen.phase_at(x, y)
+  Phase { u, v } = if is_moved { screen.moved_phase(phase) } else { phase }
+  (place_of(u), place_of(v))
+}
+
+inline fn ranks_at(screen: Screen, x: u32, y: u32) -> Ranks {
+  (u, v) = place_at(screen, may_stray(screen), x, y)
+  Ranks(screen.dot, u, v)
 }
 
 // A mesh's limits, in steps of coverage.
@@ -63,7 +81,65 @@ inline fn Limits.hold(self, coverage: u16, ranks: Ranks) -> u16 {
 
 // What the threshold of the pixel in column x and row y is compared with.
 pub spec fn Mesh.held(self, screen: Screen, coverage: Tone, x: Int, y: Int) -> Int {
-  @limits().hold(coverage, ranks_at(screen, screen.dot, u32.wrap(x), u32.wrap(y)))
+  @limits().hold(coverage, ranks_at(screen, u32.wrap(x), u32.wrap(y)))
+}
+
+// Holds the coverages of pixels that needn't be side by side.
+pub inline fn Mesh.hold_points(
+  self,
+  screen: Screen,
+  points: Points,
+  edit coverages: [Tone; max_points],
+) {
+  var us = [u16(0); max_points], vs = [u16(0); max_points]
+  if may_stray(screen) {
+    for at in 0..max_points {
+      (us[at], vs[at]) = place_at(screen, true, u32.wrap(points.xs[at]), u32.wrap(points.ys[at]))
+    }
+  } else {
+    for at in 0..max_points {
+      (us[at], vs[at]) = place_at(screen, false, u32.wrap(points.xs[at]), u32.wrap(points.ys[at]))
+    }
+  }
+
+  limits = @limits()
+  for at in 0..max_points {
+    coverages[at] = Tone(limits.hold(coverages[at], Ranks(screen.dot, us[at], vs[at])))
+  }
+}
+
+// Holds a run of row y that starts in column x, and returns the pixels that are in doubt.
+inline fn Limits.hold_run(
+  self,
+  screen: Screen,
+  dot: Dot,
+  x: u32,
+  y: u32,
+  slack: u16,
+  edit ceilings: Row,
+) -> u32 {
+  var lows: Row = [0; side]
+  for k in 0..side { lows[k] = ceilings[k].saturating_sub(slack) }
+
+  // Much of a sheet is within the limits, and there the ranks don't matter.
+  if masks.bitmask_x32(k => (lows[k] < @lightest) | (ceilings[k] > @darkest)) == 0 { return 0 }
+
+  // The loops are kept short and apart, since otherwise they aren't vectorized.
+  var us: Row = [0; side], vs: Row = [0; side]
+  if may_stray(screen) {
+    for k in 0..side { (us[k], vs[k]) = place_at(screen, true, x +% u32(k), y) }
+  } else {
+    start = screen.phase_at(x, y)
+    for k in 0..side { us[k] = place_of(start.u +% k *% screen.step.u) }
+    for k in 0..side { vs[k] = place_of(start.v +% k *% screen.step.v) }
+  }
+
+  for k in 0..side {
+    ranks = Ranks(dot, us[k], vs[k])
+    (lows[k], ceilings[k]) = (@hold(lows[k], ranks), @hold(ceilings[k], ranks))
+  }
+
+  masks.bitmask_x32(k => ceilings[k] -% lows[k] > slack)
 }
 
 inline fn Mesh.hold_rows(
@@ -72,23 +148,36 @@ inline fn Mesh.hold_rows(
   dot: Dot,
   x: Start,
   y: Start,
-  edit coverages: [Row],
-) {
+  slack: u16,
+  edit ceilings: [Row],
+) -> Bits {
+  var in_doubt: Bits = [0; side]
   limits = @limits()
-  for row in 0..coverages.size {
-    for k in 0..side {
-      ranks = ranks_at(screen, dot, u32(x + k), u32.wrap(y + row))
-      coverages[row][k] = limits.hold(coverages[row][k], ranks)
-    }
+  for row in 0..ceilings.size {
+    in_doubt[row] = limits.hold_run(screen, dot, u32(x), u32(y + row), slack, edit ceilings[row])
   }
+
+  in_doubt
 }
 
-// Holds the coverages in the first rows of the tile at x and y.
-pub simd fn Mesh.hold(self, screen: Screen, x: Start, y: Start, edit coverages: [Row]) {
+// Holds the first rows of the tile at x and y, given ceilings that are at most `slack` over its
+// coverages. Returns the pixels in doubt, whose dot or hole comes or goes within that slack.
+pub simd fn Mesh.hold(
+  self,
+  screen: Screen,
+  x: Start,
+  y: Start,
+  slack: u16,
+  edit ceilings: [Row],
+) -> Bits {
+  require ceilings.size <= side
+
   simd512.enable()
+
+  // Round and diamond dots have the same ranks.
   if screen.dot is :line {
-    @hold_rows(screen, :line, x, y, edit coverages)
+    @hold_rows(screen, :line, x, y, slack, edit ceilings)
   } else {
-    @hold_rows(screen, :round, x, y, edit coverages)
+    @hold_rows(screen, :round, x, y, slack, edit ceilings)
   }
 }

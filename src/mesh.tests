@@ -19,7 +19,7 @@ fn Square.inked(self, mesh: Mesh, coverage: Int) -> List<Bool> {
   var inked = List<Bool>(), screen = @ruling.screen()
   for y in @top..@top + @size {
     for x in @left..@left + @size {
-      held = mesh.limits().hold(u16(coverage), ranks_at(screen, screen.dot, u32(x), u32(y)))
+      held = mesh.limits().hold(u16(coverage), ranks_at(screen, u32(x), u32(y)))
       inked.push(plain.is_inked_at_tone(screen, x, y, held))
     }
   }

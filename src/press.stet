@@ -28,11 +28,10 @@ pub type Press { pub readonly plate: read Plate, rough: RoughScreen?, gain: Gain
 pub fn Press.new(plate: Plate) -> Press {
   claim result.plate == plate
 
-  if plate.gain is some(gain) { return Press { plate, rough: none, gain: GainTable(gain) } }
   Press {
     plate,
-    rough: if plate.mesh is none { RoughScreen.of(plate.screen) } else { none },
-    gain: none,
+    rough: RoughScreen.of(plate.screen),
+    gain: plate.gain.map(gain => GainTable(gain)),
   }
 }
 
@@ -326,6 +325,11 @@ inline fn Press.inked_points(self, cover: Cover, block: Block, queue: Queue) -> 
   }
 
   proof points_have_their_tones(scene, block, queue, tones)
+  if @gain is some(gain) {
+    for at in 0..max_points { tones[at] = gain.coverage(tones[at]) }
+  }
+
+  if @plate.mesh is some(mesh) { mesh.hold_points(@plate.screen, queue.points, edit tones) }
   @plate.screen.ink_points(queue.points, tones)
 }
 
@@ -552,6 +556,29 @@ inline fn judge_spots(
   }
 }
 
+// Screens a tile, given ceilings that are at most `tone_slack` over its tones.
+inline fn Press.judge_tile(
+  self,
+  rough: RoughScreen,
+  block: Block,
+  site: Site,
+  tile: Tile,
+  tone_slack: u16,
+  edit ceilings: Rows,
+  edit verdicts: Verdicts,
+) {
+  var slack = tone_slack
+  if @gain is some(gain) {
+    slack = gain.correct_roughly(slack, edit ceilings[..block.rows])
+  }
+
+  mesh = @plate.mesh else return rough.judge(site, tile, ceilings, slack, edit verdicts)
+  x = block.x + tile * side
+  may_be_lighter = mesh.hold(@plate.screen, x, block.y, slack, edit ceilings[..block.rows])
+  rough.judge(site, tile, ceilings, slack, edit verdicts)
+  verdicts.doubt_ink(tile, may_be_lighter)
+}
+
 // Paints and screens the tiles that have more than spots.
 inline fn Press.judge_others(
   self,
@@ -593,7 +620,7 @@ inline fn Press.judge_others(
 
     tile = take_tile(edit left)
     slack = @paint(cover, block, tile, coats, may_estimate: true, edit tones)
-    rough.judge(sites[tile], tile, tones, slack, edit verdicts)
+    @judge_tile(rough, block, sites[tile], tile, slack, edit tones, edit verdicts)
     proof ceilings_are_judged(scene, rough, sites[tile], tile, block.rows, tones, slack, verdicts)
   }
 }
@@ -662,7 +689,12 @@ fn Press.screen_roughly(
     if has(result, tile) { scene.tone_at(tile, 0, 0) > 0 }
   }
 
-  spots = rough.spots(tones)
+  // Spots are screened straight from a plane, and those of the tones don't allow for a gain or a
+  // mesh.
+  is_fitted = @plate.gain is not none or @plate.mesh is not none
+  spots = rough.spots(
+    if is_fitted { Planes.by(_ => Plane { ..Plane.level(0.0), error: unknown }) } else { tones }
+  )
   proof dark_tiles_have_ink(scene, rough, spots)
   rough.find_sites(block.x, block.y, tiles, spots, edit scratch.sites)
   judge_spots(rough, tiles, spots, scratch.sites, edit scratch.verdicts, proof_only(scene))
@@ -716,7 +748,13 @@ fn Press.screen_exactly(
     _ = @paint(cover, block, tile, coats, may_estimate: false, edit scratch.tones)
     if @gain is some(gain) { gain.correct(edit scratch.tones[..block.rows]) }
     if @plate.mesh is some(mesh) {
-      mesh.hold(@plate.screen, block.x + tile * side, block.y, edit scratch.tones[..block.rows])
+      _ = mesh.hold(
+        @plate.screen,
+        block.x + tile * side,
+        block.y,
+        0,
+        edit scratch.tones[..block.rows],
+      )
     }
 
     @screen_tile(block, tile, scratch.tones, edit scratch.verdicts, proof_only(scene))

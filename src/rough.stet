@@ -14,8 +14,8 @@ import ./screen {
   line_steps_are_near,
 }
 import ./tile {
-  BlockBits, Lane, Row, Rows, Start, Tile, Tiles, block_tiles, full_row, has, high_product, look_up,
-  per_lane, side,
+  Bits, BlockBits, Lane, Row, Rows, Start, Tile, Tiles, block_tiles, full_row, has, high_product,
+  look_up, per_lane, side,
 }
 import ./tone { solid }
 
@@ -42,6 +42,13 @@ pub inline fn Verdicts.put(edit self, tile: Tile, row: Lane, verdict: Verdict) {
 
   (@surely[row][tile], @maybe[row][tile]) = (verdict.surely, verdict.maybe)
   @in_doubt[row][tile] = verdict.in_doubt
+}
+
+// Puts some of a tile's pixels in doubt, unless they're surely clear.
+pub fn Verdicts.doubt_ink(edit self, tile: Tile, pixels: Bits) {
+  for row in 0..side {
+    @in_doubt[row][tile] |= pixels[row] & (@surely[row][tile] | @maybe[row][tile])
+  }
 }
 
 // True if the verdict on a pixel is unsure, or is `answer`.

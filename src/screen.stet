@@ -107,9 +107,8 @@ pub inline fn Screen.moved(self, phase: Phase, bits: u32) -> (i32, i32) {
 
 // Returns a phase that's been moved with its cell's dot. On a fine screen, that can take a pixel
 // into a dot or a hole that isn't the nearest one.
-pub inline fn Screen.moved_phase(self, dot: Dot, phase: Phase) -> Phase {
-  if dot is :line { return phase }
-  bits = dither_at(dot, phase.u +% cell / 2, phase.v +% cell / 2)
+pub inline fn Screen.moved_phase(self, phase: Phase) -> Phase {
+  bits = dither_at(:round, phase.u +% cell / 2, phase.v +% cell / 2)
   (along_u, along_v) = @moved(Phase { u: 0, v: 0 }, bits)
   Phase { u: phase.u +% Int(along_u), v: phase.v +% Int(along_v) }
 }

@@ -37,7 +37,7 @@ pub fn check_design(text: Str) {
     }
 
     screen = plain.printed_screen(printed.lines()[at], poster.sheet.dpi)
-    differences = count_differences(sheet, poster.layers, Plate { ..ink.plate, screen })
+    differences = count_differences(sheet, poster.layers, Plate { ..copy ink.plate, screen })
     Console.print("{ink.name}: {differences} pixels differ")
     if differences > 0 { panic("a sheet isn't the plain version's") }
   }

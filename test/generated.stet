@@ -2,6 +2,7 @@
 // every pixel with the plain version's. This too runs the processor's real vector instructions.
 import math { tau }
 import random { Rng }
+import ./any_fit
 import ./compare
 
 // The sheet is several blocks wide and several bands high.
@@ -85,7 +86,21 @@ fn any_poster(edit rng: Rng) -> Text {
   text
 }
 
+// Most inks get both lines.
+fn any_fits(edit rng: Rng) -> Text {
+  var text = ""
+  for ink in inks {
+    if rng.chance(0.8) { text.add("gain {ink} {any_fit.gain_words(edit rng)}\n") }
+    if rng.chance(0.8) { text.add("mesh {ink} {any_fit.mesh_words(edit rng)}\n") }
+  }
+
+  text
+}
+
 fn main() {
   var rng = random.new(1)
   for _ in 0..30 { compare.check_design(any_poster(edit rng)) }
+  for _ in 0..30 {
+    compare.check_design(any_poster(edit rng) + any_fits(edit rng))
+  }
 }

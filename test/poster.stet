@@ -27,4 +27,14 @@ fn main() {
       .replace("ink teal", "ink teal lpi 1 dot line")
       .replace("ink yellow", "ink yellow angle 45 dot diamond")
   )
+
+  // Yellow's cells are under five pixels wide, so its diamonds can stray past their edges.
+  compare.check_design(
+    text
+      .replace("500 dpi", "250 dpi")
+      .replace("ink navy", "ink navy lpi 20 dot line\nmesh navy 20% to 80%")
+      .replace("ink pink", "ink pink lpi 20\ngain pink 25% as 40%  50% as 70%\nmesh pink 8% to 90%")
+      .replace("ink teal", "ink teal lpi 20\ngain teal 4% as 0%  50% as 70%  90% as 100%")
+      .replace("ink yellow", "ink yellow lpi 60 dot diamond\nmesh yellow 30% to 70%")
+  )
 }

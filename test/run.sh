@@ -21,6 +21,9 @@ for size in '4194304 x 2' '2 x 4194304'; do
   cat > design <<END
 sheet $size px at 50000000 dpi
 ink red lpi 25000000
+ink blue lpi 1000000 dot line
+gain blue 50% as 70%
+mesh blue 30% to 70%
 circle 4194304,-4194304 4194304
   radial -4194304,4194304 1
   stop 0%
@@ -33,6 +36,17 @@ END
   "$PROGRAM" design sheets > printed
   grep -qF "red.png: $size pixels" printed
 done
+
+# The most inks, each with a mesh and the most pairs that a gain can have.
+pairs=$(seq 0 1000 | sed 's/.*/&e-1% as &e-1%/' | tr '\n' ' ')
+{
+  echo 'sheet 40 x 40 px at 600 dpi'
+  for ink in $(seq 900); do
+    printf 'ink %s\ngain %s %s\nmesh %s 8%% to 90%%\n' "$ink" "$ink" "$pairs" "$ink"
+  done
+} > design
+timeout 60 "$PROGRAM" design many > printed
+[ "$(grep -c ', corrected for gain, held from 8% to 90%$' printed)" = 900 ]
 
 # Far too many inks are refused as soon as they've been read.
 {
