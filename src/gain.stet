@@ -1,7 +1,9 @@
 // Ink spreads, so a coverage on the sheet prints as a darker tone. A gain says by how much, and
 // finds the coverage that prints as each tone.
+part proofs/gain
+
 import cpu/simd512
-import ./tile { Row, look_up, side }
+import ./tile { Lane, Row, look_up, per_lane, side }
 import ./tone { Tenths, Tone, of_tenths, solid }
 import ./values { complaint }
 
@@ -66,6 +68,8 @@ pub fn read_gain(words: [Str]) -> Gain {
 fn between(from: Pair, to: Pair, tone: Tone) -> Tone {
   require of_tenths(from.tone) < tone < of_tenths(to.tone), from.coverage < to.coverage
 
+  claim result == coverage_between(from, to, tone)
+
   (run, rise) = (to.tone - from.tone, to.coverage - from.coverage)
   scaled = from.coverage * solid * run + (1000 * Int(tone) - from.tone * solid) * rise
   Tone((scaled + 500 * run) / (1000 * run))
@@ -76,6 +80,9 @@ fn between(from: Pair, to: Pair, tone: Tone) -> Tone {
 // A pair's tone is matched by its step. Where several coverages print as 70%, a color of 70% would
 // otherwise get the highest of them, since its step is a little over that.
 pub fn Gain.coverage(self, tone: Tone) -> Tone {
+  claim result == @coverage_at(tone)
+
+  proof pairs_are_in_order(self)
   if tone == solid { return solid }
   next = @pairs.partition_point(pair => of_tenths(pair.tone) < tone)
   if of_tenths(@pairs[next].tone) == tone { return of_tenths(@pairs[next].coverage) }
@@ -85,7 +92,7 @@ pub fn Gain.coverage(self, tone: Tone) -> Tone {
 // A gain's coverage for every tone, which is quicker to look up than to work out.
 pub type GainTable { pub readonly gain: read Gain, coverages: List<Tone> }
   claim @coverages.size == solid + 1
-  claim every tone in 0..solid + 1 { @coverages[tone] == @gain.coverage(Tone(tone)) }
+  claim every tone in 0..solid + 1 { @coverages[tone] == @gain.coverage_at(Tone(tone)) }
 
 pub fn GainTable.new(gain: Gain) -> GainTable {
   claim result.gain == gain
@@ -94,53 +101,110 @@ pub fn GainTable.new(gain: Gain) -> GainTable {
 }
 
 pub inline fn GainTable.coverage(self, tone: Tone) -> Tone {
-  claim result == @gain.coverage(tone)
+  claim result == @gain.coverage_at(tone)
 
   @coverages[tone]
 }
 
 // Turns the tones of a tile's first rows into coverages.
 pub fn GainTable.correct(self, edit tones: [Row]) {
+  claim every row in 0..tones.size {
+    every k in 0..side {
+      (old tones)[row][k] <= solid and tones[row][k] == @gain.coverage_at(Tone((old tones)[row][k]))
+    }
+  }
+
   for row in 0..tones.size {
     for k in 0..side { tones[row][k] = @coverage(Tone(tones[row][k])) }
   }
 }
 
+// Cuts the range of a tile's ceilings into 32 bins, whose width is a power of two.
+data Bins { lowest: u16, highest: u16, shift: Shift }
+
+type Shift = Int where 0 <= it <= 11
+
+inline fn Bins.of(ceilings: [Row]) -> Bins {
+  claim every row in 0..ceilings.size {
+    every k in 0..side { result.lowest <= ceilings[row][k] <= result.highest }
+  }
+
+  claim result.lowest > result.highest or result.is_wide_enough()
+
+  var lows: Row = [65_535; side], highs: Row = [0; side]
+  for row in 0..ceilings.size {
+    invariant every done in 0..row {
+      every k in 0..side { lows[k] <= ceilings[done][k] <= highs[k] }
+    }
+
+    for k in 0..side {
+      (lows[k], highs[k]) = (min(lows[k], ceilings[row][k]), max(highs[k], ceilings[row][k]))
+    }
+  }
+
+  var lowest: u16 = 65_535, highest: u16 = 0
+  for k in 0..side {
+    invariant every j in 0..k { lowest <= lows[j] and highs[j] <= highest }
+
+    (lowest, highest) = (min(lowest, lows[k]), max(highest, highs[k]))
+  }
+
+  Bins { lowest, highest, shift: max(highest.saturating_sub(lowest).bit_width() - 5, 0) }
+}
+
+inline fn Bins.number_of(self, ceiling: u16) -> u16 { (ceiling -% @lowest) >> @shift }
+
+inline fn Bins.first(self, bin: Lane) -> Int { @lowest + (bin << @shift) }
+
+inline fn Bins.last(self, bin: Lane) -> Int { @first(bin) + (1 << @shift) - 1 }
+
+// The lightest and the darkest tone that a pixel in a bin may have.
+inline fn Bins.lightest(self, bin: Lane, slack: u16) -> Tone {
+  Tone((min(@first(bin), @highest) - slack).clamp(0, solid))
+}
+
+inline fn Bins.darkest(self, bin: Lane) -> Tone { Tone(min(@last(bin), min(@highest, solid))) }
+
 // Turns ceilings that are at most `slack` over a tile's tones into ones over its coverages, and
 // returns their slack.
 //
-// Looking up each pixel would be slow. So the tile's ceilings are sorted into 32 bins, and each
-// gets the highest coverage in its bin. Tones seldom differ much in a tile, so that adds little.
+// Looking up each pixel would be slow, so each gets the highest coverage in its bin. Tones seldom
+// differ much in a tile, so that adds little.
 pub simd fn GainTable.correct_roughly(self, slack: u16, edit ceilings: [Row]) -> u16 {
+  claim every row in 0..ceilings.size {
+    every k in 0..side {
+      @gain.is_corrected((old ceilings)[row][k], slack, ceilings[row][k], result)
+    }
+  }
+
   simd512.enable()
-  (lowest, highest) = range_of(ceilings)
-  shift = max((highest.saturating_sub(lowest)).bit_width() - 5, 0)
+  bins = Bins.of(ceilings)
   var tops: Row = [0; side], widest: u16 = 0
   for bin in 0..side {
-    first = min(lowest + (bin << shift), highest)
-    last = min(first + (1 << shift) - 1, highest)
-    tops[bin] = @coverage(Tone(min(last, solid)))
-    widest = max(widest, tops[bin] -% @coverage(Tone((first - slack).clamp(0, solid))))
+    invariant every done in 0..bin { @gain.has_top(bins, done, slack, tops[done], widest) }
+
+    tops[bin] = @coverage(bins.darkest(bin))
+    widest = max(widest, tops[bin].saturating_sub(@coverage(bins.lightest(bin, slack))))
   }
 
   for row in 0..ceilings.size {
-    for k in 0..side {
-      ceilings[row][k] = look_up(tops, (ceilings[row][k] -% lowest) >> shift)
+    invariant every at in 0..ceilings.size {
+      every k in 0..side {
+        before = (old ceilings)[at][k]
+        ceilings[at][k] == if at < row { look_up(tops, bins.number_of(before)) } else { before }
+      }
     }
+
+    ceilings[row] = per_lane(u16(0), k => look_up(tops, bins.number_of(ceilings[row][k])))
+  }
+
+  prove every row in 0..ceilings.size {
+    every k in 0..side {
+      @gain.is_corrected((old ceilings)[row][k], slack, ceilings[row][k], widest)
+    }
+  } by {
+    bin_is_corrected(@gain, bins, (old ceilings)[row][k], slack, ceilings[row][k], widest)
   }
 
   widest
-}
-
-inline fn range_of(rows: [Row]) -> (u16, u16) {
-  var lowest: Row = [65_535; side], highest: Row = [0; side]
-  for row in 0..rows.size {
-    for k in 0..side {
-      (lowest[k], highest[k]) = (min(lowest[k], rows[row][k]), max(highest[k], rows[row][k]))
-    }
-  }
-
-  var low: u16 = 65_535, high: u16 = 0
-  for k in 0..side { (low, high) = (min(low, lowest[k]), max(high, highest[k])) }
-  (low, high)
 }

@@ -2,10 +2,13 @@
 //
 // Each pixel's coverage is held: where its dot is kept it's raised to the mesh's lightest, and
 // where it's not it's 0. Holes go likewise. The pixel is then screened as usual.
+part proofs/mesh
+
 import masks
 import cpu/simd512
-import ./screen { Dot, Phase, Screen, cell }
-import ./tile { Bits, Points, Row, Start, high_product, look_up, max_points, per_lane, side }
+import ./geometry { max_pixels }
+import ./screen { Phase, Screen, cell }
+import ./tile { Bits, Lane, Points, Row, Start, high_product, look_up, max_points, per_lane, side }
 import ./tone { Tenths, Tone, of_tenths, solid }
 import ./values { complaint }
 
@@ -39,20 +42,20 @@ data Ranks { dot: u16, hole: u16 }
 // A pixel's place along an axis of the matrix, in 2,048ths of a cell.
 inline fn place_of(phase: Int) -> u16 { u16.wrap(phase >> 21) }
 
-inline fn Ranks.new(dot: Dot, u: u16, v: u16) -> Ranks {
+inline fn Ranks.new(is_line: Bool, u: u16, v: u16) -> Ranks {
   (column, row) = ((u +% 1024) >> 11, (v +% 1024) >> 11)
 
   // A hole is at a cell's corner, but a gap runs beside a cell's length of line.
   Ranks {
     dot: rank_of(column, row),
-    hole: rank_of(if dot is :line { column } else { u >> 11 }, v >> 11),
+    hole: rank_of(if is_line { column } else { u >> 11 }, v >> 11),
   }
 }
 
 // True if moving a dot or a hole can take part of it past the edge of its cell. A diamond of 30% is
 // over a tenth of a cell from there, and it's moved by at most half of this sum.
 inline fn may_stray(screen: Screen) -> Bool {
-  screen.dot is not :line and screen.step.u.abs() + screen.step.v.abs() > cell / 5
+  screen.dot is not :line and F64(screen.step.u).abs() + F64(screen.step.v).abs() > F64(cell) / 5.0
 }
 
 inline fn place_at(screen: Screen, is_moved: Bool, x: u32, y: u32) -> (u16, u16) {
@@ -63,7 +66,7 @@ inline fn place_at(screen: Screen, is_moved: Bool, x: u32, y: u32) -> (u16, u16)
 
 inline fn ranks_at(screen: Screen, x: u32, y: u32) -> Ranks {
   (u, v) = place_at(screen, may_stray(screen), x, y)
-  Ranks(screen.dot, u, v)
+  Ranks(screen.dot is :line, u, v)
 }
 
 // A mesh's limits, in steps of coverage.
@@ -79,11 +82,6 @@ inline fn Limits.hold(self, coverage: u16, ranks: Ranks) -> u16 {
   if is_filled { solid } else if has_dot { min(max(coverage, @lightest), @darkest) } else { 0 }
 }
 
-// What the threshold of the pixel in column x and row y is compared with.
-pub spec fn Mesh.held(self, screen: Screen, coverage: Tone, x: Int, y: Int) -> Int {
-  @limits().hold(coverage, ranks_at(screen, u32.wrap(x), u32.wrap(y)))
-}
-
 // Holds the coverages of pixels that needn't be side by side.
 pub inline fn Mesh.hold_points(
   self,
@@ -91,6 +89,10 @@ pub inline fn Mesh.hold_points(
   points: Points,
   edit coverages: [Tone; max_points],
 ) {
+  claim every at in 0..max_points {
+    coverages[at] == @held(screen, (old coverages)[at], points.xs[at], points.ys[at])
+  }
+
   var us = [u16(0); max_points], vs = [u16(0); max_points]
   if may_stray(screen) {
     for at in 0..max_points {
@@ -104,64 +106,103 @@ pub inline fn Mesh.hold_points(
 
   limits = @limits()
   for at in 0..max_points {
-    coverages[at] = Tone(limits.hold(coverages[at], Ranks(screen.dot, us[at], vs[at])))
+    coverages[at] = Tone(limits.hold(coverages[at], Ranks(screen.dot is :line, us[at], vs[at])))
   }
 }
 
-// Holds a run of row y that starts in column x, and returns the pixels that are in doubt.
-inline fn Limits.hold_run(
-  self,
-  screen: Screen,
-  dot: Dot,
-  x: u32,
-  y: u32,
-  slack: u16,
-  edit ceilings: Row,
-) -> u32 {
-  var lows: Row = [0; side]
-  for k in 0..side { lows[k] = ceilings[k].saturating_sub(slack) }
+// The places of a run of row y that starts in column x.
+inline fn places_along(screen: Screen, x: u32, y: u32) -> (Row, Row) {
+  proved require x <= max_pixels
 
-  // Much of a sheet is within the limits, and there the ranks don't matter.
-  if masks.bitmask_x32(k => (lows[k] < @lightest) | (ceilings[k] > @darkest)) == 0 { return 0 }
+  claim every k in 0..side {
+    (result.0[k], result.1[k]) == place_at(screen, may_stray(screen), x +% u32(k), y)
+  }
 
-  // The loops are kept short and apart, since otherwise they aren't vectorized.
   var us: Row = [0; side], vs: Row = [0; side]
   if may_stray(screen) {
     for k in 0..side { (us[k], vs[k]) = place_at(screen, true, x +% u32(k), y) }
-  } else {
-    start = screen.phase_at(x, y)
-    for k in 0..side { us[k] = place_of(start.u +% k *% screen.step.u) }
-    for k in 0..side { vs[k] = place_of(start.v +% k *% screen.step.v) }
+    return (us, vs)
   }
 
-  for k in 0..side {
-    ranks = Ranks(dot, us[k], vs[k])
-    (lows[k], ceilings[k]) = (@hold(lows[k], ranks), @hold(ceilings[k], ranks))
+  // The loops are kept short and apart, since otherwise they aren't vectorized.
+  start = screen.phase_at(x, y)
+  for k in 0..side { us[k] = place_of(start.u +% k *% screen.step.u) }
+  for k in 0..side { vs[k] = place_of(start.v +% k *% screen.step.v) }
+  prove every k in 0..side { (us[k], vs[k]) == place_at(screen, false, x +% u32(k), y) } by {
+    run_is_straight(screen, x, y, k)
   }
 
-  masks.bitmask_x32(k => ceilings[k] -% lows[k] > slack)
+  (us, vs)
+}
+
+// Holds a run of row y that starts in column x, and returns the pixels that may be lighter.
+inline fn Mesh.hold_run(
+  self,
+  screen: Screen,
+  is_line: Bool,
+  x: Start,
+  y: Int,
+  slack: u16,
+  edit ceilings: Row,
+) -> u32 {
+  proved require is_line == (screen.dot is :line)
+
+  claim every k in 0..side {
+    @is_held(screen, x + k, y, slack, (old ceilings)[k], ceilings[k], has_bit(result, k))
+  }
+
+  var lows: Row = [0; side], may_be_lighter: u32 = 0
+  for k in 0..side { lows[k] = ceilings[k].saturating_sub(slack) }
+
+  // Much of a sheet is within the limits, and there the ranks don't matter.
+  limits = @limits()
+  if masks.bitmask_x32(k => (lows[k] < limits.lightest) | (ceilings[k] > limits.darkest)) != 0 {
+    (us, vs) = places_along(screen, u32(x), u32.wrap(y))
+    for k in 0..side {
+      ranks = Ranks(is_line, us[k], vs[k])
+      (lows[k], ceilings[k]) = (limits.hold(lows[k], ranks), limits.hold(ceilings[k], ranks))
+    }
+
+    may_be_lighter = masks.bitmask_x32(k => ceilings[k] -% lows[k] > slack)
+  }
+
+  prove every k in 0..side {
+    @is_held(screen, x + k, y, slack, (old ceilings)[k], ceilings[k], has_bit(may_be_lighter, k))
+  } by {
+    ceiling_is_held(self, screen, x + k, y, slack, (old ceilings)[k])
+    unfold ranks_of(screen, x + k, y)
+  }
+
+  may_be_lighter
 }
 
 inline fn Mesh.hold_rows(
   self,
   screen: Screen,
-  dot: Dot,
+  is_line: Bool,
   x: Start,
   y: Start,
   slack: u16,
   edit ceilings: [Row],
 ) -> Bits {
-  var in_doubt: Bits = [0; side]
-  limits = @limits()
+  proved require is_line == (screen.dot is :line), ceilings.size <= side
+
+  claim @are_held(screen, x, y, slack, old ceilings, ceilings, result, ceilings.size)
+
+  var may_be_lighter: Bits = [0; side]
   for row in 0..ceilings.size {
-    in_doubt[row] = limits.hold_run(screen, dot, u32(x), u32(y + row), slack, edit ceilings[row])
+    invariant @are_held(screen, x, y, slack, old ceilings, ceilings, may_be_lighter, row)
+    invariant every later in row..ceilings.size { ceilings[later] == (old ceilings)[later] }
+
+    may_be_lighter[row] = @hold_run(screen, is_line, x, y + row, slack, edit ceilings[row])
   }
 
-  in_doubt
+  may_be_lighter
 }
 
 // Holds the first rows of the tile at x and y, given ceilings that are at most `slack` over its
-// coverages. Returns the pixels in doubt, whose dot or hole comes or goes within that slack.
+// coverages. Returns the pixels that may be lighter than that, since their dot or hole comes or
+// goes within the slack.
 pub simd fn Mesh.hold(
   self,
   screen: Screen,
@@ -172,12 +213,14 @@ pub simd fn Mesh.hold(
 ) -> Bits {
   require ceilings.size <= side
 
+  claim @are_held(screen, x, y, slack, old ceilings, ceilings, result, ceilings.size)
+
   simd512.enable()
 
-  // Round and diamond dots have the same ranks.
+  // Lines get their own copy of the loop, with no test of the dot inside it.
   if screen.dot is :line {
-    @hold_rows(screen, :line, x, y, slack, edit ceilings)
+    @hold_rows(screen, true, x, y, slack, edit ceilings)
   } else {
-    @hold_rows(screen, :round, x, y, slack, edit ceilings)
+    @hold_rows(screen, false, x, y, slack, edit ceilings)
   }
 }

@@ -1,6 +1,7 @@
 import random { Rng }
 import ./geometry { max_pixels }
 import ./rulings { Ruling, any_ruling }
+import ./screen { Dot }
 import /test/any_fit
 import /test/plain
 

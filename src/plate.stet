@@ -3,8 +3,8 @@
 // The specs here say which pixels it inks, one at a time, and the lemmas are the rules that follow.
 import ./cover { Layer, hides }
 import ./fill { Fill, over }
-import ./gain { Gain }
-import ./mesh { Mesh }
+import ./gain { Gain, darker_tone_never_covers_less }
+import ./mesh { Mesh, more_coverage_is_never_held_lighter }
 import ./ramp { darker_stops_never_shade_lighter, level_stretch_gives_its_tone }
 import ./screen { Screen }
 import ./tone { Tone, solid }
@@ -25,10 +25,14 @@ pub spec fn tone_after(layers: [Layer], fills: [Fill], count: Int, x: Int, y: In
   over(fills[count - 1].tone_at(x, y), under, layer.overprints)
 }
 
-// What a pixel's threshold is compared with: the coverage that prints as its tone, as it's held.
-pub spec fn Plate.coverage(self, tone: Tone, x: Int, y: Int) -> Int {
-  coverage = if @gain is some(gain) { gain.coverage(tone) } else { tone }
-  if @mesh is some(mesh) { mesh.held(@screen, coverage, x, y) } else { coverage }
+// The coverage that prints as a tone.
+pub spec fn Plate.corrected(self, tone: Tone) -> Tone {
+  if @gain is some(gain) { gain.coverage_at(tone) } else { tone }
+}
+
+// What a pixel's threshold is compared with. The mesh applies after the gain.
+pub spec fn Plate.coverage(self, tone: Tone, x: Int, y: Int) -> Tone {
+  if @mesh is some(mesh) { mesh.held(@screen, @corrected(tone), x, y) } else { @corrected(tone) }
 }
 
 // True if the pixel in column x and row y is inked.
@@ -93,6 +97,20 @@ pub proof fn darker_plate_keeps_ink(layers: [Layer], light: Plate, dark: Plate, 
 
   prove every count in 0..layers.size + 1 {
     tone_after(layers, light.fills, count, x, y) <= tone_after(layers, dark.fills, count, x, y)
+  }
+
+  lighter = Tone(tone_after(layers, light.fills, layers.size, x, y))
+  darker = Tone(tone_after(layers, dark.fills, layers.size, x, y))
+  if dark.gain is some(gain) { darker_tone_never_covers_less(gain, lighter, darker) }
+  if dark.mesh is some(mesh) {
+    more_coverage_is_never_held_lighter(
+      mesh,
+      dark.screen,
+      dark.corrected(lighter),
+      dark.corrected(darker),
+      x,
+      y,
+    )
   }
 }
 

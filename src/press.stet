@@ -2,7 +2,7 @@
 //
 // For each block it finds a plane that's near each tile's tones, screens the tiles roughly, and
 // then works out exactly the few pixels that are left unsure.
-part proofs/press, proofs/press_points, proofs/press_blocks, proofs/press_strips
+part proofs/press, proofs/press_points, proofs/press_blocks, proofs/press_fit, proofs/press_strips
 
 import masks
 import cpu/simd512
@@ -11,9 +11,12 @@ import ./fill { Fill, over }
 import ./gain { GainTable }
 import ./geometry { Extent }
 import ./grid { Site, Sites }
+import ./mesh { Mesh }
 import ./plane { Ceiling, Ceilings, Plane, Planes, endless_slack, unknown }
 import ./plate { Plate, tone_after }
-import ./rough { RoughScreen, Spots, Verdict, Verdicts, dark_spots_have_ink }
+import ./rough {
+  RoughScreen, Spots, Verdict, Verdicts, dark_spots_have_ink, doubted_ink_is_right, max_ceiling,
+}
 
 import ./tile {
   Bits, BlockBits, Lane, Points, Rows, Start, Tile, Tiles, block_tiles, block_width, full_row, has,
@@ -24,6 +27,7 @@ import ./tone { Tone, solid }
 // A plate that's ready to draw.
 pub type Press { pub readonly plate: read Plate, rough: RoughScreen?, gain: GainTable? }
   claim if @rough is some(rough) { rough.grid.screen == @plate.screen }
+  claim if @gain is some(lookup) { @plate.gain == lookup.gain } else { @plate.gain is none }
 
 pub fn Press.new(plate: Plate) -> Press {
   claim result.plate == plate
@@ -530,7 +534,7 @@ inline fn judge_spots(
   scene: ProofOnly<Scene>,
 ) {
   proved require rough.has_spots(spots),
-    scene.is_near(spots.tones),
+    scene.is_near_coverages(spots.tones),
     scene.has_sites(rough, tiles, spots, sites)
 
   claim every tile in 0..block_tiles {
@@ -556,6 +560,72 @@ inline fn judge_spots(
   }
 }
 
+// Corrects a tile's ceilings for any gain, and returns their new slack.
+inline fn Press.correct(
+  self,
+  block: Block,
+  slack: u16,
+  edit ceilings: Rows,
+  scene: ProofOnly<Scene>,
+  tile: ProofOnly<Tile>,
+) -> u16 {
+  proved require @draws(scene, block), scene.is_over_tones(tile, block.rows, ceilings, slack)
+
+  claim scene.is_over_corrected(tile, block.rows, ceilings, result)
+
+  gain = @gain else return slack
+  corrected = gain.correct_roughly(slack, edit ceilings[..block.rows])
+  prove every row in 0..block.rows {
+    every k in 0..side {
+      coverage = scene.corrected_at(tile, row, k)
+      coverage <= ceilings[row][k] <= min(coverage + corrected, solid)
+    }
+  } by {
+    unfold gain.gain.is_corrected((old ceilings)[row][k], slack, ceilings[row][k], corrected)
+  }
+
+  corrected
+}
+
+// Holds a tile's ceilings to the plate's mesh, and returns the pixels that may be lighter.
+inline fn Press.hold(
+  self,
+  mesh: Mesh,
+  block: Block,
+  tile: Tile,
+  slack: u16,
+  edit ceilings: Rows,
+  scene: ProofOnly<Scene>,
+) -> Bits {
+  proved require @draws(scene, block), @plate.mesh == mesh
+  proved require scene.is_over_corrected(tile, block.rows, ceilings, slack)
+
+  claim scene.is_over_held(tile, block.rows, ceilings, slack, result)
+
+  x = block.x + tile * side
+  lighter = mesh.hold(@plate.screen, x, block.y, slack, edit ceilings[..block.rows])
+  prove every row in 0..block.rows {
+    every k in 0..side {
+      coverage = scene.coverage_at(tile, row, k)
+      coverage <= ceilings[row][k] <= solid
+        and (slack > 0 and has_bit(lighter[row], k) or ceilings[row][k] <= coverage + slack)
+    }
+  } by {
+    unfold scene.coverage_at(tile, row, k)
+    unfold mesh.is_held(
+      @plate.screen,
+      x + k,
+      block.y + row,
+      slack,
+      (old ceilings)[row][k],
+      ceilings[row][k],
+      has_bit(lighter[row], k),
+    )
+  }
+
+  lighter
+}
+
 // Screens a tile, given ceilings that are at most `tone_slack` over its tones.
 inline fn Press.judge_tile(
   self,
@@ -566,17 +636,27 @@ inline fn Press.judge_tile(
   tone_slack: u16,
   edit ceilings: Rows,
   edit verdicts: Verdicts,
+  scene: ProofOnly<Scene>,
 ) {
-  var slack = tone_slack
-  if @gain is some(gain) {
-    slack = gain.correct_roughly(slack, edit ceilings[..block.rows])
-  }
+  proved require @draws(scene, block), rough.can_judge(site)
+  proved require scene.is_over_tones(tile, block.rows, ceilings, tone_slack)
 
-  mesh = @plate.mesh else return rough.judge(site, tile, ceilings, slack, edit verdicts)
-  x = block.x + tile * side
-  may_be_lighter = mesh.hold(@plate.screen, x, block.y, slack, edit ceilings[..block.rows])
-  rough.judge(site, tile, ceilings, slack, edit verdicts)
-  verdicts.doubt_ink(tile, may_be_lighter)
+  claim scene.is_judged(rough, site, tile, block.rows, verdicts),
+    verdicts.same_except(old verdicts, tile)
+
+  slack = @correct(block, tone_slack, edit ceilings, scene, proof_only(tile))
+  if @plate.mesh is some(mesh) {
+    may_be_lighter = @hold(mesh, block, tile, slack, edit ceilings, scene)
+    rough.judge(site, tile, ceilings, slack, edit verdicts)
+    spec before = verdicts
+    verdicts.doubt_ink(tile, may_be_lighter)
+    proof held_ceilings_are_judged(
+      scene, rough, site, tile, block.rows, ceilings, slack, may_be_lighter, before, verdicts,
+    )
+  } else {
+    rough.judge(site, tile, ceilings, slack, edit verdicts)
+    proof ceilings_are_judged(scene, rough, site, tile, block.rows, ceilings, slack, verdicts)
+  }
 }
 
 // Paints and screens the tiles that have more than spots.
@@ -620,8 +700,16 @@ inline fn Press.judge_others(
 
     tile = take_tile(edit left)
     slack = @paint(cover, block, tile, coats, may_estimate: true, edit tones)
-    @judge_tile(rough, block, sites[tile], tile, slack, edit tones, edit verdicts)
-    proof ceilings_are_judged(scene, rough, sites[tile], tile, block.rows, tones, slack, verdicts)
+    @judge_tile(
+      rough,
+      block,
+      sites[tile],
+      tile,
+      slack,
+      edit tones,
+      edit verdicts,
+      proof_only(scene),
+    )
   }
 }
 
@@ -664,6 +752,23 @@ inline fn doubt_edges(
   }
 }
 
+// The planes of a block's coverages. With a gain or a mesh they're unknown, so no tile has only
+// spots.
+inline fn Press.coverage_planes(self, tones: Planes, scene: ProofOnly<Scene>) -> Planes {
+  proved require identical(scene.plate, @plate), scene.is_near(tones)
+
+  claim scene.is_near_coverages(result)
+
+  if @plate.gain is none and @plate.mesh is none {
+    proof tones_are_coverages(scene, tones)
+    return tones
+  }
+
+  planes = Planes.by(_ => Plane { ..Plane.level(0.0), error: unknown })
+  proof unknown_planes_are_near(scene, planes)
+  planes
+}
+
 // Screens some of a block's tiles, and returns those whose verdicts are about their clear pixels.
 fn Press.screen_roughly(
   self,
@@ -686,15 +791,10 @@ fn Press.screen_roughly(
   }
 
   claim every tile in 0..block_tiles {
-    if has(result, tile) { scene.tone_at(tile, 0, 0) > 0 }
+    if has(result, tile) { scene.coverage_at(tile, 0, 0) > 0 }
   }
 
-  // Spots are screened straight from a plane, and those of the tones don't allow for a gain or a
-  // mesh.
-  is_fitted = @plate.gain is not none or @plate.mesh is not none
-  spots = rough.spots(
-    if is_fitted { Planes.by(_ => Plane { ..Plane.level(0.0), error: unknown }) } else { tones }
-  )
+  spots = rough.spots(@coverage_planes(tones, proof_only(scene)))
   proof dark_tiles_have_ink(scene, rough, spots)
   rough.find_sites(block.x, block.y, tiles, spots, edit scratch.sites)
   judge_spots(rough, tiles, spots, scratch.sites, edit scratch.verdicts, proof_only(scene))
@@ -718,6 +818,25 @@ fn Press.screen_roughly(
     proof_only(block.rows),
   )
   spots.are_clear
+}
+
+// Turns a tile's tones into what their thresholds are compared with.
+inline fn Press.fit_exactly(
+  self,
+  block: Block,
+  tile: Tile,
+  edit tones: Rows,
+  scene: ProofOnly<Scene>,
+) {
+  proved require @draws(scene, block), scene.is_over_tones(tile, block.rows, tones, 0)
+
+  claim every row in 0..block.rows {
+    every k in 0..side { tones[row][k] == scene.coverage_at(tile, row, k) }
+  }
+
+  if @gain is some(gain) { gain.correct(edit tones[..block.rows]) }
+  prove scene.is_over_corrected(tile, block.rows, tones, 0)
+  if @plate.mesh is some(mesh) { _ = @hold(mesh, block, tile, 0, edit tones, scene) }
 }
 
 // Works out the tone and the threshold of every pixel in some of a block's tiles.
@@ -746,17 +865,7 @@ fn Press.screen_exactly(
 
     tile = take_tile(edit left)
     _ = @paint(cover, block, tile, coats, may_estimate: false, edit scratch.tones)
-    if @gain is some(gain) { gain.correct(edit scratch.tones[..block.rows]) }
-    if @plate.mesh is some(mesh) {
-      _ = mesh.hold(
-        @plate.screen,
-        block.x + tile * side,
-        block.y,
-        0,
-        edit scratch.tones[..block.rows],
-      )
-    }
-
+    @fit_exactly(block, tile, edit scratch.tones, proof_only(scene))
     @screen_tile(block, tile, scratch.tones, edit scratch.verdicts, proof_only(scene))
   }
 }
@@ -774,7 +883,7 @@ inline fn Press.screen_tile(
     scene.area.y == block.y,
     block.rows <= side
   proved require every row in 0..block.rows {
-    every k in 0..side { tones[row][k] == scene.tone_at(tile, row, k) }
+    every k in 0..side { tones[row][k] == scene.coverage_at(tile, row, k) }
   }
 
   claim scene.is_allowed(tile, block.rows, false, verdicts),

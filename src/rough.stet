@@ -46,9 +46,19 @@ pub inline fn Verdicts.put(edit self, tile: Tile, row: Lane, verdict: Verdict) {
 
 // Puts some of a tile's pixels in doubt, unless they're surely clear.
 pub fn Verdicts.doubt_ink(edit self, tile: Tile, pixels: Bits) {
+  claim every row in 0..side {
+    @at(tile, row) == (old self).at(tile, row).with_ink_doubted(pixels[row])
+  }
+
+  claim @same_except(old self, tile)
+
   for row in 0..side {
     @in_doubt[row][tile] |= pixels[row] & (@surely[row][tile] | @maybe[row][tile])
   }
+}
+
+pub spec fn Verdict.with_ink_doubted(self, pixels: u32) -> Verdict {
+  Verdict { ..self, in_doubt: @in_doubt | (pixels & (@surely | @maybe)) }
 }
 
 // True if the verdict on a pixel is unsure, or is `answer`.

@@ -41,6 +41,21 @@ spec fn Scene.tone_at(self, tile: Tile, row: Lane, k: Lane) -> Int {
   @tone_after(@area.layers.size, tile, row, k)
 }
 
+spec fn Scene.corrected_at(self, tile: Tile, row: Lane, k: Lane) -> Tone {
+  @plate.corrected(Tone(@tone_at(tile, row, k)))
+}
+
+// What a pixel's threshold is compared with.
+spec fn Scene.coverage_at(self, tile: Tile, row: Lane, k: Lane) -> Tone {
+  opaque
+
+  claim if @tone_at(tile, row, k) == 0 or @tone_at(tile, row, k) == solid {
+    result == @tone_at(tile, row, k)
+  }
+
+  @plate.coverage(Tone(@tone_at(tile, row, k)), @area.x + tile * side + k, @area.y + row)
+}
+
 // True if a value is at most `slack` over a pixel's tone after some layers, or if a layer that's
 // still to come hides those.
 spec fn Scene.is_under(

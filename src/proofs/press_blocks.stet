@@ -30,7 +30,7 @@ spec fn Scene.is_row_judged(
   opaque
 
   every k in 0..side {
-    rough.is_right(site, row, k, @tone_at(tile, row, k), verdict)
+    rough.is_right(site, row, k, @coverage_at(tile, row, k), verdict)
   }
 }
 
@@ -67,13 +67,24 @@ spec fn Scene.is_allowed(self, tile: Tile, rows: Int, is_turned: Bool, verdicts:
   }
 }
 
+// True if each tile's plane admits all of its coverages.
+spec fn Scene.is_near_coverages(self, planes: Planes) -> Bool {
+  opaque
+
+  every tile in 0..block_tiles {
+    every row in 0..side {
+      every k in 0..side { planes.at(tile).admits(row, k, @coverage_at(tile, row, k)) }
+    }
+  }
+}
+
 proof fn dark_tiles_have_ink(scene: Scene, rough: RoughScreen, spots: Spots) {
-  require rough.has_spots(spots), scene.is_near(spots.tones)
+  require rough.has_spots(spots), scene.is_near_coverages(spots.tones)
 
   claim every tile in 0..block_tiles {
-    if has(spots.are_clear, tile) { scene.tone_at(tile, 0, 0) > 0 and has(spots.tiles, tile) }
+    if has(spots.are_clear, tile) { scene.coverage_at(tile, 0, 0) > 0 and has(spots.tiles, tile) }
   } by {
-    dark_spots_have_ink(rough, spots, tile, 0, 0, scene.tone_at(tile, 0, 0))
+    dark_spots_have_ink(rough, spots, tile, 0, 0, scene.coverage_at(tile, 0, 0))
   }
 }
 
@@ -85,36 +96,12 @@ proof fn spots_are_judged(
   tones: Planes,
   verdicts: Verdicts,
 ) {
-  require scene.is_near(tones),
+  require scene.is_near_coverages(tones),
     every row in 0..side {
       rough.is_right_near(site, row, tones.at(tile), verdicts.at(tile, row))
     }
 
   claim scene.is_judged(rough, site, tile, side, verdicts)
-}
-
-proof fn ceilings_are_judged(
-  scene: Scene,
-  rough: RoughScreen,
-  site: Site,
-  tile: Tile,
-  rows: Int,
-  tones: Rows,
-  slack: u16,
-  verdicts: Verdicts,
-) {
-  require rows <= side, slack <= most_slack
-  require every row in 0..rows {
-    every k in 0..side {
-      scene.tone_at(tile, row, k) <= tones[row][k] <= scene.tone_at(tile, row, k) + slack
-    }
-  }
-
-  require every row in 0..side {
-    rough.is_right_under(site, row, tones[row], slack, verdicts.at(tile, row))
-  }
-
-  claim scene.is_judged(rough, site, tile, rows, verdicts)
 }
 
 proof fn row_edges_are_doubted(
@@ -164,7 +151,7 @@ proof fn exact_word_is_allowed(scene: Scene, tile: Tile, row: Lane, word: u32) {
   require every k in 0..side {
     has_bit(word, k)
       == (scene.plate.screen.threshold_at(scene.area.x + tile * side + k, scene.area.y + row)
-        < scene.tone_at(tile, row, k))
+        < scene.coverage_at(tile, row, k))
   }
 
   spec verdict = Verdict { surely: word, maybe: word, in_doubt: 0 }
@@ -195,7 +182,7 @@ proof fn word_is_drawn(
   require scene.is_level(survey.clear, 0), scene.is_level(survey.solid, solid)
   require has(screened, tile) == not (has(survey.clear, tile) or has(survey.solid, tile))
   require if has(screened, tile) { scene.is_row_allowed(tile, row, has(turned, tile), verdict) }
-  require if has(turned, tile) { scene.tone_at(tile, 0, 0) > 0 }
+  require if has(turned, tile) { scene.coverage_at(tile, 0, 0) > 0 }
   require verdict.reads_as(has(screened, tile), is_inverted, sure[row][tile], unsure),
     scene.adds_right_ink(sure, inked)
   require every k in 0..side { not has_bit(unsure, k) or scene.is_done(inked, tile, row, k) }

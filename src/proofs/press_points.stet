@@ -5,7 +5,7 @@ part of press
 spec fn Scene.inks(self, tile: Tile, row: Lane, k: Lane) -> Bool {
   opaque
 
-  @plate.screen.threshold_at(@area.x + tile * side + k, @area.y + row) < @tone_at(tile, row, k)
+  @plate.screen.threshold_at(@area.x + tile * side + k, @area.y + row) < @coverage_at(tile, row, k)
 }
 
 spec fn Queue.is_in(self, block: Block) -> Bool {
@@ -178,11 +178,13 @@ proof fn points_have_their_tones(
     scene.has_tones(block, queue, scene.area.layers.size, tones)
 
   claim every at in 0..queue.count {
+    (x, y) = (queue.points.xs[at], queue.points.ys[at])
     scene.inks_point(block, queue, at)
-      == (scene.plate.screen.threshold_at(queue.points.xs[at], queue.points.ys[at]) < tones[at])
+      == (scene.plate.screen.threshold_at(x, y) < scene.plate.coverage(tones[at], x, y))
   } by {
     Place { tile, row, k } = queue.place_at(block, at)
     last_tone_shows(scene, tile, row, k, tones[at], 0)
+    unfold scene.coverage_at(tile, row, k)
   }
 }
 

@@ -27,6 +27,7 @@ proof fn drawn_word_is_the_plates(scene: Scene, first: Int, tile: Tile, row: Lan
     has_bit(word, k) == scene.plate.inks(scene.area.layers, x + k, y)
   } by {
     unfold scene.inks(tile, row, k)
+    unfold scene.coverage_at(tile, row, k)
     unfold scene.tone_after(scene.area.layers.size, tile, row, k)
   }
 }

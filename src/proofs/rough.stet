@@ -188,3 +188,23 @@ proof fn round_is_near(
     disk_is_near(filled, circle_level(square_at(a, b)), exact, threshold)
   }
 }
+
+// A pixel that's clear at its ceiling is clear however far under that it is.
+pub proof fn doubted_ink_is_right(
+  rough: RoughScreen,
+  site: Site,
+  row: Lane,
+  k: Lane,
+  tone: Int,
+  ceiling: u16,
+  slack: u16,
+  verdict: Verdict,
+  doubted: u32,
+) {
+  require not site.siting.is_turned, rough.is_right_at(site, row, k, ceiling, slack, verdict)
+  require 0 <= tone <= ceiling <= solid, has_bit(doubted, k) or ceiling <= tone + slack
+
+  claim rough.is_right(site, row, k, tone, verdict.with_ink_doubted(doubted))
+
+  prove rough.is_right(site, row, k, if has_bit(doubted, k) { Int(ceiling) } else { tone }, verdict)
+}
