@@ -144,8 +144,6 @@ inline fn Bins.of(ceilings: [Row]) -> Bins {
 
   var lowest: u16 = 65_535, highest: u16 = 0
   for k in 0..side {
-    invariant every j in 0..k { lowest <= lows[j] and highs[j] <= highest }
-
     (lowest, highest) = (min(lowest, lows[k]), max(highest, highs[k]))
   }
 

@@ -191,9 +191,6 @@ inline fn Mesh.hold_rows(
 
   var may_be_lighter: Bits = [0; side]
   for row in 0..ceilings.size {
-    invariant @are_held(screen, x, y, slack, old ceilings, ceilings, may_be_lighter, row)
-    invariant every later in row..ceilings.size { ceilings[later] == (old ceilings)[later] }
-
     may_be_lighter[row] = @hold_run(screen, is_line, x, y + row, slack, edit ceilings[row])
   }
 

@@ -603,27 +603,7 @@ inline fn Press.hold(
   claim scene.is_over_held(tile, block.rows, ceilings, slack, result)
 
   x = block.x + tile * side
-  lighter = mesh.hold(@plate.screen, x, block.y, slack, edit ceilings[..block.rows])
-  prove every row in 0..block.rows {
-    every k in 0..side {
-      coverage = scene.coverage_at(tile, row, k)
-      coverage <= ceilings[row][k] <= solid
-        and (slack > 0 and has_bit(lighter[row], k) or ceilings[row][k] <= coverage + slack)
-    }
-  } by {
-    unfold scene.coverage_at(tile, row, k)
-    unfold mesh.is_held(
-      @plate.screen,
-      x + k,
-      block.y + row,
-      slack,
-      (old ceilings)[row][k],
-      ceilings[row][k],
-      has_bit(lighter[row], k),
-    )
-  }
-
-  lighter
+  mesh.hold(@plate.screen, x, block.y, slack, edit ceilings[..block.rows])
 }
 
 // Screens a tile, given ceilings that are at most `tone_slack` over its tones.
@@ -759,14 +739,8 @@ inline fn Press.coverage_planes(self, tones: Planes, scene: ProofOnly<Scene>) ->
 
   claim scene.is_near_coverages(result)
 
-  if @plate.gain is none and @plate.mesh is none {
-    proof tones_are_coverages(scene, tones)
-    return tones
-  }
-
-  planes = Planes.by(_ => Plane { ..Plane.level(0.0), error: unknown })
-  proof unknown_planes_are_near(scene, planes)
-  planes
+  if @plate.gain is none and @plate.mesh is none { return tones }
+  Planes.by(_ => Plane { ..Plane.level(0.0), error: unknown })
 }
 
 // Screens some of a block's tiles, and returns those whose verdicts are about their clear pixels.
@@ -835,7 +809,6 @@ inline fn Press.fit_exactly(
   }
 
   if @gain is some(gain) { gain.correct(edit tones[..block.rows]) }
-  prove scene.is_over_corrected(tile, block.rows, tones, 0)
   if @plate.mesh is some(mesh) { _ = @hold(mesh, block, tile, 0, edit tones, scene) }
 }
 

@@ -61,9 +61,6 @@ pub proof fn pair_gives_its_coverage(gain: Gain, at: Int) {
   require 0 < at < gain.pairs.size, gain.pairs[at - 1].tone < gain.pairs[at].tone < 1000
 
   claim gain.coverage_at(of_tenths(gain.pairs[at].tone)) == of_tenths(gain.pairs[at].coverage)
-
-  pairs_are_in_order(gain)
-  unfold gain.coverage_at(of_tenths(gain.pairs[at].tone))
 }
 
 // Any other is within half of a step of the straight line between the pairs on each side.
@@ -78,9 +75,6 @@ pub proof fn line_gives_the_rest(gain: Gain, at: Int, tone: Tone) {
     <= weight_of(from, to)
 
   pairs_are_in_order(gain)
-  prove gain.lighter_pairs(gain.pairs.size, tone) == at
-  unfold gain.coverage_at(tone)
-  unfold coverage_between(from, to, tone)
 }
 
 proof fn line_rises(from: Pair, to: Pair, light: Int, dark: Int) {
@@ -89,9 +83,6 @@ proof fn line_rises(from: Pair, to: Pair, light: Int, dark: Int) {
   claim coverage_between(from, to, light) <= coverage_between(from, to, dark)
 
   prove line_at(from, to, light) <= line_at(from, to, dark)
-
-  unfold coverage_between(from, to, light)
-  unfold coverage_between(from, to, dark)
 }
 
 pub proof fn darker_tone_never_covers_less(gain: Gain, light: Tone, dark: Tone) {
@@ -99,8 +90,6 @@ pub proof fn darker_tone_never_covers_less(gain: Gain, light: Tone, dark: Tone) 
 
   if light < dark < solid {
     pairs_are_in_order(gain)
-    unfold gain.coverage_at(light)
-    unfold gain.coverage_at(dark)
     next = gain.lighter_pairs(gain.pairs.size, light)
     if next > 0
         and is_between(gain.pairs[next - 1], gain.pairs[next], light)
@@ -131,7 +120,6 @@ proof fn bin_is_corrected(gain: Gain, bins: Bins, ceiling: u16, slack: u16, top:
 
   claim gain.is_corrected(ceiling, slack, top, widest)
 
-  prove bins.first(bin) <= ceiling <= bins.last(bin) by { cases bins.shift }
   prove every tone in 0..solid + 1 {
     if tone <= ceiling <= tone + slack {
       gain.coverage_at(Tone(tone)) <= top <= gain.coverage_at(Tone(tone)) + widest

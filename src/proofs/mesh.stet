@@ -34,8 +34,6 @@ pub proof fn ranks_decide_what_is_kept(mesh: Mesh, screen: Screen, coverage: Ton
   claim if coverage > darkest {
     (held == darkest) == ((65_536 - ranks.hole) * (solid - darkest) <= (solid - coverage) * 65_536)
   }
-
-  unfold mesh.held(screen, coverage, x, y)
 }
 
 // No two cells that are under 16 apart have a rank in the same 256th of the range. So any block of
@@ -57,9 +55,6 @@ pub proof fn more_coverage_is_never_held_lighter(
   claim if light <= dark {
     mesh.held(screen, light, x, y) <= mesh.held(screen, dark, x, y)
   }
-
-  unfold mesh.held(screen, light, x, y)
-  unfold mesh.held(screen, dark, x, y)
 }
 
 // True if `after` is over what's held of any coverage that `before` is at most `slack` over. It's
@@ -118,14 +113,6 @@ proof fn ceiling_is_held(mesh: Mesh, screen: Screen, x: Int, y: Int, slack: u16,
   claim mesh.is_held(screen, x, y, slack, ceiling, high, high -% low > slack)
   claim if limits.lightest <= ceiling.saturating_sub(slack) and ceiling <= limits.darkest {
     mesh.is_held(screen, x, y, slack, ceiling, ceiling, false)
-  }
-
-  prove every coverage in 0..solid + 1 {
-    if coverage <= ceiling <= coverage + slack {
-      low <= mesh.held(screen, Tone(coverage), x, y) <= high
-    }
-  } by {
-    unfold mesh.held(screen, Tone(coverage), x, y)
   }
 }
 

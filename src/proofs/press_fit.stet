@@ -9,30 +9,6 @@ spec fn Press.draws(self, scene: Scene, block: Block) -> Bool {
     and 0 <= block.rows <= side
 }
 
-proof fn tones_are_coverages(scene: Scene, tones: Planes) {
-  require scene.plate.gain is none, scene.plate.mesh is none, scene.is_near(tones)
-
-  claim scene.is_near_coverages(tones)
-}
-
-proof fn unknown_planes_are_near(scene: Scene, planes: Planes) {
-  require every tile in 0..block_tiles {
-    identical(planes.at(tile), Plane { ..Plane.level(0.0), error: unknown })
-  }
-
-  claim scene.is_near_coverages(planes)
-
-  prove every tile in 0..block_tiles {
-    every row in 0..side {
-      every k in 0..side {
-        planes.at(tile).admits(row, k, scene.coverage_at(tile, row, k))
-      }
-    }
-  } by {
-    plane.unknown_plane_admits(Plane.level(0.0), row, k, scene.coverage_at(tile, row, k))
-  }
-}
-
 // True if each ceiling in a tile's first rows is at most `slack` over its tone.
 spec fn Scene.is_over_tones(self, tile: Tile, rows: Int, ceilings: Rows, slack: u16) -> Bool {
   rows <= side and slack <= most_slack and every row in 0..rows {
@@ -98,15 +74,6 @@ proof fn ceilings_are_judged(
   require is_screened(rough, site, tile, ceilings, slack, verdicts)
 
   claim scene.is_judged(rough, site, tile, rows, verdicts)
-
-  prove every row in 0..rows {
-    every k in 0..side {
-      rough.is_right(site, row, k, scene.coverage_at(tile, row, k), verdicts.at(tile, row))
-    }
-  } by {
-    unfold scene.coverage_at(tile, row, k)
-    unfold rough.is_right_under(site, row, ceilings[row], slack, verdicts.at(tile, row))
-  }
 }
 
 proof fn held_ceilings_are_judged(
@@ -135,7 +102,6 @@ proof fn held_ceilings_are_judged(
     }
   } by {
     (coverage, verdict) = (scene.coverage_at(tile, row, k), before.at(tile, row))
-    unfold rough.is_right_under(site, row, ceilings[row], slack, verdict)
     doubted_ink_is_right(
       rough,
       site,

@@ -184,7 +184,6 @@ proof fn points_have_their_tones(
   } by {
     Place { tile, row, k } = queue.place_at(block, at)
     last_tone_shows(scene, tile, row, k, tones[at], 0)
-    unfold scene.coverage_at(tile, row, k)
   }
 }
 
