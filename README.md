@@ -42,6 +42,8 @@ The `sheet` line comes first. Indenting is optional, and `#` starts a comment, u
 | `radial X,Y RADIUS` | Gives it a gradient outward from a center |
 | `stop N% INK N% ...` | The color at that part of the gradient. Give two or more, in order. Two at one place make a hard edge |
 | `overprint` | Where an ink is already darker under this shape, it stays so |
+| `gain INK N% as N% ...` | What each coverage on the ink's sheet [prints as](#gain) |
+| `mesh INK N% to N%` | The lightest and the darkest coverage that your [mesh holds](#mesh) |
 
 An ink that a color doesn't name is at 0%. Shapes are drawn in order, and one that doesn't overprint
 replaces every ink under it. Inks with no angle get 22.5, 52.5, 82.5 and 7.5 degrees, or others that
@@ -62,6 +64,71 @@ A color is given by inks and tones, so `flat #ff8800` is a mistake, and not a co
   gives the line and the color, the exit code is 1, and nothing is written.
 - Every other `#` starts a comment. So `# fade` and `#sky` are comments, though `#fade` after other
   words is refused.
+
+## Fitting an ink to your mesh and press
+
+    gain red 25% as 40%  50% as 70%  75% as 90%
+    mesh red 8% to 90%
+
+Each line is optional, may stand anywhere below its ink's line, once for each ink, and affects that
+ink's whole sheet. Their percentages are rounded to a tenth before they're checked. The ink's printed
+line then ends with `, corrected for gain` and `, held from 8% to 90%`, for whichever it has.
+
+### Gain
+
+Ink spreads, so tones print too dark. Each pair says that a coverage on the sheet prints as a tone.
+Coverages must rise, and tones mustn't fall. `0% as 0%` and `100% as 100%` are implied and may be
+written, but those two coverages can't print as anything else. Straight lines join the pairs.
+
+Shapes are blended and overprinted first. Then each pixel gets the lowest coverage that prints as its
+tone, except that 100% stays solid. Without `gain`, coverage is tone.
+
+### Mesh
+
+Tiny dots don't survive on a mesh, and tiny holes clog. In `mesh INK A% to B%`, A is from 0 to 30 and
+B from 70 to 100. They're coverages, so they apply after gain.
+
+- From A to B, pixels are as they'd be without it.
+- Below A, dots get fewer instead of smaller. Each is absent, or has just the pixels that it has at
+  A. The share that's kept is the coverage divided by A.
+- Above B, each hole is filled, or is just as at B. The share that's kept is
+  (100 - coverage) / (100 - B).
+- On a line screen, a dot or a hole is one cell's length of line or gap.
+- Those that are kept make a regular pattern, in which any block of 16 by 16 cells has its share to
+  within eight. If a dot at A is about a pixel or less, or a line is thinner than one, some cells have
+  none to keep, and those count too.
+
+**That's so in a flat area.** Each pixel goes by its own tone, so a shape's edge or a fade may cut a
+dot or a hole, and leave a piece that's smaller than your mesh holds.
+
+### Getting both lines from a step wedge
+
+samples/wedge.txt is a sheet of 8 x 10 in, with 42 flat patches. The first is bare paper.
+
+     0%   1%   2%   3%   4%   5%
+     6%   7%   8%  10%  12%  15%
+    18%  20%  22%  25%  28%  30%
+    35%  40%  45%  50%  55%  60%
+    65%  70%  72%  75%  78%  80%
+    82%  85%  88%  90%  92%  94%
+    95%  96%  97%  98%  99% 100%
+
+1. Give it the dpi, lpi, angle and dot that you'll use, but no `gain` or `mesh` line, and run
+   `tmp/halftone samples/wedge.txt tmp/wedge`.
+2. Print wedge.png on film at its actual size, with no scaling or color correction. Burn it and print
+   it as you would the job, with the same mesh, ink, squeegee and stock, and let it dry.
+3. **Mesh.** Under a loupe, find the lightest patch whose dots all printed, and the darkest whose holes
+   all stayed open. If those are 8% and 90%, write `mesh red 8% to 90%`.
+4. **Gain.** Measure the tone of those two patches, and of a few between them. Use a densitometer's
+   dot area, with the paper as 0% and the last patch as 100%. Or scan the print at a high resolution,
+   make it pure black and white, and take the part of each patch that's black.
+5. Write each as its patch and then its measured tone, from the lightest to the darkest, as in
+   `gain red 8% as 14%  25% as 40%  50% as 70%  75% as 90%  90% as 97%`. Leave out the patches beyond
+   your mesh's limits, since their dots and holes won't be used.
+6. To check them, add both lines to the wedge, with `wedge` as the ink, and print it again. Each patch
+   should now measure its own percentage.
+
+Do it again for another mesh, ink, stock or screen.
 
 ## How true the tones are
 

@@ -12,6 +12,7 @@ import /test/picture { Picture }
 import /test/plain
 
 const sample: [u8] = embed "../samples/sunset.txt"
+const wedge: [u8] = embed "../samples/wedge.txt"
 
 const card = """
   sheet 12 x 3 px at 100 dpi
@@ -260,6 +261,49 @@ test "gain and mesh lines may stand anywhere below their ink, and change no othe
     _ = printed_for("bare", (lines[..6] + lines[7..10]).join("\n"))
     expect sheet_at("fitted/gold.png") == sheet_at("bare/gold.png")
   })
+}
+
+// The percentages that README.md gives for the wedge's patches.
+const wedge_tones: [[Int; 6]; 7] = [
+  [0, 1, 2, 3, 4, 5],
+  [6, 7, 8, 10, 12, 15],
+  [18, 20, 22, 25, 28, 30],
+  [35, 40, 45, 50, 55, 60],
+  [65, 70, 72, 75, 78, 80],
+  [82, 85, 88, 90, 92, 94],
+  [95, 96, 97, 98, 99, 100],
+]
+
+// At 225 dpi a cell is five pixels wide, and each patch has a square of 50 cells.
+fn expect_wedge(lines: Str, coverage_for: fn(F64) -> F64) {
+  _ = printed_for("wedge", wedge.utf8_lossy().replace("600 dpi", "225 dpi") + lines)
+  sheet = sheet_at("wedge/wedge.png")
+  for row, tones in wedge_tones {
+    for column, tone in tones {
+      var inked = 0
+      (left, top) = (44 + 585 * column / 2, 122 + 585 * row / 2)
+      for y in top..top + 250 {
+        for x in left..left + 250 { inked += Int(sheet.is_black(x, y)) }
+      }
+
+      is_exact = tone == 0 or tone == 100
+      expect (F64(inked) / 625.0).is_near(coverage_for(F64(tone)), if is_exact { 0.0 } else { 0.5 })
+    }
+  }
+}
+
+test "each patch of the wedge has its tone" with scenarios {
+  with_tool(() => expect_wedge("", tone => tone))
+}
+
+test "with a gain and a mesh, each has the coverage that prints as its tone" with scenarios {
+  with_tool(
+    () => expect_wedge("gain wedge 40% as 80%\nmesh wedge 15% to 85%\n", tone => if tone <= 80.0 {
+      tone / 2.0
+    } else {
+      3.0 * tone - 200.0
+    })
+  )
 }
 
 test "a second mesh line is refused, and no sheet is written" with scenarios {
