@@ -36,6 +36,15 @@ inline fn rank_of(column: u16, row: u16) -> u16 {
   look_up(spaced_bits, column ^ row) | (look_up(spaced_bits, row) >> 1) | 32
 }
 
+// A line is cut into cells along whole pixels, so on a fine screen every other piece may be a pixel
+// longer, and the matrix could keep just those. So some pairs of rows are moved along by a cell.
+// They're chosen by the Rudin-Shapiro sequence, which lines up with no regular pattern.
+const staggers: Row = per_lane(u16(0), row => u16(((row >> 1) & (row >> 2)).count_ones() % 2))
+
+inline fn rank_on(is_line: Bool, column: u16, row: u16) -> u16 {
+  rank_of(if is_line { column +% look_up(staggers, row) } else { column }, row)
+}
+
 // The ranks of the dot and of the hole that are nearest to a pixel.
 data Ranks { dot: u16, hole: u16 }
 
@@ -47,8 +56,8 @@ inline fn Ranks.new(is_line: Bool, u: u16, v: u16) -> Ranks {
 
   // A hole is at a cell's corner, but a gap runs beside a cell's length of line.
   Ranks {
-    dot: rank_of(column, row),
-    hole: rank_of(if is_line { column } else { u >> 11 }, v >> 11),
+    dot: rank_on(is_line, column, row),
+    hole: rank_on(is_line, if is_line { column } else { u >> 11 }, v >> 11),
   }
 }
 

@@ -41,6 +41,8 @@ fn Mesh.smallest(self, are_holes: Bool) -> Int {
 
 const perfect = Mesh { lightest: 0, darkest: 1000 }
 
+const coarsest = Mesh { lightest: 300, darkest: 700 }
+
 // The column and row of the dot or the hole whose center is nearest to a pixel.
 fn Square.spot_at(self, at: Int, is_hole: Bool) -> (Int, Int) {
   phase = @ruling.screen().phase_at(u32(@left + at % @size), u32(@top + at / @size))
@@ -66,6 +68,17 @@ fn Square.kept(self, mesh: Mesh, are_holes: Bool, amount: Int) -> Map<(Int, Int)
   kept
 }
 
+fn expect_coverage(
+  square: Square,
+  mesh: Mesh,
+  are_holes: Bool,
+  amount: Int,
+  tolerance: F64 = 0.015,
+) {
+  part = F64(square.spots(mesh, are_holes, amount).count(is_in => is_in)) / F64(square.size.pow(2))
+  expect part.is_near(F64(amount) / F64(solid), tolerance)
+}
+
 test "a flat square 50 cells wide gets its coverage, to 1.5 points" (dot: Dot, seed: u64) {
   var rng = random.new(seed)
   ruling = any_ruling(dot, edit rng)
@@ -74,8 +87,36 @@ test "a flat square 50 cells wide gets its coverage, to 1.5 points" (dot: Dot, s
   // A half, a quarter and so on make the most regular patterns.
   limit = mesh.smallest(are_holes)
   amount = if rng.chance(0.5) { limit * rng.below(9) / 8 } else { rng.below(limit + 1) }
-  part = F64(square.spots(mesh, are_holes, amount).count(is_in => is_in)) / F64(square.size.pow(2))
-  expect part.is_near(F64(amount) / F64(solid), 0.015)
+  expect_coverage(square, mesh, are_holes, amount)
+}
+
+// The pattern of those that are kept repeats every few cells, so it can line up with the pixels
+// even where the cells don't. These screens nearly do that, so each place on the sheet meets it
+// differently.
+test "so does one whose kept cells line up with the pixels" (dot: Dot, seed: u64) {
+  var rng = random.new(seed)
+  parts = [2, 2, 4, 8][rng.below(4)]
+  along = F64(rng.between(5 * parts, 7 * parts)) / F64(parts)
+  across = F64(rng.between(-parts, parts)) / F64(parts)
+  ruling = Ruling {
+    dot,
+    cell: along.hypot(across) + 0.0001,
+    degrees: across.atan2(along).to_degrees() + 90.0 * F64(rng.between(1, 3)),
+  }
+
+  expect_coverage(
+    any_square(ruling, edit rng),
+    coarsest,
+    rng.chance(0.5),
+    of_tenths(300) * rng.between(1, 7) / 8,
+  )
+}
+
+// With no staggers, some of these squares miss by over 1.5 points.
+test "lines whose every other cell would be a pixel longer are within one point" (seed: u64) {
+  var rng = random.new(seed)
+  square = any_square(Ruling { dot: :line, cell: 5.5228, degrees: 5.1944 }, edit rng)
+  expect_coverage(square, coarsest, rng.chance(0.5), of_tenths(150), tolerance: 0.01)
 }
 
 test "past a limit, each dot or hole is absent or just as it is there" (dot: Dot, seed: u64) {
@@ -104,7 +145,7 @@ fn Square.specks(self, pixels: [Bool]) -> Int {
 test "on the finest screens, a diamond that's left out leaves no speck" {
   ruling = Ruling { dot: :diamond, cell: each(4.0, 4.4, 5.0), degrees: each(22.5, 45.0) }
   square = Square { ruling, left: 0, top: 0, size: 500 }
-  (mesh, are_holes) = (Mesh { lightest: 300, darkest: 700 }, each(false, true))
+  (mesh, are_holes) = (coarsest, each(false, true))
   limit = mesh.smallest(are_holes)
   expect square.specks(square.spots(mesh, are_holes, limit / 2))
     <= square.specks(square.spots(perfect, are_holes, limit))

@@ -213,10 +213,12 @@ fn spot_at(screen: Screen, x: Int, y: Int, is_hole: Bool) -> (Int, Int) {
 
 // True if a spot is among those that are inked, when `part` of each `whole` of them are. They take
 // their turns in the order of a Bayer matrix of 32 by 32.
-fn has_its_turn(spot: (Int, Int), part: Int, whole: Int) -> Bool {
-  var turn = 0
+// Some rows of a line screen are a cell further along it.
+fn has_its_turn(dot: Dot, spot: (Int, Int), part: Int, whole: Int) -> Bool {
+  var turn = 0, column = spot.0
+  if dot is :line and spot.1.floor_mod(32) / 2 is 3 | 6 | 11 | 12 | 13 | 15 { column += 1 }
   for bit in 0..5 {
-    turn = 4 * turn + [[0, 2], [3, 1]][(spot.1 >> bit) & 1][(spot.0 >> bit) & 1]
+    turn = 4 * turn + [[0, 2], [3, 1]][(spot.1 >> bit) & 1][(column >> bit) & 1]
   }
 
   (2 * turn + 1) * whole < 2048 * part
@@ -226,12 +228,12 @@ pub fn is_inked_on_mesh(screen: Screen, mesh: Mesh, x: Int, y: Int, coverage: In
   (lightest, darkest) = (step_of(mesh.lightest), step_of(mesh.darkest))
   if coverage < lightest {
     return is_inked_at_tone(screen, x, y, lightest)
-      and has_its_turn(spot_at(screen, x, y, false), coverage, lightest)
+      and has_its_turn(screen.dot, spot_at(screen, x, y, false), coverage, lightest)
   }
 
   if coverage > darkest {
     return is_inked_at_tone(screen, x, y, darkest)
-      or has_its_turn(spot_at(screen, x, y, true), coverage - darkest, 32768 - darkest)
+      or has_its_turn(screen.dot, spot_at(screen, x, y, true), coverage - darkest, 32768 - darkest)
   }
 
   is_inked_at_tone(screen, x, y, coverage)

@@ -36,12 +36,13 @@ pub proof fn ranks_decide_what_is_kept(mesh: Mesh, screen: Screen, coverage: Ton
   }
 }
 
-// No two cells that are under 16 apart have a rank in the same 256th of the range. So any block of
-// 16 by 16 has one in each, and keeps any share to within one.
-pub proof fn ranks_are_spread(column: u16, row: u16, other_column: u16, other_row: u16) {
-  claim if rank_of(column, row) >> 8 == rank_of(other_column, other_row) >> 8 {
-    column % 16 == other_column % 16 and row % 16 == other_row % 16
-  }
+// No two cells of a block of 16 by 16 have a rank in the same 256th of the range. So the block has
+// one in each, and keeps any share to within one. The cells are numbered row by row.
+pub proof fn ranks_are_spread(is_line: Bool, left: u16, top: u16, one: u16, other: u16) {
+  require one < other < 256
+
+  claim rank_on(is_line, left +% one % 16, top +% one / 16) >> 8
+    != rank_on(is_line, left +% other % 16, top +% other / 16) >> 8
 }
 
 pub proof fn more_coverage_is_never_held_lighter(
