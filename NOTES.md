@@ -28,6 +28,8 @@
   pair's coverage.
 - A percentage in a `gain` or `mesh` line that's halfway between two tenths is rounded away from 0.
 - A `gain` or `mesh` line is named in the ink's printed line even if it changes nothing.
+- Past a mesh's limits, the share of dots or holes that's kept has 1,024 steps. Dots that touch at the
+  limit are still kept or left out one at a time.
 - A design always gives the same sheets, though the dots of a flat area differ at their edges.
 - The lpi is from 1 to half of the dpi, so below 90 dpi each ink has to give its own. An ink
   whose cell is over 4,194,304 pixels wide is refused, on its line.

@@ -133,8 +133,12 @@ Do it again for another mesh, ink, stock or screen.
 ## How true the tones are
 
 A cell is dpi divided by lpi pixels wide. **If it's at least five pixels,** any flat square that's 50
-cells wide gets the tone that you asked for, to within 1.5 percentage points. Finer screens are
-accepted, but that isn't promised for them, and they look grainy.
+cells wide gets the coverage that prints as your tone, to within 1.5 percentage points. Finer screens
+are accepted, but that isn't promised for them, and they look grainy. An ink whose cell is over
+4,194,304 pixels wide is refused.
+
+Your tone is first rounded to one of 32,768 steps, each 0.003 points. That only shows where a gain
+has very different coverages print as nearly the same tone.
 
 To get there, each dot is moved by up to half a pixel each way, and a line's thickness is rounded up
 or down to whole pixels, a cell's length at a time. So a line or a gap that's thinner than a pixel
@@ -146,14 +150,18 @@ A busy poster of 24 x 36 in at 1200 dpi, with six inks and 2,000 shapes, takes 0
 on four cores with AVX-512. Writing its 933 MB to the same disk takes 0.5 s by itself, and replacing
 old sheets adds about 0.25 s. With only AVX2, the poster takes about 2.6 s.
 
+With a gain and a mesh for every ink it takes 2 to 3.5 s, or about 8 s with only AVX2. slow/busy.sh
+makes such a poster, and times it with and without them.
+
 Sheets are drawn in tiles of 32 by 32 pixels, and a tile's row is one vector of 16-bit lanes.
 
 1. src/cover.stet finds the shapes that show in each tile, once for all inks. src/outline.stet traces
    their edges.
 2. src/fill.stet finds a plane that's near each shape's tones in the tile, and how far off it may be.
-3. src/rough.stet compares rough thresholds with those tones. It leaves a pixel unsure if the errors
-   could change the answer, which is about one in 1,000.
-4. src/press.stet works those pixels out exactly, so the sheet is still the plain version's.
+3. src/gain.stet and src/mesh.stet turn those tones into coverages, if the ink has their lines.
+4. src/rough.stet compares rough thresholds with them. It leaves a pixel unsure if the errors could
+   change the answer, which is about one in 1,000, and more with a gain or a mesh.
+5. src/press.stet works those pixels out exactly, so the sheet is still the plain version's.
 
 If a screen's cells are under 8 to 11 pixels wide, depending on its angle, or are over about 4,000,
 every pixel is worked out exactly. That's several times slower.
@@ -161,9 +169,10 @@ every pixel is worked out exactly. That's several times slower.
 ## What's proved
 
 **Each strip that's drawn has just the pixels that the plate asks for.** A pixel is inked if its
-threshold is below its tone, and its tone comes from painting each shape that covers it, in order.
-That's `Plate.inks` in src/plate.stet, and the claim is on `Press.draw_strip` in src/press.stet. It
-holds for every screen, shape, gradient and sheet size. So it covers:
+threshold is below its coverage. That comes from painting each shape that covers it, in order, and
+then applying any gain and mesh. That's `Plate.inks` in src/plate.stet, and the claim is on
+`Press.draw_strip` in src/press.stet. It holds for every screen, gain, mesh, shape, gradient and sheet
+size. So it covers:
 
 - The rough screening, the pixels that are worked out exactly, and the tiles and shapes that are
   skipped as clear, solid or hidden.
@@ -171,14 +180,14 @@ holds for every screen, shape, gradient and sheet size. So it covers:
   floats. No pixel is decided roughly unless the exact answer is the same.
 - Where each pixel lands in its strip's words, and that the bits past the sheet's edge are clear.
 
-These rules are proved of `Plate.inks`, and so hold for each pixel that's drawn:
+These rules are proved of `Plate.inks`, and so hold for each pixel that's drawn, with any gain and mesh:
 
 - A pixel is clear if every shape that shows there has the ink at 0%. In a gradient, that means at
   the stop on each side of the pixel, or at the nearest one if it's beyond them all.
 - It's inked if a shape there has the ink at 100%, in the same sense, and no later shape replaces
   that one.
-- With the same screen, shapes and places of stops, darkening any colors or stops takes ink from no
-  pixel.
+- With the same screen, gain, mesh, shapes and places of stops, darkening any colors or stops takes
+  ink from no pixel.
 
 And on their own:
 
@@ -188,9 +197,16 @@ And on their own:
   where the color doesn't name it. Each ink's plate gets its own fill for every shape, and the shapes
   keep their order and whether they overprint.
 - A blend of two stops lies between their tones.
+- With a gain, a tone under 100% that some pairs have gets the lowest of their coverages. A tone
+  between two pairs' gets the coverage on the line between them, to half of a step.
+- With a mesh, a pixel whose coverage is from A to B is as it would be without one. Below A it's clear
+  or as it is at A, and above B it's inked or as it is at B.
+- Which of the two depends on the pixel's rank and the share that's kept, and the ranks in any block
+  of 16 by 16 cells are spread evenly over their range. That all of a dot's pixels have its cell's
+  rank is only tested.
 - Along a line, the chances that round its thickness are spread evenly over each run of eight cells.
-- No two inks get the same angle, or ones that are quarter turns apart. Each ink gets the dot and lpi
-  that were read for it, and its angle if it asks for one.
+- No two inks get the same angle, or ones that are quarter turns apart. Each ink gets the dot, lpi,
+  gain and mesh that were read for it, and its angle if it asks for one.
 - Each ink's screen is made from just that ink's dot, lpi and angle, and the sheet's dpi. That holds
   for all of their values, and for angles that the program chooses. Printing those settings, and the
   arithmetic that makes a screen of them, are only tested.
@@ -206,12 +222,17 @@ size or shape. The lemmas are in src/proofs/.
 
 - Each sheet is identical to the one that test/plain.stet draws pixel by pixel. That's a separate
   program from `Plate.inks`. It's compared on generated artwork, and on every pixel of the sample and
-  of 30 generated posters, as the built program writes them. Those have outlines that cross
-  themselves, dozens of stops, huge cells, and angles that line up with the pixels.
+  of 60 generated posters, as the built program writes them. Those have outlines that cross
+  themselves, dozens of stops, huge cells, and angles that line up with the pixels. Half have gains
+  and meshes.
 - Sharing a sheet's strips among the cores, and writing each to its place in its ink's file.
 - The 1.5 points above, at every tone, on generated screens that mostly line up with the pixels. It
   rests on the errors of a square's 2,500 cells canceling, as random ones would, so it isn't certain.
   On the finest screens, a miss would take about 8 standard deviations for dots, and 12 for lines.
+- The same 1.5 points past a mesh's limits, also on screens where the pattern of kept cells lines up
+  with the pixels. The worst that a search of those found was 0.6.
+- In a flat area, each dot or hole is whole or absent, and each block of 16 by 16 cells keeps its
+  share. For diamonds in cells under 6.4 pixels, which may touch, the test is that no specks are added.
 - On those screens, dots and lines are within a pixel of their exact shape (for round dots, that's
   tested below 39% and above 61%), and a line or a gap that's a pixel wide is unbroken. Once a dot is
   four pixels, fewer than one cell in 100 has a loose pixel of ink.
@@ -219,8 +240,9 @@ size or shape. The lemmas are in src/proofs/.
   screen from the printed line, for those posters and for generated designs with up to ten inks and
   any dot, lpi, angle and dpi.
 - A screen's spacing and angle are the ones that it was made from, at each of the 3,600 angles, to
-  within rounding. That's under a twentieth of a degree for cells of up to five million pixels.
-- Reading a design's words, and accepting every good design.
+  within rounding. That's under a twentieth of a degree for any cell that's accepted.
+- Reading a design's words, including the rules of `gain` and `mesh` lines and the widest cell, and
+  accepting every good design. Also what's printed for those two lines.
 - The message for a web color, that it comes ahead of its line's other mistakes, and that nothing is
   then written. Also that a whole design is the same with its comments as without.
 - Which angles are chosen, and the PNG format.
