@@ -1,14 +1,21 @@
 # Notes
 
+## Open question
+Should a nudge move 0% and 100% too? Read to the letter, `nudge pink 5% darker` would put 5% of pink
+on all of the bare paper, and `lighter` would open holes in every solid. That breaks rules 1 and 2 and
+SPEC.md, which the nudge's ticket doesn't mention. So those two tones stay as they are, and every other
+one moves. The cost is an edge where a fade reaches either: nudged 5% darker, it goes from clear
+straight to 5%, and nudged 5% lighter, from 95% straight to solid.
+
 ## Rules that must always hold
-1. Where I ask for none of an ink, its sheet is completely clear, with any gain and mesh.
-2. Where I ask for an ink at full strength, its sheet is solid, with any gain and mesh.
-3. If I keep the screen, gain and mesh and ask for a darker tone, no pixel loses its ink.
+1. Where I ask for none of an ink, its sheet is completely clear, with any nudge, gain and mesh.
+2. Where I ask for an ink at full strength, its sheet is solid, with any nudge, gain and mesh.
+3. If I keep the screen, nudge, gain and mesh and ask for a darker tone, no pixel loses its ink.
 4. Each sheet is exactly the one that a plain version draws, pixel by pixel.
 5. No two of my inks share a screen angle.
-6. A flat square that's 50 cells wide gets the coverage that prints as my tone, to 1.5 percentage
-   points. That holds for every dot, angle, tone, gain and mesh, anywhere on the sheet, if a cell is
-   at least five pixels.
+6. A flat square that's 50 cells wide gets the coverage that prints as my tone after any nudge, to 1.5
+   percentage points. That holds for every dot, angle, tone, gain and mesh, anywhere on the sheet, if a
+   cell is at least five pixels.
 7. Dots stay compact and lines stay lines, at the lpi and angle that are printed, with no spray of
    loose pixels between them.
 8. A mistake in my design is pointed out by its line, and I never get half of a sheet.
@@ -16,6 +23,8 @@
 10. Adding or removing a comment that's accepted never changes a sheet.
 11. Each ink's sheet has the dot, lpi and angle that are printed for it.
 12. In a flat area, no dot or hole is smaller than at my mesh's limit, unless an edge cuts it.
+13. Nudging an ink darker takes ink from no pixel, and nudging it lighter adds ink to none.
+14. A nudge changes no other ink's sheet.
 
 ## Other rules
 - Lengths are rounded to whole pixels, so a shape that's thinner than a pixel may vanish. A radius or
@@ -26,8 +35,12 @@
 - A gradient keeps its first color before its first stop, and its last color after its last.
 - Tones and coverages have 32,768 steps. A tone that's on the same step as a gain pair's gets that
   pair's coverage.
-- A percentage in a `gain` or `mesh` line that's halfway between two tenths is rounded away from 0.
-- A `gain` or `mesh` line is named in the ink's printed line even if it changes nothing.
+- A nudge takes a tone that's a whole number of tenths to just the step that their sum has, and any
+  other to within a step. A tone within half a step (0.0015 points) of 0% or 100% counts as that, and
+  isn't nudged.
+- A percentage in a `nudge`, `gain` or `mesh` line that's halfway between two tenths is rounded away
+  from 0.
+- A `nudge`, `gain` or `mesh` line is named in the ink's printed line even if it changes nothing.
 - Past a mesh's limits, the share of dots or holes that's kept has 1,024 steps. Dots that touch at the
   limit are still kept or left out one at a time.
 - A design always gives the same sheets, though the dots of a flat area differ at their edges.
