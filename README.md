@@ -158,7 +158,7 @@ Sheets are drawn in tiles of 32 by 32 pixels, and a tile's row is one vector of 
 1. src/cover.stet finds the shapes that show in each tile, once for all inks. src/outline.stet traces
    their edges.
 2. src/fill.stet finds a plane that's near each shape's tones in the tile, and how far off it may be.
-3. src/gain.stet and src/mesh.stet turn those tones into coverages, if the ink has their lines.
+3. src/curve.stet and src/mesh.stet turn those tones into coverages, if the ink has their lines.
 4. src/rough.stet compares rough thresholds with them. It leaves a pixel unsure if the errors could
    change the answer, which is about one in 1,000, and more with a gain or a mesh.
 5. src/press.stet works those pixels out exactly, so the sheet is still the plain version's.

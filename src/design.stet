@@ -1,9 +1,10 @@
 // Reads a design, whose format is in README.md, and separates it into one plate for each ink.
 import ./angles { Angle }
 import ./cover { Layer }
+import ./curve { Curve }
 import ./figure { Figure }
 import ./fill { Fill }
-import ./gain { Gain, read_gain }
+import ./gain { read_gain }
 import ./geometry { Extent, max_pixels }
 import ./mesh { Mesh, read_mesh }
 import ./plate { Plate }
@@ -41,7 +42,7 @@ type InkRequest {
   lpi: F64 = default_lpi,
   angle: Angle? = none,
   dot: Dot = :round,
-  gain: Gain? = none,
+  curve: Curve = Curve {},
   mesh: Mesh? = none,
 }
 
@@ -113,8 +114,8 @@ fn Reader.fit_ink(edit self, words: [Str]) {
   number = @ink_numbers.get(name) else fail complaint("no ink above is named '{name}'")
   edit ink = @inks[number]
   if words[0] == "gain" {
-    if ink.gain is not none { fail complaint("{name} already has a gain line") }
-    ink.gain = read_gain(words[2..])
+    if ink.curve.gain is not none { fail complaint("{name} already has a gain line") }
+    ink.curve.gain = read_gain(words[2..])
   } else {
     if ink.mesh is not none { fail complaint("{name} already has a mesh line") }
     ink.mesh = read_mesh(words[2..])
@@ -153,12 +154,12 @@ spec fn Reader.separates_into(self, ink: Size, fills: [Fill]) -> Bool {
     and every at in 0..fills.size { @figures[at].separates_into(ink, fills[at]) }
 }
 
-// True if an ink has the dot, lpi, gain and mesh that were asked for, and the angle if one was.
+// True if an ink has the dot, lpi, curve and mesh that were asked for, and the angle if one was.
 spec fn InkRequest.is_met_by(self, ink: Ink) -> Bool {
   ink.plate.screen.dot == @dot
     and ink.lpi == @lpi
     and (@angle is none or @angle == ink.angle)
-    and ink.plate.gain == @gain
+    and ink.plate.curve == @curve
     and ink.plate.mesh == @mesh
 }
 
@@ -216,7 +217,7 @@ fn Reader.separate(take self) -> Design {
       name: request.name,
       lpi: request.lpi,
       angle,
-      plate: Plate { screen, fills: @fills(at), gain: request.gain, mesh: request.mesh },
+      plate: Plate { screen, fills: @fills(at), curve: request.curve, mesh: request.mesh },
     })
   }
 

@@ -2,8 +2,6 @@
 // finds the coverage that prints as each tone.
 part proofs/gain
 
-import cpu/simd512
-import ./tile { Lane, Row, look_up, per_lane, side }
 import ./tone { Tenths, Tone, of_tenths, solid }
 import ./values { complaint }
 
@@ -87,122 +85,4 @@ pub fn Gain.coverage(self, tone: Tone) -> Tone {
   next = @pairs.partition_point(pair => of_tenths(pair.tone) < tone)
   if of_tenths(@pairs[next].tone) == tone { return of_tenths(@pairs[next].coverage) }
   between(@pairs[next - 1], @pairs[next], tone)
-}
-
-// A gain's coverage for every tone, which is quicker to look up than to work out.
-pub type GainTable { pub readonly gain: read Gain, coverages: List<Tone> }
-  claim @coverages.size == solid + 1
-  claim every tone in 0..solid + 1 { @coverages[tone] == @gain.coverage_at(Tone(tone)) }
-
-pub fn GainTable.new(gain: Gain) -> GainTable {
-  claim result.gain == gain
-
-  GainTable { gain, coverages: List.filled_by(solid + 1, tone => gain.coverage(Tone(tone))) }
-}
-
-pub inline fn GainTable.coverage(self, tone: Tone) -> Tone {
-  claim result == @gain.coverage_at(tone)
-
-  @coverages[tone]
-}
-
-// Turns the tones of a tile's first rows into coverages.
-pub fn GainTable.correct(self, edit tones: [Row]) {
-  claim every row in 0..tones.size {
-    every k in 0..side {
-      (old tones)[row][k] <= solid and tones[row][k] == @gain.coverage_at(Tone((old tones)[row][k]))
-    }
-  }
-
-  for row in 0..tones.size {
-    for k in 0..side { tones[row][k] = @coverage(Tone(tones[row][k])) }
-  }
-}
-
-// Cuts the range of a tile's ceilings into 32 bins, whose width is a power of two.
-data Bins { lowest: u16, highest: u16, shift: Shift }
-
-type Shift = Int where 0 <= it <= 11
-
-inline fn Bins.of(ceilings: [Row]) -> Bins {
-  claim every row in 0..ceilings.size {
-    every k in 0..side { result.lowest <= ceilings[row][k] <= result.highest }
-  }
-
-  claim result.lowest > result.highest or result.is_wide_enough()
-
-  var lows: Row = [65_535; side], highs: Row = [0; side]
-  for row in 0..ceilings.size {
-    invariant every done in 0..row {
-      every k in 0..side { lows[k] <= ceilings[done][k] <= highs[k] }
-    }
-
-    for k in 0..side {
-      (lows[k], highs[k]) = (min(lows[k], ceilings[row][k]), max(highs[k], ceilings[row][k]))
-    }
-  }
-
-  var lowest: u16 = 65_535, highest: u16 = 0
-  for k in 0..side {
-    (lowest, highest) = (min(lowest, lows[k]), max(highest, highs[k]))
-  }
-
-  Bins { lowest, highest, shift: max(highest.saturating_sub(lowest).bit_width() - 5, 0) }
-}
-
-inline fn Bins.number_of(self, ceiling: u16) -> u16 { (ceiling -% @lowest) >> @shift }
-
-inline fn Bins.first(self, bin: Lane) -> Int { @lowest + (bin << @shift) }
-
-inline fn Bins.last(self, bin: Lane) -> Int { @first(bin) + (1 << @shift) - 1 }
-
-// The lightest and the darkest tone that a pixel in a bin may have.
-inline fn Bins.lightest(self, bin: Lane, slack: u16) -> Tone {
-  Tone((min(@first(bin), @highest) - slack).clamp(0, solid))
-}
-
-inline fn Bins.darkest(self, bin: Lane) -> Tone { Tone(min(@last(bin), min(@highest, solid))) }
-
-// Turns ceilings that are at most `slack` over a tile's tones into ones over its coverages, and
-// returns their slack.
-//
-// Looking up each pixel would be slow, so each gets the highest coverage in its bin. Tones seldom
-// differ much in a tile, so that adds little.
-pub simd fn GainTable.correct_roughly(self, slack: u16, edit ceilings: [Row]) -> u16 {
-  claim every row in 0..ceilings.size {
-    every k in 0..side {
-      @gain.is_corrected((old ceilings)[row][k], slack, ceilings[row][k], result)
-    }
-  }
-
-  simd512.enable()
-  bins = Bins.of(ceilings)
-  var tops: Row = [0; side], widest: u16 = 0
-  for bin in 0..side {
-    invariant every done in 0..bin { @gain.has_top(bins, done, slack, tops[done], widest) }
-
-    tops[bin] = @coverage(bins.darkest(bin))
-    widest = max(widest, tops[bin].saturating_sub(@coverage(bins.lightest(bin, slack))))
-  }
-
-  for row in 0..ceilings.size {
-    invariant every at in 0..ceilings.size {
-      every k in 0..side {
-        before = (old ceilings)[at][k]
-        ceilings[at][k] == if at < row { look_up(tops, bins.number_of(before)) } else { before }
-      }
-    }
-
-    ceilings[row] = per_lane(u16(0), k => look_up(tops, bins.number_of(ceilings[row][k])))
-  }
-
-  prove every row in 0..ceilings.size {
-    every k in 0..side {
-      @gain.is_corrected((old ceilings)[row][k], slack, ceilings[row][k], widest)
-    }
-  } by {
-    bin_is_corrected(@gain, bins, (old ceilings)[row][k], slack, ceilings[row][k], widest)
-  }
-
-  widest
 }

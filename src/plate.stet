@@ -2,15 +2,15 @@
 //
 // The specs here say which pixels it inks, one at a time, and the lemmas are the rules that follow.
 import ./cover { Layer, hides }
+import ./curve { Curve, curve_never_falls }
 import ./fill { Fill, over }
-import ./gain { Gain, darker_tone_never_covers_less }
 import ./mesh { Mesh, more_coverage_is_never_held_lighter }
 import ./ramp { darker_stops_never_shade_lighter, level_stretch_gives_its_tone }
 import ./screen { Screen }
 import ./tone { Tone, solid }
 
 // It has a fill for each layer.
-pub data Plate { screen: Screen, fills: List<Fill>, gain: Gain? = none, mesh: Mesh? = none }
+pub data Plate { screen: Screen, fills: List<Fill>, curve: Curve = Curve {}, mesh: Mesh? = none }
 
 // A pixel's tone once the first `count` layers have been painted.
 pub spec fn tone_after(layers: [Layer], fills: [Fill], count: Int, x: Int, y: Int) -> Int {
@@ -25,12 +25,10 @@ pub spec fn tone_after(layers: [Layer], fills: [Fill], count: Int, x: Int, y: In
   over(fills[count - 1].tone_at(x, y), under, layer.overprints)
 }
 
-// The coverage that prints as a tone.
-pub spec fn Plate.corrected(self, tone: Tone) -> Tone {
-  if @gain is some(gain) { gain.coverage_at(tone) } else { tone }
-}
+// A tone's coverage, before any mesh.
+pub spec fn Plate.corrected(self, tone: Tone) -> Tone { @curve.coverage_at(tone) }
 
-// What a pixel's threshold is compared with. The mesh applies after the gain.
+// What a pixel's threshold is compared with. The mesh applies after the curve.
 pub spec fn Plate.coverage(self, tone: Tone, x: Int, y: Int) -> Tone {
   if @mesh is some(mesh) { mesh.held(@screen, @corrected(tone), x, y) } else { @corrected(tone) }
 }
@@ -80,10 +78,10 @@ pub proof fn full_strength_is_solid(layers: [Layer], plate: Plate, layer: Int, x
   }
 }
 
-// With the same screen, gain, mesh and shapes, darkening any colors and stops takes ink from no
+// With the same screen, curve, mesh and shapes, darkening any colors and stops takes ink from no
 // pixel.
 pub proof fn darker_plate_keeps_ink(layers: [Layer], light: Plate, dark: Plate, x: Int, y: Int) {
-  require light.screen == dark.screen, light.gain == dark.gain, light.mesh == dark.mesh
+  require light.screen == dark.screen, light.curve == dark.curve, light.mesh == dark.mesh
   require layers.size == light.fills.size, layers.size == dark.fills.size
   require every at in 0..layers.size { dark.fills[at].darkens(light.fills[at]) }
 
@@ -101,7 +99,7 @@ pub proof fn darker_plate_keeps_ink(layers: [Layer], light: Plate, dark: Plate, 
 
   lighter = Tone(tone_after(layers, light.fills, layers.size, x, y))
   darker = Tone(tone_after(layers, dark.fills, layers.size, x, y))
-  if dark.gain is some(gain) { darker_tone_never_covers_less(gain, lighter, darker) }
+  curve_never_falls(dark.curve, lighter, darker)
   if dark.mesh is some(mesh) {
     more_coverage_is_never_held_lighter(
       mesh,

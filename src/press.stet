@@ -7,8 +7,8 @@ part proofs/press, proofs/press_points, proofs/press_blocks, proofs/press_fit, p
 import masks
 import cpu/simd512
 import ./cover { Area, Cover, Layer, Piece, piece_is_its_layer, skipped_layers_dont_show }
+import ./curve { CurveTable }
 import ./fill { Fill, over }
-import ./gain { GainTable }
 import ./geometry { Extent }
 import ./grid { Site, Sites }
 import ./mesh { Mesh }
@@ -25,9 +25,9 @@ import ./tile {
 import ./tone { Tone, solid }
 
 // A plate that's ready to draw.
-pub type Press { pub readonly plate: read Plate, rough: RoughScreen?, gain: GainTable? }
+pub type Press { pub readonly plate: read Plate, rough: RoughScreen?, curve: CurveTable? }
   claim if @rough is some(rough) { rough.grid.screen == @plate.screen }
-  claim if @gain is some(lookup) { @plate.gain == lookup.gain } else { @plate.gain is none }
+  claim if @curve is some(lookup) { @plate.curve == lookup.curve } else { @plate.curve.is_empty() }
 
 pub fn Press.new(plate: Plate) -> Press {
   claim result.plate == plate
@@ -35,7 +35,7 @@ pub fn Press.new(plate: Plate) -> Press {
   Press {
     plate,
     rough: RoughScreen.of(plate.screen),
-    gain: plate.gain.map(gain => GainTable(gain)),
+    curve: if plate.curve.is_empty() { none } else { CurveTable(plate.curve) },
   }
 }
 
@@ -329,8 +329,8 @@ inline fn Press.inked_points(self, cover: Cover, block: Block, queue: Queue) -> 
   }
 
   proof points_have_their_tones(scene, block, queue, tones)
-  if @gain is some(gain) {
-    for at in 0..max_points { tones[at] = gain.coverage(tones[at]) }
+  if @curve is some(curve) {
+    for at in 0..max_points { tones[at] = curve.coverage(tones[at]) }
   }
 
   if @plate.mesh is some(mesh) { mesh.hold_points(@plate.screen, queue.points, edit tones) }
@@ -560,7 +560,7 @@ inline fn judge_spots(
   }
 }
 
-// Corrects a tile's ceilings for any gain, and returns their new slack.
+// Corrects a tile's ceilings for any curve, and returns their new slack.
 inline fn Press.correct(
   self,
   block: Block,
@@ -573,15 +573,15 @@ inline fn Press.correct(
 
   claim scene.is_over_corrected(tile, block.rows, ceilings, result)
 
-  gain = @gain else return slack
-  corrected = gain.correct_roughly(slack, edit ceilings[..block.rows])
+  curve = @curve else return slack
+  corrected = curve.correct_roughly(slack, edit ceilings[..block.rows])
   prove every row in 0..block.rows {
     every k in 0..side {
       coverage = scene.corrected_at(tile, row, k)
       coverage <= ceilings[row][k] <= min(coverage + corrected, solid)
     }
   } by {
-    unfold gain.gain.is_corrected((old ceilings)[row][k], slack, ceilings[row][k], corrected)
+    unfold curve.curve.is_corrected((old ceilings)[row][k], slack, ceilings[row][k], corrected)
   }
 
   corrected
@@ -732,14 +732,14 @@ inline fn doubt_edges(
   }
 }
 
-// The planes of a block's coverages. With a gain or a mesh they're unknown, so no tile has only
+// The planes of a block's coverages. With a curve or a mesh they're unknown, so no tile has only
 // spots.
 inline fn Press.coverage_planes(self, tones: Planes, scene: ProofOnly<Scene>) -> Planes {
   proved require identical(scene.plate, @plate), scene.is_near(tones)
 
   claim scene.is_near_coverages(result)
 
-  if @plate.gain is none and @plate.mesh is none { return tones }
+  if @plate.curve.is_empty() and @plate.mesh is none { return tones }
   Planes.by(_ => Plane { ..Plane.level(0.0), error: unknown })
 }
 
@@ -808,7 +808,7 @@ inline fn Press.fit_exactly(
     every k in 0..side { tones[row][k] == scene.coverage_at(tile, row, k) }
   }
 
-  if @gain is some(gain) { gain.correct(edit tones[..block.rows]) }
+  if @curve is some(curve) { curve.correct(edit tones[..block.rows]) }
   if @plate.mesh is some(mesh) { _ = @hold(mesh, block, tile, 0, edit tones, scene) }
 }
 

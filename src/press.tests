@@ -95,7 +95,7 @@ fn any_artwork(edit rng: Rng, window: Window, is_fitted: Bool) -> Artwork {
   if is_fitted {
     (has_gain, has_mesh) = [(true, false), (false, true), (true, true)][rng.below(3)]
     if has_gain {
-      artwork.plate.gain = read_gain(any_fit.gain_words(edit rng).words().list())
+      artwork.plate.curve.gain = read_gain(any_fit.gain_words(edit rng).words().list())
     }
 
     if has_mesh {

@@ -241,7 +241,7 @@ pub fn is_inked_on_mesh(screen: Screen, mesh: Mesh, x: Int, y: Int, coverage: In
 
 pub fn is_inked(layers: [Layer], plate: Plate, x: Int, y: Int) -> Bool {
   tone = tone_at(layers, plate, x, y)
-  coverage = if plate.gain is some(gain) { coverage_for(gain, tone) } else { tone }
+  coverage = if plate.curve.gain is some(gain) { coverage_for(gain, tone) } else { tone }
   if plate.mesh is some(mesh) { return is_inked_on_mesh(plate.screen, mesh, x, y, coverage) }
   is_inked_at_tone(plate.screen, x, y, coverage)
 }

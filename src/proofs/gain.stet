@@ -98,41 +98,3 @@ pub proof fn darker_tone_never_covers_less(gain: Gain, light: Tone, dark: Tone) 
     }
   }
 }
-
-// True if `after` is at most `new_slack` over the coverage of any tone that `before` is at most
-// `slack` over.
-pub spec fn Gain.is_corrected(self, before: u16, slack: u16, after: u16, new_slack: u16) -> Bool {
-  opaque
-
-  after <= solid and every tone in 0..solid + 1 {
-    if tone <= before <= tone + slack {
-      @coverage_at(Tone(tone)) <= after <= @coverage_at(Tone(tone)) + new_slack
-    }
-  }
-}
-
-proof fn bin_is_corrected(gain: Gain, bins: Bins, ceiling: u16, slack: u16, top: u16, widest: u16) {
-  require bins.lowest <= ceiling <= bins.highest, bins.is_wide_enough()
-
-  spec bin = Int(bins.number_of(ceiling))
-
-  require 0 <= bin < side, gain.has_top(bins, bin, slack, top, widest)
-
-  claim gain.is_corrected(ceiling, slack, top, widest)
-
-  prove every tone in 0..solid + 1 {
-    if tone <= ceiling <= tone + slack {
-      gain.coverage_at(Tone(tone)) <= top <= gain.coverage_at(Tone(tone)) + widest
-    }
-  } by {
-    darker_tone_never_covers_less(gain, bins.lightest(bin, slack), Tone(tone))
-    darker_tone_never_covers_less(gain, Tone(tone), bins.darkest(bin))
-  }
-}
-
-spec fn Bins.is_wide_enough(self) -> Bool { @number_of(@highest) < side }
-
-// True if `top` is the highest coverage in a bin, and is at most `widest` over the lowest.
-spec fn Gain.has_top(self, bins: Bins, bin: Lane, slack: u16, top: u16, widest: u16) -> Bool {
-  top == @coverage_at(bins.darkest(bin)) and top <= @coverage_at(bins.lightest(bin, slack)) + widest
-}

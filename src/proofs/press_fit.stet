@@ -1,4 +1,4 @@
-// Why ceilings over a tile's tones become ones over its coverages, with a gain and a mesh.
+// Why ceilings over a tile's tones become ones over its coverages, with a curve and a mesh.
 part of press
 
 // True if a scene is of this press's plate, at this block.
@@ -18,7 +18,7 @@ spec fn Scene.is_over_tones(self, tile: Tile, rows: Int, ceilings: Rows, slack: 
   }
 }
 
-// Likewise, over the coverage that prints as its tone.
+// Likewise, over the coverage that the curve gives its tone.
 spec fn Scene.is_over_corrected(self, tile: Tile, rows: Int, ceilings: Rows, slack: u16) -> Bool {
   rows <= side and every row in 0..rows {
     every k in 0..side {
