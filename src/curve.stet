@@ -3,18 +3,21 @@ part proofs/curve
 
 import cpu/simd512
 import ./gain { Gain, darker_tone_never_covers_less }
+import ./nudge { Nudge }
 import ./tile { Lane, Row, look_up, per_lane, side }
 import ./tone { Tone, solid }
 
-pub data Curve { gain: Gain? = none }
+// The nudge applies before the gain.
+pub data Curve { nudge: Nudge? = none, gain: Gain? = none }
 
 // True if there's nothing to apply, so that coverage is tone.
-pub inline fn Curve.is_empty(self) -> Bool { @gain is none }
+pub inline fn Curve.is_empty(self) -> Bool { @nudge is none and @gain is none }
 
 fn Curve.coverage(self, tone: Tone) -> Tone {
   claim result == @coverage_at(tone)
 
-  if @gain is some(gain) { gain.coverage(tone) } else { tone }
+  nudged = if @nudge is some(nudge) { nudge.apply(tone) } else { tone }
+  if @gain is some(gain) { gain.coverage(nudged) } else { nudged }
 }
 
 // A curve's coverage for every tone, which is quicker to look up than to work out.

@@ -7,6 +7,7 @@ import ./fill { Fill }
 import ./gain { read_gain }
 import ./geometry { Extent, max_pixels }
 import ./mesh { Mesh, read_mesh }
+import ./nudge { read_nudge }
 import ./plate { Plate }
 import ./png { Dpi, max_dpi }
 import ./screen { Dot, Screen }
@@ -108,12 +109,15 @@ fn Reader.add_ink(edit self, line: Int, words: [Str]) {
   @inks.push(ink)
 }
 
-// Takes a gain or a mesh line.
+// Takes a nudge, gain or mesh line.
 fn Reader.fit_ink(edit self, words: [Str]) {
   name = words.get(1) else fail complaint("{words[0]} needs the name of an ink")
   number = @ink_numbers.get(name) else fail complaint("no ink above is named '{name}'")
   edit ink = @inks[number]
-  if words[0] == "gain" {
+  if words[0] == "nudge" {
+    if ink.curve.nudge is not none { fail complaint("{name} already has a nudge line") }
+    ink.curve.nudge = read_nudge(words[2..])
+  } else if words[0] == "gain" {
     if ink.curve.gain is not none { fail complaint("{name} already has a gain line") }
     ink.curve.gain = read_gain(words[2..])
   } else {
@@ -126,7 +130,7 @@ fn Reader.add_line(edit self, line: Int, words: [Str]) {
   match words[0] {
     "sheet" => fail complaint("a design has only one sheet line")
     "ink" => @add_ink(line, words[1..])
-    "gain" | "mesh" => @fit_ink(words)
+    "nudge" | "gain" | "mesh" => @fit_ink(words)
     "rectangle" | "circle" | "polygon" => @figures.push(Figure(line, words, @ruler))
     "flat" | "linear" | "radial" | "stop" | "overprint" => {
       if @figures.is_empty() { fail complaint("{words[0]} belongs after a shape") }

@@ -132,6 +132,11 @@ test fit_mistake {
   "mesh red 30% to 100%\nmesh gold 30.1% to 90%" => "5: expected 0% to 30%, but found '30.1%'"
   "mesh red 8% to 69.94%"                        => "4: expected 70% to 100%, but found '69.94%'"
   "mesh red 0% to 100%\nmesh red 8% to 90%"      => "5: red already has a mesh line"
+  "nudge"                                        => "4: nudge needs the name of an ink"
+  "nudge red 5% lighter\nnudge blue 5% lighter\nink blue" => "5: no ink above is named 'blue'"
+  "nudge red 50% lighter\nnudge gold 50.1% lighter" => "5: expected 0% to 50%, but found '50.1%'"
+  "nudge red 5% lighter\nnudge gold 5%"          => "5: expected 'nudge INK N% darker' or 'nudge INK N% lighter'"
+  "nudge red 0% darker\nnudge red 0% darker"     => "5: red already has a nudge line"
 }
 
 // The lines begin at line 4.
@@ -169,6 +174,7 @@ const every_line: List<Text> = [
   "polygon 0,0 8,0 4,4",
   "mesh red 8% to 90%",
   "  linear 0,0 8,0",
+  "nudge red 5% darker",
   "  stop 0%",
   "  stop 100% red 5%",
 ]

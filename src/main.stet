@@ -20,6 +20,10 @@ fn sheet_path(folder: Path, ink: Ink) -> Path { "{folder}/{sheets.file_name(ink)
 fn describe(sheet: Sheet, ink: Ink) -> Text {
   screen = "{ink.lpi} lpi at {F64(ink.angle) / 10.0} degrees, {ink.plate.screen.dot.name} dots"
   var line = "{ink.name}.png: {sheet.width} x {sheet.height} pixels, {screen}"
+  if ink.plate.curve.nudge is some(nudge) {
+    line.add(", nudged {F64(nudge.amount) / 10.0}% {nudge.direction.name}")
+  }
+
   if ink.plate.curve.gain is not none { line.add(", corrected for gain") }
   if ink.plate.mesh is some(mesh) {
     line.add(", held from {F64(mesh.lightest) / 10.0}% to {F64(mesh.darkest) / 10.0}%")

@@ -263,6 +263,141 @@ test "gain and mesh lines may stand anywhere below their ink, and change no othe
   })
 }
 
+// Expects an ink's sheets in two folders to be the same.
+fn expect_same(ink: Str, one: Str, other: Str) {
+  expect sheet_at("{one}/{ink}.png") == sheet_at("{other}/{ink}.png")
+}
+
+test "40% nudged 5% darker is 45%" with scenarios {
+  with_tool(() => {
+    start = "sheet 2 x 2 in at 600 dpi\nink pink\n"
+    expect printed_for("nudged", start + "nudge pink 5% darker\nrectangle 0,0 2,2\n  flat pink 40%")
+      == "pink.png: 1200 x 1200 pixels, 45 lpi at 22.5 degrees, round dots, nudged 5% darker\n"
+    expect percent_inked(sheet_at("nudged/pink.png"), 0, 1200).is_near(45.0, 0.1)
+
+    _ = printed_for("edited", start + "rectangle 0,0 2,2\n  flat pink 45%")
+    expect_same("pink", "nudged", "edited")
+  })
+}
+
+test "a fade is nudged after it's blended, and no other ink changes" with scenarios {
+  text = """
+    sheet 2 x 10 in at 360 dpi
+    ink gold
+    ink navy lpi 35 dot line
+    rectangle 0,0 2,10
+      linear 0,0 0,10
+      stop 0%  gold 100%
+      nudge navy 8% lighter
+      stop 100%  gold 20%  navy 80%
+    """
+
+  with_tool(() => {
+    expect printed_for("nudged", text)
+      == "gold.png: 720 x 3600 pixels, 45 lpi at 22.5 degrees, round dots\n"
+        + "navy.png: 720 x 3600 pixels, 35 lpi at 52.5 degrees, line dots, nudged 8% lighter\n"
+    navy = sheet_at("nudged/navy.png")
+    expect percent_inked(navy, 0, 360) == 0.0
+    for strip in 1..10 {
+      expect percent_inked(navy, 360 * strip, 360).is_near(F64(8 * strip - 4), 0.3)
+    }
+
+    _ = printed_for("bare", text.replace("nudge navy 8% lighter", ""))
+    expect_same("gold", "nudged", "bare")
+  })
+}
+
+test "a nudge comes after overprinting, and before gain and mesh" with scenarios {
+  text = """
+    sheet 4 x 2 in at 600 dpi
+    ink red dot diamond
+    mesh red 8% to 90%
+    gain red 25% as 40%  50% as 70%  75% as 90%
+    rectangle 0,0 4,2
+      flat red 42.5%
+    rectangle 0,0 2,2
+      flat red 30%
+      overprint
+    rectangle 2,0 4,2
+      flat red 95%
+    nudge red 12.46% darker
+    """
+
+  with_tool(() => {
+    expect printed_for("nudged", text)
+      == "red.png: 2400 x 1200 pixels, 45 lpi at 22.5 degrees, diamond dots, nudged 12.5% darker, "
+        + "corrected for gain, held from 8% to 90%\n"
+    red = sheet_at("nudged/red.png")
+    expect percent_across(red, 0, 1200).is_near(37.5, 0.1)
+    expect percent_across(red, 1200, 1200) == 100.0
+  })
+}
+
+test "a nudge may be from 0% to 50%, once it's rounded" with scenarios {
+  text = """
+    sheet 2 x 2 in at 300 dpi
+    ink red
+    ink gold
+    nudge red 50.04% lighter
+    nudge gold 0% darker
+    rectangle 0,0 2,2
+      flat red 60%  gold 30%
+    """
+
+  with_tool(() => {
+    expect printed_for("nudged", text)
+      == "red.png: 600 x 600 pixels, 45 lpi at 22.5 degrees, round dots, nudged 50% lighter\n"
+        + "gold.png: 600 x 600 pixels, 45 lpi at 52.5 degrees, round dots, nudged 0% darker\n"
+    expect percent_inked(sheet_at("nudged/red.png"), 0, 600).is_near(10.0, 0.1)
+    expect percent_inked(sheet_at("nudged/gold.png"), 0, 600).is_near(30.0, 0.1)
+  })
+}
+
+test "a nudge leaves bare paper and 0% clear, and 100% solid" with scenarios {
+  nudge = each("50% darker", "50% lighter", "0% lighter")
+  with_tool(() => {
+    expect printed_for("nudged", "{card}\nnudge red {nudge}\nnudge blue {nudge}")
+        .count(", nudged {nudge}\n")
+      == 2
+    expect sheet_at("nudged/red.png").rows() == ["############", "####......##", "####......##"]
+    expect sheet_at("nudged/blue.png").rows() == ["............", "....###.....", "....###....."]
+  })
+}
+
+test "a tone that's nudged to where a gain is level gets the lowest coverage" with scenarios {
+  text = """
+    sheet 2 x 2 in at 300 dpi
+    ink red
+    gain red 20% as 40%  60% as 40%
+    nudge red 20% darker
+    rectangle 0,0 2,2
+      flat red 20%
+    """
+
+  with_tool(() => {
+    _ = printed_for("level", text)
+    expect percent_inked(sheet_at("level/red.png"), 0, 600).is_near(20.0, 0.1)
+  })
+}
+
+test "a second nudge line is refused, and no sheet is written" with scenarios {
+  with_tool(() => {
+    write_file(
+      "twice",
+      """
+        sheet 2 x 2 in at 300 dpi
+        ink red
+        nudge red 5% lighter
+        rectangle 0,0 2,2
+          flat red 40%
+        nudge red 5% darker
+        """,
+    )
+    expect run_command("twice out") == refusal(1, "line 6: red already has a nudge line")
+    expect read_file_bytes("out/red.png") is none
+  })
+}
+
 // The percentages that README.md gives for the wedge's patches.
 const wedge_tones: [[Int; 6]; 7] = [
   [0, 1, 2, 3, 4, 5],

@@ -1,18 +1,24 @@
 // Which coverage a curve gives each tone, and why a ceiling that's corrected is still one.
 part of curve
 
+spec fn Curve.nudged(self, tone: Tone) -> Tone {
+  if @nudge is some(nudge) { nudge.apply(tone) } else { tone }
+}
+
 pub spec fn Curve.coverage_at(self, tone: Tone) -> Tone {
   opaque
 
   claim if tone == 0 or tone == solid or @is_empty() { result == tone }
 
-  if @gain is some(gain) { gain.coverage_at(tone) } else { tone }
+  if @gain is some(gain) { gain.coverage_at(@nudged(tone)) } else { @nudged(tone) }
 }
 
 pub proof fn curve_never_falls(curve: Curve, light: Tone, dark: Tone) {
   claim if light <= dark { curve.coverage_at(light) <= curve.coverage_at(dark) }
 
-  if curve.gain is some(gain) { darker_tone_never_covers_less(gain, light, dark) }
+  if curve.gain is some(gain) {
+    darker_tone_never_covers_less(gain, curve.nudged(light), curve.nudged(dark))
+  }
 }
 
 // True if `after` is at most `new_slack` over the coverage of any tone that `before` is at most
