@@ -1,6 +1,7 @@
 import random { Rng }
 import ./geometry { Point }
 import ./gradient { Axis }
+import ./nudge { Nudge }
 import ./ramp { Ramp, Stop }
 import ./shape
 import ./tone { Tone, solid }
@@ -178,6 +179,16 @@ const every_line: List<Text> = [
   "  stop 0%",
   "  stop 100% red 5%",
 ]
+
+test "a nudge changes only its own ink's curve, wherever it stands" (nudge: Nudge) {
+  lines = every_line[..1] + ["ink gold", "ink blue"] + every_line[1..]
+  var wanted = parse(lines.join("\n"))
+  wanted.inks[1].plate.curve.nudge = nudge
+  line = "nudge blue {F64(nudge.amount) / 10.0}% {nudge.direction.name}"
+  for at in 3..=lines.size {
+    expect parse((lines[..at] + [line] + lines[at..]).join("\n")) == wanted
+  }
+}
 
 const hex = "0123456789abcdefABCDEF"
 

@@ -1,4 +1,5 @@
 import ./values { Complaint, read_tone }
+import /test/plain
 
 fn nudge_of(words: Str) -> Nudge { read_nudge(words.words().list()) }
 
@@ -27,6 +28,11 @@ test "a whole number of tenths goes to the tone that a color has for their sum" 
   for tenths in 1..1000 {
     expect nudge.apply(of_tenths(tenths)) == of_tenths((tenths + change).clamp(0, 1000))
   }
+}
+
+test "each tone is nudged as in the plain version" {
+  nudge = nudge_of("{each("0%", "0.1%", "8%", "33.3%", "50%")} {each("darker", "lighter")}")
+  for tone in 0..=solid { expect nudge.apply(Tone(tone)) == plain.nudged(nudge, tone) }
 }
 
 fn refusal(words: Str) -> Text {

@@ -4,6 +4,7 @@ import ./gain { read_gain }
 import ./geometry { Pixel, Point, max_pixels }
 import ./gradient { Axis, Position }
 import ./mesh { read_mesh }
+import ./nudge { Nudge, read_nudge }
 import ./ramp { Ramp, Stop }
 import ./screen { Dot, Screen }
 import ./shape { Shape }
@@ -85,6 +86,8 @@ fn Artwork.add_any_layer(edit self, edit rng: Rng, window: Window, overprints: B
   @plate.fills.push(any_fill(edit rng, window))
 }
 
+fn any_nudge(edit rng: Rng) -> Nudge { read_nudge(any_fit.nudge_words(edit rng).words().list()) }
+
 fn any_artwork(edit rng: Rng, window: Window, is_fitted: Bool) -> Artwork {
   var artwork = Artwork { layers: [], plate: Plate { screen: any_screen(edit rng), fills: [] } }
   for _ in 0..=rng.below(4) {
@@ -101,6 +104,8 @@ fn any_artwork(edit rng: Rng, window: Window, is_fitted: Bool) -> Artwork {
     if has_mesh {
       artwork.plate.mesh = read_mesh(any_fit.mesh_words(edit rng).words().list())
     }
+
+    if rng.chance(0.5) { artwork.plate.curve.nudge = any_nudge(edit rng) }
   }
 
   artwork
@@ -220,6 +225,25 @@ test "darkening any of a plate's tones keeps all of its ink" (seed: u64, most: T
   }
 
   for at, dark in drawn(artwork, window) { expect (light[at] & ~dark) == 0 }
+}
+
+test "a darker nudge keeps all of a plate's ink, and a lighter one adds none" (seed: u64) {
+  var rng = random.new(seed)
+  window = any_window(edit rng)
+  var artwork = any_artwork(edit rng, window, is_fitted: each(false, true))
+  artwork.plate.curve.nudge = none
+  before = drawn(artwork, window)
+  nudge = any_nudge(edit rng)
+  artwork.plate.curve.nudge = nudge
+  for at, after in drawn(artwork, window) {
+    (light, dark) = if nudge.direction is :darker {
+      (before[at], after)
+    } else {
+      (after, before[at])
+    }
+
+    expect (light & ~dark) == 0
+  }
 }
 
 test "a layer that overprints keeps all of the ink under it" (seed: u64) {

@@ -1,7 +1,13 @@
-// Generates what comes after the ink's name in a gain or a mesh line.
+// Generates what comes after the ink's name in a nudge, gain or mesh line.
 import random { Rng }
 
 fn percent(tenths: Int) -> Text { "{F64(tenths) / 10.0}%" }
+
+// Its amount is often at an end of its range, or a tenth from one.
+pub fn nudge_words(edit rng: Rng) -> Text {
+  amount = if rng.chance(0.7) { rng.below(501) } else { [0, 1, 499, 500][rng.below(4)] }
+  "{percent(amount)} {if rng.chance(0.5) { "darker" } else { "lighter" }}"
+}
 
 // It has a few pairs or hundreds. Many have stretches that are level or very steep, even at the
 // ends.

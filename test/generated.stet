@@ -97,10 +97,19 @@ fn any_fits(edit rng: Rng) -> Text {
   text
 }
 
+fn any_nudges(edit rng: Rng) -> Text {
+  inks.map(ink => "nudge {ink} {any_fit.nudge_words(edit rng)}\n").join("")
+}
+
 fn main() {
   var rng = random.new(1)
   for _ in 0..30 { compare.check_design(any_poster(edit rng)) }
   for _ in 0..30 {
     compare.check_design(any_poster(edit rng) + any_fits(edit rng))
+  }
+
+  for at in 0..20 {
+    text = any_poster(edit rng) + any_nudges(edit rng)
+    compare.check_design(if at % 2 == 0 { text } else { text + any_fits(edit rng) })
   }
 }

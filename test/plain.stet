@@ -5,6 +5,7 @@ import /src/cover { Layer }
 import /src/gain { Gain }
 import /src/gradient { Gradient }
 import /src/mesh { Mesh }
+import /src/nudge { Nudge }
 import /src/plate { Plate }
 import /src/ramp { Ramp }
 import /src/screen { Dot, Phase, Screen }
@@ -187,6 +188,19 @@ fn step_of(tenths: Int) -> Int { nearest(F64(tenths) * 32768.0 / 1000.0) }
 
 fn nearest(number: F64) -> Int { number.round().to_int() else panic("it's a number of steps") }
 
+// Adds a nudge's points or takes them off, within 0% to 100%, but leaves those two as they are.
+// A tone stays as many steps from its nearest tenth as it was.
+pub fn nudged(nudge: Nudge, tone: Int) -> Int {
+  if tone is 0 | 32768 { return tone }
+  tenths = nearest(F64(tone) * 1000.0 / 32768.0)
+  wanted = match nudge.direction {
+    :darker => tenths + nudge.amount
+    :lighter => tenths - nudge.amount
+  }
+
+  (step_of(wanted) + tone - step_of(tenths)).clamp(0, 32768)
+}
+
 // The lowest coverage that prints as a tone, except that 100% stays solid.
 pub fn coverage_for(gain: Gain, tone: Int) -> Int {
   if tone == 32768 { return tone }
@@ -240,7 +254,8 @@ pub fn is_inked_on_mesh(screen: Screen, mesh: Mesh, x: Int, y: Int, coverage: In
 }
 
 pub fn is_inked(layers: [Layer], plate: Plate, x: Int, y: Int) -> Bool {
-  tone = tone_at(layers, plate, x, y)
+  painted = tone_at(layers, plate, x, y)
+  tone = if plate.curve.nudge is some(nudge) { nudged(nudge, painted) } else { painted }
   coverage = if plate.curve.gain is some(gain) { coverage_for(gain, tone) } else { tone }
   if plate.mesh is some(mesh) { return is_inked_on_mesh(plate.screen, mesh, x, y, coverage) }
   is_inked_at_tone(plate.screen, x, y, coverage)
