@@ -1,6 +1,7 @@
 #!/bin/sh
-# Times the built program, $PROGRAM, on a busy poster like README.md's, and then with a gain and a
-# mesh for every ink. It writes 933 MB, so run it in an empty folder with that much room.
+# Times the built program, $PROGRAM, on a busy poster like README.md's, and then with a nudge for
+# every ink, with a gain and a mesh, and with all three. It writes 933 MB, so run it in an empty
+# folder with that much room.
 set -eu
 
 awk '
@@ -53,7 +54,12 @@ for ink in 0 1 2 3 4 5; do
   printf 'gain i%s 25%% as 40%%  50%% as 70%%  75%% as 90%%\nmesh i%s 8%% to 90%%\n' $ink $ink >> fitted
 done
 
-for design in plain fitted; do
+printf 'nudge i%s %s%% %s\n' 0 5 darker 1 2.5 lighter 2 20 darker 3 20 lighter 4 50 darker 5 50 lighter \
+  > nudges
+cat plain nudges > nudged
+cat fitted nudges > both
+
+for design in plain nudged fitted both; do
   start=$(date +%s%N)
   timeout 10 "$PROGRAM" $design sheets > /dev/null
   echo "$design: $(( ($(date +%s%N) - start) / 1000000 )) ms"

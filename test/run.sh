@@ -24,29 +24,32 @@ ink red lpi 25000000
 ink blue lpi 1000000 dot line
 gain blue 50% as 70%
 mesh blue 30% to 70%
+ink gold lpi 1000000
+nudge gold 50% darker
 circle 4194304,-4194304 4194304
   radial -4194304,4194304 1
   stop 0%
-  stop 100% red 50%
+  stop 100% red 50% gold 50%
 polygon -4194304,-4194304 4194304,0 4194304,4194304 0,4194304
   linear -4194304,-4194304 4194304,4194304
-  stop 0% red 100%
+  stop 0% red 100% gold 100%
   stop 100%
 END
   "$PROGRAM" design sheets > printed
   grep -qF "red.png: $size pixels" printed
 done
 
-# The most inks, each with a mesh and the most pairs that a gain can have.
+# The most inks, each with a nudge, a mesh and the most pairs that a gain can have.
 pairs=$(seq 0 1000 | sed 's/.*/&e-1% as &e-1%/' | tr '\n' ' ')
 {
   echo 'sheet 40 x 40 px at 600 dpi'
   for ink in $(seq 900); do
     printf 'ink %s\ngain %s %s\nmesh %s 8%% to 90%%\n' "$ink" "$ink" "$pairs" "$ink"
+    echo "nudge $ink 50% lighter"
   done
 } > design
 timeout 60 "$PROGRAM" design many > printed
-[ "$(grep -c ', corrected for gain, held from 8% to 90%$' printed)" = 900 ]
+[ "$(grep -c ', nudged 50% lighter, corrected for gain, held from 8% to 90%$' printed)" = 900 ]
 
 # Far too many inks are refused as soon as they've been read.
 {
