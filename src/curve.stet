@@ -3,7 +3,7 @@ part proofs/curve
 
 import cpu/simd512
 import ./gain { Gain, darker_tone_never_covers_less }
-import ./nudge { Nudge }
+import ./nudge { Nudge, nudged_tones_keep_order }
 import ./tile { Lane, Row, look_up, per_lane, side }
 import ./tone { Tone, solid }
 

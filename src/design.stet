@@ -111,6 +111,12 @@ fn Reader.add_ink(edit self, line: Int, words: [Str]) {
 
 // Takes a nudge, gain or mesh line.
 fn Reader.fit_ink(edit self, words: [Str]) {
+  // It changes nothing but the ink that it names.
+  claim identical(self, Reader { ..old self, inks: @inks }), @inks.size == old @inks.size
+  claim every at in 0..@inks.size {
+    identical(@inks[at], (old @inks)[at]) or words.size > 1 and @ink_numbers.get(words[1]) == at
+  }
+
   name = words.get(1) else fail complaint("{words[0]} needs the name of an ink")
   number = @ink_numbers.get(name) else fail complaint("no ink above is named '{name}'")
   edit ink = @inks[number]

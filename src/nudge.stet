@@ -23,6 +23,15 @@ pub fn Nudge.change(self) -> Int {
 // take 20% and 20% to a step over 40%, which a gain can give a very different coverage.
 pub fn Nudge.apply(self, tone: Tone) -> Tone {
   // Bare paper stays clear and full strength stays solid, which outranks any nudge.
+  claim if tone == 0 or tone == solid { result == tone }
+
+  // Any other tone moves by the amount, to within a step. These are in thousandths of a step.
+  spec points = if @direction is :darker { @amount * solid } else { -@amount * solid }
+  spec wanted = (1000 * Int(tone) + points).clamp(0, 1000 * solid)
+  claim if 0 < tone < solid { (1000 * Int(result) - wanted).abs() <= 1000 }
+
+  claim if @direction is :darker { result >= tone } else { result <= tone }
+
   if tone == 0 or tone == solid { return tone }
 
   from = (1000 * Int(tone) + solid / 2) / solid
@@ -30,4 +39,16 @@ pub fn Nudge.apply(self, tone: Tone) -> Tone {
   if to < 0 { return 0 }
   if to > 1000 { return solid }
   Tone((Int(tone) - of_tenths(from) + of_tenths(to)).clamp(0, solid))
+}
+
+// A whole number of tenths goes to just the tone that a color has for the sum.
+pub proof fn tenths_add_up(nudge: Nudge, tenths: Tenths) {
+  require 0 < tenths < 1000
+
+  spec sum = if nudge.direction is :darker { tenths + nudge.amount } else { tenths - nudge.amount }
+  claim nudge.apply(of_tenths(tenths)) == of_tenths(sum.clamp(0, 1000))
+}
+
+pub proof fn nudged_tones_keep_order(nudge: Nudge, light: Tone, dark: Tone) {
+  claim if light <= dark { nudge.apply(light) <= nudge.apply(dark) }
 }

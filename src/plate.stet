@@ -2,9 +2,10 @@
 //
 // The specs here say which pixels it inks, one at a time, and the lemmas are the rules that follow.
 import ./cover { Layer, hides }
-import ./curve { Curve, curve_never_falls }
+import ./curve { Curve, curve_never_falls, nudge_moves_coverage_one_way }
 import ./fill { Fill, over }
 import ./mesh { Mesh, more_coverage_is_never_held_lighter }
+import ./nudge { Nudge }
 import ./ramp { darker_stops_never_shade_lighter, level_stretch_gives_its_tone }
 import ./screen { Screen }
 import ./tone { Tone, solid }
@@ -109,6 +110,23 @@ pub proof fn darker_plate_keeps_ink(layers: [Layer], light: Plate, dark: Plate, 
       x,
       y,
     )
+  }
+}
+
+// Nudging an ink darker takes ink from no pixel, and nudging it lighter adds ink to none.
+pub proof fn nudge_moves_ink_one_way(layers: [Layer], plate: Plate, nudge: Nudge, x: Int, y: Int) {
+  require layers.size == plate.fills.size, plate.curve.nudge is none
+
+  spec nudged = Plate { ..plate, curve: Curve { ..plate.curve, nudge } }
+  claim if nudge.direction is :darker and plate.inks(layers, x, y) { nudged.inks(layers, x, y) }
+  claim if nudge.direction is :lighter and nudged.inks(layers, x, y) { plate.inks(layers, x, y) }
+
+  tone = Tone(tone_after(layers, plate.fills, layers.size, x, y))
+  nudge_moves_coverage_one_way(plate.curve, nudge, tone)
+  if plate.mesh is some(mesh) {
+    (before, after) = (plate.corrected(tone), nudged.corrected(tone))
+    more_coverage_is_never_held_lighter(mesh, plate.screen, before, after, x, y)
+    more_coverage_is_never_held_lighter(mesh, plate.screen, after, before, x, y)
   }
 }
 

@@ -16,8 +16,21 @@ pub spec fn Curve.coverage_at(self, tone: Tone) -> Tone {
 pub proof fn curve_never_falls(curve: Curve, light: Tone, dark: Tone) {
   claim if light <= dark { curve.coverage_at(light) <= curve.coverage_at(dark) }
 
+  if curve.nudge is some(nudge) { nudged_tones_keep_order(nudge, light, dark) }
   if curve.gain is some(gain) {
     darker_tone_never_covers_less(gain, curve.nudged(light), curve.nudged(dark))
+  }
+}
+
+pub proof fn nudge_moves_coverage_one_way(curve: Curve, nudge: Nudge, tone: Tone) {
+  require curve.nudge is none
+
+  spec (before, after) = (curve.coverage_at(tone), Curve { ..curve, nudge }.coverage_at(tone))
+  claim if nudge.direction is :darker { before <= after } else { after <= before }
+
+  if curve.gain is some(gain) {
+    darker_tone_never_covers_less(gain, tone, nudge.apply(tone))
+    darker_tone_never_covers_less(gain, nudge.apply(tone), tone)
   }
 }
 
