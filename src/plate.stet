@@ -123,6 +123,8 @@ pub proof fn nudge_moves_ink_one_way(layers: [Layer], plate: Plate, nudge: Nudge
 
   tone = Tone(tone_after(layers, plate.fills, layers.size, x, y))
   nudge_moves_coverage_one_way(plate.curve, nudge, tone)
+
+  // A mesh keeps the two coverages in order, whichever is the higher.
   if plate.mesh is some(mesh) {
     (before, after) = (plate.corrected(tone), nudged.corrected(tone))
     more_coverage_is_never_held_lighter(mesh, plate.screen, before, after, x, y)

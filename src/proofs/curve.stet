@@ -16,6 +16,7 @@ pub spec fn Curve.coverage_at(self, tone: Tone) -> Tone {
 pub proof fn curve_never_falls(curve: Curve, light: Tone, dark: Tone) {
   claim if light <= dark { curve.coverage_at(light) <= curve.coverage_at(dark) }
 
+  // The nudge keeps the tones in order, and then so does the gain.
   if curve.nudge is some(nudge) { nudged_tones_keep_order(nudge, light, dark) }
   if curve.gain is some(gain) {
     darker_tone_never_covers_less(gain, curve.nudged(light), curve.nudged(dark))
