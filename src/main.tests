@@ -441,6 +441,15 @@ test "with a gain and a mesh, each has the coverage that prints as its tone" wit
   )
 }
 
+test "with a nudge, each has its nudged tone, except the first and the last" with scenarios {
+  (words, points) = each(("7.5% darker", 7.5), ("7.5% lighter", -7.5))
+  with_tool(() => expect_wedge("nudge wedge {words}\n", tone => if 0.0 < tone < 100.0 {
+    (tone + points).clamp(0.0, 100.0)
+  } else {
+    tone
+  }))
+}
+
 test "a second mesh line is refused, and no sheet is written" with scenarios {
   with_tool(() => {
     write_file(
