@@ -42,6 +42,7 @@ The `sheet` line comes first. Indenting is optional, and `#` starts a comment, u
 | `radial X,Y RADIUS` | Gives it a gradient outward from a center |
 | `stop N% INK N% ...` | The color at that part of the gradient. Give two or more, in order. Two at one place make a hard edge |
 | `overprint` | Where an ink is already darker under this shape, it stays so |
+| `nudge INK N% darker` | [Moves](#nudging-an-ink) that ink's tones by N points. It may be `lighter` instead |
 | `gain INK N% as N% ...` | What each coverage on the ink's sheet [prints as](#gain) |
 | `mesh INK N% to N%` | The lightest and the darkest coverage that your [mesh holds](#mesh) |
 
@@ -65,6 +66,23 @@ A color is given by inks and tones, so `flat #ff8800` is a mistake, and not a co
 - Every other `#` starts a comment. So `# fade` and `#sky` are comments, though `#fade` after other
   words is refused.
 
+## Nudging an ink
+
+    nudge pink 5% darker
+    nudge navy 2.5% lighter
+
+If a test print shows an ink a little weak or heavy, this adds N points to its tones or takes them
+off, in flat colors and fades alike. So 40% nudged 5% darker is 45%. A result over 100% is 100%, and
+one under 0% is 0%. It applies once, after blending and overprinting, and before gain and mesh.
+
+**0% and 100% aren't nudged,** so bare paper stays clear and solids stay solid. That leaves an edge
+where a fade reaches either. Nudged 5% darker, it goes from clear straight to 5%, and nudged 5%
+lighter, from 95% straight to solid. To lighten a solid, give it a lower tone in its color.
+
+N is from 0 to 50, and is rounded to a tenth before it's checked. The line is optional, and may stand
+anywhere below its ink's line, once for each ink. The ink's printed line gains `, nudged 5% darker`,
+ahead of any gain or mesh.
+
 ## Fitting an ink to your mesh and press
 
     gain red 25% as 40%  50% as 70%  75% as 90%
@@ -80,8 +98,8 @@ Ink spreads, so tones print too dark. Each pair says that a coverage on the shee
 Coverages must rise, and tones mustn't fall. `0% as 0%` and `100% as 100%` are implied and may be
 written, but those two coverages can't print as anything else. Straight lines join the pairs.
 
-Shapes are blended and overprinted first. Then each pixel gets the lowest coverage that prints as its
-tone, except that 100% stays solid. Without `gain`, coverage is tone.
+Shapes are blended, overprinted and nudged first. Then each pixel gets the lowest coverage that prints
+as its tone, except that 100% stays solid. Without `gain`, coverage is tone.
 
 ### Mesh
 
@@ -113,8 +131,8 @@ samples/wedge.txt is a sheet of 8 x 10 in, with 42 flat patches. The first is ba
     82%  85%  88%  90%  92%  94%
     95%  96%  97%  98%  99% 100%
 
-1. Give it the dpi, lpi, angle and dot that you'll use, but no `gain` or `mesh` line, and run
-   `tmp/halftone samples/wedge.txt tmp/wedge`.
+1. Give it the dpi, lpi, angle and dot that you'll use, but no `nudge`, `gain` or `mesh` line, and
+   run `tmp/halftone samples/wedge.txt tmp/wedge`.
 2. Print wedge.png on film at its actual size, with no scaling or color correction. Burn it and print
    it as you would the job, with the same mesh, ink, squeegee and stock, and let it dry.
 3. **Mesh.** Under a loupe, find the lightest patch whose dots all printed, and the darkest whose holes
@@ -150,8 +168,9 @@ A busy poster of 24 x 36 in at 1200 dpi, with six inks and 2,000 shapes, takes 0
 on four cores with AVX-512. Writing its 933 MB to the same disk takes 0.5 s by itself, and replacing
 old sheets adds about 0.25 s. With only AVX2, the poster takes about 2.6 s.
 
-With a gain and a mesh for every ink it takes 2 to 3.5 s, or about 8 s with only AVX2. slow/busy.sh
-makes such a poster, and times it with and without them.
+With a gain and a mesh for every ink it takes 2 to 3.5 s, or about 8 s with only AVX2. With a nudge for
+every ink it takes about 2 s, or 6 s with only AVX2, and with all three lines 2.5 to 4 s, or up to 10 s.
+slow/busy.sh makes such a poster, and times it with and without them.
 
 Sheets are drawn in tiles of 32 by 32 pixels, and a tile's row is one vector of 16-bit lanes.
 
@@ -160,7 +179,7 @@ Sheets are drawn in tiles of 32 by 32 pixels, and a tile's row is one vector of 
 2. src/fill.stet finds a plane that's near each shape's tones in the tile, and how far off it may be.
 3. src/curve.stet and src/mesh.stet turn those tones into coverages, if the ink has their lines.
 4. src/rough.stet compares rough thresholds with them. It leaves a pixel unsure if the errors could
-   change the answer, which is about one in 1,000, and more with a gain or a mesh.
+   change the answer, which is about one in 1,000, and more with a nudge, a gain or a mesh.
 5. src/press.stet works those pixels out exactly, so the sheet is still the plain version's.
 
 If a screen's cells are under 8 to 11 pixels wide, depending on its angle, or are over about 4,000,
@@ -170,9 +189,9 @@ every pixel is worked out exactly. That's several times slower.
 
 **Each strip that's drawn has just the pixels that the plate asks for.** A pixel is inked if its
 threshold is below its coverage. That comes from painting each shape that covers it, in order, and
-then applying any gain and mesh. That's `Plate.inks` in src/plate.stet, and the claim is on
-`Press.draw_strip` in src/press.stet. It holds for every screen, gain, mesh, shape, gradient and sheet
-size. So it covers:
+then applying any nudge, gain and mesh. That's `Plate.inks` in src/plate.stet, and the claim is on
+`Press.draw_strip` in src/press.stet. It holds for every screen, nudge, gain, mesh, shape, gradient and
+sheet size. So it covers:
 
 - The rough screening, the pixels that are worked out exactly, and the tiles and shapes that are
   skipped as clear, solid or hidden.
@@ -180,14 +199,16 @@ size. So it covers:
   floats. No pixel is decided roughly unless the exact answer is the same.
 - Where each pixel lands in its strip's words, and that the bits past the sheet's edge are clear.
 
-These rules are proved of `Plate.inks`, and so hold for each pixel that's drawn, with any gain and mesh:
+These rules are proved of `Plate.inks`, and so hold for each pixel that's drawn, with any nudge, gain and
+mesh:
 
 - A pixel is clear if every shape that shows there has the ink at 0%. In a gradient, that means at
   the stop on each side of the pixel, or at the nearest one if it's beyond them all.
 - It's inked if a shape there has the ink at 100%, in the same sense, and no later shape replaces
   that one.
-- With the same screen, gain, mesh, shapes and places of stops, darkening any colors or stops takes
-  ink from no pixel.
+- With the same screen, nudge, gain, mesh, shapes and places of stops, darkening any colors or stops
+  takes ink from no pixel.
+- Nudging an ink darker takes ink from no pixel, and nudging it lighter adds ink to none.
 
 And on their own:
 
@@ -197,6 +218,10 @@ And on their own:
   where the color doesn't name it. Each ink's plate gets its own fill for every shape, and the shapes
   keep their order and whether they overprint.
 - A blend of two stops lies between their tones.
+- A nudge moves each tone but 0% and 100% by its amount, to within a step, and stops at those two. A
+  whole number of tenths goes to just the step that their sum has.
+- Reading a `nudge`, `gain` or `mesh` line changes no shape, and no ink but the one that's looked up by
+  its name. That the other inks' files then come out the same is only tested.
 - With a gain, a tone under 100% that some pairs have gets the lowest of their coverages. A tone
   between two pairs' gets the coverage on the line between them, to half of a step.
 - With a mesh, a pixel whose coverage is from A to B is as it would be without one. Below A it's clear
@@ -206,7 +231,7 @@ And on their own:
   rank is only tested.
 - Along a line, the chances that round its thickness are spread evenly over each run of eight cells.
 - No two inks get the same angle, or ones that are quarter turns apart. Each ink gets the dot, lpi,
-  gain and mesh that were read for it, and its angle if it asks for one.
+  nudge, gain and mesh that were read for it, and its angle if it asks for one.
 - Each ink's screen is made from just that ink's dot, lpi and angle, and the sheet's dpi. That holds
   for all of their values, and for angles that the program chooses. Printing those settings, and the
   arithmetic that makes a screen of them, are only tested.
@@ -222,9 +247,9 @@ size or shape. The lemmas are in src/proofs/.
 
 - Each sheet is identical to the one that test/plain.stet draws pixel by pixel. That's a separate
   program from `Plate.inks`. It's compared on generated artwork, and on every pixel of the sample and
-  of 60 generated posters, as the built program writes them. Those have outlines that cross
+  of 80 generated posters, as the built program writes them. Those have outlines that cross
   themselves, dozens of stops, huge cells, and angles that line up with the pixels. Half have gains
-  and meshes.
+  and meshes, and a quarter have nudges.
 - Sharing a sheet's strips among the cores, and writing each to its place in its ink's file.
 - The 1.5 points above, at every tone, on generated screens that mostly line up with the pixels. It
   rests on the errors of a square's 2,500 cells canceling, as random ones would, so it isn't certain.
@@ -241,8 +266,8 @@ size or shape. The lemmas are in src/proofs/.
   any dot, lpi, angle and dpi.
 - A screen's spacing and angle are the ones that it was made from, at each of the 3,600 angles, to
   within rounding. That's under a twentieth of a degree for any cell that's accepted.
-- Reading a design's words, including the rules of `gain` and `mesh` lines and the widest cell, and
-  accepting every good design. Also what's printed for those two lines.
+- Reading a design's words, including the rules of `nudge`, `gain` and `mesh` lines and the widest
+  cell, and accepting every good design. Also what's printed for those three lines.
 - The message for a web color, that it comes ahead of its line's other mistakes, and that nothing is
   then written. Also that a whole design is the same with its comments as without.
 - Which angles are chosen, and the PNG format.
