@@ -187,61 +187,61 @@ every pixel is worked out exactly. That's several times slower.
 
 ## What's proved
 
-**Each strip that's drawn has just the pixels that the plate asks for.** A pixel is inked if its
-threshold is below its coverage. That comes from painting each shape that covers it, in order, and
-then applying any nudge, gain and mesh. That's `Plate.inks` in src/plate.stet, and the claim is on
-`Press.draw_strip` in src/press.stet. It holds for every screen, nudge, gain, mesh, shape, gradient and
-sheet size. So it covers:
+**The fast drawing inks just the pixels that a simple rule does.** By that rule, each shape that covers
+a pixel is painted in order, and any nudge, gain and mesh turn the resulting tone into a coverage. The
+pixel is inked if that's above its threshold, a level that the screen sets for each pixel.
 
-- The rough screening, the pixels that are worked out exactly, and the tiles and shapes that are
-  skipped as clear, solid or hidden.
-- The error bounds of the rough thresholds, the planes and the ceilings, with each rounding of their
-  floats. No pixel is decided roughly unless the exact answer is the same.
-- Where each pixel lands in its strip's words, and that the bits past the sheet's edge are clear.
+That holds for every screen, nudge, gain, mesh, shape, gradient and sheet size. So none of the
+shortcuts in [How it's fast](#how-its-fast) changes a pixel, even by rounding. The rule is `Plate.inks`
+in src/plate.stet, the claim is on `Press.draw_strip` in src/press.stet, and the lemmas are in
+src/proofs/.
 
-These rules are proved of `Plate.inks`, and so hold for each pixel that's drawn, with any nudge, gain and
-mesh:
+For each pixel that's drawn, with any nudge, gain and mesh:
 
-- A pixel is clear if every shape that shows there has the ink at 0%. In a gradient, that means at
-  the stop on each side of the pixel, or at the nearest one if it's beyond them all.
+- It's clear if every shape that shows there has the ink at 0%. In a gradient, that means at the stop
+  on each side of the pixel, or at the nearest one if it's beyond them all.
 - It's inked if a shape there has the ink at 100%, in the same sense, and no later shape replaces
   that one.
-- With the same screen, nudge, gain, mesh, shapes and places of stops, darkening any colors or stops
-  takes ink from no pixel.
-- Nudging an ink darker takes ink from no pixel, and nudging it lighter adds ink to none.
+- Darkening any colors or stops, and changing nothing else, takes ink from no pixel.
+- Compared with no nudge, a darker nudge takes ink from no pixel, and a lighter one adds ink to none.
 
-And on their own:
+For tones, which have 32,768 steps:
 
-- 0% becomes no ink, 100% becomes full strength, and a higher percentage is never a lighter tone.
-  Each is within one of the 32,768 steps of what it says.
-- A shape's fill for an ink has that ink's tone from its flat color or from each of its stops, or 0%
-  where the color doesn't name it. Each ink's plate gets its own fill for every shape, and the shapes
-  keep their order and whether they overprint.
+- In a color, 0% becomes no ink, 100% becomes full strength, and a higher percentage is never a
+  lighter tone. Each is within a step of what it says.
+- Each ink gets its own tone from each flat color and stop, or 0% where the color doesn't name it.
+  The shapes keep their order and whether they overprint.
 - A blend of two stops lies between their tones.
-- A nudge moves each tone but 0% and 100% by its amount, to within a step, and stops at those two. A
-  whole number of tenths goes to just the step that their sum has.
-- Reading a `nudge`, `gain` or `mesh` line changes no shape, and no ink but the one that's looked up by
-  its name. That the other inks' files then come out the same is only tested.
-- With a gain, a tone under 100% that some pairs have gets the lowest of their coverages. A tone
-  between two pairs' gets the coverage on the line between them, to half of a step.
-- With a mesh, a pixel whose coverage is from A to B is as it would be without one. Below A it's clear
-  or as it is at A, and above B it's inked or as it is at B.
-- Which of the two depends on the pixel's rank and the share that's kept, and the ranks in any block
-  of 16 by 16 cells are spread evenly over their range. That all of a dot's pixels have its cell's
-  rank is only tested.
-- Along a line, the chances that round its thickness are spread evenly over each run of eight cells.
-- No two inks get the same angle, or ones that are quarter turns apart. Each ink gets the dot, lpi,
-  nudge, gain and mesh that were read for it, and its angle if it asks for one.
-- Each ink's screen is made from just that ink's dot, lpi and angle, and the sheet's dpi. That holds
-  for all of their values, and for angles that the program chooses. Printing those settings, and the
-  arithmetic that makes a screen of them, are only tested.
-- A line with a web color is refused, by its number. Splitting any other line into words succeeds,
-  and gives just those before its first `#`.
+- A nudge moves each tone but 0% and 100% by its amount, to within a step, and stops at those two.
+  Tones in whole tenths of a percent add up exactly, so 20% nudged 20% darker is the same as 40%.
+- With a gain, a tone that's in one or more pairs gets the lowest of their coverages, except that 100%
+  stays solid. Any other gets the coverage on the line between the pairs on each side, to half a step.
 
-The proofs say what a call gives if it returns. Apart from comments and web colors, they start from
-a design that's been read, and they stop at a strip's words. They take the formulas for a screen, a
-pixel's threshold and its place in a gradient as given, so they don't say that a dot has the right
-size or shape. The lemmas are in src/proofs/.
+For screens and meshes:
+
+- No two inks get the same angle, or ones that are quarter turns apart.
+- Each ink gets the dot, lpi, nudge, gain and mesh that were read for it, and its angle if it asks for
+  one. Its screen is made from just its dot, lpi and angle, and the sheet's dpi.
+- With `mesh INK A% to B%`, a pixel whose coverage is from A to B is as it would be without it. Below A
+  it's clear or as it is at A, and above B it's inked or as it is at B.
+- The pattern that chooses which dots or holes a mesh keeps is even in any block of 16 by 16 cells.
+  That each is then kept or left out whole is only tested.
+- The pattern that rounds a line's thickness up or down is even over each run of eight cells.
+
+For reading a design:
+
+- A line with a web color is refused, by its number. Any other line is split into just the words
+  before its first `#`.
+- Reading a `nudge`, `gain` or `mesh` line changes no shape, and no ink but the one that it names. That
+  the other inks' files then come out the same is only tested.
+
+**Where the proofs stop.** Apart from those last two rules, they start from a design that's been read,
+and end at rows of pixels in memory. So it's only tested that your lines are read as you meant, that
+the files hold those pixels, and that the printed lines describe them. Nor do the proofs rule out a
+crash, or a good design being refused.
+
+They also take the formulas for screens and gradients as given. So it's only tested that dots have the
+right size, shape, spacing and angle, and that a fade is even and in the right place.
 
 ## What's only tested
 
@@ -250,17 +250,18 @@ size or shape. The lemmas are in src/proofs/.
   of 80 generated posters, as the built program writes them. Those have outlines that cross
   themselves, dozens of stops, huge cells, and angles that line up with the pixels. Half have gains
   and meshes, and a quarter have nudges.
-- Sharing a sheet's strips among the cores, and writing each to its place in its ink's file.
-- The 1.5 points above, at every tone, on generated screens that mostly line up with the pixels. It
-  rests on the errors of a square's 2,500 cells canceling, as random ones would, so it isn't certain.
-  On the finest screens, a miss would take about 8 standard deviations for dots, and 12 for lines.
+- Sharing a sheet's rows among the cores, and writing each to its place in its ink's file.
+- [Tones are true](#how-true-the-tones-are) to 1.5 points, on generated screens that mostly line up with
+  the pixels. That rests on the errors of a square's 2,500 cells canceling, as random ones would, so it
+  isn't certain. On the finest screens, a miss would take about 8 standard deviations for dots, and 12
+  for lines.
 - The same 1.5 points past a mesh's limits, also on screens where the pattern of kept cells lines up
   with the pixels. The worst that a search of those found was 0.6.
 - In a flat area, each dot or hole is whole or absent, and each block of 16 by 16 cells keeps its
   share. For diamonds in cells under 6.4 pixels, which may touch, the test is that no specks are added.
-- On those screens, dots and lines are within a pixel of their exact shape (for round dots, that's
-  tested below 39% and above 61%), and a line or a gap that's a pixel wide is unbroken. Once a dot is
-  four pixels, fewer than one cell in 100 has a loose pixel of ink.
+- In cells of five pixels or more, dots and lines are within a pixel of their exact shape (for round
+  dots, that's tested below 39% and above 61%), and a line or a gap that's a pixel wide is unbroken.
+  Once a dot is four pixels, fewer than one cell in 100 has a loose pixel of ink.
 - Each sheet has the dot, lpi and angle that are printed for it. The plain version makes its own
   screen from the printed line, for those posters and for generated designs with up to ten inks and
   any dot, lpi, angle and dpi.
@@ -268,6 +269,7 @@ size or shape. The lemmas are in src/proofs/.
   within rounding. That's under a twentieth of a degree for any cell that's accepted.
 - Reading a design's words, including the rules of `nudge`, `gain` and `mesh` lines and the widest
   cell, and accepting every good design. Also what's printed for those three lines.
+- A percentage in one of those lines comes to the same step as it does in a color.
 - The message for a web color, that it comes ahead of its line's other mistakes, and that nothing is
   then written. Also that a whole design is the same with its comments as without.
 - Which angles are chosen, and the PNG format.
