@@ -45,3 +45,73 @@ README.md or NOTES.md names or allows each of these, except the second.
    an inch cuts 48 of its 2,012 dots below the limit's 13 pixels, some to one pixel.
 7. **Should `flat #orange` be refused?** It isn't a web color by README.md's rule, so it's read as `flat`
    and a comment. The shape silently becomes bare paper.
+
+## 2027-01-07, a second review, at 4e93263
+
+**One small bug,** which wastes disk space. No sheet was wrong. The seven gaps above still stand.
+
+### Bug: a stopped run's hidden files stay, if it overlapped another run
+
+With this as `poster`:
+
+    sheet 24 x 36 in at 1200 dpi
+    ink red
+    mesh red 8% to 90%
+    rectangle 0,0 24,36
+    flat red 5%
+
+start a second run while the first is writing, stop it, and then run again once both have ended:
+
+    tmp/halftone poster out & sleep 0.05
+    timeout 0.1 tmp/halftone poster out
+    wait
+    tmp/halftone poster out
+    ls -A out
+
+- **The right answer** is only red.png. NOTES.md says that a stopped run "leaves hidden unfinished
+  files, which the next run with those inks clears away".
+- **The program** also leaves `.red.png.0a2f100a84925829-2.saving~`, of about 20 MB. It was still there
+  after three more good runs, in 10 tries of 10. SIGINT and SIGKILL do the same. Six overlapping runs
+  of a two-ink design, all killed, left ten such files after the next run.
+- A run that's stopped with no other going is cleared up as NOTES.md says. The file above went only
+  when two runs overlapped again.
+
+### What was tried
+
+- 3,599 random designs in px, in and mm, against shapes, fades, overprints, nudges and gains worked
+  out from README.md and NOTES.md, and not from the program's formulas. Each pixel of one ink lay
+  between those of the flat sheets for the half percents around its coverage.
+- A build with `--no-avx512` and one with `--dev` gave the same bytes on all of those. The first also
+  did on the sample and the busy poster, where it met README.md's times for AVX2. It ran on a processor
+  that has AVX-512. One, two and three cores gave the same bytes as four.
+- 2,000 flat sheets past a mesh's limit, with cells from 2.3 pixels up. No round or diamond dot or hole
+  was smaller than the smallest at the limit, and no whole sheet missed its coverage by 0.3 points.
+- Loose pixels on 34,632 flat sheets, at common dpi and lpi and each whole percent at which a dot is
+  four pixels. The worst had one in 600 cells.
+- Errors injected into reads, writes, syncs, renames and locks, and too few threads or open files. No
+  sheet was left partial, and only a failed rename left old beside new.
+- A sheet of 4.5 GB, whose checksums and tones were right, and odd sizes read with libpng.
+- Every halfway tenth in a nudge, a design from a pipe, linked folders, names that aren't UTF-8 or are
+  too long, umasks, and a closed or full standard output.
+- Speed at 24 x 36 in and 600 dpi. 3,600 rays, 5,000 rings, 10,000 crossing strips and 170,000 faded
+  triangles each took under 4 s. 1,000 overprinted glows that each span the sheet, with a nudge, gain
+  and mesh, took 14 s. At 1200 dpi, a fade from 69.99% to 70.01% with `gain` pairs of `1% as 70%` and
+  `99% as 70%` took 19 s, against 1.3 s with no gain.
+
+### For the owner to decide
+
+8. **Should a renamed or removed ink's sheet be pointed out?** Rename `blue` to `navy` and run again,
+   and blue.png stays beside navy.png with no warning. It could be burned as part of the job.
+9. **Should adding an ink turn the others' screens?** `ink red` and `ink blue` get 22.5 and 52.5 degrees.
+   Add `ink gold angle 45` below them, and they get 82.5 and 18.7. Screens that are already burned then
+   don't match the new sheets, and only the printed lines show it.
+10. **Should nearly equal angles be refused?** `angle 22.5` and `angle 22.6` at one lpi are accepted with
+    no warning, though they'd print a moire pattern.
+11. **Should a shape that draws nothing be pointed out?** On `sheet 1 x 1 in at 300 dpi`, both
+    `rectangle 0.1,0.5 0.9,0.501` and `rectangle 10,10 90,90` give a clear sheet and exit with 0.
+12. **Should a star be filled?** `polygon 300,470 420,880 100,620 500,620 180,880` has a bare middle.
+    NOTES.md says so, but README.md doesn't.
+13. **Should a byte that isn't UTF-8 be pointed out by its line?** A Latin-1 degree sign in a comment
+    gives "it isn't UTF-8 text" and exit code 2, with no line.
+14. **Should README.md list exit code 102?** That's the code when a thread can't be started, and at
+    some limits on open files, such as `ulimit -n 16`. The old sheets were kept.
