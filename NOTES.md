@@ -1,18 +1,11 @@
 # Notes
 
-## Open question
-Should a nudge move 0% and 100% too? Read to the letter, `nudge pink 5% darker` would put 5% of pink
-on all of the bare paper, and `lighter` would open holes in every solid. That breaks rules 1 and 2 and
-SPEC.md, which the nudge's ticket doesn't mention. So those two tones stay as they are, and every other
-one moves. The cost is an edge where a fade reaches either: nudged 5% darker, it goes from clear
-straight to 5%, and nudged 5% lighter, from 95% straight to solid.
-
 ## Rules that must always hold
 1. Where I ask for none of an ink, its sheet is completely clear, with any nudge, gain and mesh.
 2. Where I ask for an ink at full strength, its sheet is solid, with any nudge, gain and mesh.
 3. If I keep the screen, nudge, gain and mesh and ask for a darker tone, no pixel loses its ink.
 4. Each sheet is exactly the one that a plain version draws, pixel by pixel.
-5. No two of my inks share a screen angle.
+5. No two of my inks share a screen angle, though two line screens may cross.
 6. A flat square that's 50 cells wide gets the coverage that prints as my tone after any nudge, to 1.5
    percentage points. That holds for every dot, angle, tone, gain and mesh, anywhere on the sheet, if a
    cell is at least five pixels.
@@ -22,7 +15,8 @@ straight to 5%, and nudged 5% lighter, from 95% straight to solid.
 9. A web color in my design is pointed out by its line, and no sheet is written or replaced.
 10. Adding or removing a comment that's accepted never changes a sheet.
 11. Each ink's sheet has the dot, lpi and angle that are printed for it.
-12. In a flat area, no dot or hole is smaller than at my mesh's limit, unless an edge cuts it.
+12. In a flat area, no dot or hole is smaller than at my mesh's limit, unless an edge cuts it. The rare
+    loose pixels that README.md describes aren't dots.
 13. Nudging an ink darker takes ink from no pixel, and nudging it lighter adds ink to none.
 14. A nudge changes no other ink's sheet.
 
@@ -47,7 +41,9 @@ straight to 5%, and nudged 5% lighter, from 95% straight to solid.
 - The lpi is from 1 to half of the dpi, so below 90 dpi each ink has to give its own. An ink
   whose cell is over 4,194,304 pixels wide is refused, on its line.
 - Angles are from -360 to 360, rounded to a tenth of a degree. Those that are quarter turns apart
-  count as the same, even for line screens, so there can be at most 900 inks.
+  count as the same, except that two line screens that both give an angle clash only at half turns. A
+  clash is reported on the later ink's line.
+- There can be at most 900 inks, even if some of them cross.
 - Adding or reordering inks can change the angles of those that don't give one.
 - An ink's name has only lower-case letters, digits, - and _. It's declared above its first use.
 - Memory grows with inks times shapes, by about 70 bytes for each pair, and more for a gradient.
