@@ -19,6 +19,7 @@
     loose pixels that README.md describes aren't dots.
 13. Nudging an ink darker takes ink from no pixel, and nudging it lighter adds ink to none.
 14. A nudge changes no other ink's sheet.
+15. Runs that overlap and succeed leave the folder as if they had taken turns, if it can be locked.
 
 ## Other rules
 - Lengths are rounded to whole pixels, so a shape that's thinner than a pixel may vanish. A radius or

@@ -14,6 +14,19 @@ The exit code is 1 for a mistake in the design, 2 for a wrong command line or a 
 read, and 3 if a sheet can't be written. The list of sheets is printed once they're all saved, and
 if that fails the code is 101, or 141 for a closed pipe.
 
+## Runs that share a folder
+
+A run waits while another is writing to its folder, by whatever path, and then writes all of its own
+sheets. Runs into different folders don't wait, and nor does a design with a mistake. A run that was
+killed holds up no other, but one that's suspended does. Waiting prints nothing on standard output and
+leaves no file. After ten seconds, a line on standard error says what it's waiting for.
+
+Runs take turns by an `flock` on the folder, so they also wait for any other program that holds one.
+
+**Turns can't be promised** in a folder that you can't list, or on a disk with no locks. There a run
+writes its sheets without waiting, and no other waits for it. On a network disk, runs on different
+machines may not wait for each other.
+
 ## A design
 
     sheet 100 x 150 mm at 600 dpi   # in, mm or px

@@ -13,6 +13,7 @@ import ./design { Design, Ink }
 import ./png { Encoder, band_rows }
 import ./press { Press }
 import ./tile { side }
+import ./turns
 
 // This limits the files that are open, and the room that unfinished ones take on the disk.
 const inks_at_a_time = 8
@@ -161,7 +162,9 @@ fn save_together(
   }
 }
 
+// Waits until no other run is writing to the folder.
 pub fn save(artwork: Design, folder: io.Folder, bytes_per_sync: Size = usual_bytes_per_sync) {
+  _turn = turns.wait_for_turn(folder)
   for inks in artwork.inks.chunks(inks_at_a_time) {
     save_together(artwork, inks, folder, [], bytes_per_sync)
   }

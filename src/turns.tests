@@ -1,10 +1,11 @@
 // Runs that share a folder. These tests run the real main on a simulated machine.
 import file_details
-import io
 import random { Rng }
 import sim
 import tasks
-import server/scenarios { check_concurrent, main_host, read_file_bytes, run_command, write_file }
+import server/scenarios {
+  HostProcess, check_concurrent, main_host, read_file_bytes, run_command, start_command, write_file,
+}
 import ./main
 
 fn flat_design(inks: [Text], percent: Int) -> Text {
@@ -75,5 +76,57 @@ test "runs that overlap leave a folder as if they had taken turns, by any path" 
         alone[order[2]][ink] else alone[order[1]][ink] else alone[order[0]][ink]
       })
     )
+  })
+}
+
+fn names_in(folder: Path) -> List<Text> { main_host().run_function(() => io.list_names(folder)) }
+
+// Starts a run into `out`, and suspends it once it has an unfinished sheet there.
+fn start_writing(design: Str) -> HostProcess {
+  main_host().run_function(() => io.make_folders("out"))
+  before = names_in("out")
+  run = start_command("{design} out")
+  while names_in("out").all(name => before.has(name)) { _ = tasks.sleep(100us) }
+  run.signal(:stop)
+  expect run.wait_for_exit(1s) is none
+  run
+}
+
+test "a run waits in silence until the one before it ends, or is killed" with scenarios {
+  with_tool(() => {
+    write_file("light", flat_design(["a"], 30))
+    write_file("dark", flat_design(["a"], 60))
+    first = start_writing("light")
+    unfinished = names_in("out")
+    second = start_command("dark out")
+    expect second.wait_for_exit(1m) is none
+    expect (second.stdout(), names_in("out")) == ("", unfinished)
+
+    first.signal(each(:cont, :kill))
+    expect second.wait_for_exit(1s) == 0
+    expect second.stdout() == run_command("dark alone").stdout
+    expect (names_in("out"), sheets_in("out")) == (["a.png"], sheets_in("alone"))
+  })
+}
+
+test "a run into another folder doesn't wait, and nor does a mistake" with scenarios {
+  (command, exit_code) =
+    each(("light other", 0), ("light out/in", 0), ("light .", 0), ("bad out", 1))
+  with_tool(() => {
+    write_file("light", flat_design(["a"], 30))
+    write_file("bad", flat_design(["a"], 101))
+    first = start_writing("light")
+    expect start_command(command).wait_for_exit(1s) == exit_code
+    first.signal(:cont)
+    expect first.wait_for_exit(1s) == 0
+  })
+}
+
+test "sheets can be saved on a disk that can't lock a folder" with scenarios {
+  with_tool(() => {
+    main_host().edit_disk(disk => { disk.has_flock = false })
+    write_file("light", flat_design(["a"], 30))
+    expect run_command("light out").exit_code == 0
+    expect names_in("out") == ["a.png"]
   })
 }

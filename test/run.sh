@@ -16,6 +16,25 @@ code=0
 grep -qF 'line 5:' errors
 cmp before.png sheets/red.png
 
+# Two runs at once, by different paths, leave one run's nine sheets.
+for tone in 30 60; do
+  {
+    echo 'sheet 4 x 4 in at 600 dpi'
+    seq 9 | sed 's/^/ink /'
+    echo 'rectangle 0,0 4,4'
+    echo flat $(seq 9 | sed "s/$/ $tone%/")
+  } > flat$tone
+  "$PROGRAM" flat$tone alone$tone > printed
+done
+mkdir both
+ln -s both link
+for try in $(seq 20); do
+  "$PROGRAM" flat30 both > /dev/null &
+  "$PROGRAM" flat60 link > /dev/null
+  wait $!
+  diff -r both alone30 > /dev/null || diff -r both alone60
+done
+
 # The widest sheet and the tallest, each with shapes that reach as far off it as they may.
 for size in '4194304 x 2' '2 x 4194304'; do
   cat > design <<END
