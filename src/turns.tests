@@ -130,3 +130,29 @@ test "sheets can be saved on a disk that can't lock a folder" with scenarios {
     expect names_in("out") == ["a.png"]
   })
 }
+
+fn stop_a_run(design: Str) {
+  run = start_writing(design)
+  run.signal(:kill)
+  expect run.wait_for_exit(1s) is not none
+}
+
+test "a stopped run's unfinished sheet is cleared, though its ink has been renamed" with scenarios {
+  with_tool(() => {
+    write_file("poster", flat_design(["red"], 5))
+    expect run_command("poster out").exit_code == 0
+    stop_a_run("poster")
+    write_file("poster", flat_design(["pink"], 5))
+    expect run_command("poster out").exit_code == 0
+    expect names_in("out") == ["pink.png", "red.png"]
+  })
+}
+
+test "the unfinished sheet of a run that overlapped another is cleared" with scenarios {
+  with_tool(() => {
+    write_file("out/.red.png.0a2f100a84925829-2.saving~", "half of a sheet")
+    write_file("poster", flat_design(["red"], 5))
+    expect run_command("poster out").exit_code == 0
+    expect names_in("out") == ["red.png"]
+  })
+}
