@@ -4,7 +4,8 @@ import random { Rng }
 import sim
 import tasks
 import server/scenarios {
-  HostProcess, check_concurrent, main_host, read_file_bytes, run_command, start_command, write_file,
+  HostProcess, check_concurrent, main_host, read_file, read_file_bytes, run_command, start_command,
+  write_file,
 }
 import ./main
 
@@ -154,5 +155,58 @@ test "the unfinished sheet of a run that overlapped another is cleared" with sce
     write_file("poster", flat_design(["red"], 5))
     expect run_command("poster out").exit_code == 0
     expect names_in("out") == ["red.png"]
+  })
+}
+
+// A long name is cut short in its unfinished sheet's, so many of these are about that long.
+fn any_ink(edit rng: Rng) -> Text {
+  size = if rng.chance(0.5) { rng.between(1, 251) } else { rng.between(215, 225) }
+  List.filled_by(size, _ => "{Char("apng09-_"[rng.below(8)])}").join("")
+}
+
+// None of these is an unfinished sheet, though some are another program's unfinished files.
+const other_files: List<Text> = [
+  ".hidden",
+  ".red.png",
+  ".red.png.backup.saving~",
+  ".red.png.0a2f100a84925829.saving~.bak",
+  "red.png.0a2f100a84925829.saving~",
+  ".notes.0a2f100a84925829.saving~",
+  ".notes.txt.0a2f100a84925829.saving~",
+  ".red.pn.0a2f100a84925829.saving~",
+  ".red.png.txt.0a2f100a84925829.saving~",
+  ".My photo.png.0a2f100a84925829.saving~",
+  "..png.0a2f100a84925829.saving~",
+  ".partial-tree-of-red.png",
+  ".gold.png.0a2f100a84925829.saving~/in a folder",
+  "below/.red.png.0a2f100a84925829.saving~",
+  "renamed.png",
+]
+
+test "after any stopped runs, one that succeeds leaves just the sheets and other files" (seed: u64)
+    with scenarios {
+  var rng = random.new(seed), wanted = Set<Text>.of(["last.png"])
+  with_tool(() => {
+    for path in other_files {
+      write_file("out/{path}", "mine")
+      wanted.add(path.cut('/').0)
+    }
+
+    inks = Set.of(List.filled_by(rng.between(1, 9), _ => any_ink(edit rng))).keys()
+    for run in 0..rng.between(1, 3) {
+      write_file("design{run}", flat_design(inks[rng.below(inks.size)..], 50))
+      _ = sim.pause_at_file_operation(
+        rng.between(1, 30 * inks.size),
+        1s,
+        () => run_command("design{run} out"),
+        caller => sim.kill(caller),
+      )
+    }
+
+    wanted.extend(inks.map(ink => "{ink}.png").filter(name => read_file("out/{name}") is not none))
+    write_file("last", flat_design(["last"], 50))
+    expect run_command("last out").exit_code == 0
+    expect names_in("out") == wanted.keys().sorted()
+    for path in other_files { expect read_file("out/{path}") == "mine" }
   })
 }
