@@ -20,6 +20,7 @@
 13. Nudging an ink darker takes ink from no pixel, and nudging it lighter adds ink to none.
 14. A nudge changes no other ink's sheet.
 15. Runs that overlap and succeed leave the folder as if they had taken turns, if it can be locked.
+16. Clearing up removes nothing but a stopped run's unfinished sheets.
 
 ## Other rules
 - Lengths are rounded to whole pixels, so a shape that's thinner than a pixel may vanish. A radius or
@@ -55,7 +56,8 @@
 - Up to eight sheets are written together, beside the old ones, so the disk needs room for both. If
   one can't be written, none of those eight is replaced.
 - Sheets are then replaced one at a time, so a run that's stopped, or a rename that fails, can leave
-  some old and some new. A stopped run also leaves hidden unfinished files, which the next run with
-  those inks clears away.
+  some old and some new.
+- Unfinished sheets are cleared before any new one is written, so a run that then fails has cleared them
+  too. If the disk fails while they're being cleared, the exit code is 3 and no sheet is replaced.
 - A sheet isn't written over a link, a folder or a pipe.
 - The PNGs aren't compressed, and take a byte for each eight pixels.

@@ -27,6 +27,15 @@ Runs take turns by an `flock` on the folder, so they also wait for any other pro
 writes its sheets without waiting, and no other waits for it. On a network disk, runs on different
 machines may not wait for each other.
 
+A run that's stopped leaves its unfinished sheets as hidden files, with names such as
+`.red.png.0a2f100a84925829.saving~`. The next run that succeeds clears them all away, whatever their
+inks. It knows them by that form of name, and leaves any that's still being written. Other files stay,
+hidden or not, including a renamed ink's finished sheet.
+
+**Clearing can't be promised** in a folder that you can't list or on a disk with no locks, or for a
+file that you may not read or remove, such as another user's. Those files may stay, and the run still
+succeeds.
+
 ## A design
 
     sheet 100 x 150 mm at 600 dpi   # in, mm or px

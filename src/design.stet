@@ -33,6 +33,8 @@ const default_lpi = 45.0
 // A name becomes a file's, so two names mustn't differ only in case.
 const name_chars = ascii_set("abcdefghijklmnopqrstuvwxyz0123456789-_")
 
+pub fn has_only_name_chars(name: Str) -> Bool { name.skip(0, name_chars) == name.size }
+
 const letters_and_digits = ascii_set_where(c => c.is_letter() or c.is_digit())
 const hex_digits = ascii_set("0123456789abcdefABCDEF")
 
@@ -83,7 +85,7 @@ fn InkRequest.set(edit self, setting: [Str]) {
 
 fn Reader.add_ink(edit self, line: Int, words: [Str]) {
   name = words.first() else fail complaint("an ink needs a name")
-  if name.skip(0, name_chars) < name.size {
+  if not has_only_name_chars(name) {
     fail complaint("an ink's name has only lower-case letters, digits, - and _")
   }
 

@@ -10,6 +10,7 @@ import tasks
 import ./adler { Adler }
 import ./cover { Cover }
 import ./design { Design, Ink }
+import ./leftovers
 import ./png { Encoder, band_rows }
 import ./press { Press }
 import ./tile { side }
@@ -164,7 +165,10 @@ fn save_together(
 
 // Waits until no other run is writing to the folder.
 pub fn save(artwork: Design, folder: io.Folder, bytes_per_sync: Size = usual_bytes_per_sync) {
-  _turn = turns.wait_for_turn(folder)
+  turn = turns.wait_for_turn(folder)
+
+  // This comes first, since the new sheets may need the room.
+  if turn is not none { leftovers.clear(folder) }
   for inks in artwork.inks.chunks(inks_at_a_time) {
     save_together(artwork, inks, folder, [], bytes_per_sync)
   }

@@ -210,3 +210,45 @@ test "after any stopped runs, one that succeeds leaves just the sheets and other
     for path in other_files { expect read_file("out/{path}") == "mine" }
   })
 }
+
+// The first run has no turn, as if its user couldn't list the folder that the second's can.
+test "clearing up never takes a sheet that's still being written" with scenarios {
+  operation = each(1..=50)
+  with_tool(() => {
+    write_file("red", flat_design(["red"], 30))
+    write_file("blue", flat_design(["blue"], 60))
+    stop_a_run("red")
+    main_host().edit_disk(disk => { disk.has_flock = false })
+    (first, second) = sim.pause_at_file_operation(
+      operation,
+      1s,
+      () => run_command("red out"),
+      _ => {
+        main_host().edit_disk(disk => { disk.has_flock = true })
+        run_command("blue out")
+      },
+    )
+
+    if operation == 50 { expect second is none }  // So no operation was left out.
+    if second is some(run) {
+      expect (first.exit_code, run.exit_code) == (0, 0)
+      expect names_in("out") == ["blue.png", "red.png"]
+    }
+  })
+}
+
+test "a leftover that can't be opened, or a link with such a name, stays and fails no run"
+    with scenarios {
+  with_tool(() => {
+    write_file("red", flat_design(["red"], 30))
+    write_file("out/.blue.png.0a2f100a84925829.saving~", "half of a sheet")
+    main_host().run_function(() => {
+      file_details.chmod("out/.blue.png.0a2f100a84925829.saving~", 0)
+      file_details.make_symlink("red.png", "out/.gold.png.0a2f100a84925829.saving~")
+    })
+
+    before = names_in("out")
+    expect run_command("red out").exit_code == 0
+    expect names_in("out") == before + ["red.png"]
+  })
+}

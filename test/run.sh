@@ -35,6 +35,21 @@ for try in $(seq 20); do
   diff -r both alone30 > /dev/null || diff -r both alone60
 done
 
+# A killed run holds up no other, and the next clears its unfinished sheets, whatever their inks. A
+# file whose name isn't UTF-8 is no obstacle.
+printf 'sheet 24 x 36 in at 1200 dpi\nink %0251d\nink blue\n' 0 > design
+mkdir stopped
+"$PROGRAM" design stopped &
+for try in $(seq 1000); do
+  if ls -A stopped | grep -q blue; then break; fi
+  sleep 0.01
+done
+kill -KILL $! || true
+wait $! 2> /dev/null || true
+touch "stopped/$(printf 'caf\351')"
+timeout 20 "$PROGRAM" flat30 stopped > printed
+[ "$(ls -A stopped)" = "$(ls stopped)" ]
+
 # The widest sheet and the tallest, each with shapes that reach as far off it as they may.
 for size in '4194304 x 2' '2 x 4194304'; do
   cat > design <<END
