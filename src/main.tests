@@ -662,10 +662,23 @@ test "files that can't be read or written" with scenarios {
   })
 }
 
-test "a design that isn't text is refused as that, even after a mistake" with scenarios {
+test "a degree sign in a comment is a mistake on its line in Latin-1, but not in UTF-8"
+    with scenarios {
+  start = "sheet 2 x 2 in at 360 dpi  # 5 × 5 cm\nink red angle 45  # 45"
+  with_tool(() => {
+    write_file("latin", concat([start, [u8(0xb0)], "\n"]))
+    expect run_command("latin out") == refusal(1, "line 2: this line isn't UTF-8 text")
+    expect not main_host().edit_disk(disk => disk.is_folder("out"))
+    expect printed_for("good", "{start}°\n")
+      == "red.png: 720 x 720 pixels, 45 lpi at 45 degrees, round dots\n"
+  })
+}
+
+test "a byte that isn't UTF-8 waits for a bad line above it" with scenarios {
   with_tool(() => {
     write_file("binary", concat(["nonsense\n", [u8(0xff)]]))
-    expect run_command("binary out") == refusal(2, "\"binary\": it isn't UTF-8 text")
+    expect run_command("binary out")
+      == refusal(1, "line 1: a design begins with a line such as 'sheet 8 x 10 in at 600 dpi'")
   })
 }
 
