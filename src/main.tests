@@ -682,6 +682,55 @@ test "a byte that isn't UTF-8 waits for a bad line above it" with scenarios {
   })
 }
 
+// A stray byte, one that can't occur, a character that's cut off, one that's too long, a surrogate,
+// and one that's past the last.
+const bad_bytes: List<List<u8>> = [
+  [0xb0],
+  [0xff],
+  [0xe2, 0x82],
+  [0xc0, 0xaf],
+  [0xed, 0xa0, 0x80],
+  [0xf4, 0x90, 0x80, 0x80],
+]
+
+test "bytes that aren't UTF-8 are a mistake on their line, ahead of its others" (seed: u64)
+    with scenarios {
+  var rng = random.new(seed), lines = card.lines().map(line => copy line.bytes)
+  at = rng.below(lines.size)
+  line = concat([lines[at], ["", " # a comment", " #ff8800 ", " oops"][rng.below(4)]])
+  place = rng.between(0, line.size)
+  lines[at] = concat([line[..place], bad_bytes[rng.below(bad_bytes.size)], line[place..]])
+  if rng.chance(0.5) { lines.push(copy "a later mistake".bytes) }
+  ending = ["\n", "\r\n"][rng.below(2)]
+  with_tool(() => {
+    write_file("damaged", lines.join(ending.bytes))
+    expect run_command("damaged out") == refusal(1, "line {at + 1}: this line isn't UTF-8 text")
+    expect not main_host().edit_disk(disk => disk.is_folder("out"))
+  })
+}
+
+// Most of these mistakes are otherwise found only once the whole design has been read.
+test "any kind of bad line is reported ahead of a bad byte below it" with scenarios {
+  good_shape = "circle 1,1 1\nflat"
+  (lines, line) = each(
+    ("oops", 3),
+    ("ink blue #0000ff", 3),
+    ("ink blue angle 90", 3),
+    ("circle 1,1 1\n{good_shape}", 3),
+    ("circle 1,1 1\nradial 1,1 1\nstop 0%\n{good_shape}", 3),
+    (List.filled_by(900, at => "ink i{at}").join("\n"), 902),
+  )
+
+  text = "sheet 2 x 2 in at 360 dpi\nink red angle 0\n{lines}\n# 45"
+  with_tool(() => {
+    write_file("text", text)
+    write_file("damaged", concat([text, [u8(0xb0)]]))
+    wanted = run_command("text out")
+    expect wanted.stderr.starts_with("halftone: line {line}: ")
+    expect run_command("damaged out") == wanted
+  })
+}
+
 test "a sheet never replaces the design" with scenarios {
   with_tool(() => {
     write_file("blue.png", card)
