@@ -50,7 +50,10 @@
 - An ink's name has only lower-case letters, digits, - and _. It's declared above its first use.
 - Memory grows with inks times shapes, by about 70 bytes for each pair, and more for a gradient.
 - An ink that no shape uses still gets a sheet, which is clear.
-- Only one mistake is reported at a time, so a web color waits for a bad line above it.
+- Only one mistake is reported at a time, so a web color waits for a bad line above it. But clashing
+  angles, a 901st ink, and a shape that lacks its color or stops are looked for once every line is read.
+- A byte that isn't UTF-8 waits for those too, if the lines above it are wrong whatever follows them.
+  So it doesn't wait for the nearest shape's color, or for a design to have an ink.
 - A design with a mistake writes nothing, and nor does one that a sheet would replace.
 - The folder is made if it's missing, and other files in it are left alone.
 - Up to eight sheets are written together, beside the old ones, so the disk needs room for both. If

@@ -53,6 +53,9 @@ succeeds.
 The `sheet` line comes first. Indenting is optional, and `#` starts a comment, unless it's a
 [web color](#web-colors-are-refused).
 
+A design is UTF-8 text. A byte that isn't is a mistake on its line, even in a comment. It's reported
+ahead of any other on that line, but after a bad line above it.
+
 | Line | Meaning |
 |-|-|
 | `ink NAME` | An ink. It may have `lpi N` (rows of dots per inch, 45 if left out), `angle N` (degrees counterclockwise) and `dot round`, `diamond` or `line` (round if left out) |
@@ -83,8 +86,8 @@ A color is given by inks and tones, so `flat #ff8800` is a mistake, and not a co
   line that's all comment is never refused.
 - Take the whole run of ASCII letters and digits directly after that `#`. If it's three to eight
   long, and all hex digits in either case, it's a web color. It needs no space before it.
-- That's a mistake on any kind of line, and is reported ahead of any other on its line. The message
-  gives the line and the color, the exit code is 1, and nothing is written.
+- That's a mistake on any kind of line, and is reported ahead of any other on its line, except a byte
+  that isn't UTF-8. The message gives the line and the color, the exit code is 1, and nothing is written.
 - Every other `#` starts a comment. So `# fade` and `#sky` are comments, though `#fade` after other
   words is refused.
 

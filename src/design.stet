@@ -175,12 +175,23 @@ spec fn InkRequest.is_met_by(self, ink: Ink) -> Bool {
     and ink.plate.mesh == @mesh
 }
 
+fn fill_of(figure: Figure, ink: Size) -> Fill {
+  claim if succeeds { figure.separates_into(ink, result) }
+
+  figure.fill(ink) catch e { fail Mistake { line: figure.line, message: e.message } }
+}
+
 fn Reader.fills(self, ink: Size) -> List<Fill> {
   claim if succeeds { @separates_into(ink, result) }
 
-  @figures.map(figure => figure.fill(ink) catch e {
-    fail Mistake { line: figure.line, message: e.message }
-  })
+  @figures.map(figure => fill_of(figure, ink))
+}
+
+// Fails for a mistake that `separate` would find, whatever lines came next. So it leaves out the
+// last shape, whose color may be still to come.
+fn Reader.check_so_far(self) {
+  _ = @settle_angles()
+  for at in 1..@figures.size { _ = fill_of(@figures[at - 1], ink: 0) }
 }
 
 fn Reader.separate(take self) -> Design {
@@ -299,6 +310,13 @@ pub fn Parser.add_line(edit self, text: Str) {
   } catch e {
     fail Mistake { line, message: e.message }
   }
+}
+
+// Takes a line as it is in the file.
+pub fn Parser.add_bytes(edit self, line: [u8]) {
+  if line.utf8() is some(text) { return @add_line(text) }
+  if @reader is some(reader) { reader.check_so_far() }
+  fail Mistake { line: @lines + 1, message: "this line isn't UTF-8 text" }
 }
 
 pub fn Parser.finish(take self) -> Design {

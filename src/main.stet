@@ -36,17 +36,9 @@ fn report_error(exit_code: u8, message: Str) -> u8 {
   io.report(exit_code, "halftone: {system.unquoted_line(message)}")
 }
 
-// It reads on after a mistake, since a file that isn't text is reported as that.
 fn read_design(path: Path) -> Design {
-  var parser = design.Parser(), first_mistake: Mistake? = none
-  io.reader(path).each_line(bytes => {
-    line = bytes.utf8() else fail io.error(path, :not_utf8)
-    if first_mistake is none {
-      parser.add_line(line) catch mistake { first_mistake = mistake }
-    }
-  })
-
-  if first_mistake is some(mistake) { fail mistake }
+  var parser = design.Parser()
+  io.reader(path).each_line(line => parser.add_bytes(line))
   parser.finish()
 }
 
