@@ -731,6 +731,17 @@ test "any kind of bad line is reported ahead of a bad byte below it" with scenar
   })
 }
 
+test "an ink's name may have 251 characters, and one more is a mistake on its line" with scenarios {
+  (sheet, longest) = ("sheet 2 x 2 in at 360 dpi\n", "a".repeat(250) + "b")
+  with_tool(() => {
+    expect printed_for("longest", "{sheet}ink {longest}\n")
+      == "{longest}.png: 720 x 720 pixels, 45 lpi at 22.5 degrees, round dots\n"
+    write_file("long", "{sheet}ink red\nink a{longest}\nrectangle 0,0 2,2\n  flat red 40%\n")
+    expect run_command("long out") == refusal(1, "line 3: an ink's name has at most 251 characters")
+    expect not main_host().edit_disk(disk => disk.is_folder("out"))
+  })
+}
+
 test "a sheet never replaces the design" with scenarios {
   with_tool(() => {
     write_file("blue.png", card)
