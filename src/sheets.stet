@@ -23,7 +23,11 @@ const inks_at_a_time = 8
 // Otherwise the disk would only start once they all were.
 const usual_bytes_per_sync = 16 << 20
 
-pub fn file_name(ink: Ink) -> Text { "{ink.name}.png" }
+pub fn file_name(ink: Ink) -> Text {
+  claim result.size <= 255  // That's the longest name that a disk takes.
+
+  "{ink.name}.png"
+}
 
 // An ink's sheet, while it's being written.
 type Output { press: Press, file: FileId, name: Text }
