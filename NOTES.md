@@ -47,7 +47,8 @@
   clash is reported on the later ink's line.
 - There can be at most 900 inks, even if some of them cross.
 - Adding or reordering inks can change the angles of those that don't give one.
-- An ink's name has only lower-case letters, digits, - and _. It's declared above its first use.
+- An ink's name has only lower-case letters, digits, - and _, and at most 251 of them. It's declared
+  above its first use.
 - Memory grows with inks times shapes, by about 70 bytes for each pair, and more for a gradient.
 - An ink that no shape uses still gets a sheet, which is clear.
 - Only one mistake is reported at a time, so a web color waits for a bad line above it. But clashing

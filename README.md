@@ -58,7 +58,7 @@ ahead of any other on that line, but after a bad line above it.
 
 | Line | Meaning |
 |-|-|
-| `ink NAME` | An ink. It may have `lpi N` (rows of dots per inch, 45 if left out), `angle N` (degrees counterclockwise) and `dot round`, `diamond` or `line` (round if left out) |
+| `ink NAME` | An ink, whose name has at most 251 characters. It may have `lpi N` (rows of dots per inch, 45 if left out), `angle N` (degrees counterclockwise) and `dot round`, `diamond` or `line` (round if left out) |
 | `rectangle X,Y X,Y` | A shape, by two opposite corners |
 | `circle X,Y RADIUS` | A shape, by its center |
 | `polygon X,Y X,Y X,Y ...` | A shape, by its corners |

@@ -15,7 +15,12 @@ import ./values { Complaint, Ruler, complaint }
 
 pub data Sheet { width: Extent, height: Extent, dpi: Dpi }
 
-pub data Ink { name: Text, lpi: F64, angle: Angle, plate: Plate }
+// With ".png", this is the longest name that a file can have.
+const max_name_size = 251
+
+pub type InkName = Text where it.size <= max_name_size
+
+pub data Ink { name: InkName, lpi: F64, angle: Angle, plate: Plate }
 
 // True if the ink's screen is made from its lpi and angle, which are the ones that are printed.
 spec fn Ink.has_its_screen(self, dpi: Dpi) -> Bool {
@@ -41,7 +46,7 @@ const hex_digits = ascii_set("0123456789abcdefABCDEF")
 // An ink as it was written, before the angles are settled.
 type InkRequest {
   line: Int,
-  name: Text,
+  name: InkName,
   lpi: F64 = default_lpi,
   angle: Angle? = none,
   dot: Dot = :round,
@@ -85,6 +90,10 @@ fn InkRequest.set(edit self, setting: [Str]) {
 
 fn Reader.add_ink(edit self, line: Int, words: [Str]) {
   name = words.first() else fail complaint("an ink needs a name")
+  if name.char_count() > max_name_size {
+    fail complaint("an ink's name has at most {max_name_size} characters")
+  }
+
   if not has_only_name_chars(name) {
     fail complaint("an ink's name has only lower-case letters, digits, - and _")
   }

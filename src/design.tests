@@ -58,6 +58,13 @@ test "an ink's name can't lead to another folder, or to another ink's file" {
     == "2: an ink's name has only lower-case letters, digits, - and _"
 }
 
+test "a name's length is counted in characters, and checked first" {
+  char = each("A", "é")
+  expect mistake(header + "ink {char.repeat(252)}") == "2: an ink's name has at most 251 characters"
+  expect mistake(header + "ink {char.repeat(251)}")
+    == "2: an ink's name has only lower-case letters, digits, - and _"
+}
+
 test "a cell is from two pixels to an inch across" {
   expect mistake(header + "ink red lpi {each("1", "50")}") == "none"
   lpi = each("0.9", "50.1")
