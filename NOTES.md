@@ -42,9 +42,8 @@
 - A design always gives the same sheets, though the dots of a flat area differ at their edges.
 - The lpi is from 1 to half of the dpi, so below 90 dpi each ink has to give its own. An ink
   whose cell is over 4,194,304 pixels wide is refused, on its line.
-- Angles are from -360 to 360, rounded to a tenth of a degree. Those that are quarter turns apart
-  count as the same, except that two line screens that both give an angle clash only at half turns. A
-  clash is reported on the later ink's line.
+- Angles are from -360 to 360, rounded to a tenth of a degree. A clash is reported on the later ink's
+  line.
 - There can be at most 900 inks, even if some of them cross.
 - Adding or reordering inks can change the angles of those that don't give one.
 - An ink's name has only lower-case letters, digits, - and _, and at most 251 of them. It's declared

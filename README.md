@@ -73,7 +73,11 @@ ahead of any other on that line, but after a bad line above it.
 
 An ink that a color doesn't name is at 0%. Shapes are drawn in order, and one that doesn't overprint
 replaces every ink under it. Inks with no angle get 22.5, 52.5, 82.5 and 7.5 degrees, or others that
-keep clear of the angles that you chose.
+keep clear of the angles that you chose, and of every quarter turn from them.
+
+Two inks can't have the same angle, or ones that are quarter turns apart. But two with `dot line` may
+cross, as at `angle 0` and `angle 90`, and clash only if they're equal or half turns apart. Each
+crossed ink's sheet is the one that it would get alone.
 
 A pixel whose center lies on a gradient's hard edge may take either color, so that edge can be ragged
 by one pixel. A polygon's edge is exact.
@@ -244,7 +248,8 @@ For tones, which have 32,768 steps:
 
 For screens and meshes:
 
-- No two inks get the same angle, or ones that are quarter turns apart.
+- No two inks get the same angle, or ones that are half turns apart. Only two line screens can be a
+  quarter turn apart.
 - Each ink gets the dot, lpi, nudge, gain and mesh that were read for it, and its angle if it asks for
   one. Its screen is made from just its dot, lpi and angle, and the sheet's dpi.
 - With `mesh INK A% to B%`, a pixel whose coverage is from A to B is as it would be without it. Below A

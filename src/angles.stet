@@ -7,7 +7,11 @@ pub type Angle = Int where 0 <= it < 3600
 // A square grid looks the same after a quarter turn.
 const quarter_turn = 900
 
-// There are no more angles than this. It also keeps it quick to compare every ink with every other.
+// Lines cross after a quarter turn, and only look the same after two.
+const half_turn = 1800
+
+// With no more inks than this, there's an angle for each that doesn't give one. It also keeps it
+// quick to compare every ink with every other.
 const max_inks = quarter_turn
 
 // Screens that are this far apart make a fine rosette, and more distance doesn't help.
@@ -15,6 +19,9 @@ const far_enough = 300
 
 // The usual angles of process printing, turned by 7.5 degrees to miss the threads of the mesh.
 const customary: [Angle; 6] = [225, 525, 825, 75, 375, 675]
+
+// What an ink asks for.
+pub data Request { angle: Angle?, is_line: Bool = false }
 
 // Inks are named by their positions.
 pub type Problem = same_angle(ink: Size, earlier_ink: Size) | no_angle_left(ink: Size)
@@ -24,16 +31,27 @@ fn distance(a: Angle, b: Angle) -> Int {
   min(apart, quarter_turn - apart)
 }
 
-spec fn clash(a: Angle?, b: Angle?) -> Bool { a is some(x) and b is some(y) and x % 900 == y % 900 }
-
 spec fn is_free(angle: Angle?, taken: [Angle?]) -> Bool {
-  every i in 0..taken.size { not clash(angle, taken[i]) }
+  every i in 0..taken.size {
+    not (angle is some(x) and taken[i] is some(y) and x % 900 == y % 900)
+  }
 }
 
-spec fn all_differ(angles: [Angle?]) -> Bool {
-  every i in 0..angles.size {
-    every j in 0..i { not clash(angles[i], angles[j]) }
+spec fn clash(a: Request, b: Request) -> Bool {
+  a.angle is some(x)
+    and b.angle is some(y)
+    and if a.is_line and b.is_line { x % 1800 == y % 1800 } else { x % 900 == y % 900 }
+}
+
+spec fn all_differ(wanted: [Request]) -> Bool {
+  every i in 0..wanted.size {
+    every j in 0..i { not clash(wanted[i], wanted[j]) }
   }
+}
+
+// True if both are line screens, and ask for angles at which they cross.
+spec fn cross(a: Request, b: Request) -> Bool {
+  a.is_line and b.is_line and a.angle is some(x) and b.angle is some(y) and x % 1800 != y % 1800
 }
 
 fn clearance(angle: Angle, taken: [Angle?]) -> Int {
@@ -65,38 +83,58 @@ fn clearest(taken: [Angle?]) -> Angle? {
   best
 }
 
-fn refuse_clashes(wanted: [Angle?]) {
+fn share_an_angle(a: Request, b: Request) -> Bool {
+  claim result == clash(a, b)
+
+  (some(x), some(y)) = (a.angle, b.angle) else return false
+  if a.is_line and b.is_line { (x - y) % half_turn == 0 } else { distance(x, y) == 0 }
+}
+
+fn refuse_clashes(wanted: [Request]) {
   proved require wanted.size <= max_inks
 
   claim succeeds == all_differ(wanted)
 
   for ink in 0..wanted.size {
     for earlier in 0..ink {
-      if wanted[ink] is some(a) and wanted[earlier] is some(b) and distance(a, b) == 0 {
-        fail Problem.same_angle(ink, earlier)
-      }
+      if share_an_angle(wanted[ink], wanted[earlier]) { fail Problem.same_angle(ink, earlier) }
     }
   }
 }
 
 // Returns an angle for each ink. One that asks for an angle gets it, and the rest choose in order.
-pub fn assign(wanted: [Angle?]) -> List<Angle> {
+pub fn assign(wanted: [Request]) -> List<Angle> {
+  claim succeeds == (wanted.size <= 900 and all_differ(wanted))
   claim if succeeds { result.size == wanted.size }
   claim if succeeds {
-    every i in 0..wanted.size { wanted[i] is none or wanted[i] == result[i] }
+    every i in 0..wanted.size { wanted[i].angle is none or wanted[i].angle == result[i] }
   }
 
   claim if succeeds {
     every i in 0..result.size {
-      every j in 0..i { result[i] % 900 != result[j] % 900 }
+      every j in 0..i {
+        result[i] % 900 != result[j] % 900 or cross(wanted[i], wanted[j])
+      }
     }
   }
 
   if wanted.size > max_inks { fail Problem.no_angle_left(max_inks) }
   refuse_clashes(wanted)
-  var taken = copy wanted, angles = List<Angle>()
+  var taken = wanted.map(request => request.angle), angles = List<Angle>()
   for ink in 0..wanted.size {
-    angle = wanted[ink] else clearest(taken) else panic("there's an angle for each ink")
+    invariant taken.size == wanted.size and angles.size == ink
+    invariant every i in 0..ink { taken[i] == angles[i] }
+    invariant every i in 0..wanted.size {
+      taken[i] == wanted[i].angle or i < ink and wanted[i].angle is none
+    }
+
+    invariant every i in 0..ink {
+      wanted[i].angle is not none or every j in 0..taken.size {
+        j == i or not (taken[j] is some(other) and other % 900 == angles[i] % 900)
+      }
+    }
+
+    angle = wanted[ink].angle else clearest(taken) else panic("there's an angle for each ink")
     taken[ink] = angle
     angles.push(angle)
   }

@@ -29,6 +29,16 @@ spec fn Ink.has_its_screen(self, dpi: Dpi) -> Bool {
     and @plate.screen == Screen(@plate.screen.dot, cells_per_pixel, degrees)
 }
 
+// True if two screens don't line up. Dots do at each quarter turn, and two line screens at each
+// half.
+spec fn Ink.is_turned_from(self, other: Ink) -> Bool {
+  if @plate.screen.dot is :line and other.plate.screen.dot is :line {
+    @angle % 1800 != other.angle % 1800
+  } else {
+    @angle % 900 != other.angle % 900
+  }
+}
+
 pub data Design { sheet: Sheet, layers: List<Layer>, inks: List<Ink> }
 
 pub data Mistake { line: Int, message: Text }
@@ -158,11 +168,15 @@ fn Reader.add_line(edit self, line: Int, words: [Str]) {
 }
 
 fn Reader.settle_angles(self) -> List<Angle> {
-  angles.assign(@inks.map(ink => ink.angle)) catch problem {
+  wanted = @inks.map(ink => angles.Request { angle: ink.angle, is_line: ink.dot is :line })
+  angles.assign(wanted) catch problem {
     fail match problem {
-      :same_angle(ink, earlier) => Mistake {
-        line: @inks[ink].line,
-        message: "{@inks[earlier].name} already has this angle, or one that's quarter turns from it",
+      :same_angle(ink, earlier) => {
+        turns = if wanted[ink].is_line and wanted[earlier].is_line { "half" } else { "quarter" }
+        Mistake {
+          line: @inks[ink].line,
+          message: "{@inks[earlier].name} already has this angle, or one that's {turns} turns from it",
+        }
       }
       :no_angle_left(ink) => Mistake { line: @inks[ink].line, message: "every angle is taken" }
     }
@@ -225,12 +239,10 @@ fn Reader.separate(take self) -> Design {
     }
   }
 
-  // No two inks share an angle, even a quarter turn apart.
+  // No two inks share an angle, though two line screens may cross.
   claim if succeeds {
     every at in 0..@inks.size {
-      every earlier in 0..at {
-        result.inks[at].angle % 900 != result.inks[earlier].angle % 900
-      }
+      every earlier in 0..at { result.inks[at].is_turned_from(result.inks[earlier]) }
     }
   }
 

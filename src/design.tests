@@ -53,6 +53,18 @@ test "mistakes in the inks" {
     == "3: red already has this angle, or one that's quarter turns from it"
 }
 
+test "two line screens clash at half turns, and any other two at quarter turns" {
+  crossed = header + "ink red angle 0 dot line\nink blue angle 90 dot line\n"
+  expect mistake(crossed + "ink gold angle 270 dot line")
+    == "4: blue already has this angle, or one that's half turns from it"
+  expect mistake(header + "ink red angle 15 dot line\nink blue angle 105")
+    == "3: red already has this angle, or one that's quarter turns from it"
+
+  slanted = header + "ink red angle 45 dot line\nink blue angle 135 dot line\n"
+  expect mistake(slanted + "ink gold angle 10 dot diamond\nink teal angle 100 dot line")
+    == "5: gold already has this angle, or one that's quarter turns from it"
+}
+
 test "an ink's name can't lead to another folder, or to another ink's file" {
   expect mistake(header + "ink {each("../red", "a.b", "Red", "rosé")}")
     == "2: an ink's name has only lower-case letters, digits, - and _"

@@ -588,6 +588,39 @@ test "two inks at one angle are refused" with scenarios {
   })
 }
 
+test "each of two crossed line screens has the sheet that it would get alone" with scenarios {
+  inks = [("red", 0), ("blue", 90)]
+  lines = inks.map(((name, angle)) => "ink {name} angle {angle} dot line\n")
+  (sheet, shape) = ("sheet 2 x 2 in at 360 dpi\n", "rectangle 0,0 2,2\n  flat")
+  with_tool(() => {
+    expect printed_for("crossed", "{sheet}{lines.join("")}{shape} red 30% blue 30%\n")
+      == "red.png: 720 x 720 pixels, 45 lpi at 0 degrees, line dots\n"
+        + "blue.png: 720 x 720 pixels, 45 lpi at 90 degrees, line dots\n"
+    for at, (name, _) in inks {
+      _ = printed_for(name, "{sheet}{lines[at]}{shape} {name} 30%\n")
+      expect_same(name, "crossed", name)
+    }
+  })
+}
+
+test "a line screen with no angle keeps clear of two that cross" with scenarios {
+  text = """
+    sheet 2 x 2 in at 360 dpi
+    ink gold dot line
+    ink red angle 22.5 dot line
+    ink blue dot line lpi 35 angle -67.5
+    rectangle 0,0 2,2
+      flat gold 20% red 40% blue 60%
+    """
+
+  with_tool(() => {
+    expect printed_for("crossed", text)
+      == "gold.png: 720 x 720 pixels, 45 lpi at 52.5 degrees, line dots\n"
+        + "red.png: 720 x 720 pixels, 45 lpi at 22.5 degrees, line dots\n"
+        + "blue.png: 720 x 720 pixels, 35 lpi at 292.5 degrees, line dots\n"
+  })
+}
+
 test "a mistake is named by its line, and no sheet is written" with scenarios {
   with_tool(() => {
     write_file("card", card + "\ncircle 1,1 1\nflat green 5%")
