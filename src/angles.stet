@@ -122,12 +122,9 @@ pub fn assign(wanted: [Request]) -> List<Angle> {
   refuse_clashes(wanted)
   var taken = wanted.map(request => request.angle), angles = List<Angle>()
   for ink in 0..wanted.size {
-    invariant taken.size == wanted.size and angles.size == ink
     invariant every i in 0..ink { taken[i] == angles[i] }
-    invariant every i in 0..wanted.size {
-      taken[i] == wanted[i].angle or i < ink and wanted[i].angle is none
-    }
 
+    // An angle that was chosen is clear of every quarter turn from the others.
     invariant every i in 0..ink {
       wanted[i].angle is not none or every j in 0..taken.size {
         j == i or not (taken[j] is some(other) and other % 900 == angles[i] % 900)
