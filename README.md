@@ -250,6 +250,8 @@ For screens and meshes:
 
 - No two inks get the same angle, or ones that are half turns apart. Only two line screens can be a
   quarter turn apart.
+- Angles are accepted unless two that were asked for clash in that way, or there are over 900 inks.
+  That's proved of the step that settles them, and only tested from your lines.
 - Each ink gets the dot, lpi, nudge, gain and mesh that were read for it, and its angle if it asks for
   one. Its screen is made from just its dot, lpi and angle, and the sheet's dpi.
 - With `mesh INK A% to B%`, a pixel whose coverage is from A to B is as it would be without it. Below A
@@ -265,7 +267,9 @@ For reading a design:
 - Reading a `nudge`, `gain` or `mesh` line changes no shape, and no ink but the one that it names. That
   the other inks' files then come out the same is only tested.
 
-**Where the proofs stop.** Apart from those last two rules, they start from a design that's been read,
+A sheet's file name is also proved to be at most 255 bytes, which is the most that usual disks take.
+
+**Where the proofs stop.** Apart from those last three rules, they start from a design that's been read,
 and end at rows of pixels in memory. So it's only tested that your lines are read as you meant, that
 the files hold those pixels, and that the printed lines describe them. Nor do the proofs rule out a
 crash, or a good design being refused.
@@ -302,7 +306,12 @@ right size, shape, spacing and angle, and that a fade is even and in the right p
 - A percentage in one of those lines comes to the same step as it does in a color.
 - The message for a web color, that it comes ahead of its line's other mistakes, and that nothing is
   then written. Also that a whole design is the same with its comments as without.
-- Which angles are chosen, and the PNG format.
+- That a byte that isn't UTF-8, or a name that's too long, is a mistake on its line, and which mistake
+  comes first.
+- Which angles are chosen, that a crossed ink's sheet is the one it would get alone, and the PNG format.
+- Runs that overlap leave the folder as if they had taken turns, and only wait when they should.
+- Clearing up takes every stopped run's unfinished sheets, and no other file or sheet that's still being
+  written.
 - A kill, a power cut or a failing disk never leaves part of a sheet in place of a whole one.
 - A disk that fills up, or fails at a sync, leaves the sheets that are written together all old or
   all new.
