@@ -250,7 +250,7 @@ For screens and meshes:
 
 - No two inks get the same angle, or ones that are half turns apart. Only two line screens can be a
   quarter turn apart.
-- Angles are accepted unless two that were asked for clash in that way, or there are over 900 inks.
+- Angles are refused only if two that were asked for clash in that way, or there are over 900 inks.
   That's proved of the step that settles them, and only tested from your lines.
 - Each ink gets the dot, lpi, nudge, gain and mesh that were read for it, and its angle if it asks for
   one. Its screen is made from just its dot, lpi and angle, and the sheet's dpi.
