@@ -111,6 +111,7 @@ test "a run waits in silence until the one before it ends, or is killed" with sc
 }
 
 test "a run into another folder doesn't wait, and nor does a mistake" with scenarios {
+  run_as_written()
   (command, exit_code) =
     each(("light other", 0), ("light out/in", 0), ("light .", 0), ("bad out", 1))
   with_tool(() => {
@@ -213,6 +214,7 @@ test "after any stopped runs, one that succeeds leaves just the sheets and other
 
 // The first run has no turn, as if its user couldn't list the folder that the second's can.
 test "clearing up never takes a sheet that's still being written" with scenarios {
+  run_as_written()
   operation = each(1..=50)
   with_tool(() => {
     write_file("red", flat_design(["red"], 30))
