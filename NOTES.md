@@ -1,66 +1,68 @@
 # Notes
 
 ## Rules that must always hold
-1. Where I ask for none of an ink, its sheet is completely clear, with any nudge, gain and mesh.
-2. Where I ask for an ink at full strength, its sheet is solid, with any nudge, gain and mesh.
-3. If I keep the screen, nudge, gain and mesh and ask for a darker tone, no pixel loses its ink.
-4. Each sheet is exactly the one that a plain version draws, pixel by pixel.
-5. No two of my inks share a screen angle, though two line screens may cross.
-6. A flat square that's 50 cells wide gets the coverage that prints as my tone after any nudge, to 1.5
+1. Where I ask for none of an ink, its sheet is completely clear, and where I ask for full strength,
+   it's solid, with any nudge, gain and mesh.
+2. If I keep the screen, nudge, gain and mesh and ask for a darker tone, no pixel loses its ink.
+3. Each sheet is exactly the one that a plain version draws, pixel by pixel, so a design always gives
+   the same sheets.
+4. No two of my inks share a screen angle, though two line screens may cross.
+5. A flat square that's 50 cells wide gets the coverage that prints as my tone after any nudge, to 1.5
    percentage points. That holds for every dot, angle, tone, gain and mesh, anywhere on the sheet, if a
    cell is at least five pixels.
-7. Dots stay compact and lines stay lines, at the lpi and angle that are printed, with no spray of
-   loose pixels between them.
-8. A mistake in my design is pointed out by its line, and I never get half of a sheet.
-9. A web color in my design is pointed out by its line, and no sheet is written or replaced.
+6. Each ink's sheet has the dot, lpi and angle that are printed for it. Dots stay compact and lines stay
+   lines, with no spray of loose pixels between them.
+7. In a flat area, no dot or hole is smaller than at my mesh's limit, unless an edge cuts it. The rare
+   loose pixels that README.md describes aren't dots.
+8. Nudging an ink darker takes ink from no pixel, nudging it lighter adds ink to none, and neither
+   changes another ink's sheet.
+9. A mistake in my design, such as a web color, is pointed out by its line, and nothing is written or
+   replaced.
 10. Adding or removing a comment that's accepted never changes a sheet.
-11. Each ink's sheet has the dot, lpi and angle that are printed for it.
-12. In a flat area, no dot or hole is smaller than at my mesh's limit, unless an edge cuts it. The rare
-    loose pixels that README.md describes aren't dots.
-13. Nudging an ink darker takes ink from no pixel, and nudging it lighter adds ink to none.
-14. A nudge changes no other ink's sheet.
-15. Runs that overlap and succeed leave the folder as if they had taken turns, if it can be locked.
-16. Clearing up removes nothing but a stopped run's unfinished sheets.
+11. I never get half of a sheet.
+12. Runs that overlap and succeed leave the folder as if they had taken turns, if it can be locked.
+13. Clearing up removes nothing but a stopped run's unfinished sheets.
 
 ## Other rules
+
+### Reading a design
 - Lengths are rounded to whole pixels, so a shape that's thinner than a pixel may vanish. A radius or
   a gradient that rounds to nothing is refused.
 - A length is at most 4,194,304 pixels, beyond which the gradients' arithmetic would lose pixels. The
   dpi is a whole number up to 50,000,000, about the most that a PNG can record.
-- A shape may reach off the sheet. Where a polygon encloses an area twice, that area is left out.
-- A gradient keeps its first color before its first stop, and its last color after its last.
-- Tones and coverages have 32,768 steps. A tone that's on the same step as a gain pair's gets that
-  pair's coverage.
-- A nudge takes a tone that's a whole number of tenths to just the step that their sum has, and any
-  other to within a step. A tone within half a step (0.0015 points) of 0% or 100% counts as that, and
-  isn't nudged.
-- A percentage in a `nudge`, `gain` or `mesh` line that's halfway between two tenths is rounded away
-  from 0.
-- A `nudge`, `gain` or `mesh` line is named in the ink's printed line even if it changes nothing.
-- Past a mesh's limits, the share of dots or holes that's kept has 1,024 steps. Dots that touch at the
-  limit are still kept or left out one at a time.
-- A design always gives the same sheets, though the dots of a flat area differ at their edges.
-- The lpi is from 1 to half of the dpi, so below 90 dpi each ink has to give its own. An ink
-  whose cell is over 4,194,304 pixels wide is refused, on its line.
+- The lpi is from 1 to half of the dpi, so below 90 dpi each ink has to give its own.
 - Angles are from -360 to 360, rounded to a tenth of a degree. A clash is reported on the later ink's
   line.
-- There can be at most 900 inks, even if some of them cross.
-- Adding or reordering inks can change the angles of those that don't give one.
-- An ink's name has only lower-case letters, digits, - and _, and at most 251 of them. It's declared
-  above its first use.
+- An ink's name has only lower-case letters, digits, - and _. It's declared above its first use.
+- A percentage in a `nudge`, `gain` or `mesh` line that's halfway between two tenths is rounded away
+  from 0.
+- Only the first bad line is reported. But clashing angles, a 901st ink, and a shape that lacks its
+  color or stops are looked for once every line is read. A byte that isn't UTF-8 waits for those too, if
+  the lines above it are wrong whatever follows them. So it doesn't wait for the nearest shape's color,
+  or for a design to have an ink.
 - Memory grows with inks times shapes, by about 70 bytes for each pair, and more for a gradient.
+
+### Drawing
+- A shape may reach off the sheet. Where a polygon encloses an area twice, that area is left out.
+- A gradient keeps its first color before its first stop, and its last color after its last.
+- Coverages have 32,768 steps, as tones do. A tone that's on the same step as a gain pair's gets that
+  pair's coverage.
+- A tone within half a step (0.0015 points) of 0% or 100% counts as that, and isn't nudged.
+- Past a mesh's limits, the share of dots or holes that's kept has 1,024 steps. Dots that touch at the
+  limit are still kept or left out one at a time.
+- The dots of a flat area differ at their edges.
+- Adding or reordering inks can change the angles of those that don't give one.
 - An ink that no shape uses still gets a sheet, which is clear.
-- Only one mistake is reported at a time, so a web color waits for a bad line above it. But clashing
-  angles, a 901st ink, and a shape that lacks its color or stops are looked for once every line is read.
-- A byte that isn't UTF-8 waits for those too, if the lines above it are wrong whatever follows them.
-  So it doesn't wait for the nearest shape's color, or for a design to have an ink.
-- A design with a mistake writes nothing, and nor does one that a sheet would replace.
-- The folder is made if it's missing, and other files in it are left alone.
+- A `nudge`, `gain` or `mesh` line is named in the ink's printed line even if it changes nothing.
+
+### Saving
+- The folder is made if it's missing.
+- If a sheet would replace the design, nothing is written. Nor is a sheet written over a link, a folder
+  or a pipe.
 - Up to eight sheets are written together, beside the old ones, so the disk needs room for both. If
   one can't be written, none of those eight is replaced.
 - Sheets are then replaced one at a time, so a run that's stopped, or a rename that fails, can leave
   some old and some new.
 - Unfinished sheets are cleared before any new one is written, so a run that then fails has cleared them
   too. If the disk fails while they're being cleared, the exit code is 3 and no sheet is replaced.
-- A sheet isn't written over a link, a folder or a pipe.
 - The PNGs aren't compressed, and take a byte for each eight pixels.
