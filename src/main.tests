@@ -1,4 +1,5 @@
 // These tests run the real main on a simulated machine.
+import crc
 import random { Rng }
 import server/scenarios {
   CommandResult, check_all_or_nothing, check_concurrent, main_host, read_file, read_file_bytes,
@@ -78,6 +79,75 @@ test "a shape that overprints leaves the other inks" with scenarios {
     expect run_command("card out").exit_code == 0
     expect sheet_at("out/red.png").rows() == ["############", "############", "############"]
     expect sheet_at("out/blue.png").rows() == ["............", "....###.....", "....###....."]
+  })
+}
+
+// Returns the CRC-32 of each of these inks' files in `out`. The tests give those of known good
+// sheets.
+fn checksums_of(inks: [Str]) -> List<u32> {
+  inks.map(
+    ink => crc.crc32(0, read_file_bytes("out/{ink}.png") else panic("there's no such sheet"))
+  )
+}
+
+test "an A4 sheet with a hard edge that overprints keeps its bytes" with scenarios {
+  run_as_written()
+  text = """
+    sheet 210 x 297 mm at 300 dpi
+    ink navy
+    ink gold lpi 37.5 dot diamond
+    polygon -20,297 105,40 230,297
+      flat navy 60%
+    circle 105,100 80
+      radial 105,100 80
+      stop 25% gold 100%
+      stop 25% gold 70%
+      stop 100%
+      overprint
+    """
+
+  with_tool(() => {
+    expect printed_for("out", text)
+      == "navy.png: 2480 x 3508 pixels, 45 lpi at 22.5 degrees, round dots\n"
+        + "gold.png: 2480 x 3508 pixels, 37.5 lpi at 52.5 degrees, diamond dots\n"
+    expect checksums_of(["navy", "gold"]) == [0xb0fa_510a, 0x198e_601e]
+  })
+}
+
+test "nine inks with no angles keep their angles and their bytes" with scenarios {
+  run_as_written()
+  inks = ["white", "yellow", "gold", "red", "pink", "teal", "blue", "navy", "black"]
+  var text = "sheet 333 x 257 px at 360 dpi\n", printed = ""
+  for at, degrees in [22.5, 52.5, 82.5, 7.5, 37.5, 67.5, 0.0, 15.0, 30.0] {
+    text.add("ink {inks[at]}\n")
+    printed.add("{inks[at]}.png: 333 x 257 pixels, 45 lpi at {degrees} degrees, round dots\n")
+  }
+
+  text.add("circle 166,128 120\n  flat white 100% red 50% black 10%\n")
+  with_tool(() => {
+    expect printed_for("out", text) == printed
+    expect checksums_of(["white", "red", "black"]) == [0xa754_b673, 0x5c42_0ce7, 0x0dca_6e0d]
+    expect checksums_of(["yellow", "gold", "pink", "teal", "blue", "navy"]) == [0x0aab_0660; 6]
+  })
+}
+
+test "two inks that make way for a later one's angle keep their bytes" with scenarios {
+  run_as_written()
+  text = """
+    sheet 2 x 2 in at 300 dpi
+    ink red
+    ink blue
+    ink gold angle 45
+    rectangle 0,0 2,2
+      flat red 20% blue 40% gold 60%
+    """
+
+  with_tool(() => {
+    expect printed_for("out", text)
+      == "red.png: 600 x 600 pixels, 45 lpi at 82.5 degrees, round dots\n"
+        + "blue.png: 600 x 600 pixels, 45 lpi at 18.7 degrees, round dots\n"
+        + "gold.png: 600 x 600 pixels, 45 lpi at 45 degrees, round dots\n"
+    expect checksums_of(["red", "blue", "gold"]) == [0xba04_cf14, 0x877b_d35e, 0x6a7d_0d5f]
   })
 }
 
@@ -629,6 +699,25 @@ test "a mistake is named by its line, and no sheet is written" with scenarios {
   })
 }
 
+test "a gradient with one stop is a mistake on its shape's line" with scenarios {
+  faded = "rectangle 0,0 2,2\n  linear 0,0 0,2\n  stop 0% red 100%\n"
+  with_tool(() => {
+    write_file("short", "sheet 2 x 2 in at 300 dpi\nink red\n{faded}circle 1,1 0.5\n  flat\n")
+    expect run_command("short out")
+      == refusal(1, "line 3: this shape's gradient needs at least two stops")
+    expect not main_host().edit_disk(disk => disk.is_folder("out"))
+  })
+}
+
+test "a bad line is reported ahead of a clash of angles above it" with scenarios {
+  inks = "ink red angle 15\nink blue angle 105\n"
+  with_tool(() => {
+    write_file("both", "sheet 2 x 2 in at 300 dpi\n{inks}rectangle 0,0 2,2\n  flat red 101%\n")
+    expect run_command("both out") == refusal(1, "line 5: expected 0% to 100%, but found '101%'")
+    expect not main_host().edit_disk(disk => disk.is_folder("out"))
+  })
+}
+
 test "a web color is named with its line, and no sheet is written or replaced" with scenarios {
   shape = "ink red\nink gold\nrectangle 0,0 2,2\n"
   (lines, line, color) = each(
@@ -692,6 +781,23 @@ test "files that can't be read or written" with scenarios {
     expect run_command("card ribbon").exit_code == 3
     expect run_command("card").exit_code == 2
     expect run_command("--help").stdout.contains("DESIGN FOLDER")
+  })
+}
+
+test "a run that's refused for its paths writes no sheet and changes no file" with scenarios {
+  text = "sheet 2 x 2 in at 300 dpi\nink blue\nink red\nrectangle 0,0 2,2\n  flat red 40%\n"
+  (path, command, wanted) = each(
+    ("out/red.png", "out/red.png out", refusal(2, "red.png would replace the design")),
+    ("design", "missing out", refusal(2, "\"missing\": no such file or folder")),
+    ("out", "design out", refusal(3, "\"out\": it isn't a folder")),
+  )
+
+  with_tool(() => {
+    write_file("design", text)
+    write_file(path, text)
+    before = main_host().edit_disk(disk => copy disk.files)
+    expect run_command(command) == wanted
+    expect main_host().edit_disk(disk => copy disk.files) == before
   })
 }
 
