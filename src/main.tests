@@ -5,63 +5,22 @@ import server/scenarios {
   CommandResult, check_all_or_nothing, check_concurrent, main_host, read_file, read_file_bytes,
   run_command, write_file,
 }
+import ./end_to_end/helpers {
+  card, expect_mistake, expect_plain, expect_same, percent_inked, printed_for, refusal, ribbon,
+  run_design, sheet_at, with_tool,
+}
 import ./geometry { max_pixels }
 import ./png { max_dpi }
 import ./screen { Dot }
 import ./tone { solid }
-import /test/picture { Picture }
 import /test/plain
 
 const sample: [u8] = embed "../samples/sunset.txt"
 const wedge: [u8] = embed "../samples/wedge.txt"
 
-const card = """
-  sheet 12 x 3 px at 100 dpi
-  ink red
-  ink blue angle 15 lpi 25 dot diamond
-
-  rectangle 0,0 12,3
-    flat red 100%
-  rectangle 4,1 10,9
-    linear 4,0 10,0
-    stop 50% blue 100%
-    stop 50%
-  """
-
-// It's more than a band tall.
-const ribbon = """
-  sheet 0.09 x 2.6 in at 100 dpi
-  ink red lpi 20
-  polygon 0,0 0.09,0 0.2,2.6 0.03,3
-    radial 0,1 2
-    stop 0% red 10%
-    stop 100% red 90%
-  """
-
-fn with_tool(scene: fn()) {
-  scenarios.run(main, autostart: false, files: [("card", card), ("ribbon", ribbon)], scene)
-}
-
-fn sheet_at(path: Str) -> Picture {
-  picture.decode(read_file_bytes(path) else panic("there's no such sheet"))
-}
-
-// The percentage of these rows that's inked.
-fn percent_inked(sheet: Picture, top: Int, height: Int) -> F64 {
-  var inked = 0
-  for y in top..top + height {
-    for x in 0..sheet.width { inked += Int(sheet.is_black(x, y)) }
-  }
-
-  100.0 * F64(inked) / F64(sheet.width * height)
-}
-
-fn refusal(exit_code: Int, message: Str) -> CommandResult {
-  CommandResult { exit_code, stderr: "halftone: {message}\n" }
-}
-
 test "each ink gets a sheet, and a shape knocks out what's under it" with scenarios {
   with_tool(() => {
+    write_file("card", card)
     expect run_command("card out/new") == CommandResult {
       stdout: "red.png: 12 x 3 pixels, 45 lpi at 52.5 degrees, round dots\n"
         + "blue.png: 12 x 3 pixels, 25 lpi at 15 degrees, diamond dots\n",
@@ -75,8 +34,7 @@ test "each ink gets a sheet, and a shape knocks out what's under it" with scenar
 
 test "a shape that overprints leaves the other inks" with scenarios {
   with_tool(() => {
-    write_file("card", card + "\noverprint")
-    expect run_command("card out").exit_code == 0
+    _ = printed_for("out", card + "\noverprint")
     expect sheet_at("out/red.png").rows() == ["############", "############", "############"]
     expect sheet_at("out/blue.png").rows() == ["............", "....###.....", "....###....."]
   })
@@ -152,16 +110,11 @@ test "two inks that make way for a later one's angle keep their bytes" with scen
 }
 
 test "a sheet of several bands is the plain version's" with scenarios {
+  artwork = design.parse(ribbon)
+  expect (artwork.sheet.width, artwork.sheet.height) == (9, 260)
   with_tool(() => {
-    expect run_command("ribbon out").exit_code == 0
-    artwork = design.parse(ribbon)
-    sheet = sheet_at("out/red.png")
-    expect (sheet.width, sheet.height) == (9, 260)
-    for y in 0..260 {
-      for x in 0..9 {
-        expect sheet.is_black(x, y) == plain.is_inked(artwork.layers, artwork.inks[0].plate, x, y)
-      }
-    }
+    _ = printed_for("out", ribbon)
+    expect_plain("out", artwork)
   })
 }
 
@@ -169,18 +122,10 @@ test "a sheet of several bands is the plain version's" with scenarios {
 test "a small copy of the sample poster is the plain version's" with scenarios {
   text = sample.utf8_lossy().replace("in at 500 dpi", "mm at 600 dpi")
   with_tool(() => {
-    write_file("poster", text)
-    expect run_command("poster out").exit_code == 0
+    _ = printed_for("out", text)
     artwork = design.parse(text)
     expect (artwork.sheet.width, artwork.sheet.height, artwork.inks.size) == (189, 236, 4)
-    for ink in artwork.inks {
-      sheet = sheet_at("out/{ink.name}.png")
-      for y in 0..236 {
-        for x in 0..189 {
-          expect sheet.is_black(x, y) == plain.is_inked(artwork.layers, ink.plate, x, y)
-        }
-      }
-    }
+    expect_plain("out", artwork)
   })
 }
 
@@ -192,86 +137,60 @@ test "a flat square gets its tone on a screen that lines up with the pixels" wit
     (300, "lpi 53 angle 45", 65, "53 lpi at 45 degrees, round dots"),
   )
 
+  text = """
+    sheet 2 x 2 in at {dpi} dpi
+    ink red {settings}
+    rectangle 0,0 2,2
+      flat red {percent}%
+    """
+
   with_tool(() => {
-    write_file(
-      "square",
-      """
-        sheet 2 x 2 in at {dpi} dpi
-        ink red {settings}
-        rectangle 0,0 2,2
-          flat red {percent}%
-        """,
-    )
-    expect run_command("square out")
-      == CommandResult { stdout: "red.png: {2 * dpi} x {2 * dpi} pixels, {printed}\n" }
-    expect percent_inked(sheet_at("out/red.png"), 0, 2 * dpi).is_near(F64(percent), 1.5)
+    expect printed_for("out", text) == "red.png: {2 * dpi} x {2 * dpi} pixels, {printed}\n"
+    expect percent_inked(sheet_at("out/red.png")).is_near(F64(percent), 1.5)
   })
 }
 
 test "each strip of a fade in horizontal lines gets its own tone" with scenarios {
+  text = """
+    sheet 2 x 12 in at 360 dpi
+    ink red angle 0 dot line
+    rectangle 0,0 2,12
+      linear 0,0 0,12
+      stop 0%
+      stop 100% red 100%
+    """
+
   with_tool(() => {
-    write_file(
-      "fade",
-      """
-        sheet 2 x 12 in at 360 dpi
-        ink red angle 0 dot line
-        rectangle 0,0 2,12
-          linear 0,0 0,12
-          stop 0%
-          stop 100% red 100%
-        """,
-    )
-    expect run_command("fade out")
-      == CommandResult { stdout: "red.png: 720 x 4320 pixels, 45 lpi at 0 degrees, line dots\n" }
+    expect printed_for("out", text)
+      == "red.png: 720 x 4320 pixels, 45 lpi at 0 degrees, line dots\n"
     sheet = sheet_at("out/red.png")
     for strip in 0..10 {
-      expect percent_inked(sheet, 432 * strip, 432).is_near(F64(5 + 10 * strip), 1.5)
+      expect percent_inked(sheet, top: 432 * strip, height: 432).is_near(F64(5 + 10 * strip), 1.5)
     }
   })
 }
 
-// The percentage of these columns that's inked.
-fn percent_across(sheet: Picture, left: Int, width: Int) -> F64 {
-  var inked = 0
-  for y in 0..sheet.height {
-    for x in left..left + width { inked += Int(sheet.is_black(x, y)) }
-  }
-
-  100.0 * F64(inked) / F64(width * sheet.height)
-}
-
 test "a fade is corrected for gain after it's blended" with scenarios {
+  text = """
+    sheet 10 x 2 in at 360 dpi
+    ink red dot diamond
+    gain red 25% as 40%  50% as 70%  75% as 90%
+    rectangle 0,0 10,2
+      linear 0,0 10,0
+      stop 0%
+      stop 100% red 100%
+    """
+
   with_tool(() => {
-    write_file(
-      "fade",
-      """
-        sheet 10 x 2 in at 360 dpi
-        ink red dot diamond
-        gain red 25% as 40%  50% as 70%  75% as 90%
-        rectangle 0,0 10,2
-          linear 0,0 10,0
-          stop 0%
-          stop 100% red 100%
-        """,
-    )
     screen = "45 lpi at 22.5 degrees, diamond dots"
-    expect run_command("fade out")
-      == CommandResult { stdout: "red.png: 3600 x 720 pixels, {screen}, corrected for gain\n" }
+    expect printed_for("out", text) == "red.png: 3600 x 720 pixels, {screen}, corrected for gain\n"
 
     // The strips' tones are 5%, 15% and so on.
     sheet = sheet_at("out/red.png")
     for strip, coverage in [3.1, 9.4, 15.6, 21.9, 29.2, 37.5, 45.8, 56.3, 68.8, 87.5] {
-      expect percent_across(sheet, 360 * strip, 360).is_near(coverage, 0.3)
+      expect percent_inked(sheet, left: 360 * strip, width: 360).is_near(coverage, 0.3)
     }
   })
-}
-
-// Returns what's printed for a design, whose sheets go in a folder with its name.
-fn printed_for(name: Str, text: Str) -> Text {
-  write_file("{name}.txt", text)
-  run = run_command("{name}.txt {name}")
-  expect (run.exit_code, run.stderr) == (0, "")
-  run.stdout
 }
 
 test "a mesh keeps a quarter of the dots at 2%, and half of the holes at 95%" with scenarios {
@@ -293,8 +212,8 @@ test "a mesh keeps a quarter of the dots at 2%, and half of the holes at 95%" wi
       text.replace("mesh red 8% to 90%", "").replace("2%", "8%").replace("95%", "90%"),
     )
     (held, limits) = (sheet_at("held/red.png"), sheet_at("limits/red.png"))
-    expect percent_across(held, 0, 1200).is_near(2.0, 0.05)
-    expect percent_across(held, 1200, 1200).is_near(95.0, 0.05)
+    expect percent_inked(held, left: 0, width: 1200).is_near(2.0, 0.05)
+    expect percent_inked(held, left: 1200, width: 1200).is_near(95.0, 0.05)
     for y in 0..1200 {
       for x in 0..1200 {
         expect limits.is_black(x, y) or not held.is_black(x, y)
@@ -325,17 +244,13 @@ test "gain and mesh lines may stand anywhere below their ink, and change no othe
         + "blue.png: 3600 x 1200 pixels, 35 lpi at 52.5 degrees, line dots, corrected for gain, "
         + "held from 12.5% to 70%\n"
     blue = sheet_at("fitted/blue.png")
-    expect (percent_across(blue, 0, 1200), percent_across(blue, 2400, 1200)) == (0.0, 100.0)
-    expect percent_across(blue, 1200, 1200).is_near(6.3, 0.1)
+    expect (percent_inked(blue, left: 0, width: 1200), percent_inked(blue, left: 2400, width: 1200))
+      == (0.0, 100.0)
+    expect percent_inked(blue, left: 1200, width: 1200).is_near(6.3, 0.1)
 
     _ = printed_for("bare", (lines[..6] + lines[7..10]).join("\n"))
-    expect sheet_at("fitted/gold.png") == sheet_at("bare/gold.png")
+    expect_same("gold", "fitted", "bare")
   })
-}
-
-// Expects an ink's sheets in two folders to be the same.
-fn expect_same(ink: Str, one: Str, other: Str) {
-  expect sheet_at("{one}/{ink}.png") == sheet_at("{other}/{ink}.png")
 }
 
 test "40% nudged 5% darker is 45%" with scenarios {
@@ -343,7 +258,7 @@ test "40% nudged 5% darker is 45%" with scenarios {
     start = "sheet 2 x 2 in at 600 dpi\nink pink\n"
     expect printed_for("nudged", start + "nudge pink 5% darker\nrectangle 0,0 2,2\n  flat pink 40%")
       == "pink.png: 1200 x 1200 pixels, 45 lpi at 22.5 degrees, round dots, nudged 5% darker\n"
-    expect percent_inked(sheet_at("nudged/pink.png"), 0, 1200).is_near(45.0, 0.1)
+    expect percent_inked(sheet_at("nudged/pink.png")).is_near(45.0, 0.1)
 
     _ = printed_for("edited", start + "rectangle 0,0 2,2\n  flat pink 45%")
     expect_same("pink", "nudged", "edited")
@@ -367,9 +282,9 @@ test "a fade is nudged after it's blended, and no other ink changes" with scenar
       == "gold.png: 720 x 3600 pixels, 45 lpi at 22.5 degrees, round dots\n"
         + "navy.png: 720 x 3600 pixels, 35 lpi at 52.5 degrees, line dots, nudged 8% lighter\n"
     navy = sheet_at("nudged/navy.png")
-    expect percent_inked(navy, 0, 360) == 0.0
+    expect percent_inked(navy, top: 0, height: 360) == 0.0
     for strip in 1..10 {
-      expect percent_inked(navy, 360 * strip, 360).is_near(F64(8 * strip - 4), 0.3)
+      expect percent_inked(navy, top: 360 * strip, height: 360).is_near(F64(8 * strip - 4), 0.3)
     }
 
     _ = printed_for("bare", text.replace("nudge navy 8% lighter", ""))
@@ -398,8 +313,8 @@ test "a nudge comes after overprinting, and before gain and mesh" with scenarios
       == "red.png: 2400 x 1200 pixels, 45 lpi at 22.5 degrees, diamond dots, nudged 12.5% darker, "
         + "corrected for gain, held from 8% to 90%\n"
     red = sheet_at("nudged/red.png")
-    expect percent_across(red, 0, 1200).is_near(37.5, 0.1)
-    expect percent_across(red, 1200, 1200) == 100.0
+    expect percent_inked(red, left: 0, width: 1200).is_near(37.5, 0.1)
+    expect percent_inked(red, left: 1200, width: 1200) == 100.0
   })
 }
 
@@ -418,8 +333,8 @@ test "a nudge may be from 0% to 50%, once it's rounded" with scenarios {
     expect printed_for("nudged", text)
       == "red.png: 600 x 600 pixels, 45 lpi at 22.5 degrees, round dots, nudged 50% lighter\n"
         + "gold.png: 600 x 600 pixels, 45 lpi at 52.5 degrees, round dots, nudged 0% darker\n"
-    expect percent_inked(sheet_at("nudged/red.png"), 0, 600).is_near(10.0, 0.1)
-    expect percent_inked(sheet_at("nudged/gold.png"), 0, 600).is_near(30.0, 0.1)
+    expect percent_inked(sheet_at("nudged/red.png")).is_near(10.0, 0.1)
+    expect percent_inked(sheet_at("nudged/gold.png")).is_near(30.0, 0.1)
   })
 }
 
@@ -446,26 +361,21 @@ test "a tone that's nudged to where a gain is level gets the lowest coverage" wi
 
   with_tool(() => {
     _ = printed_for("level", text)
-    expect percent_inked(sheet_at("level/red.png"), 0, 600).is_near(20.0, 0.1)
+    expect percent_inked(sheet_at("level/red.png")).is_near(20.0, 0.1)
   })
 }
 
 test "a second nudge line is refused, and no sheet is written" with scenarios {
-  with_tool(() => {
-    write_file(
-      "twice",
-      """
-        sheet 2 x 2 in at 300 dpi
-        ink red
-        nudge red 5% lighter
-        rectangle 0,0 2,2
-          flat red 40%
-        nudge red 5% darker
-        """,
-    )
-    expect run_command("twice out") == refusal(1, "line 6: red already has a nudge line")
-    expect read_file_bytes("out/red.png") is none
-  })
+  text = """
+    sheet 2 x 2 in at 300 dpi
+    ink red
+    nudge red 5% lighter
+    rectangle 0,0 2,2
+      flat red 40%
+    nudge red 5% darker
+    """
+
+  with_tool(() => expect_mistake(text, "line 6: red already has a nudge line"))
 }
 
 // The percentages that README.md gives for the wedge's patches.
@@ -485,14 +395,10 @@ fn expect_wedge(lines: Str, coverage_for: fn(F64) -> F64) {
   sheet = sheet_at("wedge/wedge.png")
   for row, tones in wedge_tones {
     for column, tone in tones {
-      var inked = 0
       (left, top) = (44 + 585 * column / 2, 122 + 585 * row / 2)
-      for y in top..top + 250 {
-        for x in left..left + 250 { inked += Int(sheet.is_black(x, y)) }
-      }
-
+      inked = percent_inked(sheet, left, top, width: 250, height: 250)
       is_exact = tone == 0 or tone == 100
-      expect (F64(inked) / 625.0).is_near(coverage_for(F64(tone)), if is_exact { 0.0 } else { 0.5 })
+      expect inked.is_near(coverage_for(F64(tone)), if is_exact { 0.0 } else { 0.5 })
     }
   }
 }
@@ -521,22 +427,17 @@ test "with a nudge, each has its nudged tone, except the first and the last" wit
 }
 
 test "a second mesh line is refused, and no sheet is written" with scenarios {
-  with_tool(() => {
-    write_file(
-      "twice",
-      """
-        sheet 2 x 2 in at 300 dpi
-        ink red
-        mesh red 0% to 100%
-        gain red 50% as 50%
-        rectangle 0,0 2,2
-          flat red 40%
-        mesh red 8% to 90%
-        """,
-    )
-    expect run_command("twice out") == refusal(1, "line 7: red already has a mesh line")
-    expect read_file_bytes("out/red.png") is none
-  })
+  text = """
+    sheet 2 x 2 in at 300 dpi
+    ink red
+    mesh red 0% to 100%
+    gain red 50% as 50%
+    rectangle 0,0 2,2
+      flat red 40%
+    mesh red 8% to 90%
+    """
+
+  with_tool(() => expect_mistake(text, "line 7: red already has a mesh line"))
 }
 
 // Expects the sheet that a printed line names to be a flat 50%, on the screen that the line gives.
@@ -588,10 +489,9 @@ test "each sheet has the dot, lpi and angle that are printed for it" (seed: u64)
   }
 
   with_tool(() => {
-    write_file("flat", "{text}rectangle 0,0 64,40\nflat{color}")
-    run = run_command("flat out")
-    expect (run.exit_code, run.stdout.lines().size) == (0, inks.size)
-    for at, line in run.stdout.lines() {
+    printed = printed_for("out", "{text}rectangle 0,0 64,40\nflat{color}")
+    expect printed.lines().size == inks.size
+    for at, line in printed.lines() {
       expect line.starts_with("i{at}.png: 64 x 40 pixels")
       for part in inks[at].1 { expect line.contains(part) }
       expect_printed_screen(line, dpi)
@@ -600,50 +500,42 @@ test "each sheet has the dot, lpi and angle that are printed for it" (seed: u64)
 }
 
 test "inks at 15 and 17.4 degrees are each at their own angle" with scenarios {
+  text = """
+    sheet 1 x 1 in at 600 dpi
+    ink red angle 15
+    ink blue angle 17.4
+    rectangle 0,0 1,1
+      flat red 50% blue 50%
+    """
+
   with_tool(() => {
-    write_file(
-      "near",
-      """
-        sheet 1 x 1 in at 600 dpi
-        ink red angle 15
-        ink blue angle 17.4
-        rectangle 0,0 1,1
-          flat red 50% blue 50%
-        """,
-    )
     printed = "red.png: 600 x 600 pixels, 45 lpi at 15 degrees, round dots\n"
       + "blue.png: 600 x 600 pixels, 45 lpi at 17.4 degrees, round dots\n"
-    expect run_command("near out") == CommandResult { stdout: printed }
+    expect printed_for("out", text) == printed
     expect sheet_at("out/red.png") != sheet_at("out/blue.png")
     for line in printed.lines() { expect_printed_screen(line, 600) }
   })
 }
 
 test "lines at 90 degrees stand upright" with scenarios {
+  text = "sheet 1 x 1 in at 360 dpi\nink red angle 90 dot line\nrectangle 0,0 1,1\n  flat red 50%\n"
   with_tool(() => {
-    write_file(
-      "upright",
-      "sheet 1 x 1 in at 360 dpi\nink red angle 90 dot line\nrectangle 0,0 1,1\n  flat red 50%\n",
-    )
-    expect run_command("upright out")
-      == CommandResult { stdout: "red.png: 360 x 360 pixels, 45 lpi at 90 degrees, line dots\n" }
+    expect printed_for("out", text)
+      == "red.png: 360 x 360 pixels, 45 lpi at 90 degrees, line dots\n"
     for row in sheet_at("out/red.png").rows() { expect row == "##....##".repeat(45) }
   })
 }
 
 test "75 lines to the inch repeat every eight rows at 600 dpi" with scenarios {
+  text = """
+    sheet 1 x 1 in at 600 dpi
+    ink red lpi 75 angle 0 dot line
+    rectangle 0,0 1,1
+      flat red 50%
+    """
+
   with_tool(() => {
-    write_file(
-      "fine",
-      """
-        sheet 1 x 1 in at 600 dpi
-        ink red lpi 75 angle 0 dot line
-        rectangle 0,0 1,1
-          flat red 50%
-        """,
-    )
-    expect run_command("fine out")
-      == CommandResult { stdout: "red.png: 600 x 600 pixels, 75 lpi at 0 degrees, line dots\n" }
+    expect printed_for("out", text) == "red.png: 600 x 600 pixels, 75 lpi at 0 degrees, line dots\n"
     for y, row in sheet_at("out/red.png").rows() {
       expect row == (if y % 8 is 2..=5 { "." } else { "#" }).repeat(600)
     }
@@ -651,11 +543,9 @@ test "75 lines to the inch repeat every eight rows at 600 dpi" with scenarios {
 }
 
 test "two inks at one angle are refused" with scenarios {
-  with_tool(() => {
-    write_file("twins", "sheet 2 x 2 in at 360 dpi\nink red angle 22.5\nink blue angle 22.5\n")
-    expect run_command("twins out")
-      == refusal(1, "line 3: red already has this angle, or one that's quarter turns from it")
-  })
+  text = "sheet 2 x 2 in at 360 dpi\nink red angle 22.5\nink blue angle 22.5\n"
+  message = "line 3: red already has this angle, or one that's quarter turns from it"
+  with_tool(() => expect_mistake(text, message))
 }
 
 test "each of two crossed line screens has the sheet that it would get alone" with scenarios {
@@ -692,30 +582,20 @@ test "a line screen with no angle keeps clear of two that cross" with scenarios 
 }
 
 test "a mistake is named by its line, and no sheet is written" with scenarios {
-  with_tool(() => {
-    write_file("card", card + "\ncircle 1,1 1\nflat green 5%")
-    expect run_command("card out") == refusal(1, "line 12: no ink above is named 'green'")
-    expect read_file_bytes("out/red.png") is none
-  })
+  text = card + "\ncircle 1,1 1\nflat green 5%"
+  with_tool(() => expect_mistake(text, "line 12: no ink above is named 'green'"))
 }
 
 test "a gradient with one stop is a mistake on its shape's line" with scenarios {
   faded = "rectangle 0,0 2,2\n  linear 0,0 0,2\n  stop 0% red 100%\n"
-  with_tool(() => {
-    write_file("short", "sheet 2 x 2 in at 300 dpi\nink red\n{faded}circle 1,1 0.5\n  flat\n")
-    expect run_command("short out")
-      == refusal(1, "line 3: this shape's gradient needs at least two stops")
-    expect not main_host().edit_disk(disk => disk.is_folder("out"))
-  })
+  text = "sheet 2 x 2 in at 300 dpi\nink red\n{faded}circle 1,1 0.5\n  flat\n"
+  with_tool(() => expect_mistake(text, "line 3: this shape's gradient needs at least two stops"))
 }
 
 test "a bad line is reported ahead of a clash of angles above it" with scenarios {
   inks = "ink red angle 15\nink blue angle 105\n"
-  with_tool(() => {
-    write_file("both", "sheet 2 x 2 in at 300 dpi\n{inks}rectangle 0,0 2,2\n  flat red 101%\n")
-    expect run_command("both out") == refusal(1, "line 5: expected 0% to 100%, but found '101%'")
-    expect not main_host().edit_disk(disk => disk.is_folder("out"))
-  })
+  text = "sheet 2 x 2 in at 300 dpi\n{inks}rectangle 0,0 2,2\n  flat red 101%\n"
+  with_tool(() => expect_mistake(text, "line 5: expected 0% to 100%, but found '101%'"))
 }
 
 test "a web color is named with its line, and no sheet is written or replaced" with scenarios {
@@ -729,9 +609,9 @@ test "a web color is named with its line, and no sheet is written or replaced" w
 
   advice = "name inks and tones instead, or put a space after the # for a comment"
   with_tool(() => {
-    write_file("colored", "sheet 2 x 2 in at 300 dpi\n{lines}\n")
     write_file("out/red.png", "an old sheet")
-    expect run_command("colored out") == refusal(1, "line {line}: {color} is a web color: {advice}")
+    expect run_design("out", "sheet 2 x 2 in at 300 dpi\n{lines}\n")
+      == refusal(1, "line {line}: {color} is a web color: {advice}")
     expect read_file("out/red.png") == "an old sheet"
     expect read_file_bytes("out/gold.png") is none
   })
@@ -762,21 +642,19 @@ test "every other # starts a comment, which changes no sheet" with scenarios {
 
   with_tool(() => {
     for (name, text) in [("commented", commented), ("bare", bare)] {
-      write_file("{name}.txt", text)
-      expect run_command("{name}.txt {name}") == CommandResult {
-        stdout: "red.png: 600 x 600 pixels, 45 lpi at 22.5 degrees, round dots\n"
-          + "gold.png: 600 x 600 pixels, 45 lpi at 52.5 degrees, round dots\n",
-      }
+      expect printed_for(name, text)
+        == "red.png: 600 x 600 pixels, 45 lpi at 22.5 degrees, round dots\n"
+          + "gold.png: 600 x 600 pixels, 45 lpi at 52.5 degrees, round dots\n"
     }
 
-    for ink in ["red", "gold"] {
-      expect sheet_at("commented/{ink}.png") == sheet_at("bare/{ink}.png")
-    }
+    for ink in ["red", "gold"] { expect_same(ink, "commented", "bare") }
   })
 }
 
 test "files that can't be read or written" with scenarios {
   with_tool(() => {
+    write_file("card", card)
+    write_file("ribbon", ribbon)
     expect run_command("x out") == refusal(2, "\"x\": no such file or folder")
     expect run_command("card ribbon").exit_code == 3
     expect run_command("card").exit_code == 2
@@ -805,20 +683,16 @@ test "a degree sign in a comment is a mistake on its line in Latin-1, but not in
     with scenarios {
   start = "sheet 2 x 2 in at 360 dpi  # 5 × 5 cm\nink red angle 45  # 45"
   with_tool(() => {
-    write_file("latin", concat([start, [u8(0xb0)], "\n"]))
-    expect run_command("latin out") == refusal(1, "line 2: this line isn't UTF-8 text")
-    expect not main_host().edit_disk(disk => disk.is_folder("out"))
+    expect_mistake(concat([start, [u8(0xb0)], "\n"]), "line 2: this line isn't UTF-8 text")
     expect printed_for("good", "{start}°\n")
       == "red.png: 720 x 720 pixels, 45 lpi at 45 degrees, round dots\n"
   })
 }
 
 test "a byte that isn't UTF-8 waits for a bad line above it" with scenarios {
-  with_tool(() => {
-    write_file("binary", concat(["nonsense\n", [u8(0xff)]]))
-    expect run_command("binary out")
-      == refusal(1, "line 1: a design begins with a line such as 'sheet 8 x 10 in at 600 dpi'")
-  })
+  text = concat(["nonsense\n", [u8(0xff)]])
+  message = "line 1: a design begins with a line such as 'sheet 8 x 10 in at 600 dpi'"
+  with_tool(() => expect_mistake(text, message))
 }
 
 // A stray byte, one that can't occur, a character that's cut off, one that's too long, a surrogate,
@@ -841,11 +715,8 @@ test "bytes that aren't UTF-8 are a mistake on their line, ahead of its others" 
   lines[at] = concat([line[..place], bad_bytes[rng.below(bad_bytes.size)], line[place..]])
   if rng.chance(0.5) { lines.push(copy "a later mistake".bytes) }
   ending = ["\n", "\r\n"][rng.below(2)]
-  with_tool(() => {
-    write_file("damaged", lines.join(ending.bytes))
-    expect run_command("damaged out") == refusal(1, "line {at + 1}: this line isn't UTF-8 text")
-    expect not main_host().edit_disk(disk => disk.is_folder("out"))
-  })
+  text = lines.join(ending.bytes)
+  with_tool(() => expect_mistake(text, "line {at + 1}: this line isn't UTF-8 text"))
 }
 
 // Most of these mistakes are otherwise found only once the whole design has been read.
@@ -862,11 +733,9 @@ test "any kind of bad line is reported ahead of a bad byte below it" with scenar
 
   text = "sheet 2 x 2 in at 360 dpi\nink red angle 0\n{lines}\n# 45"
   with_tool(() => {
-    write_file("text", text)
-    write_file("damaged", concat([text, [u8(0xb0)]]))
-    wanted = run_command("text out")
+    wanted = run_design("out", text)
     expect wanted.stderr.starts_with("halftone: line {line}: ")
-    expect run_command("damaged out") == wanted
+    expect run_design("out", concat([text, [u8(0xb0)]])) == wanted
   })
 }
 
@@ -875,9 +744,10 @@ test "an ink's name may have 251 characters, and one more is a mistake on its li
   with_tool(() => {
     expect printed_for("longest", "{sheet}ink {longest}\n")
       == "{longest}.png: 720 x 720 pixels, 45 lpi at 22.5 degrees, round dots\n"
-    write_file("long", "{sheet}ink red\nink a{longest}\nrectangle 0,0 2,2\n  flat red 40%\n")
-    expect run_command("long out") == refusal(1, "line 3: an ink's name has at most 251 characters")
-    expect not main_host().edit_disk(disk => disk.is_folder("out"))
+    expect_mistake(
+      "{sheet}ink red\nink a{longest}\nrectangle 0,0 2,2\n  flat red 40%\n",
+      "line 3: an ink's name has at most 251 characters",
+    )
   })
 }
 
@@ -893,6 +763,7 @@ test "a sheet never replaces the design" with scenarios {
 test "whatever fails, a sheet is the old one or the new one" with scenarios {
   with_tool(() => {
     write_file("out/red.png", "an old sheet")
+    write_file("ribbon", ribbon)
     check_all_or_nothing("ribbon out")
   })
 }
@@ -901,6 +772,7 @@ test "a disk that fails once the first sheet is synced leaves both old sheets" w
   with_tool(() => {
     write_file("out/red.png", "an old sheet")
     write_file("out/blue.png", "an old sheet")
+    write_file("card", card)
     main_host().edit_disk(disk => { disk.syncs_before_failure = 2 })
     expect run_command("card out").exit_code == 3
     expect read_file_bytes("out/red.png") == "an old sheet".bytes
@@ -909,5 +781,9 @@ test "a disk that fails once the first sheet is synced leaves both old sheets" w
 }
 
 test "two runs that write the same sheet leave one of theirs, whole" with scenarios {
-  with_tool(() => check_concurrent("ribbon out", "card out"))
+  with_tool(() => {
+    write_file("ribbon", ribbon)
+    write_file("card", card)
+    check_concurrent("ribbon out", "card out")
+  })
 }

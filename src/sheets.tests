@@ -3,8 +3,8 @@ import system { FakeDisk }
 import server/scenarios {
   check_all_or_nothing, main_host, read_file_bytes, run_command, write_file,
 }
+import ./end_to_end/helpers { expect_plain, sheet_at }
 import /test/picture
-import /test/plain
 
 // It's three bands tall.
 fn ribbon(ink_count: Int) -> Design {
@@ -27,15 +27,7 @@ test "several cores write more inks than are drawn together, while another syncs
     with scenarios {
   scenarios.run(save_ribbon, autostart: false, () => {
     expect run_command("a b c d e f g h i").exit_code == 0
-    artwork = ribbon(inks_at_a_time + 1)
-    for ink in artwork.inks {
-      sheet = picture.decode(read_file_bytes("out/{ink.name}.png") else panic("it wasn't saved"))
-      for y in 0..520 {
-        for x in 0..9 {
-          expect sheet.is_black(x, y) == plain.is_inked(artwork.layers, ink.plate, x, y)
-        }
-      }
-    }
+    expect_plain("out", ribbon(inks_at_a_time + 1))
   })
 }
 
@@ -81,10 +73,7 @@ test "once they're saved, all of the sheets outlast a power cut" with scenarios 
   scenarios.run(save_ribbon, autostart: false, () => {
     expect run_command("a b c").exit_code == 0
     main_host().edit_disk(disk => disk.restart(seed))
-    for at in 0..3 {
-      file = read_file_bytes("out/i{at}.png") else panic("a sheet was lost")
-      expect picture.decode(file).height == 520
-    }
+    for at in 0..3 { expect sheet_at("out/i{at}.png").height == 520 }
   })
 }
 

@@ -7,15 +7,13 @@ import server/scenarios {
   HostProcess, check_concurrent, main_host, read_file, read_file_bytes, run_command, start_command,
   write_file,
 }
-import ./main
+import ./end_to_end/helpers { with_tool }
 
 fn flat_design(inks: [Text], percent: Int) -> Text {
   declared = inks.map(ink => "ink {ink} lpi 25\n").join("")
   tones = inks.map(ink => " {ink} {percent}%").join("")
   "sheet 8 x 8 px at 100 dpi\n{declared}rectangle 0,0 8,8\nflat{tones}\n"
 }
-
-fn with_tool(scene: fn()) { scenarios.run(main.main, autostart: false, scene) }
 
 // That's more than are written together.
 const nine_inks: List<Text> = ["a", "b", "c", "d", "e", "f", "g", "h", "i"]
