@@ -1,8 +1,7 @@
-// These tests run the real main on a simulated machine.
+// The command's sheets, paths and exit codes. end_to_end/ has its tests on other subjects.
 import crc
 import server/scenarios {
-  CommandResult, check_all_or_nothing, check_concurrent, main_host, read_file, read_file_bytes,
-  run_command, write_file,
+  CommandResult, main_host, read_file, read_file_bytes, run_command, write_file,
 }
 import ./end_to_end/helpers {
   card, expect_plain, printed_for, refusal, ribbon, sheet_at, with_tool,
@@ -155,33 +154,5 @@ test "a sheet never replaces the design" with scenarios {
     expect run_command("blue.png .") == refusal(2, "blue.png would replace the design")
     expect read_file("blue.png") == card
     expect read_file_bytes("red.png") is none
-  })
-}
-
-test "whatever fails, a sheet is the old one or the new one" with scenarios {
-  with_tool(() => {
-    write_file("out/red.png", "an old sheet")
-    write_file("ribbon", ribbon)
-    check_all_or_nothing("ribbon out")
-  })
-}
-
-test "a disk that fails once the first sheet is synced leaves both old sheets" with scenarios {
-  with_tool(() => {
-    write_file("out/red.png", "an old sheet")
-    write_file("out/blue.png", "an old sheet")
-    write_file("card", card)
-    main_host().edit_disk(disk => { disk.syncs_before_failure = 2 })
-    expect run_command("card out").exit_code == 3
-    expect read_file_bytes("out/red.png") == "an old sheet".bytes
-    expect read_file_bytes("out/blue.png") == "an old sheet".bytes
-  })
-}
-
-test "two runs that write the same sheet leave one of theirs, whole" with scenarios {
-  with_tool(() => {
-    write_file("ribbon", ribbon)
-    write_file("card", card)
-    check_concurrent("ribbon out", "card out")
   })
 }

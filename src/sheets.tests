@@ -1,13 +1,14 @@
+// Saving sheets, on a sound disk and on one that fails.
 import file_details
 import system { FakeDisk }
 import server/scenarios {
   check_all_or_nothing, main_host, read_file_bytes, run_command, write_file,
 }
-import ./end_to_end/helpers { expect_plain, sheet_at }
+import ./end_to_end/helpers { card, expect_plain, ribbon, sheet_at, with_tool }
 import /test/picture
 
 // It's three bands tall.
-fn ribbon(ink_count: Int) -> Design {
+fn ribbon_of(ink_count: Int) -> Design {
   inks = List.filled_by(ink_count, at => "ink i{at} lpi {4 + at}\n").join("")
   tones = List.filled_by(ink_count, at => " i{at} {10 + 9 * at}%").join("")
   text = "sheet 9 x 520 px at 100 dpi\n{inks}polygon 0,0 9,0 6,600\nlinear 0,0 0,600\nstop 0%{tones}\nstop 100%"
@@ -16,7 +17,7 @@ fn ribbon(ink_count: Int) -> Design {
 
 // Saves as many inks as it has arguments, and syncs after every band.
 fn save_ribbon() -> u8 {
-  save(ribbon(Env.args().size), io.Folder.open_or_create("out"), bytes_per_sync: 1) catch _ {
+  save(ribbon_of(Env.args().size), io.Folder.open_or_create("out"), bytes_per_sync: 1) catch _ {
     return 3
   }
 
@@ -27,7 +28,27 @@ test "several cores write more inks than are drawn together, while another syncs
     with scenarios {
   scenarios.run(save_ribbon, autostart: false, () => {
     expect run_command("a b c d e f g h i").exit_code == 0
-    expect_plain("out", ribbon(inks_at_a_time + 1))
+    expect_plain("out", ribbon_of(inks_at_a_time + 1))
+  })
+}
+
+test "whatever fails, a sheet is the old one or the new one" with scenarios {
+  with_tool(() => {
+    write_file("out/red.png", "an old sheet")
+    write_file("ribbon", ribbon)
+    check_all_or_nothing("ribbon out")
+  })
+}
+
+test "a disk that fails once the first sheet is synced leaves both old sheets" with scenarios {
+  with_tool(() => {
+    write_file("out/red.png", "an old sheet")
+    write_file("out/blue.png", "an old sheet")
+    write_file("card", card)
+    main_host().edit_disk(disk => { disk.syncs_before_failure = 2 })
+    expect run_command("card out").exit_code == 3
+    expect read_file_bytes("out/red.png") == "an old sheet".bytes
+    expect read_file_bytes("out/blue.png") == "an old sheet".bytes
   })
 }
 

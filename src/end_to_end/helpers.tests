@@ -1,5 +1,9 @@
 // Helpers for the tests that run the real main on a simulated machine.
-import server/scenarios { CommandResult, main_host, read_file_bytes, run_command, write_file }
+import io
+import tasks
+import server/scenarios {
+  CommandResult, HostProcess, main_host, read_file_bytes, run_command, start_command, write_file,
+}
 import /src/design { Design }
 import /src/main
 import /test/picture { Picture }
@@ -28,6 +32,12 @@ pub const ribbon = """
     stop 0% red 10%
     stop 100% red 90%
   """
+
+pub fn flat_design(inks: [Text], percent: Int) -> Text {
+  declared = inks.map(ink => "ink {ink} lpi 25\n").join("")
+  tones = inks.map(ink => " {ink} {percent}%").join("")
+  "sheet 8 x 8 px at 100 dpi\n{declared}rectangle 0,0 8,8\nflat{tones}\n"
+}
 
 pub fn with_tool(scene: fn()) { scenarios.run(main.main, autostart: false, scene) }
 
@@ -90,4 +100,19 @@ pub fn expect_plain(folder: Str, artwork: Design) {
       }
     }
   }
+}
+
+pub fn names_in(folder: Path) -> List<Text> {
+  main_host().run_function(() => io.list_names(folder))
+}
+
+// Starts a run into `out`, and suspends it once it has an unfinished sheet there.
+pub fn start_writing(design: Str) -> HostProcess {
+  main_host().run_function(() => io.make_folders("out"))
+  before = names_in("out")
+  run = start_command("{design} out")
+  while names_in("out").all(name => before.has(name)) { _ = tasks.sleep(100us) }
+  run.signal(:stop)
+  expect run.wait_for_exit(1s) is none
+  run
 }
