@@ -23,8 +23,13 @@ const customary: [Angle; 6] = [225, 525, 825, 75, 375, 675]
 // What an ink asks for.
 pub data Request { angle: Angle?, is_line: Bool = false }
 
+// The turn after which two screens line up again.
+pub type Turn = quarter | half
+
 // Inks are named by their positions.
-pub type Problem = same_angle(ink: Size, earlier_ink: Size) | no_angle_left(ink: Size)
+pub type Problem =
+  | same_angle(ink: Size, earlier_ink: Size, turn: Turn)
+  | too_many_inks(first_extra: Size)
 
 fn distance(a: Angle, b: Angle) -> Int {
   apart = (a % quarter_turn - b % quarter_turn).abs()
@@ -83,11 +88,17 @@ fn clearest(taken: [Angle?]) -> Angle? {
   best
 }
 
-fn share_an_angle(a: Request, b: Request) -> Bool {
-  claim result == clash(a, b)
+// If two inks share an angle, returns the turn that it was judged by.
+fn shared_turn(a: Request, b: Request) -> Turn? {
+  claim (result is not none) == clash(a, b)
+  claim if result is some(turn) { (turn is :half) == (a.is_line and b.is_line) }
 
-  (some(x), some(y)) = (a.angle, b.angle) else return false
-  if a.is_line and b.is_line { (x - y) % half_turn == 0 } else { distance(x, y) == 0 }
+  (x, y) = (try a.angle, try b.angle)
+  if a.is_line and b.is_line {
+    return if (x - y) % half_turn == 0 { :half } else { none }
+  }
+
+  if distance(x, y) == 0 { :quarter } else { none }
 }
 
 fn refuse_clashes(wanted: [Request]) {
@@ -97,7 +108,9 @@ fn refuse_clashes(wanted: [Request]) {
 
   for ink in 0..wanted.size {
     for earlier in 0..ink {
-      if share_an_angle(wanted[ink], wanted[earlier]) { fail Problem.same_angle(ink, earlier) }
+      if shared_turn(wanted[ink], wanted[earlier]) is some(turn) {
+        fail Problem.same_angle(ink, earlier, turn)
+      }
     }
   }
 }
@@ -118,7 +131,7 @@ pub fn assign(wanted: [Request]) -> List<Angle> {
     }
   }
 
-  if wanted.size > max_inks { fail Problem.no_angle_left(max_inks) }
+  if wanted.size > max_inks { fail Problem.too_many_inks(max_inks) }
   refuse_clashes(wanted)
   var taken = wanted.map(request => request.angle), angles = List<Angle>()
   for ink in 0..wanted.size {

@@ -16,14 +16,14 @@ test "an ink keeps away from an angle that a later one asks for" {
 }
 
 test "two inks can't ask for one angle, even a quarter turn apart" {
-  expect assign_dots([150, none, each(150, 1050, 2850)]) fails :same_angle(2, 0)
+  expect assign_dots([150, none, each(150, 1050, 2850)]) fails :same_angle(2, 0, :quarter)
   expect assign_dots([899, 900]) == [899, 900]
 }
 
 test "there are 900 angles" {
   most: List<Angle?> = List.filled_by(899, at => at + 1)
   expect assign_dots(most + unchosen(1))[899] == 0
-  expect assign_dots(most + unchosen(2)) fails :no_angle_left(900)
+  expect assign_dots(most + unchosen(2)) fails :too_many_inks(900)
 }
 
 type FewInks = List<Angle?> where it.size <= 8
@@ -31,7 +31,7 @@ type FewInks = List<Angle?> where it.size <= 8
 test "each ink has the angle that it asked for, and no other ink has it" (wanted: FewInks) {
   asked = wanted.filter_map(angle => angle).map(angle => angle % 900)
   if Set.of(asked).size < asked.size {
-    expect assign_dots(wanted) fails :same_angle(_, _)
+    expect assign_dots(wanted) fails :same_angle(_, _, :quarter)
     return
   }
 
@@ -43,13 +43,13 @@ test "each ink has the angle that it asked for, and no other ink has it" (wanted
 test "two line screens may cross, but may not be equal or a half turn apart" {
   angle = each(1050, 2850)
   expect assign([line_at(150), line_at(angle)]) == [150, angle]
-  expect assign([line_at(150), line_at(each(150, 1950))]) fails :same_angle(1, 0)
+  expect assign([line_at(150), line_at(each(150, 1950))]) fails :same_angle(1, 0, :half)
 }
 
 test "900 inks is the most, even if they cross" {
   most = List.filled_by(900, at => line_at(2 * at))
   expect assign(most).size == 900
-  expect assign(most + [line_at(1)]) fails :no_angle_left(900)
+  expect assign(most + [line_at(1)]) fails :too_many_inks(900)
 }
 
 // Few angles are drawn, so that many are quarter turns apart.
@@ -65,7 +65,8 @@ test "lines change which inks clash, but not the angles that are chosen" (seed: 
       if request.angle is some(a) and other.angle is some(b) {
         apart = (a - b).abs()
         if apart is 0 | 1800 or apart is 900 | 2700 and not (request.is_line and other.is_line) {
-          expect assign(wanted) fails Problem.same_angle(ink, earlier)
+          turn: Turn = if request.is_line and other.is_line { :half } else { :quarter }
+          expect assign(wanted) fails Problem.same_angle(ink, earlier, turn)
           return
         }
       }

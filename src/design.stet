@@ -171,14 +171,11 @@ fn Reader.settle_angles(self) -> List<Angle> {
   wanted = @inks.map(ink => angles.Request { angle: ink.angle, is_line: ink.dot is :line })
   angles.assign(wanted) catch problem {
     fail match problem {
-      :same_angle(ink, earlier) => {
-        turns = if wanted[ink].is_line and wanted[earlier].is_line { "half" } else { "quarter" }
-        Mistake {
-          line: @inks[ink].line,
-          message: "{@inks[earlier].name} already has this angle, or one that's {turns} turns from it",
-        }
+      :same_angle(ink, earlier, turn) => Mistake {
+        line: @inks[ink].line,
+        message: "{@inks[earlier].name} already has this angle, or one that's {turn.name} turns from it",
       }
-      :no_angle_left(ink) => Mistake { line: @inks[ink].line, message: "every angle is taken" }
+      :too_many_inks(ink) => Mistake { line: @inks[ink].line, message: "every angle is taken" }
     }
   }
 }
