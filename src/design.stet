@@ -11,14 +11,10 @@ import ./nudge { read_nudge }
 import ./plate { Plate }
 import ./png { Dpi, max_dpi }
 import ./screen { Dot, Screen }
+import ./sheet_name { InkName, read_ink_name }
 import ./values { Complaint, Ruler, complaint }
 
 pub data Sheet { width: Extent, height: Extent, dpi: Dpi }
-
-// With ".png", this is the longest name that a file can have.
-const max_name_size = 251
-
-pub type InkName = Text where it.size <= max_name_size
 
 pub data Ink { name: InkName, lpi: F64, angle: Angle, plate: Plate }
 
@@ -44,11 +40,6 @@ pub data Design { sheet: Sheet, layers: List<Layer>, inks: List<Ink> }
 pub data Mistake { line: Int, message: Text }
 
 const default_lpi = 45.0
-
-// A name becomes a file's, so two names mustn't differ only in case.
-const name_chars = ascii_set("abcdefghijklmnopqrstuvwxyz0123456789-_")
-
-pub fn has_only_name_chars(name: Str) -> Bool { name.skip(0, name_chars) == name.size }
 
 const letters_and_digits = ascii_set_where(c => c.is_letter() or c.is_digit())
 const hex_digits = ascii_set("0123456789abcdefABCDEF")
@@ -99,15 +90,8 @@ fn InkRequest.set(edit self, setting: [Str]) {
 }
 
 fn Reader.add_ink(edit self, line: Int, words: [Str]) {
-  name = words.first() else fail complaint("an ink needs a name")
-  if name.char_count() > max_name_size {
-    fail complaint("an ink's name has at most {max_name_size} characters")
-  }
-
-  if not has_only_name_chars(name) {
-    fail complaint("an ink's name has only lower-case letters, digits, - and _")
-  }
-
+  word = words.first() else fail complaint("an ink needs a name")
+  name = read_ink_name(word)
   if @ink_numbers.has(name) { fail complaint("there's already an ink named {name}") }
 
   var ink = InkRequest { line, name }, seen = Set<Text>()

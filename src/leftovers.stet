@@ -4,7 +4,7 @@
 import file_trees
 import io
 import system { Disk }
-import ./design
+import ./sheet_name
 
 // Until it's saved, std calls a file .NAME.TAG.saving~, with no more of its name than this.
 const longest_kept_name = 222
@@ -16,11 +16,7 @@ fn is_unfinished_sheet(name: Str) -> Bool {
   if not file_trees.is_unfinished(name) { return false }
   tagged = name.strip_prefix(".")?.strip_suffix(".saving~") else return false
   kept = tagged.cut_last('.').0
-  (ink, extension) = kept.cut('.')
-  design.has_only_name_chars(ink)
-    and not ink.is_empty()
-    and (extension == "png"
-      or kept.size == longest_kept_name and "png".starts_with(extension else ""))
+  sheet_name.is_whole(kept) or kept.size == longest_kept_name and sheet_name.is_start(kept)
 }
 
 // A run that couldn't lock the folder may be writing this file, or may just have put a new one in

@@ -5,6 +5,7 @@ import cli
 import io
 import system
 import ./design { Design, Ink, Mistake, Sheet }
+import ./sheet_name
 import ./sheets
 
 // Turns a design into one black-and-white halftone sheet for each ink.
@@ -15,11 +16,9 @@ data Options {
 
 Options is cli.Cli { design as "DESIGN", folder as "FOLDER" }
 
-fn sheet_path(folder: Path, ink: Ink) -> Path { "{folder}/{sheets.file_name(ink)}" }
-
 fn describe(sheet: Sheet, ink: Ink) -> Text {
   screen = "{ink.lpi} lpi at {F64(ink.angle) / 10.0} degrees, {ink.plate.screen.dot.name} dots"
-  var line = "{ink.name}.png: {sheet.width} x {sheet.height} pixels, {screen}"
+  var line = "{sheet_name.of_ink(ink.name)}: {sheet.width} x {sheet.height} pixels, {screen}"
   if ink.plate.curve.nudge is some(nudge) {
     line.add(", nudged {F64(nudge.amount) / 10.0}% {nudge.direction.name}")
   }
@@ -42,11 +41,12 @@ fn read_design(path: Path) -> Design {
   parser.finish()
 }
 
-type OverwritesDesign { ink: Text }
+type OverwritesDesign { sheet: Text }
 
 fn save_sheets(artwork: Design, source: Path, folder: Path) {
   for ink in artwork.inks {
-    if io.is_same_file(source, sheet_path(folder, ink)) { fail OverwritesDesign { ink: ink.name } }
+    sheet = sheet_name.of_ink(ink.name)
+    if io.is_same_file(source, "{folder}/{sheet}") { fail OverwritesDesign { sheet } }
   }
 
   sheets.save(artwork, io.Folder.open_or_create(folder))
@@ -63,7 +63,7 @@ fn main() -> u8 {
 
   save_sheets(artwork, options.design.path(), options.folder.path()) catch e {
     return match e {
-      OverwritesDesign(clash) => report_error(2, "{clash.ink}.png would replace the design")
+      OverwritesDesign(clash) => report_error(2, "{clash.sheet} would replace the design")
       io.Error(reason) => report_error(3, "{reason}")
     }
   }

@@ -13,6 +13,7 @@ import ./design { Design, Ink }
 import ./leftovers
 import ./png { Encoder, band_rows }
 import ./press { Press }
+import ./sheet_name
 import ./tile { side }
 import ./turns
 
@@ -22,12 +23,6 @@ const inks_at_a_time = 8
 // A sync waits for the disk, so another thread does them while the rows are still being drawn.
 // Otherwise the disk would only start once they all were.
 const usual_bytes_per_sync = 16 << 20
-
-pub fn file_name(ink: Ink) -> Text {
-  claim result.size <= 255  // That's the longest name that a disk takes.
-
-  "{ink.name}.png"
-}
 
 // An ink's sheet, while it's being written.
 type Output { press: Press, file: FileId, name: Text }
@@ -142,8 +137,8 @@ fn save_together(
   bytes_per_sync: Size,
 ) {
   if inks.get(pending.size) is some(ink) {
-    options = SaveOptions { mode: 0o666 }
-    return file_changes.with_uncommitted_file_in(folder, file_name(ink), options, file => {
+    (name, options) = (sheet_name.of_ink(ink.name), SaveOptions { mode: 0o666 })
+    return file_changes.with_uncommitted_file_in(folder, name, options, file => {
       var more = copy pending
       more.push(file)
       save_together(artwork, inks, folder, more, bytes_per_sync)
@@ -153,7 +148,7 @@ fn save_together(
   outputs = List.filled_by(inks.size, at => Output {
     press: Press(inks[at].plate),
     file: pending[at].file,
-    name: folder.name_of(file_name(inks[at])),
+    name: folder.name_of(sheet_name.of_ink(inks[at].name)),
   })
 
   write_outputs(artwork, outputs, bytes_per_sync)
