@@ -89,6 +89,30 @@ fn InkRequest.set(edit self, setting: [Str]) {
   }
 }
 
+// The lines that change how an ink's tones are printed. An ink may have one of each.
+type Adjustment = nudge | gain | mesh
+
+fn InkRequest.has(self, adjustment: Adjustment) -> Bool {
+  match adjustment {
+    :nudge => @curve.nudge is not none
+    :gain => @curve.gain is not none
+    :mesh => @mesh is not none
+  }
+}
+
+// Takes the words after the ink's name.
+fn InkRequest.adjust(edit self, adjustment: Adjustment, words: [Str]) {
+  if @has(adjustment) {
+    fail complaint("{@name} already has a {adjustment.name} line")
+  }
+
+  match adjustment {
+    :nudge => @curve.nudge = read_nudge(words)
+    :gain => @curve.gain = read_gain(words)
+    :mesh => @mesh = read_mesh(words)
+  }
+}
+
 fn Reader.add_ink(edit self, line: Int, words: [Str]) {
   word = words.first() else fail complaint("an ink needs a name")
   name = read_ink_name(word)
@@ -115,33 +139,23 @@ fn Reader.add_ink(edit self, line: Int, words: [Str]) {
 }
 
 // Takes a nudge, gain or mesh line.
-fn Reader.fit_ink(edit self, words: [Str]) {
+fn Reader.adjust_ink(edit self, adjustment: Adjustment, words: [Str]) {
   // It changes nothing but the ink that it names.
   claim identical(self, Reader { ..old self, inks: @inks }), @inks.size == old @inks.size
   claim every at in 0..@inks.size {
     identical(@inks[at], (old @inks)[at]) or words.size > 1 and @ink_numbers.get(words[1]) == at
   }
 
-  name = words.get(1) else fail complaint("{words[0]} needs the name of an ink")
+  name = words.get(1) else fail complaint("{adjustment.name} needs the name of an ink")
   number = @ink_numbers.get(name) else fail complaint("no ink above is named '{name}'")
-  edit ink = @inks[number]
-  if words[0] == "nudge" {
-    if ink.curve.nudge is not none { fail complaint("{name} already has a nudge line") }
-    ink.curve.nudge = read_nudge(words[2..])
-  } else if words[0] == "gain" {
-    if ink.curve.gain is not none { fail complaint("{name} already has a gain line") }
-    ink.curve.gain = read_gain(words[2..])
-  } else {
-    if ink.mesh is not none { fail complaint("{name} already has a mesh line") }
-    ink.mesh = read_mesh(words[2..])
-  }
+  @inks[number].adjust(adjustment, words[2..])
 }
 
 fn Reader.add_line(edit self, line: Int, words: [Str]) {
+  if Adjustment.from_name(words[0]) is some(adjustment) { return @adjust_ink(adjustment, words) }
   match words[0] {
     "sheet" => fail complaint("a design has only one sheet line")
     "ink" => @add_ink(line, words[1..])
-    "nudge" | "gain" | "mesh" => @fit_ink(words)
     "rectangle" | "circle" | "polygon" => @figures.push(Figure(line, words, @ruler))
     "flat" | "linear" | "radial" | "stop" | "overprint" => {
       if @figures.is_empty() { fail complaint("{words[0]} belongs after a shape") }

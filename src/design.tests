@@ -138,9 +138,9 @@ test figure_mistake {
 }
 
 // The lines begin at line 4.
-fn fit_mistake(lines: Str) -> Text { figure_mistake("ink gold\n" + lines) }
+fn adjustment_mistake(lines: Str) -> Text { figure_mistake("ink gold\n" + lines) }
 
-test fit_mistake {
+test adjustment_mistake {
   "gain"                                         => "4: gain needs the name of an ink"
   "gain red"                                     => "4: expected 'gain INK N% as N% ...'"
   "gain blue 5% as 9%\nink blue"                 => "4: no ink above is named 'blue'"
