@@ -12,7 +12,7 @@ import ./plate { Plate }
 import ./png { Dpi, max_dpi }
 import ./screen { Dot, Screen }
 import ./sheet_name { InkName, read_ink_name }
-import ./values { Complaint, Ruler, complaint }
+import ./values { Complaint, Mistake, Ruler, complaint }
 
 pub data Sheet { width: Extent, height: Extent, dpi: Dpi }
 
@@ -36,8 +36,6 @@ spec fn Ink.is_turned_from(self, other: Ink) -> Bool {
 }
 
 pub data Design { sheet: Sheet, layers: List<Layer>, inks: List<Ink> }
-
-pub data Mistake { line: Int, message: Text }
 
 const default_lpi = 45.0
 
@@ -193,23 +191,31 @@ spec fn InkRequest.is_met_by(self, ink: Ink) -> Bool {
     and ink.plate.mesh == @mesh
 }
 
-fn fill_of(figure: Figure, ink: Size) -> Fill {
-  claim if succeeds { figure.separates_into(ink, result) }
-
-  figure.fill(ink) catch e { fail Mistake { line: figure.line, message: e.message } }
-}
-
 fn Reader.fills(self, ink: Size) -> List<Fill> {
-  claim if succeeds { @separates_into(ink, result) }
+  proved require are_finished(@figures)
 
-  @figures.map(figure => fill_of(figure, ink))
+  claim @separates_into(ink, result)
+
+  @figures.map(figure => figure.fill(ink))
 }
 
-// Fails for a mistake that `separate` would find, whatever lines came next. So it leaves out the
-// last shape, whose color may be still to come.
-fn Reader.check_so_far(self) {
+spec fn are_finished(figures: [Figure]) -> Bool {
+  every at in 0..figures.size { figures[at].is_finished() }
+}
+
+fn check_finished(figures: [Figure]) {
+  claim succeeds == are_finished(figures)
+
+  for figure in figures { figure.check_finished() }
+}
+
+// Fails if the lines so far have a mistake that no later line could mend. Those that are only found
+// once every line is read come in the same order as they do then.
+fn Reader.refuse_lasting_mistakes(self) {
   _ = @settle_angles()
-  for at in 1..@figures.size { _ = fill_of(@figures[at - 1], ink: 0) }
+
+  // The last shape's color may be still to come.
+  if not @figures.is_empty() { check_finished(@figures[..@figures.size - 1]) }
 }
 
 fn Reader.separate(take self) -> Design {
@@ -243,6 +249,7 @@ fn Reader.separate(take self) -> Design {
 
   var inks = List<Ink>()
   settled = @settle_angles()
+  check_finished(@figures)
   for at, angle in settled {
     invariant inks.size == at and every done in 0..at {
       inks[done].angle == settled[done]
@@ -331,7 +338,9 @@ pub fn Parser.add_line(edit self, text: Str) {
 // Takes a line as it is in the file.
 pub fn Parser.add_bytes(edit self, line: [u8]) {
   if line.utf8() is some(text) { return @add_line(text) }
-  if @reader is some(reader) { reader.check_so_far() }
+
+  // A bad line above this one is reported first.
+  if @reader is some(reader) { reader.refuse_lasting_mistakes() }
   fail Mistake { line: @lines + 1, message: "this line isn't UTF-8 text" }
 }
 

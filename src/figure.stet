@@ -5,7 +5,7 @@ import ./gradient { Axis, Gradient, Position }
 import ./ramp { Ramp, Stop }
 import ./shape { Corner, Shape }
 import ./tone { Tone }
-import ./values { Ruler, complaint }
+import ./values { Mistake, Ruler, complaint }
 
 // The tones of some inks, by their numbers. Any other ink is at 0%.
 type Color { tones: List<(u32, Tone)> }
@@ -15,7 +15,7 @@ type ColorStop { position: Position, color: Color }
 type Coloring = missing | flat(Color) | graded(Gradient, List<ColorStop>)
 
 pub type Figure {
-  pub readonly line: Int,
+  line: Int,
   pub readonly shape: Shape,
   coloring: Coloring = :missing,
   pub readonly overprints: Bool = false,
@@ -124,18 +124,34 @@ pub spec fn Figure.separates_into(self, ink: Size, fill: Fill) -> Bool {
   }
 }
 
+// True if it has a flat color, or a gradient with enough stops.
+pub spec fn Figure.is_finished(self) -> Bool {
+  @coloring is :flat(_) or @coloring is :graded(_, stops) and stops.size >= 2
+}
+
+// Call this once no more lines can belong to the figure.
+pub fn Figure.check_finished(self) {
+  claim succeeds == @is_finished()
+
+  lack = match @coloring {
+    :missing => "this shape needs a flat, linear or radial line after it"
+    :graded(_, stops) if stops.size < 2 => "this shape's gradient needs at least two stops"
+    :flat(_) | :graded(_, _) => return
+  }
+
+  fail Mistake { line: @line, message: lack }
+}
+
 // Returns the figure's coloring as one ink's plate has it.
 pub fn Figure.fill(self, ink: Size) -> Fill {
-  claim if succeeds { @separates_into(ink, result) }
+  proved require @is_finished()
+
+  claim @separates_into(ink, result)
 
   match @coloring {
-    :missing => fail complaint("this shape needs a flat, linear or radial line after it")
+    :missing => panic("a finished figure has a coloring")
     :flat(color) => :flat(color.tone_of(ink))
     :graded(gradient, colors) => {
-      if colors.size < 2 {
-        fail complaint("this shape's gradient needs at least two stops")
-      }
-
       stops = colors.map(stop => Stop { position: stop.position, tone: stop.color.tone_of(ink) })
 
       // allow(slow-guard): the order is checked once for each ink, and never while drawing.

@@ -4,9 +4,10 @@
 import cli
 import io
 import system
-import ./design { Design, Ink, Mistake, Sheet }
+import ./design { Design, Ink, Sheet }
 import ./sheet_name
 import ./sheets
+import ./values { Mistake }
 
 // Turns a design into one black-and-white halftone sheet for each ink.
 data Options {

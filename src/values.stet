@@ -9,6 +9,9 @@ pub data Complaint { message: Text }
 
 pub fn complaint(message: Str) -> Complaint { Complaint { message } }
 
+// A complaint, with the number of the line that it's about.
+pub data Mistake { line: Int, message: Text }
+
 pub fn number(word: Str) -> F64 {
   word.to_float() else fail complaint("expected a number, but found '{word}'")
 }
