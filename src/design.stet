@@ -313,15 +313,22 @@ pub type Parser { lines: Size = 0, reader: Reader? = none }
 
 pub fn Parser.new() -> Parser { Parser {} }
 
-// Passes over comments, blank lines and a byte-order mark.
-pub fn Parser.add_line(edit self, text: Str) {
+// Takes a line as it is in the file. Passes over comments, blank lines and a byte-order mark.
+pub fn Parser.add_line(edit self, bytes: [u8]) {
   // No kind of line gets by with a web color.
-  claim if has_web_color(if old @lines == 0 { text.trim_prefix("\u{feff}") } else { text }) {
+  claim if bytes.utf8() is some(text)
+      and has_web_color(if old @lines == 0 { text.trim_prefix("\u{feff}") } else { text }) {
     fails Mistake { line: number, .. } and number == old @lines + 1
   }
 
   @lines += 1
   line = @lines
+  text = bytes.utf8() else {
+    // A bad line above this one is reported first.
+    if @reader is some(reader) { reader.refuse_lasting_mistakes() }
+    fail Mistake { line, message: "this line isn't UTF-8 text" }
+  }
+
   {
     words = words_of(if line == 1 { text.trim_prefix("\u{feff}") } else { text })
     if words.is_empty() { return }
@@ -335,15 +342,6 @@ pub fn Parser.add_line(edit self, text: Str) {
   }
 }
 
-// Takes a line as it is in the file.
-pub fn Parser.add_bytes(edit self, line: [u8]) {
-  if line.utf8() is some(text) { return @add_line(text) }
-
-  // A bad line above this one is reported first.
-  if @reader is some(reader) { reader.refuse_lasting_mistakes() }
-  fail Mistake { line: @lines + 1, message: "this line isn't UTF-8 text" }
-}
-
 pub fn Parser.finish(take self) -> Design {
   reader = take @reader else fail Mistake { line: 1, message: "the design is empty" }
   if reader.inks.is_empty() {
@@ -351,10 +349,4 @@ pub fn Parser.finish(take self) -> Design {
   }
 
   reader.separate()
-}
-
-pub fn parse(text: Str) -> Design {
-  var parser = Parser()
-  for line in text.lines() { parser.add_line(line) }
-  parser.finish()
 }

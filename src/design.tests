@@ -5,6 +5,7 @@ import ./nudge { Nudge }
 import ./ramp { Ramp, Stop }
 import ./shape
 import ./tone { Tone, solid }
+import /test/parsing { parse }
 
 const header = "sheet 8 x 4 px at 100 dpi\n"
 

@@ -38,7 +38,7 @@ fn report_error(exit_code: u8, message: Str) -> u8 {
 
 fn read_design(path: Path) -> Design {
   var parser = design.Parser()
-  io.reader(path).each_line(line => parser.add_bytes(line))
+  io.reader(path).each_line(line => parser.add_line(line))
   parser.finish()
 }
 

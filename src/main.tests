@@ -6,6 +6,7 @@ import server/scenarios {
 import ./end_to_end/helpers {
   card, expect_plain, printed_for, refusal, ribbon, sheet_at, with_tool,
 }
+import /test/parsing { parse }
 
 const sample: [u8] = embed "../samples/sunset.txt"
 
@@ -101,7 +102,7 @@ test "two inks that make way for a later one's angle keep their bytes" with scen
 }
 
 test "a sheet of several bands is the plain version's" with scenarios {
-  artwork = design.parse(ribbon)
+  artwork = parse(ribbon)
   expect (artwork.sheet.width, artwork.sheet.height) == (9, 260)
   with_tool(() => {
     _ = printed_for("out", ribbon)
@@ -114,7 +115,7 @@ test "a small copy of the sample poster is the plain version's" with scenarios {
   text = sample.utf8_lossy().replace("in at 500 dpi", "mm at 600 dpi")
   with_tool(() => {
     _ = printed_for("out", text)
-    artwork = design.parse(text)
+    artwork = parse(text)
     expect (artwork.sheet.width, artwork.sheet.height, artwork.inks.size) == (189, 236, 4)
     expect_plain("out", artwork)
   })

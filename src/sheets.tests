@@ -5,6 +5,7 @@ import server/scenarios {
   check_all_or_nothing, main_host, read_file_bytes, run_command, write_file,
 }
 import ./end_to_end/helpers { card, expect_plain, ribbon, sheet_at, with_tool }
+import /test/parsing { parse }
 import /test/picture
 
 // It's three bands tall.
@@ -12,7 +13,7 @@ fn ribbon_of(ink_count: Int) -> Design {
   inks = List.filled_by(ink_count, at => "ink i{at} lpi {4 + at}\n").join("")
   tones = List.filled_by(ink_count, at => " i{at} {10 + 9 * at}%").join("")
   text = "sheet 9 x 520 px at 100 dpi\n{inks}polygon 0,0 9,0 6,600\nlinear 0,0 0,600\nstop 0%{tones}\nstop 100%"
-  design.parse(text) catch _ { panic("it has no mistake") }
+  parse(text) catch _ { panic("it has no mistake") }
 }
 
 // Saves as many inks as it has arguments, and syncs after every band.

@@ -4,8 +4,8 @@ import exec
 import io
 import parallel
 import /src/cover { Layer }
-import /src/design
 import /src/plate { Plate }
+import ./parsing { parse }
 import ./picture { Picture }
 import ./plain
 
@@ -29,7 +29,7 @@ pub fn check_design(text: Str) {
   // It has to be ready in seconds.
   printed = exec.output("{program} design.txt sheets", timeout: 10s)
 
-  poster = design.parse(text)
+  poster = parse(text)
   for at, ink in poster.inks {
     sheet = picture.decode(io.read("sheets/{ink.name}.png"))
     if (sheet.width, sheet.height) != (poster.sheet.width, poster.sheet.height) {

@@ -1,12 +1,12 @@
 // Runs the built program on the sample poster, and compares all 80 million pixels with the plain
 // version's. Unlike the other tests, this one runs the processor's real vector instructions.
-import /src/design
 import ./compare
+import ./parsing { parse }
 
 const sample: [u8] = embed "../samples/sunset.txt"
 
 fn check_poster(text: Str) {
-  poster = design.parse(text)
+  poster = parse(text)
   if poster.inks.size != 4 { panic("the poster should have four inks") }
   if (poster.sheet.width, poster.sheet.height) != (4000, 5000) {
     panic("the poster has the wrong size")
