@@ -1,5 +1,6 @@
 // Reads a design, whose format is in README.md, and separates it into one plate for each ink.
 import ./angles { Angle }
+import ./comments { has_web_color, words_of }
 import ./cover { Layer }
 import ./curve { Curve }
 import ./figure { Figure }
@@ -38,9 +39,6 @@ spec fn Ink.is_turned_from(self, other: Ink) -> Bool {
 pub data Design { sheet: Sheet, layers: List<Layer>, inks: List<Ink> }
 
 const default_lpi = 45.0
-
-const letters_and_digits = ascii_set_where(c => c.is_letter() or c.is_digit())
-const hex_digits = ascii_set("0123456789abcdefABCDEF")
 
 // An ink as it was written, before the angles are settled.
 type InkRequest {
@@ -271,41 +269,6 @@ fn Reader.separate(take self) -> Design {
   layers.reserve(@figures.size)
   for figure in take @figures { layers.push(figure.into_layer()) }
   Design { sheet: @sheet, layers, inks }
-}
-
-// True if the line has a web color from `start` to `end`, by the rule in README.md.
-spec fn is_web_color(line: [u8], start: Int, end: Int) -> Bool {
-  line.find('#') == start
-    and (any at in 0..start { not line[at].is_space() })
-    and 3 <= end - (start + 1) <= 8
-    and end <= line.size
-    and (every at in start + 1..end { line[at] is '0'..='9' | 'a'..='f' | 'A'..='F' })
-    and (end == line.size or not (line[end].is_letter() or line[end].is_digit()))
-}
-
-spec fn has_web_color(line: [u8]) -> Bool {
-  any start in 0..line.size {
-    any end in 0..=line.size { is_web_color(line, start, end) }
-  }
-}
-
-// Returns a line's words up to its comment. A web color isn't taken for a comment, since the rest
-// of its line is often still good, and would silently mean something else.
-fn words_of(line: Str) -> List<Str> {
-  claim fails == has_web_color(line)
-  claim if succeeds { result == line.cut('#').0.word_list() }
-
-  (content, comment) = line.cut('#')
-  if comment is some(rest) and not content.trim().is_empty() {
-    run = rest[..rest.skip(0, letters_and_digits)]
-    if 3 <= run.size <= 8 and run.skip(0, hex_digits) == run.size {
-      prove is_web_color(line, content.size, content.size + 1 + run.size)
-      advice = "name inks and tones instead, or put a space after the # for a comment"
-      fail complaint("#{run} is a web color: {advice}")
-    }
-  }
-
-  content.words().list()
 }
 
 // Takes a design a line at a time, so that its text is never all in memory.
