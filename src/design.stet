@@ -2,16 +2,13 @@
 import ./angles { Angle }
 import ./comments { has_web_color, words_of }
 import ./cover { Layer }
-import ./curve { Curve }
 import ./figure { Figure }
 import ./fill { Fill }
-import ./gain { read_gain }
-import ./geometry { Extent, max_pixels }
-import ./mesh { Mesh, read_mesh }
-import ./nudge { read_nudge }
+import ./geometry { Extent }
+import ./ink_request { Adjustment, InkRequest, read_ink, settle_angles }
 import ./plate { Plate }
 import ./png { Dpi, max_dpi }
-import ./screen { Dot, Screen }
+import ./screen { Screen }
 import ./sheet_name { InkName, read_ink_name }
 import ./values { Complaint, Mistake, Ruler, complaint }
 
@@ -38,19 +35,6 @@ spec fn Ink.is_turned_from(self, other: Ink) -> Bool {
 
 pub data Design { sheet: Sheet, layers: List<Layer>, inks: List<Ink> }
 
-const default_lpi = 45.0
-
-// An ink as it was written, before the angles are settled.
-type InkRequest {
-  line: Int,
-  name: InkName,
-  lpi: F64 = default_lpi,
-  angle: Angle? = none,
-  dot: Dot = :round,
-  curve: Curve = Curve {},
-  mesh: Mesh? = none,
-}
-
 type Reader {
   sheet_line: Int,
   sheet: Sheet,
@@ -75,61 +59,11 @@ fn read_sheet(line: Int, words: [Str]) -> Reader {
   }
 }
 
-fn InkRequest.set(edit self, setting: [Str]) {
-  match setting {
-    ["lpi", lpi] => @lpi = values.number(lpi)
-    ["angle", angle] => @angle = values.read_angle(angle)
-    ["dot", dot] => @dot = Dot.from_name(dot) else fail complaint("a dot is round, diamond or line")
-    else =>
-      fail complaint("expected 'lpi N', 'angle N' or 'dot SHAPE', but found '{setting.join(" ")}'")
-  }
-}
-
-// The lines that change how an ink's tones are printed. An ink may have one of each.
-type Adjustment = nudge | gain | mesh
-
-fn InkRequest.has(self, adjustment: Adjustment) -> Bool {
-  match adjustment {
-    :nudge => @curve.nudge is not none
-    :gain => @curve.gain is not none
-    :mesh => @mesh is not none
-  }
-}
-
-// Takes the words after the ink's name.
-fn InkRequest.adjust(edit self, adjustment: Adjustment, words: [Str]) {
-  if @has(adjustment) {
-    fail complaint("{@name} already has a {adjustment.name} line")
-  }
-
-  match adjustment {
-    :nudge => @curve.nudge = read_nudge(words)
-    :gain => @curve.gain = read_gain(words)
-    :mesh => @mesh = read_mesh(words)
-  }
-}
-
 fn Reader.add_ink(edit self, line: Int, words: [Str]) {
   word = words.first() else fail complaint("an ink needs a name")
   name = read_ink_name(word)
   if @ink_numbers.has(name) { fail complaint("there's already an ink named {name}") }
-
-  var ink = InkRequest { line, name }, seen = Set<Text>()
-  for setting in words[1..].chunks(2) {
-    if not seen.add(setting[0]) { fail complaint("{setting[0]} is given twice") }
-    ink.set(setting)
-  }
-
-  // A cell needs two pixels across, one for the dot and one for the gap.
-  if not (1.0 <= ink.lpi <= F64(@sheet.dpi) / 2.0) {
-    fail complaint("{name} has {ink.lpi} lpi, but it has to be from 1 to half of the dpi")
-  }
-
-  // A screen's steps are rounded, which in a wider cell would turn it from its printed angle.
-  if F64(@sheet.dpi) > ink.lpi * F64(max_pixels) {
-    fail complaint("{name}'s cells are over {max_pixels.with_commas()} pixels wide")
-  }
-
+  ink = read_ink(line, name, words[1..], @sheet.dpi)
   @ink_numbers[name] = @inks.size
   @inks.push(ink)
 }
@@ -161,19 +95,6 @@ fn Reader.add_line(edit self, line: Int, words: [Str]) {
   }
 }
 
-fn Reader.settle_angles(self) -> List<Angle> {
-  wanted = @inks.map(ink => angles.Request { angle: ink.angle, is_line: ink.dot is :line })
-  angles.assign(wanted) catch problem {
-    fail match problem {
-      :same_angle(ink, earlier, turn) => Mistake {
-        line: @inks[ink].line,
-        message: "{@inks[earlier].name} already has this angle, or one that's {turn.name} turns from it",
-      }
-      :too_many_inks(ink) => Mistake { line: @inks[ink].line, message: "every angle is taken" }
-    }
-  }
-}
-
 // True if there's a fill for each figure, with that figure's tones of this ink.
 spec fn Reader.separates_into(self, ink: Size, fills: [Fill]) -> Bool {
   fills.size == @figures.size
@@ -181,12 +102,12 @@ spec fn Reader.separates_into(self, ink: Size, fills: [Fill]) -> Bool {
 }
 
 // True if an ink has the dot, lpi, curve and mesh that were asked for, and the angle if one was.
-spec fn InkRequest.is_met_by(self, ink: Ink) -> Bool {
-  ink.plate.screen.dot == @dot
-    and ink.lpi == @lpi
-    and (@angle is none or @angle == ink.angle)
-    and ink.plate.curve == @curve
-    and ink.plate.mesh == @mesh
+spec fn Ink.meets(self, request: InkRequest) -> Bool {
+  @plate.screen.dot == request.dot
+    and @lpi == request.lpi
+    and (request.angle is none or request.angle == @angle)
+    and @plate.curve == request.curve
+    and @plate.mesh == request.mesh
 }
 
 fn Reader.fills(self, ink: Size) -> List<Fill> {
@@ -210,7 +131,7 @@ fn check_finished(figures: [Figure]) {
 // Fails if the lines so far have a mistake that no later line could mend. Those that are only found
 // once every line is read come in the same order as they do then.
 fn Reader.refuse_lasting_mistakes(self) {
-  _ = @settle_angles()
+  _ = settle_angles(@inks)
 
   // The last shape's color may be still to come.
   if not @figures.is_empty() { check_finished(@figures[..@figures.size - 1]) }
@@ -234,7 +155,7 @@ fn Reader.separate(take self) -> Design {
   // Each ink gets the screen that it asked for, and that's printed for it.
   claim if succeeds {
     result.sheet == @sheet and every at in 0..@inks.size {
-      @inks[at].is_met_by(result.inks[at]) and result.inks[at].has_its_screen(@sheet.dpi)
+      result.inks[at].meets(@inks[at]) and result.inks[at].has_its_screen(@sheet.dpi)
     }
   }
 
@@ -246,12 +167,12 @@ fn Reader.separate(take self) -> Design {
   }
 
   var inks = List<Ink>()
-  settled = @settle_angles()
+  settled = settle_angles(@inks)
   check_finished(@figures)
   for at, angle in settled {
     invariant inks.size == at and every done in 0..at {
       inks[done].angle == settled[done]
-        and @inks[done].is_met_by(inks[done])
+        and inks[done].meets(@inks[done])
         and inks[done].has_its_screen(@sheet.dpi)
     }
 
