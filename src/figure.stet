@@ -129,8 +129,7 @@ pub spec fn Figure.is_finished(self) -> Bool {
   @coloring is :flat(_) or @coloring is :graded(_, stops) and stops.size >= 2
 }
 
-// Call this once no more lines can belong to the figure.
-pub fn Figure.check_finished(self) {
+fn Figure.check_finished(self) {
   claim succeeds == @is_finished()
 
   lack = match @coloring {
@@ -140,6 +139,17 @@ pub fn Figure.check_finished(self) {
   }
 
   fail Mistake { line: @line, message: lack }
+}
+
+pub spec fn are_finished(figures: [Figure]) -> Bool {
+  every at in 0..figures.size { figures[at].is_finished() }
+}
+
+// Call this once no more lines can belong to the figures.
+pub fn check_finished(figures: [Figure]) {
+  claim succeeds == are_finished(figures)
+
+  for figure in figures { figure.check_finished() }
 }
 
 // Returns the figure's coloring as one ink's plate has it.

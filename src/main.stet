@@ -5,6 +5,7 @@ import cli
 import io
 import system
 import ./design { Design, Ink, Sheet }
+import ./parser { Parser }
 import ./sheet_name
 import ./sheets
 import ./values { Mistake }
@@ -37,7 +38,7 @@ fn report_error(exit_code: u8, message: Str) -> u8 {
 }
 
 fn read_design(path: Path) -> Design {
-  var parser = design.Parser()
+  var parser = Parser()
   io.reader(path).each_line(line => parser.add_line(line))
   parser.finish()
 }

@@ -1,8 +1,10 @@
 import random { Rng }
+import ./cover { Layer }
 import ./geometry { Point }
 import ./gradient { Axis }
 import ./nudge { Nudge }
 import ./ramp { Ramp, Stop }
+import ./screen { Screen }
 import ./shape
 import ./tone { Tone, solid }
 import /test/parsing { parse }
