@@ -3,7 +3,7 @@ part proofs/fill
 
 import cpu/simd512
 import ./gradient { Gradient, Position }
-import ./plane { Ceiling, Plane, Planes, max_error, max_slope, unknown }
+import ./plane { Ceiling, Plane, Planes, max_error, max_slope }
 import ./ramp { Ramp, level_stops_give_their_tone, ramp_plane_is_near }
 import ./tile { Bits, Points, max_points, Row, Lane, Rows, Start, block_tiles, side }
 import ./tone { Tone }
@@ -122,7 +122,7 @@ pub spec fn Fill.is_near(self, plane: Plane, x: Int, y: Int) -> Bool {
 }
 
 inline fn if_gentle(plane: Plane) -> Plane {
-  if plane.is_gentle() { plane } else { Plane { ..Plane.level(0.0), error: unknown } }
+  if plane.is_gentle() { plane } else { Plane.unknown() }
 }
 
 // Returns the planes of a block's tones. Those that are too steep or too far off are unknown.

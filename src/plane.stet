@@ -14,6 +14,8 @@ pub inline fn Plane.level(value: F32) -> Plane {
 // The error of a plane that says nothing about its tile.
 pub const unknown: F32 = 1.0e9
 
+pub inline fn Plane.unknown() -> Plane { Plane { ..Plane.level(0.0), error: unknown } }
+
 // Past this, so many pixels would be unsure that it's quicker to work out all of their tones.
 pub const max_error: F32 = 400.0
 

@@ -740,7 +740,7 @@ inline fn Press.coverage_planes(self, tones: Planes, scene: ProofOnly<Scene>) ->
   claim scene.is_near_coverages(result)
 
   if @plate.curve.is_empty() and @plate.mesh is none { return tones }
-  Planes.by(_ => Plane { ..Plane.level(0.0), error: unknown })
+  Planes.by(_ => Plane.unknown())
 }
 
 // Screens some of a block's tiles, and returns those whose verdicts are about their clear pixels.

@@ -54,7 +54,7 @@ fn verdicts_of(
 }
 
 fn judged(rough: RoughScreen, x: Start, y: Start, ceilings: Rows, slack: u16) -> List<RowVerdict> {
-  no_spots = rough.spots(Planes.by(_ => Plane { ..Plane.level(0.0), error: plane.unknown }))
+  no_spots = rough.spots(Planes.by(_ => Plane.unknown()))
   verdicts_of(
     rough,
     x,
