@@ -2,7 +2,12 @@
 //
 // For each block it finds a plane that's near each tile's tones, screens the tiles roughly, and
 // then works out exactly the few pixels that are left unsure.
-part proofs/press, proofs/press_points, proofs/press_blocks, proofs/press_fit, proofs/press_strips
+part press/adjusting
+part proofs/press
+part proofs/press_adjusting
+part proofs/press_blocks
+part proofs/press_points
+part proofs/press_strips
 
 import masks
 import cpu/simd512
@@ -329,11 +334,7 @@ inline fn Press.inked_points(self, cover: Cover, block: Block, queue: Queue) -> 
   }
 
   proof points_have_their_tones(scene, block, queue, tones)
-  if @curve is some(curve) {
-    for at in 0..max_points { tones[at] = curve.coverage(tones[at]) }
-  }
-
-  if @plate.mesh is some(mesh) { mesh.hold_points(@plate.screen, queue.points, edit tones) }
+  @adjust_points(queue.points, edit tones)
   @plate.screen.ink_points(queue.points, tones)
 }
 
@@ -560,52 +561,6 @@ inline fn judge_spots(
   }
 }
 
-// Corrects a tile's ceilings for any curve, and returns their new slack.
-inline fn Press.correct(
-  self,
-  block: Block,
-  slack: u16,
-  edit ceilings: Rows,
-  scene: ProofOnly<Scene>,
-  tile: ProofOnly<Tile>,
-) -> u16 {
-  proved require @draws(scene, block), scene.is_over_tones(tile, block.rows, ceilings, slack)
-
-  claim scene.is_over_corrected(tile, block.rows, ceilings, result)
-
-  curve = @curve else return slack
-  corrected = curve.correct_roughly(slack, edit ceilings[..block.rows])
-  prove every row in 0..block.rows {
-    every k in 0..side {
-      coverage = scene.corrected_at(tile, row, k)
-      coverage <= ceilings[row][k] <= min(coverage + corrected, solid)
-    }
-  } by {
-    unfold curve.curve.is_corrected((old ceilings)[row][k], slack, ceilings[row][k], corrected)
-  }
-
-  corrected
-}
-
-// Holds a tile's ceilings to the plate's mesh, and returns the pixels that may be lighter.
-inline fn Press.hold(
-  self,
-  mesh: Mesh,
-  block: Block,
-  tile: Tile,
-  slack: u16,
-  edit ceilings: Rows,
-  scene: ProofOnly<Scene>,
-) -> Bits {
-  proved require @draws(scene, block), @plate.mesh == mesh
-  proved require scene.is_over_corrected(tile, block.rows, ceilings, slack)
-
-  claim scene.is_over_held(tile, block.rows, ceilings, slack, result)
-
-  x = block.x + tile * side
-  mesh.hold(@plate.screen, x, block.y, slack, edit ceilings[..block.rows])
-}
-
 // Screens a tile, given ceilings that are at most `tone_slack` over its tones.
 inline fn Press.judge_tile(
   self,
@@ -624,17 +579,15 @@ inline fn Press.judge_tile(
   claim scene.is_judged(rough, site, tile, block.rows, verdicts),
     verdicts.same_except(old verdicts, tile)
 
-  slack = @correct(block, tone_slack, edit ceilings, scene, proof_only(tile))
-  if @plate.mesh is some(mesh) {
-    may_be_lighter = @hold(mesh, block, tile, slack, edit ceilings, scene)
-    rough.judge(site, tile, ceilings, slack, edit verdicts)
+  (slack, may_be_lighter) = @adjust_roughly(block, tile, tone_slack, edit ceilings, scene)
+  rough.judge(site, tile, ceilings, slack, edit verdicts)
+  if may_be_lighter is some(pixels) {
     spec before = verdicts
-    verdicts.doubt_ink(tile, may_be_lighter)
+    verdicts.doubt_ink(tile, pixels)
     proof held_ceilings_are_judged(
-      scene, rough, site, tile, block.rows, ceilings, slack, may_be_lighter, before, verdicts,
+      scene, rough, site, tile, block.rows, ceilings, slack, pixels, before, verdicts,
     )
   } else {
-    rough.judge(site, tile, ceilings, slack, edit verdicts)
     proof ceilings_are_judged(scene, rough, site, tile, block.rows, ceilings, slack, verdicts)
   }
 }
@@ -732,17 +685,6 @@ inline fn doubt_edges(
   }
 }
 
-// The planes of a block's coverages. With a curve or a mesh they're unknown, so no tile has only
-// spots.
-inline fn Press.coverage_planes(self, tones: Planes, scene: ProofOnly<Scene>) -> Planes {
-  proved require identical(scene.plate, @plate), scene.is_near(tones)
-
-  claim scene.is_near_coverages(result)
-
-  if @plate.curve.is_empty() and @plate.mesh is none { return tones }
-  Planes.by(_ => Plane.unknown())
-}
-
 // Screens some of a block's tiles, and returns those whose verdicts are about their clear pixels.
 fn Press.screen_roughly(
   self,
@@ -768,7 +710,7 @@ fn Press.screen_roughly(
     if has(result, tile) { scene.coverage_at(tile, 0, 0) > 0 }
   }
 
-  spots = rough.spots(@coverage_planes(tones, proof_only(scene)))
+  spots = rough.spots(@adjust_planes(tones, proof_only(scene)))
   proof dark_tiles_have_ink(scene, rough, spots)
   rough.find_sites(block.x, block.y, tiles, spots, edit scratch.sites)
   judge_spots(rough, tiles, spots, scratch.sites, edit scratch.verdicts, proof_only(scene))
@@ -792,24 +734,6 @@ fn Press.screen_roughly(
     proof_only(block.rows),
   )
   spots.are_clear
-}
-
-// Turns a tile's tones into what their thresholds are compared with.
-inline fn Press.fit_exactly(
-  self,
-  block: Block,
-  tile: Tile,
-  edit tones: Rows,
-  scene: ProofOnly<Scene>,
-) {
-  proved require @draws(scene, block), scene.is_over_tones(tile, block.rows, tones, 0)
-
-  claim every row in 0..block.rows {
-    every k in 0..side { tones[row][k] == scene.coverage_at(tile, row, k) }
-  }
-
-  if @curve is some(curve) { curve.correct(edit tones[..block.rows]) }
-  if @plate.mesh is some(mesh) { _ = @hold(mesh, block, tile, 0, edit tones, scene) }
 }
 
 // Works out the tone and the threshold of every pixel in some of a block's tiles.
@@ -838,7 +762,7 @@ fn Press.screen_exactly(
 
     tile = take_tile(edit left)
     _ = @paint(cover, block, tile, coats, may_estimate: false, edit scratch.tones)
-    @fit_exactly(block, tile, edit scratch.tones, proof_only(scene))
+    @adjust_exactly(block, tile, edit scratch.tones, proof_only(scene))
     @screen_tile(block, tile, scratch.tones, edit scratch.verdicts, proof_only(scene))
   }
 }
