@@ -1,8 +1,13 @@
 // Draws a plate, which gives the rows of that ink's sheet.
 //
-// For each block it finds a plane that's near each tile's tones, screens the tiles roughly, and
-// then works out exactly the few pixels that are left unsure.
-part press/adjusting, press/painting, press/queue, press/screening
+// This file goes through a strip a block at a time, and each step has a part in press/:
+//
+// 1. painting finds a plane that's near each tile's tones, and paints the tiles that need more.
+// 2. adjusting turns tones into coverages, by the plate's curve (its nudge and gain) and its mesh.
+// 3. screening compares those with the screen's thresholds, which leaves a few pixels unsure.
+// 4. queue works those pixels out exactly.
+// 5. storing puts the block's pixels in the strip.
+part press/painting, press/adjusting, press/screening, press/queue, press/storing
 part proofs/press
 part proofs/press_adjusting
 part proofs/press_blocks
@@ -95,38 +100,6 @@ fn Press.draw_block(
       tile,
       row,
     )
-  }
-}
-
-// Copies a block's pixels to a strip whose rows are `stride` words apart.
-simd fn store(inked: BlockBits, block: Block, stride: Int, edit words: [u32]) {
-  proved require 0 < block.tiles <= block_tiles, block.x / side + block.tiles <= stride
-  proved require block.rows == words.size / stride, block.rows <= side
-
-  claim has_block(old words, words, stride, block, inked, block.rows)
-
-  simd512.enable()
-  for row in 0..block.rows {
-    at = row * stride + block.x / side
-    if block.tiles == block_tiles {
-      words[at..at + block_tiles].copy_from(inked[row])
-    } else {
-      for tile in 0..block.tiles { words[at + tile] = inked[row][tile] }
-    }
-  }
-}
-
-// Clears each row's bits after the last column.
-fn trim(width: Extent, edit words: [u32]) {
-  spec apart = words_per_row(width)
-  claim is_trimmed(old words, words, apart, full_row >> (apart * side - width), words.size / apart)
-
-  stride = words_per_row(width)
-  kept = full_row >> (stride * side - width)
-  for row in 0..words.size / stride {
-    invariant is_trimmed(old words, words, stride, kept, row)
-
-    words[row * stride + stride - 1] &= kept
   }
 }
 
