@@ -31,8 +31,8 @@ fn add_place(edit set: Places, place: u16) {
   set[place / 64] |= u64(1) << (place % 64)
 }
 
-// One of the grid's two axes.
-type Axis {
+// The offsets of a tile's pixels along one of the grid's two axes.
+type OffsetTable {
   least: Int,          // the least phase in a tile, from that of its top left pixel
   places: Rows,        // each offset's place in a cell, rounded down
   is_a_place: Places,  // the values in `places`
@@ -41,8 +41,8 @@ type Axis {
 // Each cell that a tile may touch has a lane in a row, with v counting fastest. There's one more
 // along v, which lines need.
 pub type Grid {
-  u: Axis,
-  v: Axis,
+  u: OffsetTable,
+  v: OffsetTable,
   lanes: Rows,  // the lane of each offset's whole cells
   lane_columns: [u32; side],
   lane_rows: [u32; side],
@@ -60,13 +60,13 @@ fn offset(per_column: Int, per_row: Int, row: Lane, k: Lane) -> Int {
   k * per_column + row * per_row - (side - 1) * (min(per_column, 0) + min(per_row, 0))
 }
 
-fn Axis.new(per_column: Int, per_row: Int) -> Axis {
+fn OffsetTable.new(per_column: Int, per_row: Int) -> OffsetTable {
   proved require is_gentle(per_column, per_row)
 
   claim result.is_of(per_column, per_row)
 
   places = per_pixel((row, k) => u16.wrap(offset(per_column, per_row, row, k) >> 16))
-  Axis { least: -offset(per_column, per_row, 0, 0), places, is_a_place: set_of(places) }
+  OffsetTable { least: -offset(per_column, per_row, 0, 0), places, is_a_place: set_of(places) }
 }
 
 fn set_of(places: Rows) -> Places {
@@ -92,8 +92,8 @@ pub fn Grid.of(screen: Screen) -> Grid? {
   rows = columns + 1
   if columns * rows > side { return none }
   Grid {
-    u: Axis(u, -v),
-    v: Axis(v, u),
+    u: OffsetTable(u, -v),
+    v: OffsetTable(v, u),
     lanes: per_pixel(
       (row, k) => u16((offset(u, -v, row, k) >> 32) * rows + (offset(v, u, row, k) >> 32))
     ),
@@ -257,7 +257,7 @@ pub spec fn Grid.is_at_edge(self, site: Site, row: Lane, k: Lane) -> Bool {
 
 pub inline fn Site.line_dithers(self) -> Row { @dithers }
 
-simd fn Axis.mark_place(self, place: u16, tile: Tile, edit marked: BlockBits) {
+simd fn OffsetTable.mark_place(self, place: u16, tile: Tile, edit marked: BlockBits) {
   claim every row in 0..side {
     every k in 0..side {
       has_bit(marked[row][tile], k)

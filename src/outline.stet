@@ -227,7 +227,7 @@ inline fn mask_after(flipped: Bits, inside: u32) -> (Bits, u32, u32) {
 }
 
 // How much of a tile a shape covers.
-type Coverage = empty | partial | whole
+type Overlap = empty | partial | whole
 
 // Clears a tile's crossings, and moves `inside` past it. If it's partly covered and isn't hidden,
 // this adds its mask.
@@ -237,27 +237,27 @@ inline fn sweep_tile(
   edit tile_masks: List<Bits>,
   is_crossed: Bool,
   is_hidden: Bool,
-  site: ProofOnly<Site>,
-) -> Coverage {
-  proved require site.is_traced(flipped), site.starts_as(inside), is_crossed or is_empty(flipped)
+  view: ProofOnly<TileView>,
+) -> Overlap {
+  proved require view.is_traced(flipped), view.starts_as(inside), is_crossed or is_empty(flipped)
 
-  claim is_empty(flipped), site.next().starts_as(inside), extends(tile_masks, old tile_masks)
+  claim is_empty(flipped), view.next().starts_as(inside), extends(tile_masks, old tile_masks)
   claim tile_masks.size == (old tile_masks).size + (if result is :partial { 1 } else { 0 })
   claim match result {
-    :empty => is_hidden or is_uniform(site.shape, site.x, site.y, false)
-    :partial => is_mask_of(tile_masks[tile_masks.size - 1], site.shape, site.x, site.y)
-    :whole => is_uniform(site.shape, site.x, site.y, true)
+    :empty => is_hidden or is_uniform(view.shape, view.x, view.y, false)
+    :partial => is_mask_of(tile_masks[tile_masks.size - 1], view.shape, view.x, view.y)
+    :whole => is_uniform(view.shape, view.x, view.y, true)
   }
 
   if not is_crossed and (inside == 0 or inside == full_row) {
-    proof uncrossed_tile_is_even(site, flipped, inside)
+    proof uncrossed_tile_is_even(view, flipped, inside)
     return if inside == 0 { :empty } else { :whole }
   }
 
   (mask, in_any, in_all) = mask_after(flipped, inside)
   flipped = [0; side]
   inside = masks.bitmask_x32(row => i32.wrap(mask[row]) < 0)
-  proof mask_starts_next(site, mask, inside)
+  proof mask_starts_next(view, mask, inside)
   if in_all == full_row { return :whole }
   if in_any == 0 or is_hidden { return :empty }
   tile_masks.push(mask)
@@ -271,67 +271,67 @@ inline fn sweep_tiles(
   edit tile_masks: List<Bits>,
   crossed: Tiles,
   hidden: Tiles,
-  site: ProofOnly<Site>,
+  view: ProofOnly<TileView>,
 ) -> Part {
-  proved require flipped.size == block_tiles, site.starts_as(inside)
+  proved require flipped.size == block_tiles, view.starts_as(inside)
   proved require every tile in 0..block_tiles {
-    site.after(tile).is_traced(flipped[tile]) and (has(crossed, tile) or is_empty(flipped[tile]))
+    view.after(tile).is_traced(flipped[tile]) and (has(crossed, tile) or is_empty(flipped[tile]))
   }
 
-  claim site.after(block_tiles).starts_as(inside), extends(tile_masks, old tile_masks)
+  claim view.after(block_tiles).starts_as(inside), extends(tile_masks, old tile_masks)
   claim every tile in 0..block_tiles { is_empty(flipped[tile]) }
   claim every tile in 0..block_tiles {
-    result.is_of(tile_masks, tile, has(hidden, tile), site.shape, site.x + tile * side, site.y)
+    result.is_of(tile_masks, tile, has(hidden, tile), view.shape, view.x + tile * side, view.y)
   }
 
   var part = Part { whole: 0, partial: 0, has_one_mask: false, first_mask: u32(tile_masks.size) }
   for tile in 0..block_tiles {
-    invariant part.has_tiles(tile_masks, tile, hidden, site)
+    invariant part.has_tiles(tile_masks, tile, hidden, view)
 
     spec (part_before, masks_before) = (part, tile_masks)
-    coverage = sweep_tile(
+    overlap = sweep_tile(
       edit flipped[tile],
       edit inside,
       edit tile_masks,
       has(crossed, tile),
       has(hidden, tile),
-      proof_only(site.after(tile)),
+      proof_only(view.after(tile)),
     )
-    part = part.with_tile(tile, coverage)
-    proof tile_is_added(part_before, masks_before, tile_masks, tile, coverage, hidden, site)
+    part = part.with_tile(tile, overlap)
+    proof tile_is_added(part_before, masks_before, tile_masks, tile, overlap, hidden, view)
   }
 
   part
 }
 
-inline fn Part.with_tile(self, tile: Tile, coverage: Coverage) -> Part {
+inline fn Part.with_tile(self, tile: Tile, overlap: Overlap) -> Part {
   Part {
     ..self,
-    whole: @whole | (u16(Int(coverage is :whole)) << tile),
-    partial: @partial | (u16(Int(coverage is :partial)) << tile),
+    whole: @whole | (u16(Int(overlap is :whole)) << tile),
+    partial: @partial | (u16(Int(overlap is :partial)) << tile),
   }
 }
 
 // Sweeps a block that has no crossings. Where the outline only runs along the rows, as a thin
 // rule's does, the tiles share one mask.
-inline fn sweep_rows(inside: u32, edit tile_masks: List<Bits>, site: ProofOnly<Site>) -> Part {
-  proved require site.starts_as(inside),
-    every tile in 0..block_tiles { site.after(tile).is_traced([0; side]) }
+inline fn sweep_rows(inside: u32, edit tile_masks: List<Bits>, view: ProofOnly<TileView>) -> Part {
+  proved require view.starts_as(inside),
+    every tile in 0..block_tiles { view.after(tile).is_traced([0; side]) }
 
-  claim site.after(block_tiles).starts_as(inside), extends(tile_masks, old tile_masks)
+  claim view.after(block_tiles).starts_as(inside), extends(tile_masks, old tile_masks)
   claim every tile in 0..block_tiles {
-    result.is_of(tile_masks, tile, false, site.shape, site.x + tile * side, site.y)
+    result.is_of(tile_masks, tile, false, view.shape, view.x + tile * side, view.y)
   }
 
-  proof uncrossed_block_is_even(site, inside, block_tiles)
+  proof uncrossed_block_is_even(view, inside, block_tiles)
   part = Part { whole: 0, partial: 0, has_one_mask: true, first_mask: u32(tile_masks.size) }
   if inside == 0 { return part }
   if inside == full_row { return Part { ..part, whole: 0xffff } }
   mask: Bits = per_lane(u32(0), row => row_start(inside, row))
   prove every tile in 0..block_tiles {
-    is_mask_of(mask, site.shape, site.x + tile * side, site.y)
+    is_mask_of(mask, view.shape, view.x + tile * side, view.y)
   } by {
-    flips_give_mask(site.after(tile), [0; side], inside, mask)
+    flips_give_mask(view.after(tile), [0; side], inside, mask)
   }
 
   tile_masks.push(mask)
@@ -364,11 +364,11 @@ pub inline fn Outline.sweep(
     )
   }
 
-  spec (before, site) = (self, @site_at(shape, block * block_tiles))
+  spec (before, view) = (self, @view_at(shape, block * block_tiles))
   proof block_is_ready(self, shape, block, end)
   (crossed, first) = (replace(edit @crossed[block], 0), block * block_tiles)
   part = if crossed == 0 {
-    sweep_rows(@inside, edit tile_masks, proof_only(site))
+    sweep_rows(@inside, edit tile_masks, proof_only(view))
   } else {
     sweep_tiles(
       edit @flipped[first..first + block_tiles],
@@ -376,15 +376,15 @@ pub inline fn Outline.sweep(
       edit tile_masks,
       crossed,
       hidden,
-      proof_only(site),
+      proof_only(view),
     )
   }
 
   shown = part.without(hidden)
   prove every tile in 0..block_tiles {
-    shown.is_of(tile_masks, tile, has(hidden, tile), shape, site.x + tile * side, site.y)
+    shown.is_of(tile_masks, tile, has(hidden, tile), shape, view.x + tile * side, view.y)
   } by {
-    hidden_tile_is_dropped(part, tile_masks, tile, hidden, shape, site.x + tile * side, site.y)
+    hidden_tile_is_dropped(part, tile_masks, tile, hidden, shape, view.x + tile * side, view.y)
   }
 
   shown

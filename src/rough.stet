@@ -270,52 +270,53 @@ pub fn RoughScreen.of(screen: Screen) -> RoughScreen? {
   RoughScreen { grid: try Grid.of(screen), dot: screen.dot, thickness: Thickness(screen) }
 }
 
-// A round dot's threshold is a curve in the square of its radius, where 8,192 is a radius of 1. The
-// curve is straight up to there, and is cut into 31 straight pieces beyond.
-type Curve { starts: Row, slopes: Row }
+// A round dot's threshold, by the square of its radius, where 8,192 is a radius of 1. Its graph is
+// straight up to there, and is cut into 31 straight pieces beyond.
+type Chords { starts: Row, slopes: Row }
 
 const whole_circle = 8192
 const piece_size = 272
 
-inline fn Curve.at(self, square: u16) -> u16 {
+inline fn Chords.at(self, square: u16) -> u16 {
   piece = high_product(square.saturating_sub(whole_circle - piece_size), 65_536 / piece_size + 1)
   look_up(@starts, piece) +% high_product(square +% square, look_up(@slopes, piece))
 }
 
-fn exact_curve(square: Int) -> F64 {
+fn exact_round_level(square: Int) -> F64 {
   F64(screen.circle_in_square(F32(square) / F32(whole_circle))) * F64(solid / 2)
 }
 
-// Each piece is its chord, raised by half of the curve's bulge.
-fn fit_curve() -> Curve {
-  var curve = Curve { starts: [0; side], slopes: [0; side] }
+// Each piece is its chord, raised by half of the graph's bulge.
+fn fit_chords() -> Chords {
+  var chords = Chords { starts: [0; side], slopes: [0; side] }
   for piece in 0..side {
     first = whole_circle + (piece - 1) * piece_size
     last = min(first + piece_size, 2 * whole_circle)
-    slope = nearest((exact_curve(last) - exact_curve(first)) / F64(last - first) * 32_768.0)
+    slope =
+      nearest((exact_round_level(last) - exact_round_level(first)) / F64(last - first) * 32_768.0)
     middle = (first + last) / 2
     start = (
-      exact_curve(first) - F64(first * slope) / 32_768.0 + exact_curve(middle)
+      exact_round_level(first) - F64(first * slope) / 32_768.0 + exact_round_level(middle)
         - F64(middle * slope) / 32_768.0
     ) / 2.0
-    (curve.starts[piece], curve.slopes[piece]) = (nearest(max(start + 0.5, 0.0)), slope)
+    (chords.starts[piece], chords.slopes[piece]) = (nearest(max(start + 0.5, 0.0)), slope)
   }
 
-  curve
+  chords
 }
 
 // The build checks every square, so proofs can rely on the fit without knowing how it was found.
-type FittedCurve = Curve where every square in 0..2 * whole_circle + 1 { it.fits_at(square) }
+type FittedChords = Chords where every square in 0..2 * whole_circle + 1 { it.fits_at(square) }
 
-fn Curve.fits_at(self, square: Int) -> Bool {
+fn Chords.fits_at(self, square: Int) -> Bool {
   level = @at(u16.wrap(square))
-  level <= half and (F64(level) - exact_curve(square)).abs() <= 6.0
+  level <= half and (F64(level) - exact_round_level(square)).abs() <= 6.0
 }
 
-const round_curve: FittedCurve = fit_curve()
+const round_chords: FittedChords = fit_chords()
 
 // Each is more than a rough threshold can be from the exact one. Places that are off by 1 account
-// for 2, and products that are rounded down for 2 more. A round dot also has its curve's 6.
+// for 2, and products that are rounded down for 2 more. A round dot also has its chords' 6.
 const diamond_error: u16 = 5
 const round_error: u16 = 11
 
@@ -325,10 +326,10 @@ inline fn diamond_level(sum: u16) -> u16 {
   high_product(sum, sum) -% excess -% excess
 }
 
-inline fn round_level(curve: Curve, u: u16, v: u16, is_in_hole: Bool) -> u16 {
+inline fn round_level(chords: Chords, u: u16, v: u16, is_in_hole: Bool) -> u16 {
   near_u = if is_in_hole { half -% u } else { u }
   near_v = if is_in_hole { half -% v } else { v }
-  filled = curve.at(high_product(near_u, near_u) +% high_product(near_v, near_v))
+  filled = chords.at(high_product(near_u, near_u) +% high_product(near_v, near_v))
   if is_in_hole { half -% filled } else { filled }
 }
 
@@ -336,7 +337,7 @@ inline fn round_level(curve: Curve, u: u16, v: u16, is_in_hole: Bool) -> u16 {
 inline fn RoughScreen.level_at(
   self,
   dot: Dot,
-  curve: FittedCurve,
+  chords: FittedChords,
   site: Site,
   row: Lane,
   k: Lane,
@@ -348,8 +349,8 @@ inline fn RoughScreen.level_at(
   (along_u, along_v) = @grid.from_dot(site, row, k)
   (u, v) = (along_u.abs(), along_v.abs())
   sum = u.saturating_add(v)
-  proof dot_level_is_near(self, curve, site, row, k)
-  (if dot is :round { round_level(curve, u, v, sum > half) } else { diamond_level(sum) }, sum)
+  proof dot_level_is_near(self, chords, site, row, k)
+  (if dot is :round { round_level(chords, u, v, sum > half) } else { diamond_level(sum) }, sum)
 }
 
 // A round dot's threshold jumps where the dot ends and the hole begins.
@@ -362,7 +363,7 @@ inline fn error_of(dot: Dot) -> u16 {
 inline fn RoughScreen.judge_dot_row(
   self,
   dot: Dot,
-  curve: FittedCurve,
+  chords: FittedChords,
   site: Site,
   row: Lane,
   ceilings: Row,
@@ -377,7 +378,7 @@ inline fn RoughScreen.judge_dot_row(
   for k in 0..side {
     invariant every j in 0..k { @is_near_level(site, row, j, levels[j], sums[j]) }
 
-    (levels[k], sums[k]) = @level_at(dot, curve, site, row, k)
+    (levels[k], sums[k]) = @level_at(dot, chords, site, row, k)
   }
 
   Verdict {
@@ -404,13 +405,13 @@ inline fn RoughScreen.judge_dots(
 
   claim verdicts.same_except(old verdicts, tile)
 
-  curve = round_curve
+  chords = round_chords
   for row in 0..side {
     invariant every done in 0..row {
       @is_right_under(site, done, ceilings[done], slack, verdicts.at(tile, done))
     }
 
-    verdicts.put(tile, row, @judge_dot_row(dot, curve, site, row, ceilings[row], slack))
+    verdicts.put(tile, row, @judge_dot_row(dot, chords, site, row, ceilings[row], slack))
   }
 }
 

@@ -151,7 +151,7 @@ test "fewer than one pixel in 500 is unsure" {
 
 test "a round dot's curve is within 6 of the exact one" {
   for square in 0..=2 * whole_circle {
-    expect F64(round_curve.at(u16(square))).is_near(exact_curve(square), 6.0)
+    expect F64(round_chords.at(u16(square))).is_near(exact_round_level(square), 6.0)
   }
 }
 

@@ -18,7 +18,7 @@ spec fn offset_of(per_column: Int, per_row: Int, row: Lane, k: Lane) -> Int {
   k * per_column + row * per_row - least_of(per_column, per_row)
 }
 
-spec fn Axis.is_of(self, per_column: Int, per_row: Int) -> Bool {
+spec fn OffsetTable.is_of(self, per_column: Int, per_row: Int) -> Bool {
   @least == least_of(per_column, per_row) and every row in 0..side {
     every k in 0..side {
       @places[row][k] == u16.wrap(offset_of(per_column, per_row, row, k) >> 16)

@@ -157,19 +157,19 @@ proof fn edge_row_is_crossed(start: Trace, edge: Int, a: Point, b: Point, row: I
 }
 
 // A tile of a shape that's been traced, and the column that its flips are counted from.
-spec data Site { shape: Shape, x: Int, y: Int, before: Int }
+spec data TileView { shape: Shape, x: Int, y: Int, before: Int }
 
-spec fn Site.after(self, tiles: Int) -> Site {
-  Site {
+spec fn TileView.after(self, tiles: Int) -> TileView {
+  TileView {
     ..self,
     x: @x + tiles * side,
     before: if tiles == 0 { @before } else { @x + tiles * side - 1 },
   }
 }
 
-spec fn Site.next(self) -> Site { @after(1) }
+spec fn TileView.next(self) -> TileView { @after(1) }
 
-spec fn Site.is_traced(self, bits: Bits) -> Bool {
+spec fn TileView.is_traced(self, bits: Bits) -> Bool {
   opaque
 
   every row in 0..side {
@@ -179,14 +179,14 @@ spec fn Site.is_traced(self, bits: Bits) -> Bool {
   }
 }
 
-spec fn Site.starts_as(self, inside: u32) -> Bool {
+spec fn TileView.starts_as(self, inside: u32) -> Bool {
   opaque
 
   every row in 0..side { has_bit(inside, row) == @shape.covers(@before, @y + row) }
 }
 
-spec fn Outline.site_at(self, shape: Shape, at: Int) -> Site {
-  Site { shape, x: @left + at * side, y: @top, before: @left + before_tile(at) }
+spec fn Outline.view_at(self, shape: Shape, at: Int) -> TileView {
+  TileView { shape, x: @left + at * side, y: @top, before: @left + before_tile(at) }
 }
 
 // True if the blocks `block..end` hold a shape's crossings, and are all that's left to sweep.
@@ -196,9 +196,9 @@ pub spec fn Outline.is_ready(self, shape: Shape, block: Int, end: Int) -> Bool {
   0 <= block
     and @is_tidy(block, end)
     and @crossed.size * block_tiles <= @flipped.size
-    and (block >= end or @site_at(shape, block * block_tiles).starts_as(@inside))
+    and (block >= end or @view_at(shape, block * block_tiles).starts_as(@inside))
     and every at in block * block_tiles..@crossed.size * block_tiles {
-      @site_at(shape, at).is_traced(@flipped[at])
+      @view_at(shape, at).is_traced(@flipped[at])
     }
 }
 
@@ -219,76 +219,82 @@ proof fn finished_trace_is_ready(outline: Outline, start: Trace) {
     every y in 0..max_pixels { done.has(x, y) == start.shape.covers(x, y) }
   }
 
-  site = outline.site_at(start.shape, first * block_tiles)
+  view = outline.view_at(start.shape, first * block_tiles)
   prove every row in 0..side {
-    has_bit(outline.inside, row) == start.shape.covers(site.before, top + row)
+    has_bit(outline.inside, row) == start.shape.covers(view.before, top + row)
   } by {
     shape.shape_is_in_bounds(start.shape, start.bounds, left, top + row)
   }
 }
 
-proof fn flips_give_mask(site: Site, flipped: Bits, inside: u32, mask: Bits) {
-  require site.is_traced(flipped), site.starts_as(inside)
+proof fn flips_give_mask(view: TileView, flipped: Bits, inside: u32, mask: Bits) {
+  require view.is_traced(flipped), view.starts_as(inside)
   require every row in 0..side { mask[row] == flipped[row] ^ row_start(inside, row) }
 
-  claim is_mask_of(mask, site.shape, site.x, site.y)
-  claim if every row in 0..side { mask[row] == 0 } { is_uniform(site.shape, site.x, site.y, false) }
+  claim is_mask_of(mask, view.shape, view.x, view.y)
+  claim if every row in 0..side { mask[row] == 0 } { is_uniform(view.shape, view.x, view.y, false) }
   claim if every row in 0..side { mask[row] == full_row } {
-    is_uniform(site.shape, site.x, site.y, true)
+    is_uniform(view.shape, view.x, view.y, true)
   }
 
-  unfold is_uniform(site.shape, site.x, site.y, false)
+  unfold is_uniform(view.shape, view.x, view.y, false)
 }
 
-proof fn mask_starts_next(site: Site, mask: Bits, inside: u32) {
-  require is_mask_of(mask, site.shape, site.x, site.y)
+proof fn mask_starts_next(view: TileView, mask: Bits, inside: u32) {
+  require is_mask_of(mask, view.shape, view.x, view.y)
   require every row in 0..side { has_bit(inside, row) == (i32.wrap(mask[row]) < 0) }
 
-  claim site.next().starts_as(inside)
+  claim view.next().starts_as(inside)
 }
 
-proof fn uncrossed_tile_is_even(site: Site, flipped: Bits, inside: u32) {
-  require site.is_traced(flipped), site.starts_as(inside), is_empty(flipped)
+proof fn uncrossed_tile_is_even(view: TileView, flipped: Bits, inside: u32) {
+  require view.is_traced(flipped), view.starts_as(inside), is_empty(flipped)
 
-  claim site.next().starts_as(inside)
-  claim if inside == 0 { is_uniform(site.shape, site.x, site.y, false) }
-  claim if inside == full_row { is_uniform(site.shape, site.x, site.y, true) }
+  claim view.next().starts_as(inside)
+  claim if inside == 0 { is_uniform(view.shape, view.x, view.y, false) }
+  claim if inside == full_row { is_uniform(view.shape, view.x, view.y, true) }
 
   prove every row in 0..side {
     every k in 0..side {
-      site.shape.covers(site.x + k, site.y + row) == has_bit(inside, row)
+      view.shape.covers(view.x + k, view.y + row) == has_bit(inside, row)
     }
   }
 }
 
-proof fn uncrossed_block_is_even(site: Site, inside: u32, count: Int) {
+proof fn uncrossed_block_is_even(view: TileView, inside: u32, count: Int) {
   require 0 <= count,
-    site.starts_as(inside),
-    every tile in 0..count { site.after(tile).is_traced([0; side]) }
+    view.starts_as(inside),
+    every tile in 0..count { view.after(tile).is_traced([0; side]) }
   decreases count
 
-  claim every tile in 0..count + 1 { site.after(tile).starts_as(inside) }
+  claim every tile in 0..count + 1 { view.after(tile).starts_as(inside) }
   claim every tile in 0..count {
     if inside == 0 or inside == full_row {
-      is_uniform(site.shape, site.x + tile * side, site.y, inside != 0)
+      is_uniform(view.shape, view.x + tile * side, view.y, inside != 0)
     }
   }
 
   if count > 0 {
-    uncrossed_block_is_even(site, inside, count - 1)
-    uncrossed_tile_is_even(site.after(count - 1), [0; side], inside)
+    uncrossed_block_is_even(view, inside, count - 1)
+    uncrossed_tile_is_even(view.after(count - 1), [0; side], inside)
   }
 }
 
 // True if a part has a block's first tiles and no others, and its masks are the last ones.
-spec fn Part.has_tiles(self, tile_masks: [Bits], count: Int, hidden: Tiles, site: Site) -> Bool {
+spec fn Part.has_tiles(
+  self,
+  tile_masks: [Bits],
+  count: Int,
+  hidden: Tiles,
+  view: TileView,
+) -> Bool {
   0 <= count <= block_tiles
     and not @has_one_mask
     and @whole < 1 << count
     and @partial < 1 << count
     and tile_masks.size == @first_mask + @partial.count_ones()
     and every tile in 0..count {
-      @is_of(tile_masks, tile, has(hidden, tile), site.shape, site.x + tile * side, site.y)
+      @is_of(tile_masks, tile, has(hidden, tile), view.shape, view.x + tile * side, view.y)
     }
 }
 
@@ -307,29 +313,29 @@ proof fn tile_is_added(
   before: [Bits],
   after: [Bits],
   tile: Tile,
-  coverage: Coverage,
+  overlap: Overlap,
   hidden: Tiles,
-  site: Site,
+  view: TileView,
 ) {
-  spec x = site.x + tile * side
+  spec x = view.x + tile * side
 
-  require part.has_tiles(before, tile, hidden, site), extends(after, before)
-  require after.size == before.size + (if coverage is :partial { 1 } else { 0 })
-  require match coverage {
-    :empty => has(hidden, tile) or is_uniform(site.shape, x, site.y, false)
-    :partial => is_mask_of(after[after.size - 1], site.shape, x, site.y)
-    :whole => is_uniform(site.shape, x, site.y, true)
+  require part.has_tiles(before, tile, hidden, view), extends(after, before)
+  require after.size == before.size + (if overlap is :partial { 1 } else { 0 })
+  require match overlap {
+    :empty => has(hidden, tile) or is_uniform(view.shape, x, view.y, false)
+    :partial => is_mask_of(after[after.size - 1], view.shape, x, view.y)
+    :whole => is_uniform(view.shape, x, view.y, true)
   }
 
-  spec more = part.with_tile(tile, coverage)
-  claim more.has_tiles(after, tile + 1, hidden, site)
+  spec more = part.with_tile(tile, overlap)
+  claim more.has_tiles(after, tile + 1, hidden, view)
 
-  later_tile_is_apart(part.partial, tile, coverage is :partial, tile)
+  later_tile_is_apart(part.partial, tile, overlap is :partial, tile)
   prove every other in 0..tile + 1 {
-    more.is_of(after, other, has(hidden, other), site.shape, site.x + other * side, site.y)
+    more.is_of(after, other, has(hidden, other), view.shape, view.x + other * side, view.y)
   } by {
-    later_tile_is_apart(part.whole, tile, coverage is :whole, other)
-    later_tile_is_apart(part.partial, tile, coverage is :partial, other)
+    later_tile_is_apart(part.whole, tile, overlap is :whole, other)
+    later_tile_is_apart(part.partial, tile, overlap is :partial, other)
   }
 }
 
@@ -350,15 +356,15 @@ proof fn hidden_tile_is_dropped(
 proof fn block_is_ready(outline: Outline, shape: Shape, block: Int, end: Int) {
   require 0 <= block < end <= outline.crossed.size, outline.is_ready(shape, block, end)
 
-  spec (first, site) = (block * block_tiles, outline.site_at(shape, block * block_tiles))
+  spec (first, view) = (block * block_tiles, outline.view_at(shape, block * block_tiles))
   claim first + block_tiles <= outline.flipped.size
-    and site.starts_as(outline.inside)
+    and view.starts_as(outline.inside)
     and every tile in 0..block_tiles {
-      site.after(tile).is_traced(outline.flipped[first + tile])
+      view.after(tile).is_traced(outline.flipped[first + tile])
         and (has(outline.crossed[block], tile) or is_empty(outline.flipped[first + tile]))
     }
 
   claim if outline.crossed[block] == 0 {
-    every tile in 0..block_tiles { site.after(tile).is_traced([0; side]) }
+    every tile in 0..block_tiles { view.after(tile).is_traced([0; side]) }
   }
 }

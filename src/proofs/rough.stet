@@ -15,14 +15,20 @@ spec fn RoughScreen.is_near_level(
     or level - error_of(@dot) <= threshold <= level + error_of(@dot)
 }
 
-proof fn dot_level_is_near(rough: RoughScreen, curve: FittedCurve, site: Site, row: Lane, k: Lane) {
+proof fn dot_level_is_near(
+  rough: RoughScreen,
+  chords: FittedChords,
+  site: Site,
+  row: Lane,
+  k: Lane,
+) {
   require rough.dot is not :line, rough.can_judge(site)
 
   spec (u, v) =
     (rough.grid.from_dot(site, row, k).0.abs(), rough.grid.from_dot(site, row, k).1.abs())
   spec sum = u.saturating_add(v)
   spec level = if rough.dot is :round {
-    round_level(curve, u, v, sum > half)
+    round_level(chords, u, v, sum > half)
   } else {
     diamond_level(sum)
   }
@@ -37,7 +43,7 @@ proof fn dot_level_is_near(rough: RoughScreen, curve: FittedCurve, site: Site, r
     if rough.dot is :diamond {
       diamond_is_near(u, v, exact.0, exact.1, threshold)
     } else if not is_at_seam(sum) {
-      round_is_near(curve, u, v, exact.0, exact.1, threshold)
+      round_is_near(chords, u, v, exact.0, exact.1, threshold)
     }
   }
 }
@@ -97,16 +103,16 @@ proof fn rough_square_is_near(u: u16, v: u16, a: F64, b: F64) {
   claim if u + v <= half { high_product(u, u) + high_product(v, v) <= 2 * whole_circle }
 }
 
-proof fn curve_is_near(curve: FittedCurve, square: u16, exact: F64) {
+proof fn chords_are_near(chords: FittedChords, square: u16, exact: F64) {
   require square <= 2 * whole_circle, 0.0 <= exact, -1.01 <= exact - F64(square) <= 3.01
 
-  claim (F64(curve.at(square)) - circle_level(exact)).abs() <= 10.8
-  claim curve.at(square) <= half
+  claim (F64(chords.at(square)) - circle_level(exact)).abs() <= 10.8
+  claim chords.at(square) <= half
 
-  prove curve.fits_at(square)
+  prove chords.fits_at(square)
 
   screen.circle_in_square_is_a_level(F32(Int(square)) / F32(whole_circle), F64(square))
-  prove (F64(curve.at(square)) - circle_level(F64(square))).abs() <= 6.06
+  prove (F64(chords.at(square)) - circle_level(F64(square))).abs() <= 6.06
   circle_level_is_near(F64(square), exact)
 }
 
@@ -122,20 +128,20 @@ proof fn circle_level_is_near(square: F64, exact: F64) {
   }
 }
 
-spec fn filled_of(curve: Curve, u: u16, v: u16) -> u16 {
+spec fn filled_of(chords: Chords, u: u16, v: u16) -> u16 {
   opaque
 
-  curve.at(high_product(u, u) +% high_product(v, v))
+  chords.at(high_product(u, u) +% high_product(v, v))
 }
 
-proof fn filled_is_near(curve: FittedCurve, u: u16, v: u16, a: F64, b: F64) {
+proof fn filled_is_near(chords: FittedChords, u: u16, v: u16, a: F64, b: F64) {
   require (F64(u) - a).abs() <= 1.002, (F64(v) - b).abs() <= 1.002, u + v <= half
 
-  claim (F64(filled_of(curve, u, v)) - circle_level(square_at(a, b))).abs() <= 10.8
-  claim filled_of(curve, u, v) <= half
+  claim (F64(filled_of(chords, u, v)) - circle_level(square_at(a, b))).abs() <= 10.8
+  claim filled_of(chords, u, v) <= half
 
   rough_square_is_near(u, v, a, b)
-  curve_is_near(curve, high_product(u, u) +% high_product(v, v), square_at(a, b))
+  chords_are_near(chords, high_product(u, u) +% high_product(v, v), square_at(a, b))
 }
 
 proof fn disk_is_near(filled: u16, circle: F64, exact: F64, threshold: Int) {
@@ -154,7 +160,7 @@ proof fn hole_is_near(filled: u16, circle: F64, exact: F64, threshold: Int) {
 }
 
 proof fn round_is_near(
-  curve: FittedCurve,
+  chords: FittedChords,
   u: u16,
   v: u16,
   exact_u: i32,
@@ -165,7 +171,7 @@ proof fn round_is_near(
   require screen.is_threshold_of(threshold, dot_level(:round, exact_u, exact_v))
   require not is_at_seam(u.saturating_add(v))
 
-  spec level = round_level(curve, u, v, u.saturating_add(v) > half)
+  spec level = round_level(chords, u, v, u.saturating_add(v) > half)
   claim level - round_error <= threshold <= level + round_error
 
   distance_is_near(u, exact_u, false, 1)
@@ -175,16 +181,16 @@ proof fn round_is_near(
   if u.saturating_add(v) > half {
     prove u + v >= half + 4
     prove not screen.is_in_dot(exact_u, exact_v)
-    filled = filled_of(curve, half -% u, half -% v)
-    filled_is_near(curve, half -% u, half -% v, 32_768.0 - a, 32_768.0 - b)
-    prove level == half - filled by { unfold filled_of(curve, half -% u, half -% v) }
+    filled = filled_of(chords, half -% u, half -% v)
+    filled_is_near(chords, half -% u, half -% v, 32_768.0 - a, 32_768.0 - b)
+    prove level == half - filled by { unfold filled_of(chords, half -% u, half -% v) }
     hole_is_near(filled, circle_level(square_at(32_768.0 - a, 32_768.0 - b)), exact, threshold)
   } else {
     prove u + v <= half - 4
     prove screen.is_in_dot(exact_u, exact_v)
-    filled = filled_of(curve, u, v)
-    filled_is_near(curve, u, v, a, b)
-    prove level == filled by { unfold filled_of(curve, u, v) }
+    filled = filled_of(chords, u, v)
+    filled_is_near(chords, u, v, a, b)
+    prove level == filled by { unfold filled_of(chords, u, v) }
     disk_is_near(filled, circle_level(square_at(a, b)), exact, threshold)
   }
 }
