@@ -49,17 +49,17 @@ BEGIN {
   }
 }' > plain
 
-cp plain fitted
+cp plain gain_mesh
 for ink in 0 1 2 3 4 5; do
-  printf 'gain i%s 25%% as 40%%  50%% as 70%%  75%% as 90%%\nmesh i%s 8%% to 90%%\n' $ink $ink >> fitted
+  printf 'gain i%s 25%% as 40%%  50%% as 70%%  75%% as 90%%\nmesh i%s 8%% to 90%%\n' $ink $ink >> gain_mesh
 done
 
 printf 'nudge i%s %s%% %s\n' 0 5 darker 1 2.5 lighter 2 20 darker 3 20 lighter 4 50 darker 5 50 lighter \
   > nudges
 cat plain nudges > nudged
-cat fitted nudges > both
+cat gain_mesh nudges > both
 
-for design in plain nudged fitted both; do
+for design in plain nudged gain_mesh both; do
   start=$(date +%s%N)
   timeout 10 "$PROGRAM" $design sheets > /dev/null
   echo "$design: $(( ($(date +%s%N) - start) / 1000000 )) ms"

@@ -1,6 +1,6 @@
 import random
 import ./values { Complaint, read_tone }
-import /test/any_fit
+import /test/any_adjustment
 import /test/plain
 
 fn gain_of(pairs: Str) -> Gain { read_gain(pairs.words().list()) }
@@ -49,7 +49,7 @@ fn printed_tone(gain: Gain, coverage: F64) -> F64 {
 
 test "each coverage prints as its tone, to within a step of each" (seed: u64) {
   var rng = random.new(seed)
-  (gain, step) = (gain_of(any_fit.gain_words(edit rng)), 100.0 / F64(solid))
+  (gain, step) = (gain_of(any_adjustment.gain_words(edit rng)), 100.0 / F64(solid))
   for _ in 0..200 {
     tone = Tone(rng.below(solid + 1))
     (wanted, coverage) = (F64(tone) * step, F64(gain.coverage(tone)) * step)

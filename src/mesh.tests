@@ -2,10 +2,12 @@ import random { Rng }
 import ./geometry { max_pixels }
 import ./rulings { Ruling, any_ruling }
 import ./screen { Dot }
-import /test/any_fit
+import /test/any_adjustment
 import /test/plain
 
-fn any_mesh(edit rng: Rng) -> Mesh { read_mesh(any_fit.mesh_words(edit rng).words().list()) }
+fn any_mesh(edit rng: Rng) -> Mesh {
+  read_mesh(any_adjustment.mesh_words(edit rng).words().list())
+}
 
 // A flat square, whose pixels are numbered row by row.
 data Square { ruling: Ruling, left: Int, top: Int, size: Int }

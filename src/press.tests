@@ -9,7 +9,7 @@ import ./ramp { Ramp, Stop }
 import ./screen { Dot, Screen }
 import ./shape { Shape }
 import ./tone { Tone, solid }
-import /test/any_fit
+import /test/any_adjustment
 import /test/plain
 
 // The part of a sheet that a test draws.
@@ -86,23 +86,25 @@ fn Artwork.add_any_layer(edit self, edit rng: Rng, window: Window, overprints: B
   @plate.fills.push(any_fill(edit rng, window))
 }
 
-fn any_nudge(edit rng: Rng) -> Nudge { read_nudge(any_fit.nudge_words(edit rng).words().list()) }
+fn any_nudge(edit rng: Rng) -> Nudge {
+  read_nudge(any_adjustment.nudge_words(edit rng).words().list())
+}
 
-fn any_artwork(edit rng: Rng, window: Window, is_fitted: Bool) -> Artwork {
+fn any_artwork(edit rng: Rng, window: Window, is_adjusted: Bool) -> Artwork {
   var artwork = Artwork { layers: [], plate: Plate { screen: any_screen(edit rng), fills: [] } }
   for _ in 0..=rng.below(4) {
     overprints = rng.below(3) == 0
     artwork.add_any_layer(edit rng, window, overprints)
   }
 
-  if is_fitted {
+  if is_adjusted {
     (has_gain, has_mesh) = [(true, false), (false, true), (true, true)][rng.below(3)]
     if has_gain {
-      artwork.plate.curve.gain = read_gain(any_fit.gain_words(edit rng).words().list())
+      artwork.plate.curve.gain = read_gain(any_adjustment.gain_words(edit rng).words().list())
     }
 
     if has_mesh {
-      artwork.plate.mesh = read_mesh(any_fit.mesh_words(edit rng).words().list())
+      artwork.plate.mesh = read_mesh(any_adjustment.mesh_words(edit rng).words().list())
     }
 
     if rng.chance(0.5) { artwork.plate.curve.nudge = any_nudge(edit rng) }
@@ -161,14 +163,14 @@ fn check_against_plain(artwork: Artwork, window: Window) {
 test "a plate is drawn as the plain version draws it" (seed: u64) {
   var rng = random.new(seed)
   window = any_window(edit rng)
-  check_against_plain(any_artwork(edit rng, window, is_fitted: each(false, true)), window)
+  check_against_plain(any_artwork(edit rng, window, is_adjusted: each(false, true)), window)
 }
 
 // A window shows only a little of a wide cell, so other tones would seldom put an edge in it.
 test "so is one whose tones are all near to a threshold in the window" (seed: u64) {
   var rng = random.new(seed)
   window = any_window(edit rng)
-  var artwork = any_artwork(edit rng, window, is_fitted: each(false, true))
+  var artwork = any_artwork(edit rng, window, is_adjusted: each(false, true))
   artwork.layers[0] = Layer(:circle(Point { x: 0, y: window.top }, 2000))
   middle = plain.threshold_at(artwork.plate.screen, rng.below(window.width), window.top)
   spread = 1 << rng.below(10)
@@ -182,7 +184,7 @@ test "so is one whose tones are all near to a threshold in the window" (seed: u6
 test "so is one with many thin rules, which hide each other" (seed: u64) {
   var rng = random.new(seed)
   window = Window { width: 40, top: 0, height: side }
-  var artwork = any_artwork(edit rng, window, is_fitted: each(false, true))
+  var artwork = any_artwork(edit rng, window, is_adjusted: each(false, true))
   for _ in 0..2 * side {
     y = rng.below(side + 8) - 8
     rule = shape.rectangle(
@@ -202,7 +204,7 @@ test "a top layer of no ink is clear, and one at full strength is solid" (
 ) {
   var rng = random.new(seed)
   window = any_window(edit rng)
-  var artwork = any_artwork(edit rng, window, is_fitted: each(false, true))
+  var artwork = any_artwork(edit rng, window, is_adjusted: each(false, true))
   last = artwork.layers.size - 1
 
   // If it overprinted, the ink under it would stay.
@@ -218,7 +220,7 @@ test "a top layer of no ink is clear, and one at full strength is solid" (
 test "darkening any of a plate's tones keeps all of its ink" (seed: u64, most: Tone) {
   var rng = random.new(seed)
   window = any_window(edit rng)
-  var artwork = any_artwork(edit rng, window, is_fitted: each(false, true))
+  var artwork = any_artwork(edit rng, window, is_adjusted: each(false, true))
   light = drawn(artwork, window)
   for edit fill in artwork.plate.fills {
     retone(edit fill, tone => Tone(min(tone + rng.below(2) * rng.below(most + 1), solid)))
@@ -230,7 +232,7 @@ test "darkening any of a plate's tones keeps all of its ink" (seed: u64, most: T
 test "a darker nudge keeps all of a plate's ink, and a lighter one adds none" (seed: u64) {
   var rng = random.new(seed)
   window = any_window(edit rng)
-  var artwork = any_artwork(edit rng, window, is_fitted: each(false, true))
+  var artwork = any_artwork(edit rng, window, is_adjusted: each(false, true))
   artwork.plate.curve.nudge = none
   before = drawn(artwork, window)
   nudge = any_nudge(edit rng)
@@ -249,7 +251,7 @@ test "a darker nudge keeps all of a plate's ink, and a lighter one adds none" (s
 test "a layer that overprints keeps all of the ink under it" (seed: u64) {
   var rng = random.new(seed)
   window = any_window(edit rng)
-  var artwork = any_artwork(edit rng, window, is_fitted: each(false, true))
+  var artwork = any_artwork(edit rng, window, is_adjusted: each(false, true))
   under = drawn(artwork, window)
   artwork.add_any_layer(edit rng, window, overprints: true)
   for at, over in drawn(artwork, window) { expect (under[at] & ~over) == 0 }

@@ -11,11 +11,8 @@ part proofs/screen, proofs/screen_lines
 import masks
 import math { pi }
 import cpu/simd512
-import ./tile { Points, Row, max_points }
+import ./tile { Points, Row, max_points, side }
 import ./tone { Tone, solid }
-
-// The pixels that are screened side by side. They make one word of a sheet.
-pub const lanes = tile.side
 
 // Round and diamond dots meet in a checkerboard at 50%, and turn into holes above that.
 pub type Dot = round | diamond | line
@@ -234,7 +231,7 @@ pub spec fn Screen.threshold_at(self, x: Int, y: Int) -> Int {
 }
 
 inline fn Screen.ink_word(self, dot: Dot, x: u32, y: u32, tones: Row) -> u32 {
-  claim every k in 0..lanes {
+  claim every k in 0..side {
     has_bit(result, k) == (@threshold(dot, @phase_at(x +% u32(k), y)) < tones[k])
   }
 
@@ -245,14 +242,14 @@ inline fn Screen.ink_word(self, dot: Dot, x: u32, y: u32, tones: Row) -> u32 {
 
 // Screens a run of row y that starts in column x. Bit k is set if the run's pixel k is inked.
 pub simd fn Screen.ink_run(self, x: u32, y: u32, tones: Row) -> u32 {
-  claim every k in 0..lanes { has_bit(result, k) == (@threshold_at(x + k, y) < tones[k]) }
+  claim every k in 0..side { has_bit(result, k) == (@threshold_at(x + k, y) < tones[k]) }
 
   // No ink stays clear, and full strength is solid.
-  claim every k in 0..lanes {
+  claim every k in 0..side {
     if tones[k] == 0 { not has_bit(result, k) }
   }
 
-  claim every k in 0..lanes {
+  claim every k in 0..side {
     if tones[k] == solid { has_bit(result, k) }
   }
 
@@ -296,7 +293,7 @@ pub fn darker_keeps_ink(screen: Screen, x: u32, y: u32, light: Row, dark: Row) -
 
   (before, after) = (screen.ink_run(x, y, light), screen.ink_run(x, y, dark))
   proof_only(
-    every k in 0..lanes {
+    every k in 0..side {
       if has_bit(before, k) and light[k] <= dark[k] { has_bit(after, k) }
     }
   )

@@ -8,8 +8,8 @@ import /test/plain
 type Height = u32 where it < 1 << 20
 
 fn screened(screen: Screen, y: u32, tones: [Tone]) -> List<u32> {
-  List.filled_by(tones.size / lanes, at => {
-    screen.ink_run(u32(at * lanes), y, per_lane(u16(0), k => u16(tones[at * lanes + k])))
+  List.filled_by(tones.size / side, at => {
+    screen.ink_run(u32(at * side), y, per_lane(u16(0), k => u16(tones[at * side + k])))
   })
 }
 
@@ -17,7 +17,7 @@ fn flat(tone: Int, size: Int) -> List<Tone> { List.filled(size, Tone(tone)) }
 
 fn random_tones(seed: u64) -> List<Tone> {
   var rng = random.new(seed), tones = List<Tone>()
-  for _ in 0..3 * lanes { tones.push(Tone(rng.below(solid + 1))) }
+  for _ in 0..3 * side { tones.push(Tone(rng.below(solid + 1))) }
   tones
 }
 
@@ -33,7 +33,7 @@ fn coverage(screen: Screen, tone: Int) -> F64 {
 
 fn picture(screen: Screen, tone: Int, height: Int) -> List<Text> {
   List.filled_by(height, y => {
-    word = screened(screen, u32(y), flat(tone, lanes))[0]
+    word = screened(screen, u32(y), flat(tone, side))[0]
     var row = ""
     for k in 0..16 {
       row.add(if ((word >> k) & 1) == 1 { "#" } else { "." })
@@ -213,7 +213,7 @@ test "a row is screened as the plain version does it" (
   tones = random_tones(seed)
   words = screened(screen, y, tones)
   for x, tone in tones {
-    is_inked = ((words[x / lanes] >> (x % lanes)) & 1) == 1
+    is_inked = ((words[x / side] >> (x % side)) & 1) == 1
     expect is_inked == plain.is_inked_at_tone(screen, x, y, tone)
   }
 }
@@ -227,8 +227,8 @@ test "the very center of a dot can be clear, and the very corner of a cell can b
   still = Phase { u: 0, v: 0 }
   center = Screen { dot: each(Dot.all), origin: still, step: still }
   corner = Screen { ..center, origin: Phase { u: 1 << 31, v: 1 << 31 } }
-  expect screened(center, 0, flat(0, lanes)) == [0]
-  expect screened(corner, 0, flat(solid, lanes)) == [0xffff_ffff]
+  expect screened(center, 0, flat(0, side)) == [0]
+  expect screened(corner, 0, flat(solid, side)) == [0xffff_ffff]
 }
 
 test "a darker tone keeps all of the ink" (screen: Screen, y: u32, seed: u64, extra: Tone) {

@@ -1,8 +1,9 @@
 // Runs the built program on generated posters, with overlapping circles and outlines, and compares
-// every pixel with the plain version's. This too runs the processor's real vector instructions.
+// every pixel with the plain version's. Like poster.stet, it runs the processor's real vector
+// instructions.
 import math { tau }
 import random { Rng }
-import ./any_fit
+import ./any_adjustment
 import ./compare
 
 // The sheet is several blocks wide and several bands high.
@@ -87,29 +88,34 @@ fn any_poster(edit rng: Rng) -> Text {
 }
 
 // Most inks get both lines.
-fn any_fits(edit rng: Rng) -> Text {
+fn any_gains_and_meshes(edit rng: Rng) -> Text {
   var text = ""
   for ink in inks {
-    if rng.chance(0.8) { text.add("gain {ink} {any_fit.gain_words(edit rng)}\n") }
-    if rng.chance(0.8) { text.add("mesh {ink} {any_fit.mesh_words(edit rng)}\n") }
+    if rng.chance(0.8) {
+      text.add("gain {ink} {any_adjustment.gain_words(edit rng)}\n")
+    }
+
+    if rng.chance(0.8) {
+      text.add("mesh {ink} {any_adjustment.mesh_words(edit rng)}\n")
+    }
   }
 
   text
 }
 
 fn any_nudges(edit rng: Rng) -> Text {
-  inks.map(ink => "nudge {ink} {any_fit.nudge_words(edit rng)}\n").join("")
+  inks.map(ink => "nudge {ink} {any_adjustment.nudge_words(edit rng)}\n").join("")
 }
 
 fn main() {
   var rng = random.new(1)
   for _ in 0..30 { compare.check_design(any_poster(edit rng)) }
   for _ in 0..30 {
-    compare.check_design(any_poster(edit rng) + any_fits(edit rng))
+    compare.check_design(any_poster(edit rng) + any_gains_and_meshes(edit rng))
   }
 
   for at in 0..20 {
     text = any_poster(edit rng) + any_nudges(edit rng)
-    compare.check_design(if at % 2 == 0 { text } else { text + any_fits(edit rng) })
+    compare.check_design(if at % 2 == 0 { text } else { text + any_gains_and_meshes(edit rng) })
   }
 }

@@ -1,5 +1,6 @@
 // Runs the built program on the sample poster, and compares all 80 million pixels with the plain
-// version's. Unlike the other tests, this one runs the processor's real vector instructions.
+// version's. Like generated.stet, and unlike the tests in src/, it runs the processor's real vector
+// instructions.
 import ./compare
 import ./parsing { parse }
 

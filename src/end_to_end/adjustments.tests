@@ -73,17 +73,17 @@ test "gain and mesh lines may stand anywhere below their ink, and change no othe
   ]
 
   with_tool(() => {
-    expect printed_for("fitted", lines.join("\n"))
+    expect printed_for("adjusted", lines.join("\n"))
       == "gold.png: 3600 x 1200 pixels, 45 lpi at 22.5 degrees, round dots\n"
         + "blue.png: 3600 x 1200 pixels, 35 lpi at 52.5 degrees, line dots, corrected for gain, "
         + "held from 12.5% to 70%\n"
-    blue = sheet_at("fitted/blue.png")
+    blue = sheet_at("adjusted/blue.png")
     expect (percent_inked(blue, left: 0, width: 1200), percent_inked(blue, left: 2400, width: 1200))
       == (0.0, 100.0)
     expect percent_inked(blue, left: 1200, width: 1200).is_near(6.3, 0.1)
 
     _ = printed_for("bare", (lines[..6] + lines[7..10]).join("\n"))
-    expect_same("gold", "fitted", "bare")
+    expect_same("gold", "adjusted", "bare")
   })
 }
 

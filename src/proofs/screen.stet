@@ -3,7 +3,7 @@
 part of screen
 
 pub proof fn phases_are_linear(screen: Screen, x: Int, y: Int, right: Int, down: Int) {
-  require 0 <= x <= 1 << 24, 0 <= y <= 1 << 24, 0 <= right < lanes, 0 <= down < lanes
+  require 0 <= x <= 1 << 24, 0 <= y <= 1 << 24, 0 <= right < side, 0 <= down < side
   require screen.step.u.abs() <= cell, screen.step.v.abs() <= cell
 
   spec (corner, moved) = (screen.phase_of(x, y), screen.phase_of(x + right, y + down))
