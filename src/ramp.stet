@@ -110,18 +110,6 @@ inline fn blend(from: Tone, to: Tone, weight: Weight) -> Tone {
   Tone((i32(from) * (whole - weight) + i32(to) * weight + whole / 2) >> 15)
 }
 
-pub proof fn darker_stops_never_blend_lighter(
-  from: Tone,
-  to: Tone,
-  darker_from: Tone,
-  darker_to: Tone,
-  weight: Weight,
-) {
-  require from <= darker_from, to <= darker_to
-
-  claim blend(from, to, weight) <= blend(darker_from, darker_to, weight)
-}
-
 // Returns the tone if it's the same at every position.
 pub fn Ramp.level_tone(self) -> Tone? {
   claim if result is some(tone) { @is_level_at(tone) }

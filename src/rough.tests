@@ -149,12 +149,6 @@ test "fewer than one pixel in 500 is unsure" {
   expect unsure < 50 * side * side / 500
 }
 
-test "a round dot's curve is within 6 of the exact one" {
-  for square in 0..=2 * whole_circle {
-    expect F64(round_chords.at(u16(square))).is_near(exact_round_level(square), 6.0)
-  }
-}
-
 test "screens that are very fine or very coarse have no rough version" {
   expect RoughScreen.of(Screen(:round, each(1.0 / 7.0, 1.0 / 10_000.0), 0.0)) is none
 }

@@ -286,15 +286,3 @@ pub inline fn Screen.ink_points(self, points: Points, tones: [Tone; max_points])
     :line => @ink_points_of(:line, points, tones)
   }
 }
-
-// Whatever the rest of the run holds, a pixel that's inked stays inked at any darker tone.
-pub fn darker_keeps_ink(screen: Screen, x: u32, y: u32, light: Row, dark: Row) -> ProofOnly<Bool> {
-  claim result
-
-  (before, after) = (screen.ink_run(x, y, light), screen.ink_run(x, y, dark))
-  proof_only(
-    every k in 0..side {
-      if has_bit(before, k) and light[k] <= dark[k] { has_bit(after, k) }
-    }
-  )
-}

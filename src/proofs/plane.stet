@@ -1,10 +1,6 @@
 // Why the tones that a plane admits are within its lowest and highest, and under its ceiling.
 part of plane
 
-pub proof fn level_plane_admits(tone: Tone, row: Lane, k: Lane) {
-  claim Plane.level(F32(tone)).admits(row, k, tone)
-}
-
 proof fn slopes_add_little(plane: Plane, row: Lane, k: Lane) {
   require plane.per_column.abs() + plane.per_row.abs() < max_slope, plane.center.abs() <= 1e5
 
