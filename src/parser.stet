@@ -55,7 +55,6 @@ fn Reader.adjust_ink(edit self, adjustment: Adjustment, words: [Str]) {
 }
 
 fn Reader.add_line(edit self, line: Int, words: [Str]) {
-  if Adjustment.from_name(words[0]) is some(adjustment) { return @adjust_ink(adjustment, words) }
   match words[0] {
     "sheet" => fail complaint("a design has only one sheet line")
     "ink" => @add_ink(line, words[1..])
@@ -64,7 +63,11 @@ fn Reader.add_line(edit self, line: Int, words: [Str]) {
       if @figures.is_empty() { fail complaint("{words[0]} belongs after a shape") }
       @figures[@figures.size - 1].add_line(words, @ruler, @ink_numbers)
     }
-    else => fail complaint("a line can't begin with '{words[0]}'")
+    else => {
+      adjustment =
+        Adjustment.from_name(words[0]) else fail complaint("a line can't begin with '{words[0]}'")
+      @adjust_ink(adjustment, words)
+    }
   }
 }
 
