@@ -26,8 +26,7 @@
 ## Other rules
 
 ### Reading a design
-- Lengths are rounded to whole pixels, so a shape that's thinner than a pixel may vanish. A radius or
-  a gradient that rounds to nothing is refused.
+- Lengths are rounded to whole pixels. A radius or a gradient that rounds to nothing is refused.
 - A length is at most 4,194,304 pixels, beyond which the gradients' arithmetic would lose pixels. The
   dpi is a whole number up to 50,000,000, about the most that a PNG can record.
 - The lpi is from 1 to half of the dpi, so below 90 dpi each ink has to give its own.
@@ -51,7 +50,7 @@
 - Past a mesh's limits, the share of dots or holes that's kept has 1,024 steps. Dots that touch at the
   limit are still kept or left out one at a time.
 - The dots of a flat area differ at their edges.
-- Adding or reordering inks can change the angles of those that don't give one.
+- Inks with no angle choose theirs in order, so reordering them can change their angles.
 - An ink that no shape uses still gets a sheet, which is clear.
 - A `nudge`, `gain` or `mesh` line is named in the ink's printed line even if it changes nothing.
 
@@ -61,8 +60,6 @@
   or a pipe.
 - Up to eight sheets are written together, beside the old ones, so the disk needs room for both. If
   one can't be written, none of those eight is replaced.
-- Sheets are then replaced one at a time, so a run that's stopped, or a rename that fails, can leave
-  some old and some new.
 - Unfinished sheets are cleared before any new one is written, so a run that then fails has cleared them
   too. If the disk fails while they're being cleared, the exit code is 3 and no sheet is replaced.
 - The PNGs aren't compressed, and take a byte for each eight pixels.

@@ -1,42 +1,16 @@
 # halftone
 
-Turns a written description of color gradients into one black-and-white halftone sheet for each ink,
-ready to burn onto screens.
+halftone is a command for screen printers. You describe a picture's inks, shapes and color fades in a
+text file, and it writes one black-and-white sheet for each ink, ready to burn onto a screen.
 
-    stet build -o tmp/halftone
-    tmp/halftone samples/sunset.txt tmp/sheets
+A screen either passes ink or blocks it, so a fade has to be broken into dots that grow and shrink.
+halftone draws those dots, and turns each ink's grid of them to its own angle, so that the inks don't
+clash when they're printed together.
 
-That writes navy.png, pink.png, teal.png and yellow.png. Each is a one-bit PNG that records its
-resolution, and is black where the ink goes. The sample's four sheets of 20 million pixels take about
-a fiftieth of a second on four cores.
+## Your first sheets
 
-The exit code is 1 for a mistake in the design, 2 for a wrong command line or a design that can't be
-read, and 3 if a sheet can't be written. The list of sheets is printed once they're all saved, and
-if that fails the code is 101, or 141 for a closed pipe.
-
-## Runs that share a folder
-
-A run waits while another is writing to its folder, by whatever path, and then writes all of its own
-sheets. Runs into different folders don't wait, and nor does a design with a mistake. A run that was
-killed holds up no other, but one that's suspended does. Waiting prints nothing on standard output and
-leaves no file. After ten seconds, a line on standard error says what it's waiting for.
-
-Runs take turns by an `flock` on the folder, so they also wait for any other program that holds one.
-
-**Turns can't be promised** in a folder that you can't list, or on a disk with no locks. There a run
-writes its sheets without waiting, and no other waits for it. On a network disk, runs on different
-machines may not wait for each other.
-
-A run that's stopped leaves its unfinished sheets as hidden files, with names such as
-`.red.png.0a2f100a84925829.saving~`. The next run that succeeds clears them all away, whatever their
-inks. It knows them by that form of name, and leaves any that's still being written. Other files stay,
-hidden or not, including a renamed ink's finished sheet.
-
-**Clearing can't be promised** in a folder that you can't list or on a disk with no locks, or for a
-file that you may not read or remove, such as another user's. Those files may stay, and the run still
-succeeds.
-
-## A design
+The text file is called a design. This one is samples/postcard.txt, which has a gold sun on a sky that
+fades from red to gold.
 
     sheet 100 x 150 mm at 600 dpi   # in, mm or px
     ink red
@@ -50,11 +24,46 @@ succeeds.
     circle 50,60 20
       flat gold 100%
 
+Build the program, and then give it the design and a folder for the sheets. Run both commands from the
+top of this project.
+
+    stet build -o tmp/halftone
+    tmp/halftone samples/postcard.txt tmp/sheets
+
+The second command prints a line for each sheet:
+
+    red.png: 2362 x 3543 pixels, 45 lpi at 22.5 degrees, round dots
+    gold.png: 2362 x 3543 pixels, 35 lpi at 52.5 degrees, line dots
+
+The sheets are now in tmp/sheets. Each is a one-bit PNG that records its resolution, and is black where
+the ink goes. If the design has a mistake, the program names its line and writes nothing.
+
+For a larger example, try samples/sunset.txt. Its four sheets of 20 million pixels take about a fiftieth
+of a second on four cores.
+
+## What you can rely on
+
+It's proved that bare paper stays clear, that full strength prints solid, that a darker tone never takes
+ink from a pixel, and that no two inks share an angle. It's also proved that the fast drawing inks just
+the pixels that a simple rule does.
+
+It's only tested that your design is read as you meant it, that the dots have the right size and shape,
+and that the files are saved whole. [What's proved](#whats-proved) and
+[What's only tested](#whats-only-tested) give the details.
+
+## Writing a design
+
+A **tone** is how much of an ink you ask for, from 0% to 100%. A **coverage** is the part of the sheet
+that's black there, which is the same unless you [nudge the ink](#nudging-an-ink) or correct it for
+[gain](#gain). An ink's dots stand in a grid of square **cells**, with one dot in each.
+
 The `sheet` line comes first. Indenting is optional, and `#` starts a comment, unless it's a
 [web color](#web-colors-are-refused).
 
 A design is UTF-8 text. A byte that isn't is a mistake on its line, even in a comment. It's reported
 ahead of any other on that line, but after a bad line above it.
+
+Each line after the `sheet` line is one of these.
 
 | Line | Meaning |
 |-|-|
@@ -73,7 +82,8 @@ ahead of any other on that line, but after a bad line above it.
 
 An ink that a color doesn't name is at 0%. Shapes are drawn in order, and one that doesn't overprint
 replaces every ink under it. Inks with no angle get 22.5, 52.5, 82.5 and 7.5 degrees, or others that
-keep clear of the angles that you chose, and of every quarter turn from them.
+keep clear of the angles that you chose, and of every quarter turn from them. A design may have up
+to 900 inks.
 
 Two inks can't have the same angle, or ones that are quarter turns apart. But two with `dot line` may
 cross, as at `angle 0` and `angle 90`, and clash only if they're equal or half turns apart. Each
@@ -81,6 +91,17 @@ crossed ink's sheet is the one that it would get alone.
 
 A pixel whose center lies on a gradient's hard edge may take either color, so that edge can be ragged
 by one pixel. A polygon's edge is exact.
+
+### Things to watch for
+
+The program doesn't warn you of any of these.
+
+- Adding an ink can turn the screens of the inks that have no angle. So once your screens are burned,
+  write each ink's printed angle into its line.
+- Nearly equal angles, such as 22.5 and 22.6, are accepted, though they print a moire pattern.
+- `flat #orange` is read as `flat` and a comment, so it gives bare paper.
+- A shape that's off the sheet, or thinner than a pixel, may draw nothing.
+- A star whose sides cross has a bare middle. To fill it, give the corners of its outline instead.
 
 ### Web colors are refused
 
@@ -112,7 +133,7 @@ N is from 0 to 50, and is rounded to a tenth before it's checked. The line is op
 anywhere below its ink's line, once for each ink. The ink's printed line gains `, nudged 5% darker`,
 ahead of any gain or mesh.
 
-## Fitting an ink to your mesh and press
+## Allowing for your mesh and press
 
     gain red 25% as 40%  50% as 70%  75% as 90%
     mesh red 8% to 90%
@@ -147,6 +168,10 @@ B from 70 to 100. They're coverages, so they apply after gain.
 
 **That's so in a flat area.** Each pixel goes by its own tone, so a shape's edge or a fade may cut a
 dot or a hole, and leave a piece that's smaller than your mesh holds.
+
+**Holes vary in size more than dots do,** so the smallest may still clog. At 600 dpi and 45 lpi, round
+dots at 8% have 13 to 16 pixels, but holes at 90% have 10 to 28. A step wedge will show whether they stay
+open.
 
 ### Getting both lines from a step wedge
 
@@ -191,6 +216,46 @@ To get there, each dot is moved by up to half a pixel each way, and a line's thi
 or down to whole pixels, a cell's length at a time. So a line or a gap that's thinner than a pixel
 comes out as dashes, and where a dot would be about a pixel or less, some cells have none.
 
+## How a run ends
+
+The list of sheets is printed once they're all saved. The exit code says what happened.
+
+| Code | Meaning |
+|-|-|
+| 0 | Every sheet was saved |
+| 1 | The design has a mistake |
+| 2 | The command line is wrong, the design can't be read, or a sheet would replace it |
+| 3 | A sheet can't be written |
+| 101 | The list of sheets can't be printed |
+| 102 | A thread can't be started, or memory ran out |
+| 141 | The list of sheets was printed to a closed pipe |
+
+**If a run is stopped or fails, run it again.** Sheets are replaced one at a time, so it can leave old
+ones beside new ones, and nothing in the folder shows which are which.
+
+### Runs that share a folder
+
+A run waits while another is writing to its folder, by whatever path, and then writes all of its own
+sheets. Runs into different folders don't wait, and nor does a design with a mistake. A run that was
+killed holds up no other, but one that's suspended does. Waiting prints nothing on standard output and
+leaves no file. After ten seconds, a line on standard error says what it's waiting for. That line says
+to end the other run, but you needn't, since the waiting run goes on by itself once the other is done.
+
+Runs take turns by an `flock` on the folder, so they also wait for any other program that holds one.
+
+**Turns can't be promised** in a folder that you can't list, or on a disk with no locks. There a run
+writes its sheets without waiting, and no other waits for it. On a network disk, runs on different
+machines may not wait for each other.
+
+A run that's stopped leaves its unfinished sheets as hidden files, with names such as
+`.red.png.0a2f100a84925829.saving~`. The next run that succeeds clears them all away, whatever their
+inks. It knows them by that form of name, and leaves any that's still being written. Other files stay,
+hidden or not, including a renamed ink's finished sheet.
+
+**Clearing can't be promised** in a folder that you can't list or on a disk with no locks, or for a
+file that you may not read or remove, such as another user's. Those files may stay, and the run still
+succeeds.
+
 ## How it's fast
 
 A busy poster of 24 x 36 in at 1200 dpi, with six inks and 2,000 shapes, takes 0.65 to 0.85 s and 8 MB
@@ -209,12 +274,16 @@ Sheets are drawn in tiles of 32 by 32 pixels, and a tile's row is one vector of 
 3. src/curve.stet and src/mesh.stet turn those tones into coverages, if the ink has their lines.
 4. src/rough.stet compares rough thresholds with them. It leaves a pixel unsure if the errors could
    change the answer, which is about one in 1,000, and more with a nudge, a gain or a mesh.
-5. src/press.stet works those pixels out exactly, so the sheet is still the plain version's.
+5. src/press/queue.stet works those pixels out exactly, so the sheet is still the plain version's.
+
+src/press.stet takes each block of tiles through those steps.
 
 If a screen's cells are under 8 to 11 pixels wide, depending on its angle, or are over about 4,000,
 every pixel is worked out exactly. That's several times slower.
 
 ## What's proved
+
+`stet prove` checks each of these rules for every input.
 
 **The fast drawing inks just the pixels that a simple rule does.** By that rule, each shape that covers
 a pixel is painted in order, and any nudge, gain and mesh turn the resulting tone into a coverage. The
@@ -279,18 +348,20 @@ right size, shape, spacing and angle, and that a fade is even and in the right p
 
 ## What's only tested
 
+`stet test --scripts` runs the tests, which check each of these on examples.
+
 - Each sheet is identical to the one that test/plain.stet draws pixel by pixel. That's a separate
-  program from `Plate.inks`. It's compared on generated artwork, and on every pixel of the sample and
-  of 80 generated posters, as the built program writes them. Those have outlines that cross
+  program from `Plate.inks`. It's compared on generated artwork, and on every pixel of the sunset poster
+  and of 80 generated posters, as the built program writes them. Those have outlines that cross
   themselves, dozens of stops, huge cells, and angles that line up with the pixels. Half have gains
   and meshes, and a quarter have nudges.
-- Sharing a sheet's rows among the cores, and writing each to its place in its ink's file.
+- A sheet's rows are shared among the cores, and each is written to its place in its ink's file.
 - [Tones are true](#how-true-the-tones-are) to 1.5 points, on generated screens that mostly line up with
   the pixels. That rests on the errors of a square's 2,500 cells canceling, as random ones would, so it
   isn't certain. On the finest screens, a miss would take about 8 standard deviations for dots, and 12
   for lines.
-- The same 1.5 points past a mesh's limits, also on screens where the pattern of kept cells lines up
-  with the pixels. The worst that a search of those found was 0.6.
+- The same 1.5 points hold past a mesh's limits, even on screens where the pattern of kept cells lines
+  up with the pixels. The worst that a search of those found was 0.6.
 - In a flat area, each dot or hole is whole or absent, and each block of 16 by 16 cells keeps its
   share. For diamonds in cells under 6.4 pixels, which may touch, the test is that no specks are added.
 - In cells of five pixels or more, dots and lines are within a pixel of their exact shape (for round
@@ -301,14 +372,16 @@ right size, shape, spacing and angle, and that a fade is even and in the right p
   any dot, lpi, angle and dpi.
 - A screen's spacing and angle are the ones that it was made from, at each of the 3,600 angles, to
   within rounding. That's under a twentieth of a degree for any cell that's accepted.
-- Reading a design's words, including the rules of `nudge`, `gain` and `mesh` lines and the widest
-  cell, and accepting every good design. Also what's printed for those three lines.
+- A design's words are read as this page says, including the rules of `nudge`, `gain` and `mesh` lines
+  and the widest cell, and every good design is accepted. Those three lines are printed as described.
 - A percentage in one of those lines comes to the same step as it does in a color.
-- The message for a web color, that it comes ahead of its line's other mistakes, and that nothing is
-  then written. Also that a whole design is the same with its comments as without.
-- That a byte that isn't UTF-8, or a name that's too long, is a mistake on its line, and which mistake
-  comes first.
-- Which angles are chosen, that a crossed ink's sheet is the one it would get alone, and the PNG format.
+- A web color gets its own message, which comes ahead of its line's other mistakes, and nothing is then
+  written. A whole design is the same with its comments as without.
+- A byte that isn't UTF-8, or a name that's too long, is a mistake on its line. Of several mistakes, the
+  right one is reported.
+- Inks with no angle get the ones that this page gives, and a crossed ink's sheet is the one that it
+  would get alone.
+- Each sheet is a valid PNG.
 - Runs that overlap leave the folder as if they had taken turns, and only wait when they should.
 - Clearing up takes every stopped run's unfinished sheets, and no other file or sheet that's still being
   written.
@@ -316,5 +389,5 @@ right size, shape, spacing and angle, and that a fade is even and in the right p
 - A disk that fills up, or fails at a sync, leaves the sheets that are written together all old or
   all new.
 
-The rough curve of a round dot is checked against the exact one, at each of its 16,385 points, when
+A round dot's rough thresholds are checked against the exact ones, at each of 16,385 distances, when
 the program is built. Indexes and sums that the compiler couldn't prove safe are checked at run time.

@@ -8,7 +8,26 @@ import ./end_to_end/helpers {
 }
 import /test/parsing { parse }
 
+const readme: [u8] = embed "../README.md"
+const postcard: [u8] = embed "../samples/postcard.txt"
 const sample: [u8] = embed "../samples/sunset.txt"
+
+// True if README.md has this text as an indented block.
+fn is_shown(text: Str) -> Bool {
+  readme.contains(
+    text.lines().map(line => if line.is_empty() { "\n" } else { "    {line}\n" }).join("")
+  )
+}
+
+test "README.md's first example runs as it's shown" with scenarios {
+  run_as_written()
+  text = postcard.utf8_lossy()
+  with_tool(() => {
+    printed = printed_for("out", text)
+    expect printed.lines().size == 2
+    expect is_shown(text) and is_shown(printed)
+  })
+}
 
 test "each ink gets a sheet, and a shape knocks out what's under it" with scenarios {
   with_tool(() => {
