@@ -43,9 +43,9 @@ of a second on four cores.
 
 ## What you can rely on
 
-It's proved that bare paper stays clear, that full strength prints solid, that a darker tone never takes
-ink from a pixel, and that no two inks share an angle. It's also proved that the fast drawing inks just
-the pixels that a simple rule does.
+It's proved that bare paper stays clear, that full strength prints solid, and that no two inks share an
+angle. It's also proved that asking for a darker tone, and changing nothing else, takes ink from no
+pixel, and that the fast drawing inks just the pixels that a simple rule does.
 
 It's only tested that your design is read as you meant it, that the dots have the right size and shape,
 and that the files are saved whole. [What's proved](#whats-proved) and
@@ -57,8 +57,9 @@ A **tone** is how much of an ink you ask for, from 0% to 100%. A **coverage** is
 that's black there, which is the same unless you [nudge the ink](#nudging-an-ink) or correct it for
 [gain](#gain). An ink's dots stand in a grid of square **cells**, with one dot in each.
 
-The `sheet` line comes first. Indenting is optional, and `#` starts a comment, unless it's a
-[web color](#web-colors-are-refused).
+The `sheet` line comes first. It gives the width and height, the unit for every length in the design
+(`in`, `mm` or `px`), and the pixels per inch. Indenting is optional, and `#` starts a comment, unless
+it's a [web color](#web-colors-are-refused).
 
 A design is UTF-8 text. A byte that isn't is a mistake on its line, even in a comment. It's reported
 ahead of any other on that line, but after a bad line above it.
@@ -170,8 +171,8 @@ B from 70 to 100. They're coverages, so they apply after gain.
 dot or a hole, and leave a piece that's smaller than your mesh holds.
 
 **Holes vary in size more than dots do,** so the smallest may still clog. At 600 dpi and 45 lpi, round
-dots at 8% have 13 to 16 pixels, but holes at 90% have 10 to 28. A step wedge will show whether they stay
-open.
+dots at 8% have 13 to 16 pixels, but holes at 90% have about 10 to 28. A step wedge will show whether they
+stay open.
 
 ### Getting both lines from a step wedge
 
